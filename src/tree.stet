@@ -51,6 +51,11 @@ pub fn is_within(path: Str, tops: Set<Text>) -> Bool {
   tops.has(path) or ancestors(path).any(folder => tops.has(folder))
 }
 
+// Gives the entry at `from`, if there is one, the path `to`.
+pub fn move<V>(edit entries: Map<Text, V>, from: Str, to: Str) {
+  if entries.swap_remove(from) is some(entry) { entries[to] = entry }
+}
+
 expect parent("a/b/c") == "a/b" and parent("a") == ""
 expect name("a/b/c") == "c" and name("a") == "a"
 expect child("a/b", "c") == "a/b/c" and child("", "a") == "a"

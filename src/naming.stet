@@ -1,0 +1,60 @@
+// Which names count as the same, and what a second version is called.
+import unicode
+import ./tree
+
+// The longest name that common file systems allow.
+const max_name_bytes = 255
+
+// Two paths have the same key if a Mac or Windows disk may take them for one: they differ only in
+// case, or in how an accent is encoded.
+pub fn key(path: Str) -> Text {
+  if path.is_ascii() {
+    path.lower_ascii()
+  } else {
+    unicode.nfd(unicode.fold_full(unicode.nfd(path)))
+  }
+}
+
+// Puts a label in a name, before its extension: "a/notes.txt" becomes "a/notes (label).txt". A long
+// name is shortened to make room.
+pub fn labeled(path: Str, label: Str) -> Text {
+  name = tree.name(path)
+  room = max_name_bytes - " ({label})".size
+  dot = name.find_last('.') else 0
+  (stem, extension) = if dot > 0 and name.size - dot < room {
+    (name[..dot], name[dot..])
+  } else {
+    (name, "")
+  }
+
+  tree.child(tree.parent(path), "{stem.first_bytes(room - extension.size)} ({label}){extension}")
+}
+
+// Returns a path for a conflict copy of `path` whose key isn't in `taken`, and adds that key.
+pub fn conflict_copy(path: Str, today: Str, edit taken: Set<Text>) -> Text {
+  claim not (old taken).has(key(result))
+
+  var candidate = labeled(path, "conflict {today}"), number = 1
+  while taken.has(key(candidate)) {
+    number += 1
+    candidate = labeled(path, "conflict {today} {number}")
+  }
+
+  taken.add(key(candidate))
+  candidate
+}
+
+expect key("Docs/README") == key("docs/ReadMe") and key("a") != key("a ")
+expect key("CAF\u{c9}") == key("cafe\u{301}") and key("caf\u{e9}") != key("cafe")
+
+expect labeled("a.d/notes.txt", "x") == "a.d/notes (x).txt"
+expect labeled("a.d/notes", "x") == "a.d/notes (x)"
+expect labeled(".profile", "x") == ".profile (x)"
+expect labeled("é".repeat(125) + ".txt", "x") == "é".repeat(123) + " (x).txt"
+expect labeled("a." + "b".repeat(253), "x").size == 255
+
+test "a conflict copy never takes a name that's in use, in any case" {
+  var taken = Set.of([key("A (Conflict today).txt")])
+  expect conflict_copy("a.txt", "today", edit taken) == "a (conflict today 2).txt"
+  expect conflict_copy("a.txt", "today", edit taken) == "a (conflict today 3).txt"
+}

@@ -1,0 +1,196 @@
+import ./naming
+import ./tree { Entry, Side, Tree }
+
+// Reads a tree such as "a=1 d/b=2 empty/ link!". The folders above an entry are implied.
+fn tree_of(text: Str) -> Tree {
+  var entries = Tree()
+  for word in text.words() {
+    (path, digest) = word.trim_suffix("/").trim_suffix("!").cut('=')
+    for folder in tree.ancestors(path) { entries[folder] = :folder }
+    entries[path] = if digest is some(version) {
+      :file(version)
+    } else if word.ends_with("/") {
+      :folder
+    } else {
+      :skipped
+    }
+  }
+
+  entries
+}
+
+fn planned(base: Str, local: Str, remote: Str) -> Text {
+  steps(tree_of(base), tree_of(local), tree_of(remote), "T")
+    .map(step => {
+      what = match step.action {
+        :set_aside(to, _) => "aside {step.path}>{to}"
+        :delete(_) => "delete {step.path}"
+        :remove_folder => "rmdir {step.path}"
+        :make_folder => "mkdir {step.path}"
+        :write(transfer) => "{if transfer.is_restore { "restore" } else { "write" }} {step.path}"
+      }
+
+      "{step.side} {what}"
+    })
+    .join(", ")
+}
+
+test "additions, edits and deletions go both ways" {
+  expect planned("a=1", "a=1", "a=1") == ""
+  expect planned("", "a=1", "d/b=2") == "local mkdir d, remote write a, local write d/b"
+  expect planned("a=1 b=2", "a=3 b=2", "a=1 b=4") == "remote write a, local write b"
+  expect planned("a=1 b=2", "b=2", "a=1") == "remote delete a, local delete b"
+  expect planned("a=1 b=2", "a=3 c=4", "a=3 c=4") == ""
+}
+
+test "when both sides changed a file differently, both versions go to both sides" {
+  expected = "local aside a>a (conflict T), local write a, remote write a (conflict T)"
+  expect planned("a=1", "a=2", "a=3") == expected
+  expect planned("", "a=2", "a=3") == expected
+}
+
+test "an edit beats a deletion" {
+  expect planned("a=1", "a=2", "") == "remote restore a"
+  expect planned("d/a=1 d/b=2", "", "d/a=3 d/b=2")
+    == "remote delete d/b, local mkdir d, local restore d/a"
+}
+
+test "a deleted folder goes, unless something was added in it" {
+  expect planned("d/e/a=1", "d/e/a=1", "") == "local delete d/e/a, local rmdir d/e, local rmdir d"
+  expect planned("d/e/a=1", "d/e/a=1 d/b=2", "")
+    == "local delete d/e/a, local rmdir d/e, remote mkdir d, remote write d/b"
+  expect planned("d/", "", "d/e/") == "local mkdir d, local mkdir d/e"
+}
+
+test "a file and a folder replace each other, and are both kept if both are new" {
+  expect planned("a=1", "a=1", "a/b=2") == "local delete a, local mkdir a, local write a/b"
+  expect planned("a/b=2", "a=1", "a/b=2") == "remote delete a/b, remote rmdir a, remote write a"
+  expect planned("a=1", "a/", "a=2")
+    == "remote aside a>a (conflict T), remote mkdir a, local write a (conflict T)"
+}
+
+test "what can't be read isn't taken for deleted" {
+  expect planned("a=1 d/b=2", "a! d!", "a=1 d/b=3 d/c=4") == ""
+  expect planned("d/a=1", "d/a=1 d/link!", "") == "local delete d/a, remote mkdir d"
+}
+
+// ## Any three trees
+
+table Place | path: Str {
+  a         | "a"
+  b         | "b"
+  a_a       | "a/a"
+  a_b       | "a/b"
+  b_a       | "b/a"
+  a_a_a     | "a/a/a"
+  copy_of_a | "a (conflict T)"
+}
+
+type Version = one | two | three | four
+type Change = put(Place, Version) | make(Place) | remove(Place) | link(Place)
+
+fn is_at_or_below(path: Str, top: Str) -> Bool { path == top or path.starts_with("{top}/") }
+
+fn changed(original: Tree, changes: [Change]) -> Tree {
+  var entries = copy original
+  for change in changes {
+    (place, entry): (Place, Entry?) = match change {
+      :put(place, version) => (place, some(:file(version.name)))
+      :make(place) => (place, some(:folder))
+      :link(place) => (place, some(:skipped))
+      :remove(place) => (place, none)
+    }
+
+    entries.retain((path, _) => not is_at_or_below(path, place.path))
+    if entry is some(added) {
+      for folder in tree.ancestors(place.path) { entries[folder] = :folder }
+      entries[place.path] = added
+    }
+  }
+
+  entries
+}
+
+// A side as strict as any disk or store: a new name has to be free in every case, and in a folder.
+fn add(edit entries: Tree, path: Str, entry: Entry) {
+  expect not entries.any((other, _) => other.lower_ascii() == path.lower_ascii())
+  expect not path.has('/') or entries.get(tree.parent(path)) == some(:folder)
+  entries[path] = entry
+}
+
+fn rename(edit entries: Tree, from: Str, to: Str) {
+  entry = entries.swap_remove(from) else panic("there's nothing to rename")
+  add(edit entries, to, entry)
+  for path in entries.keys() {
+    if path.starts_with("{from}/") { tree.move(edit entries, path, "{to}{path[from.size..]}") }
+  }
+}
+
+fn take_step(edit entries: Tree, other: Tree, step: Step) {
+  match step.action {
+    :set_aside(to, _) => rename(edit entries, step.path, to)
+    :delete(digest) => expect entries.swap_remove(step.path) == some(:file(digest))
+    :remove_folder => {
+      expect entries.swap_remove(step.path) == some(:folder)
+      expect not entries.any((path, _) => is_at_or_below(path, step.path))
+    }
+    :make_folder => add(edit entries, step.path, :folder)
+    :write(transfer) => {
+      expect other.get(step.path) == some(:file(transfer.digest))
+      if transfer.replaces is some(digest) {
+        expect entries.swap_remove(step.path) == some(:file(digest))
+      }
+
+      add(edit entries, step.path, :file(transfer.digest))
+    }
+  }
+}
+
+// The versions that a side has and the last sync didn't, under any name.
+fn new_versions(base: Tree, side: Tree) -> List<Entry> {
+  side.values().filter(entry => entry is :file(_) and not base.values().has(entry))
+}
+
+fn without_skipped(entries: Tree, skipped: [Text]) -> Tree {
+  entries.filter((path, _) => not skipped.any(top => is_at_or_below(path.lower_ascii(), top)))
+}
+
+fn check_plan(base: Tree, first_local: Tree, first_remote: Tree) {
+  var local = copy first_local, remote = copy first_remote
+  written = new_versions(base, local) + new_versions(base, remote)
+  for step in steps(base, local, remote, "T") {
+    match step.side {
+      :local => take_step(edit local, remote, step)
+      :remote => take_step(edit remote, local, step)
+    }
+
+    // This holds after each step, since a run may be cut off at any.
+    expect written.all(entry => local.values().has(entry) or remote.values().has(entry))
+  }
+
+  skipped = (local.entry_list() + remote.entry_list())
+    .filter(entry => entry.value is :skipped)
+    .map(entry => entry.key.lower_ascii())
+  expect without_skipped(local, skipped) == without_skipped(remote, skipped)
+
+  // If only one side changed, the other simply follows it.
+  has_twins = first_local.size != Set.of(first_local.keys().map(path => path.lower_ascii())).size
+  if first_remote == base and skipped.is_empty() and not has_twins { expect remote == first_local }
+}
+
+fn synced_tree(changes: [Change]) -> Tree {
+  var entries = changed(Tree(), changes)
+  entries.retain((_, entry) => entry is not :skipped)
+  entries
+}
+
+test "any plan can be carried out, loses no new version, and leaves both sides the same" (
+  history: List<Change>,
+  here: List<Change>,
+  there: List<Change>,
+) {
+  base = synced_tree(history)
+  check_plan(base, changed(base, here.first_items(4)), changed(base, there.first_items(4)))
+  check_plan(base, changed(base, here), changed(base, there))
+  check_plan(base, changed(base, here), base)
+}
