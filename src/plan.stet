@@ -1,5 +1,7 @@
 // Compares both sides with the record of the last sync, and lists the steps that make them the
 // same. Nothing here touches a file or the network.
+part plan_moves
+
 import ./naming
 import ./tree { Digest, Entry, Side, Tree }
 import ./verdict { Verdict }
@@ -8,6 +10,7 @@ import ./verdict { Verdict }
 pub data Step { side: Side, path: Text, action: Action }
 
 pub type Action =
+  | move(to: Text)              // Follows a rename on the other side.
   | set_aside(to: Text, Clash)  // Renames it to a conflict copy.
   | delete(Digest)
   | remove_folder
@@ -39,6 +42,8 @@ pub fn steps(take base: Tree, take local: Tree, take remote: Tree, today: Str) -
       if entry is :skipped { some(copy path) } else { none }
     }))
   }
+
+  for side in Side.all { draft.follow_moves(side) }
 
   folders = draft.surviving_folders()
   draft.set_conflicts_aside(folders)

@@ -23,6 +23,7 @@ fn planned(base: Str, local: Str, remote: Str) -> Text {
   steps(tree_of(base), tree_of(local), tree_of(remote), "T")
     .map(step => {
       what = match step.action {
+        :move(to) => "move {step.path}>{to}"
         :set_aside(to, _) => "aside {step.path}>{to}"
         :delete(_) => "delete {step.path}"
         :remove_folder => "rmdir {step.path}"
@@ -72,6 +73,32 @@ test "a file and a folder replace each other, and are both kept if both are new"
 test "what can't be read isn't taken for deleted" {
   expect planned("a=1 d/b=2", "a! d!", "a=1 d/b=3 d/c=4") == ""
   expect planned("d/a=1", "d/a=1 d/link!", "") == "local delete d/a, remote mkdir d"
+}
+
+test "a rename is followed, and nothing is transferred or deleted" {
+  expect planned("a=1", "b=1", "a=1") == "remote move a>b"
+  expect planned("a=1 b=2", "c=1 b=2", "a=1 d=2") == "remote move a>c, local move b>d"
+  expect planned("a=1", "b=1", "b=1") == ""
+  expect planned("d/a=1 d/b=1", "d/a=1 d/b=1", "x/b=1 y/a=1")
+    == "local mkdir x, local move d/b>x/b, local mkdir y, local move d/a>y/a, local rmdir d"
+}
+
+test "an edit goes along with a rename, unless that's in doubt" {
+  expect planned("a=1", "b=1", "a=2") == "remote move a>b, local write b"
+  expect planned("a=1", "b=1 c=1", "a=2") == "local restore a, remote write b, remote write c"
+
+  empty = tree.empty_digest
+  expect planned("a={empty}", "b={empty}", "a=2") == "local restore a, remote write b"
+}
+
+test "a rename beats a deletion, and two renames keep both names" {
+  expect planned("a=1", "b=1", "") == "remote write b"
+  expect planned("a=1", "b=1", "c=1") == "remote write b, local write c"
+}
+
+test "a rename never lands on another file" {
+  expect planned("a=1", "b=1", "a=1 b=2")
+    == "local aside b>b (conflict T), remote delete a, local write b, remote write b (conflict T)"
 }
 
 // ## Any three trees
@@ -128,7 +155,7 @@ fn rename(edit entries: Tree, from: Str, to: Str) {
 
 fn take_step(edit entries: Tree, other: Tree, step: Step) {
   match step.action {
-    :set_aside(to, _) => rename(edit entries, step.path, to)
+    :move(to) | :set_aside(to, _) => rename(edit entries, step.path, to)
     :delete(digest) => expect entries.swap_remove(step.path) == some(:file(digest))
     :remove_folder => {
       expect entries.swap_remove(step.path) == some(:folder)

@@ -4,6 +4,8 @@
 // The SHA-256 of a file's bytes, in hex.
 pub type Digest = Text
 
+pub const empty_digest = "e3b0c44298fc1c149afbf4c8996fb92427ae41e4649b934ca495991b7852b855"
+
 // `skipped` is something that can't be synced, such as a link or a file that can't be read.
 pub type Entry = file(Digest) | folder | skipped
 
