@@ -1,6 +1,6 @@
 // Compares both sides with the record of the last sync, and lists the steps that make them the
 // same. Nothing here touches a file or the network.
-part plan_moves
+part plan_moves, plan_names
 
 import ./naming
 import ./tree { Digest, Entry, Side, Tree }
@@ -17,7 +17,7 @@ pub type Action =
   | make_folder
   | write(Transfer)  // Copies the file from the other side.
 
-pub type Clash = both_changed | file_and_folder
+pub type Clash = both_changed | file_and_folder | same_name
 
 // `replaces` is the version that's overwritten. `is_restore` says that this side had deleted it.
 pub data Transfer { digest: Digest, replaces: Digest?, is_restore: Bool }
@@ -37,12 +37,7 @@ type Draft {
 // the names of conflict copies.
 pub fn steps(take base: Tree, take local: Tree, take remote: Tree, today: Str) -> List<Step> {
   var draft = Draft { base, local, remote, today }
-  for side in Side.all {
-    draft.skipped.extend(draft.tree(side).filter_map((path, entry) => {
-      if entry is :skipped { some(copy path) } else { none }
-    }))
-  }
-
+  draft.settle_names()
   for side in Side.all { draft.follow_moves(side) }
 
   folders = draft.surviving_folders()
@@ -123,7 +118,7 @@ fn Draft.set_conflicts_aside(edit self, folders: Set<Text>) {
 
 fn Draft.set_aside(edit self, side: Side, path: Str, clash: Clash, edit taken: Set<Text>) {
   to = naming.conflict_copy(path, @today, edit taken)
-  tree.move(edit @tree(side), path, to)
+  move_with_contents(edit @tree(side), path, to)
   @steps.push(Step { side, path, action: :set_aside(to, clash) })
 }
 

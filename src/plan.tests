@@ -101,6 +101,23 @@ test "a rename never lands on another file" {
     == "local aside b>b (conflict T), remote delete a, local write b, remote write b (conflict T)"
 }
 
+test "a change of case is a rename, even of a folder with an edit in it" {
+  expect planned("a=1", "A=1", "a=1") == "remote move a>A"
+  expect planned("a=1", "A=1", "A=2") == "local write A"
+  expect planned("d/a=1", "d/a=2", "D/A=1")
+    == "local move d>D, local move D/a>D/A, remote write D/A"
+}
+
+test "names that differ only in case never meet in one folder" {
+  expect planned("a=1", "a=1 A=2", "a=1")
+    == "local aside A>A (conflict T), remote write A (conflict T)"
+  expect planned("", "A=1", "a=1") == "local move A>a"
+  expect planned("", "A=1", "a=2")
+    == "local move A>a, local aside a>a (conflict T), local write a, remote write a (conflict T)"
+  expect planned("", "D/a=1", "d/b=2") == "local move D>d, remote write d/a, local write d/b"
+  expect planned("", "a!", "A=1") == ""
+}
+
 // ## Any three trees
 
 table Place | path: Str {
@@ -110,6 +127,9 @@ table Place | path: Str {
   a_b       | "a/b"
   b_a       | "b/a"
   a_a_a     | "a/a/a"
+  upper_a   | "A"
+  upper_a_a | "A/a"
+  a_upper_a | "a/A"
   copy_of_a | "a (conflict T)"
 }
 
@@ -182,6 +202,10 @@ fn without_skipped(entries: Tree, skipped: [Text]) -> Tree {
   entries.filter((path, _) => not skipped.any(top => is_at_or_below(path.lower_ascii(), top)))
 }
 
+fn has_twins(entries: Tree) -> Bool {
+  entries.size != Set.of(entries.keys().map(path => path.lower_ascii())).size
+}
+
 fn check_plan(base: Tree, first_local: Tree, first_remote: Tree) {
   var local = copy first_local, remote = copy first_remote
   written = new_versions(base, local) + new_versions(base, remote)
@@ -201,13 +225,19 @@ fn check_plan(base: Tree, first_local: Tree, first_remote: Tree) {
   expect without_skipped(local, skipped) == without_skipped(remote, skipped)
 
   // If only one side changed, the other simply follows it.
-  has_twins = first_local.size != Set.of(first_local.keys().map(path => path.lower_ascii())).size
-  if first_remote == base and skipped.is_empty() and not has_twins { expect remote == first_local }
+  if first_remote == base and skipped.is_empty() and not has_twins(first_local) {
+    expect remote == first_local
+  }
 }
 
+// A sync leaves no links or twins in its record.
 fn synced_tree(changes: [Change]) -> Tree {
-  var entries = changed(Tree(), changes)
-  entries.retain((_, entry) => entry is not :skipped)
+  var entries = Tree()
+  for change in changes {
+    next = changed(entries, [change])
+    if change is not :link(_) and not has_twins(next) { entries = next }
+  }
+
   entries
 }
 

@@ -58,6 +58,13 @@ pub fn move<V>(edit entries: Map<Text, V>, from: Str, to: Str) {
   if entries.swap_remove(from) is some(entry) { entries[to] = entry }
 }
 
+// Moves all that's below the folder `from` to below `to`. This visits every entry.
+pub fn move_contents<V>(edit entries: Map<Text, V>, from: Str, to: Str) {
+  prefix = "{from}/"
+  inside = entries.filter_map((path, _) => path.strip_prefix(prefix).map(rest => copy rest))
+  for rest in inside { move(edit entries, child(from, rest), child(to, rest)) }
+}
+
 expect parent("a/b/c") == "a/b" and parent("a") == ""
 expect name("a/b/c") == "c" and name("a") == "a"
 expect child("a/b", "c") == "a/b/c" and child("", "a") == "a"
