@@ -1,0 +1,170 @@
+// The remote file store, which speaks WebDAV. Every change is conditional on what this run saw, so
+// one that meets another computer's change, or arrives late, is refused.
+import codec
+import system
+import web
+import ./multistatus { Member }
+import ./naming
+
+// `url` ends in a slash, and `href` is its path.
+pub type Store { api: web.Client, pub readonly url: Text, href: Text }
+
+pub type Failure = missing | changed | refused(u16) | bad_name | bad_reply(Text) | no_answer(Text)
+
+pub fn Failure.message(self) -> Text {
+  match self {
+    :missing => "it isn't in the store"
+    :changed => "it changed in the store during the run"
+    :refused(status) => "the store answered with status {status}"
+    :bad_name => "its name can't be put in a URL"
+    :bad_reply(why) => "the store's reply can't be used: {why}"
+    :no_answer(why) => "the store didn't answer: {why}"
+  }
+}
+
+// A folder that a run was cut off from removing has this in its name.
+pub const removal_label = "foldersync is removing"
+
+pub fn at(url: Url, take auth: web.Auth?) -> Store {
+  folder: Url = if url.ends_with("/") { url } else { "{url}/" }
+  parts = Url.raw_parts(folder) else panic("a Url has parts")
+  retry = web.Retry { max_attempts: 3 }
+  Store {
+    api: web.Client { site: web.site(folder), auth, timeout: 60s, retry },
+    url: Str(folder),
+    href: parts.path,
+  }
+}
+
+pub fn Store.list(self, folder: Str) -> List<Member> {
+  reply = @describe(folder, depth: "1")
+  multistatus.members(reply.body, @href + escaped(folder)) catch e { fail Failure.bad_reply(e.why) }
+}
+
+pub fn Store.is_answering(self) -> Bool {
+  _ = @describe("", depth: "0") catch _ { return false }
+  true
+}
+
+fn Store.describe(self, folder: Str, depth: Str) -> web.Response {
+  request = web.Request {
+    method: "PROPFIND",
+    headers: [("depth", depth)],
+    body: :bytes("application/xml", multistatus.request_body),
+    effect: :reads,
+    max_body: system.no_limit,
+  }
+
+  require_status(@api.send(folder_url(folder), request), [207])
+}
+
+// Passes the bytes of the version `etag` to `add`, a piece at a time.
+pub fn Store.download<E>(self, path: Str, etag: Str, add: fn([u8]) fails E) fails E | Failure {
+  request = web.Request { headers: [("if-match", etag)], max_body: system.no_limit }
+  url = file_url(path)
+  var call = @api.open(url, request) catch outcome { fail failure_of(outcome) }
+  if call.response.status != 200 { fail Failure.refused(call.response.status) }
+
+  var piece = List<u8>()
+  while (call.next(edit piece) catch outcome { fail failure_of(outcome) }) { add(piece) }
+}
+
+// Writes a file over the version `replacing`, or where there's none. Returns the new ETag, if the
+// store gives it. If `source` fails, the store never gets a whole request.
+pub fn Store.upload<E>(
+  self,
+  path: Str,
+  replacing: Str?,
+  size: Int,
+  source: fn(edit Size) -> List<u8>? fails E,
+) -> Text? fails E | Failure {
+  condition: (Str, Str) = if replacing is some(etag) {
+    ("if-match", etag)
+  } else {
+    ("if-none-match", "*")
+  }
+
+  request = web.Request {
+    method: "PUT",
+    headers: [condition, ("content-type", "application/octet-stream")],
+  }
+
+  outcome = @api.upload(file_url(path), request, size, source: (edit offset) => source(edit offset))
+  multistatus.strong_etag(try require_status(outcome, [200, 201, 204]).header("etag"))
+}
+
+pub fn Store.delete(self, path: Str, etag: Str) {
+  @send_delete(file_url(path), [("if-match", etag)])
+}
+
+fn Store.send_delete(self, url: Url, headers: [(Str, Str)]) {
+  _ = require_status(@api.send(url, web.Request { method: "DELETE", headers }), [200, 204, 404])
+}
+
+// Renames the version `etag` of a file, or a folder if that's none. It never replaces anything.
+pub fn Store.rename(self, from: Str, to: Str, etag: Str?) {
+  @send_move(from, to, etag) catch failure {
+    if naming.key(from) != naming.key(to) or failure is not :changed | :refused(403) {
+      fail failure
+    }
+
+    // A store that ignores case finds the new name taken by the old one, so go by way of a third.
+    stopover = naming.labeled(from, "foldersync is renaming {random_mark()}")
+    @send_move(from, stopover, etag)
+    @send_move(stopover, to, none)
+  }
+}
+
+fn Store.send_move(self, from: Str, to: Str, etag: Str?) {
+  destination = @url + escaped(to)
+  var headers: List<(Str, Str)> = [("destination", destination), ("overwrite", "F")]
+  if etag is some(version) { headers.push(("if-match", version)) }
+  _ = require_status(@api.send(file_url(from), web.Request { method: "MOVE", headers }), [201, 204])
+}
+
+// A 405 means that the name is taken, most likely by the same folder from another computer.
+pub fn Store.make_folder(self, path: Str) {
+  outcome = @api.send(folder_url(path), web.Request { method: "MKCOL", effect: :repeatable })
+  if require_status(outcome, [201, 405]).status == 405 { _ = @list(path) }
+}
+
+// WebDAV deletes a folder with all that's in it, and another computer may add a file at any moment.
+// So the folder is first given a name that nobody else writes to, and only deleted if it's still
+// empty there.
+pub fn Store.remove_empty_folder(self, path: Str) {
+  members = @list(path) catch :missing { return }
+  if not members.is_empty() { fail Failure.changed }
+
+  aside = naming.labeled(path, "{removal_label} {random_mark()}")
+  @send_move(path, aside, none)
+  if not @list(aside).is_empty() {
+    @send_move(aside, path, none)
+    fail Failure.changed
+  }
+
+  @send_delete(folder_url(aside), [])
+}
+
+fn random_mark() -> Text { codec.hex(Random.bytes(4)) }
+
+fn escaped(path: Str) -> Text { path.split('/').map(name => name.percent_encode()).join("/") }
+
+fn file_url(path: Str) -> Url { web.object_path("/", path) else fail Failure.bad_name }
+
+fn folder_url(path: Str) -> Url {
+  if path.is_empty() { "/" } else { "{file_url(path)}/" }
+}
+
+fn require_status(outcome: web.SendResult, accepted: [u16]) -> web.Response {
+  if outcome is :response(response) and accepted.has(response.status) { return response }
+  fail failure_of(outcome)
+}
+
+fn failure_of(outcome: web.SendResult) -> Failure {
+  :response(response) = outcome else return :no_answer(outcome.describe())
+  match response.status {
+    404 => :missing
+    412 => :changed
+    else => :refused(response.status)
+  }
+}
