@@ -1,0 +1,95 @@
+// The local folder. Every access goes through an `io.Folder`, which follows no link and can't leave
+// the folder, whatever names the store sends.
+import codec
+import file_details
+import io
+import sha256 { Sha256 }
+import ./survey { Item, Survey }
+import ./tree { Digest }
+
+// A file's times may not move if it's written again within one tick of the disk's clock, which is
+// this long on FAT.
+const longest_tick = 2s
+
+pub type LocalFolder { root: io.Folder, lock: io.Lock }
+
+// Fails with `busy` if another run has the folder.
+pub fn open(path: Path) -> LocalFolder {
+  root = io.Folder.open_to_edit(path)
+  lock = root.lock(wait: 0s)
+  LocalFolder { root, lock }
+}
+
+// A file is only read if `known` has no digest for its path and stamp.
+pub fn LocalFolder.survey(self, known: fn(Str, Str) -> Digest?) -> Survey {
+  var found = Survey {}
+  entries = @root.walk("", path => survey.can_sync_name(path), on_failure: (path, e) => {
+    if path.is_empty() { fail e }
+    found.skip(path, reason(e))
+  })
+
+  for entry in entries {
+    path = entry.name
+    if found.items.has(path) or found.skip_by_name(path) { continue }
+    match entry.stat.kind {
+      :folder => found.items[path] = Item { entry: :folder }
+      :file => {
+        item = @examine(path, known) catch e {
+          found.skip(path, reason(e))
+          continue
+        }
+
+        found.items[path] = item
+      }
+      else => found.skip(path, "it isn't a regular file or a folder", is_failure: false)
+    }
+  }
+
+  found
+}
+
+fn LocalFolder.examine(self, path: Str, known: fn(Str, Str) -> Digest?) -> Item {
+  (stamp, is_settled) = @stamp(path)
+  if known(path, stamp) is some(digest) { return Item { entry: :file(digest), version: stamp } }
+
+  digest = @digest(path)
+  if @stamp(path).0 != stamp { fail @root.error(path, :changed) }
+  Item { entry: :file(digest), version: if is_settled { stamp } else { none } }
+}
+
+// Also returns whether the file is old enough that any further write is sure to change its stamp.
+// The stamp has the time of the last change, which a program can't put back as it can `modified`.
+fn LocalFolder.stamp(self, path: Str) -> (Text, Bool) {
+  file = file_details.metadata_in(@root, path) else fail @root.error(path, :missing)
+  stamp = "{file.size} {file.modified} {file.changed} {file.inode}"
+  (stamp, file.changed.moment() + longest_tick < Clock.now())
+}
+
+fn LocalFolder.digest(self, path: Str) -> Digest {
+  var hash = Sha256.new()
+  @root.open(path).read_with(piece => hash.add(piece))
+  codec.hex(hash.digest())
+}
+
+pub fn reason(e: io.Error) -> Text {
+  if e.reason is :changed { "it changed here during the run" } else { "{e.reason}" }
+}
+
+// A file that's being read for an upload.
+pub type Source { file: io.File, pub readonly size: Int, digest: Digest, hash: Sha256 }
+
+pub fn LocalFolder.source(self, path: Str, digest: Digest) -> Source {
+  file = @root.open(path)
+  Source { size: file.size(), file, digest, hash: Sha256.new() }
+}
+
+// Fails in place of giving the last piece, unless the bytes are the version that was planned. So
+// the store never gets a mix of two versions.
+pub fn Source.next(edit self, edit at: Size) -> List<u8>? {
+  piece = @file.next_at(edit at)
+  if piece is some(bytes) { @hash.add(bytes) }
+
+  is_last = piece is none or at >= @size
+  if is_last and codec.hex(@hash.digest()) != @digest { fail @file.error(:changed) }
+  piece
+}

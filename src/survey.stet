@@ -1,0 +1,48 @@
+// What a look at one side found.
+import system
+import ./naming
+import ./tree { Digest, Entry, Tree }
+
+// The folder, at the top of the synced one, that holds the record and downloads in progress.
+pub const own_folder = ".foldersync"
+
+// `version` is a mark that changes whenever a file does: its ETag in the store, or its stamp on the
+// disk. `download` names a copy of a store's file that's waiting in `own_folder`.
+pub data Item { entry: Entry, version: Text? = none, download: Text? = none }
+
+// `is_failure` is false for what's never synced, such as a link.
+pub data Skip { path: Text, why: Text, is_failure: Bool }
+
+pub data Survey { items: Map<Text, Item> = Map(), skips: List<Skip> = [] }
+
+pub fn Survey.tree(self) -> Tree {
+  Map.of_pairs(@items.map((path, item) => (copy path, copy item.entry)))
+}
+
+pub fn Survey.skip(edit self, path: Str, why: Str, is_failure: Bool = true) {
+  @items[path] = Item { entry: :skipped }
+  @skips.push(Skip { path, why, is_failure })
+}
+
+// Leaves out a path whose name can't be synced, and returns whether it did. Our own folder is left
+// out at any depth, since a subfolder may be synced with another store.
+pub fn Survey.skip_by_name(edit self, path: Str) -> Bool {
+  if is_own(path) {
+    @items[path] = Item { entry: :skipped }
+  } else if not is_utf8_name(path) {
+    @skip(path, "its name isn't UTF-8")
+  } else {
+    return false
+  }
+
+  true
+}
+
+pub fn can_sync_name(path: Str) -> Bool { not is_own(path) and is_utf8_name(path) }
+
+fn is_own(path: Str) -> Bool { naming.key(tree.name(path)) == own_folder }
+
+fn is_utf8_name(path: Str) -> Bool { system.raw_name_bytes(path) == path.bytes }
+
+expect can_sync_name("d/.hidden") and can_sync_name("café")
+expect not can_sync_name("d/.FolderSync") and not can_sync_name(system.decode_file_name([0xff]))
