@@ -1,9 +1,12 @@
 // The local folder. Every access goes through an `io.Folder`, which follows no link and can't leave
 // the folder, whatever names the store sends.
+part disk_changes
+
 import codec
 import file_details
 import io
 import sha256 { Sha256 }
+import ./naming
 import ./survey { Item, Survey }
 import ./tree { Digest }
 

@@ -53,3 +53,68 @@ test "only one run has the folder at a time" {
   _first = folder_with([])
   expect open("top") fails io.Error { reason: :busy, .. }
 }
+
+// ## Changes
+
+// A folder with the file "a", and the download "d" that could replace it.
+fn folder_with_download() -> LocalFolder {
+  folder = folder_with([("a", "old")])
+  folder.make_own_folders()
+  expect folder.receive("d", add => add("new")) == digest_of("new")
+  folder
+}
+
+fn replace_a(folder: LocalFolder) -> Text? {
+  folder.replace("d", "a", digest_of("old"), digest_of("new"), "T")
+}
+
+test "a replaced file keeps its permissions, and the old version is gone" {
+  Fs.supports_swaps = each(true, false)
+  folder = folder_with_download()
+  file_details.chmod("top/a", 0o700)
+
+  expect replace_a(folder) is none
+  expect io.read_text("top/a") == "new" and Fs.files.keys() == ["top/a"]
+  expect file_details.metadata("top/a", follow: false)?.mode == 0o700
+}
+
+test "a file that has changed since the survey isn't replaced, deleted or renamed over" {
+  folder = folder_with_download()
+  io.save("top/a", "edited")
+  io.save("top/b", "other")
+
+  expect replace_a(folder) fails io.Error { reason: :changed, .. }
+  expect folder.delete("a", digest_of("old"), "T") fails io.Error { reason: :changed, .. }
+  expect folder.add("d", "a") fails io.Error { reason: :exists, .. }
+  expect folder.rename("b", "a") fails io.Error { reason: :exists, .. }
+  expect io.read_text("top/a") == "edited"
+}
+
+test "a file that's open for writing is left for the next run" {
+  folder = folder_with_download()
+  _editor = io.open_to_write("top/a")
+  expect replace_a(folder) fails io.Error { reason: :busy, .. }
+  expect folder.delete("a", digest_of("old"), "T") fails io.Error { reason: :busy, .. }
+}
+
+test "of what a run that was cut off left held, only the planned versions are removed" {
+  folder = folder_with_download()
+  for text in ["old", "edited", "edited again"] {
+    Fs.files["top/{holding_path([digest_of("old")])}"] = copy text.bytes
+  }
+
+  kept = folder.recover("T").map(path => folder.root.read_text(path))
+  expect kept.sorted() == ["edited", "edited again"] and folder.root.list_names(held).is_empty()
+}
+
+test "a download that an earlier run finished isn't fetched again" {
+  expect folder_with_download().receive("d", add => add("never")) == digest_of("new")
+}
+
+test "a name's case can be changed on a disk that ignores case" {
+  Fs.ignores_case = true
+  folder = folder_with([("d/a", "one")])
+  folder.rename("d", "D")
+  folder.rename("D/a", "D/A")
+  expect io.list_names("top") == ["D"] and io.list_names("top/D") == ["A"]
+}

@@ -30,6 +30,9 @@ pub fn labeled(path: Str, label: Str) -> Text {
   tree.child(tree.parent(path), "{stem.first_bytes(room - extension.size)} ({label}){extension}")
 }
 
+// The name that something has for a moment, while just its case is being changed.
+pub fn stopover(path: Str, mark: Str) -> Text { labeled(path, "foldersync is renaming {mark}") }
+
 // Returns a path for a conflict copy of `path` whose key isn't in `taken`, and adds that key.
 pub fn conflict_copy(path: Str, today: Str, edit taken: Set<Text>) -> Text {
   claim not (old taken).has(key(result))

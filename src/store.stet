@@ -109,7 +109,7 @@ pub fn Store.rename(self, from: Str, to: Str, etag: Str?) {
     }
 
     // A store that ignores case finds the new name taken by the old one, so go by way of a third.
-    stopover = naming.labeled(from, "foldersync is renaming {random_mark()}")
+    stopover = naming.stopover(from, random_mark())
     @send_move(from, stopover, etag)
     @send_move(stopover, to, none)
   }

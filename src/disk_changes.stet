@@ -1,0 +1,132 @@
+// Changes to the local folder. The user may save a file at any moment, and a disk has no "replace
+// if unchanged". So an old version is first moved to `held`, where no save can reach it, and is
+// only removed if it's still the one that was planned for.
+part of disk
+
+const incoming = "{survey.own_folder}/incoming"
+
+// A file's name here lists the digests that are safe to remove, so that a later run can finish.
+const held = "{survey.own_folder}/held"
+
+// Call it before any other change.
+pub fn LocalFolder.make_own_folders(self) {
+  @root.make_folders(incoming, mode: 0o700)
+  @root.make_folders(held, mode: 0o700)
+}
+
+// Saves the download `name` from the bytes that `fill` adds, unless an earlier run left it whole.
+pub fn LocalFolder.receive<E>(
+  self,
+  name: Str,
+  fill: fn(fn([u8]) fails io.Error) fails E | io.Error,
+) -> Digest fails E | io.Error {
+  path = "{incoming}/{name}"
+  if not @root.exists(path) { @root.save_with(path, fill: fill) }
+  @digest(path)
+}
+
+pub fn LocalFolder.discard_downloads(self) { @root.remove_tree(incoming) }
+
+// Puts a download where there's no file.
+pub fn LocalFolder.add(self, download: Str, path: Str) {
+  @root.rename_new("{incoming}/{download}", path)
+}
+
+// Puts a download whose digest is `new` in place of the version `previous`. If the user saved the
+// file in the last instant, this returns the conflict copy that has their version.
+pub fn LocalFolder.replace(
+  self,
+  download: Str,
+  path: Str,
+  previous: Digest,
+  new: Digest,
+  today: Str,
+) -> Text? {
+  @require_version(path, previous)
+  staged = "{incoming}/{download}"
+  if not file_details.copy_permissions(@root.open(path), @root.open(staged)) {
+    fail @root.error(path, :denied)
+  }
+
+  holding = holding_path([previous, new])
+  @root.rename_new(staged, holding)
+  if not @root.swap(holding, path) {
+    // This disk can't swap, so the path is empty for a moment. A run that's cut off here leaves a
+    // deletion, which the store's edit beats.
+    displaced = holding_path([previous])
+    @root.rename_new(path, displaced)
+    @root.rename_new(holding, path)
+    return @release(displaced, path, today)
+  }
+
+  @release(holding, path, today)
+}
+
+// Deletes the version `previous`. If the user saved the file in the last instant, it's put back and
+// this fails, or if they saved it twice, this returns the conflict copy that has the first.
+pub fn LocalFolder.delete(self, path: Str, previous: Digest, today: Str) -> Text? {
+  @require_version(path, previous)
+  holding = holding_path([previous])
+  @root.rename_new(path, holding)
+  kept_at = try @release(holding, path, today)
+  if kept_at == path { fail @root.error(path, :changed) }
+  kept_at
+}
+
+// Finishes what earlier runs left in `held`, and returns the paths of any versions that had to be
+// kept. Their own paths aren't known any more.
+pub fn LocalFolder.recover(self, today: Str) -> List<Text> {
+  @root.list_names(held).filter_map(name => {
+    @release("{held}/{name}", naming.labeled("recovered", "conflict {today}"), today)
+  })
+}
+
+fn holding_path(removable: [Digest]) -> Text {
+  "{held}/{removable.join("-")}-{codec.hex(Random.bytes(8))}"
+}
+
+// Removes a held file if its name allows that. Otherwise moves it to `home`, or to a conflict copy
+// of that, and returns where.
+fn LocalFolder.release(self, holding: Str, home: Str, today: Str) -> Text? {
+  is_file = @root.stat(holding)?.kind == some(:file)
+  if is_file and tree.name(holding).split('-').has(@digest(holding)) {
+    @root.remove(holding, durable: false)
+    return none
+  }
+
+  var path = copy home, taken = Set<Text>()
+  loop {
+    @root.rename_new(holding, path) catch io.Error { reason: :exists, .. } {
+      path = naming.conflict_copy(home, today, edit taken)
+      continue
+    }
+
+    return path
+  }
+}
+
+// A program that has the file open would go on writing to the old version, so that's refused too.
+fn LocalFolder.require_version(self, path: Str, digest: Digest) {
+  if @root.is_open_for_writing(path) == some(true) { fail @root.error(path, :busy) }
+  if @digest(path) != digest { fail @root.error(path, :changed) }
+}
+
+// Renames a file or a folder, and never replaces anything.
+pub fn LocalFolder.rename(self, from: Str, to: Str) {
+  @root.rename_new(from, to) catch e {
+    if e.reason is not :exists or naming.key(from) != naming.key(to) { fail e }
+
+    // A disk that ignores case finds the new name taken by the old one, so go by way of a third.
+    stopover = naming.stopover(from, codec.hex(Random.bytes(4)))
+    @root.rename_new(from, stopover)
+    @root.rename_new(stopover, to)
+  }
+}
+
+pub fn LocalFolder.make_folder(self, path: Str) { @root.make_folders(path) }
+
+pub fn LocalFolder.remove_empty_folder(self, path: Str) {
+  if not @root.remove_folder_if_empty(path) and @root.exists(path) {
+    fail @root.error(path, :changed)
+  }
+}
