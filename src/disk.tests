@@ -54,6 +54,20 @@ test "only one run has the folder at a time" {
   expect open("top") fails io.Error { reason: :busy, .. }
 }
 
+test "the record reads back, and a damaged one isn't taken for a first sync" {
+  folder = folder_with([("a", "one")])
+  expect folder.load_record() is none
+
+  folder.make_own_folders()
+  synced = record.Synced { digest: digest_of("one"), etag: `"1"` }
+  saved = Record { store: "url", paths: Map.of_pairs([("a", synced), ("just deleted", synced)]) }
+  folder.save_record(saved, previous: Record { store: "url" })
+  expect folder.load_record() == saved
+
+  Fs.files["top/{record_file}"].truncate(30)
+  expect folder.load_record() fails json.Error { .. }
+}
+
 // ## Changes
 
 // A folder with the file "a", and the download "d" that could replace it.

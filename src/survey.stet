@@ -19,6 +19,10 @@ pub fn Survey.tree(self) -> Tree {
   Map.of_pairs(@items.map((path, item) => (copy path, copy item.entry)))
 }
 
+pub fn Survey.skipped_paths(self) -> Set<Text> {
+  Set.of(@items.filter((_, item) => item.entry is :skipped).keys())
+}
+
 pub fn Survey.skip(edit self, path: Str, why: Str, is_failure: Bool = true) {
   @items[path] = Item { entry: :skipped }
   @skips.push(Skip { path, why, is_failure })
