@@ -22,6 +22,9 @@ pub fn Failure.message(self) -> Text {
   }
 }
 
+// How many calls a run has under way at once.
+pub const max_calls = 8
+
 // A folder that a run was cut off from removing has this in its name.
 pub const removal_label = "foldersync is removing"
 
@@ -41,9 +44,11 @@ pub fn Store.list(self, folder: Str) -> List<Member> {
   multistatus.members(reply.body, @href + escaped(folder)) catch e { fail Failure.bad_reply(e.why) }
 }
 
-pub fn Store.is_answering(self) -> Bool {
-  _ = @describe("", depth: "0") catch _ { return false }
-  true
+// Tells an outage from trouble with one file, such as a store that hangs up on a large upload.
+pub fn Store.is_down(self, failure: Failure) -> Bool {
+  if failure is not :no_answer(_) | :refused(401 | 500..=599) { return false }
+  _ = @describe("", depth: "0") catch _ { return true }
+  false
 }
 
 fn Store.describe(self, folder: Str, depth: Str) -> web.Response {

@@ -1,0 +1,147 @@
+// Finds out what's in the store. An ETag only says whether a file has changed, so one that the
+// record doesn't account for is downloaded, to learn its digest. The plan will usually want that
+// copy.
+import codec
+import io
+import sha256
+import tasks
+import ./disk { LocalFolder }
+import ./multistatus { Member }
+import ./record { Record }
+import ./store { Store }
+import ./survey { Item, Survey }
+import ./tree { Digest }
+
+data File { path: Text, etag: Text, size: Int }
+
+type Listing = listed(List<Member>) | unlisted(why: Text)
+type Fetch = fetched(Item) | unfetched(why: Text)
+
+// It fails if the top folder can't be listed, or the store stops answering. Anything else that
+// can't be read is skipped, and so is what's at the paths in `left_out`.
+pub fn take_survey(
+  remote: Store,
+  folder: LocalFolder,
+  last: Record,
+  left_out: Set<Text>,
+) -> Survey {
+  var found = Survey {}, unknown = List<File>()
+  files = list_files(remote, left_out, edit found)
+  renamed = renamed_digests(files, last)
+  for file in files {
+    if (last.digest_by_etag(file.path, file.etag) else renamed.get(file.etag)) is some(digest) {
+      found.items[file.path] = Item { entry: :file(digest), version: file.etag }
+    } else {
+      unknown.push(file)
+    }
+  }
+
+  fetches = tasks.map(unknown, max_tasks: store.max_calls, file => fetch(remote, folder, file))
+  for index, file in unknown {
+    match fetches[index] {
+      :fetched(item) => found.items[file.path] = item
+      :unfetched(why) => found.skip(file.path, why)
+    }
+  }
+
+  found
+}
+
+// Goes down a level at a time, since many stores refuse to list a whole tree. It adds everything
+// but the files that it returns to `found`.
+fn list_files(remote: Store, left_out: Set<Text>, edit found: Survey) -> List<File> {
+  var files = List<File>(), folders: List<Text> = [""]
+  while not folders.is_empty() {
+    level = replace(edit folders, [])
+    listings = tasks.map(level, max_tasks: store.max_calls, folder => list(remote, folder))
+    for index, folder in level {
+      members = match listings[index] {
+        :listed(members) => members
+        :unlisted(why) => {
+          found.skip(folder, why)
+          continue
+        }
+      }
+
+      for member in members {
+        path = tree.child(folder, member.name)
+        if found.skip_by_name(path) { continue }
+        if left_out.has(path) {
+          found.items[path] = Item { entry: :skipped }
+        } else if member.kind is :folder {
+          found.items[path] = Item { entry: :folder }
+          folders.push(path)
+        } else if (member.kind, member.etag, member.size) is (:file, some(etag), some(size)) {
+          files.push(File { path, etag, size })
+        } else {
+          found.skip(path, "the store gives no size or no strong ETag for it")
+        }
+      }
+    }
+  }
+
+  files
+}
+
+fn list(remote: Store, folder: Str) -> Listing {
+  members = remote.list(folder) catch failure {
+    if folder.is_empty() or remote.is_down(failure) { fail failure }
+    return :unlisted(failure.message())
+  }
+
+  :listed(members)
+}
+
+fn fetch(remote: Store, folder: LocalFolder, file: File) -> Fetch {
+  name = download_name(remote, file.path, file.etag)
+  digest = folder.receive(name, add => {
+    var received = 0
+    remote.download(file.path, file.etag, piece => {
+      received += piece.size
+      if received > file.size {
+        fail store.Failure.bad_reply("the file is longer than was listed")
+      }
+
+      add(piece)
+    })
+
+    if received < file.size { fail store.Failure.bad_reply("the file was cut short") }
+  }) catch e {
+    return match e {
+      io.Error(error) => :unfetched(disk.reason(error))
+      store.Failure(failure) => if remote.is_down(failure) {
+        fail failure
+      } else {
+        :unfetched(failure.message())
+      }
+    }
+  }
+
+  :fetched(Item { entry: :file(digest), version: file.etag, download: name })
+}
+
+pub fn download_name(remote: Store, path: Str, etag: Str) -> Text {
+  codec.hex(sha256.sha256("{remote.url}\0{path}\0{etag}"))
+}
+
+// Finds the files that were renamed in the store, by their ETags, which saves downloading them.
+// Unrelated files may share a short ETag, such as a counter or a size and a time. So one only
+// counts if it looks like a hash, and has left its one old path for one new one.
+fn renamed_digests(files: [File], last: Record) -> Map<Text, Digest> {
+  var holders = Map<Text, Int>(), digests = Map<Text, Digest>()
+  for file in files { holders.increment(file.etag) }
+
+  listed = Set.of(files.map(file => copy file.path))
+  for path, synced in last.paths {
+    (some(etag), some(digest)) = (synced.etag, synced.digest) else continue
+    holders.increment(etag)
+    if looks_like_hash(etag) and not listed.has(path) { digests[etag] = digest }
+  }
+
+  digests.filter((etag, _) => holders[etag] == 2)
+}
+
+fn looks_like_hash(etag: Str) -> Bool {
+  digits = etag.trim_chars("\"")
+  digits.size >= 32 and digits.bytes.all(byte => byte.to_digit(16) is not none)
+}
