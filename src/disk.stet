@@ -26,7 +26,7 @@ pub fn open(path: Path) -> LocalFolder {
   LocalFolder { root, lock }
 }
 
-const record_file = "{survey.own_folder}/record.json"
+pub const record_file = "{survey.own_folder}/record.json"
 
 // Returns none before the first sync.
 pub fn LocalFolder.load_record(self) -> Record? {

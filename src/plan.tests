@@ -1,4 +1,3 @@
-import ./naming
 import ./tree { Entry, Side, Tree }
 
 // Reads a tree such as "a=1 d/b=2 empty/ link!". The folders above an entry are implied.

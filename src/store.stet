@@ -106,8 +106,19 @@ fn Store.send_delete(self, url: Url, headers: [(Str, Str)]) {
   _ = require_status(@api.send(url, web.Request { method: "DELETE", headers }), [200, 204, 404])
 }
 
-// Renames the version `etag` of a file, or a folder if that's none. It never replaces anything.
-pub fn Store.rename(self, from: Str, to: Str, etag: Str?) {
+// Renames the version `etag` of a file. Returns that ETag if the file still has it, since a store
+// may give it a new one, which couldn't be told from another computer's edit.
+pub fn Store.rename_file(self, from: Str, to: Str, etag: Str) -> Text? {
+  @rename(from, to, etag)
+  :response(response) = @api.send(file_url(to), web.Request { method: "HEAD" }) else return none
+  current = multistatus.strong_etag(try response.header("etag"))
+  if response.status == 200 and current == etag { current } else { none }
+}
+
+pub fn Store.rename_folder(self, from: Str, to: Str) { @rename(from, to, none) }
+
+// It never replaces anything.
+fn Store.rename(self, from: Str, to: Str, etag: Str?) {
   @send_move(from, to, etag) catch failure {
     if naming.key(from) != naming.key(to) or failure is not :changed | :refused(403) {
       fail failure

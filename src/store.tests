@@ -33,15 +33,24 @@ test "an upload names the version that it replaces, or says that there's none" {
 }
 
 test "a download, a deletion and a rename each name their version" {
-  var http = web.FakeHttp { replies: [web.reply(200, "one"), web.reply(204), web.reply(201)] }
+  var http = web.FakeHttp {
+    replies: [
+      web.reply(200, "one"),
+      web.reply(204),
+      web.reply(201),
+      web.reply(200, headers: [("etag", `"1"`)]),
+    ],
+  }
+
   var received = List<u8>()
   with Http = edit http {
     example().download("a", `"1"`, piece => received.extend(piece))
     example().delete("a", `"1"`)
-    example().rename("a", "d/b c", `"1"`)
+    expect example().rename_file("a", "d/b c", `"1"`) == `"1"`
   }
 
-  expect received == "one".bytes and http.sent.all(request => request.header("if-match") == `"1"`)
+  expect received == "one".bytes
+    and http.sent[..3].all(request => request.header("if-match") == `"1"`)
   expect http.sent[2].header("destination") == "https://store.example/dav/d/b%20c"
   expect http.sent[2].header("overwrite") == "F"
 }

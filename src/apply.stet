@@ -1,0 +1,211 @@
+// Carries out a plan's steps, and reports each one.
+import io
+import tasks
+import ./disk { LocalFolder }
+import ./plan { Step, Transfer }
+import ./record { Record }
+import ./report { Tally }
+import ./store { Store }
+import ./store_survey
+import ./survey { Item, Survey }
+import ./tree { Digest, Side }
+
+// What the steps act on. `today` goes in the names of conflict copies.
+pub data Sides { folder: read LocalFolder, store: read Store, today: Text }
+
+// The surveys are kept up to date as steps succeed. `unsettled` has the paths of those that didn't.
+pub data Progress {
+  local: Survey,
+  remote: Survey,
+  record: Record,
+  unsettled: Set<Text> = Set(),
+  tally: Tally = Tally.new(),
+}
+
+type Outcome =
+  | not_tried
+  | done(version: Text?)  // With the mark of the file that was written or renamed, if that's known.
+  | rescued(copy_path: Text)  // It was done, but met a save that's now in a conflict copy.
+  | failed
+
+data Job { step: Step, outcome: Outcome = :not_tried }
+
+// A step that fails holds up only those that depend on it. But if the store stops answering, this
+// fails, and `progress` has what was done until then.
+pub fn take_steps(sides: Sides, edit progress: Progress, steps: [Step]) {
+  for path in sides.folder.recover(sides.today) {
+    Console.print(report.rescued(path))
+    progress.tally.add_rescue()
+    progress.unsettled.add(path)
+  }
+
+  for batch in batches(steps) {
+    var jobs = batch.map(step => Job { step }), outage: store.Failure? = none
+    tasks.each(
+      edit jobs,
+      max_tasks: store.max_calls,
+      (_, job) => run(sides, progress, edit job),
+    ) catch failure {
+      outage = failure
+    }
+
+    for job in jobs { progress.note(job) }
+    if outage is some(failure) { fail failure }
+  }
+}
+
+// Groups the steps that can run at once: deletions of files that follow each other, and transfers.
+fn batches(steps: [Step]) -> List<List<Step>> {
+  var groups = List<List<Step>>()
+  for index, step in steps {
+    joins = index > 0
+      and (steps[index - 1].action, step.action) is (:delete(_), :delete(_))
+        | (:write(_), :write(_))
+    if not joins { groups.push([]) }
+    groups[groups.size - 1].push(step)
+  }
+
+  groups
+}
+
+fn run(sides: Sides, progress: Progress, edit job: Job) fails store.Failure {
+  step = job.step
+  if paths_of(step).any(path => tree.is_within(path, progress.unsettled)) { return }
+
+  job.outcome = :failed
+  job.outcome = match step.side {
+    :local => change_here(sides, progress, step)
+    :remote => change_store(sides, progress, step)
+  } catch e {
+    match e {
+      io.Error(error) => io.print_error(report.failed(step, disk.reason(error)))
+      store.Failure(failure) => {
+        io.print_error(report.failed(step, failure.message()))
+        if sides.store.is_down(failure) { fail failure }
+      }
+    }
+
+    return
+  }
+
+  Console.print(report.done(step))
+  if job.outcome is :rescued(path) { Console.print(report.rescued(path)) }
+}
+
+fn paths_of(step: Step) -> List<Str> {
+  if step.action is :move(to) | :set_aside(to, _) { [step.path, to] } else { [step.path] }
+}
+
+fn change_here(sides: Sides, progress: Progress, step: Step) -> Outcome {
+  folder = sides.folder
+  path = step.path
+  var rescue: Text? = none
+  match step.action {
+    :move(to) | :set_aside(to, _) => folder.rename(path, to)
+    :delete(digest) => rescue = folder.delete(path, digest, sides.today)
+    :remove_folder => folder.remove_empty_folder(path)
+    :make_folder => folder.make_folder(path)
+    :write(transfer) => {
+      download = fetch(sides, progress.remote, path, transfer.digest)
+      if transfer.replaces is some(previous) {
+        rescue = folder.replace(download, path, previous, transfer.digest, sides.today)
+      } else {
+        folder.add(download, path)
+      }
+    }
+  }
+
+  if rescue is some(copy_path) { :rescued(copy_path) } else { :done(none) }
+}
+
+// Returns the name of a download of the store's file. The survey has made most of them already.
+fn fetch(sides: Sides, remote: Survey, path: Str, digest: Digest) -> Text {
+  if remote.items.get(path)?.download is some(name) { return name }
+
+  etag = etag_of(remote, path, digest)
+  name = store_survey.download_name(sides.store, path, etag)
+  received = sides.folder.receive(name, add => sides.store.download(path, etag, add))
+  if received != digest { fail store.Failure.changed }
+  name
+}
+
+fn change_store(sides: Sides, progress: Progress, step: Step) -> Outcome {
+  path = step.path
+  match step.action {
+    :move(to) | :set_aside(to, _) => {
+      item = progress.remote.items[path]
+      if item.entry is :file(digest) {
+        return :done(sides.store.rename_file(path, to, etag_of(progress.remote, path, digest)))
+      }
+
+      sides.store.rename_folder(path, to)
+    }
+    :delete(digest) => sides.store.delete(path, etag_of(progress.remote, path, digest))
+    :remove_folder => sides.store.remove_empty_folder(path)
+    :make_folder => sides.store.make_folder(path)
+    :write(transfer) => return :done(upload(sides, progress.remote, path, transfer))
+  }
+
+  :done(none)
+}
+
+fn upload(sides: Sides, remote: Survey, path: Str, transfer: Transfer) -> Text? {
+  replacing = transfer.replaces.map(previous => etag_of(remote, path, previous))
+  var source = sides.folder.source(path, transfer.digest)
+  size = source.size
+  sides.store.upload(path, replacing, size, (edit offset) => source.next(edit offset))
+}
+
+// The ETag under which the store is known to have that version. A rename may have changed it.
+fn etag_of(remote: Survey, path: Str, digest: Digest) -> Text {
+  if remote.items.get(path) is some(Item { entry: :file(known), version: some(etag), .. })
+      and known == digest {
+    return etag
+  }
+
+  fail store.Failure.changed
+}
+
+fn Progress.survey(self, side: Side) -> edit Survey {
+  match side {
+    :local => @local
+    :remote => @remote
+  }
+}
+
+fn Progress.note(edit self, job: Job) {
+  step = job.step
+  match job.outcome {
+    :not_tried | :failed => for path in paths_of(step) { @unsettled.add(path) }
+    :done(version) => @note_done(step, version)
+    :rescued(copy_path) => {
+      @note_done(step, none)
+      @tally.add_rescue()
+      @unsettled.add(copy_path)
+    }
+  }
+}
+
+fn Progress.note_done(edit self, step: Step, version: Text?) {
+  @tally.add(step)
+  path = step.path
+  edit items = @survey(step.side).items
+  match step.action {
+    :move(to) | :set_aside(to, _) => {
+      is_folder = items[path].entry is :folder
+      items[path].version = version
+      tree.move(edit items, path, to)
+      if is_folder { tree.move_contents(edit items, path, to) }
+      if step.action is :move(_) {
+        tree.move(edit @record.paths, path, to)
+        if is_folder { tree.move_contents(edit @record.paths, path, to) }
+      }
+    }
+    :delete(_) | :remove_folder => items.swap_remove(path)
+    :make_folder => items[path] = Item { entry: :folder }
+    :write(transfer) => {
+      items[path] = Item { entry: :file(transfer.digest), version }
+      if step.side is :local { @remote.items[path].download = none }
+    }
+  }
+}

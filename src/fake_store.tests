@@ -1,0 +1,147 @@
+// A WebDAV store in memory, for the tests that run the real main.
+import codec
+import sha256
+import server/scenarios { FakeResponse, PeerRequest, Peers }
+
+pub data StoredFile { bytes: List<u8>, etag: Text }
+
+pub shared data FakeStore {
+  files: Map<Text, StoredFile> = Map(),
+  folders: Set<Text> = Set.of([""]),
+  writes: Int = 0,
+  // Each request that was made, such as "PUT d/a".
+  requests: List<Text> = [],
+  // Ways in which real stores differ.
+  has_hash_etags: Bool = true,
+  gives_etag_for_put: Bool = true,
+  keeps_etag_on_move: Bool = true,
+  ignores_case: Bool = false,
+  // Another computer writes this path and text just before the first request that starts so.
+  intrusion: (Text, Text, Text)? = none,
+  // Requests that get this status in place of an answer.
+  refusals: Map<Text, Int> = Map(),
+}
+
+pub FakeStore is Peers {
+  fn respond(edit self, request: PeerRequest) -> FakeResponse {
+    expect request.route[1] == "dav"
+    method = request.route[0]
+    path = @spelling(request.route[2..].join("/"))
+    summary = "{method} {path}"
+    @requests.push(summary)
+    if @refusals.get(summary) is some(code) { return status(code) }
+    if @intrusion is some((before, target, text)) and summary.starts_with(before) {
+      @put(copy target, copy text)
+      @intrusion = none
+    }
+
+    etag = @files.get(path).map(file => copy file.etag)
+    exists = etag is not none or @folders.has(path)
+    if not exists and method is not "PUT" | "MKCOL" { return status(404) }
+    if request.header("if-match") is some(wanted) and etag != wanted { return status(412) }
+    if request.header("if-none-match") == "*" and exists { return status(412) }
+
+    match method {
+      "PROPFIND" => @list(path, request.header("depth") == "1")
+      "GET" | "HEAD" => {
+        file = @files.get(path) else return status(405)
+        FakeResponse { headers: [("etag", file.etag)], binary_body: file.bytes }
+      }
+      "PUT" => {
+        if @folders.has(path) or not @folders.has(parent(path)) { return status(409) }
+        @put(path, request.binary_body else request.body.bytes)
+        headers: List<(Text, Text)> = if @gives_etag_for_put {
+          [("etag", @files[path].etag)]
+        } else {
+          []
+        }
+
+        FakeResponse { status: 201, headers }
+      }
+      "MKCOL" => {
+        if exists { return status(405) }
+        if not @folders.has(parent(path)) { return status(409) }
+        @folders.add(path)
+        status(201)
+      }
+      "DELETE" => {
+        @remove(path)
+        status(204)
+      }
+      "MOVE" => @answer_move(path, request)
+      else => status(405)
+    }
+  }
+}
+
+fn status(code: Int) -> FakeResponse { FakeResponse { status: code, body: "" } }
+
+fn parent(path: Str) -> Str { path[..path.find_last('/') else 0] }
+
+fn is_at_or_below(path: Str, top: Str) -> Bool { path == top or path.starts_with("{top}/") }
+
+fn FakeStore.spelling(self, path: Str) -> Text {
+  if not @ignores_case { return path }
+  (@files.keys() + @folders.keys()).first_where(known => known.equals_no_case_ascii(path)) else path
+}
+
+fn FakeStore.new_etag(edit self) -> Text {
+  @writes += 1
+  if @has_hash_etags { "\"{codec.hex(sha256.sha256("{@writes}"))}\"" } else { "\"{@writes}\"" }
+}
+
+// Makes the folders above it too.
+pub fn FakeStore.put(edit self, path: Str, bytes: [u8]) {
+  var folder = parent(path)
+  while @folders.add(folder) { folder = parent(folder) }
+  etag = @new_etag()
+  @files[path] = StoredFile { bytes, etag }
+}
+
+pub fn FakeStore.remove(edit self, path: Str) {
+  @files.retain((other, _) => not is_at_or_below(other, path))
+  @folders.retain(other => not is_at_or_below(other, path))
+}
+
+pub fn FakeStore.move(edit self, from: Str, to: Str) {
+  for path in @folders.keys().filter(other => is_at_or_below(other, from)) {
+    @folders.swap_remove(path)
+    @folders.add("{to}{path[from.size..]}")
+  }
+
+  for path in @files.keys().filter(other => is_at_or_below(other, from)) {
+    var file = @files.swap_remove(path) else panic("it was just listed")
+    if not @keeps_etag_on_move { file.etag = @new_etag() }
+    @files["{to}{path[from.size..]}"] = file
+  }
+}
+
+fn FakeStore.answer_move(edit self, from: Str, request: PeerRequest) -> FakeResponse {
+  expect request.header("overwrite") == "F"
+  (_, some(escaped)) =
+    (request.header("destination") else "").cut_text("/dav/") else return status(400)
+  to = @spelling(escaped.percent_decode() else return status(400))
+  if @files.has(to) or @folders.has(to) { return status(412) }
+  if not @folders.has(parent(to)) { return status(409) }
+  @move(from, to)
+  status(201)
+}
+
+fn FakeStore.list(self, folder: Str, has_members: Bool) -> FakeResponse {
+  var body = "<d:multistatus xmlns:d=\"DAV:\">"
+  for path in (@folders.keys() + @files.keys()).sorted() {
+    if path != folder and not (has_members and parent(path) == folder) { continue }
+    properties = if @files.get(path) is some(file) {
+      "<d:resourcetype/><d:getetag>{file.etag}</d:getetag>"
+        + "<d:getcontentlength>{file.bytes.size}</d:getcontentlength>"
+    } else {
+      "<d:resourcetype><d:collection/></d:resourcetype>"
+    }
+
+    href = path.split('/').map(name => name.percent_encode()).join("/")
+    body += "<d:response><d:href>/dav/{href}</d:href><d:propstat><d:prop>{properties}</d:prop>"
+    body += "<d:status>HTTP/1.1 200 OK</d:status></d:propstat></d:response>"
+  }
+
+  FakeResponse { status: 207, body: body + "</d:multistatus>" }
+}

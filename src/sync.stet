@@ -1,0 +1,71 @@
+// One run: look at both sides, plan, carry the plan out, and record what now agrees.
+import io
+import time
+import ./apply { Progress, Sides }
+import ./disk { LocalFolder }
+import ./plan
+import ./record { Record }
+import ./report
+import ./store { Store }
+import ./store_survey
+import ./survey { Survey }
+import ./tree { Side, Tree }
+
+pub type Ending = in_sync | unfinished
+
+// `last` is the record of the last sync.
+pub fn run(folder: LocalFolder, remote_store: Store, last: Record) -> Ending {
+  folder.make_own_folders()
+  local = folder.survey((path, stamp) => last.digest_by_stamp(path, stamp))
+  remote = store_survey.take_survey(remote_store, folder, last, local.skipped_paths())
+  report_skips(local, :local)
+  report_skips(remote, :remote)
+
+  today = "{time.date(Clock.now())}"
+  steps = plan.steps(base_tree(last, remote), local.tree(), remote.tree(), today)
+
+  var progress = Progress { local, remote, record: last }, outage: store.Failure? = none
+  apply.take_steps(
+    Sides { folder, store: remote_store, today },
+    edit progress,
+    steps,
+  ) catch store.Failure(failure) {
+    outage = failure
+  }
+
+  progress.record.update(progress.local, progress.remote)
+  if progress.record != last { folder.save_record(progress.record, previous: last) }
+
+  // After an outage the downloads stay, so that the next run needn't fetch them again.
+  if outage is some(failure) { fail failure }
+  report_comparisons(progress.remote)
+  folder.discard_downloads()
+  Console.print(progress.tally.summary())
+
+  has_failed_skip = (progress.local.skips + progress.remote.skips).any(skip => skip.is_failure)
+  if has_failed_skip or not progress.unsettled.is_empty() { :unfinished } else { :in_sync }
+}
+
+// A folder that some run was cut off from removing counts as deleted here. So it goes, unless a
+// file has slipped into it.
+fn base_tree(last: Record, remote: Survey) -> Tree {
+  var base = last.tree()
+  for path, item in remote.items {
+    if item.entry is :folder and tree.name(path).contains(store.removal_label) {
+      base[path] = :folder
+    }
+  }
+
+  base
+}
+
+fn report_skips(found: Survey, side: Side) {
+  for skip in found.skips { io.print_error(report.skipped(skip, side)) }
+}
+
+// A download that no step used was a transfer too.
+fn report_comparisons(remote: Survey) {
+  for path, item in remote.items {
+    if item.download is not none { Console.print(report.compared(path)) }
+  }
+}
