@@ -12,16 +12,24 @@ import ./disk
 import ./record { Record }
 import ./store { Store }
 import ./sync
+import ./verdict
 
 // Syncs FOLDER both ways with the WebDAV folder at URL. To sign in, set FOLDERSYNC_TOKEN, or
 // FOLDERSYNC_USER and FOLDERSYNC_PASSWORD.
-data Options { folder: cli.File, url: cli.Setting }
+data Options {
+  folder: cli.File,
+  url: cli.Setting,
+  max_delete: verdict.Percent = 50,  // change nothing if more than this share of files would go
+}
 
-Options is cli.Cli { folder as "FOLDER", url as "URL" }
+Options is cli.Cli {
+  folder as "FOLDER", url as "URL", max_delete as "--max-delete PERCENT"
+}
 
 table Exit     | code: u8 {
   unfinished   | 1
   cannot_start | 2
+  stopped      | 3
 }
 
 // Ends the run with a message for the user.
@@ -68,7 +76,7 @@ fn run(options: Options) {
   }
 
   last = last_record(folder, remote)
-  ending = sync.run(folder, remote, last) catch e {
+  ending = sync.run(folder, remote, last, options.max_delete) catch e {
     message = match e {
       io.Error(cause) => "{cause}"
       store.Failure(:missing) => "the store has no folder at {remote.url}"
@@ -80,6 +88,12 @@ fn run(options: Options) {
 
   match ending {
     :in_sync => {}
+    :stopped(deletions) => fail Stop {
+      exit: :stopped,
+      message: "nothing was changed, because this run would delete {deletions} of "
+        + "{last.file_count().with_noun("file", "files")}, which is over {options.max_delete}%. "
+        + "If that's right, run it with a higher --max-delete",
+    }
     :unfinished => fail Stop {
       exit: :unfinished,
       message: "not everything is in sync yet, so run it again",

@@ -1,6 +1,8 @@
 // These tests run the real main on a simulated machine, against a fake store. The folders "one" and
 // "two" stand for two computers, and each test begins on 2027-03-01.
-import server/scenarios { CommandResult, Peers, main_host, peer_address, run_command, write_file }
+import server/scenarios {
+  CommandResult, Peers, main_host, peer_address, read_file, run_command, write_file,
+}
 import ./fake_store { FakeStore }
 
 with scenarios, Peers = FakeStore {}
@@ -111,5 +113,51 @@ test "edits, additions and deletions reach the other computer" {
     expect synced("two")
       == ["delete d/ (here)", "delete d/e (here)", "download a (edited)", "download new (added)"]
     expect_everywhere("a=edited b=2 c=3 new=")
+  })
+}
+
+// ## The limit on deletions
+
+test "a run that would delete too much changes nothing, not even by its harmless steps" {
+  with_synced("a=1 b=2 c=3 d=4 e=5", () => {
+    by_hand(machine => for name in ["a", "b"] { machine.remove("one/{name}") })
+    write_file("one/mine", "6")
+    Peers.remove("c")
+    Peers.put("theirs", "7")
+    before = (contents("one"), stored(), read_file("one/.foldersync/record.json"))
+
+    expect sync_folder("one") == CommandResult {
+      exit_code: 3,
+      stdout: """
+        withheld  delete a (in the store)
+        withheld  delete b (in the store)
+        withheld  delete c (here)
+
+        """,
+      stderr: "foldersync: nothing was changed, because this run would delete 3 of 5 files, which is "
+        + "over 50%. If that's right, run it with a higher --max-delete\n",
+    }
+
+    expect sync_folder("one", "--max-delete 59").exit_code == 3
+    expect (contents("one"), stored(), read_file("one/.foldersync/record.json")) == before
+
+    _ = synced("one", "--max-delete 60")
+    expect contents("one") == "d=4 e=5 mine=6 theirs=7" and stored() == contents("one")
+  })
+}
+
+test "a store that has been emptied doesn't empty the folder" {
+  with_synced("a=1 d/b=2", () => {
+    for path in ["a", "d"] { Peers.remove(path) }
+    expect sync_folder("one", "--max-delete 99").exit_code == 3
+    expect contents("one") == "a=1 d/ d/b=2"
+  })
+}
+
+test "renames aren't deletions" {
+  with_synced("d/a=1 d/b=2", () => {
+    by_hand(machine => machine.rename("one/d", "one/e"))
+    for folder in ["one", "two"] { _ = synced(folder, "--max-delete 0") }
+    expect_everywhere("e/ e/a=1 e/b=2")
   })
 }

@@ -29,6 +29,10 @@ pub fn done(step: Step) -> Text {
 
 pub fn failed(step: Step, why: Str) -> Text { line("failed", "{verb(step)} {step.path}: {why}") }
 
+pub fn withheld(step: Step) -> Text {
+  line("withheld", "{verb(step)} {step.path} ({place_of(step.side)})")
+}
+
 pub fn skipped(skip: Skip, side: Side) -> Text {
   line("skipped", "{skip.path} ({place_of(side)}): {skip.why}")
 }

@@ -3,18 +3,20 @@ import io
 import time
 import ./apply { Progress, Sides }
 import ./disk { LocalFolder }
-import ./plan
+import ./plan { Step }
 import ./record { Record }
 import ./report
 import ./store { Store }
 import ./store_survey
 import ./survey { Survey }
 import ./tree { Side, Tree }
+import ./verdict { Percent }
 
-pub type Ending = in_sync | unfinished
+pub type Ending = in_sync | unfinished | stopped(deletions: Size)
 
-// `last` is the record of the last sync.
-pub fn run(folder: LocalFolder, remote_store: Store, last: Record) -> Ending {
+// `last` is the record of the last sync, and `max_delete` the share of its files that may be
+// deleted.
+pub fn run(folder: LocalFolder, remote_store: Store, last: Record, max_delete: Percent) -> Ending {
   folder.make_own_folders()
   local = folder.survey((path, stamp) => last.digest_by_stamp(path, stamp))
   remote = store_survey.take_survey(remote_store, folder, last, local.skipped_paths())
@@ -23,23 +25,29 @@ pub fn run(folder: LocalFolder, remote_store: Store, last: Record) -> Ending {
 
   today = "{time.date(Clock.now())}"
   steps = plan.steps(base_tree(last, remote), local.tree(), remote.tree(), today)
-
-  var progress = Progress { local, remote, record: last }, outage: store.Failure? = none
-  apply.take_steps(
-    Sides { folder, store: remote_store, today },
-    edit progress,
-    steps,
-  ) catch store.Failure(failure) {
-    outage = failure
+  deletions = steps.filter(step => step.action is :delete(_))
+  if verdict.deletes_too_much(deletions.size, last.file_count(), max_delete) {
+    for step in deletions { Console.print(report.withheld(step)) }
+    folder.discard_downloads()
+    return :stopped(deletions.size)
   }
 
+  sides = Sides { folder, store: remote_store, today }
+  carry_out(sides, Progress { local, remote, record: last }, steps, last)
+}
+
+// Every change to the user's files, the store and the record is made from here.
+fn carry_out(sides: Sides, take progress: Progress, steps: [Step], last: Record) -> Ending {
+  var outage: store.Failure? = none
+  apply.take_steps(sides, edit progress, steps) catch store.Failure(failure) { outage = failure }
+
   progress.record.update(progress.local, progress.remote)
-  if progress.record != last { folder.save_record(progress.record, previous: last) }
+  if progress.record != last { sides.folder.save_record(progress.record, previous: last) }
 
   // After an outage the downloads stay, so that the next run needn't fetch them again.
   if outage is some(failure) { fail failure }
   report_comparisons(progress.remote)
-  folder.discard_downloads()
+  sides.folder.discard_downloads()
   Console.print(progress.tally.summary())
 
   has_failed_skip = (progress.local.skips + progress.remote.skips).any(skip => skip.is_failure)
