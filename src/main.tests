@@ -1,8 +1,11 @@
 // These tests run the real main on a simulated machine, against a fake store. The folders "one" and
 // "two" stand for two computers, and each test begins on 2027-03-01.
+import file_details
+import sim
+import tasks
 import server/scenarios {
-  CommandResult, Peers, main_host, peer_address, read_file, read_file_bytes, run_command,
-  write_file,
+  CommandResult, Peers, checkpoint, main_host, peer_address, read_file, read_file_bytes,
+  run_command, set_peer, write_file,
 }
 import ./fake_store { FakeStore }
 
@@ -316,5 +319,165 @@ test "a name that some servers would take for .. is refused, and holds up nothin
     outcome = sync_folder("one")
     expect outcome.exit_code == 1 and stored() == "plain=1"
     expect outcome.stderr.lines()[0] == "failed    upload {name}: its name can't be put in a URL"
+  })
+}
+
+// ## Refusals
+
+test "a run that can't start says why, and changes nothing" {
+  with_synced("a=1", () => {
+    expect run_command("--help").stdout.contains("--max-delete PERCENT")
+    for arguments in [
+      "one",
+      "missing {url()}",
+      "one ftp://store/dav",
+      "one {url()}?a=1",
+      "one {url()} --max-delete 101",
+      "one {url()} --max-delete -1",
+      "one {url()}/other",
+    ] {
+      expect run_command(arguments).exit_code == 2
+    }
+
+    write_file("one/.foldersync/record.json", "\{")
+    outcome = sync_folder("one")
+    expect outcome.exit_code == 2
+      and outcome.stderr.contains("the record of the last sync is damaged")
+    expect Peers.requests.is_empty()
+  })
+}
+
+test "a store that's missing, down or won't let us in isn't taken for empty" {
+  with_synced("a=1", () => {
+    set_peer("store", each(:status(404), :status(401), :status(200), :status(503), :down, :stall))
+    expect sync_folder("one", "--max-delete 100").exit_code == 1 and contents("one") == "a=1"
+  })
+}
+
+test "the store gets the token or the password, and the user never sees it" {
+  with_synced("", () => {
+    (variables, expected) = each(
+      ("FOLDERSYNC_TOKEN=placeholder", "Bearer placeholder"),
+      ("FOLDERSYNC_USER=ann FOLDERSYNC_PASSWORD=placeholder", "Basic YW5uOnBsYWNlaG9sZGVy"),
+    )
+    since = checkpoint()
+    expect run_command("{variables} one {url()}")
+      == CommandResult { stdout: "Nothing was changed.\n" }
+    expect since.outgoing_calls("PROPFIND")[0].header("authorization") == expected
+  })
+}
+
+test "a file that the store refuses holds up no other, and is sent the next time" {
+  with_synced("", () => {
+    for name in ["a", "b", "d/c"] { write_file("one/{name}", "1") }
+    Peers.refusals = Map.of_pairs([("PUT a", 507), ("MKCOL d", 403)])
+    outcome = sync_folder("one")
+    expect outcome.exit_code == 1 and stored() == "b=1"
+    expect outcome.stderr.lines() == [
+      "failed    create d: the store answered with status 403",
+      "failed    upload a: the store answered with status 507",
+      "foldersync: not everything is in sync yet, so run it again",
+    ]
+
+    Peers.refusals.clear()
+    expect synced("one") == ["create d/ (in the store)", "upload a (added)", "upload d/c (added)"]
+  })
+}
+
+test "nothing in the store is written through a link, or into the record's folder" {
+  with_synced("", () => {
+    write_file("outside/a", "private")
+    by_hand(machine => file_details.make_symlink_below(machine, "one/link", "outside"))
+    Peers.put("link/a", "planted")
+    Peers.put(".foldersync/record.json", "planted")
+
+    expect sync_folder("one") == CommandResult {
+      stdout: "Nothing was changed.\n",
+      stderr: "skipped   link (here): it isn't a regular file or a folder\n",
+    }
+
+    expect read_file("outside/a") == "private"
+      and read_file("one/.foldersync/record.json") != "planted"
+  })
+}
+
+// ## Changes during a run
+
+// Syncs both computers until they have everything.
+fn settle() {
+  for folder in ["one", "two", "one"] { _ = synced(folder, "--max-delete 100") }
+  expect_everywhere(stored())
+}
+
+fn is_stored(text: Str) -> Bool { Peers.files.any((_, file) => file.bytes == text.bytes) }
+
+test "what another computer writes during a run is never overwritten or deleted" {
+  with_synced("edited=1 deleted=2 moved=3 d/old=4", () => {
+    for name in ["edited", "added"] { write_file("one/{name}", "my {name}") }
+    by_hand(machine => {
+      machine.remove("one/deleted")
+      machine.rename("one/moved", "one/there")
+      machine.remove_tree("one/d")
+    })
+
+    (before, path) = each(
+      ("PUT edited", "edited"),
+      ("PUT added", "added"),
+      ("DELETE deleted", "deleted"),
+      ("MOVE moved", "moved"),
+      ("MOVE moved", "there"),
+      ("DELETE d/old", "d/new"),
+      ("MOVE d", "d/new"),
+    )
+    Peers.intrusion = (before, path, "theirs")
+    expect sync_folder("one").exit_code == 1
+    expect Peers.files[path].bytes == "theirs".bytes
+
+    settle()
+    expect ["theirs", "my edited", "my added"].all(is_stored)
+  })
+}
+
+test "a file that the user saves at any moment of a run survives" {
+  set_time_limit(120s)
+  with_synced("a=1", () => {
+    if each(true, false) { Peers.put("a", "theirs") } else { Peers.remove("a") }
+    operation = each(1..=150)
+    (_, save) = sim.pause_at_file_operation(
+      operation,
+      1m,
+      () => sync_folder("one", "--max-delete 100"),
+      _ => write_file("one/a", "mine"),
+    )
+
+    if operation == 150 { expect save is none }  // So no operation was left out.
+    settle()
+    expect save is none or is_stored("mine")
+  })
+}
+
+test "two computers that sync at the same time lose nothing" {
+  set_time_limit(120s)
+  with_synced("a=1 d/b=2", () => {
+    write_file("one/a", "first")
+    write_file("one/d/c", "added")
+    write_file("two/a", "second")
+    by_hand(machine => machine.remove_tree("two/d"))
+
+    _ = simulate(only: [], () => tasks.map(["one", "two"], folder => sync_folder(folder)))
+    settle()
+    expect ["first", "second", "added"].all(is_stored)
+  })
+}
+
+test "a second run on the same folder is turned away" {
+  with_synced("", () => {
+    write_file("one/a", "1")
+    outcomes = tasks.map_index(2, _ => sync_folder("one"))
+    expect outcomes.any(outcome => outcome.exit_code == 0) and stored() == "a=1"
+    expect outcomes.has(CommandResult {
+      exit_code: 2,
+      stderr: "foldersync: another run is syncing this folder\n",
+    })
   })
 }
