@@ -20,6 +20,8 @@ pub shared data FakeStore {
   intrusion: (Text, Text, Text)? = none,
   // Requests that get this status in place of an answer.
   refusals: Map<Text, Int> = Map(),
+  // From this request on, the store answers with 503.
+  outage_from: Text? = none,
 }
 
 pub FakeStore is Peers {
@@ -29,6 +31,7 @@ pub FakeStore is Peers {
     path = @spelling(request.route[2..].join("/"))
     summary = "{method} {path}"
     @requests.push(summary)
+    if @outage_from is some(first) and @requests.has(first) { return status(503) }
     if @refusals.get(summary) is some(code) { return status(code) }
     if @intrusion is some((before, target, text)) and summary.starts_with(before) {
       @put(copy target, copy text)

@@ -5,9 +5,10 @@ import sim
 import tasks
 import server/scenarios {
   CommandResult, Peers, checkpoint, main_host, peer_address, read_file, read_file_bytes,
-  run_command, set_peer, write_file,
+  run_command, set_peer, wait, write_file,
 }
 import ./fake_store { FakeStore }
+import ./tree
 
 with scenarios, Peers = FakeStore {}
 
@@ -479,5 +480,158 @@ test "a second run on the same folder is turned away" {
       exit_code: 2,
       stderr: "foldersync: another run is syncing this folder\n",
     })
+  })
+}
+
+// ## Failures
+
+// Late requests arrive before `simulate` returns. It may also cut the power, or fill the disk.
+fn sync_with_faults() { _ = simulate(() => sync_folder("one", "--max-delete 100")) }
+
+test "whatever fails while changes go up, the next run finishes the job" {
+  set_time_limit(120s)
+  with_synced("edited=1 moved=2 d/deleted=3", () => {
+    for name in ["edited", "e/added"] { write_file("one/{name}", "new {name}") }
+    by_hand(machine => {
+      machine.rename("one/moved", "one/there")
+      machine.remove_tree("one/d")
+    })
+
+    sync_with_faults()
+    settle()
+    expect stored() == "e/ e/added=new e/added edited=new edited there=2"
+  })
+}
+
+test "whatever fails while changes come down, the next run finishes the job" {
+  set_time_limit(120s)
+  with_synced("edited=1 moved=2 d/deleted=3", () => {
+    for name in ["edited", "e/added"] { Peers.put(name, "new {name}") }
+    Peers.move("moved", "there")
+    Peers.remove("d")
+
+    sync_with_faults()
+    settle()
+    expect stored() == "e/ e/added=new e/added edited=new edited there=2"
+  })
+}
+
+test "whatever fails during a conflict, each version is kept once" {
+  set_time_limit(120s)
+  with_synced("a=1", () => {
+    write_file("one/a", "mine")
+    Peers.put("a", "theirs")
+
+    sync_with_faults()
+    settle()
+    expect Peers.files.size == 2 and is_stored("mine") and Peers.files["a"].bytes == "theirs".bytes
+  })
+}
+
+test "an outage ends the run, and the next doesn't download the same files again" {
+  with_synced("", () => {
+    for name in ["a", "b"] { Peers.put(name, name) }
+    Peers.outage_from = "GET b"
+    expect sync_folder("one")
+      == CommandResult { exit_code: 1, stderr: "foldersync: the store answered with status 503\n" }
+
+    (Peers.outage_from, Peers.requests) = (none, [])
+    expect synced("one") == ["download a (added)", "download b (added)"]
+    expect Peers.requests == ["PROPFIND ", "GET b"]
+  })
+}
+
+test "a store that gives no ETag for an upload, or a new one after a rename, only costs a download" {
+  (Peers.gives_etag_for_put, Peers.keeps_etag_on_move) = (false, false)
+  with_synced("a=1", () => {
+    expect synced("one") == ["download a (only to compare)"]
+    by_hand(machine => machine.rename("one/a", "one/b"))
+    expect synced("one") == ["move a -> b (in the store)"]
+    expect synced("one") == ["download b (only to compare)"]
+    expect synced("one").is_empty()
+  })
+}
+
+test "an edit that keeps the size is noticed, however soon or late it comes" {
+  with_synced("a=1", () => {
+    wait(each(0s, 1m))
+    _ = synced("one")
+    write_file("one/a", "2")
+    wait(each(0s, 1m))
+    expect synced("one") == ["upload a (edited)"]
+  })
+}
+
+// ## Any history
+
+type Computer = one | two
+
+table Spot | path: Str {
+  a        | "a"
+  upper_a  | "A"
+  b        | "b"
+  a_b      | "a/b"
+  b_a      | "b/a"
+}
+
+type Deed =
+  | write(Computer, Spot)
+  | remove(Computer, Spot)
+  | rename(Computer, Spot, Spot)
+  | run_sync(Computer)
+
+type Deeds = List<Deed> where it.size <= 16
+
+// The texts of the files at or below a path.
+fn texts_at(machine: io.Folder, path: Str) -> List<Text> {
+  stat = machine.stat(path) else return []
+  if stat.kind is :file { return [machine.read_text(path)] }
+  machine.list_names(path).flat_map(name => texts_at(machine, "{path}/{name}"))
+}
+
+fn can_make(machine: io.Folder, path: Str) -> Bool {
+  machine.stat(tree.parent(path))?.kind != some(:file)
+}
+
+// The model knows nothing of syncing: a text is wanted until a user deletes or overwrites a file
+// that holds it.
+test "whatever two people do, all that they didn't remove ends up on both computers" (
+  deeds: Deeds,
+  has_hash_etags: Bool,
+  gives_etag_for_put: Bool,
+) {
+  set_time_limit(120s)
+  (Peers.has_hash_etags, Peers.gives_etag_for_put) = (has_hash_etags, gives_etag_for_put)
+  with_synced("a=first b/a=second", () => {
+    var wanted: List<Text> = ["first", "second"]
+    for number, deed in deeds {
+      match deed {
+        :run_sync(computer) => _ = synced(computer.name, "--max-delete 100")
+        :write(computer, spot) | :remove(computer, spot) => by_hand(machine => {
+          path = "{computer.name}/{spot.path}"
+          if not can_make(machine, path) { return }
+          removed = texts_at(machine, path)
+          wanted.retain(text => not removed.has(text))
+          machine.remove_tree(path)
+          if deed is :write(_, _) {
+            machine.make_folders(tree.parent(path))
+            machine.save(path, "text {number}")
+            wanted.push("text {number}")
+          }
+        })
+        :rename(computer, source, target) => by_hand(machine => {
+          (from, to) = ("{computer.name}/{source.path}", "{computer.name}/{target.path}")
+          is_possible = machine.exists(from) and not machine.exists(to) and can_make(machine, to)
+          if is_possible and not to.starts_with("{from}/") {
+            machine.make_folders(tree.parent(to))
+            machine.rename(from, to)
+          }
+        })
+      }
+    }
+
+    settle()
+    expect wanted.all(is_stored)
+    expect synced("two").all(line => line.ends_with("(only to compare)"))
   })
 }

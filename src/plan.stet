@@ -40,14 +40,15 @@ pub fn steps(take base: Tree, take local: Tree, take remote: Tree, today: Str) -
   draft.settle_names()
   for side in Side.all { draft.follow_moves(side) }
 
-  folders = draft.surviving_folders()
-  draft.set_conflicts_aside(folders)
+  surviving = draft.surviving_folders()
+  occupied = draft.occupied_folders(surviving)
+  draft.set_conflicts_aside(occupied)
 
   paths = draft.paths()
   file_steps = paths.filter_map(path => draft.file_step(path))
   draft.steps
     + file_steps.filter(step => step.action is :delete(_))
-    + draft.folder_steps(paths, folders)
+    + draft.folder_steps(paths, surviving, occupied)
     + file_steps.filter(step => step.action is :write(_))
 }
 
@@ -94,6 +95,13 @@ fn Draft.surviving_folders(self) -> Set<Text> {
     if is_kept or @file_survives(path) { add_ancestors(edit folders, path) }
   }
 
+  folders
+}
+
+// A folder with something skipped in it can't be removed yet, but that's no reason to bring it back
+// on the side that deleted it.
+fn Draft.occupied_folders(self, surviving: Set<Text>) -> Set<Text> {
+  var folders = copy surviving
   for path in @skipped { add_ancestors(edit folders, path) }
   folders
 }
@@ -140,16 +148,21 @@ fn Draft.file_step(self, path: Str) -> Step? {
 }
 
 // Removes the folders that don't survive, innermost first, and then makes those that are missing.
-fn Draft.folder_steps(self, paths: [Text], folders: Set<Text>) -> List<Step> {
+fn Draft.folder_steps(
+  self,
+  paths: [Text],
+  surviving: Set<Text>,
+  occupied: Set<Text>,
+) -> List<Step> {
   var removals = List<Step>(), additions = List<Step>()
   for path in paths {
     for side in Side.all {
       exists = tree.has_folder(@tree(side), path)
-      if exists and not folders.has(path) {
+      if exists and not occupied.has(path) {
         removals.push(Step { side, path, action: :remove_folder })
       }
 
-      if folders.has(path) and not exists {
+      if surviving.has(path) and not exists {
         additions.push(Step { side, path, action: :make_folder })
       }
     }

@@ -71,7 +71,8 @@ test "a file and a folder replace each other, and are both kept if both are new"
 
 test "what can't be read isn't taken for deleted" {
   expect planned("a=1 d/b=2", "a! d!", "a=1 d/b=3 d/c=4") == ""
-  expect planned("d/a=1", "d/a=1 d/link!", "") == "local delete d/a, remote mkdir d"
+  expect planned("d/a=1", "d/a=1 d/link!", "") == "local delete d/a"
+  expect planned("d/a=1", "d/a!", "") == ""
 }
 
 test "a rename is followed, and nothing is transferred or deleted" {
@@ -197,8 +198,11 @@ fn new_versions(base: Tree, side: Tree) -> List<Entry> {
   side.values().filter(entry => entry is :file(_) and not base.values().has(entry))
 }
 
+// Also leaves out the folders above what's skipped, which one side may have deleted.
 fn without_skipped(entries: Tree, skipped: [Text]) -> Tree {
-  entries.filter((path, _) => not skipped.any(top => is_at_or_below(path.lower_ascii(), top)))
+  entries.filter((path, _) => not skipped.any(top => {
+    is_at_or_below(path.lower_ascii(), top) or is_at_or_below(top, path.lower_ascii())
+  }))
 }
 
 fn has_twins(entries: Tree) -> Bool {
