@@ -1,0 +1,96 @@
+#!/usr/bin/env python3
+# Runs the built program over a real socket and disk, with many files and a large one. To measure
+# more, set FILES and MEGABYTES.
+import filecmp
+import os
+import shutil
+import subprocess
+import sys
+import threading
+import time
+from pathlib import Path
+
+sys.dont_write_bytecode = True
+import dav_server
+
+files = int(os.environ.get("FILES", 1000))
+megabytes = int(os.environ.get("MEGABYTES", 64))
+
+for folder in ["one", "two", "store"]:
+    os.mkdir(folder)
+server = dav_server.Server("store", int(os.environ["PORT"]))
+threading.Thread(target=server.serve_forever, daemon=True).start()
+
+
+def sync(folder, *options, exit_code=0):
+    """Returns the last line that the run printed."""
+    server.methods.clear()
+    start = time.monotonic()
+    command = [os.environ["PROGRAM"], folder, f"http://127.0.0.1:{server.server_port}", *options]
+    run = subprocess.run(command, capture_output=True, text=True)
+    assert run.returncode == exit_code, run.stderr
+    summary = run.stdout.splitlines()[-1]
+    print(f"{time.monotonic() - start:6.2f} s  {folder}: {summary}", flush=True)
+    return summary
+
+
+def paths(folder):
+    found = (path.relative_to(folder) for path in Path(folder).rglob("*"))
+    return sorted(path for path in found if path.parts[0] != ".foldersync")
+
+
+def expect_same(first, second):
+    assert paths(first) == paths(second)
+    for path in paths(first):
+        assert (first / path).is_dir() or filecmp.cmp(first / path, second / path, shallow=False), path
+
+
+def write(path, text):
+    Path(path).parent.mkdir(parents=True, exist_ok=True)
+    Path(path).write_text(text)
+
+
+for number in range(files):
+    write(f"one/many/{number // 100}/é {number}.txt", f"file {number}")
+for name in ["both", "edited", "old/inside", "Case"]:
+    write(f"one/{name}", name)
+with open("one/large", "wb") as large:
+    for _ in range(megabytes):
+        large.write(os.urandom(1 << 20))
+
+total = files + 5
+assert sync("one") == f"{total} uploaded, 0 downloaded, 0 moved, 0 deleted, 0 conflict copies."
+assert sync("two") == f"0 uploaded, {total} downloaded, 0 moved, 0 deleted, 0 conflict copies."
+expect_same("one", "two")
+assert sync("one") == "Nothing was changed." and set(server.methods) == {"PROPFIND"}
+
+# Renames transfer nothing.
+os.rename("one/many", "one/renamed")
+os.rename("one/large", "one/renamed/large")
+for folder in ["one", "two"]:
+    assert sync(folder) == f"0 uploaded, 0 downloaded, {files + 1} moved, 0 deleted, 0 conflict copies."
+    assert not {"GET", "PUT"} & set(server.methods)
+
+# The two computers disagree in each of the spec's ways.
+write("one/both", "first")
+write("two/both", "second")
+os.remove("one/edited")
+write("two/edited", "kept")
+shutil.rmtree("one/old")
+write("two/old/added", "kept too")
+write("two/case", "twin")
+for folder in ["one", "two", "one"]:
+    sync(folder)
+expect_same("one", "two")
+expect_same("one", "store")
+texts = {str(path): Path("one", path).read_text() for path in paths("one")
+         if path.parts[0] != "renamed" and Path("one", path).is_file()}
+assert sorted(texts.values()) == ["Case", "first", "kept", "kept too", "second", "twin"], texts
+
+# Deleting nearly everything needs the user's word.
+shutil.rmtree("one/renamed")
+sync("one", exit_code=3)
+expect_same("two", "store")
+for folder in ["one", "two"]:
+    assert sync(folder, "--max-delete", "100") == f"0 uploaded, 0 downloaded, 0 moved, {files + 1} deleted, 0 conflict copies."
+expect_same("one", "two")
