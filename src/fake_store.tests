@@ -123,7 +123,8 @@ fn FakeStore.answer_move(edit self, from: Str, request: PeerRequest) -> FakeResp
   expect request.header("overwrite") == "F"
   (_, some(escaped)) =
     (request.header("destination") else "").cut_text("/dav/") else return status(400)
-  to = @spelling(escaped.percent_decode() else return status(400))
+  expect escaped.ends_with("/") == @folders.has(from)
+  to = @spelling(escaped.trim_suffix("/").percent_decode() else return status(400))
   if @files.has(to) or @folders.has(to) { return status(412) }
   if not @folders.has(parent(to)) { return status(409) }
   @move(from, to)

@@ -109,33 +109,37 @@ fn Store.send_delete(self, url: Url, headers: [(Str, Str)]) {
 // Renames the version `etag` of a file. Returns that ETag if the file still has it, since a store
 // may give it a new one, which couldn't be told from another computer's edit.
 pub fn Store.rename_file(self, from: Str, to: Str, etag: Str) -> Text? {
-  @rename(from, to, etag)
+  @rename(from, to, :file(etag))
   :response(response) = @api.send(file_url(to), web.Request { method: "HEAD" }) else return none
   current = multistatus.strong_etag(try response.header("etag"))
   if response.status == 200 and current == etag { current } else { none }
 }
 
-pub fn Store.rename_folder(self, from: Str, to: Str) { @rename(from, to, none) }
+pub fn Store.rename_folder(self, from: Str, to: Str) { @rename(from, to, :folder) }
+
+type Subject = file(etag: Text?) | folder
 
 // It never replaces anything.
-fn Store.rename(self, from: Str, to: Str, etag: Str?) {
-  @send_move(from, to, etag) catch failure {
+fn Store.rename(self, from: Str, to: Str, subject: Subject) {
+  @send_move(from, to, subject) catch failure {
     if naming.key(from) != naming.key(to) or failure is not :changed | :refused(403) {
       fail failure
     }
 
     // A store that ignores case finds the new name taken by the old one, so go by way of a third.
     stopover = naming.stopover(from, random_mark())
-    @send_move(from, stopover, etag)
-    @send_move(stopover, to, none)
+    @send_move(from, stopover, subject)
+    @send_move(stopover, to, if subject is :folder { :folder } else { :file(none) })
   }
 }
 
-fn Store.send_move(self, from: Str, to: Str, etag: Str?) {
-  destination = @url + escaped(to)
+// Some servers insist that a folder's address ends in a slash.
+fn Store.send_move(self, from: Str, to: Str, subject: Subject) {
+  (source, slash) = if subject is :folder { (folder_url(from), "/") } else { (file_url(from), "") }
+  destination = "{@url}{escaped(to)}{slash}"
   var headers: List<(Str, Str)> = [("destination", destination), ("overwrite", "F")]
-  if etag is some(version) { headers.push(("if-match", version)) }
-  _ = require_status(@api.send(file_url(from), web.Request { method: "MOVE", headers }), [201, 204])
+  if subject is :file(some(etag)) { headers.push(("if-match", etag)) }
+  _ = require_status(@api.send(source, web.Request { method: "MOVE", headers }), [201, 204])
 }
 
 // A 405 means that the name is taken, most likely by the same folder from another computer.
@@ -152,9 +156,9 @@ pub fn Store.remove_empty_folder(self, path: Str) {
   if not members.is_empty() { fail Failure.changed }
 
   aside = naming.labeled(path, "{removal_label} {random_mark()}")
-  @send_move(path, aside, none)
+  @send_move(path, aside, :folder)
   if not @list(aside).is_empty() {
-    @send_move(aside, path, none)
+    @send_move(aside, path, :folder)
     fail Failure.changed
   }
 
