@@ -134,6 +134,7 @@ test "a run that would delete too much changes nothing, not even by its harmless
     expect sync_folder("one") == CommandResult {
       exit_code: 3,
       stdout: """
+        download  theirs (only to compare)
         withheld  delete a (in the store)
         withheld  delete b (in the store)
         withheld  delete c (here)

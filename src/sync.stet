@@ -27,6 +27,7 @@ pub fn run(folder: LocalFolder, remote_store: Store, last: Record, max_delete: P
   steps = plan.steps(base_tree(last, remote), local.tree(), remote.tree(), today)
   deletions = steps.filter(step => step.action is :delete(_))
   if verdict.deletes_too_much(deletions.size, last.file_count(), max_delete) {
+    report_comparisons(remote)
     for step in deletions { Console.print(report.withheld(step)) }
     folder.discard_downloads()
     return :stopped(deletions.size)
