@@ -14,6 +14,25 @@ import ./store { Store }
 import ./sync
 import ./verdict
 
+// Apart from the downloads in its own folder, the program changes nothing but through `carry_out`.
+claim never uses files except [
+  files.read,
+  disk.open,
+  disk.LocalFolder.make_own_folders,
+  disk.LocalFolder.receive,
+  disk.LocalFolder.discard_downloads,
+  sync.carry_out,
+]
+
+claim never uses Http except [
+  store.Store.list,
+  store.Store.is_down,
+  store.Store.download,
+  sync.carry_out,
+]
+
+claim never uses sync.carry_out except [sync.run]
+
 // Syncs FOLDER both ways with the WebDAV folder at URL. To sign in, set FOLDERSYNC_TOKEN, or
 // FOLDERSYNC_USER and FOLDERSYNC_PASSWORD.
 data Options {

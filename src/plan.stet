@@ -31,12 +31,35 @@ type Draft {
   today: Text,
   skipped: Set<Text> = Set(),
   steps: List<Step> = [],
+  recorded: ProofOnly<Tree>,
+}
+  claim every _, entry in @base { holds(@recorded, entry) }
+  claim every step in @steps { destroyed_by(step) is none }
+  claim every method except [tree] { identical(@recorded, old @recorded) }
+
+spec fn holds(entries: Tree, wanted: Entry) -> Bool {
+  any _, entry in entries { entry == wanted }
+}
+
+// The version that a step deletes or overwrites.
+spec fn destroyed_by(step: Step) -> Digest? {
+  match step.action {
+    :delete(digest) => digest
+    :write(transfer) => transfer.replaces
+    :move(_) | :set_aside(_, _) | :remove_folder | :make_folder => none
+  }
 }
 
 // The steps have to be taken in order, since each may make room for a later one. `today` goes in
 // the names of conflict copies.
 pub fn steps(take base: Tree, take local: Tree, take remote: Tree, today: Str) -> List<Step> {
-  var draft = Draft { base, local, remote, today }
+  // Whatever the renames and conflicts, no step destroys bytes that were written since the last
+  // sync.
+  claim every step in result {
+    if destroyed_by(step) is some(digest) { holds(old base, :file(digest)) }
+  }
+
+  var draft = Draft { recorded: proof_only(base), base, local, remote, today }
   draft.settle_names()
   for side in Side.all { draft.follow_moves(side) }
 
@@ -44,8 +67,13 @@ pub fn steps(take base: Tree, take local: Tree, take remote: Tree, today: Str) -
   occupied = draft.occupied_folders(surviving)
   draft.set_conflicts_aside(occupied)
 
+  prove identical(draft.recorded, old base)
   paths = draft.paths()
   file_steps = paths.filter_map(path => draft.file_step(path))
+  prove every step in file_steps {
+    if destroyed_by(step) is some(digest) { holds(draft.recorded, :file(digest)) }
+  }
+
   draft.steps
     + file_steps.filter(step => step.action is :delete(_))
     + draft.folder_steps(paths, surviving, occupied)
@@ -131,6 +159,11 @@ fn Draft.set_aside(edit self, side: Side, path: Str, clash: Clash, edit taken: S
 }
 
 fn Draft.file_step(self, path: Str) -> Step? {
+  // A file is only deleted or overwritten if it's as the last sync left it.
+  claim if result is some(step) and destroyed_by(step) is some(digest) {
+    @base.get(path) == some(:file(digest)) and holds(@recorded, :file(digest))
+  }
+
   match @verdict(path) {
     :in_sync => none
     :keep_both => panic("a conflict was left unsettled")
@@ -154,6 +187,8 @@ fn Draft.folder_steps(
   surviving: Set<Text>,
   occupied: Set<Text>,
 ) -> List<Step> {
+  claim every step in result { destroyed_by(step) is none }
+
   var removals = List<Step>(), additions = List<Step>()
   for path in paths {
     for side in Side.all {

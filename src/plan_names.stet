@@ -90,6 +90,8 @@ fn Draft.respell(edit self, side: Side, from: Str, to: Str) {
 }
 
 fn move_with_contents(edit entries: Tree, from: Str, to: Str) {
+  claim every _, entry in entries { holds(old entries, entry) }
+
   if tree.has_folder(entries, from) { tree.move_contents(edit entries, from, to) }
   tree.move(edit entries, from, to)
 }

@@ -17,6 +17,15 @@ pub type Ending = in_sync | unfinished | stopped(deletions: Size)
 // `last` is the record of the last sync, and `max_delete` the share of its files that may be
 // deleted.
 pub fn run(folder: LocalFolder, remote_store: Store, last: Record, max_delete: Percent) -> Ending {
+  // Nothing is changed unless the plan's deletions are within the chosen share of the recorded
+  // files.
+  claim before carry_out(_, _, planned, _) {
+    100 * planned.count(step => step.action is :delete(_))
+      <= max_delete * last.paths.count((_, synced) => synced.digest is not none)
+  }
+
+  claim if succeeds and result is :stopped(_) { carry_out never called }
+
   folder.make_own_folders()
   local = folder.survey((path, stamp) => last.digest_by_stamp(path, stamp))
   remote = store_survey.take_survey(remote_store, folder, last, local.skipped_paths())

@@ -59,7 +59,11 @@ pub fn move<V>(edit entries: Map<Text, V>, from: Str, to: Str) {
 }
 
 // Moves all that's below the folder `from` to below `to`. This visits every entry.
-pub fn move_contents<V>(edit entries: Map<Text, V>, from: Str, to: Str) {
+pub fn move_contents<V: Equal>(edit entries: Map<Text, V>, from: Str, to: Str) {
+  claim every _, entry in entries {
+    any _, before in old entries { identical(before, entry) }
+  }
+
   prefix = "{from}/"
   inside = entries.filter_map((path, _) => path.strip_prefix(prefix).map(rest => copy rest))
   for rest in inside { move(edit entries, child(from, rest), child(to, rest)) }
