@@ -41,7 +41,7 @@ pub fn at(url: Url, take auth: web.Auth?) -> Store {
 
 pub fn Store.list(self, folder: Str) -> List<Member> {
   reply = @describe(folder, depth: "1")
-  multistatus.members(reply.body, @href + escaped(folder)) catch e { fail Failure.bad_reply(e.why) }
+  multistatus.members(reply, @href + escaped(folder)) catch e { fail Failure.bad_reply(e.why) }
 }
 
 // Tells an outage from trouble with one file, such as a store that hangs up on a large upload.
@@ -51,24 +51,30 @@ pub fn Store.is_down(self, failure: Failure) -> Bool {
   false
 }
 
-fn Store.describe(self, folder: Str, depth: Str) -> web.Response {
+fn Store.describe(self, folder: Str, depth: Str) -> List<u8> {
   request = web.Request {
     method: "PROPFIND",
     headers: [("depth", depth)],
     body: :bytes("application/xml", multistatus.request_body),
     effect: :reads,
-    max_body: system.no_limit,
   }
 
-  require_status(@api.send(folder_url(folder), request), [207])
+  var reply = List<u8>()
+  @read(folder_url(folder), request, 207, piece => reply.extend(piece))
+  reply
 }
 
 // Passes the bytes of the version `etag` to `add`, a piece at a time.
 pub fn Store.download<E>(self, path: Str, etag: Str, add: fn([u8]) fails E) fails E | Failure {
-  request = web.Request { headers: [("if-match", etag)], max_body: system.no_limit }
-  url = file_url(path)
-  var call = @api.open(url, request) catch outcome { fail failure_of(outcome) }
-  if call.response.status != 200 { fail Failure.refused(call.response.status) }
+  @read(file_url(path), web.Request { headers: [("if-match", etag)] }, 200, add)
+}
+
+// Reading in pieces lets a reply be of any size, without trusting the length that it announces.
+fn Store.read<E>(self, url: Url, request: web.Request, status: u16, add: fn([u8]) fails E)
+    fails E | Failure {
+  unlimited = web.Request { ..request, max_body: system.no_limit }
+  var call = @api.open(url, unlimited) catch outcome { fail failure_of(outcome) }
+  if call.response.status != status { fail Failure.refused(call.response.status) }
 
   var piece = List<u8>()
   while (call.next(edit piece) catch outcome { fail failure_of(outcome) }) { add(piece) }
