@@ -15,3 +15,31 @@
 5. After a run that succeeds, both sides are the same, apart from what it told me that it skipped.
 6. I'm told of each transfer and every conflict copy.
 7. Nothing that the store says can touch a file outside my folder.
+
+## Other rules that a user would notice
+- A first sync merges the two sides, and deletes nothing.
+- A folder syncs with one store. Another URL, or a damaged record, is refused until the record is
+  removed.
+- A second run on the same folder is refused while the first is going.
+- A run that doesn't finish records the paths that it did finish. One that's killed records nothing.
+  Either way, the next run may make a conflict copy that wasn't strictly needed.
+- Empty folders are synced, but don't count toward the deletion limit.
+- A rename is the same bytes gone from one path and new at another. So a file that's renamed and
+  edited on one side is a deletion and an addition, and counts toward the limit. So does a rename to
+  a name that the other side has in use.
+- A rename beats a deletion. If the sides renamed a file differently, both names are kept.
+- An edit doesn't follow the rename of an empty file, or of one whose bytes several new or missing
+  files share. It stays at the old name.
+- A folder's rename moves each file in it. A file that the other side added stays in the old folder.
+- If the sides give a name different new spellings, the store's wins, and two such folders merge.
+  Accents that are only encoded differently count as a difference of case.
+- A store's file whose ETag isn't in the record is downloaded, even if just to compare it. A file that
+  was renamed there is spared that only if its ETag is 32 or more hex digits, and no other file has it.
+- What can't be read, or has a name that isn't UTF-8, is left alone on both sides, and the run exits
+  with 1. A file that a program has open for writing isn't replaced or deleted until it's closed.
+- A name that some servers would read as `..`, such as `..;a`, can't be uploaded.
+- Anything named `.foldersync` is left out, at any depth.
+- A save in the very instant that its file is replaced becomes a conflict copy. If the run is killed
+  just then, the next one puts it at the top of the folder, as `recovered (conflict DATE)`.
+- A run that's cut off may leave "foldersync is renaming" or "foldersync is removing" in a name. It's
+  synced like any other, except that an empty folder of the second kind is removed.
