@@ -24,7 +24,7 @@ This uses the small store from the tests, and two folders in place of two comput
     echo mine > laptop/notes.txt; echo yours > desktop/notes.txt; run laptop; run desktop
     kill $!
 
-The last run prints this, with today's date:
+The last run prints this, with today's date, and the two transfers in either order:
 
     conflict  notes.txt -> notes (conflict 2027-01-06).txt (both sides changed it, and this is the version from here)
     upload    notes (conflict 2027-01-06).txt (added)
@@ -53,9 +53,9 @@ reported and skipped. Permissions and times aren't synced.
 - Whatever the renames and conflicts, a plan only deletes or overwrites contents that the record of
   the last sync has. That the rest of the plan is right, and is carried out rightly, is only tested.
 - A plan is only carried out if its deletions are within the chosen share of the recorded files.
-  Until then, the program only lists and downloads from the store, and only writes in `.foldersync`
-  (to make its folders there, and to keep and discard downloads). That those writes stay in
-  `.foldersync`, and that `--max-delete` is read rightly, is only tested.
+  Until then, the program does nothing but look at both sides and keep downloads in `.foldersync`.
+  That looking and downloading change nothing else, and that `--max-delete` is read rightly, is only
+  tested.
 
 **Checked at run time**
 - A file is only replaced or deleted if it's still the version that was planned for: here by its

@@ -1,7 +1,7 @@
 // Reads WebDAV's reply to a PROPFIND of one folder (RFC 4918, section 9.1). A name that's missing
 // from a listing counts as deleted, so a reply that's in any doubt is refused whole.
 import system
-import xml
+import ./dav_xml { Element }
 import ./naming
 
 pub const request_body = `<?xml version="1.0" encoding="utf-8"?><propfind xmlns="DAV:"><prop><resourcetype/><getetag/><getcontentlength/></prop></propfind>`
@@ -15,7 +15,7 @@ pub data Unreadable { why: Text }
 // Returns what's in the folder whose path on the server is `folder_href`.
 pub fn members(reply: [u8], folder_href: Str) -> List<Member> {
   text = reply.utf8() else fail Unreadable { why: "it isn't UTF-8" }
-  root = parse(text)
+  root = dav_xml.parse(text) catch e { fail Unreadable { why: "{e}" } }
   if root.name != "multistatus" { fail Unreadable { why: "it isn't a WebDAV listing" } }
 
   folder = segments(folder_href).map(name => naming.key(name))
@@ -84,32 +84,4 @@ fn member(name: Str, response: Element) -> Member {
 pub fn strong_etag(etag: Str) -> Text? {
   if etag.is_empty() or etag.starts_with("W/") { return none }
   if etag.starts_with("\"") { etag } else { "\"{etag}\"" }
-}
-
-// `name` is empty for an element that's outside WebDAV's namespace.
-data Element { name: Text = "", text: Text = "", children: List<Element> = [] }
-
-fn Element.all(self, name: Str) -> List<Element> { @children.filter(child => child.name == name) }
-
-fn Element.text_of(self, name: Str) -> Str? {
-  child = try @children.first_where(element => element.name == name)
-  child.text.trim()
-}
-
-fn parse(text: Str) -> Element {
-  events = xml.read_all(text, xml.Limits {}) catch e { fail Unreadable { why: "{e}" } }
-  var unclosed = List<Element>()
-  for event in events {
-    match event {
-      :open(tag) => unclosed.push(Element { name: if tag.uri == "DAV:" { tag.name } else { "" } })
-      :text(piece) => if edit unclosed.last() is some(element) { element.text += piece }
-      :close => {
-        element = unclosed.pop() else panic("the XML reader balances its tags")
-        edit outer = unclosed.last() else return element
-        outer.children.push(element)
-      }
-    }
-  }
-
-  fail Unreadable { why: "it's empty" }
 }
