@@ -68,4 +68,4 @@ reported and skipped. Permissions and times aren't synced.
 - That nothing is lost to a kill, a power cut, a failing disk or network, a save during a run, or
   two computers syncing at once, by simulation.
 - WebDAV, against this project's own two stores and no other server. The largest run was 50,000
-  files and one of 3 GB, where no sync took over 40 s or 140 MB.
+  files and one of 3 GB, where no sync took over 40 s or 170 MB.
