@@ -22,6 +22,10 @@ pub shared data FakeStore {
   refusals: Map<Text, Int> = Map(),
   // From this request on, the store answers with 503.
   outage_from: Text? = none,
+  // The store carries this request out, and goes down before it answers.
+  outage_after: Text? = none,
+  // After this many requests of this method, the rest are held up, and never carried out.
+  stall_after: (Int, Text)? = none,
 }
 
 pub FakeStore is Peers {
@@ -33,47 +37,67 @@ pub FakeStore is Peers {
     @requests.push(summary)
     if @outage_from is some(first) and @requests.has(first) { return status(503) }
     if @refusals.get(summary) is some(code) { return status(code) }
+    if @stall_after is some((allowed, stalled)) and method == stalled and @count(method) > allowed {
+      return FakeResponse { status: 503, delay_ms: 20_000 }
+    }
+
     if @intrusion is some((before, target, text)) and summary.starts_with(before) {
       @put(copy target, copy text)
       @intrusion = none
     }
 
-    etag = @files.get(path).map(file => copy file.etag)
-    exists = etag is not none or @folders.has(path)
-    if not exists and method is not "PUT" | "MKCOL" { return status(404) }
-    if request.header("if-match") is some(wanted) and etag != wanted { return status(412) }
-    if request.header("if-none-match") == "*" and exists { return status(412) }
+    response = @carry_out(method, path, request)
+    if @outage_after != summary { return response }
+    @outage_from = summary
+    status(0)
+  }
+}
 
-    match method {
-      "PROPFIND" => @list(path, request.header("depth") == "1")
-      "GET" | "HEAD" => {
-        file = @files.get(path) else return status(405)
-        FakeResponse { headers: [("etag", file.etag)], binary_body: file.bytes }
-      }
-      "PUT" => {
-        if @folders.has(path) or not @folders.has(parent(path)) { return status(409) }
-        @put(path, request.binary_body else request.body.bytes)
-        headers: List<(Text, Text)> = if @gives_etag_for_put {
-          [("etag", @files[path].etag)]
-        } else {
-          []
-        }
+pub fn FakeStore.count(self, method: Str) -> Size {
+  @requests.count(request => request.starts_with("{method} "))
+}
 
-        FakeResponse { status: 201, headers }
-      }
-      "MKCOL" => {
-        if exists { return status(405) }
-        if not @folders.has(parent(path)) { return status(409) }
-        @folders.add(path)
-        status(201)
-      }
-      "DELETE" => {
-        @remove(path)
-        status(204)
-      }
-      "MOVE" => @answer_move(path, request)
-      else => status(405)
+// Ends any outage or stall, and forgets the requests so far.
+pub fn FakeStore.recover(edit self) {
+  (@outage_from, @outage_after, @stall_after, @requests) = (none, none, none, [])
+}
+
+fn FakeStore.carry_out(edit self, method: Str, path: Str, request: PeerRequest) -> FakeResponse {
+  etag = @files.get(path).map(file => copy file.etag)
+  exists = etag is not none or @folders.has(path)
+  if not exists and method is not "PUT" | "MKCOL" { return status(404) }
+  if request.header("if-match") is some(wanted) and etag != wanted { return status(412) }
+  if request.header("if-none-match") == "*" and exists { return status(412) }
+
+  match method {
+    "PROPFIND" => @list(path, request.header("depth") == "1")
+    "GET" | "HEAD" => {
+      file = @files.get(path) else return status(405)
+      FakeResponse { headers: [("etag", file.etag)], binary_body: file.bytes }
     }
+    "PUT" => {
+      if @folders.has(path) or not @folders.has(parent(path)) { return status(409) }
+      @put(path, request.binary_body else request.body.bytes)
+      headers: List<(Text, Text)> = if @gives_etag_for_put {
+        [("etag", @files[path].etag)]
+      } else {
+        []
+      }
+
+      FakeResponse { status: 201, headers }
+    }
+    "MKCOL" => {
+      if exists { return status(405) }
+      if not @folders.has(parent(path)) { return status(409) }
+      @folders.add(path)
+      status(201)
+    }
+    "DELETE" => {
+      @remove(path)
+      status(204)
+    }
+    "MOVE" => @answer_move(path, request)
+    else => status(405)
   }
 }
 

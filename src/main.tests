@@ -3,9 +3,10 @@
 import file_details
 import sim
 import tasks
+import unix
 import server/scenarios {
   CommandResult, Peers, checkpoint, main_host, peer_address, read_file, read_file_bytes,
-  run_command, set_peer, wait, write_file,
+  run_command, set_peer, start_command, wait, write_file,
 }
 import ./fake_store { FakeStore }
 import ./tree
@@ -560,6 +561,120 @@ test "an edit that keeps the size is noticed, however soon or late it comes" {
     write_file("one/a", "2")
     wait(each(0s, 1m))
     expect synced("one") == ["upload a (edited)"]
+  })
+}
+
+// ## Putting files back after a run that was cut off
+
+const thesis: List<Text> = List.filled_by(20, number => "thesis/{number.zero_pad(2)}")
+
+// Starts with 100 files in sync. Each of those in `thesis` holds its own path.
+fn with_thesis(story: fn()) {
+  others = List.filled_by(80, number => "{number}={number}")
+  with_synced((thesis.map(path => "{path}={path}") + others).join(" "), story)
+}
+
+fn write_thesis(folder: Str, prefix: Str = "") {
+  for path in thesis { write_file("{folder}/{path}", "{prefix}{path}") }
+}
+
+// Ends a run of "one" by a signal, once the store has carried out that many requests of a method.
+// Returns what it had printed.
+fn interrupted(requests: Int, method: Str, signal: unix.SignalKind = :kill) -> List<Text> {
+  Peers.recover()
+  Peers.stall_after = (requests, method)
+  process = start_command("one {url()}")
+  wait(5s)
+  process.signal(signal)
+  expect process.wait_for_exit(1s) is not none
+  Peers.recover()
+  process.stdout().lines().map(line => copy line)
+}
+
+fn count_starting(lines: [Text], start: Str) -> Size {
+  lines.count(line => line.starts_with(start))
+}
+
+test "files that are put back after some were deleted from the store are uploaded again" {
+  with_thesis(() => {
+    before = stored()
+    by_hand(machine => machine.rename("one/thesis", "trash"))
+    expect count_starting(interrupted(12, "DELETE", each(:int, :term, :kill)), "delete") == 12
+
+    by_hand(machine => machine.rename("trash", "one/thesis"))
+    lines = synced("one")
+    expect lines.size == 12 and count_starting(lines, "upload") == 12
+    _ = synced("two")
+    expect_everywhere(before)
+  })
+}
+
+test "if nothing is put back, the next run deletes the rest" {
+  with_thesis(() => {
+    by_hand(machine => machine.rename("one/thesis", "trash"))
+    _ = interrupted(12, "DELETE")
+    expect sync_folder("one").stdout
+      .ends_with("0 uploaded, 0 downloaded, 0 moved, 8 deleted, 0 conflict copies.\n")
+    expect Peers.files.size == 80 and stored() == contents("one")
+  })
+}
+
+test "a file that's put back after the store deleted it without answering is uploaded again" {
+  with_synced("a=1 b=2", () => {
+    by_hand(machine => machine.remove("one/a"))
+    Peers.outage_after = "DELETE a"
+    expect sync_folder("one").exit_code == 1 and stored() == "b=2"
+
+    Peers.recover()
+    write_file("one/a", "1")
+    expect synced("one") == ["upload a (added)"]
+  })
+}
+
+test "good versions that are put back replace the spoiled ones that were uploaded" {
+  with_thesis(() => {
+    before = stored()
+    write_thesis("one", "spoiled ")
+    _ = interrupted(12, "PUT", :int)
+
+    write_thesis("one")
+    lines = synced("one")
+    expect lines.size == 12 and count_starting(lines, "upload") == 12
+    _ = synced("two")
+    expect_everywhere(before)
+  })
+}
+
+test "an edit whose upload never arrived isn't taken for synced" {
+  with_thesis(() => {
+    write_thesis("one", "mine ")
+    expect interrupted(0, "PUT", :int).is_empty()
+
+    // The first upload was under way, and the last hadn't begun.
+    path = each(thesis[0], thesis[19])
+    write_file("two/{path}", "theirs")
+    _ = synced("two")
+    expect sync_folder("one").stdout
+      .ends_with("20 uploaded, 1 downloaded, 0 moved, 0 deleted, 1 conflict copy.\n")
+    expect is_stored("theirs") and thesis.all(other => is_stored("mine {other}"))
+  })
+}
+
+test "files that a run deleted here can be put back on either computer" {
+  with_thesis(() => {
+    by_hand(machine => machine.remove_tree("two/thesis"))
+    _ = synced("two")
+    write_file("one/new.txt", "new")
+    expect count_starting(interrupted(0, "PUT", :int), "delete") == 21  // The folder is one.
+
+    restorer = each("one", "two")
+    write_thesis(restorer)
+    for folder in [restorer, "one", "two", "one"] {
+      expect count_starting(synced(folder), "delete") == 0
+    }
+
+    expect Peers.files.size == 101
+    expect_everywhere(stored())
   })
 }
 
