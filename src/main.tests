@@ -6,7 +6,7 @@ import tasks
 import unix
 import server/scenarios {
   CommandResult, Peers, checkpoint, main_host, peer_address, read_file, read_file_bytes,
-  run_command, set_peer, start_command, wait, write_file,
+  current_failure, remove_file, run_command, set_peer, start_command, wait, write_file,
 }
 import ./fake_store { FakeStore }
 import ./tree
@@ -676,6 +676,132 @@ test "files that a run deleted here can be put back on either computer" {
     expect Peers.files.size == 101
     expect_everywhere(stored())
   })
+}
+
+type Kind = added | edited | deleted | renamed
+
+// What a user does to a file of their own, on the computer `origin`.
+data Mistake { file: Text, kind: Kind, origin: Computer }
+
+// The file's name and text, before the mistake or after it.
+fn Mistake.state(self, is_made: Bool) -> (Text, Text)? {
+  match (@kind, is_made) {
+    (:added, false) | (:deleted, true) => none
+    (:edited, true) => (@file, "spoiled-{@file}")
+    (:renamed, true) => ("{@file}-renamed", @file)
+    else => (@file, @file)
+  }
+}
+
+fn Mistake.enact(self, computer: Computer, is_made: Bool) {
+  if @state(not is_made) is some((path, _)) { remove_file("{computer.name}/{path}") }
+  if @state(is_made) is some((path, text)) { write_file("{computer.name}/{path}", text) }
+}
+
+fn listing(states: [(Text, Text)]) -> Text {
+  states.map(((path, text)) => "{path}={text}").sorted().join(" ")
+}
+
+// Makes the mistakes, and has `cut_off` run a sync of "one" and return what it reported. Then each
+// is undone, on the computer that made it or else on the other, and `meanwhile` runs. What was
+// undone has to be as it was at first, on both computers, and the rest has to be carried through.
+fn check_undoing(mistakes: [Mistake], at_origin: Bool, cut_off: fn() -> Text, meanwhile: fn()) {
+  with_synced(listing(mistakes.filter_map(mistake => mistake.state(false))) + " spare=0", () => {
+    for mistake in mistakes { mistake.enact(mistake.origin, true) }
+    _ = synced("two", "--max-delete 100")
+    reported = cut_off().lines().filter(line => not line.ends_with("(only to compare)"))
+    _ = synced("two", "--max-delete 100")
+
+    // The other computer can only undo a change that it's known to have.
+    undone = mistakes.filter(mistake => {
+      at_origin or reported.any(line => line.words().get(1) == mistake.file)
+    })
+
+    for mistake in undone {
+      mistake.enact(if at_origin == (mistake.origin is :one) { :one } else { :two }, false)
+    }
+
+    _ = synced("two", "--max-delete 100")
+    remove_file("one/spare")  // So the next run has something to delete.
+    meanwhile()
+    settle()
+    expect stored()
+      == listing(mistakes.filter_map(mistake => mistake.state(not undone.has(mistake))))
+  })
+}
+
+fn check_undoing_after_faults(origin: Computer) {
+  mistakes = Kind.all.map(kind => Mistake { file: kind.name, kind, origin })
+  check_undoing(
+    mistakes,
+    at_origin: each(true, false),
+    cut_off: () => {
+      outcome = simulate(() => sync_folder("one", "--max-delete 100"))
+      if current_failure() is some(:power_loss(_)) { "" } else { outcome.stdout }
+    },
+    meanwhile: () => {},
+  )
+}
+
+test "whatever fails while changes go up, they can be undone" {
+  set_time_limit(240s)
+  check_undoing_after_faults(:one)
+}
+
+test "whatever fails while changes come down, they can be undone" {
+  set_time_limit(240s)
+  check_undoing_after_faults(:two)
+}
+
+// Kills a sync of "one" at any one of its file operations, or just after it ends.
+fn killed_sync(operations: Int) -> Text {
+  (outcome, _) = sim.pause_at_file_operation(
+    1 + Sim.below(operations),
+    1m,
+    () => sync_folder("one", "--max-delete 100"),
+    caller => sim.kill(caller),
+  )
+  wait(1s)  // The requests that it had sent arrive.
+  outcome.stdout
+}
+
+type Setback = killed | offline | stopped
+type Setbacks = List<Setback> where it.size <= 3
+type Slips = List<(Kind, Computer)> where it.size <= 6
+
+test "any changes can be undone after a kill, however the next runs end" (
+  slips: Slips,
+  at_origin: Bool,
+  setbacks: Setbacks,
+  gives_etag_for_put: Bool,
+) {
+  set_time_limit(120s)
+  Peers.gives_etag_for_put = gives_etag_for_put
+  mistakes = List.filled_by(slips.size, number => {
+    Mistake { file: "file{number}", kind: slips[number].0, origin: slips[number].1 }
+  })
+
+  operations = 100 + 60 * slips.size
+  check_undoing(
+    mistakes,
+    at_origin,
+    () => killed_sync(operations),
+    () => for setback in setbacks {
+      match setback {
+        :killed => _ = killed_sync(operations)
+        :offline => {
+          Peers.outage_from = "PROPFIND "
+          expect sync_folder("one").exit_code == 1
+          Peers.recover()
+        }
+        :stopped => {
+          deletes_spare = Peers.files.has("spare")
+          outcome = sync_folder("one", "--max-delete 0")
+          if deletes_spare { expect outcome.exit_code == 3 }
+        }
+      }
+    },
+  )
 }
 
 // ## Any history
