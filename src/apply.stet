@@ -1,6 +1,7 @@
 // Carries out a plan's steps, and reports each one.
 import io
 import tasks
+import ./change { Change, Effect, Event }
 import ./disk { LocalFolder }
 import ./plan { Step, Transfer }
 import ./record { Record }
@@ -13,7 +14,8 @@ import ./tree { Digest, Side }
 // What the steps act on. `today` goes in the names of conflict copies.
 pub data Sides { folder: read LocalFolder, store: read Store, today: Text }
 
-// The surveys are kept up to date as steps succeed. `unsettled` has the paths of those that didn't.
+// The surveys and the record are kept up to date as steps succeed. `unsettled` has the paths of
+// those that didn't.
 pub data Progress {
   local: Survey,
   remote: Survey,
@@ -28,7 +30,7 @@ type Outcome =
   | rescued(copy_path: Text)  // It was done, but met a save that's now in a conflict copy.
   | failed
 
-data Job { step: Step, outcome: Outcome = :not_tried }
+data Job { step: Step, outcome: Outcome = :not_tried, events: List<Event> = [] }
 
 // A step that fails holds up only those that depend on it. But if the store stops answering, this
 // fails, and `progress` has what was done until then.
@@ -73,10 +75,18 @@ fn run(sides: Sides, progress: Progress, edit job: Job) fails store.Failure {
   if paths_of(step).any(path => tree.is_within(path, progress.unsettled)) { return }
 
   job.outcome = :failed
+  job.events.push(:begun(progress.change_for(step)))
   job.outcome = match step.side {
     :local => change_here(sides, progress, step)
     :remote => change_store(sides, progress, step)
   } catch e {
+    // Any other failure may have come after the change was made, so that stays under way.
+    is_refused = match e {
+      io.Error(error) => step.side is :local and error.reason is :changed | :exists
+      store.Failure(failure) => failure.is_refusal()
+    }
+
+    if is_refused { job.events.push(:refused(step.path)) }
     match e {
       io.Error(error) => io.print_error(report.failed(step, disk.reason(error)))
       store.Failure(failure) => {
@@ -88,6 +98,7 @@ fn run(sides: Sides, progress: Progress, edit job: Job) fails store.Failure {
     return
   }
 
+  job.events.push(:made(step.path, progress.etag_after(step, job.outcome)))
   Console.print(report.done(step))
   if job.outcome is :rescued(path) { Console.print(report.rescued(path)) }
 }
@@ -173,7 +184,28 @@ fn Progress.survey(self, side: Side) -> edit Survey {
   }
 }
 
+fn Progress.change_for(self, step: Step) -> Change {
+  before = @survey(step.side).entry(step.path)
+  effect: Effect = match step.action {
+    :move(to) => :move(to, is_agreed: @survey(step.side.other()).entry(to) == before)
+    // A conflict copy is a new file, which has yet to reach the other side.
+    :set_aside(_, _) | :delete(_) | :remove_folder => :remove
+    :make_folder => :put(:folder)
+    :write(transfer) => :put(:file(transfer.digest))
+  }
+
+  Change { side: step.side, path: step.path, before, effect }
+}
+
+// The store's ETag for the path at which a step that's done has left its file.
+fn Progress.etag_after(self, step: Step, outcome: Outcome) -> Text? {
+  if step.side is :remote and outcome is :done(etag) { return etag }
+  @remote.items.get(if step.action is :move(to) { to } else { step.path })?.version
+}
+
 fn Progress.note(edit self, job: Job) {
+  for event in job.events { @record.note(event) }
+
   step = job.step
   match job.outcome {
     :not_tried | :failed => for path in paths_of(step) { @unsettled.add(path) }
@@ -196,10 +228,6 @@ fn Progress.note_done(edit self, step: Step, version: Text?) {
       items[path].version = version
       tree.move(edit items, path, to)
       if is_folder { tree.move_contents(edit items, path, to) }
-      if step.action is :move(_) {
-        tree.move(edit @record.paths, path, to)
-        if is_folder { tree.move_contents(edit @record.paths, path, to) }
-      }
     }
     :delete(_) | :remove_folder => items.swap_remove(path)
     :make_folder => items[path] = Item { entry: :folder }

@@ -107,10 +107,10 @@ fn run(options: Options) {
 
   match ending {
     :in_sync => {}
-    :stopped(deletions) => fail Stop {
+    :stopped(deletions, files) => fail Stop {
       exit: :stopped,
       message: "nothing was changed, because this run would delete {deletions} of "
-        + "{last.file_count().with_noun("file", "files")}, which is over {options.max_delete}%. "
+        + "{files.with_noun("file", "files")}, which is over {options.max_delete}%. "
         + "If that's right, run it with a higher --max-delete",
     }
     :unfinished => fail Stop {

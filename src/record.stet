@@ -1,13 +1,19 @@
 // The record of the last sync: for each path, what both sides had when they last agreed on it.
 import json { Json }
+import ./change { Change, Event }
 import ./survey { Survey }
-import ./tree { Digest, Tree }
+import ./tree { Digest, Entry, Tree }
 
 // A folder has no digest. A side whose file still has this `stamp` or `etag` needn't be read again.
 pub data Synced { digest: Digest? = none, stamp: Text? = none, etag: Text? = none }
 
-// `store` is the store's URL.
-pub data Record { store: Text, paths: Map<Text, Synced> = Map() }
+// `store` is the store's URL. `under_way` has the changes that may or may not have been made, by
+// their paths.
+pub data Record {
+  store: Text,
+  paths: Map<Text, Synced> = Map(),
+  under_way: Map<Text, Change> = Map(),
+}
 
 pub Record is Json { is_saved = true }
 
@@ -43,10 +49,79 @@ pub fn Record.update(edit self, local: Survey, remote: Survey) {
   for path, here in local.items {
     there = remote.items.get(path) else continue
     if here.entry != there.entry { continue }
-    match here.entry {
-      :file(digest) => @paths[path] = Synced { digest, stamp: here.version, etag: there.version }
-      :folder => @paths[path] = Synced {}
-      :skipped => {}
+    @put(path, here.entry, stamp: here.version, etag: there.version)
+  }
+}
+
+fn Record.put(edit self, path: Str, entry: Entry, stamp: Text? = none, etag: Text? = none) {
+  match entry {
+    :file(digest) => @paths[path] = Synced { digest, stamp, etag }
+    :folder => @paths[path] = Synced {}
+    :skipped => {}
+  }
+}
+
+pub fn Record.note(edit self, event: Event) {
+  match event {
+    :begun(change) => @under_way[change.path] = change
+    :made(path, etag) => if @under_way.swap_remove(path) is some(change) { @take_in(change, etag) }
+    :refused(path) => @under_way.swap_remove(path)
+  }
+}
+
+// Settles the changes that earlier runs left under way. One that can't be looked at yet stays so,
+// and no plan touches it meanwhile.
+pub fn Record.settle(edit self, local: Survey, remote: Survey) {
+  if @under_way.is_empty() { return }
+
+  for side in tree.Side.all {
+    found = if side is :local { local } else { remote }
+    (now, skipped) = (found.tree(), found.skipped_paths())
+    for change in @under_way.values() {
+      is_hidden = change.paths().all(path => tree.is_within(path, skipped))
+      if change.side == side and not is_hidden { @settle_change(change, now) }
     }
+  }
+}
+
+fn Record.settle_change(edit self, change: Change, now: Tree) {
+  @under_way.swap_remove(change.path)
+  match change.fate(now) {
+    :made => @take_in(change, none)
+    :not_made => {}
+    :unknown => @forget(change)
+  }
+}
+
+fn Record.take_in(edit self, change: Change, etag: Text?) {
+  match change.effect {
+    :put(entry) => @put(change.path, entry, etag: etag)
+    :remove => @paths.swap_remove(change.path)
+    :move(to, is_agreed) => {
+      tree.move(edit @paths, change.path, to)
+      if change.before is some(:folder) { @move_contents(change.path, to) }
+      if is_agreed and change.before is some(entry) { @put(to, entry, etag: etag) }
+    }
+  }
+}
+
+fn Record.move_contents(edit self, from: Str, to: Str) {
+  // A change that's still under way in the folder couldn't be found by its path any more.
+  for change in @under_way.values() {
+    if change.paths().any(path => tree.ancestors(path).has(from)) {
+      @under_way.swap_remove(change.path)
+      @forget(change)
+    }
+  }
+
+  tree.move_contents(edit @paths, from, to)
+}
+
+// With no record of a path, both sides' files there count as new, and so both are kept.
+fn Record.forget(edit self, change: Change) {
+  for path in change.paths() { @paths.swap_remove(path) }
+  if change.before is some(:folder) and change.effect is :move(_, _) {
+    tops = Set.of(change.paths().map(path => copy path))
+    @paths.retain((path, _) => not tree.is_within(path, tops))
   }
 }

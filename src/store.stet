@@ -22,6 +22,11 @@ pub fn Failure.message(self) -> Text {
   }
 }
 
+// Whether a change that failed in this way surely wasn't made.
+pub fn Failure.is_refusal(self) -> Bool {
+  self is :missing | :changed | :bad_name | :refused(400..=499)
+}
+
 // How many calls a run has under way at once.
 pub const max_calls = 8
 

@@ -19,6 +19,8 @@ pub fn Survey.tree(self) -> Tree {
   Map.of_pairs(@items.map((path, item) => (copy path, copy item.entry)))
 }
 
+pub fn Survey.entry(self, path: Str) -> Entry? { @items.get(path)?.entry }
+
 pub fn Survey.skipped_paths(self) -> Set<Text> {
   Set.of(@items.filter((_, item) => item.entry is :skipped).keys())
 }

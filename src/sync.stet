@@ -12,19 +12,19 @@ import ./survey { Survey }
 import ./tree { Side, Tree }
 import ./verdict { Percent }
 
-pub type Ending = in_sync | unfinished | stopped(deletions: Size)
+pub type Ending = in_sync | unfinished | stopped(deletions: Size, files: Size)
 
 // `last` is the record of the last sync, and `max_delete` the share of its files that may be
 // deleted.
 pub fn run(folder: LocalFolder, remote_store: Store, last: Record, max_delete: Percent) -> Ending {
   // Nothing is changed unless the plan's deletions are within the chosen share of the recorded
   // files.
-  claim before carry_out(_, _, planned, _) {
+  claim before carry_out(_, start, planned, _) {
     100 * planned.count(step => step.action is :delete(_))
-      <= max_delete * last.paths.count((_, synced) => synced.digest is not none)
+      <= max_delete * start.record.paths.count((_, synced) => synced.digest is not none)
   }
 
-  claim if succeeds and result is :stopped(_) { carry_out never called }
+  claim if succeeds and result is :stopped(_, _) { carry_out never called }
 
   folder.make_own_folders()
   local = folder.survey((path, stamp) => last.digest_by_stamp(path, stamp))
@@ -32,18 +32,20 @@ pub fn run(folder: LocalFolder, remote_store: Store, last: Record, max_delete: P
   report_skips(local, :local)
   report_skips(remote, :remote)
 
+  var record = copy last
+  record.settle(local, remote)
   today = "{time.date(Clock.now())}"
-  steps = plan.steps(base_tree(last, remote), local.tree(), remote.tree(), today)
+  steps = plan.steps(base_tree(record, remote), local.tree(), remote.tree(), today)
   deletions = steps.filter(step => step.action is :delete(_))
-  if verdict.deletes_too_much(deletions.size, last.file_count(), max_delete) {
+  if verdict.deletes_too_much(deletions.size, record.file_count(), max_delete) {
     report_comparisons(remote)
     for step in deletions { Console.print(report.withheld(step)) }
     folder.discard_downloads()
-    return :stopped(deletions.size)
+    return :stopped(deletions.size, record.file_count())
   }
 
   sides = Sides { folder, store: remote_store, today }
-  carry_out(sides, Progress { local, remote, record: last }, steps, last)
+  carry_out(sides, Progress { local, remote, record }, steps, last)
 }
 
 // Every change to the user's files, the store and the record is made from here.

@@ -1,0 +1,33 @@
+// What one step does to one side, in the terms that the record needs to follow it.
+import ./tree { Entry, Side }
+
+// `before` is what the side had at `path`. None means that there was nothing.
+pub data Change { side: Side, path: Text, before: Entry?, effect: Effect }
+
+// `is_agreed` says that the other side has the same contents at `to`. It may not, since an edit
+// goes along with a rename.
+pub type Effect = put(Entry) | remove | move(to: Text, is_agreed: Bool)
+
+// A change is under way from when it's begun until it's known to have been made or refused. `etag`
+// is the store's, for the file that the change leaves on both sides.
+pub type Event = begun(Change) | made(path: Text, etag: Text?) | refused(path: Text)
+
+pub type Fate = made | not_made | unknown
+
+pub fn Change.paths(self) -> List<Str> {
+  if @effect is :move(to, _) { [@path, to] } else { [@path] }
+}
+
+// Tells what became of a change that was under way, by what's now on the side that it was to
+// change.
+pub fn Change.fate(self, now: tree.Tree) -> Fate {
+  at_path = now.get(@path)
+  (has_old, has_new) = match @effect {
+    :put(entry) => (at_path == @before, at_path == some(entry))
+    :remove => (at_path == @before, at_path is none)
+    :move(to, _) =>
+      (at_path == @before and not now.has(to), at_path is none and now.get(to) == @before)
+  }
+
+  if has_new { :made } else if has_old { :not_made } else { :unknown }
+}
