@@ -2,7 +2,7 @@
 import io
 import tasks
 import ./change { Change, Effect, Event }
-import ./disk { LocalFolder }
+import ./disk { Journal, LocalFolder }
 import ./plan { Step, Transfer }
 import ./record { Record }
 import ./report { Tally }
@@ -32,27 +32,33 @@ type Outcome =
 
 data Job { step: Step, outcome: Outcome = :not_tried, events: List<Event> = [] }
 
-// A step that fails holds up only those that depend on it. But if the store stops answering, this
-// fails, and `progress` has what was done until then.
-pub fn take_steps(sides: Sides, edit progress: Progress, steps: [Step]) {
+// Finishes the replacements and deletions here that an earlier run was cut off in.
+pub fn recover(sides: Sides, edit progress: Progress) {
   for path in sides.folder.recover(sides.today) {
     Console.print(report.rescued(path))
     progress.tally.add_rescue()
     progress.unsettled.add(path)
   }
+}
 
+// Why a run can't go on: the store has stopped answering, or the journal can't be written.
+pub type Breakdown = outage(store.Failure) | no_journal(io.Error)
+
+// A step that fails holds up only those that depend on it. But at a breakdown this fails, and
+// `progress` has what was done until then.
+pub fn take_steps(sides: Sides, journal: Journal, edit progress: Progress, steps: [Step]) {
   for batch in batches(steps) {
-    var jobs = batch.map(step => Job { step }), outage: store.Failure? = none
+    var jobs = batch.map(step => Job { step }), breakdown: Breakdown? = none
     tasks.each(
       edit jobs,
       max_tasks: store.max_calls,
-      (_, job) => run(sides, progress, edit job),
+      (_, job) => run(sides, journal, progress, edit job),
     ) catch failure {
-      outage = failure
+      breakdown = failure
     }
 
     for job in jobs { progress.note(job) }
-    if outage is some(failure) { fail failure }
+    if breakdown is some(failure) { fail failure }
   }
 }
 
@@ -70,37 +76,52 @@ fn batches(steps: [Step]) -> List<List<Step>> {
   groups
 }
 
-fn run(sides: Sides, progress: Progress, edit job: Job) fails store.Failure {
+// A change is in the journal before it's made, and is only reported once the journal has it as
+// made.
+fn run(sides: Sides, journal: Journal, progress: Progress, edit job: Job) fails Breakdown {
   step = job.step
   if paths_of(step).any(path => tree.is_within(path, progress.unsettled)) { return }
 
   job.outcome = :failed
-  job.events.push(:begun(progress.change_for(step)))
+  job.log(journal, :begun(progress.change_for(step)))
   job.outcome = match step.side {
     :local => change_here(sides, progress, step)
     :remote => change_store(sides, progress, step)
   } catch e {
-    // Any other failure may have come after the change was made, so that stays under way.
-    is_refused = match e {
-      io.Error(error) => step.side is :local and error.reason is :changed | :exists
-      store.Failure(failure) => failure.is_refusal()
+    (why, is_refused) = match e {
+      io.Error(error) =>
+        (disk.reason(error), step.side is :local and error.reason is :changed | :exists)
+      store.Failure(failure) => (failure.message(), failure.is_refusal())
     }
 
-    if is_refused { job.events.push(:refused(step.path)) }
-    match e {
-      io.Error(error) => io.print_error(report.failed(step, disk.reason(error)))
-      store.Failure(failure) => {
-        io.print_error(report.failed(step, failure.message()))
-        if sides.store.is_down(failure) { fail failure }
-      }
+    io.print_error(report.failed(step, why))
+
+    // Any other failure may have come after the change was made, so that stays under way.
+    if is_refused { job.log(journal, :refused(step.path)) }
+    if e is store.Failure(failure) and sides.store.is_down(failure) {
+      fail Breakdown.outage(failure)
     }
 
     return
   }
 
-  job.events.push(:made(step.path, progress.etag_after(step, job.outcome)))
+  job.log(journal, :made(step.path, progress.etag_after(step, job.outcome))) catch breakdown {
+    io.print_error(report.unrecorded(step))
+    job.report_rescue()
+    fail breakdown
+  }
+
   Console.print(report.done(step))
-  if job.outcome is :rescued(path) { Console.print(report.rescued(path)) }
+  job.report_rescue()
+}
+
+fn Job.report_rescue(self) {
+  if @outcome is :rescued(path) { Console.print(report.rescued(path)) }
+}
+
+fn Job.log(edit self, journal: Journal, event: Event) {
+  @events.push(event)
+  journal.add(event) catch error { fail Breakdown.no_journal(error) }
 }
 
 fn paths_of(step: Step) -> List<Str> {

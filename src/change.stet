@@ -1,4 +1,5 @@
 // What one step does to one side, in the terms that the record needs to follow it.
+import json { Json }
 import ./tree { Entry, Side }
 
 // `before` is what the side had at `path`. None means that there was nothing.
@@ -11,6 +12,8 @@ pub type Effect = put(Entry) | remove | move(to: Text, is_agreed: Bool)
 // A change is under way from when it's begun until it's known to have been made or refused. `etag`
 // is the store's, for the file that the change leaves on both sides.
 pub type Event = begun(Change) | made(path: Text, etag: Text?) | refused(path: Text)
+
+pub Event is Json { is_saved = true }
 
 pub type Fate = made | not_made | unknown
 

@@ -1,6 +1,6 @@
 // The local folder. Every access goes through an `io.Folder`, which follows no link and can't leave
 // the folder, whatever names the store sends.
-part disk_changes
+part disk_changes, disk_record
 
 import codec
 import file_changes
@@ -8,10 +8,12 @@ import file_details
 import io
 import json
 import sha256 { Sha256 }
+import ./change { Event }
+import ./log_lines
 import ./naming
 import ./record { Record }
 import ./survey { Item, Survey }
-import ./tree { Digest }
+import ./tree { Digest, Tree }
 
 // A file's times may not move if it's written again within one tick of the disk's clock, which is
 // this long on FAT.
@@ -24,27 +26,6 @@ pub fn open(path: Path) -> LocalFolder {
   root = io.Folder.open_to_edit(path)
   lock = root.lock(wait: 0s)
   LocalFolder { root, lock }
-}
-
-pub const record_file = "{survey.own_folder}/record.json"
-
-// Returns none before the first sync.
-pub fn LocalFolder.load_record(self) -> Record? {
-  saved = @root.read(record_file) catch io.Error { reason: :missing, .. } { return none }
-  json.decode_saved<Record>(saved)
-}
-
-// The user's programs may not have made their saves durable. If a power cut undid one after it was
-// recorded, that would look like a newer change, and spread to the store. So those go first.
-pub fn LocalFolder.save_record(self, current: Record, previous: Record) {
-  var fresh = Set<Text>()
-  for path, synced in current.paths {
-    if previous.paths.get(path) is some(before) and before.digest == synced.digest { continue }
-    fresh.extend([path, tree.parent(path)])
-  }
-
-  file_changes.sync_reachable(@root, fresh.keys())
-  @root.save(record_file, json.encode(current))
 }
 
 // A file is only read if `known` has no digest for its path and stamp.

@@ -6,7 +6,7 @@ import tasks
 import unix
 import server/scenarios {
   CommandResult, Peers, checkpoint, main_host, peer_address, read_file, read_file_bytes,
-  current_failure, remove_file, run_command, set_peer, start_command, wait, write_file,
+  remove_file, run_command, set_peer, start_command, wait, write_file,
 }
 import ./fake_store { FakeStore }
 import ./tree
@@ -678,6 +678,93 @@ test "files that a run deleted here can be put back on either computer" {
   })
 }
 
+test "removing the record starts afresh, whatever a run that was cut off had done" {
+  with_thesis(() => {
+    by_hand(machine => machine.remove_tree("one/thesis"))
+    _ = interrupted(12, "DELETE")
+    expect run_command("one {url()}/other").exit_code == 2
+
+    for path in ["one/.foldersync/record.json", "one/0"] { remove_file(path) }
+    expect count_starting(synced("one"), "delete") == 0
+    expect Peers.files.size == 88 and stored() == contents("one")
+  })
+}
+
+test "a first sync that's cut off records what it reported" {
+  with_synced("", () => {
+    remove_file("one/.foldersync/record.json")
+    write_thesis("one")
+    _ = interrupted(12, "PUT")
+
+    write_thesis("one", "edited ")
+    lines = synced("one")
+    expect lines.size == 20 and lines.count(line => line.ends_with("(edited)")) == 12
+  })
+}
+
+test "a record from before there was a journal still opens" {
+  with_synced("a=a b=b", () => {
+    digest = "ca978112ca1bbdcafac231b39a23dc4da786eff8147c4e72b9807785afee48bb"
+    paths = `{"a":{"digest":"` + digest + `","etag":"\"1\""},"d":{}}`
+    write_file("one/.foldersync/record.json", `{"store":"` + url() + `/","paths":` + paths + "\}")
+    Peers.remove("a")
+    expect synced("one", "--max-delete 100").has("delete a (here)")
+  })
+}
+
+test "a change that hadn't begun, or that the store refused, follows the usual rules" {
+  with_synced("a=1 b=2", () => {
+    by_hand(machine => for name in ["a", "b"] { machine.rename("one/{name}", "one/{name}2") })
+    if each(true, false) {
+      _ = interrupted(0, "MOVE")
+    } else {
+      Peers.refusals["MOVE b"] = 423
+      expect sync_folder("one").exit_code == 1
+      Peers.refusals.clear()
+    }
+
+    Peers.put("b", "edited")
+    settle()
+    expect stored() == "a2=1 b2=edited"
+  })
+}
+
+test "if the store has neither version of a change that was under way, both files are kept" {
+  with_synced("a=1", () => {
+    write_file("one/a", "spoiled")
+    _ = interrupted(0, "PUT")
+    write_file("one/a", "1")
+    Peers.put("a", "theirs")
+    settle()
+    expect stored() == "a (conflict 2027-03-01)=1 a=theirs"
+  })
+}
+
+test "the old version can be put back in the store after a run made a conflict copy" {
+  with_synced("a=1", () => {
+    write_file("one/a", "mine")
+    Peers.put("a", "theirs")
+    _ = simulate(only: [:crash], () => sync_folder("one"))
+
+    was_set_aside = contents("one").contains("conflict")
+    Peers.put("a", "1")
+    settle()
+    expect stored() == if was_set_aside { "a (conflict 2027-03-01)=mine a=1" } else { "a=mine" }
+  })
+}
+
+test "a power cut can't undo a save here once its upload has begun" {
+  with_synced("a=1", () => {
+    by_hand(machine => machine.open_to_write("one/a").write_at(0, "2"))
+    Peers.outage_after = "PUT a"
+    _ = simulate(only: [:power_loss], () => sync_folder("one"))
+    was_uploaded = is_stored("2")
+    Peers.recover()
+    settle()
+    if was_uploaded { expect stored() == "a=2" }
+  })
+}
+
 type Kind = added | edited | deleted | renamed
 
 // What a user does to a file of their own, on the computer `origin`.
@@ -698,6 +785,11 @@ fn Mistake.enact(self, computer: Computer, is_made: Bool) {
   if @state(is_made) is some((path, text)) { write_file("{computer.name}/{path}", text) }
 }
 
+// A rename whose new name couldn't be read is only passed on as a deletion, which doesn't count.
+fn Mistake.is_told_by(self, line: Str) -> Bool {
+  line.words().get(1) == @file and (@kind is :renamed) == line.starts_with("move")
+}
+
 fn listing(states: [(Text, Text)]) -> Text {
   states.map(((path, text)) => "{path}={text}").sorted().join(" ")
 }
@@ -713,9 +805,7 @@ fn check_undoing(mistakes: [Mistake], at_origin: Bool, cut_off: fn() -> Text, me
     _ = synced("two", "--max-delete 100")
 
     // The other computer can only undo a change that it's known to have.
-    undone = mistakes.filter(mistake => {
-      at_origin or reported.any(line => line.words().get(1) == mistake.file)
-    })
+    undone = mistakes.filter(mistake => at_origin or reported.any(line => mistake.is_told_by(line)))
 
     for mistake in undone {
       mistake.enact(if at_origin == (mistake.origin is :one) { :one } else { :two }, false)
@@ -732,13 +822,15 @@ fn check_undoing(mistakes: [Mistake], at_origin: Bool, cut_off: fn() -> Text, me
 
 fn check_undoing_after_faults(origin: Computer) {
   mistakes = Kind.all.map(kind => Mistake { file: kind.name, kind, origin })
+  at_origin = each(true, false)
+
+  // A power cut leaves even a reported change under way, and undoing such a change on the side that
+  // it went to is the limit that README.md gives.
+  except: List<sim.FaultKind> = if at_origin { [] } else { [:power_loss] }
   check_undoing(
     mistakes,
-    at_origin: each(true, false),
-    cut_off: () => {
-      outcome = simulate(() => sync_folder("one", "--max-delete 100"))
-      if current_failure() is some(:power_loss(_)) { "" } else { outcome.stdout }
-    },
+    at_origin,
+    cut_off: () => simulate(except: except, () => sync_folder("one", "--max-delete 100")).stdout,
     meanwhile: () => {},
   )
 }

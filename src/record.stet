@@ -8,22 +8,26 @@ import ./tree { Digest, Entry, Tree }
 pub data Synced { digest: Digest? = none, stamp: Text? = none, etag: Text? = none }
 
 // `store` is the store's URL. `under_way` has the changes that may or may not have been made, by
-// their paths.
+// their paths. `journal` is the id of the journal that has what happened after this was saved.
 pub data Record {
   store: Text,
   paths: Map<Text, Synced> = Map(),
   under_way: Map<Text, Change> = Map(),
+  journal: Text? = none,
 }
 
 pub Record is Json { is_saved = true }
 
 pub fn Record.tree(self) -> Tree {
   var entries = Tree()
-  for path, synced in @paths {
-    entries[path] = if synced.digest is some(digest) { :file(digest) } else { :folder }
-  }
-
+  for path, synced in @paths { entries[path] = synced.entry() }
   entries
+}
+
+pub fn Record.entry(self, path: Str) -> Entry? { @paths.get(path)?.entry() }
+
+fn Synced.entry(self) -> Entry {
+  if @digest is some(digest) { :file(digest) } else { :folder }
 }
 
 pub fn Record.file_count(self) -> Size { @paths.count((_, synced) => synced.digest is not none) }

@@ -29,6 +29,8 @@ pub fn done(step: Step) -> Text {
 
 pub fn failed(step: Step, why: Str) -> Text { line("failed", "{verb(step)} {step.path}: {why}") }
 
+pub fn unrecorded(step: Step) -> Text { failed(step, "it was done, but couldn't be recorded") }
+
 pub fn withheld(step: Step) -> Text {
   line("withheld", "{verb(step)} {step.path} ({place_of(step.side)})")
 }

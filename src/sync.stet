@@ -32,7 +32,7 @@ pub fn run(folder: LocalFolder, remote_store: Store, last: Record, max_delete: P
   report_skips(local, :local)
   report_skips(remote, :remote)
 
-  var record = copy last
+  var record = Record { ..last, journal: none }
   record.settle(local, remote)
   today = "{time.date(Clock.now())}"
   steps = plan.steps(base_tree(record, remote), local.tree(), remote.tree(), today)
@@ -50,14 +50,27 @@ pub fn run(folder: LocalFolder, remote_store: Store, last: Record, max_delete: P
 
 // Every change to the user's files, the store and the record is made from here.
 fn carry_out(sides: Sides, take progress: Progress, steps: [Step], last: Record) -> Ending {
-  var outage: store.Failure? = none
-  apply.take_steps(sides, edit progress, steps) catch store.Failure(failure) { outage = failure }
+  apply.recover(sides, edit progress)
+
+  var breakdown: apply.Breakdown? = none
+  if not steps.is_empty() {
+    journal =
+      sides.folder.begin_journal(progress.record, previous: last, local: progress.local.tree())
+    apply.take_steps(sides, journal, edit progress, steps) catch failure { breakdown = failure }
+  }
 
   progress.record.update(progress.local, progress.remote)
-  if progress.record != last { sides.folder.save_record(progress.record, previous: last) }
+  if not steps.is_empty() or progress.record != last {
+    sides.folder.save_record(progress.record, previous: last)
+  }
 
-  // After an outage the downloads stay, so that the next run needn't fetch them again.
-  if outage is some(failure) { fail failure }
+  // After a breakdown the downloads stay, so that the next run needn't fetch them again.
+  match breakdown {
+    some(:outage(failure)) => fail failure
+    some(:no_journal(error)) => fail error
+    none => {}
+  }
+
   report_comparisons(progress.remote)
   sides.folder.discard_downloads()
   Console.print(progress.tally.summary())
