@@ -753,6 +753,47 @@ test "the old version can be put back in the store after a run made a conflict c
   })
 }
 
+test "what a run that was cut off found to be the same on both sides counts as synced" {
+  with_synced("a=1 b=2", () => {
+    for folder in ["one", "two"] {
+      write_file("{folder}/a", "spoiled")
+      remove_file("{folder}/b")
+    }
+
+    _ = synced("two")
+    write_file("one/new", "3")
+    _ = interrupted(0, "PUT")
+
+    for (name, text) in [("a", "1"), ("b", "2")] { write_file("one/{name}", text) }
+    settle()
+    expect stored() == "a=1 b=2 new=3"
+  })
+}
+
+test "a file can be put back in a folder whose case both computers changed" {
+  with_synced("d/a=1 d/b=2", () => {
+    by_hand(machine => for folder in ["one", "two"] { machine.rename("{folder}/d", "{folder}/D") })
+    _ = synced("two")
+    remove_file("one/D/a")
+    write_file("one/new", "3")
+    expect interrupted(0, "PUT") == ["delete    D/a (in the store)"]
+
+    write_file("one/D/a", "1")
+    settle()
+    expect stored() == "D/ D/a=1 D/b=2 new=3"
+  })
+}
+
+test "a deletion in a folder whose case is being changed outlasts a kill" {
+  with_synced("d/a=1 d/b=2", () => {
+    by_hand(machine => machine.rename("one/d", "one/D"))
+    Peers.remove("d/a")
+    _ = simulate(only: [:crash], () => sync_folder("one"))
+    settle()
+    expect stored() == "D/ D/b=2"
+  })
+}
+
 test "a power cut can't undo a save here once its upload has begun" {
   with_synced("a=1", () => {
     by_hand(machine => machine.open_to_write("one/a").write_at(0, "2"))

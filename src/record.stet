@@ -1,6 +1,7 @@
 // The record of the last sync: for each path, what both sides had when they last agreed on it.
 import json { Json }
 import ./change { Change, Event }
+import ./naming
 import ./survey { Survey }
 import ./tree { Digest, Entry, Tree }
 
@@ -45,17 +46,35 @@ pub fn Record.digest_by_etag(self, path: Str, etag: Str) -> Digest? {
 // Takes in each path that the two sides now agree on. Where they don't, as after a failed transfer,
 // the old entry stays, so that the next run sees the same change.
 pub fn Record.update(edit self, local: Survey, remote: Survey) {
-  skipped = local.skipped_paths().union(remote.skipped_paths())
-  @paths.retain((path, _) => {
-    local.items.has(path) or remote.items.has(path) or tree.is_within(path, skipped)
-  })
-
+  @drop_gone(local, remote)
   for path, here in local.items {
     there = remote.items.get(path) else continue
     if here.entry != there.entry { continue }
     @put(path, here.entry, stamp: here.version, etag: there.version)
   }
 }
+
+// Drops the paths that neither side has. One stays if a side still has each name in it, under a
+// folder whose case differs, since the move that respells the folder takes it along.
+fn Record.drop_gone(edit self, local: Survey, remote: Survey) {
+  skipped = local.skipped_paths().union(remote.skipped_paths())
+  missing = @paths.filter_map((path, _) => {
+    is_found = local.items.has(path) or remote.items.has(path) or tree.is_within(path, skipped)
+    if is_found { none } else { some(copy path) }
+  })
+
+  if missing.is_empty() { return }
+
+  names = Set.of((local.items.keys() + remote.items.keys()).map(path => name_in_folder(path)))
+  for path in missing {
+    if (tree.ancestors(path) + [path]).any(part => not names.has(name_in_folder(part))) {
+      @paths.swap_remove(path)
+    }
+  }
+}
+
+// The exact name, in a folder of any case.
+fn name_in_folder(path: Str) -> Text { tree.child(naming.key(tree.parent(path)), tree.name(path)) }
 
 fn Record.put(edit self, path: Str, entry: Entry, stamp: Text? = none, etag: Text? = none) {
   match entry {

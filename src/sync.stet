@@ -54,6 +54,7 @@ fn carry_out(sides: Sides, take progress: Progress, steps: [Step], last: Record)
 
   var breakdown: apply.Breakdown? = none
   if not steps.is_empty() {
+    progress.record.update(progress.local, progress.remote)
     journal =
       sides.folder.begin_journal(progress.record, previous: last, local: progress.local.tree())
     apply.take_steps(sides, journal, edit progress, steps) catch failure { breakdown = failure }
