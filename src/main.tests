@@ -886,12 +886,12 @@ test "whatever fails while changes come down, they can be undone" {
   check_undoing_after_faults(:two)
 }
 
-// Kills a sync of "one" at any one of its file operations, or just after it ends.
-fn killed_sync(operations: Int) -> Text {
+// Kills a sync at any one of its first file operations, unless it has ended by then.
+fn killed_sync(computer: Computer, operations: Int) -> Text {
   (outcome, _) = sim.pause_at_file_operation(
     1 + Sim.below(operations),
     1m,
-    () => sync_folder("one", "--max-delete 100"),
+    () => sync_folder(computer.name, "--max-delete 100"),
     caller => sim.kill(caller),
   )
   wait(1s)  // The requests that it had sent arrive.
@@ -918,10 +918,10 @@ test "any changes can be undone after a kill, however the next runs end" (
   check_undoing(
     mistakes,
     at_origin,
-    () => killed_sync(operations),
+    () => killed_sync(:one, operations),
     () => for setback in setbacks {
       match setback {
-        :killed => _ = killed_sync(operations)
+        :killed => _ = killed_sync(:one, operations)
         :offline => {
           Peers.outage_from = "PROPFIND "
           expect sync_folder("one").exit_code == 1
@@ -954,6 +954,7 @@ type Deed =
   | remove(Computer, Spot)
   | rename(Computer, Spot, Spot)
   | run_sync(Computer)
+  | kill_sync(Computer)
 
 type Deeds = List<Deed> where it.size <= 16
 
@@ -982,6 +983,7 @@ test "whatever two people do, all that they didn't remove ends up on both comput
     for number, deed in deeds {
       match deed {
         :run_sync(computer) => _ = synced(computer.name, "--max-delete 100")
+        :kill_sync(computer) => _ = killed_sync(computer, operations: 250)
         :write(computer, spot) | :remove(computer, spot) => by_hand(machine => {
           path = "{computer.name}/{spot.path}"
           if not can_make(machine, path) { return }

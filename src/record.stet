@@ -108,6 +108,20 @@ pub fn Record.settle(edit self, local: Survey, remote: Survey) {
 }
 
 fn Record.settle_change(edit self, change: Change, now: Tree) {
+  spec is_move = change.effect is :move(_, _)
+  spec found = now.get(change.path)
+
+  // A plan takes a side that has what's recorded for unchanged, and leaves the other side's file
+  // alone. So unless the side still has the old version, a file that was put back is safe.
+  claim if not is_move and found != change.before and found != some(:skipped) {
+    @entry(change.path) is none or @entry(change.path) == found
+  }
+
+  // A change that never arrived isn't taken for synced.
+  claim if not is_move and found == change.before and change.effect is :put(entry) {
+    found == some(entry) or @paths == old @paths
+  }
+
   @under_way.swap_remove(change.path)
   match change.fate(now) {
     :made => @take_in(change, none)
