@@ -937,6 +937,28 @@ test "any changes can be undone after a kill, however the next runs end" (
   )
 }
 
+// ## A line for each download
+
+test "a download is reported even if its file is then replaced or deleted in the store" {
+  Peers.gives_etag_for_put = false
+  with_synced("a.txt=a b.txt=b c.txt=c", () => {
+    write_file("one/a.txt", "edited")
+    remove_file("one/b.txt")
+
+    outcome = sync_folder("one")
+    expect outcome.exit_code == 0 and Peers.count("GET") == 3
+    lines = outcome.stdout.lines()
+    expect lines.last() == "1 uploaded, 0 downloaded, 0 moved, 1 deleted, 0 conflict copies."
+    expect lines[..lines.size - 1].sorted() == [
+      "delete    b.txt (in the store)",
+      "download  a.txt (only to compare)",
+      "download  b.txt (only to compare)",
+      "download  c.txt (only to compare)",
+      "upload    a.txt (edited)",
+    ]
+  })
+}
+
 // ## Any history
 
 type Computer = one | two
