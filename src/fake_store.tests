@@ -11,6 +11,8 @@ pub shared data FakeStore {
   writes: Int = 0,
   // Each request that was made, such as "PUT d/a".
   requests: List<Text> = [],
+  // The path of each file that was sent.
+  downloads: List<Text> = [],
   // Ways in which real stores differ.
   has_hash_etags: Bool = true,
   gives_etag_for_put: Bool = true,
@@ -73,6 +75,7 @@ fn FakeStore.carry_out(edit self, method: Str, path: Str, request: PeerRequest) 
     "PROPFIND" => @list(path, request.header("depth") == "1")
     "GET" | "HEAD" => {
       file = @files.get(path) else return status(405)
+      if method == "GET" { @downloads.push(path) }
       FakeResponse { headers: [("etag", file.etag)], binary_body: file.bytes }
     }
     "PUT" => {

@@ -959,6 +959,63 @@ test "a download is reported even if its file is then replaced or deleted in the
   })
 }
 
+type Ending = finished | stopped | outage(request: u8) | interrupted(uploads: Bool) | saved_over(u8)
+
+// Each round, both computers change some of three files, and then a sync of "one" ends in some way.
+data Round { slips: Slips, ending: Ending }
+
+type Rounds = List<Round> where it.size <= 3
+
+fn end_sync(ending: Ending) {
+  Peers.recover()
+  match ending {
+    :finished => _ = sync_folder("one", "--max-delete 100")
+    :stopped => _ = sync_folder("one", "--max-delete 0")
+    :outage(request) => {
+      Peers.outage_from = "{["GET", "PUT", "DELETE", "MOVE"][request % 4]} file{request % 3}"
+      _ = sync_folder("one", "--max-delete 100")
+    }
+    :interrupted(uploads) => _ = interrupted(1, if uploads { "PUT" } else { "GET" })
+    :saved_over(operation) => _ = sim.pause_at_file_operation(
+      1 + Int(operation),
+      1m,
+      () => sync_folder("one", "--max-delete 100"),
+      _ => write_file("one/file0", "saved during a run"),
+    )
+  }
+
+  Peers.recover()
+}
+
+test "each download gets one line, whatever happens to its file and however the runs end" (
+  rounds: Rounds,
+  has_hash_etags: Bool,
+  gives_etag_for_put: Bool,
+) {
+  set_time_limit(120s)
+  (Peers.has_hash_etags, Peers.gives_etag_for_put) = (has_hash_etags, gives_etag_for_put)
+  with_synced("file0=file0 file1=file1 file2=file2", () => {
+    since = checkpoint()
+    Peers.downloads.clear()
+    for number, round in rounds {
+      for index, (kind, origin) in round.slips {
+        file = "file{index % 3}"
+        Mistake { file, kind, origin }.enact(origin, true)
+        if kind is :added { write_file("{origin.name}/{file}", "{number} {index}") }
+      }
+
+      _ = synced("two", "--max-delete 100")
+      end_sync(round.ending)
+    }
+
+    // A line may have a file's name from after a rename, which starts in the same way.
+    settle()
+    told = since.output().lines().filter_map(line => line.strip_prefix("download  "))
+    expect told.map(rest => copy rest[..5]).sorted()
+      == Peers.downloads.map(path => copy path[..5]).sorted()
+  })
+}
+
 // ## Any history
 
 type Computer = one | two
