@@ -2,7 +2,7 @@
 import io
 import tasks
 import ./change { Change, Effect, Event }
-import ./disk { Journal, LocalFolder }
+import ./disk { Download, Journal, LocalFolder }
 import ./plan { Step, Transfer }
 import ./record { Record }
 import ./report { Tally }
@@ -41,8 +41,8 @@ pub fn recover(sides: Sides, edit progress: Progress) {
   }
 }
 
-// Why a run can't go on: the store has stopped answering, or the journal can't be written.
-pub type Breakdown = outage(store.Failure) | no_journal(io.Error)
+// Why a run can't go on: the store has stopped answering, or what's done can't be written down.
+pub type Breakdown = outage(store.Failure) | unwritable(io.Error)
 
 // A step that fails holds up only those that depend on it. But at a breakdown this fails, and
 // `progress` has what was done until then.
@@ -84,8 +84,9 @@ fn run(sides: Sides, journal: Journal, progress: Progress, edit job: Job) fails 
 
   job.outcome = :failed
   job.log(journal, :begun(progress.change_for(step)))
+  var download: Text? = none
   job.outcome = match step.side {
-    :local => change_here(sides, progress, step)
+    :local => change_here(sides, progress, step, edit download)
     :remote => change_store(sides, progress, step)
   } catch e {
     (why, is_refused) = match e {
@@ -111,24 +112,28 @@ fn run(sides: Sides, journal: Journal, progress: Progress, edit job: Job) fails 
     fail breakdown
   }
 
-  Console.print(report.done(step))
+  report.print(report.done(step))
   job.report_rescue()
+  if download is some(name) {
+    sides.folder.mark_reported(name) catch error { fail Breakdown.unwritable(error) }
+  }
 }
 
 fn Job.report_rescue(self) {
-  if @outcome is :rescued(path) { Console.print(report.rescued(path)) }
+  if @outcome is :rescued(path) { report.print(report.rescued(path)) }
 }
 
 fn Job.log(edit self, journal: Journal, event: Event) {
   @events.push(event)
-  journal.add(event) catch error { fail Breakdown.no_journal(error) }
+  journal.add(event) catch error { fail Breakdown.unwritable(error) }
 }
 
 fn paths_of(step: Step) -> List<Str> {
   if step.action is :move(to) | :set_aside(to, _) { [step.path, to] } else { [step.path] }
 }
 
-fn change_here(sides: Sides, progress: Progress, step: Step) -> Outcome {
+// Sets `used` to the name of the download that it puts in place, if there is one.
+fn change_here(sides: Sides, progress: Progress, step: Step, edit used: Text?) -> Outcome {
   folder = sides.folder
   path = step.path
   var rescue: Text? = none
@@ -139,6 +144,7 @@ fn change_here(sides: Sides, progress: Progress, step: Step) -> Outcome {
     :make_folder => folder.make_folder(path)
     :write(transfer) => {
       download = fetch(sides, progress.remote, path, transfer.digest)
+      used = download
       if transfer.replaces is some(previous) {
         rescue = folder.replace(download, path, previous, transfer.digest, sides.today)
       } else {
@@ -156,7 +162,8 @@ fn fetch(sides: Sides, remote: Survey, path: Str, digest: Digest) -> Text {
 
   etag = etag_of(remote, path, digest)
   name = store_survey.download_name(sides.store, path, etag)
-  received = sides.folder.receive(name, add => sides.store.download(path, etag, add))
+  received =
+    sides.folder.receive(Download { name, path }, add => sides.store.download(path, etag, add))
   if received != digest { fail store.Failure.changed }
   name
 }
@@ -252,9 +259,6 @@ fn Progress.note_done(edit self, step: Step, version: Text?) {
     }
     :delete(_) | :remove_folder => items.swap_remove(path)
     :make_folder => items[path] = Item { entry: :folder }
-    :write(transfer) => {
-      items[path] = Item { entry: :file(transfer.digest), version }
-      if step.side is :local { @remote.items[path].download = none }
-    }
+    :write(transfer) => items[path] = Item { entry: :file(transfer.digest), version }
   }
 }

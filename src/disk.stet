@@ -1,12 +1,12 @@
 // The local folder. Every access goes through an `io.Folder`, which follows no link and can't leave
 // the folder, whatever names the store sends.
-part disk_changes, disk_record
+part disk_changes, disk_downloads, disk_record
 
 import codec
 import file_changes
 import file_details
 import io
-import json
+import json { Json }
 import sha256 { Sha256 }
 import ./change { Event }
 import ./log_lines
@@ -26,6 +26,12 @@ pub fn open(path: Path) -> LocalFolder {
   root = io.Folder.open_to_edit(path)
   lock = root.lock(wait: 0s)
   LocalFolder { root, lock }
+}
+
+// Passes on the whole lines of the log `id`, if there's a file at `path`.
+fn LocalFolder.read_log<E>(self, path: Str, id: Str, handle: fn([u8]) fails E) fails E | io.Error {
+  file = @root.open(path) catch io.Error { reason: :missing, .. } { return }
+  file.each_line(line => if log_lines.unseal(id, line) is some(text) { handle(text) })
 }
 
 // A file is only read if `known` has no digest for its path and stamp.

@@ -70,11 +70,13 @@ test "the record reads back, and a damaged one isn't taken for a first sync" {
 
 // ## Changes
 
+const download_d = Download { name: "d", path: "a" }
+
 // A folder with the file "a", and the download "d" that could replace it.
 fn folder_with_download() -> LocalFolder {
   folder = folder_with([("a", "old")])
   folder.make_own_folders()
-  expect folder.receive("d", add => add("new")) == digest_of("new")
+  expect folder.receive(download_d, add => add("new")) == digest_of("new")
   folder
 }
 
@@ -88,7 +90,7 @@ test "a replaced file keeps its permissions, and the old version is gone" {
   file_details.chmod("top/a", 0o700)
 
   expect replace_a(folder) is none
-  expect io.read_text("top/a") == "new" and Fs.files.keys() == ["top/a"]
+  expect io.read_text("top/a") == "new" and Fs.files.keys() == ["top/a", "top/{download_log}"]
   expect file_details.metadata("top/a", follow: false)?.mode == 0o700
 }
 
@@ -122,7 +124,21 @@ test "of what a run that was cut off left held, only the planned versions are re
 }
 
 test "a download that an earlier run finished isn't fetched again" {
-  expect folder_with_download().receive("d", add => add("never")) == digest_of("new")
+  expect folder_with_download().receive(download_d, add => add("never")) == digest_of("new")
+}
+
+test "a download waits to be reported once for each time that it was fetched" {
+  folder = folder_with_download()
+  _ = folder.receive(download_d, add => add("never"))
+  expect folder.unreported_downloads() == [download_d]
+
+  folder.add("d", "b")
+  _ = folder.receive(download_d, add => add("new"))
+  folder.mark_reported("d")
+  expect folder.unreported_downloads() == [download_d]
+
+  folder.mark_reported("d")
+  expect folder.unreported_downloads().is_empty()
 }
 
 test "a name's case can be changed on a disk that ignores case" {

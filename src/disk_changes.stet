@@ -3,8 +3,6 @@
 // only removed if it's still the one that was planned for.
 part of disk
 
-const incoming = "{survey.own_folder}/incoming"
-
 // A file's name here lists the digests that are safe to remove, so that a later run can finish.
 const held = "{survey.own_folder}/held"
 
@@ -13,19 +11,6 @@ pub fn LocalFolder.make_own_folders(self) {
   @root.make_folders(incoming, mode: 0o700)
   @root.make_folders(held, mode: 0o700)
 }
-
-// Saves the download `name` from the bytes that `fill` adds, unless an earlier run left it whole.
-pub fn LocalFolder.receive<E>(
-  self,
-  name: Str,
-  fill: fn(fn([u8]) fails io.Error) fails E | io.Error,
-) -> Digest fails E | io.Error {
-  path = "{incoming}/{name}"
-  if not @root.exists(path) { @root.save_with(path, fill: fill) }
-  @digest(path)
-}
-
-pub fn LocalFolder.discard_downloads(self) { @root.remove_tree(incoming) }
 
 // Puts a download where there's no file.
 pub fn LocalFolder.add(self, download: Str, path: Str) {

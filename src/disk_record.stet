@@ -12,12 +12,7 @@ pub fn LocalFolder.load_record(self) -> Record? {
   saved = @root.read(record_file) catch io.Error { reason: :missing, .. } { return none }
   var last = json.decode_saved<Record>(saved)
   id = copy last.journal else return last
-  if @root.exists(journal_file) {
-    @root.open(journal_file).each_line(line => {
-      if log_lines.unseal(id, line) is some(text) { last.note(json.decode_saved<Event>(text)) }
-    })
-  }
-
+  @read_log(journal_file, id, text => last.note(json.decode_saved<Event>(text)))
   last
 }
 

@@ -445,7 +445,7 @@ test "a file that the user saves at any moment of a run survives" {
   set_time_limit(120s)
   with_synced("a=1", () => {
     if each(true, false) { Peers.put("a", "theirs") } else { Peers.remove("a") }
-    operation = each(1..=150)
+    operation = each(1..=220)
     (_, save) = sim.pause_at_file_operation(
       operation,
       1m,
@@ -453,7 +453,7 @@ test "a file that the user saves at any moment of a run survives" {
       _ => write_file("one/a", "mine"),
     )
 
-    if operation == 150 { expect save is none }  // So no operation was left out.
+    if operation == 220 { expect save is none }  // So no operation was left out.
     settle()
     expect save is none or is_stored("mine")
   })
@@ -956,6 +956,27 @@ test "a download is reported even if its file is then replaced or deleted in the
       "download  c.txt (only to compare)",
       "upload    a.txt (edited)",
     ]
+  })
+}
+
+test "a download that's only to compare is reported by its own run, even if that's cut off" {
+  Peers.gives_etag_for_put = false
+  with_synced("a=1", () => {
+    write_file("one/a", "edited")
+    expect interrupted(0, "PUT") == ["download  a (only to compare)"]
+    expect synced("one") == ["upload a (edited)"]
+  })
+}
+
+test "a download that was kept after an outage is reported even if its file is gone by then" {
+  with_synced("", () => {
+    for name in ["a", "b"] { Peers.put(name, name) }
+    Peers.outage_from = "GET b"
+    expect sync_folder("one").stdout == ""
+
+    Peers.recover()
+    Peers.remove("a")
+    expect synced("one") == ["download a (only to compare)", "download b (added)"]
   })
 }
 

@@ -1,8 +1,15 @@
 // What the user is told. Names come from other computers, so each line is made safe to show.
 import printf
+import system { Stdout }
 import ./plan { Clash, Step }
 import ./survey { Skip }
 import ./tree { Side }
+
+// Prints a line at once, so that a kill can't lose it.
+pub fn print(text: Str) {
+  Console.print(text)
+  _ = Stdout.flush()  // If output was lost, the exit code says so.
+}
 
 pub fn done(step: Step) -> Text {
   path = step.path

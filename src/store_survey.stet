@@ -5,7 +5,7 @@ import codec
 import io
 import sha256
 import tasks
-import ./disk { LocalFolder }
+import ./disk { Download, LocalFolder }
 import ./multistatus { Member }
 import ./record { Record }
 import ./store { Store }
@@ -94,7 +94,7 @@ fn list(remote: Store, folder: Str) -> Listing {
 
 fn fetch(remote: Store, folder: LocalFolder, file: File) -> Fetch {
   name = download_name(remote, file.path, file.etag)
-  digest = folder.receive(name, add => {
+  digest = folder.receive(Download { name, path: file.path }, add => {
     var received = 0
     remote.download(file.path, file.etag, piece => {
       received += piece.size

@@ -38,9 +38,8 @@ pub fn run(folder: LocalFolder, remote_store: Store, last: Record, max_delete: P
   steps = plan.steps(base_tree(record, remote), local.tree(), remote.tree(), today)
   deletions = steps.filter(step => step.action is :delete(_))
   if verdict.deletes_too_much(deletions.size, record.file_count(), max_delete) {
-    report_comparisons(remote)
+    discard_downloads(folder)
     for step in deletions { Console.print(report.withheld(step)) }
-    folder.discard_downloads()
     return :stopped(deletions.size, record.file_count())
   }
 
@@ -54,6 +53,7 @@ fn carry_out(sides: Sides, take progress: Progress, steps: [Step], last: Record)
 
   var breakdown: apply.Breakdown? = none
   if not steps.is_empty() {
+    report_comparisons(sides.folder, progress.remote, steps)
     progress.record.update(progress.local, progress.remote)
     journal =
       sides.folder.begin_journal(progress.record, previous: last, local: progress.local.tree())
@@ -68,12 +68,11 @@ fn carry_out(sides: Sides, take progress: Progress, steps: [Step], last: Record)
   // After a breakdown the downloads stay, so that the next run needn't fetch them again.
   match breakdown {
     some(:outage(failure)) => fail failure
-    some(:no_journal(error)) => fail error
+    some(:unwritable(error)) => fail error
     none => {}
   }
 
-  report_comparisons(progress.remote)
-  sides.folder.discard_downloads()
+  discard_downloads(sides.folder)
   Console.print(progress.tally.summary())
 
   has_failed_skip = (progress.local.skips + progress.remote.skips).any(skip => skip.is_failure)
@@ -97,9 +96,26 @@ fn report_skips(found: Survey, side: Side) {
   for skip in found.skips { io.print_error(report.skipped(skip, side)) }
 }
 
-// A download that no step used was a transfer too.
-fn report_comparisons(remote: Survey) {
-  for path, item in remote.items {
-    if item.download is not none { Console.print(report.compared(path)) }
+// Reports the downloads that no step can use, without waiting for an end that may not come.
+fn report_comparisons(folder: LocalFolder, remote: Survey, steps: [Step]) {
+  wanted = Set.of(steps.filter_map(step => match (step.side, step.action) {
+    (:local, :write(transfer)) => some(copy transfer.digest)
+    else => none
+  }))
+
+  usable = Set.of(remote.items.filter_map((_, item) => {
+    if item.entry is :file(digest) and wanted.has(digest) { copy item.download } else { none }
+  }))
+
+  for download in folder.unreported_downloads() {
+    if usable.has(download.name) { continue }
+    report.print(report.compared(download.path))
+    folder.mark_reported(download.name)
   }
+}
+
+// A download that no step used was a transfer too.
+fn discard_downloads(folder: LocalFolder) {
+  for download in folder.unreported_downloads() { report.print(report.compared(download.path)) }
+  folder.discard_downloads()
 }
