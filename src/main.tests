@@ -702,13 +702,29 @@ test "a first sync that's cut off records what it reported" {
   })
 }
 
-test "a record from before there was a journal still opens" {
-  with_synced("a=a b=b", () => {
+test "a record from before there was a journal still opens, and is still checked" {
+  with_synced("a=a", () => {
     digest = "ca978112ca1bbdcafac231b39a23dc4da786eff8147c4e72b9807785afee48bb"
     paths = `{"a":{"digest":"` + digest + `","etag":"\"1\""},"d":{}}`
-    write_file("one/.foldersync/record.json", `{"store":"` + url() + `/","paths":` + paths + "\}")
+    saved = `{"store":"` + url() + `/","paths":` + paths + "\}"
+    for (record, address, exit_code, word) in [
+      (saved[..], "{url()}/", 1, "answer"),
+      (saved[..], "{url()}/other/", 2, "afresh"),
+      (saved[..], url(), 1, "answer"),
+      (saved[..70], "{url()}/", 2, "damaged"),
+    ] {
+      write_file("one/.foldersync/record.json", record)
+      set_peer("store", :down, optional: true)
+      outcome = run_command("one {address}")
+      expect outcome.exit_code == exit_code
+        and outcome.stdout == ""
+        and outcome.stderr.contains(word)
+    }
+
+    write_file("one/.foldersync/record.json", saved)
+    set_peer("store", :ok)
     Peers.remove("a")
-    expect synced("one", "--max-delete 100").has("delete a (here)")
+    expect synced("one", "--max-delete 100") == ["delete a (here)"]
   })
 }
 

@@ -2,8 +2,10 @@
 # Runs the built program over a real socket and disk, with many files and a large one. To measure
 # more, set FILES and MEGABYTES.
 import filecmp
+import http.client
 import os
 import shutil
+import signal
 import subprocess
 import sys
 import threading
@@ -20,18 +22,35 @@ for folder in ["one", "two", "store"]:
     os.mkdir(folder)
 server = dav_server.Server("store", int(os.environ["PORT"]))
 threading.Thread(target=server.serve_forever, daemon=True).start()
+url = f"http://127.0.0.1:{server.server_port}"
 
 
 def sync(folder, *options, exit_code=0):
     """Returns the last line that the run printed."""
     server.methods.clear()
     start = time.monotonic()
-    command = [os.environ["PROGRAM"], folder, f"http://127.0.0.1:{server.server_port}", *options]
+    command = [os.environ["PROGRAM"], folder, url, *options]
     run = subprocess.run(command, capture_output=True, text=True)
     assert run.returncode == exit_code, run.stderr
     summary = run.stdout.splitlines()[-1]
     print(f"{time.monotonic() - start:6.2f} s  {folder}: {summary}", flush=True)
     return summary
+
+
+def interrupt_sync(folder, lines):
+    """Presses Ctrl-C after that many lines, and waits for the store to finish what it was sent."""
+    command = [os.environ["PROGRAM"], folder, url, "--max-delete", "100"]
+    with subprocess.Popen(command, stdout=subprocess.PIPE) as run:
+        for _ in range(lines):
+            run.stdout.readline()
+        run.send_signal(signal.SIGINT)
+    # The store takes connections in order, so after this one, each earlier one has its thread.
+    probe = http.client.HTTPConnection("127.0.0.1", server.server_port)
+    probe.request("HEAD", "/edited")
+    probe.getresponse()
+    probe.close()
+    while threading.active_count() > 2:
+        time.sleep(0.01)
 
 
 def paths(folder):
@@ -86,6 +105,15 @@ expect_same("one", "store")
 texts = {str(path): Path("one", path).read_text() for path in paths("one")
          if path.parts[0] != "renamed" and Path("one", path).is_file()}
 assert sorted(texts.values()) == ["Case", "first", "kept", "kept too", "second", "twin"], texts
+
+# A folder that's put back after Ctrl-C is uploaded again.
+os.rename("one/renamed", "trash")
+interrupt_sync("one", lines=12)
+os.rename("trash", "one/renamed")
+for folder in ["one", "two"]:
+    assert sync(folder).endswith(("0 deleted, 0 conflict copies.", "Nothing was changed."))
+    expect_same(folder, "store")
+assert len(list(Path("two/renamed").rglob("*.txt"))) == files
 
 # Deleting nearly everything needs the user's word.
 shutil.rmtree("one/renamed")
