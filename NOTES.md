@@ -5,6 +5,8 @@
   it's the standard one, and the files stay ordinary files that other programs can open.
 - **A share of which files may a run delete?** We count the deletions on both sides together,
   against the number of files in the record of the last sync. If the user chooses no share, it's 50%.
+- **May a run that stops at the deletion limit settle the changes that were under way?** We say no,
+  since it must change nothing. It plans by the same rule, but the next run looks again.
 
 ## Rules that must always hold
 1. If I changed a file differently on the two sides, I get both versions, byte for byte.
@@ -13,16 +15,26 @@
 4. Nothing that I wrote since the last sync is lost, even if I save it during a run, my other
    computer syncs at the same time, or the run is cut off.
 5. After a run that succeeds, both sides are the same, apart from what it told me that it skipped.
-6. I'm told of each transfer and every conflict copy.
+6. I'm told of each transfer and every conflict copy. Each finished download gets exactly one line.
 7. Nothing that the store says can touch a file outside my folder.
+8. A file that I put back after a cut-off run is never deleted or overwritten because of what that
+   run did, apart from the one limit that README.md gives.
+9. A change of mine that never reached the other side is never taken for synced.
 
 ## Other rules that a user would notice
 - A first sync merges the two sides, and deletes nothing.
 - A folder syncs with one store. Another URL, or a damaged record, is refused until the record is
-  removed.
+  removed. A first sync has a record as soon as it starts to change things.
 - A second run on the same folder is refused while the first is going.
-- A run that doesn't finish records the paths that it did finish. One that's killed records nothing.
-  Either way, the next run may make a conflict copy that wasn't strictly needed.
+- After a run that doesn't finish, the next may make a conflict copy, or bring back a deleted file,
+  that wasn't strictly needed, as when both sides had changed the case of its folder.
+- A change that the store refuses with a 4xx, or that meets a new save here, wasn't made. One that
+  fails in any other way counts as under way, and stays so while its path can't be read.
+- A run that can't write down its progress stops, and exits with 1. A change that it had made by
+  then gets a `failed` line that says so, and may still count as under way.
+- An upload or a deletion whose run was cut off before reporting it gets no line later.
+- A download that's only to compare is listed under the name that it was fetched by, and before the
+  run's changes, unless one of those might have used it.
 - Empty folders are synced, but don't count toward the deletion limit.
 - A rename is the same bytes gone from one path and new at another. So a file that's renamed and
   edited on one side is a deletion and an addition, and counts toward the limit. So does a rename to

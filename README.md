@@ -46,6 +46,34 @@ The last run prints this, with today's date, and the two transfers in either ord
 It exits with 0 when the sides are in sync, and with 2 if it can't start. Links and special files are
 reported and skipped. Permissions and times aren't synced.
 
+## If a run is cut off
+Run it again, and it finishes the job. Each deletion, upload, download or move that a run reported
+counts as synced, however the run ended. So what you do to that file afterwards, such as putting it
+back, is a new change on either computer.
+
+A change that was under way may or may not have been made. That's up to 8 at a kill, any that the
+store didn't answer, and after a power cut any of the run's. The next run goes by what's on the side
+that it was to change:
+
+| That side has | So |
+|-|-|
+| The new version, or for a deletion no file | The change was made |
+| The old version | It wasn't |
+| Anything else | Neither side's file is deleted or overwritten, and two that differ are both kept |
+
+**The limit:** if such a change was made, but the next run finds the old version on that side, it
+makes the change again. So if you put the old version back **on the side that was being changed**,
+it's deleted or overwritten once more. That side is this folder for a download or a deletion here,
+and the store, which your other computer writes to, for an upload or a deletion there. Likewise, a
+new file that you delete there comes back, and a move that you undo there is repeated. A store that
+only carries a request out after the next run has looked misleads it in the same way. To be safe,
+let one run finish before you put files back on that side. One that can't reach the store, or stops
+at the deletion limit, settles nothing.
+
+Each finished download gets one line, which says `(only to compare)` if the file isn't put in place.
+One that a run was cut off from using is kept, and gets its line from a later run. A power cut, or a
+kill in the instant that a line is printed, may lose or repeat that line.
+
 ## How sure it is
 **Proved**
 - The rule for one path keeps both versions exactly when both sides changed it differently, lets an
@@ -56,6 +84,10 @@ reported and skipped. Permissions and times aren't synced.
   Until then, the program does nothing but look at both sides and keep downloads in `.foldersync`.
   That looking and downloading change nothing else, and that `--max-delete` is read rightly, is only
   tested.
+- Settling an upload, a download or a deletion that was under way leaves no version on record but
+  the one that its side has now, unless that side has the old one. In that case an upload or a
+  download isn't recorded as made. Knowing which changes were under way, and settling a move, are
+  only tested.
 
 **Checked at run time**
 - A file is only replaced or deleted if it's still the version that was planned for: here by its
@@ -67,5 +99,8 @@ reported and skipped. Permissions and times aren't synced.
   and both sides ending up the same, by examples and by random histories of two computers.
 - That nothing is lost to a kill, a power cut, a failing disk or network, a save during a run, or
   two computers syncing at once, by simulation.
+- That changes can be undone after a run that was cut off, by simulation, and that each download
+  gets one line, by random histories.
 - WebDAV, against this project's own two stores and no other server. The largest run was 50,000
-  files and one of 3 GB, where no sync took over 40 s or 170 MB.
+  files and one of 3 GB, where no sync took over 150 MB. Renaming them all in the store took 100 s,
+  and no other sync took over 40 s.
