@@ -134,7 +134,14 @@ table Place | path: Str {
 }
 
 type Version = one | two | three | four
-type Change = put(Place, Version) | make(Place) | remove(Place) | link(Place)
+
+type Change =
+  | put(Place, Version)
+  | make(Place)
+  | remove(Place)
+  | link(Place)
+  | copy_over(from: u8, to: Place)  // `from` chooses one of the files that there are.
+  | move_over(from: u8, to: Place)
 
 fn is_at_or_below(path: Str, top: Str) -> Bool { path == top or path.starts_with("{top}/") }
 
@@ -146,6 +153,13 @@ fn changed(original: Tree, changes: [Change]) -> Tree {
       :make(place) => (place, some(:folder))
       :link(place) => (place, some(:skipped))
       :remove(place) => (place, none)
+      :copy_over(from, place) | :move_over(from, place) => {
+        files = entries.filter((_, entry) => entry is :file(_)).entry_list()
+        if files.is_empty() { continue }
+        source = files[Int(from) % files.size]
+        if change is :move_over(_, _) { entries.swap_remove(source.key) }
+        (place, some(source.value))
+      }
     }
 
     entries.retain((path, _) => not is_at_or_below(path, place.path))
@@ -193,9 +207,27 @@ fn take_step(edit entries: Tree, other: Tree, step: Step) {
   }
 }
 
-// The versions that a side has and the last sync didn't, under any name.
-fn new_versions(base: Tree, side: Tree) -> List<Entry> {
-  side.values().filter(entry => entry is :file(_) and not base.values().has(entry))
+// One side's file, which is followed through the plan's renames.
+data File { side: Side, path: Text, entry: Entry }
+
+// A file may only go if it's a recorded one, where it was or renamed to a new path, and the other
+// side has changed that one. Having the bytes of some other recorded file is no reason.
+fn files_to_keep(side: Side, base: Tree, own: Tree, other: Tree) -> List<File> {
+  own.filter_map((path, entry) => {
+    may_go = base.any((recorded, version) => {
+      is_renamed = base.get(path) is not some(:file(_)) and own.get(recorded) is not some(:file(_))
+      version == entry and (recorded == path or is_renamed) and other.get(recorded) != some(entry)
+    })
+
+    if entry is :file(_) and not may_go { File { side, path, entry } } else { none }
+  })
+}
+
+fn File.follow(edit self, step: Step) {
+  (:move(to) | :set_aside(to, _)) = step.action else return
+  if step.side == @side and is_at_or_below(@path, step.path) {
+    @path = "{to}{@path[step.path.size..]}"
+  }
 }
 
 // Also leaves out the folders above what's skipped, which one side may have deleted.
@@ -211,7 +243,8 @@ fn has_twins(entries: Tree) -> Bool {
 
 fn check_plan(base: Tree, first_local: Tree, first_remote: Tree) {
   var local = copy first_local, remote = copy first_remote
-  written = new_versions(base, local) + new_versions(base, remote)
+  var kept =
+    files_to_keep(:local, base, local, remote) + files_to_keep(:remote, base, remote, local)
   for step in steps(base, local, remote, "T") {
     match step.side {
       :local => take_step(edit local, remote, step)
@@ -219,7 +252,10 @@ fn check_plan(base: Tree, first_local: Tree, first_remote: Tree) {
     }
 
     // This holds after each step, since a run may be cut off at any.
-    expect written.all(entry => local.values().has(entry) or remote.values().has(entry))
+    for edit file in kept {
+      file.follow(step)
+      expect (if file.side is :local { local } else { remote }).get(file.path) == some(file.entry)
+    }
   }
 
   skipped = (local.entry_list() + remote.entry_list())
@@ -244,7 +280,7 @@ fn synced_tree(changes: [Change]) -> Tree {
   entries
 }
 
-test "any plan can be carried out, loses no new version, and leaves both sides the same" (
+test "any plan can be carried out, loses no new file, and leaves both sides the same" (
   history: List<Change>,
   here: List<Change>,
   there: List<Change>,
@@ -253,4 +289,27 @@ test "any plan can be carried out, loses no new version, and leaves both sides t
   check_plan(base, changed(base, here.first_items(4)), changed(base, there.first_items(4)))
   check_plan(base, changed(base, here), changed(base, there))
   check_plan(base, changed(base, here), base)
+}
+
+// Every tree that has no file, "one" or "two" at each of the places.
+fn small_trees(places: [Place]) -> List<Tree> {
+  var trees: List<Tree> = [Tree()]
+  for place in places {
+    trees += trees.flat_map(entries => {
+      [Version.one, :two].map(version => changed(entries, [:put(place, version)]))
+    })
+  }
+
+  trees
+}
+
+test "so can every plan for three names and two versions" {
+  set_time_limit(120s)
+  places: [Place; 3] = each([:a, :b, :copy_of_a], [:a, :upper_a, :b], [:a_a, :upper_a_a, :a])
+  trees = small_trees(places)
+  for base in trees.filter(entries => not has_twins(entries)) {
+    for local in trees {
+      for remote in trees { check_plan(base, local, remote) }
+    }
+  }
 }
