@@ -810,6 +810,23 @@ test "a deletion in a folder whose case is being changed outlasts a kill" {
   })
 }
 
+test "a run that's cut off before it parts two names that differ in case doesn't mix them up" {
+  with_synced("a=1 b=2", () => {
+    write_file("one/B", "3")
+    Peers.put("B", "3")
+    by_hand(machine => machine.rename("one/a", "one/A"))
+    _ = interrupted(0, "MOVE")
+
+    // Each side keeps one of the two and edits it, and the store's edit has the other's bytes.
+    remove_file("one/b")
+    write_file("one/B", "4")
+    Peers.remove("B")
+    Peers.put("b", "3")
+    settle()
+    expect stored() == "A=1 B (conflict 2027-03-01)=4 B=3"
+  })
+}
+
 test "a power cut can't undo a save here once its upload has begun" {
   with_synced("a=1", () => {
     by_hand(machine => machine.open_to_write("one/a").write_at(0, "2"))

@@ -15,6 +15,9 @@ pub fn key(path: Str) -> Text {
   }
 }
 
+// Two paths have the same slot if they're in one folder, and their names have the same key.
+pub fn slot(path: Str) -> (Text, Text) { (tree.parent(path), key(tree.name(path))) }
+
 // Puts a label in a name, before its extension: "a/notes.txt" becomes "a/notes (label).txt". A long
 // name is shortened to make room.
 pub fn labeled(path: Str, label: Str) -> Text {

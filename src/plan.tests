@@ -269,7 +269,7 @@ fn check_plan(base: Tree, first_local: Tree, first_remote: Tree) {
   }
 }
 
-// A sync leaves no links or twins in its record.
+// A record has no links, and `Record.update` keeps twins out of it.
 fn synced_tree(changes: [Change]) -> Tree {
   var entries = Tree()
   for change in changes {

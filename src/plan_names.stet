@@ -23,21 +23,19 @@ fn Draft.settle_names(edit self) {
 fn Draft.names_at(self, depth: Int) -> List<Spellings> {
   var names = Map<(Text, Text), Spellings>()
   for path in @paths_at(@base, depth) {
-    names.get_or_insert(slot(path), Spellings {}).base.push(path)
+    names.get_or_insert(naming.slot(path), Spellings {}).base.push(path)
   }
 
   for path in @paths_at(@local, depth) {
-    names.get_or_insert(slot(path), Spellings {}).local.push(path)
+    names.get_or_insert(naming.slot(path), Spellings {}).local.push(path)
   }
 
   for path in @paths_at(@remote, depth) {
-    names.get_or_insert(slot(path), Spellings {}).remote.push(path)
+    names.get_or_insert(naming.slot(path), Spellings {}).remote.push(path)
   }
 
   names.values()
 }
-
-fn slot(path: Str) -> (Text, Text) { (tree.parent(path), naming.key(tree.name(path))) }
 
 fn Draft.paths_at(self, entries: Tree, depth: Int) -> List<Text> {
   var paths = List<Text>()

@@ -47,11 +47,24 @@ pub fn Record.digest_by_etag(self, path: Str, etag: Str) -> Digest? {
 // the old entry stays, so that the next run sees the same change.
 pub fn Record.update(edit self, local: Survey, remote: Survey) {
   @drop_gone(local, remote)
+  twins = @new_twins(local).union(@new_twins(remote))
   for path, here in local.items {
     there = remote.items.get(path) else continue
-    if here.entry != there.entry { continue }
+    if here.entry != there.entry or tree.is_within(path, twins) { continue }
     @put(path, here.entry, stamp: here.version, etag: there.version)
   }
+}
+
+// The unrecorded paths whose name a side also has in another case. They have to wait until a run
+// has parted them, since a plan takes the two for one name, and could judge one by the other's
+// record.
+fn Record.new_twins(self, found: Survey) -> Set<Text> {
+  unrecorded = found.items.filter_map((path, _) => if @paths.has(path) { none } else { copy path })
+  if unrecorded.is_empty() { return Set() }
+
+  var spellings = Map<(Text, Text), Int>()
+  for path, _ in found.items { spellings.increment(naming.slot(path)) }
+  Set.of(unrecorded.filter(path => spellings[naming.slot(path)] > 1))
 }
 
 // Drops the paths that neither side has. One stays if a side still has each name in it, under a

@@ -37,6 +37,15 @@ test "what's in a folder that couldn't be read stays recorded" {
   expect record == record_of(["d/a"])
 }
 
+test "a second spelling of a name isn't recorded, and nor is what's in it" {
+  var record = record_of(["a"])
+  agreed: List<(Str, Entry)> = [("A", :folder), ("A/x", :file("new")), ("b", :file("new"))]
+  with_twin = survey_of(agreed + [("a", :file("old"))], "")
+  (local, remote) = each((with_twin, survey_of(agreed, "")), (survey_of(agreed, ""), with_twin))
+  record.update(local, remote)
+  expect record.paths.keys().sorted() == ["a", "b"]
+}
+
 // ## Changes that were under way
 
 fn begun(record: Record, path: Str, before: Entry?, effect: Effect) -> Record {
