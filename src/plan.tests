@@ -1,3 +1,4 @@
+import ./plain_sync { Files }
 import ./tree { Entry, Side, Tree }
 
 // Reads a tree such as "a=1 d/b=2 empty/ link!". The folders above an entry are implied.
@@ -241,7 +242,8 @@ fn has_twins(entries: Tree) -> Bool {
   entries.size != Set.of(entries.keys().map(path => path.lower_ascii())).size
 }
 
-fn check_plan(base: Tree, first_local: Tree, first_remote: Tree) {
+// Returns what's here once the plan has been carried out.
+fn check_plan(base: Tree, first_local: Tree, first_remote: Tree) -> ignorable Tree {
   var local = copy first_local, remote = copy first_remote
   var kept =
     files_to_keep(:local, base, local, remote) + files_to_keep(:remote, base, remote, local)
@@ -267,6 +269,8 @@ fn check_plan(base: Tree, first_local: Tree, first_remote: Tree) {
   if first_remote == base and skipped.is_empty() and not has_twins(first_local) {
     expect remote == first_local
   }
+
+  local
 }
 
 // A record has no links, and `Record.update` keeps twins out of it.
@@ -312,4 +316,63 @@ test "so can every plan for three names and two versions" {
       for remote in trees { check_plan(base, local, remote) }
     }
   }
+}
+
+// ## Against a plain sync
+
+fn files_of(entries: Tree) -> Files {
+  Map.of_pairs(entries.filter_map((path, entry) => {
+    :file(digest) = entry else return none
+    (copy path, if digest == tree.empty_digest { "" } else { copy digest })
+  }))
+}
+
+fn check_against_plain_sync(base: Tree, local: Tree, remote: Tree) {
+  expected = plain_sync.outcome(files_of(base), files_of(local), files_of(remote), "T")
+  expect files_of(check_plan(base, local, remote)) == expected
+
+  // That can't tell a rename from a deletion and an addition, so look for such a pair.
+  plan = steps(base, local, remote, "T")
+  deleted = plan.filter_map(step => {
+    if step.action is :delete(digest) { (step.side, copy digest) } else { none }
+  })
+
+  for step in plan {
+    :write(Transfer { digest, replaces: none, .. }) = step.action else continue
+    is_new_name = not base.has(step.path) and local.has(step.path) != remote.has(step.path)
+    if is_new_name { expect not deleted.has((step.side, digest)) }
+  }
+}
+
+test "every plan for three names and two versions ends as a plain sync would" {
+  set_time_limit(120s)
+  first = each("1", tree.empty_digest)
+  versions = [first, "2"]
+  var listings: List<Text> = [""]
+  for path in ["a", "b", "d/a"] {
+    listings += listings.flat_map(listing => versions.map(version => "{listing} {path}={version}"))
+  }
+
+  trees = listings.map(listing => tree_of(listing))
+  for base in trees {
+    for local in trees {
+      for remote in trees { check_against_plain_sync(base, local, remote) }
+    }
+  }
+}
+
+// Which version is at each of five paths, if any.
+type Row = [Version?; 5]
+
+fn tree_in(row: Row) -> Tree {
+  var listing = ""
+  for index, path in ["a", "b", "c", "d/a", "d/b"] {
+    if row[index] is some(version) { listing += " {path}={version.name}" }
+  }
+
+  tree_of(listing)
+}
+
+test "so does any plan for more of them" (base: Row, local: Row, remote: Row) {
+  check_against_plain_sync(tree_in(base), tree_in(local), tree_in(remote))
 }
