@@ -41,7 +41,7 @@
   a name that the other side has in use.
 - A rename beats a deletion. If the sides renamed a file differently, both names are kept.
 - An edit doesn't follow the rename of an empty file, or of one whose bytes several new or missing
-  files share. It stays at the old name.
+  files share, or to a name that is or has a conflict copy. It stays at the old name.
 - A folder's rename moves each file in it. A file that the other side added stays in the old folder.
 - If the sides give a name different new spellings, the store's wins, and two such folders merge.
   Accents that are only encoded differently count as a difference of case.

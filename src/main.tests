@@ -9,6 +9,7 @@ import server/scenarios {
   remove_file, run_command, set_peer, start_command, wait, write_file,
 }
 import ./fake_store { FakeStore }
+import ./plain_sync { Files }
 import ./tree
 
 with scenarios, Peers = FakeStore {}
@@ -527,6 +528,22 @@ test "whatever fails during a conflict, each version is kept once" {
     sync_with_faults()
     settle()
     expect Peers.files.size == 2 and is_stored("mine") and Peers.files["a"].bytes == "theirs".bytes
+  })
+}
+
+test "after a kill, neither version of a conflict is taken for another file's rename" {
+  with_synced("a=1 b=2", () => {
+    (mover, editor, expected) = each(
+      ("one", "two", "a (conflict 2027-03-01)=2 a=new a b=new b"),
+      ("two", "one", "a (conflict 2027-03-01)=new a a=2 b=new b"),
+    )
+    by_hand(machine => machine.rename("{mover}/b", "{mover}/a"))
+    for name in ["a", "b"] { write_file("{editor}/{name}", "new {name}") }
+    _ = synced("two")
+
+    _ = simulate(only: [:crash], () => sync_folder("one"))
+    settle()
+    expect stored() == expected
   })
 }
 
@@ -1143,5 +1160,108 @@ test "whatever two people do, all that they didn't remove ends up on both comput
     settle()
     expect wanted.all(is_stored)
     expect synced("two").all(line => line.ends_with("(only to compare)"))
+  })
+}
+
+// ## Histories in which the same bytes come up again
+
+table Name | path: Str {
+  a        | "a"
+  b        | "b"
+  c        | "c"
+  d_a      | "d/a"
+}
+
+table Wording | text: Str {
+  red         | "red"
+  tan         | "tan"
+  sky         | "sky"
+  blank       | ""
+}
+
+type Edit = write(Name, Wording) | remove(Name) | copy_over(Name, Name) | move_over(Name, Name)
+
+// The computers take turns to edit and sync. A pause lets a run trust the files' stamps.
+data Turn { edits: [Edit; 2], pauses: Bool, is_killed_first: Bool }
+
+fn Edit.enact(self, folder: Str) {
+  match self {
+    :write(name, wording) => write_file("{folder}/{name.path}", wording.text)
+    :remove(name) => remove_file("{folder}/{name.path}")
+    :copy_over(from, to) | :move_over(from, to) => {
+      text = read_file("{folder}/{from.path}") else return
+      if self is :move_over(_, _) { remove_file("{folder}/{from.path}") }
+      write_file("{folder}/{to.path}", text)
+    }
+  }
+}
+
+fn files_in(folder: Str) -> Files {
+  var files = Files()
+  by_hand(machine => {
+    top = machine.subfolder(folder)
+    for entry in top.walk("", path => path != ".foldersync") {
+      if entry.stat.kind is :file { files[entry.name] = top.read_text(entry.name) }
+    }
+  })
+
+  files
+}
+
+fn stored_files() -> Files {
+  Map.of_pairs(Peers.files.map((path, file) => (copy path, file.bytes.utf8_lossy())))
+}
+
+// Whether the bytes of a missing file are shared by several that are new or missing.
+fn has_doubtful_rename(base: Files, side: Files) -> Bool {
+  missing = base.filter((path, _) => not side.has(path)).values()
+  added = side.filter((path, _) => not base.has(path)).values()
+  missing.any(text => (missing + added).count(other => other == text) > 2)
+}
+
+// Each edit has to be at its path, in a conflict copy of it, or where the other side renamed it to.
+fn expect_edits_kept(base: Files, side: Files, other: Files, after: Files) {
+  for path, recorded in base {
+    text = side.get(path) else continue
+    expect text == recorded or after.any((kept_at, kept) => {
+      is_renamed = not other.has(path) and other.get(kept_at) == recorded
+      kept == text and (kept_at == path or kept_at.starts_with("{path} (conflict") or is_renamed)
+    })
+  }
+}
+
+test "whatever bytes two people write, each sync ends as a plain one would" (
+  turns: [Turn; 8],
+  has_hash_etags: Bool,
+  gives_etag_for_put: Bool,
+  keeps_etag_on_move: Bool,
+) {
+  set_time_limit(120s)
+  Peers.has_hash_etags = has_hash_etags
+  (Peers.gives_etag_for_put, Peers.keeps_etag_on_move) = (gives_etag_for_put, keeps_etag_on_move)
+  with_synced("a=red b=tan", () => {
+    var last_synced = [stored_files(), stored_files()]
+    for number, turn in turns {
+      computer = Computer.all[number % 2]
+      for change in turn.edits { change.enact(computer.name) }
+      if turn.pauses { wait(3s) }
+
+      (base, local, remote) = (last_synced[number % 2], files_in(computer.name), stored_files())
+      if turn.is_killed_first { _ = killed_sync(computer, operations: 250) }
+      _ = synced(computer.name, "--max-delete 100")
+
+      after = files_in(computer.name)
+      expect stored_files() == after
+      expect_edits_kept(base, local, remote, after)
+      expect_edits_kept(base, remote, local, after)
+
+      // What a killed run did may end the doubt, and then an edit goes along after all.
+      is_doubtful = has_doubtful_rename(base, local) or has_doubtful_rename(base, remote)
+      if not (turn.is_killed_first and is_doubtful) {
+        expect after == plain_sync.outcome(base, local, remote, "2027-03-01")
+      }
+
+      last_synced[number % 2] = after
+    }
   })
 }

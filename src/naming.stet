@@ -50,6 +50,12 @@ pub fn conflict_copy(path: Str, today: Str, edit taken: Set<Text>) -> Text {
   candidate
 }
 
+// Returns the label of a conflict copy, and none for any other path.
+pub fn conflict_label(path: Str) -> Text? {
+  rest = try tree.name(path).cut_text(" (conflict ").1
+  "conflict {rest.cut(')').0}"
+}
+
 expect key("Docs/README") == key("docs/ReadMe") and key("a") != key("a ")
 expect key("CAF\u{c9}") == key("cafe\u{301}") and key("caf\u{e9}") != key("cafe")
 
@@ -58,6 +64,9 @@ expect labeled("a.d/notes", "x") == "a.d/notes (x)"
 expect labeled(".profile", "x") == ".profile (x)"
 expect labeled("é".repeat(125) + ".txt", "x") == "é".repeat(123) + " (x).txt"
 expect labeled("a." + "b".repeat(253), "x").size == 255
+
+expect conflict_label("d/a (1) (conflict today 2).txt") == "conflict today 2"
+expect conflict_label("d (conflict today)/a.txt") is none
 
 test "a conflict copy never takes a name that's in use, in any case" {
   var taken = Set.of([key("A (Conflict today).txt")])

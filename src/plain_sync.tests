@@ -38,7 +38,9 @@ fn take_edits_along(edit base: Files, mover: Files, edit follower: Files) {
   for from, text in copy base {
     missing = base.filter((path, other) => other == text and not mover.has(path)).keys()
     [to] = mover.filter((path, other) => other == text and not base.has(path)).keys() else continue
-    if text == "" or missing != [from] or follower.has(to) { continue }
+    is_in_conflict =
+      to.contains("conflict") or follower.any((path, _) => path.starts_with("{to} (conflict"))
+    if text == "" or missing != [from] or follower.has(to) or is_in_conflict { continue }
     follower[to] = follower.swap_remove(from) else continue
     base.swap_remove(from)
     base[to] = text

@@ -92,6 +92,18 @@ test "an edit goes along with a rename, unless that's in doubt" {
   expect planned("a={empty}", "b={empty}", "a=2") == "local restore a, remote write b"
 }
 
+test "an edit doesn't go along to either version of a conflict" {
+  var copied = Tree()
+  copied["a (conflict S)"] = :file("1")
+  plan = steps(tree_of("b=1"), copied, tree_of("b=2"), "T")
+  expect plan.map(step => copy step.path) == ["a (conflict S)", "b"]
+
+  copied["b"] = :file("2")
+  later = steps(tree_of("b=0"), copied, tree_of("a=0"), "T")
+  expect later.map(step => copy step.path) == ["a", "a (conflict S)", "b"]
+  expect (plan + later).all(step => step.action is :write(Transfer { replaces: none, .. }))
+}
+
 test "a rename beats a deletion, and two renames keep both names" {
   expect planned("a=1", "b=1", "") == "remote write b"
   expect planned("a=1", "b=1", "c=1") == "remote write b, local write c"

@@ -12,14 +12,22 @@ fn Draft.follow_moves(edit self, mover: Side) {
   var sharers = Map<Digest, Int>()
   for candidate in gone + arrived { sharers.increment(candidate.digest) }
 
+  targets = Map.of(arrived, target => (copy target.digest, copy target.path))
+  labels = Set.of(@tree(follower).filter_map((path, _) => naming.conflict_label(path)))
+
   var sources = List<Candidate>()
   for source in gone {
     // If the follower deleted the file, the rename beats that, and the new path is an addition.
     current = tree.digest_at(@tree(follower), source.path) else continue
 
     // An edit only goes along with a rename that can't be a coincidence.
-    is_certain = sharers[source.digest] == 2 and source.digest != tree.empty_digest
-    if current == source.digest or is_certain { sources.push(source) }
+    if current != source.digest {
+      target = targets.get(source.digest) else continue
+      is_certain = sharers[source.digest] == 2 and source.digest != tree.empty_digest
+      if not is_certain or is_in_conflict(target, @tree(follower), labels) { continue }
+    }
+
+    sources.push(source)
   }
 
   for (from, to) in pair_up(sources, arrived.filter(target => @has_room(follower, target.path))) {
@@ -28,6 +36,14 @@ fn Draft.follow_moves(edit self, mover: Side) {
     tree.move(edit @base, from, to)
     @steps.push(Step { side: follower, path: from, action: :move(to) })
   }
+}
+
+// Whether a path is a conflict copy, or has one among `entries`, whose copies have these `labels`.
+// A run that's cut off can leave either version of a conflict looking like a renamed file, and an
+// edit that went along would overwrite it.
+fn is_in_conflict(path: Str, entries: Tree, labels: Set<Text>) -> Bool {
+  naming.conflict_label(path) is not none
+    or labels.any(label => entries.has(naming.labeled(path, label)))
 }
 
 // The files of `entries` at whose paths `other` has no file, sorted by path.
