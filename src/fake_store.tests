@@ -5,6 +5,9 @@ import server/scenarios { FakeResponse, PeerRequest, Peers }
 
 pub data StoredFile { bytes: List<u8>, etag: Text }
 
+// A folder that's added or deleted has a slash after its path.
+pub type Change = added(Text) | replaced(Text) | deleted(Text) | moved(from: Text, to: Text)
+
 pub shared data FakeStore {
   files: Map<Text, StoredFile> = Map(),
   folders: Set<Text> = Set.of([""]),
@@ -13,6 +16,8 @@ pub shared data FakeStore {
   requests: List<Text> = [],
   // The path of each file that was sent.
   downloads: List<Text> = [],
+  // What the requests changed.
+  changes: List<Change> = [],
   // Ways in which real stores differ.
   has_hash_etags: Bool = true,
   gives_etag_for_put: Bool = true,
@@ -80,6 +85,7 @@ fn FakeStore.carry_out(edit self, method: Str, path: Str, request: PeerRequest) 
     }
     "PUT" => {
       if @folders.has(path) or not @folders.has(parent(path)) { return status(409) }
+      @changes.push(if exists { :replaced(path) } else { :added(path) })
       @put(path, request.binary_body else request.body.bytes)
       headers: List<(Text, Text)> = if @gives_etag_for_put {
         [("etag", @files[path].etag)]
@@ -92,10 +98,12 @@ fn FakeStore.carry_out(edit self, method: Str, path: Str, request: PeerRequest) 
     "MKCOL" => {
       if exists { return status(405) }
       if not @folders.has(parent(path)) { return status(409) }
+      @changes.push(:added("{path}/"))
       @folders.add(path)
       status(201)
     }
     "DELETE" => {
+      @changes.push(:deleted(if @folders.has(path) { "{path}/" } else { copy path }))
       @remove(path)
       status(204)
     }
@@ -154,6 +162,7 @@ fn FakeStore.answer_move(edit self, from: Str, request: PeerRequest) -> FakeResp
   to = @spelling(escaped.trim_suffix("/").percent_decode() else return status(400))
   if @files.has(to) or @folders.has(to) { return status(412) }
   if not @folders.has(parent(to)) { return status(409) }
+  @changes.push(:moved(from, to))
   @move(from, to)
   status(201)
 }

@@ -10,6 +10,7 @@ import server/scenarios {
 }
 import ./fake_store { FakeStore }
 import ./plain_sync { Files }
+import ./report_lines { Entries }
 import ./tree
 
 with scenarios, Peers = FakeStore {}
@@ -34,30 +35,35 @@ fn by_hand(work: fn(io.Folder) fails io.Error) {
   main_host().run_function(() => work(io.Folder.open_to_edit(".")) catch e { panic("{e}") })
 }
 
-// Lists a folder as in "a=text d/ d/b=text".
-fn contents(folder: Str) -> Text {
-  var entries = List<Text>()
+fn entries_in(folder: Str) -> Entries {
+  var entries = Entries()
   by_hand(machine => {
     top = machine.subfolder(folder)
     for entry in top.walk("", path => path != ".foldersync") {
-      if entry.stat.kind is :file {
-        entries.push("{entry.name}={top.read(entry.name).utf8_lossy()}")
-      }
-
-      if entry.stat.kind is :folder and entry.name != ".foldersync" {
-        entries.push("{entry.name}/")
-      }
+      if entry.stat.kind is :file { entries[entry.name] = top.read(entry.name).utf8_lossy() }
+      if entry.stat.kind is :folder and entry.name != ".foldersync" { entries[entry.name] = none }
     }
   })
 
-  entries.sorted().join(" ")
+  entries
 }
 
-fn stored() -> Text {
-  files = Peers.files.map((path, file) => "{path}={file.bytes.utf8_lossy()}")
-  folders = Peers.folders.keys().filter(path => path != "").map(path => "{path}/")
-  (files + folders).sorted().join(" ")
+fn stored_entries() -> Entries {
+  var entries = Entries()
+  for path, file in Peers.files { entries[path] = file.bytes.utf8_lossy() }
+  for path in Peers.folders.keys().filter(path => path != "") { entries[path] = none }
+  entries
 }
+
+// Lists them as in "a=text d/ d/b=text".
+fn listed(entries: Entries) -> Text {
+  words = entries.map((path, file) => if file is some(text) { "{path}={text}" } else { "{path}/" })
+  words.sorted().join(" ")
+}
+
+fn contents(folder: Str) -> Text { listed(entries_in(folder)) }
+
+fn stored() -> Text { listed(stored_entries()) }
 
 fn expect_everywhere(expected: Str) {
   expect contents("one") == expected and stored() == expected and contents("two") == expected
@@ -442,11 +448,12 @@ test "what another computer writes during a run is never overwritten or deleted"
   })
 }
 
-test "a file that the user saves at any moment of a run survives" {
+test "a file that the user saves at any moment of a run survives, and any copy of it is reported" {
   set_time_limit(120s)
   with_synced("a=1", () => {
     if each(true, false) { Peers.put("a", "theirs") } else { Peers.remove("a") }
     operation = each(1..=220)
+    since = checkpoint()
     (_, save) = sim.pause_at_file_operation(
       operation,
       1m,
@@ -457,6 +464,10 @@ test "a file that the user saves at any moment of a run survives" {
     if operation == 220 { expect save is none }  // So no operation was left out.
     settle()
     expect save is none or is_stored("mine")
+
+    told = since.output().lines().filter(line => line.starts_with("conflict"))
+    copies = Peers.files.keys().filter(path => path != "a")
+    expect told.size == copies.size and copies.all(path => told[0].contains(path))
   })
 }
 
@@ -1119,6 +1130,17 @@ fn can_make(machine: io.Folder, path: Str) -> Bool {
   machine.stat(tree.parent(path))?.kind != some(:file)
 }
 
+fn rename_if_possible(computer: Computer, source: Spot, target: Spot) {
+  by_hand(machine => {
+    (from, to) = ("{computer.name}/{source.path}", "{computer.name}/{target.path}")
+    is_possible = machine.exists(from) and not machine.exists(to) and can_make(machine, to)
+    if is_possible and not to.starts_with("{from}/") {
+      machine.make_folders(tree.parent(to))
+      machine.rename(from, to)
+    }
+  })
+}
+
 // The model knows nothing of syncing: a text is wanted until a user deletes or overwrites a file
 // that holds it.
 test "whatever two people do, all that they didn't remove ends up on both computers" (
@@ -1146,20 +1168,135 @@ test "whatever two people do, all that they didn't remove ends up on both comput
             wanted.push("text {number}")
           }
         })
-        :rename(computer, source, target) => by_hand(machine => {
-          (from, to) = ("{computer.name}/{source.path}", "{computer.name}/{target.path}")
-          is_possible = machine.exists(from) and not machine.exists(to) and can_make(machine, to)
-          if is_possible and not to.starts_with("{from}/") {
-            machine.make_folders(tree.parent(to))
-            machine.rename(from, to)
-          }
-        })
+        :rename(computer, source, target) => rename_if_possible(computer, source, target)
       }
     }
 
     settle()
     expect wanted.all(is_stored)
     expect synced("two").all(line => line.ends_with("(only to compare)"))
+  })
+}
+
+// ## A line for each change
+
+// `slip_in` writes straight to the store, as another program might.
+type Act = write(Spot) | make_folder(Spot) | remove(Spot) | rename(Spot, Spot) | slip_in(Spot)
+
+type Trouble = refused(method: u8, Spot, is_certain: Bool) | no_deleting | killed
+
+// The computers take turns to act and sync.
+data Stint { acts: [Act; 2], trouble: Trouble? }
+
+fn Act.enact(self, computer: Computer, text: Str) {
+  match self {
+    :write(spot) | :make_folder(spot) | :remove(spot) => by_hand(machine => {
+      path = "{computer.name}/{spot.path}"
+      if not can_make(machine, path) { return }
+      machine.remove_tree(path)
+      if self is :make_folder(_) { machine.make_folders(path) }
+      if self is :write(_) {
+        machine.make_folders(tree.parent(path))
+        machine.save(path, text)
+      }
+    })
+    :rename(source, target) => rename_if_possible(computer, source, target)
+    :slip_in(spot) => if not Peers.files.has(tree.parent(spot.path)) {
+      Peers.remove(spot.path)
+      Peers.put(spot.path, text)
+    }
+  }
+}
+
+// A file that got a new ETag when the run renamed it can't be changed again until the next run.
+fn lost_its_etag(line: Str) -> Bool {
+  not Peers.keeps_etag_on_move
+    and line.ends_with("it changed in the store during the run")
+    and Peers.changes.any(change => change is :moved(_, to) and line.contains(" {to}"))
+}
+
+// Returns what the run printed.
+fn troubled_sync(computer: Computer, trouble: Trouble?) -> Text {
+  if trouble is some(:killed) { return killed_sync(computer, operations: 250) }
+  if trouble is some(:refused(method, spot, is_certain)) {
+    request = "{["PUT", "DELETE", "MOVE", "MKCOL"][method % 4]} {spot.path}"
+    Peers.refusals[request] = if is_certain { 423 } else { 507 }
+  }
+
+  limit = if trouble is some(:no_deleting) { 0 } else { 100 }
+  outcome = sync_folder(computer.name, "--max-delete {limit}")
+  was_refused = Peers.requests.any(request => Peers.refusals.has(request))
+  Peers.refusals.clear()
+
+  is_stopped = outcome.stdout.contains("withheld")
+  is_unfinished = was_refused or outcome.stderr.lines().any(lost_its_etag)
+  expect outcome.exit_code == if is_stopped { 3 } else if is_unfinished { 1 } else { 0 }
+  if outcome.exit_code == 0 { expect contents(computer.name) == stored() }
+
+  lines = report_lines.read(outcome.stdout)
+  if is_stopped {
+    expect limit == 0 and lines.is_empty()
+  } else {
+    expect outcome.stdout.lines().last() == report_lines.summary(lines)
+    if limit == 0 {
+      expect outcome.stdout.contains(" 0 deleted") or lines.is_empty()
+    }
+  }
+
+  outcome.stdout
+}
+
+fn names_in(entries: Entries) -> Set<Text> {
+  Set.of(entries.map((path, _) => copy tree.name(path)))
+}
+
+fn check_report(computer: Computer, trouble: Trouble?) {
+  var here = entries_in(computer.name)
+  known_names = names_in(here).union(names_in(stored_entries()))
+  (Peers.requests, Peers.changes) = ([], [])
+  lines = report_lines.read(troubled_sync(computer, trouble))
+
+  var untold = report_lines.without_stopovers(Peers.changes)
+  for line in lines {
+    if line.is_here {
+      report_lines.replay(edit here, line.change, stored_entries())
+    } else {
+      untold.remove(untold.find(line.change) else panic("the store didn't do this: {line}"))
+    }
+  }
+
+  // A kill may come between a change and its line.
+  if trouble is some(:killed) { return }
+  expect untold.is_empty() and here == entries_in(computer.name)
+
+  // A name that nobody had is a conflict copy, and isn't told as a mere move.
+  copies = lines.filter_map(line => {
+    if line.label == "conflict" and line.change is :moved(_, to) {
+      copy tree.name(to)
+    } else {
+      none
+    }
+  })
+
+  expect copies.all(name => name.contains("(conflict"))
+  expect known_names.union(Set.of(copies)).has_all(names_in(here).union(names_in(stored_entries())))
+}
+
+test "a run's lines are just the changes that the store logged, and those to the folder" (
+  stints: [Stint; 8],
+  gives_etag_for_put: Bool,
+  keeps_etag_on_move: Bool,
+) {
+  set_time_limit(120s)
+  (Peers.gives_etag_for_put, Peers.keeps_etag_on_move) = (gives_etag_for_put, keeps_etag_on_move)
+  with_synced("a=first b/a=second", () => {
+    for number, stint in stints {
+      computer = Computer.all[number % 2]
+      for index, act in stint.acts { act.enact(computer, "text {number} {index}") }
+      check_report(computer, stint.trouble)
+    }
+
+    for computer in Computer.all { check_report(computer, none) }
   })
 }
 
@@ -1196,21 +1333,13 @@ fn Edit.enact(self, folder: Str) {
   }
 }
 
-fn files_in(folder: Str) -> Files {
-  var files = Files()
-  by_hand(machine => {
-    top = machine.subfolder(folder)
-    for entry in top.walk("", path => path != ".foldersync") {
-      if entry.stat.kind is :file { files[entry.name] = top.read_text(entry.name) }
-    }
-  })
-
-  files
+fn files_of(entries: Entries) -> Files {
+  Map.of_pairs(entries.filter_map((path, file) => file.map(text => (copy path, copy text))))
 }
 
-fn stored_files() -> Files {
-  Map.of_pairs(Peers.files.map((path, file) => (copy path, file.bytes.utf8_lossy())))
-}
+fn files_in(folder: Str) -> Files { files_of(entries_in(folder)) }
+
+fn stored_files() -> Files { files_of(stored_entries()) }
 
 // Whether the bytes of a missing file are shared by several that are new or missing.
 fn has_doubtful_rename(base: Files, side: Files) -> Bool {
