@@ -21,9 +21,36 @@ pub fn Change.paths(self) -> List<Str> {
   if @effect is :move(to, _) { [@path, to] } else { [@path] }
 }
 
+pub fn Change.reaches_into(self, folder: Str) -> Bool {
+  claim result
+    == (tree.is_below(@path, folder) or (@effect is :move(to, _) and tree.is_below(to, folder)))
+
+  @paths().any(path => tree.ancestors(path).has(folder))
+}
+
+// The paths whose records it may change: its own, and all that's in a folder that it moves.
+pub spec fn Change.covers(self, path: Str) -> Bool {
+  :move(to, _) = @effect else return path == @path
+  path == @path
+    or path == to
+    or (@before is some(:folder) and (tree.is_below(path, @path) or tree.is_below(path, to)))
+}
+
 // Tells what became of a change that was under way, by what's now on the side that it was to
 // change.
 pub fn Change.fate(self, now: tree.Tree) -> Fate {
+  spec found = now.get(@path)
+  spec is_as_planned = match @effect {
+    :put(entry) => found == some(entry)
+    :remove => found is none
+    :move(to, _) => found is none and now.get(to) == @before
+  }
+
+  spec is_as_before = found == @before and not (@effect is :move(to, _) and now.has(to))
+
+  claim (result is :made) == is_as_planned
+  claim (result is :not_made) == (is_as_before and not is_as_planned)
+
   at_path = now.get(@path)
   (has_old, has_new) = match @effect {
     :put(entry) => (at_path == @before, at_path == some(entry))

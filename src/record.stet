@@ -1,6 +1,8 @@
 // The record of the last sync: for each path, what both sides had when they last agreed on it.
+part record_rules
+
 import json { Json }
-import ./change { Change, Event }
+import ./change { Change, Event, Fate }
 import ./naming
 import ./survey { Survey }
 import ./tree { Digest, Entry, Tree }
@@ -135,6 +137,24 @@ fn Record.settle_change(edit self, change: Change, now: Tree) {
     found == some(entry) or @paths == old @paths
   }
 
+  // A change that was made is recorded, one that wasn't isn't, and one in doubt leaves no record.
+  claim if (old self).is_alone(change) { is_settled(change, change.fate(now), old self, self) }
+
+  // The records of other paths are left alone.
+  claim every path: Text {
+    change.covers(path)
+      or (old self).is_entangled(change, path)
+      or @paths.get(path) == (old @paths).get(path)
+  }
+
+  claim not @under_way.has(change.path)
+  claim every key, other in @under_way { (old @under_way).get(key) == some(other) }
+  claim every key, _ in old @under_way {
+    key == change.path
+      or @under_way.has(key)
+      or any _, inner in old @under_way { inner.path == key and overlap(change, inner) }
+  }
+
   @under_way.swap_remove(change.path)
   match change.fate(now) {
     :made => @take_in(change, none)
@@ -149,26 +169,43 @@ fn Record.take_in(edit self, change: Change, etag: Text?) {
     :remove => @paths.swap_remove(change.path)
     :move(to, is_agreed) => {
       tree.move(edit @paths, change.path, to)
-      if change.before is some(:folder) { @move_contents(change.path, to) }
+      if change.before is some(:folder) {
+        @forget_changes_in(change.path)
+        tree.move_contents(edit @paths, change.path, to)
+      }
+
       if is_agreed and change.before is some(entry) { @put(to, entry, etag: etag) }
     }
   }
 }
 
-fn Record.move_contents(edit self, from: Str, to: Str) {
-  // A change that's still under way in the folder couldn't be found by its path any more.
+// A change that's still under way in a folder that moves couldn't be found by its path any more.
+fn Record.forget_changes_in(edit self, folder: Str) {
+  claim every path: Text {
+    @paths.get(path) == (old @paths).get(path)
+      or any _, change in old @under_way { change.reaches_into(folder) and change.covers(path) }
+  }
+
+  claim every key, other in @under_way { (old @under_way).get(key) == some(other) }
+  claim every key, _ in old @under_way {
+    @under_way.has(key)
+      or any _, change in old @under_way { change.path == key and change.reaches_into(folder) }
+  }
+
   for change in @under_way.values() {
-    if change.paths().any(path => tree.ancestors(path).has(from)) {
+    if change.reaches_into(folder) {
       @under_way.swap_remove(change.path)
       @forget(change)
     }
   }
-
-  tree.move_contents(edit @paths, from, to)
 }
 
 // With no record of a path, both sides' files there count as new, and so both are kept.
 fn Record.forget(edit self, change: Change) {
+  claim every path: Text {
+    @paths.get(path) == if change.covers(path) { none } else { (old @paths).get(path) }
+  }
+
   for path in change.paths() { @paths.swap_remove(path) }
   if change.before is some(:folder) and change.effect is :move(_, _) {
     tops = Set.of(change.paths().map(path => copy path))

@@ -38,8 +38,19 @@ pub fn child(folder: Str, child_name: Str) -> Text {
   if folder.is_empty() { child_name } else { "{folder}/{child_name}" }
 }
 
+pub spec fn is_below(path: [u8], top: [u8]) -> Bool {
+  top.size < path.size and path[top.size] == '/' and path[..top.size] == top
+}
+
+pub spec fn is_at_or_below(path: [u8], top: [u8]) -> Bool { path == top or is_below(path, top) }
+
 // Returns the folders above a path, starting with the outermost.
 pub fn ancestors(path: Str) -> List<Str> {
+  claim every folder in result { is_below(path, folder) }
+  claim every folder: Text {
+    if is_below(path, folder) { result.has(folder) }
+  }
+
   var folders = List<Str>()
   for at, byte in path.bytes {
     if byte == '/' { folders.push(path[..at]) }
@@ -50,12 +61,29 @@ pub fn ancestors(path: Str) -> List<Str> {
 
 // Whether `path` is one of `tops`, or is somewhere below one.
 pub fn is_within(path: Str, tops: Set<Text>) -> Bool {
+  claim result == any top in tops { is_at_or_below(path, top) }
+
   tops.has(path) or ancestors(path).any(folder => tops.has(folder))
 }
 
 // Gives the entry at `from`, if there is one, the path `to`.
 pub fn move<V>(edit entries: Map<Text, V>, from: Str, to: Str) {
+  claim identical(entries.get(to), (old entries).get(from) else (old entries).get(to))
+  claim from == to or not entries.has(from)
+  claim every other: Text {
+    other == from or other == to or identical(entries.get(other), (old entries).get(other))
+  }
+
   if entries.swap_remove(from) is some(entry) { entries[to] = entry }
+}
+
+// Whether `source` is below the folder `from`, and `target` is at the same place below `to`.
+pub spec fn corresponds(source: [u8], from: [u8], target: [u8], to: [u8]) -> Bool {
+  is_below(source, from) and is_below(target, to) and source[from.size..] == target[to.size..]
+}
+
+pub spec fn are_apart(first: [u8], second: [u8]) -> Bool {
+  not is_at_or_below(first, second) and not is_at_or_below(second, first)
 }
 
 // Moves all that's below the folder `from` to below `to`. This visits every entry.
@@ -64,9 +92,71 @@ pub fn move_contents<V: Equal>(edit entries: Map<Text, V>, from: Str, to: Str) {
     any _, before in old entries { identical(before, entry) }
   }
 
+  claim every other: Text {
+    is_below(other, from)
+      or is_below(other, to)
+      or identical(entries.get(other), (old entries).get(other))
+  }
+
+  claim if are_apart(from, to) {
+    every source, entry in old entries {
+      every target: Text {
+        if corresponds(source, from, target, to) {
+          not entries.has(source) and identical(entries.get(target), some(entry))
+        }
+      }
+    }
+  }
+
   prefix = "{from}/"
-  inside = entries.filter_map((path, _) => path.strip_prefix(prefix).map(rest => copy rest))
-  for rest in inside { move(edit entries, child(from, rest), child(to, rest)) }
+  inside = entries.keys().filter(path => path.starts_with(prefix))
+  spec is_apart = are_apart(from, to)
+  prove every path in inside { is_below(path, from) and entries.has(path) }
+  prove every path, _ in entries {
+    if is_below(path, from) { inside.has(path) }
+  }
+
+  prove every i in 0..inside.size {
+    every j in 0..i { inside[i] != inside[j] }
+  }
+
+  prove if is_apart {
+    every path: Text { not (is_below(path, from) and is_below(path, to)) }
+  }
+
+  for at, path in inside {
+    invariant if is_apart {
+      every i in at..inside.size {
+        identical(entries.get(inside[i]), (old entries).get(inside[i]))
+      }
+    }
+
+    invariant if is_apart {
+      every i in 0..at { not entries.has(inside[i]) }
+    }
+
+    invariant if is_apart {
+      every i in 0..at {
+        every target: Text {
+          if corresponds(inside[i], from, target, to) {
+            identical(entries.get(target), (old entries).get(inside[i]))
+          }
+        }
+      }
+    }
+
+    moved = "{to}{path[from.size..]}"
+    prove corresponds(path, from, moved, to)
+    prove every target: Text {
+      if corresponds(path, from, target, to) { target == moved }
+    }
+
+    prove every source: Text {
+      if corresponds(source, from, moved, to) { source == path }
+    }
+
+    move(edit entries, path, moved)
+  }
 }
 
 expect parent("a/b/c") == "a/b" and parent("a") == ""
