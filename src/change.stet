@@ -1,5 +1,6 @@
 // What one step does to one side, in the terms that the record needs to follow it.
 import json { Json }
+import ./survey { Survey }
 import ./tree { Entry, Side }
 
 // `before` is what the side had at `path`. None means that there was nothing.
@@ -38,25 +39,25 @@ pub spec fn Change.covers(self, path: Str) -> Bool {
 
 // Tells what became of a change that was under way, by what's now on the side that it was to
 // change.
-pub fn Change.fate(self, now: tree.Tree) -> Fate {
-  spec found = now.get(@path)
+pub fn Change.fate(self, now: Survey) -> Fate {
+  spec found = now.entry(@path)
   spec is_as_planned = match @effect {
     :put(entry) => found == some(entry)
     :remove => found is none
-    :move(to, _) => found is none and now.get(to) == @before
+    :move(to, _) => found is none and now.entry(to) == @before
   }
 
-  spec is_as_before = found == @before and not (@effect is :move(to, _) and now.has(to))
+  spec is_as_before = found == @before and not (@effect is :move(to, _) and now.items.has(to))
 
   claim (result is :made) == is_as_planned
   claim (result is :not_made) == (is_as_before and not is_as_planned)
 
-  at_path = now.get(@path)
+  at_path = now.entry(@path)
   (has_old, has_new) = match @effect {
     :put(entry) => (at_path == @before, at_path == some(entry))
     :remove => (at_path == @before, at_path is none)
     :move(to, _) =>
-      (at_path == @before and not now.has(to), at_path is none and now.get(to) == @before)
+      (at_path == @before and not now.items.has(to), at_path is none and now.entry(to) == @before)
   }
 
   if has_new { :made } else if has_old { :not_made } else { :unknown }

@@ -5,7 +5,7 @@ import json { Json }
 import ./change { Change, Event, Fate }
 import ./naming
 import ./survey { Survey }
-import ./tree { Digest, Entry, Tree }
+import ./tree { Digest, Entry, Side, Tree }
 
 // A folder has no digest. A side whose file still has this `stamp` or `etag` needn't be read again.
 pub data Synced { digest: Digest? = none, stamp: Text? = none, etag: Text? = none }
@@ -48,6 +48,19 @@ pub fn Record.digest_by_etag(self, path: Str, etag: Str) -> Digest? {
 // Takes in each path that the two sides now agree on. Where they don't, as after a failed transfer,
 // the old entry stays, so that the next run sees the same change.
 pub fn Record.update(edit self, local: Survey, remote: Survey) {
+  // What only one side has is never taken for synced.
+  claim every path, synced in @paths {
+    (old @paths).get(path) == some(synced)
+      or (local.entry(path) == @entry(path) and remote.entry(path) == @entry(path))
+  }
+
+  // Nothing is forgotten that a side still has, or that couldn't be looked at.
+  claim every path, _ in old @paths {
+    if local.items.has(path) or remote.items.has(path) or local.hides(path) or remote.hides(path) {
+      @paths.has(path)
+    }
+  }
+
   @drop_gone(local, remote)
   twins = @new_twins(local).union(@new_twins(remote))
   for path, here in local.items {
@@ -72,11 +85,34 @@ fn Record.new_twins(self, found: Survey) -> Set<Text> {
 // Drops the paths that neither side has. One stays if a side still has each name in it, under a
 // folder whose case differs, since the move that respells the folder takes it along.
 fn Record.drop_gone(edit self, local: Survey, remote: Survey) {
+  claim every path, synced in @paths { (old @paths).get(path) == some(synced) }
+  claim every path, _ in old @paths {
+    if local.items.has(path) or remote.items.has(path) or local.hides(path) or remote.hides(path) {
+      @paths.has(path)
+    }
+  }
+
   skipped = local.skipped_paths().union(remote.skipped_paths())
   missing = @paths.filter_map((path, _) => {
     is_found = local.items.has(path) or remote.items.has(path) or tree.is_within(path, skipped)
     if is_found { none } else { some(copy path) }
   })
+
+  prove every top, item in local.items {
+    if item.entry is :skipped { skipped.has(top) }
+  }
+
+  prove every top, item in remote.items {
+    if item.entry is :skipped { skipped.has(top) }
+  }
+
+  prove every path in missing {
+    every top in skipped { not tree.is_at_or_below(path, top) }
+  }
+
+  prove every path in missing {
+    not (local.items.has(path) or remote.items.has(path) or local.hides(path) or remote.hides(path))
+  }
 
   if missing.is_empty() { return }
 
@@ -100,6 +136,18 @@ fn Record.put(edit self, path: Str, entry: Entry, stamp: Text? = none, etag: Tex
 }
 
 pub fn Record.note(edit self, event: Event) {
+  // Only a change that was made is recorded.
+  claim if event is not :made(_, _) { @paths == old @paths }
+  claim if event is :begun(change) { @under_way.get(change.path) == some(change) }
+  claim if event is :made(path, _) | :refused(path) { not @under_way.has(path) }
+  claim if event is :made(path, _) and (old @under_way).get(path) is some(change) {
+    if change.path == path and (old self).is_alone(change) {
+      is_taken_in(change, old self, self) and every other: Text {
+        change.covers(other) or @paths.get(other) == (old @paths).get(other)
+      }
+    }
+  }
+
   match event {
     :begun(change) => @under_way[change.path] = change
     :made(path, etag) => if @under_way.swap_remove(path) is some(change) { @take_in(change, etag) }
@@ -110,21 +158,111 @@ pub fn Record.note(edit self, event: Event) {
 // Settles the changes that earlier runs left under way. One that can't be looked at yet stays so,
 // and no plan touches it meanwhile.
 pub fn Record.settle(edit self, local: Survey, remote: Survey) {
-  if @under_way.is_empty() { return }
+  // Each is settled by the side that it was to change.
+  claim every key, change in old @under_way {
+    if key == change.path and (old self).is_alone(change) {
+      is_settled_by(if change.side is :local { local } else { remote }, change, old self, self)
+    }
+  }
 
-  for side in tree.Side.all {
-    found = if side is :local { local } else { remote }
-    (now, skipped) = (found.tree(), found.skipped_paths())
-    for change in @under_way.values() {
-      is_hidden = change.paths().all(path => tree.is_within(path, skipped))
-      if change.side == side and not is_hidden { @settle_change(change, now) }
+  claim every path: Text {
+    (old self).is_in_doubt(path) or @paths.get(path) == (old @paths).get(path)
+  }
+
+  if @under_way.is_empty() { return }
+  spec start = self
+  @settle_side(:local, local)
+  spec middle = self
+  @settle_side(:remote, remote)
+  prove every key, change in start.under_way {
+    if key == change.path and start.is_alone(change) {
+      is_settled_by(if change.side is :local { local } else { remote }, change, start, self)
+    }
+  } by {
+    prove middle.is_alone(change)
+    if change.side is :local {
+      settled_between(local, change, start, start, middle, self)
+    } else {
+      settled_between(remote, change, start, middle, self, self)
     }
   }
 }
 
-fn Record.settle_change(edit self, change: Change, now: Tree) {
+fn Record.settle_side(edit self, side: Side, found: Survey) {
+  claim every change: Change {
+    if (old self).is_alone(change) {
+      if change.side == side and (old @under_way).get(change.path) == some(change) {
+        is_settled_by(found, change, old self, self)
+      } else {
+        is_left(change, old self, self)
+      }
+    }
+  }
+
+  claim every path: Text {
+    (old self).is_in_doubt(path) or @paths.get(path) == (old @paths).get(path)
+  }
+
+  claim every key, change in @under_way { (old @under_way).get(key) == some(change) }
+
+  spec start = self
+  skipped = found.skipped_paths()
+  changes = @under_way.values()
+  for at, change in changes {
+    invariant every key, other in @under_way { start.under_way.get(key) == some(other) }
+    invariant every path: Text {
+      start.is_in_doubt(path) or @paths.get(path) == start.paths.get(path)
+    }
+
+    invariant every other: Change {
+      if start.is_alone(other) {
+        if other.side == side and changes[..at].has(other) {
+          is_settled_by(found, other, start, self)
+        } else {
+          is_left(other, start, self)
+        }
+      }
+    }
+
+    is_hidden = change.paths().all(path => tree.is_within(path, skipped))
+    prove every path: Text {
+      found.hides(path) == any top in skipped { tree.is_at_or_below(path, top) }
+    }
+
+    prove is_hidden == is_hidden_from(found, change)
+    spec before = self
+    prove start.under_way.get(start.under_way.keys()[at]) == some(change)
+    prove overlap(change, change) by { prove change.covers(change.path) }
+    if change.side == side and not is_hidden { @settle_change(change, found) }
+    prove if start.is_alone(change) and change.side == side {
+      is_settled_by(found, change, start, self)
+    } by {
+      prove before.is_alone(change)
+      prove not changes[..at].has(change)
+      prove is_settled_by(found, change, before, self)
+      settled_between(found, change, start, before, self, self)
+    }
+
+    prove every other: Change {
+      if start.is_alone(other) and other != change { is_left(other, before, self) }
+    } by {
+      prove before.is_alone(other)
+      prove not overlap(other, change)
+    }
+
+    prove every other: Change {
+      if start.is_alone(other) and other != change and is_settled_by(found, other, start, before) {
+        is_settled_by(found, other, start, self)
+      }
+    } by {
+      settled_between(found, other, start, start, before, self)
+    }
+  }
+}
+
+fn Record.settle_change(edit self, change: Change, now: Survey) {
   spec is_move = change.effect is :move(_, _)
-  spec found = now.get(change.path)
+  spec found = now.entry(change.path)
 
   // A plan takes a side that has what's recorded for unchanged, and leaves the other side's file
   // alone. So unless the side still has the old version, a file that was put back is safe.
@@ -149,10 +287,8 @@ fn Record.settle_change(edit self, change: Change, now: Tree) {
 
   claim not @under_way.has(change.path)
   claim every key, other in @under_way { (old @under_way).get(key) == some(other) }
-  claim every key, _ in old @under_way {
-    key == change.path
-      or @under_way.has(key)
-      or any _, inner in old @under_way { inner.path == key and overlap(change, inner) }
+  claim every other: Change {
+    if (old self).is_alone(other) and not overlap(other, change) { is_left(other, old self, self) }
   }
 
   @under_way.swap_remove(change.path)

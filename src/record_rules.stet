@@ -1,16 +1,40 @@
 // The terms of the claims on what becomes of a change that was under way.
 part of record
 
+// Whether a change was settled by what was `found` on its side, or else left for a later run.
+spec fn is_settled_by(found: Survey, change: Change, before: Record, after: Record) -> Bool {
+  opaque
+  if is_hidden_from(found, change) { return is_left(change, before, after) }
+  not after.under_way.has(change.path) and is_settled(change, change.fate(found), before, after)
+}
+
+spec fn is_hidden_from(found: Survey, change: Change) -> Bool {
+  found.hides(change.path) and if change.effect is :move(to, _) { found.hides(to) }
+}
+
+spec fn is_left(change: Change, before: Record, after: Record) -> Bool {
+  after.under_way.get(change.path) == before.under_way.get(change.path)
+    and agree_on(change, before, after)
+}
+
+spec fn Record.is_in_doubt(self, path: Str) -> Bool {
+  any _, change in @under_way { change.covers(path) }
+}
+
 // Whether `after` has what it should for the paths that a change covers, given its fate.
 spec fn is_settled(change: Change, fate: Fate, before: Record, after: Record) -> Bool {
   match fate {
     :made => is_taken_in(change, before, after)
-    :not_made => every path: Text {
-      if change.covers(path) { after.paths.get(path) == before.paths.get(path) }
-    }
+    :not_made => agree_on(change, before, after)
     :unknown => every path: Text {
       if change.covers(path) { not after.paths.has(path) }
     }
+  }
+}
+
+spec fn agree_on(change: Change, first: Record, second: Record) -> Bool {
+  every path: Text {
+    if change.covers(path) { first.paths.get(path) == second.paths.get(path) }
   }
 }
 
@@ -54,12 +78,33 @@ spec fn overlap(first: Change, second: Change) -> Bool {
 // Whether no other change that's under way has to do with the same paths. A run only has several
 // under way if they're at different paths.
 spec fn Record.is_alone(self, change: Change) -> Bool {
-  every key, other in @under_way { key == change.path or not overlap(change, other) }
+  every key, other in @under_way {
+    (key == change.path and other == change) or not overlap(change, other)
+  }
 }
 
 // Whether a change that's under way, other than this one, overlaps it and covers the path.
 spec fn Record.is_entangled(self, change: Change, path: Str) -> Bool {
   any key, other in @under_way {
     key != change.path and overlap(change, other) and other.covers(path)
+  }
+}
+
+// Settling other changes, before this one or after it, makes no difference to it.
+proof fn settled_between(
+  found: Survey,
+  change: Change,
+  start: Record,
+  before: Record,
+  after: Record,
+  end: Record,
+) {
+  require is_left(change, start, before), is_left(change, after, end)
+  require is_settled_by(found, change, before, after)
+  claim is_settled_by(found, change, start, end)
+
+  prove if is_taken_in(change, before, after) { is_taken_in(change, start, end) } by {
+    prove change.covers(change.path)
+    prove if change.effect is :move(to, _) { change.covers(to) }
   }
 }

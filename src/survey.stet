@@ -16,12 +16,24 @@ pub data Skip { path: Text, why: Text, is_failure: Bool }
 pub data Survey { items: Map<Text, Item> = Map(), skips: List<Skip> = [] }
 
 pub fn Survey.tree(self) -> Tree {
+  claim every path: Text { result.get(path) == @entry(path) }
+
   Map.of_pairs(@items.map((path, item) => (copy path, copy item.entry)))
 }
 
 pub fn Survey.entry(self, path: Str) -> Entry? { @items.get(path)?.entry }
 
+// Whether a path is at or below something that was skipped, so that nothing is known of it.
+pub spec fn Survey.hides(self, path: Str) -> Bool {
+  any top, item in @items { item.entry is :skipped and tree.is_at_or_below(path, top) }
+}
+
 pub fn Survey.skipped_paths(self) -> Set<Text> {
+  claim every path: Text { result.has(path) == (@entry(path) == some(:skipped)) }
+  claim every top, item in @items {
+    if item.entry is :skipped { result.has(top) }
+  }
+
   Set.of(@items.filter((_, item) => item.entry is :skipped).keys())
 }
 
