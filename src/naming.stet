@@ -39,6 +39,9 @@ pub fn stopover(path: Str, mark: Str) -> Text { labeled(path, "foldersync is ren
 // Returns a path for a conflict copy of `path` whose key isn't in `taken`, and adds that key.
 pub fn conflict_copy(path: Str, today: Str, edit taken: Set<Text>) -> Text {
   claim not (old taken).has(key(result))
+  claim every other: Text {
+    taken.has(other) == ((old taken).has(other) or other == key(result))
+  }
 
   var candidate = labeled(path, "conflict {today}"), number = 1
   while taken.has(key(candidate)) {

@@ -1,6 +1,6 @@
 // Compares both sides with the record of the last sync, and lists the steps that make them the
 // same. Nothing here touches a file or the network.
-part plan_moves, plan_names
+part plan_moves, plan_names, plan_rules, plan_proofs
 
 import ./naming
 import ./tree { Digest, Entry, Side, Tree }
@@ -63,20 +63,57 @@ pub fn steps(take base: Tree, take local: Tree, take remote: Tree, today: Str) -
   draft.settle_names()
   for side in Side.all { draft.follow_moves(side) }
 
-  surviving = draft.surviving_folders()
-  occupied = draft.occupied_folders(surviving)
-  draft.set_conflicts_aside(occupied)
-
   prove identical(draft.recorded, old base)
-  paths = draft.paths()
-  file_steps = paths.filter_map(path => draft.file_step(path))
-  prove every step in file_steps {
-    if destroyed_by(step) is some(digest) { holds(draft.recorded, :file(digest)) }
+  renames = replace(edit draft.steps, [])
+  renames + draft.resolve()
+}
+
+// The steps that follow the renames.
+fn Draft.resolve(take self) -> List<Step> {
+  proved require @steps.is_empty()
+  claim every path: Text {
+    (old self).skips(path) or obeys(result, path, (old self).versions(path))
   }
 
-  draft.steps
+  claim every step in result { step.action is not :move(_) }
+  claim every step in result {
+    if destroyed_by(step) is some(digest) { holds(old @recorded, :file(digest)) }
+  }
+
+  spec start = self
+  var paths = @paths()
+  surviving = @surviving_folders(paths)
+  occupied = @occupied_folders(surviving)
+  spec first_paths = paths
+  copies = @set_conflicts_aside(paths, occupied)
+  paths += copies
+  paths.sort()
+  prove every path in first_paths { paths.has(path) }
+  prove every path in copies { paths.has(path) }
+
+  file_steps = @file_steps(paths)
+  plan = in_order(@steps, file_steps, @folder_steps(paths, surviving, occupied))
+  prove every path: Text { start.skips(path) or obeys(plan, path, start.versions(path)) } by {
+    if not start.skips(path) {
+      obeys_at(path, plan, file_steps, first_paths, copies, paths, start, self)
+    }
+  }
+
+  plan
+}
+
+// Deletions make room for folders, and folders for the files that are written.
+fn in_order(set_asides: [Step], file_steps: [Step], folder_steps: [Step]) -> List<Step> {
+  proved require every step in file_steps { step.action is :delete(_) | :write(_) }
+  claim every step in set_asides { result.has(step) }
+  claim every step in file_steps { result.has(step) }
+  claim every step in result {
+    set_asides.has(step) or file_steps.has(step) or folder_steps.has(step)
+  }
+
+  set_asides
     + file_steps.filter(step => step.action is :delete(_))
-    + draft.folder_steps(paths, surviving, occupied)
+    + folder_steps
     + file_steps.filter(step => step.action is :write(_))
 }
 
@@ -89,13 +126,23 @@ fn Draft.tree(self, side: Side) -> edit Tree {
 
 // Every path on either side that may be touched. A folder comes before what's in it.
 fn Draft.paths(self) -> List<Text> {
+  claim every path: Text {
+    result.has(path) == ((@local.has(path) or @remote.has(path)) and not @skips(path))
+  }
+
+  claim result.all_distinct(path => path)
+
   var paths = @local.keys() + @remote.keys().filter(path => not @local.has(path))
+  prove paths.all_distinct(path => path)
   paths.retain(path => not tree.is_within(path, @skipped))
+  prove paths.all_distinct(path => path)
   paths.sort()
   paths
 }
 
 fn Draft.verdict(self, path: Str) -> Verdict {
+  claim result == @versions(path).verdict()
+
   verdict.decide(
     tree.digest_at(@base, path),
     tree.digest_at(@local, path),
@@ -113,9 +160,9 @@ fn Draft.file_survives(self, path: Str) -> Bool {
 
 // A folder that one side deleted survives if anything in it does, such as a file that the other
 // side added or edited.
-fn Draft.surviving_folders(self) -> Set<Text> {
+fn Draft.surviving_folders(self, paths: [Text]) -> Set<Text> {
   var folders = Set<Text>()
-  for path in @paths() {
+  for path in paths {
     here = tree.has_folder(@local, path)
     there = tree.has_folder(@remote, path)
     is_kept = if tree.has_folder(@base, path) { here and there } else { here or there }
@@ -138,24 +185,150 @@ fn add_ancestors(edit folders: Set<Text>, path: Str) {
   for folder in tree.ancestors(path) { folders.add(folder) }
 }
 
-// Renames one of each two things that want the same path. The copy is then like any new file.
-fn Draft.set_conflicts_aside(edit self, folders: Set<Text>) {
+// Renames one of each two things that want the same path, and returns the new paths. Each copy is
+// then like any new file.
+fn Draft.set_conflicts_aside(edit self, paths: [Text], folders: Set<Text>) -> List<Text> {
+  proved require @steps.is_empty()
+  proved require paths.all_distinct(path => path)
+  proved require every path in paths { @local.has(path) or @remote.has(path) }
+  claim are_conflicts_aside(paths, result, old self, self)
+  claim every step in @steps { step.action is :set_aside(_, _) }
+
+  spec start = self
   var taken = Set.of((@base.keys() + @local.keys() + @remote.keys()).map(path => naming.key(path)))
-  for path in @paths() {
-    if @verdict(path) is :keep_both {
-      @set_aside(:local, path, :both_changed, edit taken)
-      @base.swap_remove(path)  // The store's version arrives as a new file.
-    } else if folders.has(path) and @file_survives(path) {
-      side: Side = if tree.digest_at(@local, path) is none { :remote } else { :local }
-      @set_aside(side, path, :file_and_folder, edit taken)
+  prove every path: Text {
+    if @base.has(path) or @local.has(path) or @remote.has(path) { taken.has(naming.key(path)) }
+  }
+
+  var copies = List<Text>()
+  for at, path in paths {
+    invariant every other: Text {
+      if start.base.has(other)
+          or start.local.has(other)
+          or start.remote.has(other)
+          or copies.has(other) {
+        taken.has(naming.key(other))
+      }
     }
+
+    invariant every step in @steps {
+      is_set_aside(step, start, self)
+        and paths[..at].has(step.path)
+        and step.action is :set_aside(to, _)
+        and copies.has(to)
+    }
+
+    invariant every to in copies {
+      not paths.has(to)
+        and any step in @steps { step.action is :set_aside(named, _) and named == to }
+    }
+
+    invariant every other: Text {
+      @versions(other) == start.versions(other) or any step in @steps { names(step, other) }
+    }
+
+    invariant every other in paths[..at] {
+      if start.versions(other).verdict() is :keep_both {
+        any step in @steps { step.path == other }
+      }
+    }
+
+    spec before = self
+    prove every step in @steps { not names(step, path) }
+    prove @versions(path) == start.versions(path)
+    if @part_conflict(path, folders.has(path), edit taken) is some(to) {
+      prove not start.base.has(to)
+        and not start.local.has(to)
+        and not start.remote.has(to)
+        and not copies.has(to)
+      prove every step in before.steps { not names(step, to) }
+      prove before.versions(to) == start.versions(to)
+      prove every step in before.steps { is_set_aside(step, start, self) }
+      prove is_set_aside(@steps[@steps.size - 1], start, self)
+      copies.push(to)
+    }
+  }
+
+  copies
+}
+
+fn Draft.part_conflict(edit self, path: Str, is_folder: Bool, edit taken: Set<Text>) -> Text? {
+  proved require taken.has(naming.key(path))
+  claim every key in old taken { taken.has(key) }
+  claim if result is some(to) {
+    not (old taken).has(naming.key(to))
+      and taken.has(naming.key(to))
+      and @steps.size == old @steps.size + 1
+      and @steps[..old @steps.size] == old @steps
+      and @steps[old @steps.size].path == path
+      and @steps[old @steps.size].action is :set_aside(named, _)
+      and named == to
+  }
+
+  claim if result is some(to)
+      and (old self).versions(to) == (Versions { base: none, local: none, remote: none }) {
+    is_set_aside(@steps[old @steps.size], old self, self)
+  }
+
+  claim if result is none {
+    identical(self, old self) and (old self).versions(path).verdict() is not :keep_both
+  }
+
+  claim every other: Text {
+    other == path or result == other or @versions(other) == (old self).versions(other)
+  }
+
+  match @verdict(path) {
+    :keep_both => {
+      @base.swap_remove(path)  // The store's version arrives as a new file.
+      @set_aside(:local, path, :both_changed, edit taken)
+    }
+    :copy_to(side) if is_folder and tree.digest_at(@tree(side), path) is none =>
+      @set_aside(side.other(), path, :file_and_folder, edit taken)
+    else => none
   }
 }
 
-fn Draft.set_aside(edit self, side: Side, path: Str, clash: Clash, edit taken: Set<Text>) {
+// Returns the conflict copy's path.
+fn Draft.set_aside(
+  edit self,
+  side: Side,
+  path: Str,
+  clash: Clash,
+  edit taken: Set<Text>,
+) -> ignorable Text {
+  claim not (old taken).has(naming.key(result)) and taken.has(naming.key(result))
+  claim every key in old taken { taken.has(key) }
+  claim @steps == old @steps + [Step { side, path, action: :set_aside(result, clash) }]
+  claim identical(@base, old @base)
+    and identical(@tree(side.other()), (old self).tree(side.other()))
+  claim if file_at((old self).tree(side), path) is some(digest) and result != path {
+    every other: Text {
+      file_at(@tree(side), other)
+        == if other == result {
+          some(digest)
+        } else if other == path {
+          none
+        } else {
+          file_at((old self).tree(side), other)
+        }
+    }
+  }
+
   to = naming.conflict_copy(path, @today, edit taken)
   move_with_contents(edit @tree(side), path, to)
   @steps.push(Step { side, path, action: :set_aside(to, clash) })
+  to
+}
+
+fn Draft.file_steps(self, paths: [Text]) -> List<Step> {
+  claim are_file_steps(result, paths, self)
+  claim every step in result { step.action is :delete(_) | :write(_) }
+  claim every step in result {
+    if destroyed_by(step) is some(digest) { holds(@recorded, :file(digest)) }
+  }
+
+  paths.filter_map(path => @file_step(path))
 }
 
 fn Draft.file_step(self, path: Str) -> Step? {
@@ -163,6 +336,9 @@ fn Draft.file_step(self, path: Str) -> Step? {
   claim if result is some(step) and destroyed_by(step) is some(digest) {
     @base.get(path) == some(:file(digest)) and holds(@recorded, :file(digest))
   }
+
+  claim (result is none) == (@versions(path).verdict() is :in_sync)
+  claim if result is some(step) { step.path == path and is_file_step(step, @versions(path)) }
 
   match @verdict(path) {
     :in_sync => none
@@ -187,7 +363,7 @@ fn Draft.folder_steps(
   surviving: Set<Text>,
   occupied: Set<Text>,
 ) -> List<Step> {
-  claim every step in result { destroyed_by(step) is none }
+  claim every step in result { step.action is :remove_folder | :make_folder }
 
   var removals = List<Step>(), additions = List<Step>()
   for path in paths {

@@ -1,0 +1,166 @@
+// What each stage of a plan leaves for the next, and why together they follow the rule.
+part of plan
+
+spec fn is_file_step(step: Step, files: Versions) -> Bool {
+  is_due(step, files) and match files.verdict() {
+    :delete_from(side) => step.side == side and step.action is :delete(_)
+    :copy_to(side) => step.side == side and step.action is :write(_)
+    :in_sync | :keep_both => false
+  }
+}
+
+// Whether `step` has set a file aside, which took the draft from `before` to `after`.
+spec fn is_set_aside(step: Step, before: Draft, after: Draft) -> Bool {
+  :set_aside(to, _) = step.action else return false
+  is_parted(
+    step,
+    before.versions(step.path),
+    before.versions(to),
+    after.versions(step.path),
+    after.versions(to),
+  )
+}
+
+spec fn is_parted(
+  step: Step,
+  files: Versions,
+  free: Versions,
+  left: Versions,
+  copied: Versions,
+) -> Bool {
+  opaque
+  :set_aside(_, clash) = step.action else return false
+  is_due(step, files)
+    and free.local is none
+    and free.remote is none
+    and copied.base is none
+    and copied.on(step.side) == files.on(step.side)
+    and copied.on(step.side.other()) is none
+    and left.on(step.side) is none
+    and left.on(step.side.other()) == files.on(step.side.other())
+    and (clash is not :both_changed or left.base is none)
+}
+
+spec fn names(step: Step, path: Str) -> Bool {
+  step.action is :move(to) | :set_aside(to, _) and (path == step.path or path == to)
+}
+
+spec fn are_file_steps(file_steps: [Step], paths: [Text], draft: Draft) -> Bool {
+  opaque
+  every step in file_steps { is_file_step(step, draft.versions(step.path)) }
+    and every path in paths {
+      draft.versions(path).verdict() is :in_sync or any step in file_steps { step.path == path }
+    }
+}
+
+spec fn are_conflicts_aside(paths: [Text], copies: [Text], before: Draft, after: Draft) -> Bool {
+  opaque
+  every step in after.steps {
+    is_set_aside(step, before, after)
+      and paths.has(step.path)
+      and step.action is :set_aside(to, _)
+      and copies.has(to)
+  }
+    and every path: Text {
+      after.versions(path) == before.versions(path) or any step in after.steps { names(step, path) }
+    }
+    and every path in paths {
+      if before.versions(path).verdict() is :keep_both {
+        any step in after.steps { step.path == path }
+      }
+    }
+}
+
+proof fn obeys_at(
+  path: Text,
+  plan: [Step],
+  file_steps: [Step],
+  first_paths: [Text],
+  copies: [Text],
+  paths: [Text],
+  before: Draft,
+  after: Draft,
+) {
+  require are_conflicts_aside(first_paths, copies, before, after)
+  require are_file_steps(file_steps, paths, after)
+  require first_paths.has(path) or not (before.local.has(path) or before.remote.has(path))
+  require every other in first_paths { paths.has(other) }
+  require every other in copies { paths.has(other) }
+  require every step in after.steps { plan.has(step) }
+  require every step in file_steps { plan.has(step) }
+  require every step in plan {
+    after.steps.has(step) or file_steps.has(step) or step.action is :make_folder | :remove_folder
+  }
+
+  claim obeys(plan, path, before.versions(path))
+
+  files = before.versions(path)
+  prove every step in after.steps { is_due(step, before.versions(step.path)) }
+  prove every other in paths { has_file_step(plan, other, after.versions(other)) } by {
+    if file_steps.first_where(step => step.path == other) is some(step) {
+      prove is_file_step(step, after.versions(other)) and plan.has(step)
+    }
+  }
+
+  if after.steps.first_where(step => names(step, path)) is some(aside) {
+    prove is_set_aside(aside, before, after) and plan.has(aside)
+    if aside.action is :set_aside(to, clash) {
+      prove has_file_step(plan, to, after.versions(to))
+      prove has_file_step(plan, aside.path, after.versions(aside.path))
+      parted(
+        aside,
+        plan,
+        before.versions(aside.path),
+        before.versions(to),
+        after.versions(aside.path),
+        after.versions(to),
+      )
+      prove has_what_is_due(plan, path, files)
+      prove every step in file_steps {
+        if step.path == path { is_file_step(step, after.versions(path)) }
+      }
+
+      prove every step in file_steps {
+        if step.path == path { is_due(step, files) }
+      }
+    }
+  } else {
+    prove after.versions(path) == files
+    prove files.verdict() is not :keep_both
+    prove has_file_step(plan, path, files)
+    prove has_what_is_due(plan, path, files)
+    prove every step in file_steps {
+      if step.path == path { is_due(step, files) }
+    }
+  }
+}
+
+spec fn has_file_step(plan: [Step], path: Str, files: Versions) -> Bool {
+  match files.verdict() {
+    :delete_from(_) => has_what_is_due(plan, path, files)
+    :copy_to(side) => writes(plan, side, path, files.on(side.other()))
+    :in_sync | :keep_both => true
+  }
+}
+
+proof fn parted(
+  aside: Step,
+  plan: [Step],
+  files: Versions,
+  free: Versions,
+  left: Versions,
+  copied: Versions,
+) {
+  require is_parted(aside, files, free, left, copied), plan.has(aside)
+  require has_file_step(plan, aside.path, left)
+  require aside.action is :set_aside(to, _) and has_file_step(plan, to, copied)
+  claim has_what_is_due(plan, aside.path, files)
+  claim free.verdict() is :in_sync
+  claim every step: Step {
+    if is_file_step(step, left) { is_due(step, files) }
+  }
+
+  claim every step: Step {
+    if is_file_step(step, copied) { is_due(step, free) }
+  }
+}

@@ -1,0 +1,87 @@
+// The terms of the claims that tie a plan to `verdict.decide`, the rule for one path.
+part of plan
+
+// The files that meet at one path. None means that there's no file.
+data Versions { base: Digest?, local: Digest?, remote: Digest? }
+
+spec fn Versions.on(self, side: Side) -> Digest? {
+  if side is :local { @local } else { @remote }
+}
+
+spec fn Versions.verdict(self) -> Verdict { verdict.decide(@base, @local, @remote) }
+
+spec fn file_at(entries: Tree, path: Str) -> Digest? {
+  if entries.get(path) is some(:file(digest)) { digest } else { none }
+}
+
+spec fn Draft.versions(self, path: Str) -> Versions {
+  Versions {
+    base: file_at(@base, path),
+    local: file_at(@local, path),
+    remote: file_at(@remote, path),
+  }
+}
+
+// Whether a plan does all that the rule says for the files at a path, and nothing else there.
+spec fn obeys(plan: [Step], path: Str, files: Versions) -> Bool {
+  has_what_is_due(plan, path, files) and every step in plan {
+    if step.path == path { is_due(step, files) }
+  }
+}
+
+spec fn has_what_is_due(plan: [Step], path: Str, files: Versions) -> Bool {
+  match files.verdict() {
+    :in_sync => true
+    :delete_from(side) => any step in plan {
+      step.side == side and step.path == path and step.action is :delete(_)
+    }
+    :copy_to(side) => writes(plan, side, path, files.on(side.other()))
+      or keeps_copy(plan, side.other(), path, files.on(side.other()), :file_and_folder)
+    :keep_both => writes(plan, :local, path, files.remote)
+      and keeps_copy(plan, :local, path, files.local, :both_changed)
+  }
+}
+
+spec fn writes(plan: [Step], side: Side, path: Str, version: Digest?) -> Bool {
+  any step in plan {
+    step.side == side
+      and step.path == path
+      and step.action is :write(transfer)
+      and version == transfer.digest
+  }
+}
+
+// Whether a side's file is renamed to a conflict copy, which then goes to the other side too.
+spec fn keeps_copy(plan: [Step], side: Side, path: Str, version: Digest?, why: Clash) -> Bool {
+  any step in plan {
+    step.side == side
+      and step.path == path
+      and step.action is :set_aside(to, clash)
+      and clash == why
+      and writes(plan, side.other(), to, version)
+  }
+}
+
+spec fn is_due(step: Step, files: Versions) -> Bool {
+  (own, other) = (files.on(step.side), files.on(step.side.other()))
+  is_conflict = files.verdict() is :keep_both and step.side is :local
+  match step.action {
+    :delete(digest) => files.verdict() == :delete_from(step.side) and own == digest
+    :write(transfer) => if files.verdict() == :copy_to(step.side) {
+      other == transfer.digest and transfer.replaces == own
+    } else {
+      // Its own file has been set aside, or this is the name of a conflict copy.
+      transfer.replaces is none
+        and ((is_conflict and other == transfer.digest) or (own is none and other is none))
+    }
+    :set_aside(_, :both_changed) => is_conflict
+    :set_aside(_, :file_and_folder) =>
+      files.verdict() == :copy_to(step.side.other()) and other is none
+    :set_aside(_, :same_name) => false
+    :move(_) | :remove_folder | :make_folder => true
+  }
+}
+
+spec fn Draft.skips(self, path: Str) -> Bool {
+  any top in @skipped { tree.is_at_or_below(path, top) }
+}
