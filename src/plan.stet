@@ -61,11 +61,60 @@ pub fn steps(take base: Tree, take local: Tree, take remote: Tree, today: Str) -
 
   var draft = Draft { recorded: proof_only(base), base, local, remote, today }
   draft.settle_names()
-  for side in Side.all { draft.follow_moves(side) }
-
   prove identical(draft.recorded, old base)
-  renames = replace(edit draft.steps, [])
-  renames + draft.resolve()
+  respellings = replace(edit draft.steps, [])
+  respellings + draft.plan_files()
+}
+
+// The rest of the plan, once each name has a single spelling.
+fn Draft.plan_files(take self) -> List<Step> {
+  proved require @steps.is_empty()
+  claim every path: Text {
+    (old self).skips(path)
+      or is_moved(result, path)
+      or obeys(result, path, (old self).versions(path))
+  }
+
+  claim every step in result {
+    if step.action is :move(to) {
+      is_rename(step.side, (old self).versions(step.path), (old self).versions(to))
+        and obeys(
+          result,
+          to,
+          moved(step.side, (old self).versions(step.path), (old self).versions(to)),
+        )
+        and obeys(result, step.path, no_files())
+    }
+  }
+
+  claim every step in result {
+    if destroyed_by(step) is some(digest) { holds(old @recorded, :file(digest)) }
+  }
+
+  spec start = self
+  @follow_moves(:local, proof_only(start))
+  @follow_moves(:remote, proof_only(start))
+  spec followed = self
+  spec moves = @steps
+  var plan = replace(edit @steps, [])
+  resolution = @resolve()
+  spec rest = resolution
+  plan += resolution
+  prove every path: Text {
+    followed.skips(path) or obeys(plan, path, followed.versions(path))
+  } by {
+    if not followed.skips(path) { obeys_after(moves, rest, path, followed.versions(path)) }
+  }
+
+  prove every step in plan {
+    if step.action is :move(_) { moves.has(step) }
+  }
+
+  prove every path: Text {
+    if is_moved(moves, path) { is_moved(plan, path) }
+  }
+
+  plan
 }
 
 // The steps that follow the renames.
@@ -265,8 +314,7 @@ fn Draft.part_conflict(edit self, path: Str, is_folder: Bool, edit taken: Set<Te
       and named == to
   }
 
-  claim if result is some(to)
-      and (old self).versions(to) == (Versions { base: none, local: none, remote: none }) {
+  claim if result is some(to) and (old self).versions(to) == no_files() {
     is_set_aside(@steps[old @steps.size], old self, self)
   }
 

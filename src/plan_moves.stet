@@ -4,7 +4,64 @@ part of plan
 
 data Candidate { path: Text, digest: Digest }
 
-fn Draft.follow_moves(edit self, mover: Side) {
+fn Draft.follow_moves(edit self, mover: Side, start: ProofOnly<Draft>) {
+  proved require has_followed(start, self)
+  claim has_followed(start, self)
+
+  pairs = @find_renames(mover)
+  for at, (from, to) in pairs {
+    invariant has_followed(start, self)
+    invariant every index in at..pairs.size {
+      is_rename(mover.other(), @versions(pairs[index].0), @versions(pairs[index].1))
+        and not start.skips(pairs[index].0)
+        and not start.skips(pairs[index].1)
+    }
+
+    @follow(mover.other(), from, to, start)
+  }
+}
+
+fn Draft.follow(edit self, follower: Side, from: Str, to: Str, start: ProofOnly<Draft>) {
+  proved require has_followed(start, self) and not start.skips(from) and not start.skips(to)
+  proved require is_rename(follower, @versions(from), @versions(to))
+  claim has_followed(start, self)
+  claim every path: Text {
+    path == from or path == to or @versions(path) == (old self).versions(path)
+  }
+
+  spec before = self
+  prove not is_moved(@steps, from) and not is_moved(@steps, to)
+  prove @versions(from) == start.versions(from) and @versions(to) == start.versions(to)
+  @make_folders_above(follower, to)
+  tree.move(edit @tree(follower), from, to)
+  tree.move(edit @base, from, to)
+  @steps.push(Step { side: follower, path: from, action: :move(to) })
+  prove every path: Text {
+    path == from or path == to or @versions(path) == before.versions(path)
+  }
+
+  prove is_followed(@steps[@steps.size - 1], start, self)
+  prove every step in before.steps {
+    step.action is :make_folder or is_followed(step, start, self)
+  }
+
+  prove every step in @steps {
+    step.action is :make_folder or is_followed(step, start, self)
+  }
+
+  prove every path: Text {
+    if is_moved(before.steps, path) or path == from or path == to { is_moved(@steps, path) }
+  }
+}
+
+// Returns the old path and the new one of each of a side's renames that the other should follow.
+fn Draft.find_renames(self, mover: Side) -> List<(Text, Text)> {
+  claim every (from, to) in result {
+    is_rename(mover.other(), @versions(from), @versions(to)) and not @skips(from) and not @skips(to)
+  }
+
+  claim are_distinct(result)
+
   gone = @files_only_in(@base, @tree(mover))
   arrived = @files_only_in(@tree(mover), @base)
   follower = mover.other()
@@ -16,7 +73,13 @@ fn Draft.follow_moves(edit self, mover: Side) {
   labels = Set.of(@tree(follower).filter_map((path, _) => naming.conflict_label(path)))
 
   var sources = List<Candidate>()
-  for source in gone {
+  for at, source in gone {
+    invariant every kept in sources {
+      gone[..at].has(kept) and file_at(@tree(follower), kept.path) is not none
+    }
+
+    invariant sources.all_distinct(kept => kept.path)
+
     // If the follower deleted the file, the rename beats that, and the new path is an addition.
     current = tree.digest_at(@tree(follower), source.path) else continue
 
@@ -30,12 +93,9 @@ fn Draft.follow_moves(edit self, mover: Side) {
     sources.push(source)
   }
 
-  for (from, to) in pair_up(sources, arrived.filter(target => @has_room(follower, target.path))) {
-    @make_folders_above(follower, to)
-    tree.move(edit @tree(follower), from, to)
-    tree.move(edit @base, from, to)
-    @steps.push(Step { side: follower, path: from, action: :move(to) })
-  }
+  free = arrived.filter(target => @has_room(follower, target.path))
+  prove every target in free { file_at(@tree(follower), target.path) is none }
+  pair_up(sources, free)
 }
 
 // Whether a path is a conflict copy, or has one among `entries`, whose copies have these `labels`.
@@ -48,6 +108,14 @@ fn is_in_conflict(path: Str, entries: Tree, labels: Set<Text>) -> Bool {
 
 // The files of `entries` at whose paths `other` has no file, sorted by path.
 fn Draft.files_only_in(self, entries: Tree, other: Tree) -> List<Candidate> {
+  claim every file in result {
+    file_at(entries, file.path) == file.digest
+      and file_at(other, file.path) is none
+      and not @skips(file.path)
+  }
+
+  claim result.all_distinct(file => file.path)
+
   var files = List<Candidate>()
   for path, entry in entries {
     :file(digest) = entry else continue
@@ -67,6 +135,11 @@ fn Draft.has_room(self, side: Side, path: Str) -> Bool {
 }
 
 fn Draft.make_folders_above(edit self, side: Side, path: Str) {
+  claim every other: Text { @versions(other) == (old self).versions(other) }
+  claim identical(@skipped, old @skipped)
+  claim every step in @steps { (old @steps).has(step) or step.action is :make_folder }
+  claim every step in old @steps { @steps.has(step) }
+
   for folder in tree.ancestors(path) {
     if @tree(side).has(folder) { continue }
     @tree(side)[folder] = :folder
@@ -77,15 +150,38 @@ fn Draft.make_folders_above(edit self, side: Side, path: Str) {
 // Matches sources to targets that have the same contents. Those that also have the same name go
 // first, so that the identical files in a renamed folder each keep theirs.
 fn pair_up(sources: [Candidate], targets: [Candidate]) -> List<(Text, Text)> {
+  proved require sources.all_distinct(source => source.path)
+  proved require every source in sources {
+    every target in targets { source.path != target.path }
+  }
+
+  claim every (from, to) in result { are_alike(sources, from, targets, to) }
+  claim are_distinct(result)
+
   var pairs = List<(Text, Text)>(), paired = Set<Text>()
   for by_name in [true, false] {
+    invariant every (from, to) in pairs {
+      are_alike(sources, from, targets, to) and paired.has(from) and paired.has(to)
+    }
+
+    invariant are_distinct(pairs)
+
     var waiting = Map<(Text, Text), List<Text>>()
-    for source in sources.reversed() {
+    for at, source in reverse sources {
+      invariant are_waiting(waiting, sources[at..], paired, by_name)
+
       if paired.has(source.path) { continue }
       waiting.get_or_insert(source.likeness(by_name), []).push(source.path)
     }
 
     for target in targets {
+      invariant every (from, to) in pairs {
+        are_alike(sources, from, targets, to) and paired.has(from) and paired.has(to)
+      }
+
+      invariant are_distinct(pairs)
+      invariant are_waiting(waiting, sources, paired, by_name)
+
       if paired.has(target.path) { continue }
       edit alike = waiting.get(target.likeness(by_name)) else continue
       from = alike.pop() else continue

@@ -164,3 +164,73 @@ proof fn parted(
     if is_file_step(step, copied) { is_due(step, free) }
   }
 }
+
+// Whether `draft` differs from `start` by just the renames among its steps.
+spec fn has_followed(start: Draft, draft: Draft) -> Bool {
+  identical(draft.skipped, start.skipped)
+    and every step in draft.steps {
+      step.action is :make_folder or is_followed(step, start, draft)
+    }
+    and every path: Text {
+      is_moved(draft.steps, path) or draft.versions(path) == start.versions(path)
+    }
+}
+
+spec fn is_followed(step: Step, start: Draft, draft: Draft) -> Bool {
+  :move(to) = step.action else return false
+  is_rename(step.side, start.versions(step.path), start.versions(to))
+    and draft.versions(to) == moved(step.side, start.versions(step.path), start.versions(to))
+    and draft.versions(step.path) == no_files()
+    and not start.skips(step.path)
+    and not start.skips(to)
+}
+
+proof fn obeys_after(moves: [Step], rest: [Step], path: Text, files: Versions) {
+  require every step in moves { step.action is :move(_) | :make_folder }
+  require obeys(rest, path, files)
+  claim obeys(moves + rest, path, files)
+
+  plan = moves + rest
+  prove every step in rest { plan.has(step) }
+  prove every side: Side, at: Text, version: Digest? {
+    if writes(rest, side, at, version) { writes(plan, side, at, version) }
+  }
+
+  prove has_what_is_due(plan, path, files)
+}
+
+spec fn are_alike(sources: [Candidate], from: Str, targets: [Candidate], to: Str) -> Bool {
+  any source in sources {
+    source.path == from
+      and any target in targets { target.path == to and target.digest == source.digest }
+  }
+}
+
+// Whether no path is in two pairs.
+spec fn are_distinct(pairs: [(Text, Text)]) -> Bool {
+  every later in 0..pairs.size {
+    every earlier in 0..later {
+      pairs[earlier].0 != pairs[later].0
+        and pairs[earlier].0 != pairs[later].1
+        and pairs[earlier].1 != pairs[later].0
+        and pairs[earlier].1 != pairs[later].1
+    }
+  }
+}
+
+spec fn are_waiting(
+  waiting: Map<(Text, Text), List<Text>>,
+  sources: [Candidate],
+  paired: Set<Text>,
+  by_name: Bool,
+) -> Bool {
+  every likeness, paths in waiting {
+    paths.all_distinct(path => path) and every path in paths {
+      not paired.has(path) and any source in sources {
+        source.path == path
+          and source.digest == likeness.0
+          and likeness.1 == if by_name { tree.name(path) } else { "" }
+      }
+    }
+  }
+}

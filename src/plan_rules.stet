@@ -85,3 +85,33 @@ spec fn is_due(step: Step, files: Versions) -> Bool {
 spec fn Draft.skips(self, path: Str) -> Bool {
   any top in @skipped { tree.is_at_or_below(path, top) }
 }
+
+// Whether a move in the plan starts or ends at a path.
+spec fn is_moved(plan: [Step], path: Str) -> Bool {
+  any step in plan {
+    step.action is :move(to) and (path == step.path or path == to)
+  }
+}
+
+// Whether the other side has the recorded bytes at a new path and no file at the old one, while the
+// follower has a file at the old path and none at the new.
+spec fn is_rename(follower: Side, from: Versions, to: Versions) -> Bool {
+  mover = follower.other()
+  from.base is not none
+    and from.on(mover) is none
+    and from.on(follower) is not none
+    and to.base is none
+    and to.on(mover) == from.base
+    and to.on(follower) is none
+}
+
+// The files that meet at the new path, once the follower's file and its record have moved there.
+spec fn moved(follower: Side, from: Versions, to: Versions) -> Versions {
+  Versions {
+    base: from.base,
+    local: if follower is :local { from.local } else { to.local },
+    remote: if follower is :remote { from.remote } else { to.remote },
+  }
+}
+
+spec fn no_files() -> Versions { Versions { base: none, local: none, remote: none } }
