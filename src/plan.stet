@@ -59,34 +59,43 @@ pub fn steps(take base: Tree, take local: Tree, take remote: Tree, today: Str) -
     if destroyed_by(step) is some(digest) { holds(old base, :file(digest)) }
   }
 
+  // The rest is claimed here of trees in which no two names differ only in case. `plan_files`
+  // claims it of any trees, from when their names are settled.
+  spec trees = Trees { base: old base, local: old local, remote: old remote }
+  claim if not trees.has_twins() { follows_rule(result, trees, trees.skipped()) }
+
+  // The harm to rule out: an edit is destroyed, because some other recorded file has its bytes.
+  claim if not trees.has_twins() {
+    every step in result {
+      if destroyed_by(step) is some(digest) and not is_in(step.path, trees.skipped()) {
+        file_at(old base, step.path) == digest or any rename in result {
+          rename.action == :move(step.path) and file_at(old base, rename.path) == digest
+        }
+      }
+    }
+  }
+
   var draft = Draft { recorded: proof_only(base), base, local, remote, today }
   draft.settle_names()
   prove identical(draft.recorded, old base)
   respellings = replace(edit draft.steps, [])
-  respellings + draft.plan_files()
+  spec named = draft
+  rest = draft.plan_files()
+  prove if not trees.has_twins() { follows_rule(rest, trees, trees.skipped()) } by {
+    prove identical(named.trees(), trees)
+    prove every top in named.skipped { trees.skipped().has(top) }
+    prove every path: Text {
+      if is_in(path, named.skipped.keys()) { is_in(path, trees.skipped()) }
+    }
+  }
+
+  respellings + rest
 }
 
 // The rest of the plan, once each name has a single spelling.
 fn Draft.plan_files(take self) -> List<Step> {
   proved require @steps.is_empty()
-  claim every path: Text {
-    (old self).skips(path)
-      or is_moved(result, path)
-      or obeys(result, path, (old self).versions(path))
-  }
-
-  claim every step in result {
-    if step.action is :move(to) {
-      is_rename(step.side, (old self).versions(step.path), (old self).versions(to))
-        and obeys(
-          result,
-          to,
-          moved(step.side, (old self).versions(step.path), (old self).versions(to)),
-        )
-        and obeys(result, step.path, no_files())
-    }
-  }
-
+  claim follows_rule(result, (old self).trees(), (old @skipped).keys())
   claim every step in result {
     if destroyed_by(step) is some(digest) { holds(old @recorded, :file(digest)) }
   }

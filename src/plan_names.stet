@@ -7,30 +7,55 @@ data Spellings { base: List<Text> = [], local: List<Text> = [], remote: List<Tex
 
 // Goes down a level at a time, since renaming a folder changes the paths below it.
 fn Draft.settle_names(edit self) {
+  claim if not (old self).trees().has_twins() { has_only_skipped(old self, self) }
+
+  spec start = self
+  spec is_plain = not start.trees().has_twins()
   var depth = 0
   loop {
+    invariant if is_plain { has_only_skipped(start, self) }
+
     names = @names_at(depth)
     if names.is_empty() { return }
 
     var taken = Set.of(
       names.flat_map(name => name.base + name.local + name.remote).map(path => naming.key(path))
     )
-    for name in names { @settle_name(name, edit taken) }
+    prove if is_plain {
+      every name in names { name.is_single() }
+    }
+
+    for name in names {
+      invariant if is_plain { has_only_skipped(start, self) }
+
+      @settle_name(name, edit taken)
+    }
+
     depth += 1
   }
 }
 
 fn Draft.names_at(self, depth: Int) -> List<Spellings> {
+  claim if not @trees().has_twins() {
+    every name in result { name.is_single() }
+  }
+
   var names = Map<(Text, Text), Spellings>()
   for path in @paths_at(@base, depth) {
+    invariant are_grouped(names, @trees())
+
     names.get_or_insert(naming.slot(path), Spellings {}).base.push(path)
   }
 
   for path in @paths_at(@local, depth) {
+    invariant are_grouped(names, @trees())
+
     names.get_or_insert(naming.slot(path), Spellings {}).local.push(path)
   }
 
   for path in @paths_at(@remote, depth) {
+    invariant are_grouped(names, @trees())
+
     names.get_or_insert(naming.slot(path), Spellings {}).remote.push(path)
   }
 
@@ -38,6 +63,8 @@ fn Draft.names_at(self, depth: Int) -> List<Spellings> {
 }
 
 fn Draft.paths_at(self, entries: Tree, depth: Int) -> List<Text> {
+  claim every path in result { entries.has(path) }
+
   var paths = List<Text>()
   for path, _ in entries {
     if path.count("/") == depth and not tree.is_within(path, @skipped) { paths.push(path) }
@@ -48,6 +75,8 @@ fn Draft.paths_at(self, entries: Tree, depth: Int) -> List<Text> {
 }
 
 fn Draft.settle_name(edit self, name: Spellings, edit taken: Set<Text>) {
+  claim if name.is_single() { has_only_skipped(old self, self) }
+
   is_skipped = name.local.any(path => @local[path] is :skipped)
     or name.remote.any(path => @remote[path] is :skipped)
   if is_skipped { return @skipped.extend(name.base + name.local + name.remote) }
@@ -74,6 +103,9 @@ fn Draft.keep_one(
   preferred: [Text],
   edit taken: Set<Text>,
 ) -> Text? {
+  claim if result is some(kept) { spellings.has(kept) }
+  claim if spellings.all(path => path == spellings[0]) { identical(self, old self) }
+
   kept = preferred.first_where(path => spellings.has(path)) else try spellings.first()
   for path in spellings {
     if path != kept { @set_aside(side, path, :same_name, edit taken) }

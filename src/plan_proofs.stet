@@ -234,3 +234,32 @@ spec fn are_waiting(
     }
   }
 }
+
+// Whether all that has happened to a draft is that some paths were found to be skipped.
+spec fn has_only_skipped(before: Draft, after: Draft) -> Bool {
+  identical(after.trees(), before.trees())
+    and after.steps == before.steps
+    and every top in after.skipped {
+      before.skipped.has(top)
+        or before.local.get(top) == some(:skipped)
+        or before.remote.get(top) == some(:skipped)
+    }
+}
+
+spec fn Spellings.has(self, path: Str) -> Bool {
+  @base.has(path) or @local.has(path) or @remote.has(path)
+}
+
+spec fn Spellings.is_single(self) -> Bool {
+  every first: Text, second: Text {
+    if @has(first) and @has(second) { first == second }
+  }
+}
+
+spec fn are_grouped(names: Map<(Text, Text), Spellings>, trees: Trees) -> Bool {
+  every slot, name in names {
+    every path: Text {
+      if name.has(path) { trees.has(path) and naming.slot(path) == slot }
+    }
+  }
+}

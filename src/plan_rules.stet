@@ -1,6 +1,45 @@
 // The terms of the claims that tie a plan to `verdict.decide`, the rule for one path.
 part of plan
 
+data Trees { base: Tree, local: Tree, remote: Tree }
+
+// Whether a plan does just what the rule says for every path that isn't in what's `skipped`. A move
+// has to follow a real rename, and the rule then applies to the files that meet at the new path.
+spec fn follows_rule(plan: [Step], trees: Trees, skipped: [Text]) -> Bool {
+  every path: Text {
+    is_in(path, skipped) or is_moved(plan, path) or obeys(plan, path, trees.versions(path))
+  }
+    and every step in plan {
+      if step.action is :move(to) {
+        is_rename(step.side, trees.versions(step.path), trees.versions(to))
+          and obeys(plan, to, moved(step.side, trees.versions(step.path), trees.versions(to)))
+          and obeys(plan, step.path, no_files())
+      }
+    }
+}
+
+spec fn is_in(path: Str, tops: [Text]) -> Bool {
+  any top in tops { tree.is_at_or_below(path, top) }
+}
+
+spec fn Trees.has(self, path: Str) -> Bool {
+  @base.has(path) or @local.has(path) or @remote.has(path)
+}
+
+spec fn Trees.has_twins(self) -> Bool {
+  any first: Text, second: Text {
+    @has(first) and @has(second) and first != second and naming.slot(first) == naming.slot(second)
+  }
+}
+
+spec fn Trees.skipped(self) -> [Text] {
+  (@local.entry_list() + @remote.entry_list())
+    .filter(entry => entry.value is :skipped)
+    .map(entry => entry.key)
+}
+
+spec fn Draft.trees(self) -> Trees { Trees { base: @base, local: @local, remote: @remote } }
+
 // The files that meet at one path. None means that there's no file.
 data Versions { base: Digest?, local: Digest?, remote: Digest? }
 
@@ -14,13 +53,15 @@ spec fn file_at(entries: Tree, path: Str) -> Digest? {
   if entries.get(path) is some(:file(digest)) { digest } else { none }
 }
 
-spec fn Draft.versions(self, path: Str) -> Versions {
+spec fn Trees.versions(self, path: Str) -> Versions {
   Versions {
     base: file_at(@base, path),
     local: file_at(@local, path),
     remote: file_at(@remote, path),
   }
 }
+
+spec fn Draft.versions(self, path: Str) -> Versions { @trees().versions(path) }
 
 // Whether a plan does all that the rule says for the files at a path, and nothing else there.
 spec fn obeys(plan: [Step], path: Str, files: Versions) -> Bool {
