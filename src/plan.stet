@@ -109,6 +109,12 @@ fn Draft.plan_files(take self) -> List<Step> {
   resolution = @resolve()
   spec rest = resolution
   plan += resolution
+  prove every step in plan {
+    if step.action is :set_aside(_, :file_and_folder) {
+      followed.needs_folder(step.path) and start.needs_folder(step.path)
+    }
+  }
+
   prove every path: Text {
     followed.skips(path) or obeys(plan, path, followed.versions(path))
   } by {
@@ -134,6 +140,10 @@ fn Draft.resolve(take self) -> List<Step> {
   }
 
   claim every step in result { step.action is not :move(_) }
+  claim every step in result {
+    if step.action is :set_aside(_, :file_and_folder) { (old self).needs_folder(step.path) }
+  }
+
   claim every step in result {
     if destroyed_by(step) is some(digest) { holds(old @recorded, :file(digest)) }
   }
@@ -219,6 +229,9 @@ fn Draft.file_survives(self, path: Str) -> Bool {
 // A folder that one side deleted survives if anything in it does, such as a file that the other
 // side added or edited.
 fn Draft.surviving_folders(self, paths: [Text]) -> Set<Text> {
+  proved require every path in paths { @local.has(path) or @remote.has(path) }
+  claim every folder in result { @trees().has_folder(folder) }
+
   var folders = Set<Text>()
   for path in paths {
     here = tree.has_folder(@local, path)
@@ -234,12 +247,18 @@ fn Draft.surviving_folders(self, paths: [Text]) -> Set<Text> {
 // A folder with something skipped in it can't be removed yet, but that's no reason to bring it back
 // on the side that deleted it.
 fn Draft.occupied_folders(self, surviving: Set<Text>) -> Set<Text> {
+  claim every folder in result {
+    surviving.has(folder) or any top in @skipped { tree.is_below(top, folder) }
+  }
+
   var folders = copy surviving
   for path in @skipped { add_ancestors(edit folders, path) }
   folders
 }
 
 fn add_ancestors(edit folders: Set<Text>, path: Str) {
+  claim every folder in folders { (old folders).has(folder) or tree.is_below(path, folder) }
+
   for folder in tree.ancestors(path) { folders.add(folder) }
 }
 
@@ -250,7 +269,9 @@ fn Draft.set_conflicts_aside(edit self, paths: [Text], folders: Set<Text>) -> Li
   proved require paths.all_distinct(path => path)
   proved require every path in paths { @local.has(path) or @remote.has(path) }
   claim are_conflicts_aside(paths, result, old self, self)
-  claim every step in @steps { step.action is :set_aside(_, _) }
+  claim every step in @steps {
+    step.action is :set_aside(_, clash) and (clash is :both_changed or folders.has(step.path))
+  }
 
   spec start = self
   var taken = Set.of((@base.keys() + @local.keys() + @remote.keys()).map(path => naming.key(path)))
@@ -260,6 +281,10 @@ fn Draft.set_conflicts_aside(edit self, paths: [Text], folders: Set<Text>) -> Li
 
   var copies = List<Text>()
   for at, path in paths {
+    invariant every step in @steps {
+      step.action is :set_aside(_, clash) and (clash is :both_changed or folders.has(step.path))
+    }
+
     invariant every other: Text {
       if start.base.has(other)
           or start.local.has(other)
@@ -313,6 +338,10 @@ fn Draft.set_conflicts_aside(edit self, paths: [Text], folders: Set<Text>) -> Li
 fn Draft.part_conflict(edit self, path: Str, is_folder: Bool, edit taken: Set<Text>) -> Text? {
   proved require taken.has(naming.key(path))
   claim every key in old taken { taken.has(key) }
+  claim if result is not none and not is_folder {
+    @steps[old @steps.size].action is :set_aside(_, :both_changed)
+  }
+
   claim if result is some(to) {
     not (old taken).has(naming.key(to))
       and taken.has(naming.key(to))

@@ -36,6 +36,15 @@ fn Draft.follow(edit self, follower: Side, from: Str, to: Str, start: ProofOnly<
   tree.move(edit @tree(follower), from, to)
   tree.move(edit @base, from, to)
   @steps.push(Step { side: follower, path: from, action: :move(to) })
+  prove identical(@tree(follower.other()), before.tree(follower.other()))
+    and before.tree(follower.other()).has(to)
+  prove every path, entry in @tree(follower) {
+    before.tree(follower).get(path) == some(entry)
+      or tree.is_below(to, path)
+      or (path == to and entry is :file(_))
+  }
+
+  proof same_folders(before.trees(), @trees(), to)
   prove every path: Text {
     path == from or path == to or @versions(path) == before.versions(path)
   }
@@ -137,6 +146,11 @@ fn Draft.has_room(self, side: Side, path: Str) -> Bool {
 fn Draft.make_folders_above(edit self, side: Side, path: Str) {
   claim every other: Text { @versions(other) == (old self).versions(other) }
   claim identical(@skipped, old @skipped)
+  claim identical(@tree(side.other()), (old self).tree(side.other()))
+  claim every other, entry in @tree(side) {
+    (old self).tree(side).get(other) == some(entry) or tree.is_below(path, other)
+  }
+
   claim every step in @steps { (old @steps).has(step) or step.action is :make_folder }
   claim every step in old @steps { @steps.has(step) }
 

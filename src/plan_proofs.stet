@@ -168,12 +168,23 @@ proof fn parted(
 // Whether `draft` differs from `start` by just the renames among its steps.
 spec fn has_followed(start: Draft, draft: Draft) -> Bool {
   identical(draft.skipped, start.skipped)
+    and adds_no_folder(start.trees(), draft.trees())
     and every step in draft.steps {
       step.action is :make_folder or is_followed(step, start, draft)
     }
     and every path: Text {
       is_moved(draft.steps, path) or draft.versions(path) == start.versions(path)
     }
+}
+
+spec fn adds_no_folder(before: Trees, after: Trees) -> Bool {
+  every path: Text {
+    if after.has_folder(path) { before.has_folder(path) }
+  }
+}
+
+spec fn Draft.needs_folder(self, path: Str) -> Bool {
+  @trees().has_folder(path) or any top in @skipped { tree.is_below(top, path) }
 }
 
 spec fn is_followed(step: Step, start: Draft, draft: Draft) -> Bool {
@@ -261,5 +272,27 @@ spec fn are_grouped(names: Map<(Text, Text), Spellings>, trees: Trees) -> Bool {
     every path: Text {
       if name.has(path) { trees.has(path) and naming.slot(path) == slot }
     }
+  }
+}
+
+// Filling in the folders above a file that one side has makes no new folder.
+proof fn same_folders(before: Trees, after: Trees, file: Text) {
+  require before.local.has(file) or before.remote.has(file)
+  require every path, entry in after.local {
+    before.local.get(path) == some(entry)
+      or tree.is_below(file, path)
+      or (path == file and entry is :file(_))
+  }
+
+  require every path, entry in after.remote {
+    before.remote.get(path) == some(entry)
+      or tree.is_below(file, path)
+      or (path == file and entry is :file(_))
+  }
+
+  claim adds_no_folder(before, after)
+
+  prove every inner: Text, outer: Text {
+    if tree.is_below(file, inner) and tree.is_below(inner, outer) { tree.is_below(file, outer) }
   }
 }

@@ -4,7 +4,8 @@ part of plan
 data Trees { base: Tree, local: Tree, remote: Tree }
 
 // Whether a plan does just what the rule says for every path that isn't in what's `skipped`. A move
-// has to follow a real rename, and the rule then applies to the files that meet at the new path.
+// has to follow a real rename, and the rule then applies to the files that meet at the new path. A
+// file only makes way for a folder if there is one.
 spec fn follows_rule(plan: [Step], trees: Trees, skipped: [Text]) -> Bool {
   every path: Text {
     is_in(path, skipped) or is_moved(plan, path) or obeys(plan, path, trees.versions(path))
@@ -16,6 +17,18 @@ spec fn follows_rule(plan: [Step], trees: Trees, skipped: [Text]) -> Bool {
           and obeys(plan, step.path, no_files())
       }
     }
+    and every step in plan {
+      if step.action is :set_aside(_, :file_and_folder) {
+        trees.has_folder(step.path) or any top in skipped { tree.is_below(top, step.path) }
+      }
+    }
+}
+
+// Whether a side has a folder at a path, or anything below it.
+spec fn Trees.has_folder(self, path: Str) -> Bool {
+  @local.get(path) == some(:folder) or @remote.get(path) == some(:folder) or any inner: Text {
+    tree.is_below(inner, path) and (@local.has(inner) or @remote.has(inner))
+  }
 }
 
 spec fn is_in(path: Str, tops: [Text]) -> Bool {
