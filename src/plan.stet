@@ -318,7 +318,6 @@ fn Draft.set_conflicts_aside(edit self, paths: [Text], folders: Set<Text>) -> Li
 
     spec before = self
     prove every step in @steps { not names(step, path) }
-    prove @versions(path) == start.versions(path)
     if @part_conflict(path, folders.has(path), edit taken) is some(to) {
       prove not start.base.has(to)
         and not start.local.has(to)

@@ -10,7 +10,6 @@ fn Draft.follow_moves(edit self, mover: Side, start: ProofOnly<Draft>) {
 
   pairs = @find_renames(mover)
   for at, (from, to) in pairs {
-    invariant has_followed(start, self)
     invariant every index in at..pairs.size {
       is_rename(mover.other(), @versions(pairs[index].0), @versions(pairs[index].1))
         and not start.skips(pairs[index].0)

@@ -21,9 +21,6 @@ fn Draft.settle_names(edit self) {
     var taken = Set.of(
       names.flat_map(name => name.base + name.local + name.remote).map(path => naming.key(path))
     )
-    prove if is_plain {
-      every name in names { name.is_single() }
-    }
 
     for name in names {
       invariant if is_plain { has_only_skipped(start, self) }

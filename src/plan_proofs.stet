@@ -96,11 +96,7 @@ proof fn obeys_at(
 
   files = before.versions(path)
   prove every step in after.steps { is_due(step, before.versions(step.path)) }
-  prove every other in paths { has_file_step(plan, other, after.versions(other)) } by {
-    if file_steps.first_where(step => step.path == other) is some(step) {
-      prove is_file_step(step, after.versions(other)) and plan.has(step)
-    }
-  }
+  prove every other in paths { has_file_step(plan, other, after.versions(other)) }
 
   if after.steps.first_where(step => names(step, path)) is some(aside) {
     prove is_set_aside(aside, before, after) and plan.has(aside)
@@ -115,22 +111,10 @@ proof fn obeys_at(
         after.versions(aside.path),
         after.versions(to),
       )
-      prove has_what_is_due(plan, path, files)
-      prove every step in file_steps {
-        if step.path == path { is_file_step(step, after.versions(path)) }
-      }
 
       prove every step in file_steps {
         if step.path == path { is_due(step, files) }
       }
-    }
-  } else {
-    prove after.versions(path) == files
-    prove files.verdict() is not :keep_both
-    prove has_file_step(plan, path, files)
-    prove has_what_is_due(plan, path, files)
-    prove every step in file_steps {
-      if step.path == path { is_due(step, files) }
     }
   }
 }
@@ -200,14 +184,6 @@ proof fn obeys_after(moves: [Step], rest: [Step], path: Text, files: Versions) {
   require every step in moves { step.action is :move(_) | :make_folder }
   require obeys(rest, path, files)
   claim obeys(moves + rest, path, files)
-
-  plan = moves + rest
-  prove every step in rest { plan.has(step) }
-  prove every side: Side, at: Text, version: Digest? {
-    if writes(rest, side, at, version) { writes(plan, side, at, version) }
-  }
-
-  prove has_what_is_due(plan, path, files)
 }
 
 spec fn are_alike(sources: [Candidate], from: Str, targets: [Candidate], to: Str) -> Bool {
@@ -291,8 +267,4 @@ proof fn same_folders(before: Trees, after: Trees, file: Text) {
   }
 
   claim adds_no_folder(before, after)
-
-  prove every inner: Text, outer: Text {
-    if tree.is_below(file, inner) and tree.is_below(inner, outer) { tree.is_below(file, outer) }
-  }
 }

@@ -98,18 +98,6 @@ fn Record.drop_gone(edit self, local: Survey, remote: Survey) {
     if is_found { none } else { some(copy path) }
   })
 
-  prove every top, item in local.items {
-    if item.entry is :skipped { skipped.has(top) }
-  }
-
-  prove every top, item in remote.items {
-    if item.entry is :skipped { skipped.has(top) }
-  }
-
-  prove every path in missing {
-    every top in skipped { not tree.is_at_or_below(path, top) }
-  }
-
   prove every path in missing {
     not (local.items.has(path) or remote.items.has(path) or local.hides(path) or remote.hides(path))
   }
@@ -180,11 +168,7 @@ pub fn Record.settle(edit self, local: Survey, remote: Survey) {
     }
   } by {
     prove middle.is_alone(change)
-    if change.side is :local {
-      settled_between(local, change, start, start, middle, self)
-    } else {
-      settled_between(remote, change, start, middle, self, self)
-    }
+    if change.side is :remote { settled_between(remote, change, start, middle, self, self) }
   }
 }
 
@@ -231,7 +215,6 @@ fn Record.settle_side(edit self, side: Side, found: Survey) {
 
     prove is_hidden == is_hidden_from(found, change)
     spec before = self
-    prove start.under_way.get(start.under_way.keys()[at]) == some(change)
     prove overlap(change, change) by { prove change.covers(change.path) }
     if change.side == side and not is_hidden { @settle_change(change, found) }
     prove if start.is_alone(change) and change.side == side {
@@ -239,7 +222,6 @@ fn Record.settle_side(edit self, side: Side, found: Survey) {
     } by {
       prove before.is_alone(change)
       prove not changes[..at].has(change)
-      prove is_settled_by(found, change, before, self)
       settled_between(found, change, start, before, self, self)
     }
 

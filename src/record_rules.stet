@@ -102,9 +102,4 @@ proof fn settled_between(
   require is_left(change, start, before), is_left(change, after, end)
   require is_settled_by(found, change, before, after)
   claim is_settled_by(found, change, start, end)
-
-  prove if is_taken_in(change, before, after) { is_taken_in(change, start, end) } by {
-    prove change.covers(change.path)
-    prove if change.effect is :move(to, _) { change.covers(to) }
-  }
 }

@@ -111,17 +111,12 @@ pub fn move_contents<V: Equal>(edit entries: Map<Text, V>, from: Str, to: Str) {
   prefix = "{from}/"
   inside = entries.keys().filter(path => path.starts_with(prefix))
   spec is_apart = are_apart(from, to)
-  prove every path in inside { is_below(path, from) and entries.has(path) }
   prove every path, _ in entries {
     if is_below(path, from) { inside.has(path) }
   }
 
   prove every i in 0..inside.size {
     every j in 0..i { inside[i] != inside[j] }
-  }
-
-  prove if is_apart {
-    every path: Text { not (is_below(path, from) and is_below(path, to)) }
   }
 
   for at, path in inside {
@@ -146,14 +141,6 @@ pub fn move_contents<V: Equal>(edit entries: Map<Text, V>, from: Str, to: Str) {
     }
 
     moved = "{to}{path[from.size..]}"
-    prove corresponds(path, from, moved, to)
-    prove every target: Text {
-      if corresponds(path, from, target, to) { target == moved }
-    }
-
-    prove every source: Text {
-      if corresponds(source, from, moved, to) { source == path }
-    }
 
     move(edit entries, path, moved)
   }
