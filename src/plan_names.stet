@@ -118,18 +118,7 @@ fn Draft.respell(edit self, side: Side, from: Str, to: Str) {
 
 fn move_with_contents(edit entries: Tree, from: Str, to: Str) {
   claim every _, entry in entries { holds(old entries, entry) }
-  claim if file_at(old entries, from) is some(digest) and from != to {
-    every path: Text {
-      file_at(entries, path)
-        == if path == to {
-          some(digest)
-        } else if path == from {
-          none
-        } else {
-          file_at(old entries, path)
-        }
-    }
-  }
+  claim has_file_moved(old entries, entries, from, to)
 
   if tree.has_folder(entries, from) { tree.move_contents(edit entries, from, to) }
   tree.move(edit entries, from, to)

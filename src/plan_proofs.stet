@@ -1,12 +1,24 @@
 // What each stage of a plan leaves for the next, and why together they follow the rule.
 part of plan
 
+// ## Conflicts, deletions and transfers
+
 spec fn is_file_step(step: Step, files: Versions) -> Bool {
   is_due(step, files) and match files.verdict() {
     :delete_from(side) => step.side == side and step.action is :delete(_)
     :copy_to(side) => step.side == side and step.action is :write(_)
     :in_sync | :keep_both => false
   }
+}
+
+// If `before` has a file at `from`, whether `after` differs by just its move to `to`.
+spec fn has_file_moved(before: Tree, after: Tree, from: Str, to: Str) -> Bool {
+  if file_at(before, from) is none or from == to { return true }
+  file_at(after, to) == file_at(before, from)
+    and file_at(after, from) is none
+    and every path: Text {
+      path == from or path == to or file_at(after, path) == file_at(before, path)
+    }
 }
 
 // Whether `step` has set a file aside, which took the draft from `before` to `after`.
@@ -21,6 +33,7 @@ spec fn is_set_aside(step: Step, before: Draft, after: Draft) -> Bool {
   )
 }
 
+// `files` and `free` were at its old and new paths before, and `left` and `copied` are there after.
 spec fn is_parted(
   step: Step,
   files: Versions,
@@ -71,6 +84,7 @@ spec fn are_conflicts_aside(paths: [Text], copies: [Text], before: Draft, after:
     }
 }
 
+// A path is either untouched by the conflicts, or one end of a file that was set aside.
 proof fn obeys_at(
   path: Text,
   plan: [Step],
@@ -127,6 +141,8 @@ spec fn has_file_step(plan: [Step], path: Str, files: Versions) -> Bool {
   }
 }
 
+// Once a file is set aside, the plain steps for its two paths are those that the conflict calls
+// for.
 proof fn parted(
   aside: Step,
   plan: [Step],
@@ -148,6 +164,8 @@ proof fn parted(
     if is_file_step(step, copied) { is_due(step, free) }
   }
 }
+
+// ## Renames
 
 // Whether `draft` differs from `start` by just the renames among its steps.
 spec fn has_followed(start: Draft, draft: Draft) -> Bool {
@@ -186,6 +204,24 @@ proof fn obeys_after(moves: [Step], rest: [Step], path: Text, files: Versions) {
   claim obeys(moves + rest, path, files)
 }
 
+// Filling in the folders above a file that one side has makes no new folder.
+proof fn same_folders(before: Trees, after: Trees, file: Text) {
+  require before.local.has(file) or before.remote.has(file)
+  require every path, entry in after.local {
+    before.local.get(path) == some(entry)
+      or tree.is_below(file, path)
+      or (path == file and entry is :file(_))
+  }
+
+  require every path, entry in after.remote {
+    before.remote.get(path) == some(entry)
+      or tree.is_below(file, path)
+      or (path == file and entry is :file(_))
+  }
+
+  claim adds_no_folder(before, after)
+}
+
 spec fn are_alike(sources: [Candidate], from: Str, targets: [Candidate], to: Str) -> Bool {
   any source in sources {
     source.path == from
@@ -205,6 +241,7 @@ spec fn are_distinct(pairs: [(Text, Text)]) -> Bool {
   }
 }
 
+// Whether each list has unpaired sources with its likeness, once each.
 spec fn are_waiting(
   waiting: Map<(Text, Text), List<Text>>,
   sources: [Candidate],
@@ -221,6 +258,8 @@ spec fn are_waiting(
     }
   }
 }
+
+// ## Names
 
 // Whether all that has happened to a draft is that some paths were found to be skipped.
 spec fn has_only_skipped(before: Draft, after: Draft) -> Bool {
@@ -249,22 +288,4 @@ spec fn are_grouped(names: Map<(Text, Text), Spellings>, trees: Trees) -> Bool {
       if name.has(path) { trees.has(path) and naming.slot(path) == slot }
     }
   }
-}
-
-// Filling in the folders above a file that one side has makes no new folder.
-proof fn same_folders(before: Trees, after: Trees, file: Text) {
-  require before.local.has(file) or before.remote.has(file)
-  require every path, entry in after.local {
-    before.local.get(path) == some(entry)
-      or tree.is_below(file, path)
-      or (path == file and entry is :file(_))
-  }
-
-  require every path, entry in after.remote {
-    before.remote.get(path) == some(entry)
-      or tree.is_below(file, path)
-      or (path == file and entry is :file(_))
-  }
-
-  claim adds_no_folder(before, after)
 }

@@ -1,6 +1,7 @@
 // The terms of the claims that tie a plan to `verdict.decide`, the rule for one path.
 part of plan
 
+// What the record has, and what the two sides have now.
 data Trees { base: Tree, local: Tree, remote: Tree }
 
 // Whether a plan does just what the rule says for every path that isn't in what's `skipped`. A move
@@ -39,6 +40,7 @@ spec fn Trees.has(self, path: Str) -> Bool {
   @base.has(path) or @local.has(path) or @remote.has(path)
 }
 
+// Whether any two names in one folder differ only in case.
 spec fn Trees.has_twins(self) -> Bool {
   any first: Text, second: Text {
     @has(first) and @has(second) and first != second and naming.slot(first) == naming.slot(second)
@@ -116,6 +118,7 @@ spec fn keeps_copy(plan: [Step], side: Side, path: Str, version: Digest?, why: C
   }
 }
 
+// Whether the rule calls for a step, given the files at its path.
 spec fn is_due(step: Step, files: Versions) -> Bool {
   (own, other) = (files.on(step.side), files.on(step.side.other()))
   is_conflict = files.verdict() is :keep_both and step.side is :local
