@@ -26,6 +26,13 @@ pub fn run(folder: LocalFolder, remote_store: Store, last: Record, max_delete: P
 
   claim if succeeds and result is :stopped(_, _) { carry_out never called }
 
+  // It only stops for a count of deletions that's over the share.
+  claim if succeeds and result is :stopped(deletions, files) {
+    100 * deletions > max_delete * files
+  }
+
+  claim if succeeds and result is not :stopped(_, _) { carry_out called }
+
   folder.make_own_folders()
   local = folder.survey((path, stamp) => last.digest_by_stamp(path, stamp))
   remote = store_survey.take_survey(remote_store, folder, last, local.skipped_paths())

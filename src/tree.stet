@@ -15,6 +15,8 @@ pub type Tree = Map<Text, Entry>
 pub type Side = local | remote
 
 pub fn Side.other(self) -> Side {
+  claim result != self
+
   match self {
     :local => :remote
     :remote => :local
