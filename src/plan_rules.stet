@@ -47,10 +47,14 @@ spec fn Trees.has_twins(self) -> Bool {
   }
 }
 
-spec fn Trees.skipped(self) -> [Text] {
-  (@local.entry_list() + @remote.entry_list())
-    .filter(entry => entry.value is :skipped)
-    .map(entry => entry.key)
+spec fn Trees.skipped(self) -> [Text] { skipped_in(@local) + skipped_in(@remote) }
+
+spec fn skipped_in(entries: Tree) -> [Text] {
+  claim every path, entry in entries {
+    if entry is :skipped { result.has(path) }
+  }
+
+  entries.entry_list().filter(entry => entry.value is :skipped).map(entry => entry.key)
 }
 
 spec fn Draft.trees(self) -> Trees { Trees { base: @base, local: @local, remote: @remote } }

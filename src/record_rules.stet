@@ -75,8 +75,7 @@ spec fn overlap(first: Change, second: Change) -> Bool {
   any path: Text { first.covers(path) and second.covers(path) }
 }
 
-// Whether no other change that's under way has to do with the same paths. A run only has several
-// under way if they're at different paths.
+// Whether no other change that's under way has to do with the same paths.
 spec fn Record.is_alone(self, change: Change) -> Bool {
   every key, other in @under_way {
     (key == change.path and other == change) or not overlap(change, other)
