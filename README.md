@@ -59,7 +59,7 @@ that it was to change:
 |-|-|
 | The new version, or for a deletion no file | The change was made |
 | The old version | It wasn't |
-| Anything else | Neither side's file is deleted or overwritten, and two that differ are both kept |
+| Anything else | Each side's file counts as new, so two that differ are both kept. Neither is deleted or overwritten, unless it's a renamed file and an edit goes along |
 
 **The limit:** if such a change was made, but the next run finds the old version on that side, it
 makes the change again. So if you put the old version back **on the side that was being changed**,
@@ -78,16 +78,29 @@ kill in the instant that a line is printed, may lose or repeat that line.
 **Proved**
 - The rule for one path keeps both versions exactly when both sides changed it differently, lets an
   edit beat a deletion, and only deletes a file that's unchanged and that the other side deleted.
-- Whatever the renames and conflicts, a plan only deletes or overwrites contents that the record of
-  the last sync has. That the rest of the plan is right, and is carried out rightly, is only tested.
+- A plan follows that rule for every path that isn't skipped. It has each transfer, deletion and
+  conflict copy that the rule calls for, and deletes or overwrites nothing else. A conflict copy is
+  sent to the other side too. A file that only one side changed becomes one only if a side has a
+  folder of that name.
+- A plan only moves a file if the other side has its recorded bytes at a new path, and no file at
+  the old one. The rule then applies at the new path. So a file is only deleted or overwritten if it
+  has the bytes that are recorded for its own path, or for the one that it was renamed from.
+- **Where those two stop.** If any names differ only in case, they hold from when each has been
+  given one spelling. Of that first stage it's only proved that the plan still destroys nothing but
+  contents that the record has somewhere. These are only tested: finding every rename, when an edit
+  goes along with one, the names of conflict copies, folders, leaving what's skipped alone, the
+  order of the steps, surveying the two sides, and carrying the plan out.
 - A plan is only carried out if its deletions are within the chosen share of the recorded files.
   Until then, the program does nothing but look at both sides and keep downloads in `.foldersync`.
   That looking and downloading change nothing else, and that `--max-delete` is read rightly, is only
   tested.
-- Settling an upload, a download or a deletion that was under way leaves no version on record but
-  the one that its side has now, unless that side has the old one. In that case an upload or a
-  download isn't recorded as made. Knowing which changes were under way, and settling a move, are
-  only tested.
+- Each change that was under way, including a move, is settled by what's on its own side. If it was
+  made it's recorded, and a move takes the old path's record along, with those in a folder. If it
+  wasn't, its record stays as it was, and in any other case its paths leave the record. One whose
+  paths can't be read stays under way. No other path's record changes. Knowing which changes were
+  under way, and the outcome where two of them share a path, are only tested.
+- Updating the record from the two sides never takes in what only one of them has, and never forgets
+  a path that one still has or that couldn't be read. That it takes in the rest is only tested.
 
 **Checked at run time**
 - A file is only replaced or deleted if it's still the version that was planned for: here by its
@@ -95,8 +108,15 @@ kill in the instant that a line is printed, may lose or repeat that line.
 - The program can't change a file outside FOLDER, or call any host but URL's.
 
 **Only tested**
-- Recognizing renames, names that differ in case, folders, conflict copies being exact, the report,
-  and both sides ending up the same, by examples and by random histories of two computers.
+- Recognizing renames, names that differ in case, folders, conflict copies being exact, and both
+  sides ending up the same, by examples, by every plan for a few small sets of names, and by random
+  histories of two computers.
+- That a sync ends as a plain model of the rules does, even when files get each other's bytes or the
+  run is killed first. The model leaves out names that clash by case or with a folder, and where a
+  killed run met a doubtful rename, the test only asks that each edit survives.
+- That the report and its summary tell just what changed, by random histories that set each line
+  against the store's own log and the folder. A killed run is only checked for telling nothing
+  false.
 - That nothing is lost to a kill, a power cut, a failing disk or network, a save during a run, or
   two computers syncing at once, by simulation.
 - That changes can be undone after a run that was cut off, by simulation, and that each download
