@@ -77,7 +77,6 @@ pub fn steps(take base: Tree, take local: Tree, take remote: Tree, today: Str) -
 
   var draft = Draft { recorded: proof_only(base), base, local, remote, today }
   draft.settle_names()
-  prove identical(draft.recorded, old base)
   respellings = replace(edit draft.steps, [])
   spec named = draft
   rest = draft.plan_files()

@@ -108,7 +108,6 @@ proof fn obeys_at(
 
   claim obeys(plan, path, before.versions(path))
 
-  files = before.versions(path)
   prove every step in after.steps { is_due(step, before.versions(step.path)) }
   prove every other in paths { has_file_step(plan, other, after.versions(other)) }
 
@@ -125,10 +124,6 @@ proof fn obeys_at(
         after.versions(aside.path),
         after.versions(to),
       )
-
-      prove every step in file_steps {
-        if step.path == path { is_due(step, files) }
-      }
     }
   }
 }

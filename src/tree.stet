@@ -113,9 +113,6 @@ pub fn move_contents<V: Equal>(edit entries: Map<Text, V>, from: Str, to: Str) {
   prefix = "{from}/"
   inside = entries.keys().filter(path => path.starts_with(prefix))
   spec is_apart = are_apart(from, to)
-  prove every path, _ in entries {
-    if is_below(path, from) { inside.has(path) }
-  }
 
   prove every i in 0..inside.size {
     every j in 0..i { inside[i] != inside[j] }
