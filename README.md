@@ -95,10 +95,12 @@ kill in the instant that a line is printed, may lose or repeat that line.
   That looking and downloading change nothing else, and that `--max-delete` is read rightly, is only
   tested.
 - Each change that was under way, including a move, is settled by what's on its own side. If it was
-  made it's recorded, and a move takes the old path's record along, with those in a folder. If it
-  wasn't, its record stays as it was, and in any other case its paths leave the record. One whose
-  paths can't be read stays under way. No other path's record changes. Knowing which changes were
-  under way, and the outcome where two of them share a path, are only tested.
+  made, it's recorded. A move takes its path's record along, and those of a folder's contents, and
+  only updates it if the run had seen the same on both sides. If it wasn't made, its record stays as
+  it was, and in any other case its paths leave the record. One whose paths can't be read stays under
+  way. No other path's record changes. Knowing which changes were under way, and the outcome where
+  two of them share a path, are only tested. The proof leaves out a move between a path and one below
+  it, which no plan makes.
 - Updating the record from the two sides never takes in what only one of them has, and never forgets
   a path that one still has or that couldn't be read. That it takes in the rest is only tested.
 
