@@ -582,6 +582,36 @@ test "a store that gives no ETag for an upload, or a new one after a rename, onl
   })
 }
 
+// An ETag only tells the versions of one address apart, as when a store counts the writes to each.
+test "an edit is noticed even if it gets the ETag that its file had before a rename" {
+  (Peers.has_hash_etags, Peers.keeps_etag_on_move) = (false, false)
+  with_synced("a=1", () => {
+    etag = copy Peers.files["a"].etag
+    Peers.move("a", "b")
+    write_file("one/a", "mine")
+    _ = interrupted(0, "PUT")
+
+    Peers.put("b", "theirs")
+    Peers.files["b"].etag = etag
+    settle()
+    expect stored() == "b (conflict 2027-03-01)=mine b=theirs"
+  })
+}
+
+test "an edit is noticed even if it gets the ETag that its file had before its folder's rename" {
+  (Peers.has_hash_etags, Peers.keeps_etag_on_move) = (false, false)
+  with_synced("d/a=1", () => {
+    etag = copy Peers.files["d/a"].etag
+    by_hand(machine => machine.rename("one/d", "one/D"))
+    _ = synced("one")
+
+    Peers.put("D/a", "theirs")
+    Peers.files["D/a"].etag = etag
+    _ = synced("one")
+    expect contents("one") == "D/ D/a=theirs"
+  })
+}
+
 test "an edit that keeps the size is noticed, however soon or late it comes" {
   with_synced("a=1", () => {
     wait(each(0s, 1m))
