@@ -18,6 +18,8 @@ pub shared data FakeStore {
   downloads: List<Text> = [],
   // What the requests changed.
   changes: List<Change> = [],
+  // Each version that a path has had.
+  history: List<(Text, StoredFile)> = [],
   // Ways in which real stores differ.
   has_hash_etags: Bool = true,
   gives_etag_for_put: Bool = true,
@@ -133,7 +135,12 @@ pub fn FakeStore.put(edit self, path: Str, bytes: [u8]) {
   var folder = parent(path)
   while @folders.add(folder) { folder = parent(folder) }
   etag = @new_etag()
-  @files[path] = StoredFile { bytes, etag }
+  @keep(path, StoredFile { bytes, etag })
+}
+
+fn FakeStore.keep(edit self, path: Str, file: StoredFile) {
+  @files[path] = file
+  @history.push((path, file))
 }
 
 pub fn FakeStore.remove(edit self, path: Str) {
@@ -150,7 +157,7 @@ pub fn FakeStore.move(edit self, from: Str, to: Str) {
   for path in @files.keys().filter(other => is_at_or_below(other, from)) {
     var file = @files.swap_remove(path) else panic("it was just listed")
     if not @keeps_etag_on_move { file.etag = @new_etag() }
-    @files["{to}{path[from.size..]}"] = file
+    @keep("{to}{path[from.size..]}", file)
   }
 }
 

@@ -1,6 +1,8 @@
 // These tests run the real main on a simulated machine, against a fake store. The folders "one" and
 // "two" stand for two computers, and each test begins on 2027-03-01.
+import codec
 import file_details
+import sha256
 import sim
 import tasks
 import unix
@@ -1327,6 +1329,42 @@ test "a run's lines are just the changes that the store logged, and those to the
     }
 
     for computer in Computer.all { check_report(computer, none) }
+  })
+}
+
+// ## What the record says of the store
+
+// A run doesn't look at a file whose ETag is the recorded one, so a wrong one could hide an edit.
+fn expect_true_etags(computer: Computer) {
+  var last: Record? = none
+  main_host().run_function(() => {
+    last = disk.open("./{computer.name}").load_record() catch e { panic("{e}") }
+  })
+
+  for path, recorded in (last else panic("there's no record")).paths {
+    expect recorded.etag is none or Peers.history.any(((address, file)) => {
+      address == path
+        and recorded.etag == file.etag
+        and recorded.digest == codec.hex(sha256.sha256(file.bytes))
+    })
+  }
+}
+
+test "a short ETag is only recorded for the path and the bytes that the store gave it to" (
+  stints: [Stint; 4],
+) {
+  set_time_limit(120s)
+  (Peers.has_hash_etags, Peers.keeps_etag_on_move) = (false, false)
+  with_synced("a/b=first b/a=second", () => {
+    (source, target): (Spot, Spot) = each((:a, :upper_a), (:a_b, :upper_a))
+    rename_if_possible(:one, source, target)
+    for number, stint in stints {
+      computer = Computer.all[number % 2]
+      for index, act in stint.acts { act.enact(computer, "text {number} {index}") }
+      (Peers.requests, Peers.changes) = ([], [])
+      _ = troubled_sync(computer, stint.trouble)
+      expect_true_etags(computer)
+    }
   })
 }
 
