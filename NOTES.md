@@ -51,6 +51,7 @@
   Accents that are only encoded differently count as a difference of case.
 - A store's file whose ETag isn't in the record is downloaded, even if just to compare it. A file that
   was renamed there is spared that only if its ETag is 32 or more hex digits, and no other file has it.
+  The same goes for the files in a folder whose case a run changed.
 - If the store gives a file a new ETag when a run renames it, any further change to that file fails,
   and is left to the next run.
 - What can't be read, or has a name that isn't UTF-8, is left alone on both sides, and the run exits

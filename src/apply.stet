@@ -197,12 +197,9 @@ fn upload(sides: Sides, remote: Survey, path: Str, transfer: Transfer) -> Text? 
 
 // The ETag under which the store is known to have that version. A rename may have changed it.
 fn etag_of(remote: Survey, path: Str, digest: Digest) -> Text {
-  if remote.items.get(path) is some(Item { entry: :file(known), version: some(etag), .. })
-      and known == digest {
-    return etag
-  }
-
-  fail store.Failure.changed
+  item = remote.items.get(path) else fail store.Failure.changed
+  if item.entry != :file(digest) { fail store.Failure.changed }
+  (item.version else item.former_etag) else fail store.Failure.changed
 }
 
 fn Progress.survey(self, side: Side) -> edit Survey {
@@ -253,12 +250,23 @@ fn Progress.note_done(edit self, step: Step, version: Text?) {
   match step.action {
     :move(to) | :set_aside(to, _) => {
       is_folder = items[path].entry is :folder
-      items[path].version = version
+      items[path] = Item { ..items[path], version, former_etag: none }
       tree.move(edit items, path, to)
       if is_folder { tree.move_contents(edit items, path, to) }
+      if is_folder and step.side is :remote { retire_etags(edit items, to) }
     }
     :delete(_) | :remove_folder => items.swap_remove(path)
     :make_folder => items[path] = Item { entry: :folder }
     :write(transfer) => items[path] = Item { entry: :file(transfer.digest), version }
+  }
+}
+
+// Keeps the short ETags of a renamed folder's files out of the record, since they may be stale.
+fn retire_etags(edit items: Map<Text, Item>, folder: Str) {
+  for path in tree.contents(items, folder) {
+    edit item = items[path]
+    if item.version is some(etag) and not store_survey.looks_like_hash(etag) {
+      item.former_etag = item.version.take()
+    }
   }
 }

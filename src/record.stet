@@ -286,6 +286,7 @@ fn Record.take_in(edit self, change: Change, etag: Text?) {
     :put(entry) => @put(change.path, entry, etag: etag)
     :remove => @paths.swap_remove(change.path)
     :move(to, is_agreed) => {
+      @drop_etags(change)
       tree.move(edit @paths, change.path, to)
       if change.before is some(:folder) {
         @forget_changes_in(change.path)
@@ -294,6 +295,29 @@ fn Record.take_in(edit self, change: Change, etag: Text?) {
 
       if is_agreed and change.before is some(entry) { @put(to, entry, etag: etag) }
     }
+  }
+}
+
+// An ETag is for one address. At a file's new path, the same one could stand for another version.
+fn Record.drop_etags(edit self, move: Change) {
+  claim every path: Text {
+    is_moving =
+      path == move.path or (move.before is some(:folder) and tree.is_below(path, move.path))
+    @paths.get(path)
+      == if is_moving { without_etag((old @paths).get(path)) } else { (old @paths).get(path) }
+  }
+
+  if edit @paths.get(move.path) is some(synced) { synced.etag = none }
+  if move.before is not some(:folder) { return }
+  spec before = @paths
+  inside = tree.contents(@paths, move.path)
+  for at, path in inside {
+    invariant every other: Text {
+      @paths.get(other)
+        == if inside[..at].has(other) { without_etag(before.get(other)) } else { before.get(other) }
+    }
+
+    @paths[path].etag = none
   }
 }
 

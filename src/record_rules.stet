@@ -61,7 +61,7 @@ spec fn is_moved(change: Change, to: Str, is_agreed: Bool, before: Record, after
   has_contents = every source, synced in before.paths {
     every target: Text {
       if tree.corresponds(source, from, target, to) {
-        not after.paths.has(source) and after.paths.get(target) == some(synced)
+        not after.paths.has(source) and after.paths.get(target) == without_etag(synced)
       }
     }
   }
@@ -70,6 +70,8 @@ spec fn is_moved(change: Change, to: Str, is_agreed: Bool, before: Record, after
     and after.entry(to) == expected
     and (change.before is not some(:folder) or has_contents)
 }
+
+spec fn without_etag(synced: Synced?) -> Synced? { Synced { ..try synced, etag: none } }
 
 spec fn overlap(first: Change, second: Change) -> Bool {
   any path: Text { first.covers(path) and second.covers(path) }

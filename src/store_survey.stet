@@ -141,7 +141,8 @@ fn renamed_digests(files: [File], last: Record) -> Map<Text, Digest> {
   digests.filter((etag, _) => holders[etag] == 2)
 }
 
-fn looks_like_hash(etag: Str) -> Bool {
+// Whether an ETag would stand for the same bytes at any path.
+pub fn looks_like_hash(etag: Str) -> Bool {
   digits = etag.trim_chars("\"")
   digits.size >= 32 and digits.bytes.all(byte => byte.to_digit(16) is not none)
 }

@@ -8,7 +8,13 @@ pub const own_folder = ".foldersync"
 
 // `version` is a mark that changes whenever a file does: its ETag in the store, or its stamp on the
 // disk. `download` names a copy of a store's file that's waiting in `own_folder`.
-pub data Item { entry: Entry, version: Text? = none, download: Text? = none }
+// `former_etag` is from before this run renamed its folder, and the file may have another now.
+pub data Item {
+  entry: Entry,
+  version: Text? = none,
+  download: Text? = none,
+  former_etag: Text? = none,
+}
 
 // `is_failure` is false for what's never synced, such as a link.
 pub data Skip { path: Text, why: Text, is_failure: Bool }

@@ -88,6 +88,18 @@ pub spec fn are_apart(first: [u8], second: [u8]) -> Bool {
   not is_at_or_below(first, second) and not is_at_or_below(second, first)
 }
 
+// The paths below a folder. This visits every entry.
+pub fn contents<V>(entries: Map<Text, V>, folder: Str) -> List<Text> {
+  claim every path: Text {
+    result.has(path) == (entries.has(path) and is_below(path, folder))
+  }
+
+  claim result.all_distinct(path => path)
+
+  prefix = "{folder}/"
+  entries.keys().filter(path => path.starts_with(prefix))
+}
+
 // Moves all that's below the folder `from` to below `to`. This visits every entry.
 pub fn move_contents<V: Equal>(edit entries: Map<Text, V>, from: Str, to: Str) {
   claim every _, entry in entries {
@@ -110,8 +122,7 @@ pub fn move_contents<V: Equal>(edit entries: Map<Text, V>, from: Str, to: Str) {
     }
   }
 
-  prefix = "{from}/"
-  inside = entries.keys().filter(path => path.starts_with(prefix))
+  inside = contents(entries, from)
   spec is_apart = are_apart(from, to)
 
   prove every i in 0..inside.size {
