@@ -887,6 +887,26 @@ test "a run that's cut off before it parts two names that differ in case doesn't
   })
 }
 
+// Adds a file to the record of "one", as an earlier version did for a second spelling of a name.
+fn record_by_hand(path: Str, text: Str) {
+  file = "one/{disk.record_file}"
+  var last = json.decode_saved<Record>(read_file(file) else "") catch e { panic("{e}") }
+  for folder in tree.ancestors(path) { last.paths[folder] = record.Synced {} }
+  last.paths[path] = record.Synced { digest: codec.hex(sha256.sha256(text)) }
+  write_file(file, json.encode(last))
+}
+
+test "a record that already has two spellings of a name doesn't cost an edit" {
+  with_synced("b=2", () => {
+    record_by_hand("B", "3")
+    remove_file("one/b")
+    write_file("one/B", "4")
+    Peers.put("b", "3")
+    settle()
+    expect stored() == "b (conflict 2027-03-01)=4 b=3"
+  })
+}
+
 test "a power cut can't undo a save here once its upload has begun" {
   with_synced("a=1", () => {
     by_hand(machine => machine.open_to_write("one/a").write_at(0, "2"))
