@@ -907,6 +907,30 @@ test "a record that already has two spellings of a name doesn't cost an edit" {
   })
 }
 
+test "whatever each side has at two recorded spellings, every edit survives" {
+  set_time_limit(120s)
+  (first, second) = each(("b", "B"), ("d/b", "D/b"))
+  with_synced("{first}=1", () => {
+    record_by_hand(second, "2")
+    remove_file("one/{first}")
+    if first.has('/') { by_hand(machine => machine.remove("one/d")) }
+    Peers.remove(first[..1])
+
+    var edits = List<Text>()
+    for (path, recorded) in [(first, "1"), (second, "2")] {
+      for side in tree.Side.all {
+        text: Text = each("", "1", "2", "{side} {path}")
+        if text.is_empty() { continue }
+        if side is :local { write_file("one/{path}", text) } else { Peers.put(path, text) }
+        if text != recorded { edits.push(text) }
+      }
+    }
+
+    _ = synced("one", "--max-delete 100")
+    expect edits.all(is_stored) and contents("one") == stored()
+  })
+}
+
 test "a power cut can't undo a save here once its upload has begun" {
   with_synced("a=1", () => {
     by_hand(machine => machine.open_to_write("one/a").write_at(0, "2"))
