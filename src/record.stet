@@ -77,9 +77,19 @@ fn Record.new_twins(self, found: Survey) -> Set<Text> {
   unrecorded = found.items.filter_map((path, _) => if @paths.has(path) { none } else { copy path })
   if unrecorded.is_empty() { return Set() }
 
+  twins_in(found.items).intersection(Set.of(unrecorded))
+}
+
+// An earlier version could record two spellings of a name. Both go, with all that's in them.
+pub fn Record.forget_twins(edit self) {
+  twins = twins_in(@paths)
+  @paths.retain((path, _) => not tree.is_within(path, twins))
+}
+
+fn twins_in<V>(entries: Map<Text, V>) -> Set<Text> {
   var spellings = Map<(Text, Text), Int>()
-  for path, _ in found.items { spellings.increment(naming.slot(path)) }
-  Set.of(unrecorded.filter(path => spellings[naming.slot(path)] > 1))
+  for path, _ in entries { spellings.increment(naming.slot(path)) }
+  Set.of(entries.keys().filter(path => spellings[naming.slot(path)] > 1))
 }
 
 // Drops the paths that neither side has. One stays if a side still has each name in it, under a

@@ -41,6 +41,7 @@ pub fn run(folder: LocalFolder, remote_store: Store, last: Record, max_delete: P
 
   var record = Record { ..last, journal: none }
   record.settle(local, remote)
+  record.forget_twins()
   today = "{time.date(Clock.now())}"
   steps = plan.steps(base_tree(record, remote), local.tree(), remote.tree(), today)
   deletions = steps.filter(step => step.action is :delete(_))
