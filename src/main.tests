@@ -816,6 +816,22 @@ test "if the store has neither version of a change that was under way, both file
   })
 }
 
+test "a file that's put back at a path in doubt isn't taken for another file's rename" {
+  with_synced("a=1 b=1", () => {
+    write_file("one/a", "spoiled")
+    Peers.outage_after = "PUT a"
+    expect sync_folder("one").exit_code == 1
+    Peers.recover()
+
+    write_file("one/a", "1")
+    remove_file("one/b")
+    Peers.remove("a")
+    Peers.put("b", "edited")
+    settle()
+    expect stored() == "a=1 b=edited"
+  })
+}
+
 test "the old version can be put back in the store after a run made a conflict copy" {
   with_synced("a=1", () => {
     write_file("one/a", "mine")
