@@ -832,6 +832,47 @@ test "a file that's put back at a path in doubt isn't taken for another file's r
   })
 }
 
+// An empty text stands for no file.
+fn set_file(side: tree.Side, path: Str, text: Str) {
+  match (side, text.is_empty()) {
+    (:local, true) => remove_file("one/{path}")
+    (:local, false) => write_file("one/{path}", text)
+    (:remote, true) => Peers.remove(path)
+    (:remote, false) => Peers.put(path, text)
+  }
+}
+
+test "whatever becomes of other files, those at a path in doubt survive" {
+  set_time_limit(120s)
+  with_synced("a=1 b=2 c=3 d=4 e=5 f=6", () => {
+    (method, path) =
+      each(("PUT", "a"), ("PUT", "new"), ("DELETE", "a"), ("MOVE", "a"), ("MOVE", "new"))
+    match method {
+      "PUT" => write_file("one/{path}", "spoiled")
+      "DELETE" => remove_file("one/a")
+      else => by_hand(machine => machine.rename("one/a", "one/new"))
+    }
+
+    _ = interrupted(0, method)
+
+    // The store gets something that's neither the old version nor the new one.
+    (here, there) = (each("", "2", "mine"), each("", "2", "theirs"))
+    if there.is_empty() and (method, path) != ("PUT", "a") { return }
+    set_file(:local, path, here)
+    set_file(:remote, path, there)
+    for side in tree.Side.all { set_file(side, "b", each("", "{side} edit")) }
+
+    // The doubt has to outlast a run that's cut off at its first step.
+    if each(true, false) {
+      by_hand(machine => machine.rename("one/c", "one/C"))
+      _ = interrupted(0, "MOVE")
+    }
+
+    _ = synced("one")
+    expect [here, there].all(text => text.is_empty() or is_stored(text))
+  })
+}
+
 test "the old version can be put back in the store after a run made a conflict copy" {
   with_synced("a=1", () => {
     write_file("one/a", "mine")
@@ -937,7 +978,7 @@ test "whatever each side has at two recorded spellings, every edit survives" {
       for side in tree.Side.all {
         text: Text = each("", "1", "2", "{side} {path}")
         if text.is_empty() { continue }
-        if side is :local { write_file("one/{path}", text) } else { Peers.put(path, text) }
+        set_file(side, path, text)
         if text != recorded { edits.push(text) }
       }
     }
