@@ -7,10 +7,6 @@
   against the number of files in the record of the last sync. If the user chooses no share, it's 50%.
 - **May a run that stops at the deletion limit settle the changes that were under way?** We say no,
   since it must change nothing. It plans by the same rule, but the next run looks again.
-- **May an edit follow a rename onto a path whose change was left in doubt?** We say yes. Such a path
-  leaves the record, so its file counts as new. If it has the bytes of a file that's gone from that
-  side, that's a rename, and an edit of that file overwrites it, just as if the change had been made.
-  Only the recorded version of the edited file is lost.
 
 ## Rules that must always hold
 1. If I changed a file differently on the two sides, I get both versions, byte for byte.
@@ -45,7 +41,8 @@
   a name that the other side has in use.
 - A rename beats a deletion. If the sides renamed a file differently, both names are kept.
 - An edit doesn't follow the rename of an empty file, or of one whose bytes several new or missing
-  files share, or to a name that is or has a conflict copy. It stays at the old name.
+  files share, or to a name that is or has a conflict copy, or whose last change was left in doubt.
+  It stays at the old name.
 - A folder's rename moves each file in it. A file that the other side added stays in the old folder.
 - If the sides give a name different new spellings, the store's wins, and two such folders merge.
   Accents that are only encoded differently count as a difference of case.

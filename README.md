@@ -59,7 +59,7 @@ that it was to change:
 |-|-|
 | The new version, or for a deletion no file | The change was made |
 | The old version | It wasn't |
-| Anything else | Each side's file counts as new, so two that differ are both kept. Neither is deleted or overwritten, unless it's a renamed file and an edit goes along |
+| Anything else | Each side's file counts as new, so two that differ are both kept. Neither is deleted or overwritten |
 
 **The limit:** if such a change was made, but the next run finds the old version on that side, it
 makes the change again. So if you put the old version back **on the side that was being changed**,

@@ -29,6 +29,7 @@ type Draft {
   local: Tree,
   remote: Tree,
   today: Text,
+  forgotten: Set<Text>,
   skipped: Set<Text> = Set(),
   steps: List<Step> = [],
   recorded: ProofOnly<Tree>,
@@ -51,8 +52,14 @@ spec fn destroyed_by(step: Step) -> Digest? {
 }
 
 // The steps have to be taken in order, since each may make room for a later one. `today` goes in
-// the names of conflict copies.
-pub fn steps(take base: Tree, take local: Tree, take remote: Tree, today: Str) -> List<Step> {
+// the names of conflict copies. `forgotten` has the keys of paths that `base` has lost track of.
+pub fn steps(
+  take base: Tree,
+  take local: Tree,
+  take remote: Tree,
+  today: Str,
+  forgotten: Set<Text> = Set(),
+) -> List<Step> {
   // Whatever the renames and conflicts, no step destroys bytes that were written since the last
   // sync.
   claim every step in result {
@@ -75,7 +82,7 @@ pub fn steps(take base: Tree, take local: Tree, take remote: Tree, today: Str) -
     }
   }
 
-  var draft = Draft { recorded: proof_only(base), base, local, remote, today }
+  var draft = Draft { recorded: proof_only(base), base, local, remote, today, forgotten }
   draft.settle_names()
   respellings = replace(edit draft.steps, [])
   spec named = draft

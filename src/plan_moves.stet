@@ -96,6 +96,9 @@ fn Draft.find_renames(self, mover: Side) -> List<(Text, Text)> {
       target = targets.get(source.digest) else continue
       is_certain = sharers[source.digest] == 2 and source.digest != tree.empty_digest
       if not is_certain or is_in_conflict(target, @tree(follower), labels) { continue }
+
+      // A file at a forgotten path only looks new, and may have been there all along.
+      if tree.is_within(naming.key(target), @forgotten) { continue }
     }
 
     sources.push(source)

@@ -12,11 +12,13 @@ pub data Synced { digest: Digest? = none, stamp: Text? = none, etag: Text? = non
 
 // `store` is the store's URL. `under_way` has the changes that may or may not have been made, by
 // their paths. `journal` is the id of the journal that has what happened after this was saved.
+// `forgotten` has the keys of paths that left the record in doubt, and haven't been synced since.
 pub data Record {
   store: Text,
   paths: Map<Text, Synced> = Map(),
   under_way: Map<Text, Change> = Map(),
   journal: Text? = none,
+  forgotten: Set<Text> = Set(),
 }
 
 pub Record is Json { is_saved = true }
@@ -68,6 +70,22 @@ pub fn Record.update(edit self, local: Survey, remote: Survey) {
     if here.entry != there.entry or tree.is_within(path, twins) { continue }
     @put(path, here.entry, stamp: here.version, etag: there.version)
   }
+
+  @forgotten = @still_forgotten(local).union(@still_forgotten(remote))
+}
+
+// The keys of the forgotten paths that aren't recorded yet, and that a side has or may have.
+fn Record.still_forgotten(self, found: Survey) -> Set<Text> {
+  if @forgotten.is_empty() { return Set() }
+
+  skipped = Set.of(found.skipped_paths().map(path => naming.key(path)))
+  var keys = @forgotten.filter(key => tree.is_within(key, skipped))
+  for path, _ in found.items {
+    key = naming.key(path)
+    if not @paths.has(path) and tree.is_within(key, @forgotten) { keys.add(key) }
+  }
+
+  keys
 }
 
 // The unrecorded paths whose name a side also has in another case. They have to wait until a run
@@ -84,6 +102,7 @@ fn Record.new_twins(self, found: Survey) -> Set<Text> {
 pub fn Record.forget_twins(edit self) {
   twins = twins_in(@paths)
   @paths.retain((path, _) => not tree.is_within(path, twins))
+  for path in twins { @forgotten.add(naming.key(path)) }
 }
 
 fn twins_in<V>(entries: Map<Text, V>) -> Set<Text> {
@@ -358,6 +377,7 @@ fn Record.forget(edit self, change: Change) {
     @paths.get(path) == if change.covers(path) { none } else { (old @paths).get(path) }
   }
 
+  @forgotten.extend(change.paths().map(path => naming.key(path)))
   for path in change.paths() { @paths.swap_remove(path) }
   if change.before is some(:folder) and change.effect is :move(_, _) {
     tops = Set.of(change.paths().map(path => copy path))

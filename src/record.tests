@@ -107,3 +107,16 @@ test "a change stays under way while its path can't be read" {
   record.note(:made("d", none))
   expect settled(record, [("D/a", :file("new"))]) == "D/"
 }
+
+test "a path stays forgotten until it's synced, or gone from both sides" {
+  var record = begun(record_of(["d/A"]), "d/A", some(:file("old")), :remove)
+  other = survey_of([("d/A", :file("other"))], "")
+  record.settle(Survey {}, other)
+  record.update(Survey {}, other)
+  record.update(Survey {}, survey_of([("D", :skipped)], ""))
+  expect record.forgotten.keys() == ["d/a"]
+
+  agreed = each(other, Survey {})
+  record.update(agreed, agreed)
+  expect record.forgotten.is_empty()
+}

@@ -43,7 +43,8 @@ pub fn run(folder: LocalFolder, remote_store: Store, last: Record, max_delete: P
   record.settle(local, remote)
   record.forget_twins()
   today = "{time.date(Clock.now())}"
-  steps = plan.steps(base_tree(record, remote), local.tree(), remote.tree(), today)
+  steps =
+    plan.steps(base_tree(record, remote), local.tree(), remote.tree(), today, record.forgotten)
   deletions = steps.filter(step => step.action is :delete(_))
   if verdict.deletes_too_much(deletions.size, record.file_count(), max_delete) {
     discard_downloads(folder)
