@@ -413,6 +413,23 @@ test "nothing in the store is written through a link, or into the record's folde
   })
 }
 
+test "a folder that's left out for a link whose name differs only in case is reported" {
+  with_synced("music/a=1", () => {
+    by_hand(machine => file_details.make_symlink_below(machine, "one/Music", "music"))
+    write_file("one/music/a", "edited")
+
+    outcome = sync_folder("one")
+    expect outcome.exit_code == 1
+    expect outcome.stderr.lines()[..2] == [
+      "skipped   Music (here): it isn't a regular file or a folder",
+      "skipped   music (here): its name differs only in case from Music, which is skipped",
+    ]
+
+    by_hand(machine => machine.remove("one/Music"))
+    expect synced("one") == ["upload music/a (edited)"]
+  })
+}
+
 // ## Changes during a run
 
 // Syncs both computers until they have everything.
