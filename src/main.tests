@@ -430,6 +430,27 @@ test "a folder that's left out for a link whose name differs only in case is rep
   })
 }
 
+test "wherever a link is, each file reaches the other side or is reported as skipped" {
+  set_time_limit(120s)
+  with_synced("", () => {
+    paths: List<Text> = ["a", "A", "a/b", "A/b", "a/B"]
+    (link, mine, theirs) = (each(paths), each(paths), each(paths))
+    if tree.is_within(link, Set.of([mine])) or tree.is_within(mine, Set.of([link])) { return }
+    by_hand(machine => {
+      machine.make_folders(tree.parent("one/{link}"))
+      file_details.make_symlink_below(machine, "one/{link}", "elsewhere")
+    })
+
+    write_file("one/{mine}", "mine")
+    Peers.put(theirs, "theirs")
+
+    lines = sync_folder("one").stderr.lines().map(line => line.words().map(word => copy word))
+    told = Set.of(lines.filter(words => words[0] == "skipped").map(words => copy words[1]))
+    expect is_stored("mine") or tree.is_within(mine, told)
+    expect contents("one").contains("=theirs") or tree.is_within(theirs, told)
+  })
+}
+
 // ## Changes during a run
 
 // Syncs both computers until they have everything.
