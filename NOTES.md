@@ -53,6 +53,8 @@
   and is left to the next run.
 - What can't be read, or has a name that isn't UTF-8, is left alone on both sides, and the run exits
   with 1. A file that a program has open for writing isn't replaced or deleted until it's closed.
+- A name that differs only in case from something skipped, such as a link, is skipped and reported
+  too, and the run exits with 1.
 - A name that some servers would read as `..`, such as `..;a`, can't be uploaded.
 - Anything named `.foldersync` is left out, at any depth.
 - A save in the very instant that its file is replaced becomes a conflict copy. If the run is killed

@@ -62,6 +62,17 @@ pub fn Survey.skip_by_name(edit self, path: Str) -> Bool {
   true
 }
 
+// Names that differ only in case are one name, so a plan leaves all their spellings alone if one is
+// skipped. This skips the other spellings of the paths in `skipped`, so that the user is told.
+pub fn Survey.skip_twins(edit self, skipped: Set<Text>) {
+  by_key = Map.of(skipped.keys(), path => (naming.key(path), copy path))
+  for path in @items.keys() {
+    if not skipped.has(path) and by_key.get(naming.key(path)) is some(twin) {
+      @skip(path, "its name differs only in case from {twin}, which is skipped")
+    }
+  }
+}
+
 pub fn can_sync_name(path: Str) -> Bool { not is_own(path) and is_utf8_name(path) }
 
 fn is_own(path: Str) -> Bool { naming.key(tree.name(path)) == own_folder }

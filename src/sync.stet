@@ -34,8 +34,11 @@ pub fn run(folder: LocalFolder, remote_store: Store, last: Record, max_delete: P
   claim if succeeds and result is not :stopped(_, _) { carry_out called }
 
   folder.make_own_folders()
-  local = folder.survey((path, stamp) => last.digest_by_stamp(path, stamp))
-  remote = store_survey.take_survey(remote_store, folder, last, local.skipped_paths())
+  var local = folder.survey((path, stamp) => last.digest_by_stamp(path, stamp))
+  var remote = store_survey.take_survey(remote_store, folder, last, local.skipped_paths())
+  skipped = local.skipped_paths().union(remote.skipped_paths())
+  local.skip_twins(skipped)
+  remote.skip_twins(skipped)
   report_skips(local, :local)
   report_skips(remote, :remote)
 
