@@ -488,6 +488,15 @@ test "what another computer writes during a run is never overwritten or deleted"
   })
 }
 
+test "a folder keeps its name if another computer takes its new spelling during the run" {
+  with_synced("d/a=1", () => {
+    by_hand(machine => machine.rename("one/d", "one/D"))
+    Peers.intrusion = ("MOVE d", "D/new", "2")
+    expect sync_folder("one").exit_code == 1
+    expect stored() == "D/ D/new=2 d/ d/a=1"
+  })
+}
+
 test "a file that the user saves at any moment of a run survives, and any copy of it is reported" {
   set_time_limit(120s)
   with_synced("a=1", () => {
