@@ -29,6 +29,8 @@ pub shared data FakeStore {
   intrusion: (Text, Text, Text)? = none,
   // Requests that get this status in place of an answer.
   refusals: Map<Text, Int> = Map(),
+  // The same for MOVE requests, by their number from 1.
+  refused_moves: Map<Int, Int> = Map(),
   // From this request on, the store answers with 503.
   outage_from: Text? = none,
   // The store carries this request out, and goes down before it answers.
@@ -46,6 +48,7 @@ pub FakeStore is Peers {
     @requests.push(summary)
     if @outage_from is some(first) and @requests.has(first) { return status(503) }
     if @refusals.get(summary) is some(code) { return status(code) }
+    if method == "MOVE" and @refused_moves.get(@count(method)) is some(code) { return status(code) }
     if @stall_after is some((allowed, stalled)) and method == stalled and @count(method) > allowed {
       return FakeResponse { status: 503, delay_ms: 20_000 }
     }

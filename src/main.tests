@@ -497,6 +497,34 @@ test "a folder keeps its name if another computer takes its new spelling during 
   })
 }
 
+test "whichever move the store turns down, a name has its old spelling or its new one" {
+  before = each("a=1", "a/b=1")
+  with_synced(before, () => {
+    by_hand(machine => machine.rename("one/a", "one/A"))
+    Peers.ignores_case = each(true, false)
+    Peers.refused_moves[each(1..=3)] = each(403, 412, 423, 507)
+    is_done = sync_folder("one").exit_code == 0
+    expect stored() == contents(if is_done { "one" } else { "two" })
+  })
+}
+
+test "whenever the user saves a file under the new spelling, no temporary name is left" {
+  set_time_limit(120s)
+  with_synced("a=1", () => {
+    Peers.move("a", "A")
+    operation = each(1..=220)
+    (_, save) = sim.pause_at_file_operation(
+      operation,
+      1m,
+      () => sync_folder("one"),
+      _ => write_file("one/A", "mine"),
+    )
+
+    if operation == 220 { expect save is none }  // So no operation was left out.
+    expect entries_in("one").all((path, _) => path is "a" | "A" | "A (conflict 2027-03-01)")
+  })
+}
+
 test "a file that the user saves at any moment of a run survives, and any copy of it is reported" {
   set_time_limit(120s)
   with_synced("a=1", () => {
