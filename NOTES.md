@@ -59,5 +59,6 @@
 - Anything named `.foldersync` is left out, at any depth.
 - A save in the very instant that its file is replaced becomes a conflict copy. If the run is killed
   just then, the next one puts it at the top of the folder, as `recovered (conflict DATE)`.
-- A run that's cut off may leave "foldersync is renaming" or "foldersync is removing" in a name. It's
-  synced like any other, except that an empty folder of the second kind is removed.
+- A run that's cut off, or can't finish or undo a step, may leave "foldersync is renaming" or
+  "foldersync is removing" in a name. It's synced like any other, except that an empty folder of the
+  second kind is removed.

@@ -104,7 +104,10 @@ pub fn LocalFolder.rename(self, from: Str, to: Str) {
     // A disk that ignores case finds the new name taken by the old one, so go by way of a third.
     stopover = naming.stopover(from, codec.hex(Random.bytes(4)))
     @root.rename_new(from, stopover)
-    @root.rename_new(stopover, to)
+    @root.rename_new(stopover, to) catch failure {
+      @root.rename_new(stopover, from)
+      fail failure
+    }
   }
 }
 

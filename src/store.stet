@@ -9,7 +9,14 @@ import ./naming
 // `url` ends in a slash, and `href` is its path.
 pub type Store { api: web.Client, pub readonly url: Text, href: Text }
 
-pub type Failure = missing | changed | refused(u16) | bad_name | bad_reply(Text) | no_answer(Text)
+pub type Failure =
+  | missing
+  | changed
+  | refused(u16)
+  | bad_name
+  | bad_reply(Text)
+  | no_answer(Text)
+  | left_at(Text)
 
 pub fn Failure.message(self) -> Text {
   match self {
@@ -19,6 +26,7 @@ pub fn Failure.message(self) -> Text {
     :bad_name => "its name can't be put in a URL"
     :bad_reply(why) => "the store's reply can't be used: {why}"
     :no_answer(why) => "the store didn't answer: {why}"
+    :left_at(path) => "it was left in the store as {path}"
   }
 }
 
@@ -140,7 +148,18 @@ fn Store.rename(self, from: Str, to: Str, subject: Subject) {
     // A store that ignores case finds the new name taken by the old one, so go by way of a third.
     stopover = naming.stopover(from, random_mark())
     @send_move(from, stopover, subject)
-    @send_move(stopover, to, if subject is :folder { :folder } else { :file(none) })
+    @leave_stopover(stopover, from, to, if subject is :folder { :folder } else { :file(none) })
+  }
+}
+
+// Goes back to the old name if the new one can't be had, as when it really is taken.
+fn Store.leave_stopover(self, stopover: Str, from: Str, to: Str, subject: Subject) {
+  @send_move(stopover, to, subject) catch failure {
+    @send_move(stopover, from, subject) catch _ {
+      if failure.is_refusal() { fail Failure.left_at(stopover) }
+    }
+
+    fail failure
   }
 }
 

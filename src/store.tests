@@ -55,6 +55,16 @@ test "a download, a deletion and a rename each name their version" {
   expect http.sent[2].header("overwrite") == "F"
 }
 
+test "a rename that can go neither on nor back isn't taken for one that changed nothing" {
+  with Http = web.FakeHttp {
+    replies: [web.reply(412), web.reply(201), web.reply(423), web.reply(423)],
+  } {
+    expect example().rename_folder("d", "D") fails Failure.left_at(_)
+  }
+
+  expect not Failure.left_at("d").is_refusal()
+}
+
 test "a folder that has something in it isn't removed" {
   var http = web.FakeHttp { replies: [listing("d", ["new"])] }
   with Http = edit http {
