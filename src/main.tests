@@ -334,6 +334,17 @@ test "a name that some servers would take for .. is refused, and holds up nothin
   })
 }
 
+test "so is a rename to such a name, and the store never hears of it" {
+  with_synced("a=1", () => {
+    name = each("..;a", "..\\a")
+    by_hand(machine => machine.rename("one/a", "one/{name}"))
+
+    outcome = sync_folder("one")
+    expect outcome.stderr.lines()[0] == "failed    move a: its name can't be put in a URL"
+    expect outcome.exit_code == 1 and stored() == "a=1" and Peers.count("MOVE") == 0
+  })
+}
+
 // ## Refusals
 
 test "a run that can't start says why, and changes nothing" {
