@@ -55,7 +55,8 @@
   with 1. A file that a program has open for writing isn't replaced or deleted until it's closed.
 - A name that differs only in case from something skipped, such as a link, is skipped and reported
   too, and the run exits with 1.
-- A name that some servers would read as `..`, such as `..;a`, can't be uploaded.
+- A name that some servers would read as `..`, such as `..;a`, can't be uploaded, and a rename to
+  one isn't passed on.
 - Anything named `.foldersync` is left out, at any depth.
 - A save in the very instant that its file is replaced becomes a conflict copy. If the run is killed
   just then, the next one puts it at the top of the folder, as `recovered (conflict DATE)`.

@@ -320,6 +320,13 @@ test "names with any characters arrive as they are" {
 
     for folder in ["one", "two"] { _ = synced(folder) }
     expect_everywhere(contents("one"))
+
+    for path in files_in("one").keys() {
+      by_hand(machine => machine.rename("one/{path}", "one/{path}2"))
+    }
+
+    for folder in ["one", "two"] { _ = synced(folder, "--max-delete 0") }
+    expect_everywhere(contents("one"))
   })
 }
 

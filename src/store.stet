@@ -165,8 +165,13 @@ fn Store.leave_stopover(self, stopover: Str, from: Str, to: Str, subject: Subjec
 
 // Some servers insist that a folder's address ends in a slash.
 fn Store.send_move(self, from: Str, to: Str, subject: Subject) {
-  (source, slash) = if subject is :folder { (folder_url(from), "/") } else { (file_url(from), "") }
-  destination = "{@url}{escaped(to)}{slash}"
+  (source, target) = if subject is :folder {
+    (folder_url(from), folder_url(to))
+  } else {
+    (file_url(from), file_url(to))
+  }
+
+  destination = @url + Str(target).trim_prefix("/")
   var headers: List<(Str, Str)> = [("destination", destination), ("overwrite", "F")]
   if subject is :file(some(etag)) { headers.push(("if-match", etag)) }
   _ = require_status(@api.send(source, web.Request { method: "MOVE", headers }), [201, 204])
