@@ -97,7 +97,7 @@ pub fn contents<V>(entries: Map<Text, V>, folder: Str) -> List<Text> {
   claim result.all_distinct(path => path)
 
   prefix = "{folder}/"
-  entries.keys().filter(path => path.starts_with(prefix))
+  entries.filter_map((path, _) => if path.starts_with(prefix) { some(copy path) } else { none })
 }
 
 // Moves all that's below the folder `from` to below `to`. This visits every entry.
