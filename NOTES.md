@@ -5,8 +5,20 @@
   it's the standard one, and the files stay ordinary files that other programs can open.
 - **A share of which files may a run delete?** We count the deletions on both sides together,
   against the number of files in the record of the last sync. If the user chooses no share, it's 50%.
+  Files that both sides have deleted since still count, so if 5 of 10 are gone from both, a run may
+  delete the other 5. The alternative is to count only those that a side still has.
 - **May a run that stops at the deletion limit settle the changes that were under way?** We say no,
   since it must change nothing. It plans by the same rule, but the next run looks again.
+- **Is the limit that README.md gives for a cut-off run acceptable?** If a run is killed just after
+  the store deletes a file, and the other computer puts it back, it's then deleted on both. The
+  alternative is to keep such a file, which would also undo some deletions that were only cut off.
+- **Should deletions wait while something can't be read?** We say no. So a file that's renamed to a
+  path that's skipped is deleted on the other side, and only comes back once that path can be read.
+  Waiting would let one unreadable file hold up every deletion.
+- **May a run change a file that it has just renamed in the store?** We say yes, on condition that it
+  has the ETag from before the rename. If a store counts each path's versions, an edit from the other
+  computer during that very run could get that ETag, and be lost. The alternative is to exit with 1
+  and leave the change to the next run, with every store whose ETags are short.
 
 ## Rules that must always hold
 1. If I changed a file differently on the two sides, I get both versions, byte for byte.
@@ -46,9 +58,10 @@
 - A folder's rename moves each file in it. A file that the other side added stays in the old folder.
 - If the sides give a name different new spellings, the store's wins, and two such folders merge.
   Accents that are only encoded differently count as a difference of case.
+- If the record has two spellings of one name, the files at both count as new.
 - A store's file whose ETag isn't in the record is downloaded, even if just to compare it. A file that
   was renamed there is spared that only if its ETag is 32 or more hex digits, and no other file has it.
-  The same goes for the files in a folder whose case a run changed.
+  The same goes for the files in a folder that a run renamed there.
 - If the store gives a file a new ETag when a run renames it, any further change to that file fails,
   and is left to the next run.
 - What can't be read, or has a name that isn't UTF-8, is left alone on both sides, and the run exits
@@ -57,7 +70,8 @@
   too, and the run exits with 1.
 - A name that some servers would read as `..`, such as `..;a`, can't be uploaded, and a rename to
   one isn't passed on.
-- Anything named `.foldersync` is left out, at any depth.
+- Anything named `.foldersync` is left out, at any depth. A folder that holds one stays, without
+  a line in the report, if the other side deletes it.
 - A save in the very instant that its file is replaced becomes a conflict copy. If the run is killed
   just then, the next one puts it at the top of the folder, as `recovered (conflict DATE)`.
 - A run that's cut off, or can't finish or undo a step, may leave "foldersync is renaming" or

@@ -89,11 +89,12 @@ kill in the instant that a line is printed, may lose or repeat that line.
   given one spelling. Of that first stage it's only proved that the plan still destroys nothing but
   contents that the record has somewhere. These are only tested: finding every rename, when an edit
   goes along with one, the names of conflict copies, folders, leaving what's skipped alone, the
-  order of the steps, surveying the two sides, and carrying the plan out.
+  order of the steps, surveying the two sides, giving the plan those surveys and the settled record,
+  and carrying it out.
 - A plan is only carried out if its deletions are within the chosen share of the recorded files.
   Until then, the program does nothing but look at both sides and keep downloads in `.foldersync`.
-  That looking and downloading change nothing else, and that `--max-delete` is read rightly, is only
-  tested.
+  That looking and downloading change nothing else, that a plan within the share isn't stopped, and
+  that `--max-delete` is read rightly, is only tested.
 - Each change that was under way, including a move, is settled by what's on its own side. If it was
   made, it's recorded. A move takes its path's record along, and those of a folder's contents, and
   only updates it if the run had seen the same on both sides. If it wasn't made, its record stays as
@@ -123,6 +124,8 @@ kill in the instant that a line is printed, may lose or repeat that line.
   two computers syncing at once, by simulation.
 - That changes can be undone after a run that was cut off, by simulation, and that each download
   gets one line, by random histories.
+- That the files at a path left in doubt survive, that a file which a link holds up is reported, and
+  that a short ETag is only recorded for the path and the bytes that the store gave it to.
 - WebDAV, against this project's own two stores and no other server. The largest run was 50,000
   files and one of 3 GB, where no sync took over 150 MB. Renaming them all in the store took 100 s,
   and no other sync took over 40 s.
