@@ -707,6 +707,30 @@ test "an edit is noticed even if it gets the ETag that its file had before its f
   })
 }
 
+test "so is one that comes during the run that renames the folder, whatever was to happen to it" {
+  (Peers.has_hash_etags, Peers.keeps_etag_on_move) = (false, false)
+  with_synced("d/a=1", () => {
+    by_hand(machine => machine.rename("one/d", "one/D"))
+    kind = each(Kind.edited, :deleted, :renamed)
+    by_hand(machine => match kind {
+      :deleted => machine.remove("one/D/a")
+      :renamed => machine.rename("one/D/a", "one/D/b")
+      else => machine.save("one/D/a", "mine")
+    })
+
+    // The other computer writes just after the folder's move, while a second one is on its way.
+    by_hand(machine => machine.make_folders("one/E"))
+    for folder in ["e", "E"] { Peers.folders.add(folder) }
+    Peers.intrusion = ("MOVE e", "D/a", "theirs")
+
+    // The move takes one ETag, and then the edit gets the one that the file had at first.
+    etag = copy Peers.files["d/a"].etag
+    Peers.writes -= 2
+    expect sync_folder("one", "--max-delete 100").exit_code == 1
+    expect Peers.files["D/a"].bytes == "theirs".bytes and Peers.files["D/a"].etag == etag
+  })
+}
+
 test "an edit that keeps the size is noticed, however soon or late it comes" {
   with_synced("a=1", () => {
     wait(each(0s, 1m))
