@@ -15,10 +15,9 @@
 - **Should deletions wait while something can't be read?** We say no. So a file that's renamed to a
   path that's skipped is deleted on the other side, and only comes back once that path can be read.
   Waiting would let one unreadable file hold up every deletion.
-- **May a run change a file that it has just renamed in the store?** We say yes, on condition that it
-  has the ETag from before the rename. If a store counts each path's versions, an edit from the other
-  computer during that very run could get that ETag, and be lost. The alternative is to exit with 1
-  and leave the change to the next run, with every store whose ETags are short.
+- **Is a file unchanged if it has the same ETag just after a run renamed it?** We say yes. If a store
+  counts each path's versions, an edit in the instant between those two requests could get that ETag,
+  and be lost. The alternative is to download every renamed file from a store with short ETags.
 
 ## Rules that must always hold
 1. If I changed a file differently on the two sides, I get both versions, byte for byte.

@@ -159,8 +159,11 @@ fn change_here(sides: Sides, progress: Progress, step: Step, edit used: Text?) -
 // Returns the name of a download of the store's file. The survey has made most of them already.
 fn fetch(sides: Sides, remote: Survey, path: Str, digest: Digest) -> Text {
   if remote.items.get(path)?.download is some(name) { return name }
+  download_version(sides, path, etag_of(remote, path, digest), digest)
+}
 
-  etag = etag_of(remote, path, digest)
+// Returns the download's name. It fails unless the store has those bytes under that ETag.
+fn download_version(sides: Sides, path: Str, etag: Str, digest: Digest) -> Text {
   name = store_survey.download_name(sides.store, path, etag)
   received =
     sides.folder.receive(Download { name, path }, add => sides.store.download(path, etag, add))
@@ -174,12 +177,14 @@ fn change_store(sides: Sides, progress: Progress, step: Step) -> Outcome {
     :move(to) | :set_aside(to, _) => {
       item = progress.remote.items[path]
       if item.entry is :file(digest) {
-        return :done(sides.store.rename_file(path, to, etag_of(progress.remote, path, digest)))
+        etag = confirmed_etag(sides, progress.remote, path, digest)
+        return :done(sides.store.rename_file(path, to, etag))
       }
 
       sides.store.rename_folder(path, to)
     }
-    :delete(digest) => sides.store.delete(path, etag_of(progress.remote, path, digest))
+    :delete(digest) =>
+      sides.store.delete(path, confirmed_etag(sides, progress.remote, path, digest))
     :remove_folder => sides.store.remove_empty_folder(path)
     :make_folder => sides.store.make_folder(path)
     :write(transfer) => return :done(upload(sides, progress.remote, path, transfer))
@@ -189,13 +194,20 @@ fn change_store(sides: Sides, progress: Progress, step: Step) -> Outcome {
 }
 
 fn upload(sides: Sides, remote: Survey, path: Str, transfer: Transfer) -> Text? {
-  replacing = transfer.replaces.map(previous => etag_of(remote, path, previous))
+  replacing = transfer.replaces.map(previous => confirmed_etag(sides, remote, path, previous))
   var source = sides.folder.source(path, transfer.digest)
   size = source.size
   sides.store.upload(path, replacing, size, (edit offset) => source.next(edit offset))
 }
 
-// The ETag under which the store is known to have that version. A rename may have changed it.
+// The ETag that a change can rely on. A former one may stand for another computer's edit by now.
+fn confirmed_etag(sides: Sides, remote: Survey, path: Str, digest: Digest) -> Text {
+  etag = etag_of(remote, path, digest)
+  if remote.items[path].version is none { _ = download_version(sides, path, etag, digest) }
+  etag
+}
+
+// The ETag under which the store last had that version. A rename may have changed it.
 fn etag_of(remote: Survey, path: Str, digest: Digest) -> Text {
   item = remote.items.get(path) else fail store.Failure.changed
   if item.entry != :file(digest) { fail store.Failure.changed }
