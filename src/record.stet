@@ -66,6 +66,12 @@ pub fn Record.update(edit self, local: Survey, remote: Survey) {
   @drop_gone(local, remote)
   twins = @new_twins(local).union(@new_twins(remote))
   for path, here in local.items {
+    invariant every other, synced in @paths {
+      (old @paths).get(other) == some(synced)
+        or (local.entry(other) == some(synced.entry())
+          and remote.entry(other) == some(synced.entry()))
+    }
+
     there = remote.items.get(path) else continue
     if here.entry != there.entry or tree.is_within(path, twins) { continue }
     @put(path, here.entry, stamp: here.version, etag: there.version)

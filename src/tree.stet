@@ -125,10 +125,6 @@ pub fn move_contents<V: Equal>(edit entries: Map<Text, V>, from: Str, to: Str) {
   inside = contents(entries, from)
   spec is_apart = are_apart(from, to)
 
-  prove every i in 0..inside.size {
-    every j in 0..i { inside[i] != inside[j] }
-  }
-
   for at, path in inside {
     invariant if is_apart {
       every i in at..inside.size {
