@@ -731,6 +731,18 @@ test "so is one that comes during the run that renames the folder, whatever was 
   })
 }
 
+test "if short ETags outlast a folder's rename, making sure of them only costs downloads" {
+  Peers.has_hash_etags = false
+  with_synced("d/a=1 d/b=2", () => {
+    by_hand(machine => machine.rename("one/d", "one/D"))
+    write_file("one/D/a", "edited")
+    expect synced("one")
+      == ["download D/a (only to compare)", "move d -> D (in the store)", "upload D/a (edited)"]
+    expect synced("one") == ["download D/b (only to compare)"]
+    expect synced("one").is_empty() and stored() == "D/ D/a=edited D/b=2"
+  })
+}
+
 test "an edit that keeps the size is noticed, however soon or late it comes" {
   with_synced("a=1", () => {
     wait(each(0s, 1m))
