@@ -170,6 +170,29 @@ test "a store that has been emptied doesn't empty the folder" {
   })
 }
 
+// Starts with 50 files in each of old/ and work/. Then old/ is deleted here, and the store loses
+// all.
+fn with_emptied_store(story: fn()) {
+  files = List.filled_by(50, number => "old/{number}=old{number} work/{number}=work{number}")
+  with_synced(files.join(" "), () => {
+    by_hand(machine => machine.remove_tree("one/old"))
+    for folder in ["old", "work"] { Peers.remove(folder) }
+    story()
+  })
+}
+
+test "files that are gone from both sides don't make room to delete all the rest" {
+  with_emptied_store(() => {
+    before = (contents("one"), stored(), read_file("one/.foldersync/record.json"))
+    outcome = sync_folder("one")
+    expect outcome.exit_code == 3 and outcome.stderr.contains("would delete 50 of 50 files")
+    expect (contents("one"), stored(), read_file("one/.foldersync/record.json")) == before
+
+    _ = synced("one", "--max-delete 100")
+    expect contents("one") == ""
+  })
+}
+
 test "renames aren't deletions" {
   with_synced("d/a=1 d/b=2", () => {
     by_hand(machine => machine.rename("one/d", "one/e"))
