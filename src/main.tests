@@ -37,6 +37,13 @@ fn by_hand(work: fn(io.Folder) fails io.Error) {
   main_host().run_function(() => work(io.Folder.open_to_edit(".")) catch e { panic("{e}") })
 }
 
+fn make_link(path: Str) {
+  by_hand(machine => {
+    machine.make_folders(tree.parent(path))
+    file_details.make_symlink_below(machine, path, "elsewhere")
+  })
+}
+
 fn entries_in(folder: Str) -> Entries {
   var entries = Entries()
   by_hand(machine => {
@@ -190,6 +197,53 @@ test "files that are gone from both sides don't make room to delete all the rest
 
     _ = synced("one", "--max-delete 100")
     expect contents("one") == ""
+  })
+}
+
+// What one side has in place of the synced file "d/é", and whether that makes it count as still
+// there. A path that ends in "!" is skipped.
+table Remnant            | path: Str    | text: Str | counts: Bool {
+  kept                   | "d/é"        | "1"       | true
+  edited                 | "d/é"        | "edit"    | true
+  respelled              | "d/É"        | "1"       | true
+  reencoded              | "d/e\u{301}" | "edit"    | true
+  in_respelled_folder    | "D/é"        | "1"       | true
+  skipped                | "d/é!"       | "1"       | true
+  skipped_twin           | "d/É!"       | "1"       | true
+  in_skipped_folder      | "d!"         | "1"       | true
+  in_skipped_twin_folder | "D!"         | "1"       | true
+  deleted                | "d/é"        | ""        | false
+  renamed                | "d/other"    | "1"       | false
+  in_renamed_folder      | "e/é"        | "1"       | false
+  now_a_folder           | "d/é/inner"  | "new"     | false
+  below_a_file           | "d"          | "new"     | false
+  beside_a_skip          | "d/other!"   | "1"       | false
+}
+
+fn Remnant.leave_on(self, side: tree.Side) {
+  path = @path.trim_suffix("!")
+  is_skipped = path != @path
+  match side {
+    :local => by_hand(machine => machine.remove_tree("one/d"))
+    :remote => Peers.remove("d")
+  }
+
+  if is_skipped and side is :local { return make_link("one/{path}") }
+  if is_skipped { Peers.refusals["GET {path}"] = 403 }
+  if not @text.is_empty() { set_file(side, path, @text) }
+}
+
+test "whatever each side does to a file, it counts toward the share unless both are without it" {
+  set_time_limit(120s)
+  with_synced("d/é=1 kept=2 doomed=3", () => {
+    (here, there) = (each(Remnant.all), each(Remnant.all))
+    here.leave_on(:local)
+    there.leave_on(:remote)
+    Peers.remove("doomed")
+
+    outcome = sync_folder("one", "--max-delete 0")
+    files = if here.counts or there.counts { 3 } else { 2 }
+    expect outcome.exit_code == 3 and outcome.stderr.contains(" of {files} files")
   })
 }
 
@@ -477,11 +531,7 @@ test "wherever a link is, each file reaches the other side or is reported as ski
     paths: List<Text> = ["a", "A", "a/b", "A/b", "a/B"]
     (link, mine, theirs) = (each(paths), each(paths), each(paths))
     if tree.is_within(link, Set.of([mine])) or tree.is_within(mine, Set.of([link])) { return }
-    by_hand(machine => {
-      machine.make_folders(tree.parent("one/{link}"))
-      file_details.make_symlink_below(machine, "one/{link}", "elsewhere")
-    })
-
+    make_link("one/{link}")
     write_file("one/{mine}", "mine")
     Peers.put(theirs, "theirs")
 
