@@ -3,10 +3,6 @@
 ## Open questions
 - **Which protocol does the file store speak?** The spec only says HTTP. We chose WebDAV, since
   it's the standard one, and the files stay ordinary files that other programs can open.
-- **A share of which files may a run delete?** We count the deletions on both sides together,
-  against the number of files in the record of the last sync. If the user chooses no share, it's 50%.
-  Files that both sides have deleted since still count, so if 5 of 10 are gone from both, a run may
-  delete the other 5. The alternative is to count only those that a side still has.
 - **May a run that stops at the deletion limit settle the changes that were under way?** We say no,
   since it must change nothing. It plans by the same rule, but the next run looks again.
 - **Is the limit that README.md gives for a cut-off run acceptable?** If a run is killed just after
@@ -22,7 +18,8 @@
 ## Rules that must always hold
 1. If I changed a file differently on the two sides, I get both versions, byte for byte.
 2. An edit of mine always beats a deletion, even a deletion of the folder that the file is in.
-3. A run that would delete more than my chosen share of files changes nothing.
+3. A run that would delete more than my chosen share of the synced files that are still there
+   changes nothing.
 4. Nothing that I wrote since the last sync is lost, even if I save it during a run, my other
    computer syncs at the same time, or the run is cut off.
 5. After a run that succeeds, both sides are the same, apart from what it told me that it skipped.
@@ -46,6 +43,7 @@
 - An upload or a deletion whose run was cut off before reporting it gets no line later.
 - A download that's only to compare is listed under the name that it was fetched by, and before the
   run's changes, unless one of those might have used it.
+- Deletions on both sides count together toward the limit, and the default share is 50%.
 - Empty folders are synced, but don't count toward the deletion limit.
 - A rename is the same bytes gone from one path and new at another. So a file that's renamed and
   edited on one side is a deletion and an addition, and counts toward the limit. So does a rename to

@@ -40,11 +40,16 @@ The last run prints this, with today's date, and the two transfers in either ord
 | A file was added in a folder that the other side deleted | The folder stays, with just what's new in it |
 | Two names differ only in case | They count as one name. A change of case is a rename, and a second file of that name becomes a conflict copy |
 | A file and a folder want one name | The file becomes a conflict copy |
-| A run would delete more than `--max-delete` percent of the files (50 by default) | It lists them, changes nothing, and exits with 3 |
+| A run would delete more than `--max-delete` percent of the synced files that are still there (50 by default) | It lists them, changes nothing, and exits with 3 |
 | Something changes during a run, or a transfer fails | The rest goes on, and it exits with 1. Run it again |
 
 It exits with 0 when the sides are in sync, and with 2 if it can't start. Links and special files are
 reported and skipped. Permissions and times aren't synced.
+
+A synced file counts as still there unless both sides are seen to have no file under its name, in any
+spelling. So it counts if just one side has deleted or renamed it, or if either side skips it. New
+files and folders don't count. Exactly the chosen share is allowed, and a run never stops if it
+deletes nothing or has `--max-delete 100`.
 
 ## If a run is cut off
 Run it again, and it finishes the job. Each deletion, upload, download or move that a run reported
@@ -91,10 +96,11 @@ kill in the instant that a line is printed, may lose or repeat that line.
   goes along with one, the names of conflict copies, folders, leaving what's skipped alone, the
   order of the steps, surveying the two sides, giving the plan those surveys and the settled record,
   and carrying it out.
-- A plan is only carried out if its deletions are within the chosen share of the recorded files.
-  Until then, the program does nothing but look at both sides and keep downloads in `.foldersync`.
-  That looking and downloading change nothing else, that a plan within the share isn't stopped, and
-  that `--max-delete` is read rightly, is only tested.
+- A plan is only carried out if its deletions are within the chosen share of the recorded files that
+  are still there, going by the surveys of the two sides. Until then, the program does nothing but
+  look at both sides and keep downloads in `.foldersync`. These are only tested: that looking and
+  downloading change nothing else, which spellings are one name, that a plan within the share isn't
+  stopped, the numbers in the message, and that `--max-delete` is read rightly.
 - Each change that was under way, including a move, is settled by what's on its own side. If it was
   made, it's recorded. A move takes its path's record along, and those of a folder's contents, and
   only updates it if the run had seen the same on both sides. If it wasn't made, its record stays as

@@ -200,6 +200,63 @@ test "files that are gone from both sides don't make room to delete all the rest
   })
 }
 
+test "files that are skipped still count toward the share" {
+  with_emptied_store(() => {
+    make_link("one/old")
+    expect sync_folder("one").exit_code == 0 and contents("one") == ""
+  })
+}
+
+fn with_ten_files(story: fn()) {
+  with_synced(List.filled_by(10, number => "{number}={number}").join(" "), story)
+}
+
+test "exactly the chosen share of the files that are still there may go" {
+  with_ten_files(() => {
+    for number in 0..4 { remove_file("one/{number}") }
+    for number in 0..7 { Peers.remove("{number}") }
+    if each(true, false) {
+      expect synced("one") == ["delete 4 (here)", "delete 5 (here)", "delete 6 (here)"]
+    } else {
+      Peers.remove("7")
+      outcome = sync_folder("one")
+      expect outcome.exit_code == 3 and outcome.stderr.contains("4 of 6 files")
+    }
+  })
+}
+
+test "files that just one side has renamed or deleted still count" {
+  with_ten_files(() => {
+    by_hand(machine => for number in 0..5 { machine.rename("one/{number}", "one/new{number}") })
+    for number in 5..10 { remove_file("one/{number}") }
+    lines = synced("one")
+    expect count_starting(lines, "move") == 5 and count_starting(lines, "delete") == 5
+  })
+}
+
+test "a run that deletes nothing goes ahead, even if no file is left" {
+  with_ten_files(() => {
+    for number in 0..10 {
+      for side in tree.Side.all { set_file(side, "{number}", "") }
+    }
+
+    expect synced("one", "--max-delete 0").is_empty()
+  })
+}
+
+test "a store that doesn't answer isn't taken to have lost a file, whatever the limit" {
+  with_synced("a.txt=a b.txt=b", () => {
+    remove_file("one/b.txt")
+    set_peer("store", :down, optional: true)
+    for (limit, exit_code, word) in [(0, 1, "answer"), (100, 1, "answer"), (101, 2, "max-delete")] {
+      outcome = sync_folder("one", "--max-delete {limit}")
+      expect outcome.exit_code == exit_code
+        and outcome.stdout == ""
+        and outcome.stderr.contains(word)
+    }
+  })
+}
+
 // What one side has in place of the synced file "d/é", and whether that makes it count as still
 // there. A path that ends in "!" is skipped.
 table Remnant            | path: Str    | text: Str | counts: Bool {
@@ -987,6 +1044,17 @@ test "a record from before there was a journal still opens, and is still checked
     set_peer("store", :ok)
     Peers.remove("a")
     expect synced("one", "--max-delete 100") == ["delete a (here)"]
+  })
+}
+
+test "so does one that has a forgotten path, and a file with no ETag" {
+  with_synced("a.txt=a b.txt=b", () => {
+    paths = `{"a.txt":{"digest":"` + codec.hex(sha256.sha256("a")) + `"}}`
+    saved = `{"store":"` + url() + `/","paths":` + paths + `,"forgotten":["b.txt"]}`
+    write_file("one/.foldersync/record.json", saved)
+    set_peer("store", :down)
+    outcome = sync_folder("one")
+    expect outcome.exit_code == 1 and outcome.stdout == "" and outcome.stderr.contains("answer")
   })
 }
 

@@ -254,12 +254,27 @@ fn has_twins(entries: Tree) -> Bool {
   entries.size != Set.of(entries.keys().map(path => path.lower_ascii())).size
 }
 
+fn count_still_there(base: Tree, local: Tree, remote: Tree) -> Size {
+  base.count((path, entry) => {
+    entry is :file(_) and (has_file_like(local, path) or has_file_like(remote, path))
+  })
+}
+
+fn has_file_like(entries: Tree, path: Str) -> Bool {
+  entries.any((other, entry) => entry is :file(_) and other.equals_no_case_ascii(path))
+}
+
 // Returns what's here once the plan has been carried out.
 fn check_plan(base: Tree, first_local: Tree, first_remote: Tree) -> ignorable Tree {
   var local = copy first_local, remote = copy first_remote
   var kept =
     files_to_keep(:local, base, local, remote) + files_to_keep(:remote, base, remote, local)
-  for step in steps(base, local, remote, "T") {
+  plan = steps(base, local, remote, "T")
+
+  // So `--max-delete 100` never stops a run.
+  expect plan.count(step => step.action is :delete(_)) <= count_still_there(base, local, remote)
+
+  for step in plan {
     match step.side {
       :local => take_step(edit local, remote, step)
       :remote => take_step(edit remote, local, step)

@@ -35,7 +35,17 @@ fn Synced.entry(self) -> Entry {
   if @digest is some(digest) { :file(digest) } else { :folder }
 }
 
-pub fn Record.file_count(self) -> Size { @paths.count((_, synced) => synced.digest is not none) }
+// The recorded files that a side still has, or may have. A run may delete a share of these.
+pub fn Record.files_still_there(self, local: Survey, remote: Survey) -> Set<Text> {
+  claim every path: Text {
+    result.has(path)
+      == (@entry(path) is some(:file(_))
+        and (local.may_have_file(path) or remote.may_have_file(path)))
+  }
+
+  files = Set.of(@paths.filter((_, synced) => synced.digest is not none).keys())
+  local.possible_files(files).union(remote.possible_files(files))
+}
 
 pub fn Record.digest_by_stamp(self, path: Str, stamp: Str) -> Digest? {
   synced = try @paths.get(path)
@@ -84,7 +94,7 @@ pub fn Record.update(edit self, local: Survey, remote: Survey) {
 fn Record.still_forgotten(self, found: Survey) -> Set<Text> {
   if @forgotten.is_empty() { return Set() }
 
-  skipped = Set.of(found.skipped_paths().map(path => naming.key(path)))
+  skipped = found.skipped_keys()
   var keys = @forgotten.filter(key => tree.is_within(key, skipped))
   for path, _ in found.items {
     key = naming.key(path)

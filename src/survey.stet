@@ -34,6 +34,14 @@ pub spec fn Survey.hides(self, path: Str) -> Bool {
   any top, item in @items { item.entry is :skipped and tree.is_at_or_below(path, top) }
 }
 
+// Whether there's a file at some spelling of a path, or something skipped that could hide one.
+pub spec fn Survey.may_have_file(self, path: Str) -> Bool {
+  any other, item in @items {
+    (item.entry is :file(_) and naming.key(other) == naming.key(path))
+      or (item.entry is :skipped and tree.is_at_or_below(naming.key(path), naming.key(other)))
+  }
+}
+
 pub fn Survey.skipped_paths(self) -> Set<Text> {
   claim every path: Text { result.has(path) == (@entry(path) == some(:skipped)) }
   claim every top, item in @items {
@@ -41,6 +49,44 @@ pub fn Survey.skipped_paths(self) -> Set<Text> {
   }
 
   Set.of(@items.filter((_, item) => item.entry is :skipped).keys())
+}
+
+// Leaves out the paths at which this side was seen to have no file, in any spelling.
+pub fn Survey.possible_files(self, paths: Set<Text>) -> Set<Text> {
+  claim every path: Text {
+    result.has(path) == (paths.has(path) and @may_have_file(path))
+  }
+
+  (files, skipped) = (@file_keys(), @skipped_keys())
+  var possible = Set<Text>()
+  for path in paths {
+    key = naming.key(path)
+    is_possible = files.has(key) or tree.is_within(key, skipped)
+    prove is_possible == @may_have_file(path)
+    if is_possible { possible.add(path) }
+  }
+
+  possible
+}
+
+fn Survey.file_keys(self) -> Set<Text> {
+  claim every key: Text {
+    result.has(key)
+      == any path, item in @items { item.entry is :file(_) and naming.key(path) == key }
+  }
+
+  Set.of(@items.filter_map((path, item) => {
+    if item.entry is :file(_) { naming.key(path) } else { none }
+  }))
+}
+
+pub fn Survey.skipped_keys(self) -> Set<Text> {
+  claim every key: Text {
+    result.has(key)
+      == any path, item in @items { item.entry is :skipped and naming.key(path) == key }
+  }
+
+  Set.of(@skipped_paths().map(path => naming.key(path)))
 }
 
 pub fn Survey.skip(edit self, path: Str, why: Str, is_failure: Bool = true) {

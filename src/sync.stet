@@ -14,14 +14,14 @@ import ./verdict { Percent }
 
 pub type Ending = in_sync | unfinished | stopped(deletions: Size, files: Size)
 
-// `last` is the record of the last sync, and `max_delete` the share of its files that may be
-// deleted.
+// `last` is the record of the last sync, and `max_delete` the share of its remaining files that may
+// be deleted.
 pub fn run(folder: LocalFolder, remote_store: Store, last: Record, max_delete: Percent) -> Ending {
   // Nothing is changed unless the plan's deletions are within the chosen share of the recorded
-  // files.
+  // files that are still there.
   claim before carry_out(_, start, planned, _) {
     100 * planned.count(step => step.action is :delete(_))
-      <= max_delete * start.record.paths.count((_, synced) => synced.digest is not none)
+      <= max_delete * start.record.files_still_there(start.local, start.remote).size
   }
 
   claim if succeeds and result is :stopped(_, _) { carry_out never called }
@@ -49,10 +49,11 @@ pub fn run(folder: LocalFolder, remote_store: Store, last: Record, max_delete: P
   steps =
     plan.steps(base_tree(record, remote), local.tree(), remote.tree(), today, record.forgotten)
   deletions = steps.filter(step => step.action is :delete(_))
-  if verdict.deletes_too_much(deletions.size, record.file_count(), max_delete) {
+  files = record.files_still_there(local, remote).size
+  if verdict.deletes_too_much(deletions.size, files, max_delete) {
     discard_downloads(folder)
     for step in deletions { Console.print(report.withheld(step)) }
-    return :stopped(deletions.size, record.file_count())
+    return :stopped(deletions.size, files)
   }
 
   sides = Sides { folder, store: remote_store, today }
