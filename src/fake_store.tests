@@ -22,11 +22,14 @@ pub shared data FakeStore {
   history: List<(Text, StoredFile)> = [],
   // Ways in which real stores differ.
   has_hash_etags: Bool = true,
+  counts_each_path: Bool = false,
   gives_etag_for_put: Bool = true,
   keeps_etag_on_move: Bool = true,
   ignores_case: Bool = false,
   // Another computer writes this path and text just before the first request that starts so.
   intrusion: (Text, Text, Text)? = none,
+  // Another computer writes "theirs" to this path, this many requests after a file arrives there.
+  late_edit: (Text, Int)? = none,
   // Requests that get this status in place of an answer.
   refusals: Map<Text, Int> = Map(),
   // The same for MOVE requests, by their number from 1.
@@ -59,6 +62,11 @@ pub FakeStore is Peers {
     }
 
     response = @carry_out(method, path, request)
+    if copy @late_edit is some((target, delay)) and @files.has(target) {
+      if delay == 0 { @put(target, "theirs") }
+      @late_edit = if delay == 0 { none } else { (target, delay - 1) }
+    }
+
     if @outage_after != summary { return response }
     @outage_from = summary
     status(0)
@@ -128,7 +136,11 @@ fn FakeStore.spelling(self, path: Str) -> Text {
   (@files.keys() + @folders.keys()).first_where(known => known.equals_no_case_ascii(path)) else path
 }
 
-fn FakeStore.new_etag(edit self) -> Text {
+fn FakeStore.new_etag(edit self, path: Str) -> Text {
+  if @counts_each_path {
+    return "\"{1 + @history.count(version => version.0 == path)}\""
+  }
+
   @writes += 1
   if @has_hash_etags { "\"{codec.hex(sha256.sha256("{@writes}"))}\"" } else { "\"{@writes}\"" }
 }
@@ -137,7 +149,7 @@ fn FakeStore.new_etag(edit self) -> Text {
 pub fn FakeStore.put(edit self, path: Str, bytes: [u8]) {
   var folder = parent(path)
   while @folders.add(folder) { folder = parent(folder) }
-  etag = @new_etag()
+  etag = @new_etag(path)
   @keep(path, StoredFile { bytes, etag })
 }
 
@@ -159,8 +171,9 @@ pub fn FakeStore.move(edit self, from: Str, to: Str) {
 
   for path in @files.keys().filter(other => is_at_or_below(other, from)) {
     var file = @files.swap_remove(path) else panic("it was just listed")
-    if not @keeps_etag_on_move { file.etag = @new_etag() }
-    @keep("{to}{path[from.size..]}", file)
+    moved = "{to}{path[from.size..]}"
+    if not @keeps_etag_on_move { file.etag = @new_etag(moved) }
+    @keep(moved, file)
   }
 }
 

@@ -861,6 +861,26 @@ test "so is one that comes during the run that renames the folder, whatever was 
   })
 }
 
+test "so is one that comes just after the run has renamed its file" {
+  (Peers.counts_each_path, Peers.keeps_etag_on_move) = (true, false)
+  with_synced("a=one", () => {
+    write_file("one/a", "two")
+    _ = synced("one")
+    expect Peers.files["a"].etag == `"2"`
+
+    by_hand(machine => machine.rename("one/a", "one/b"))
+    Peers.late_edit = ("b", 0)
+    _ = synced("one")
+    expect Peers.files["b"].etag == `"2"`
+
+    is_edited_here = each(false, true)
+    if is_edited_here { write_file("one/b", "mine") }
+    _ = synced("one")
+    expected = if is_edited_here { "b (conflict 2027-03-01)=mine b=theirs" } else { "b=theirs" }
+    expect contents("one") == expected and stored() == expected
+  })
+}
+
 test "if short ETags outlast a folder's rename, making sure of them only costs downloads" {
   Peers.has_hash_etags = false
   with_synced("d/a=1 d/b=2", () => {
