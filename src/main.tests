@@ -903,6 +903,42 @@ test "an edit that keeps the size is noticed, however soon or late it comes" {
   })
 }
 
+// ## Files that a run renames in the store
+
+// The user renames the file at `from`, or its folders, so that it's at `to`.
+table Renaming    | from: Str | to: Str {
+  file            | "a"       | "b"
+  to_new_folder   | "a"       | "d/a"
+  case_of_file    | "a"       | "A"
+  case_of_folder  | "d/a"     | "D/a"
+  case_of_folders | "d/e/a"   | "D/E/a"
+}
+
+fn Renaming.enact(self, text: Str) {
+  by_hand(machine => machine.remove_tree("one/{@from[..1]}"))
+  write_file("one/{@to}", text)
+}
+
+test "however and whenever an edit follows a run's rename, it isn't taken for the old version" {
+  set_time_limit(120s)
+  (Peers.counts_each_path, Peers.keeps_etag_on_move) = (true, false)
+  renaming = each(Renaming.all)
+  with_synced("{renaming.from}=one", () => {
+    // The edit will be the second version at the new path, as this is at the old one.
+    write_file("one/{renaming.from}", "two")
+    _ = synced("one")
+
+    renaming.enact(each("two", "mine"))
+    Peers.late_edit = (renaming.to, each(0..=3))
+    _ = sync_folder("one", "--max-delete 100")
+    if Peers.late_edit.take() is not none { Peers.put(renaming.to, "theirs") }
+
+    if each(none, "", "later") is some(text) { set_file(:local, renaming.to, text) }
+    _ = synced("one", "--max-delete 100")
+    expect read_file("one/{renaming.to}") == "theirs" and stored() == contents("one")
+  })
+}
+
 // ## Putting files back after a run that was cut off
 
 const thesis: List<Text> = List.filled_by(20, number => "thesis/{number.zero_pad(2)}")
