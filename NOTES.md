@@ -11,9 +11,6 @@
 - **Should deletions wait while something can't be read?** We say no. So a file that's renamed to a
   path that's skipped is deleted on the other side, and only comes back once that path can be read.
   Waiting would let one unreadable file hold up every deletion.
-- **Is a file unchanged if it has the same ETag just after a run renamed it?** We say yes. If a store
-  counts each path's versions, an edit in the instant between those two requests could get that ETag,
-  and be lost. The alternative is to download every renamed file from a store with short ETags.
 
 ## Rules that must always hold
 1. If I changed a file differently on the two sides, I get both versions, byte for byte.
@@ -28,6 +25,8 @@
 8. A file that I put back after a cut-off run is never deleted or overwritten because of what that
    run did, apart from the one limit that README.md gives.
 9. A change of mine that never reached the other side is never taken for synced.
+10. An edit that reaches the store at any moment after my run renamed its file is never lost, and
+    never taken for the old version.
 
 ## Other rules that a user would notice
 - A first sync merges the two sides, and deletes nothing.
@@ -56,9 +55,8 @@
 - If the sides give a name different new spellings, the store's wins, and two such folders merge.
   Accents that are only encoded differently count as a difference of case.
 - If the record has two spellings of one name, the files at both count as new.
-- A store's file whose ETag isn't in the record is downloaded, even if just to compare it. A file that
-  was renamed there is spared that only if its ETag is 32 or more hex digits, and no other file has it.
-  The same goes for the files in a folder that a run renamed there.
+- A store's file whose ETag isn't in the record is downloaded, even if just to compare it. If someone
+  else renamed it there, even a long ETag only spares it that if no other file has the same one.
 - If the store gives a file a new ETag when a run renames it, any further change to that file fails,
   and is left to the next run.
 - What can't be read, or has a name that isn't UTF-8, is left alone on both sides, and the run exits

@@ -51,6 +51,11 @@ spelling. So it counts if just one side has deleted or renamed it, or if either 
 files and folders don't count. Exactly the chosen share is allowed, and a run never stops if it
 deletes nothing or has `--max-delete 100`.
 
+**A rename can cost a download.** A file that's renamed in the store, or whose folder is, is
+downloaded once to compare, by that run or the next. That's so even if this computer renamed it,
+since an edit at the new path could get the ETag that it had at the old one. Only a file that keeps
+an ETag of 32 or more hex digits, such as a hash, is spared.
+
 ## If a run is cut off
 Run it again, and it finishes the job. Each deletion, upload, download or move that a run reported
 counts as synced, however the run ended. So what you do to that file afterwards, such as putting it

@@ -262,7 +262,11 @@ fn Progress.note_done(edit self, step: Step, version: Text?) {
   match step.action {
     :move(to) | :set_aside(to, _) => {
       is_folder = items[path].entry is :folder
-      items[path] = Item { ..items[path], version, former_etag: none }
+      if step.side is :remote {
+        items[path].former_etag = items[path].version else items[path].former_etag
+      }
+
+      items[path].version = version
       tree.move(edit items, path, to)
       if is_folder { tree.move_contents(edit items, path, to) }
       if is_folder and step.side is :remote { retire_etags(edit items, to) }
@@ -277,7 +281,7 @@ fn Progress.note_done(edit self, step: Step, version: Text?) {
 fn retire_etags(edit items: Map<Text, Item>, folder: Str) {
   for path in tree.contents(items, folder) {
     edit item = items[path]
-    if item.version is some(etag) and not store_survey.looks_like_hash(etag) {
+    if item.version is some(etag) and not store.looks_like_hash(etag) {
       item.former_etag = item.version.take()
     }
   }

@@ -919,6 +919,18 @@ fn Renaming.enact(self, text: Str) {
   write_file("one/{@to}", text)
 }
 
+test "a renamed file is downloaded once to compare, unless it keeps a long ETag" {
+  (Peers.has_hash_etags, Peers.keeps_etag_on_move) = (each(true, false), each(true, false))
+  renaming = each(Renaming.file, :to_new_folder, :case_of_file, :case_of_folder, :case_of_folders)
+  with_synced("{renaming.from}=1", () => {
+    renaming.enact("1")
+    lines = synced("one") + synced("one")
+    downloads = if Peers.has_hash_etags and Peers.keeps_etag_on_move { 0 } else { 1 }
+    expect count_starting(lines, "download {renaming.to} (only to compare)") == downloads
+    expect synced("one").is_empty() and Peers.count("GET") == downloads
+  })
+}
+
 test "however and whenever an edit follows a run's rename, it isn't taken for the old version" {
   set_time_limit(120s)
   (Peers.counts_each_path, Peers.keeps_etag_on_move) = (true, false)

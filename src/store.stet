@@ -125,10 +125,13 @@ fn Store.send_delete(self, url: Url, headers: [(Str, Str)]) {
   _ = require_status(@api.send(url, web.Request { method: "DELETE", headers }), [200, 204, 404])
 }
 
-// Renames the version `etag` of a file. Returns that ETag if the file still has it, since a store
-// may give it a new one, which couldn't be told from another computer's edit.
+// Renames the version `etag` of a file. Returns that ETag if it looks like a hash, and the file
+// still has it. At the new path, any other could stand for another computer's edit.
 pub fn Store.rename_file(self, from: Str, to: Str, etag: Str) -> Text? {
+  claim if succeeds and result is some(kept) { kept == etag and looks_like_hash(etag) }
+
   @rename(from, to, :file(etag))
+  if not looks_like_hash(etag) { return none }
   :response(response) = @api.send(file_url(to), web.Request { method: "HEAD" }) else return none
   current = multistatus.strong_etag(try response.header("etag"))
   if response.status == 200 and current == etag { current } else { none }
@@ -222,4 +225,10 @@ fn failure_of(outcome: web.SendResult) -> Failure {
     412 => :changed
     else => :refused(response.status)
   }
+}
+
+// Whether an ETag would stand for the same bytes at any path.
+pub fn looks_like_hash(etag: Str) -> Bool {
+  digits = etag.trim_chars("\"")
+  digits.size >= 32 and digits.bytes.all(byte => byte.to_digit(16) is not none)
 }

@@ -135,14 +135,8 @@ fn renamed_digests(files: [File], last: Record) -> Map<Text, Digest> {
   for path, synced in last.paths {
     (some(etag), some(digest)) = (synced.etag, synced.digest) else continue
     holders.increment(etag)
-    if looks_like_hash(etag) and not listed.has(path) { digests[etag] = digest }
+    if store.looks_like_hash(etag) and not listed.has(path) { digests[etag] = digest }
   }
 
   digests.filter((etag, _) => holders[etag] == 2)
-}
-
-// Whether an ETag would stand for the same bytes at any path.
-pub fn looks_like_hash(etag: Str) -> Bool {
-  digits = etag.trim_chars("\"")
-  digits.size >= 32 and digits.bytes.all(byte => byte.to_digit(16) is not none)
 }

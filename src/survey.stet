@@ -8,7 +8,8 @@ pub const own_folder = ".foldersync"
 
 // `version` is a mark that changes whenever a file does: its ETag in the store, or its stamp on the
 // disk. `download` names a copy of a store's file that's waiting in `own_folder`.
-// `former_etag` is from before this run renamed its folder, and the file may have another now.
+// `former_etag` is from before this run renamed the file or its folder, and it may have another
+// now.
 pub data Item {
   entry: Entry,
   version: Text? = none,
