@@ -951,6 +951,54 @@ test "however and whenever an edit follows a run's rename, it isn't taken for th
   })
 }
 
+test "a file that's renamed and edited is synced in one run, though it gets a new ETag" {
+  (Peers.has_hash_etags, Peers.keeps_etag_on_move) = (each(true, false), false)
+  with_synced("report.txt=1", () => {
+    remove_file("one/report.txt")
+    write_file("one/Report.txt", "mine")
+    expect sync_folder("one") == CommandResult {
+      stdout: """
+        move      report.txt -> Report.txt (in the store)
+        upload    Report.txt (edited)
+        download  Report.txt (only to compare)
+        1 uploaded, 0 downloaded, 1 moved, 0 deleted, 0 conflict copies.
+
+        """,
+    }
+
+    expect synced("one").is_empty() and stored() == "Report.txt=mine"
+  })
+}
+
+test "so are the files of a renamed folder" {
+  (Peers.has_hash_etags, Peers.keeps_etag_on_move) = (each(true, false), false)
+  with_synced("docs/a=1 docs/b=2 docs/c=3", () => {
+    by_hand(machine => machine.rename("one/docs", "one/Docs"))
+    write_file("one/Docs/a", "mine")
+    remove_file("one/Docs/b")
+    _ = synced("one")
+    expect stored() == "Docs/ Docs/a=mine Docs/c=3" and stored() == contents("one")
+  })
+}
+
+test "but if its bytes really change just after the move, they're left alone" {
+  (Peers.has_hash_etags, Peers.keeps_etag_on_move) = (each(true, false), each(true, false))
+  with_synced("report.txt=1", () => {
+    remove_file("one/report.txt")
+    write_file("one/Report.txt", "mine")
+    Peers.late_edit = ("Report.txt", each(0, 1))
+
+    outcome = sync_folder("one")
+    expect outcome.exit_code == 1 and stored() == "Report.txt=theirs"
+    expect outcome.stderr.lines()[0]
+      == "failed    upload Report.txt: it changed in the store during the run"
+
+    _ = synced("one")
+    expect stored() == "Report (conflict 2027-03-01).txt=mine Report.txt=theirs"
+    expect contents("one") == stored()
+  })
+}
+
 // ## Putting files back after a run that was cut off
 
 const thesis: List<Text> = List.filled_by(20, number => "thesis/{number.zero_pad(2)}")
