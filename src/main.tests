@@ -912,6 +912,8 @@ table Renaming    | from: Str | to: Str {
   case_of_file    | "a"       | "A"
   case_of_folder  | "d/a"     | "D/a"
   case_of_folders | "d/e/a"   | "D/E/a"
+  case_of_both    | "d/a"     | "D/A"
+  folder_and_file | "d/a"     | "D/b"
 }
 
 fn Renaming.enact(self, text: Str) {
@@ -996,6 +998,37 @@ test "but if its bytes really change just after the move, they're left alone" {
     _ = synced("one")
     expect stored() == "Report (conflict 2027-03-01).txt=mine Report.txt=theirs"
     expect contents("one") == stored()
+  })
+}
+
+type Sequel = nothing | edited_here | deleted_here | edited_there | joined_there
+
+test "whatever follows each kind of rename is done in the same run, on any store" {
+  set_time_limit(120s)
+  Peers.has_hash_etags = each(true, false)
+  renaming = each(Renaming.all)
+  with_synced("{renaming.from}=1 other=2", () => {
+    renaming.enact("1")
+    sequel = each(Sequel.all)
+    match sequel {
+      :nothing => {}
+      :edited_here => write_file("one/{renaming.to}", "edited")
+      :deleted_here => remove_file("one/{renaming.to}")
+      :edited_there => Peers.put(renaming.from, "edited")
+
+      // If its ETag shows the rename, this file is only downloaded once its new folder has moved.
+      :joined_there => {
+        Peers.move("other", "{renaming.from}2")
+        remove_file("one/other")
+      }
+    }
+
+    Peers.keeps_etag_on_move = each(true, false)
+    if each(false, true) { Peers.refusals["HEAD {renaming.to}"] = 405 }
+    _ = synced("one", "--max-delete 100")
+    expect stored() == contents("one") and is_stored("2")
+    expect is_stored("edited") == (sequel is :edited_here | :edited_there)
+    expect is_stored("1") == (sequel is :nothing | :joined_there)
   })
 }
 
@@ -1727,13 +1760,6 @@ fn Act.enact(self, computer: Computer, text: Str) {
   }
 }
 
-// A file that got a new ETag when the run renamed it can't be changed again until the next run.
-fn lost_its_etag(line: Str) -> Bool {
-  not Peers.keeps_etag_on_move
-    and line.ends_with("it changed in the store during the run")
-    and Peers.changes.any(change => change is :moved(_, to) and line.contains(" {to}"))
-}
-
 // Returns what the run printed.
 fn troubled_sync(computer: Computer, trouble: Trouble?) -> Text {
   if trouble is some(:killed) { return killed_sync(computer, operations: 250) }
@@ -1748,8 +1774,8 @@ fn troubled_sync(computer: Computer, trouble: Trouble?) -> Text {
   Peers.refusals.clear()
 
   is_stopped = outcome.stdout.contains("withheld")
-  is_unfinished = was_refused or outcome.stderr.lines().any(lost_its_etag)
-  expect outcome.exit_code == if is_stopped { 3 } else if is_unfinished { 1 } else { 0 }
+  expect outcome.exit_code == if is_stopped { 3 } else if was_refused { 1 } else { 0 }
+  expect not outcome.stderr.contains("it changed in the store")
   if outcome.exit_code == 0 { expect contents(computer.name) == stored() }
 
   lines = report_lines.read(outcome.stdout)
@@ -1803,10 +1829,12 @@ fn check_report(computer: Computer, trouble: Trouble?) {
 
 test "a run's lines are just the changes that the store logged, and those to the folder" (
   stints: [Stint; 8],
+  has_hash_etags: Bool,
   gives_etag_for_put: Bool,
   keeps_etag_on_move: Bool,
 ) {
   set_time_limit(120s)
+  Peers.has_hash_etags = has_hash_etags
   (Peers.gives_etag_for_put, Peers.keeps_etag_on_move) = (gives_etag_for_put, keeps_etag_on_move)
   with_synced("a=first b/a=second", () => {
     for number, stint in stints {
