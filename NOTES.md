@@ -27,6 +27,7 @@
 9. A change of mine that never reached the other side is never taken for synced.
 10. An edit that reaches the store at any moment after my run renamed its file is never lost, and
     never taken for the old version.
+11. A run never takes its own rename for someone else's change.
 
 ## Other rules that a user would notice
 - A first sync merges the two sides, and deletes nothing.
@@ -41,7 +42,7 @@
   then gets a `failed` line that says so, and may still count as under way.
 - An upload or a deletion whose run was cut off before reporting it gets no line later.
 - A download that's only to compare is listed under the name that it was fetched by, and before the
-  run's changes, unless one of those might have used it.
+  run's changes, unless one of those might have used it, or had it fetched.
 - Deletions on both sides count together toward the limit, and the default share is 50%.
 - Empty folders are synced, but don't count toward the deletion limit.
 - A rename is the same bytes gone from one path and new at another. So a file that's renamed and
@@ -57,8 +58,8 @@
 - If the record has two spellings of one name, the files at both count as new.
 - A store's file whose ETag isn't in the record is downloaded, even if just to compare it. If someone
   else renamed it there, even a long ETag only spares it that if no other file has the same one.
-- If the store gives a file a new ETag when a run renames it, any further change to that file fails,
-  and is left to the next run.
+- Before a run changes a file again that it has renamed in the store, or whose folder it has, it
+  downloads it to compare, unless it kept a long ETag. If the bytes have changed, that step fails.
 - What can't be read, or has a name that isn't UTF-8, is left alone on both sides, and the run exits
   with 1. A file that a program has open for writing isn't replaced or deleted until it's closed.
 - A name that differs only in case from something skipped, such as a link, is skipped and reported

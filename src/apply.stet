@@ -159,12 +159,15 @@ fn change_here(sides: Sides, progress: Progress, step: Step, edit used: Text?) -
 // Returns the name of a download of the store's file. The survey has made most of them already.
 fn fetch(sides: Sides, remote: Survey, path: Str, digest: Digest) -> Text {
   if remote.items.get(path)?.download is some(name) { return name }
-  download_version(sides, path, etag_of(remote, path, digest), digest)
+  download_version(sides, remote, path, current_etag(sides, remote, path, digest), digest)
 }
 
 // Returns the download's name. It fails unless the store has those bytes under that ETag.
-fn download_version(sides: Sides, path: Str, etag: Str, digest: Digest) -> Text {
-  name = store_survey.download_name(sides.store, path, etag)
+fn download_version(sides: Sides, remote: Survey, path: Str, etag: Str, digest: Digest) -> Text {
+  var name = store_survey.download_name(sides.store, path, etag)
+
+  // A download from before a rename is of whichever file had the path then, so it can't be reused.
+  while remote.items[path].version != etag and sides.folder.has_download(name) { name += "+" }
   received =
     sides.folder.receive(Download { name, path }, add => sides.store.download(path, etag, add))
   if received != digest { fail store.Failure.changed }
@@ -200,18 +203,19 @@ fn upload(sides: Sides, remote: Survey, path: Str, transfer: Transfer) -> Text? 
   sides.store.upload(path, replacing, size, (edit offset) => source.next(edit offset))
 }
 
-// The ETag that a change can rely on. A former one may stand for another computer's edit by now.
+// The ETag that a change can rely on. It fails if a renamed file no longer has those bytes.
 fn confirmed_etag(sides: Sides, remote: Survey, path: Str, digest: Digest) -> Text {
-  etag = etag_of(remote, path, digest)
-  if remote.items[path].version is none { _ = download_version(sides, path, etag, digest) }
+  etag = current_etag(sides, remote, path, digest)
+  if remote.items[path].version != etag { _ = download_version(sides, remote, path, etag, digest) }
   etag
 }
 
-// The ETag under which the store last had that version. A rename may have changed it.
-fn etag_of(remote: Survey, path: Str, digest: Digest) -> Text {
+// After a rename the store has to be asked, and its answer may stand for another computer's edit.
+fn current_etag(sides: Sides, remote: Survey, path: Str, digest: Digest) -> Text {
   item = remote.items.get(path) else fail store.Failure.changed
   if item.entry != :file(digest) { fail store.Failure.changed }
-  (item.version else item.former_etag) else fail store.Failure.changed
+  if item.version is some(etag) and not item.may_be_stale { return etag }
+  (sides.store.current_etag(path) else item.version) else fail store.Failure.changed
 }
 
 fn Progress.survey(self, side: Side) -> edit Survey {
@@ -262,11 +266,7 @@ fn Progress.note_done(edit self, step: Step, version: Text?) {
   match step.action {
     :move(to) | :set_aside(to, _) => {
       is_folder = items[path].entry is :folder
-      if step.side is :remote {
-        items[path].former_etag = items[path].version else items[path].former_etag
-      }
-
-      items[path].version = version
+      items[path] = Item { ..items[path], version, may_be_stale: false }
       tree.move(edit items, path, to)
       if is_folder { tree.move_contents(edit items, path, to) }
       if is_folder and step.side is :remote { retire_etags(edit items, to) }
@@ -277,12 +277,11 @@ fn Progress.note_done(edit self, step: Step, version: Text?) {
   }
 }
 
-// Keeps the short ETags of a renamed folder's files out of the record, since they may be stale.
+// A renamed folder's files may have new ETags, and a short one may come to stand for other bytes.
 fn retire_etags(edit items: Map<Text, Item>, folder: Str) {
   for path in tree.contents(items, folder) {
     edit item = items[path]
-    if item.version is some(etag) and not store.looks_like_hash(etag) {
-      item.former_etag = item.version.take()
-    }
+    item.may_be_stale = true
+    if item.version is some(etag) and not store.looks_like_hash(etag) { item.version = none }
   }
 }

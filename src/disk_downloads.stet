@@ -30,6 +30,8 @@ pub fn LocalFolder.receive<E>(
   @digest(file)
 }
 
+pub fn LocalFolder.has_download(self, name: Str) -> Bool { @root.exists("{incoming}/{name}") }
+
 pub fn LocalFolder.mark_reported(self, name: Str) { @log_download(:reported(name)) }
 
 // A file that was fetched twice is listed twice.

@@ -1001,6 +1001,26 @@ test "but if its bytes really change just after the move, they're left alone" {
   })
 }
 
+test "a renamed file isn't taken for the one that had its new path and its ETag before" {
+  Peers.has_hash_etags = false
+  with_synced("a=1", () => {
+    Renaming.case_of_file.enact("mine")
+    Peers.put("A", "theirs")
+    Peers.files["A"].etag = Peers.files["a"].etag
+    _ = synced("one")
+    expect stored() == "A (conflict 2027-03-01)=theirs A=mine" and stored() == contents("one")
+  })
+}
+
+test "a further change to a file that keeps a long ETag costs no download" {
+  renaming = each(Renaming.all)
+  with_synced("{renaming.from}=1 other=2", () => {
+    renaming.enact(each("1", "edited"))
+    _ = synced("one")
+    expect synced("one").is_empty() and Peers.count("GET") == 0
+  })
+}
+
 type Sequel = nothing | edited_here | deleted_here | edited_there | joined_there
 
 test "whatever follows each kind of rename is done in the same run, on any store" {

@@ -5,6 +5,7 @@ import system
 import web
 import ./multistatus { Member }
 import ./naming
+import ./tree
 
 // `url` ends in a slash, and `href` is its path.
 pub type Store { api: web.Client, pub readonly url: Text, href: Text }
@@ -131,10 +132,18 @@ pub fn Store.rename_file(self, from: Str, to: Str, etag: Str) -> Text? {
   claim if succeeds and result is some(kept) { kept == etag and looks_like_hash(etag) }
 
   @rename(from, to, :file(etag))
-  if not looks_like_hash(etag) { return none }
-  :response(response) = @api.send(file_url(to), web.Request { method: "HEAD" }) else return none
-  current = multistatus.strong_etag(try response.header("etag"))
-  if response.status == 200 and current == etag { current } else { none }
+  if looks_like_hash(etag) and @head_etag(to) == etag { etag } else { none }
+}
+
+// Returns none if there's no such file. A store that won't tell by HEAD still has to in a listing.
+pub fn Store.current_etag(self, path: Str) -> Text? {
+  @head_etag(path)
+    else @list(tree.parent(path)).first_where(member => member.name == tree.name(path))?.etag
+}
+
+fn Store.head_etag(self, path: Str) -> Text? {
+  :response(response) = @api.send(file_url(path), web.Request { method: "HEAD" }) else return none
+  if response.status == 200 { multistatus.strong_etag(try response.header("etag")) } else { none }
 }
 
 pub fn Store.rename_folder(self, from: Str, to: Str) { @rename(from, to, :folder) }

@@ -8,13 +8,12 @@ pub const own_folder = ".foldersync"
 
 // `version` is a mark that changes whenever a file does: its ETag in the store, or its stamp on the
 // disk. `download` names a copy of a store's file that's waiting in `own_folder`.
-// `former_etag` is from before this run renamed the file or its folder, and it may have another
-// now.
+// `may_be_stale` says that this run has renamed its folder in the store, which may change its ETag.
 pub data Item {
   entry: Entry,
   version: Text? = none,
   download: Text? = none,
-  former_etag: Text? = none,
+  may_be_stale: Bool = false,
 }
 
 // `is_failure` is false for what's never synced, such as a link.
