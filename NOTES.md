@@ -1,16 +1,10 @@
 # Notes
 
 ## Open questions
-- **Which protocol does the file store speak?** The spec only says HTTP. We chose WebDAV, since
-  it's the standard one, and the files stay ordinary files that other programs can open.
-- **May a run that stops at the deletion limit settle the changes that were under way?** We say no,
-  since it must change nothing. It plans by the same rule, but the next run looks again.
-- **Is the limit that README.md gives for a cut-off run acceptable?** If a run is killed just after
-  the store deletes a file, and the other computer puts it back, it's then deleted on both. The
-  alternative is to keep such a file, which would also undo some deletions that were only cut off.
-- **Should deletions wait while something can't be read?** We say no. So a file that's renamed to a
-  path that's skipped is deleted on the other side, and only comes back once that path can be read.
-  Waiting would let one unreadable file hold up every deletion.
+- **May a store give one path the same ETag twice, for different bytes?** We say no, as HTTP does, so
+  one that counts versions has to go on counting when a file comes back to a path. If it starts
+  again, an edit can be missed after a file is deleted and made anew, or after a refused change of
+  case takes it back to its old name. The alternative is to download every file on every run.
 
 ## Rules that must always hold
 1. If I changed a file differently on the two sides, I get both versions, byte for byte.
@@ -30,12 +24,15 @@
 11. A run never takes its own rename for someone else's change.
 
 ## Other rules that a user would notice
+- The store speaks WebDAV.
 - A first sync merges the two sides, and deletes nothing.
 - A folder syncs with one store. Another URL, or a damaged record, is refused until the record is
   removed. A first sync has a record as soon as it starts to change things.
 - A second run on the same folder is refused while the first is going.
 - After a run that doesn't finish, the next may make a conflict copy, or bring back a deleted file,
   that wasn't strictly needed, as when both sides had changed the case of its folder.
+- A change that was under way is made again if the next run finds the old version on that side. This
+  is the limit that README.md gives for a cut-off run, and it's acceptable.
 - A change that the store refuses with a 4xx, or that meets a new save here, wasn't made. One that
   fails in any other way counts as under way, and stays so while its path can't be read.
 - A run that can't write down its progress stops, and exits with 1. A change that it had made by
@@ -44,14 +41,17 @@
 - A download that's only to compare is listed under the name that it was fetched by, and before the
   run's changes, unless one of those might have used it, or had it fetched.
 - Deletions on both sides count together toward the limit, and the default share is 50%.
+- A run that stops at the limit settles nothing, not even the changes that were under way.
+- Deletions don't wait while something can't be read.
 - Empty folders are synced, but don't count toward the deletion limit.
 - A rename is the same bytes gone from one path and new at another. So a file that's renamed and
   edited on one side is a deletion and an addition, and counts toward the limit. So does a rename to
   a name that the other side has in use.
 - A rename beats a deletion. If the sides renamed a file differently, both names are kept.
 - An edit doesn't follow the rename of an empty file, or of one whose bytes several new or missing
-  files share, or to a name that is or has a conflict copy, or whose last change was left in doubt.
-  It stays at the old name.
+  files share. Nor does it follow to a name that is a conflict copy, that has one on the side with
+  the edit, or whose last change was left in doubt. It stays at the old name. A copy that's only on
+  the side that renamed the file doesn't hold the edit back.
 - A folder's rename moves each file in it. A file that the other side added stays in the old folder.
 - If the sides give a name different new spellings, the store's wins, and two such folders merge.
   Accents that are only encoded differently count as a difference of case.

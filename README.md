@@ -10,8 +10,8 @@ ways. It prints a line for each transfer and every conflict copy.
 
 Both folders have to exist. To sign in, set `FOLDERSYNC_TOKEN`, or `FOLDERSYNC_USER` and
 `FOLDERSYNC_PASSWORD`, which are only sent over https or to this machine. The record is kept in
-`FOLDER/.foldersync`. The store has to give strong ETags, honor `If-Match` and `If-None-Match`, and
-keep an upload only if it arrives whole.
+`FOLDER/.foldersync`. The store has to give strong ETags, which it never reuses for other bytes at
+the same path, honor `If-Match` and `If-None-Match`, and keep an upload only if it arrives whole.
 
 ## Try it
 This uses the small store from the tests, and two folders in place of two computers.
@@ -37,6 +37,7 @@ The last run prints this, with today's date, and the two transfers in either ord
 | Both sides changed a file differently | The store's version keeps the name, and this computer's becomes a conflict copy. Both go to both sides |
 | One side edited a file, and the other deleted it | The edit is kept |
 | A file was renamed | The other side renames it too, and an edit that it made there goes along |
+| A file was renamed to a path that's skipped, such as one that can't be read | That looks like a deletion, so the other side deletes it, and it counts toward `--max-delete`. It comes back, under its new name, once that path can be read |
 | A file was added in a folder that the other side deleted | The folder stays, with just what's new in it |
 | Two names differ only in case | They count as one name. A change of case is a rename, and a second file of that name becomes a conflict copy |
 | A file and a folder want one name | The file becomes a conflict copy |
@@ -137,6 +138,8 @@ kill in the instant that a line is printed, may lose or repeat that line.
   gets one line, by random histories.
 - That the files at a path left in doubt survive, that a file which a link holds up is reported, and
   that a short ETag is only recorded for the path and the bytes that the store gave it to.
+- That an edit which reaches the store just after a run's rename survives, and that any further
+  change to a renamed file is made in the same run, for each kind of rename and several of store.
 - WebDAV, against this project's own two stores and no other server. The largest run was 50,000
   files and one of 3 GB, where no sync took over 150 MB. Renaming them all in the store took 100 s,
-  and no other sync took over 40 s.
+  and no other sync took over 50 s.

@@ -599,6 +599,19 @@ test "wherever a link is, each file reaches the other side or is reported as ski
   })
 }
 
+test "a file that's renamed to a skipped path is deleted, and comes back once that can be read" {
+  Peers.has_hash_etags = false
+  with_synced("a=1 b=2", () => {
+    Peers.move("a", "locked")
+    Peers.refusals["GET locked"] = 403
+    expect sync_folder("one", "--max-delete 49").exit_code == 3
+    expect sync_folder("one").exit_code == 1 and contents("one") == "b=2"
+
+    Peers.refusals.clear()
+    expect synced("one") == ["download locked (added)"]
+  })
+}
+
 // ## Changes during a run
 
 // Syncs both computers until they have everything.

@@ -104,6 +104,17 @@ test "an edit doesn't go along to either version of a conflict" {
   expect (plan + later).all(step => step.action is :write(Transfer { replaces: none, .. }))
 }
 
+test "a conflict copy only holds an edit back if it's on the side with the edit" {
+  var renamed = tree_of("a=1"), edited = tree_of("b=2")
+  is_with_edit = each(true, false)
+  edit holder = if is_with_edit { edited } else { renamed }
+  holder["a (conflict S)"] = :file("3")
+
+  (local, remote) = each((renamed, edited), (edited, renamed))
+  plan = steps(tree_of("b=1"), local, remote, "T")
+  expect plan.any(step => step.action == :move("a")) == not is_with_edit
+}
+
 test "a rename beats a deletion, and two renames keep both names" {
   expect planned("a=1", "b=1", "") == "remote write b"
   expect planned("a=1", "b=1", "c=1") == "remote write b, local write c"
