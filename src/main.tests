@@ -1808,8 +1808,13 @@ fn troubled_sync(computer: Computer, trouble: Trouble?) -> Text {
 
   is_stopped = outcome.stdout.contains("withheld")
   expect outcome.exit_code == if is_stopped { 3 } else if was_refused { 1 } else { 0 }
-  expect not outcome.stderr.contains("it changed in the store")
   if outcome.exit_code == 0 { expect contents(computer.name) == stored() }
+
+  // Nobody else is writing, so this is only said of a folder that a refusal has left a file in.
+  for line in outcome.stderr.lines() {
+    failure = line.strip_suffix(": it changed in the store during the run") else continue
+    expect was_refused and Peers.folders.any(folder => failure == "failed    delete {folder}")
+  }
 
   lines = report_lines.read(outcome.stdout)
   if is_stopped {
