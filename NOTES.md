@@ -1,10 +1,11 @@
 # Notes
 
 ## Open questions
-- **May a store give one path the same ETag twice, for different bytes?** We say no, as HTTP does, so
-  one that counts versions has to go on counting when a file comes back to a path. If it starts
-  again, an edit can be missed after a file is deleted and made anew, or after a refused change of
-  case takes it back to its old name. The alternative is to download every file on every run.
+- **Should a conflict copy be synced if a list ignores its name,** as `*conflict*` does? We say no: it's
+  made and reported, and stays on its own side. So both versions survive, but only one is shared.
+- **What if a folder has to become a conflict copy, but holds something ignored?** That happens when
+  one side has both `docs` and `Docs`. Only a change of case may move what's ignored, so we skip and
+  report every spelling of that name, with exit 1, until you rename one.
 
 ## Rules that must always hold
 1. If I changed a file differently on the two sides, I get both versions, byte for byte.
@@ -13,7 +14,8 @@
    changes nothing.
 4. Nothing that I wrote since the last sync is lost, even if I save it during a run, my other
    computer syncs at the same time, or the run is cut off.
-5. After a run that succeeds, both sides are the same, apart from what it told me that it skipped.
+5. After a run that succeeds, both sides are the same, apart from what it told me that it skipped,
+   what's ignored, and the folders that stay to hold those.
 6. I'm told of each transfer and every conflict copy. Each finished download gets exactly one line.
 7. Nothing that the store says can touch a file outside my folder.
 8. A file that I put back after a cut-off run is never deleted or overwritten because of what that
@@ -22,9 +24,14 @@
 10. An edit that reaches the store at any moment after my run renamed its file is never lost, and
     never taken for the old version.
 11. A run never takes its own rename for someone else's change.
+12. What's ignored is never uploaded, downloaded, overwritten or deleted, on either side, even with
+    its folder. Only a folder's change of case moves it.
+13. Adding or removing a pattern never, by itself, deletes or overwrites any file but a list.
+14. A run obeys every list that either side has at its start. If it can't use one, it changes nothing.
 
 ## Other rules that a user would notice
-- The store speaks WebDAV.
+- The store speaks WebDAV, and may not reuse a path's ETag for other bytes, even after the file has
+  been deleted or renamed.
 - A first sync merges the two sides, and deletes nothing.
 - A folder syncs with one store. Another URL, or a damaged record, is refused until the record is
   removed. A first sync has a record as soon as it starts to change things.
@@ -73,3 +80,21 @@
 - A run that's cut off, or can't finish or undo a step, may leave "foldersync is renaming" or
   "foldersync is removing" in a name. It's synced like any other, except that an empty folder of the
   second kind is removed.
+- A list's name may be in any case. A conflict copy of one is its name followed by nothing but
+  ` (conflict …)`, once or more.
+- The store's list is downloaded unless the record shows it to be the same as a list here. So a run
+  that passes on an edit or a deletion of a list downloads the old one, "only to compare".
+- `a/**` matches `a` itself, so no exception reaches into it. `a/*` leaves room for one. A letter and
+  its accent are one character, so `cafe*` doesn't match `café`.
+- A link is never a folder, so `build/` doesn't ignore a link named `build`.
+- Patterns see a name without any "foldersync is renaming" or "foldersync is removing" in it, so what
+  was ignored in such a folder stays ignored.
+- Paths that differ only in case are shared too, so a file `Build` beside an ignored `build/` is
+  skipped. Like anything skipped, it stays on record.
+- A computer only forgets what's ignored in a run that goes ahead. A pattern that it never saw, or saw
+  only in runs that stopped at the limit or couldn't look at the store, leaves no trace there.
+- An edit doesn't follow a rename to a file that was there, ignored, at the last run.
+- A folder that stayed to hold something ignored goes once that's gone. If the other side put a file
+  in its place, the file becomes a conflict copy. A new folder in it is an addition, as ever.
+- The `ignored` lines tell how the run left things, so they have a folder's new spelling, and a new
+  conflict copy that's ignored. A run that prints no summary doesn't print them.
