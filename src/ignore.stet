@@ -1,0 +1,47 @@
+// Which paths the lists leave out. Nothing here touches a file or the network.
+import unicode
+import ./naming
+import ./pattern { Kind, Pattern }
+import ./tree
+
+const list_name = ".foldersyncignore"
+
+// Whether a path is the list, a conflict copy of it, or a copy of such a copy.
+pub fn is_list(path: Str) -> Bool {
+  if path.has('/') { return false }
+  key = naming.key(path)
+  pieces = key.split_text(" (conflict ").list()
+  pieces[0] == list_name and pieces[1..].all(label => label.cut(')').1 == "")
+}
+
+// The patterns of each list that a run obeys.
+pub data Rules { lists: List<List<Pattern>> = [] }
+
+pub data BadList { why: Text }
+
+pub fn Rules.add_list(edit self, bytes: [u8]) {
+  var patterns = List<Pattern>()
+  for index, raw in (bytes.strip_prefix("\u{feff}") else bytes).split('\n').list() {
+    place = "line {index + 1}"
+    line = unicode.trim(raw.utf8() else fail BadList { why: "{place}: it isn't UTF-8" })
+    if line.is_empty() or line.starts_with("#") { continue }
+    parsed = pattern.parse(line) catch flaw { fail BadList { why: "{place}: {flaw.message}" } }
+    patterns.push(parsed)
+  }
+
+  @lists.push(patterns)
+}
+
+pub fn Rules.ignores(self, path: Str, kind: Kind) -> Bool {
+  @ignores_itself(path, kind)
+    or tree.ancestors(path).any(folder => @ignores_itself(folder, :folder))
+}
+
+// Leaves the folders above the path out of account, which is enough for a walk from the top.
+pub fn Rules.ignores_itself(self, path: Str, kind: Kind) -> Bool {
+  if @lists.is_empty() or is_list(path) { return false }
+  names = pattern.names_in(path)
+  @lists.any(list => {
+    list.last_where(line => line.matches(names, kind)) is some(last) and not last.is_exception
+  })
+}
