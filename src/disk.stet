@@ -34,6 +34,11 @@ fn LocalFolder.read_log<E>(self, path: Str, id: Str, handle: fn([u8]) fails E) f
   file.each_line(line => if log_lines.unseal(id, line) is some(text) { handle(text) })
 }
 
+pub fn LocalFolder.top_names(self) -> List<Text> { @root.list_names("") }
+
+// Fails for anything but a regular file.
+pub fn LocalFolder.read(self, path: Str) -> List<u8> { @root.read(path) }
+
 // A file is only read if `known` has no digest for its path and stamp.
 pub fn LocalFolder.survey(self, known: fn(Str, Str) -> Digest?) -> Survey {
   var found = Survey {}

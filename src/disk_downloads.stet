@@ -32,6 +32,8 @@ pub fn LocalFolder.receive<E>(
 
 pub fn LocalFolder.has_download(self, name: Str) -> Bool { @root.exists("{incoming}/{name}") }
 
+pub fn LocalFolder.read_download(self, name: Str) -> List<u8> { @root.read("{incoming}/{name}") }
+
 pub fn LocalFolder.mark_reported(self, name: Str) { @log_download(:reported(name)) }
 
 // A file that was fetched twice is listed twice.

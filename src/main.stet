@@ -9,7 +9,9 @@ import settings
 import system
 import web
 import ./disk
+import ./lists
 import ./record { Record }
+import ./report
 import ./store { Store }
 import ./sync
 import ./verdict
@@ -56,6 +58,14 @@ data Stop { exit: Exit, message: Text }
 
 fn cannot_start(message: Str) -> Stop { Stop { exit: :cannot_start, message } }
 
+fn cannot_use(list: lists.Unusable) -> Stop {
+  Stop {
+    exit: if list.side is :local { :cannot_start } else { :unfinished },
+    message: "nothing was changed, because the list {list.path} ({report.place_of(list.side)}) "
+      + "can't be used: {list.why}",
+  }
+}
+
 fn connect(address: cli.Setting) -> Store {
   url = settings.parse_url(address.setting())
     else fail cannot_start("the URL has to be http or https, with no user name, space or #")
@@ -100,6 +110,7 @@ fn run(options: Options) {
       io.Error(cause) => "{cause}"
       store.Failure(:missing) => "the store has no folder at {remote.url}"
       store.Failure(failure) => failure.message()
+      lists.Unusable(list) => fail cannot_use(list)
     }
 
     fail Stop { exit: :unfinished, message }

@@ -54,7 +54,7 @@ pub fn compared(path: Str) -> Text { line("download", "{path} (only to compare)"
 
 fn line(label: Str, text: Str) -> Text { "{label.pad_end(9)} {printf.replace_control_chars(text)}" }
 
-table place_of(side: Side) -> Str {
+pub table place_of(side: Side) -> Str {
   :local  => "here"
   :remote => "in the store"
 }

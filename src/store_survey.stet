@@ -6,30 +6,36 @@ import io
 import sha256
 import tasks
 import ./disk { Download, LocalFolder }
+import ./ignore
 import ./multistatus { Member }
 import ./record { Record }
 import ./store { Store }
 import ./survey { Item, Survey }
 import ./tree { Digest }
 
-data File { path: Text, etag: Text, size: Int }
+pub data File { path: Text, etag: Text, size: Int }
 
 type Listing = listed(List<Member>) | unlisted(why: Text)
-type Fetch = fetched(Item) | unfetched(why: Text)
+pub type Fetch = fetched(Item) | unfetched(why: Text)
 
-// It fails if the top folder can't be listed, or the store stops answering. Anything else that
+// `top` is the listing of the top folder. It fails if the store stops answering. Anything else that
 // can't be read is skipped, and so is what's at the paths in `left_out`.
 pub fn take_survey(
   remote: Store,
   folder: LocalFolder,
   last: Record,
+  top: [Member],
   left_out: Set<Text>,
 ) -> Survey {
   var found = Survey {}, unknown = List<File>()
-  files = list_files(remote, left_out, edit found)
+  files = list_files(remote, top, left_out, edit found)
   renamed = renamed_digests(files, last)
   for file in files {
-    if (last.digest_by_etag(file.path, file.etag) else renamed.get(file.etag)) is some(digest) {
+    // A list may have been downloaded to be obeyed. Fetching it just finds that copy.
+    is_here =
+      ignore.is_list(file.path) and folder.has_download(download_name(remote, file.path, file.etag))
+    known = last.digest_by_etag(file.path, file.etag) else renamed.get(file.etag)
+    if known is some(digest) and not is_here {
       found.items[file.path] = Item { entry: :file(digest), version: file.etag }
     } else {
       unknown.push(file)
@@ -49,11 +55,14 @@ pub fn take_survey(
 
 // Goes down a level at a time, since many stores refuse to list a whole tree. It adds everything
 // but the files that it returns to `found`.
-fn list_files(remote: Store, left_out: Set<Text>, edit found: Survey) -> List<File> {
+fn list_files(remote: Store, top: [Member], left_out: Set<Text>, edit found: Survey) -> List<File> {
   var files = List<File>(), folders: List<Text> = [""]
   while not folders.is_empty() {
     level = replace(edit folders, [])
-    listings = tasks.map(level, max_tasks: store.max_calls, folder => list(remote, folder))
+    listings = tasks.map(level, max_tasks: store.max_calls, folder => {
+      if folder.is_empty() { Listing.listed(top) } else { list(remote, folder) }
+    })
+
     for index, folder in level {
       members = match listings[index] {
         :listed(members) => members
@@ -85,14 +94,15 @@ fn list_files(remote: Store, left_out: Set<Text>, edit found: Survey) -> List<Fi
 
 fn list(remote: Store, folder: Str) -> Listing {
   members = remote.list(folder) catch failure {
-    if folder.is_empty() or remote.is_down(failure) { fail failure }
+    if remote.is_down(failure) { fail failure }
     return :unlisted(failure.message())
   }
 
   :listed(members)
 }
 
-fn fetch(remote: Store, folder: LocalFolder, file: File) -> Fetch {
+// It fails if the store has stopped answering.
+pub fn fetch(remote: Store, folder: LocalFolder, file: File) -> Fetch {
   name = download_name(remote, file.path, file.etag)
   digest = folder.receive(Download { name, path: file.path }, add => {
     var received = 0

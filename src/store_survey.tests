@@ -26,12 +26,8 @@ fn surveyed(replies: [(Str, web.SendResult)], recorded: [(Str, Str)] = []) -> Su
   paths = Map.of(recorded, ((path, etag)) => (copy path, Synced { digest: "known", etag }))
   by_url = Map.of(replies, ((path, reply)) => ("https://store.example{path}", copy reply))
   with Http = web.FakeHttp { by_url } {
-    take_survey(
-      store.at("https://store.example/", none),
-      folder,
-      Record { store: "", paths },
-      Set(),
-    )
+    remote = store.at("https://store.example/", none)
+    take_survey(remote, folder, Record { store: "", paths }, remote.list(""), Set())
   }
 }
 

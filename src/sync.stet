@@ -3,6 +3,7 @@ import io
 import time
 import ./apply { Progress, Sides }
 import ./disk { LocalFolder }
+import ./lists
 import ./plan { Step }
 import ./record { Record }
 import ./report
@@ -33,9 +34,16 @@ pub fn run(folder: LocalFolder, remote_store: Store, last: Record, max_delete: P
 
   claim if succeeds and result is not :stopped(_, _) { carry_out called }
 
+  var obeyed = lists.read_local(folder)
   folder.make_own_folders()
+  top = remote_store.list("")
+  obeyed.add_stored(remote_store, folder, last, top) catch unusable {
+    if not unusable.is_outage { discard_downloads(folder) }
+    fail unusable
+  }
+
   var local = folder.survey((path, stamp) => last.digest_by_stamp(path, stamp))
-  var remote = store_survey.take_survey(remote_store, folder, last, local.skipped_paths())
+  var remote = store_survey.take_survey(remote_store, folder, last, top, local.skipped_paths())
   skipped = local.skipped_paths().union(remote.skipped_paths())
   local.skip_twins(skipped)
   remote.skip_twins(skipped)

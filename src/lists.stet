@@ -1,0 +1,66 @@
+// Gathers the lists that a run obeys: all that either side has at its start.
+import codec
+import sha256
+import ./disk { LocalFolder }
+import ./ignore { Rules }
+import ./multistatus { Member }
+import ./record { Record }
+import ./store { Store }
+import ./store_survey
+import ./tree { Digest, Side }
+
+// `is_outage` says that the store has stopped answering altogether.
+pub data Unusable { side: Side, path: Text, why: Text, is_outage: Bool = false }
+
+// `digests` has those of the files that `rules` was read from.
+pub type Lists { pub readonly rules: Rules = Rules {}, digests: Set<Digest> = Set() }
+
+pub fn read_local(folder: LocalFolder) -> Lists {
+  var lists = Lists {}
+  for path in folder.top_names().filter(name => ignore.is_list(name)) {
+    bytes = folder.read(path) catch e { fail Unusable { side: :local, path, why: disk.reason(e) } }
+    lists.add(:local, path, bytes)
+  }
+
+  lists
+}
+
+// `top` is the listing of the store's top folder. A list that's known to have the same bytes as
+// another isn't downloaded.
+pub fn Lists.add_stored(
+  edit self,
+  remote: Store,
+  folder: LocalFolder,
+  last: Record,
+  top: [Member],
+) {
+  for member in top.filter(member => ignore.is_list(member.name)) {
+    path = member.name
+    (:file, some(etag), some(size)) = (member.kind, member.etag, member.size) else fail Unusable {
+      side: :remote,
+      path,
+      why: "it isn't a file with a size and a strong ETag",
+    }
+
+    if last.digest_by_etag(path, etag) is some(digest) and @digests.has(digest) { continue }
+    @add(:remote, path, download(remote, folder, store_survey.File { path, etag, size }))
+  }
+}
+
+fn Lists.add(edit self, side: Side, path: Str, bytes: [u8]) {
+  @rules.add_list(bytes) catch bad { fail Unusable { side, path, why: bad.why } }
+  @digests.add(codec.hex(sha256.sha256(bytes)))
+}
+
+// The download stays, for the survey to find.
+fn download(remote: Store, folder: LocalFolder, file: store_survey.File) -> List<u8> {
+  path = file.path
+  fetch = store_survey.fetch(remote, folder, file) catch failure {
+    fail Unusable { side: :remote, path, why: failure.message(), is_outage: true }
+  }
+
+  if fetch is :unfetched(why) { fail Unusable { side: :remote, path, why } }
+  folder.read_download(store_survey.download_name(remote, path, file.etag)) catch e {
+    fail Unusable { side: :remote, path, why: disk.reason(e) }
+  }
+}
