@@ -9,8 +9,10 @@ import io
 import json { Json }
 import sha256 { Sha256 }
 import ./change { Event }
+import ./ignore { Rules }
 import ./log_lines
 import ./naming
+import ./pattern { Kind }
 import ./record { Record }
 import ./survey { Item, Survey }
 import ./tree { Digest, Tree }
@@ -40,16 +42,21 @@ pub fn LocalFolder.top_names(self) -> List<Text> { @root.list_names("") }
 pub fn LocalFolder.read(self, path: Str) -> List<u8> { @root.read(path) }
 
 // A file is only read if `known` has no digest for its path and stamp.
-pub fn LocalFolder.survey(self, known: fn(Str, Str) -> Digest?) -> Survey {
+pub fn LocalFolder.survey(self, rules: Rules, known: fn(Str, Str) -> Digest?) -> Survey {
   var found = Survey {}
-  entries = @root.walk("", path => survey.can_sync_name(path), on_failure: (path, e) => {
-    if path.is_empty() { fail e }
-    found.skip(path, reason(e))
-  })
+  entries = @root.walk(
+    "",
+    path => survey.can_sync_name(path) and not rules.ignores_itself(path, :folder),
+    on_failure: (path, e) => {
+      if path.is_empty() { fail e }
+      found.skip(path, reason(e))
+    },
+  )
 
   for entry in entries {
     path = entry.name
-    if found.items.has(path) or found.skip_by_name(path) { continue }
+    kind: Kind = if entry.stat.kind is :folder { :folder } else { :file }
+    if found.items.has(path) or found.skip_by_name(path, kind, rules) { continue }
     match entry.stat.kind {
       :folder => found.items[path] = Item { entry: :folder }
       :file => {

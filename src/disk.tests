@@ -20,7 +20,7 @@ test "a survey has files and folders, and skips links and what it can't read" {
   file_details.chmod("top/locked", 0)
   file_details.chmod("top/d/b", 0)
 
-  found = folder.survey((_, _) => none)
+  found = folder.survey(Rules {}, (_, _) => none)
   expect found.tree() == Map.of_pairs([
     ("a", :file(digest_of("one"))),
     ("d", :folder),
@@ -35,11 +35,12 @@ test "a survey has files and folders, and skips links and what it can't read" {
 
 test "a stamp stands for a file's bytes only once the file has been left alone for a while" {
   folder = folder_with([("a", "one")])
-  expect folder.survey((_, _) => none).items["a"].version is none
+  expect folder.survey(Rules {}, (_, _) => none).items["a"].version is none
 
   _ = tasks.sleep(3s)
-  stamp = folder.survey((_, _) => none).items["a"].version else panic("it has no stamp")
-  found = folder.survey((_, current) => if current == stamp { some("known") } else { none })
+  stamp = folder.survey(Rules {}, (_, _) => none).items["a"].version else panic("it has no stamp")
+  found =
+    folder.survey(Rules {}, (_, current) => if current == stamp { some("known") } else { none })
   expect found.items["a"].entry == :file("known")
 }
 

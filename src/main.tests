@@ -83,11 +83,7 @@ fn expect_everywhere(expected: Str) {
 fn with_synced(files: Str, story: fn()) {
   scenarios.run(main, autostart: false, () => {
     by_hand(machine => for folder in ["one", "two"] { machine.make_folders(folder) })
-    for file in files.words() {
-      (path, text) = file.cut('=')
-      write_file("one/{path}", text else "")
-    }
-
+    write_files("one", files)
     for folder in ["one", "two"] { _ = synced(folder) }
     Peers.requests.clear()
     story()
@@ -2115,5 +2111,163 @@ test "a list whose ETag is known gets one line, if it's downloaded to obey and t
     Peers.move("old", list)
     remove_file("one/old")
     expect synced("one") == ["download {list} (added)"] and Peers.count("GET") == 1
+  })
+}
+
+// ## Ignoring
+
+// Writes files, given as in "a=text d/b=text".
+fn write_files(folder: Str, files: Str) {
+  for file in files.words() {
+    (path, text) = file.cut('=')
+    write_file("{folder}/{path}", text else "")
+  }
+}
+
+// The lines of a run that has to succeed, apart from those that tell of no change.
+fn changes_by(folder: Str, options: Str = "") -> List<Text> {
+  synced(folder, options).filter(line => {
+    not line.starts_with("ignored") and not line.ends_with("(only to compare)")
+  })
+}
+
+fn is_asked_about(top: Str) -> Bool { Peers.requests.any(request => request.contains(" {top}")) }
+
+test "what was synced stays on both sides while it's ignored, and is new afterwards" {
+  cached = List.filled_by(7, index => "cache/{index + 1}={index + 1}")
+  with_synced("a=a b=b c=c {cached.join(" ")}", () => {
+    write_files("one", "{list}=cache/ cache/2=edited")
+    remove_file("one/cache/1")
+    if each(false, true) {
+      for name in ["a", "b"] { remove_file("one/{name}") }
+      before = (contents("one"), stored())
+      outcome = sync_folder("one")
+      expect outcome.exit_code == 3 and outcome.stderr.contains("2 of 3 files")
+      expect (contents("one"), stored()) == before
+      return
+    }
+
+    expect synced("one") == ["upload {list} (added)"]
+    write_file("one/{list}", "")
+    expect changes_by("one") == ["upload {list} (edited)"] and not is_asked_about("cache")
+
+    expect changes_by("one") == [
+      "conflict cache/2 -> cache/2 (conflict 2027-03-01) (both sides changed it, and this is the "
+        + "version from here)",
+      "download cache/1 (added)",
+      "download cache/2 (added)",
+      "upload cache/2 (conflict 2027-03-01) (added)",
+    ]
+    expect stored() == contents("one") and is_stored("edited")
+  })
+}
+
+test "clearing an ignored folder doesn't trip the limit, or clear it anywhere else" {
+  with_synced("a=0 modules/b=1 modules/c=2 modules/d=3", () => {
+    write_file("one/{list}", "modules/")
+    by_hand(machine => machine.remove_tree("one/modules"))
+    for folder in ["one", "two", "one"] { _ = synced(folder, "--max-delete 0") }
+    expect contents("one") == "{list}=modules/ a=0"
+    expect stored() == contents("two") and Peers.files.size == 5
+  })
+}
+
+test "a deleted folder stays to hold what's ignored, and isn't made again" {
+  with_synced("a=1 b=2 old/x=3 {list}=.DS_Store", () => {
+    rest = "{list}=.DS_Store a=1 b=2"
+    by_hand(machine => machine.remove_tree("one/old"))
+    if each(true, false) {
+      write_file("two/old/.DS_Store", "4")
+      _ = synced("one")
+      expect changes_by("two") == ["delete old/x (here)"] and changes_by("two").is_empty()
+      expect contents("two") == "{rest} old/ old/.DS_Store=4" and stored() == rest
+
+      remove_file("two/old/.DS_Store")
+      expect synced("two") == ["delete old/ (here)"]
+    } else {
+      Peers.put("old/.DS_Store", "4")
+      expect changes_by("one") == ["delete old/x (in the store)"] and changes_by("one").is_empty()
+      expect stored() == "{rest} old/ old/.DS_Store=4" and contents("one") == rest
+    }
+  })
+}
+
+test "when both computers edit the list, both versions are obeyed" {
+  with_synced("{list}=", () => {
+    write_file("one/{list}", "*.log")
+    _ = synced("one")
+    write_files("two", "{list}=*.key a.log=1 my.key=2")
+
+    Peers.refusals["GET {list}"] = 500
+    before = (contents("two"), stored())
+    expect sync_folder("two").exit_code == 1 and (contents("two"), stored()) == before
+
+    Peers.refusals.clear()
+    expect count_starting(changes_by("two"), "conflict {list} -> {copy_of_list}") == 1
+    expect changes_by("two").is_empty() and stored() == "{copy_of_list}=*.key {list}=*.log"
+  })
+}
+
+test "what's ignored isn't read or listed, and gets no line even if it couldn't be synced" {
+  with_synced("{list}=x*", () => {
+    write_files("one", "x-file=1 x-folder/a=2 x-folder/.foldersync/b=3")
+    make_link("one/x-link")
+    write_file("one/{system.decode_file_name(['x', 0xff])}", "4")
+    by_hand(_ => {
+      file_details.chmod("one/x-file", 0)
+      file_details.chmod("one/x-folder", 0)
+    })
+
+    for path in ["x-stored", "x-folder/c"] { Peers.put(path, "5") }
+    expect changes_by("one").is_empty() and Peers.requests == ["PROPFIND "]
+  })
+}
+
+test "a rename to an ignored path is a deletion, and one from it is an addition" {
+  with_synced("a=1 b.log=2", () => {
+    write_file("one/{list}", "*.log")
+    by_hand(machine => {
+      machine.rename("one/a", "one/a.log")
+      machine.rename("one/b.log", "one/b")
+    })
+
+    expect sync_folder("one", "--max-delete 99").stderr.contains("1 of 1 file,")
+    expect changes_by("one", "--max-delete 100")
+      == ["delete a (in the store)", "upload {list} (added)", "upload b (added)"]
+    expect changes_by("two", "--max-delete 100")
+      == ["delete a (here)", "download {list} (added)", "download b (added)"]
+    expect stored() == "{list}=*.log b.log=2 b=2" and contents("two") == stored()
+  })
+}
+
+test "a folder's change of case takes what's ignored along, and its rename doesn't" {
+  with_synced("d/a=1 e/b=2 {list}=*.log", () => {
+    write_files("two", "d/x.log=3 e/x.log=4")
+    for path in ["d/y.log", "e/y.log"] { Peers.put(path, "5") }
+    by_hand(machine => {
+      machine.rename("one/d", "one/D")
+      machine.rename("one/e", "one/f")
+    })
+
+    vary_case_rules()
+    for folder in ["one", "two", "one"] { _ = synced(folder) }
+    expect stored() == "{list}=*.log D/ D/a=1 D/y.log=5 e/ e/y.log=5 f/ f/b=2"
+    expect contents("two") == "{list}=*.log D/ D/a=1 D/x.log=3 e/ e/x.log=4 f/ f/b=2"
+  })
+}
+
+test "a change that was under way is forgotten too, when its file is ignored" {
+  with_synced("d/a=1", () => {
+    write_file("one/d/a", "sent")
+    Peers.outage_after = "PUT d/a"
+    expect sync_folder("one").exit_code == 1
+    Peers.recover()
+
+    write_file("one/{list}", each("a", "d/"))
+    _ = synced("one")
+    remove_file("one/d/a")
+    write_file("one/{list}", "")
+    _ = synced("one")
+    expect changes_by("one") == ["download d/a (added)"]
   })
 }

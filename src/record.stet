@@ -3,7 +3,9 @@ part record_rules
 
 import json { Json }
 import ./change { Change, Event, Fate }
+import ./ignore { Rules }
 import ./naming
+import ./pattern { Kind }
 import ./survey { Survey }
 import ./tree { Digest, Entry, Side, Tree }
 
@@ -119,6 +121,24 @@ pub fn Record.forget_twins(edit self) {
   twins = twins_in(@paths)
   @paths.retain((path, _) => not tree.is_within(path, twins))
   for path in twins { @forgotten.add(naming.key(path)) }
+}
+
+// What's ignored leaves the record, so it doesn't count toward the limit, and it's new once it's no
+// longer ignored.
+pub fn Record.forget_ignored(edit self, rules: Rules) {
+  for change in @under_way.values() {
+    subject = if change.effect is :put(entry) { some(copy entry) } else { copy change.before }
+    if change.paths().any(path => rules.ignores(path, kind_of(subject))) {
+      @under_way.swap_remove(change.path)
+      @forget(change)
+    }
+  }
+
+  @paths.retain((path, synced) => not rules.ignores(path, kind_of(synced.entry())))
+}
+
+fn kind_of(entry: Entry?) -> Kind {
+  if entry is some(:folder) { :folder } else { :file }
 }
 
 fn twins_in<V>(entries: Map<Text, V>) -> Set<Text> {

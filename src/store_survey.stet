@@ -6,8 +6,9 @@ import io
 import sha256
 import tasks
 import ./disk { Download, LocalFolder }
-import ./ignore
+import ./ignore { Rules }
 import ./multistatus { Member }
+import ./pattern { Kind }
 import ./record { Record }
 import ./store { Store }
 import ./survey { Item, Survey }
@@ -25,11 +26,12 @@ pub fn take_survey(
   folder: LocalFolder,
   last: Record,
   top: [Member],
+  rules: Rules,
   left_out: Set<Text>,
 ) -> Survey {
   var found = Survey {}, unknown = List<File>()
-  files = list_files(remote, top, left_out, edit found)
-  renamed = renamed_digests(files, last)
+  files = list_files(remote, top, rules, left_out, edit found)
+  renamed = renamed_digests(files, last, rules)
   for file in files {
     // A list may have been downloaded to be obeyed. Fetching it just finds that copy.
     is_here =
@@ -55,7 +57,13 @@ pub fn take_survey(
 
 // Goes down a level at a time, since many stores refuse to list a whole tree. It adds everything
 // but the files that it returns to `found`.
-fn list_files(remote: Store, top: [Member], left_out: Set<Text>, edit found: Survey) -> List<File> {
+fn list_files(
+  remote: Store,
+  top: [Member],
+  rules: Rules,
+  left_out: Set<Text>,
+  edit found: Survey,
+) -> List<File> {
   var files = List<File>(), folders: List<Text> = [""]
   while not folders.is_empty() {
     level = replace(edit folders, [])
@@ -74,7 +82,8 @@ fn list_files(remote: Store, top: [Member], left_out: Set<Text>, edit found: Sur
 
       for member in members {
         path = tree.child(folder, member.name)
-        if found.skip_by_name(path) { continue }
+        kind: Kind = if member.kind is :folder { :folder } else { :file }
+        if found.skip_by_name(path, kind, rules) { continue }
         if left_out.has(path) {
           found.items[path] = Item { entry: :skipped }
         } else if member.kind is :folder {
@@ -137,7 +146,7 @@ pub fn download_name(remote: Store, path: Str, etag: Str) -> Text {
 // Finds the files that were renamed in the store, by their ETags, which saves downloading them.
 // Unrelated files may share a short ETag, such as a counter or a size and a time. So one only
 // counts if it looks like a hash, and has left its one old path for one new one.
-fn renamed_digests(files: [File], last: Record) -> Map<Text, Digest> {
+fn renamed_digests(files: [File], last: Record, rules: Rules) -> Map<Text, Digest> {
   var holders = Map<Text, Int>(), digests = Map<Text, Digest>()
   for file in files { holders.increment(file.etag) }
 
@@ -145,7 +154,8 @@ fn renamed_digests(files: [File], last: Record) -> Map<Text, Digest> {
   for path, synced in last.paths {
     (some(etag), some(digest)) = (synced.etag, synced.digest) else continue
     holders.increment(etag)
-    if store.looks_like_hash(etag) and not listed.has(path) { digests[etag] = digest }
+    has_left = not listed.has(path) and not rules.ignores(path, :file)
+    if store.looks_like_hash(etag) and has_left { digests[etag] = digest }
   }
 
   digests.filter((etag, _) => holders[etag] == 2)

@@ -1,6 +1,8 @@
 // What a look at one side found.
 import system
+import ./ignore { Rules }
 import ./naming
+import ./pattern { Kind }
 import ./tree { Digest, Entry, Tree }
 
 // The folder, at the top of the synced one, that holds the record and downloads in progress.
@@ -9,11 +11,13 @@ pub const own_folder = ".foldersync"
 // `version` is a mark that changes whenever a file does: its ETag in the store, or its stamp on the
 // disk. `download` names a copy of a store's file that's waiting in `own_folder`.
 // `may_be_stale` says that this run has renamed its folder in the store, which may change its ETag.
+// `ignored` says what's there, if it's skipped because a list ignores it.
 pub data Item {
   entry: Entry,
   version: Text? = none,
   download: Text? = none,
   may_be_stale: Bool = false,
+  ignored: Kind? = none,
 }
 
 // `is_failure` is false for what's never synced, such as a link.
@@ -94,11 +98,17 @@ pub fn Survey.skip(edit self, path: Str, why: Str, is_failure: Bool = true) {
   @skips.push(Skip { path, why, is_failure })
 }
 
-// Leaves out a path whose name can't be synced, and returns whether it did. Our own folder is left
-// out at any depth, since a subfolder may be synced with another store.
-pub fn Survey.skip_by_name(edit self, path: Str) -> Bool {
+pub fn Survey.ignore(edit self, path: Str, kind: Kind) {
+  @items[path] = Item { entry: :skipped, ignored: kind }
+}
+
+// Leaves out a path that's ignored or whose name can't be synced, and returns whether it did. Our
+// own folder is left out at any depth, since a subfolder may be synced with another store.
+pub fn Survey.skip_by_name(edit self, path: Str, kind: Kind, rules: Rules) -> Bool {
   if is_own(path) {
     @items[path] = Item { entry: :skipped }
+  } else if rules.ignores_itself(path, kind) {
+    @ignore(path, kind)
   } else if not is_utf8_name(path) {
     @skip(path, "its name isn't UTF-8")
   } else {

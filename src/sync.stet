@@ -42,8 +42,10 @@ pub fn run(folder: LocalFolder, remote_store: Store, last: Record, max_delete: P
     fail unusable
   }
 
-  var local = folder.survey((path, stamp) => last.digest_by_stamp(path, stamp))
-  var remote = store_survey.take_survey(remote_store, folder, last, top, local.skipped_paths())
+  rules = obeyed.rules
+  var local = folder.survey(rules, (path, stamp) => last.digest_by_stamp(path, stamp))
+  var remote =
+    store_survey.take_survey(remote_store, folder, last, top, rules, local.skipped_paths())
   skipped = local.skipped_paths().union(remote.skipped_paths())
   local.skip_twins(skipped)
   remote.skip_twins(skipped)
@@ -53,6 +55,7 @@ pub fn run(folder: LocalFolder, remote_store: Store, last: Record, max_delete: P
   var record = Record { ..last, journal: none }
   record.settle(local, remote)
   record.forget_twins()
+  record.forget_ignored(rules)
   today = "{time.date(Clock.now())}"
   steps =
     plan.steps(base_tree(record, remote), local.tree(), remote.tree(), today, record.forgotten)
