@@ -41,10 +41,14 @@ data Options {
   folder: cli.File,
   url: cli.Setting,
   max_delete: verdict.Percent = 50,  // change nothing if more than this share of files would go
+  show_ignored: Bool,                // list what .foldersyncignore leaves out
 }
 
 Options is cli.Cli {
-  folder as "FOLDER", url as "URL", max_delete as "--max-delete PERCENT"
+  folder as "FOLDER",
+  url as "URL",
+  max_delete as "--max-delete PERCENT",
+  show_ignored as "--show-ignored"
 }
 
 table Exit     | code: u8 {
@@ -105,7 +109,7 @@ fn run(options: Options) {
   }
 
   last = last_record(folder, remote)
-  ending = sync.run(folder, remote, last, options.max_delete) catch e {
+  ending = sync.run(folder, remote, last, options.max_delete, options.show_ignored) catch e {
     message = match e {
       io.Error(cause) => "{cause}"
       store.Failure(:missing) => "the store has no folder at {remote.url}"

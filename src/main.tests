@@ -2038,7 +2038,7 @@ test "a list may have comments and odd characters, and only counts at the top" {
     write_file("one/{list}", lines + "docs/**/*.tmp\r\n~$*\r\n[...")
     write_file("one/sub/{list}", "../only the top one is a list\n")
     set_peer("store", :down)
-    outcome = sync_folder("one")
+    outcome = sync_folder("one", "--show-ignored")
     expect outcome.exit_code == 1 and outcome.stdout == "" and outcome.stderr.contains("answer")
   })
 }
@@ -2147,7 +2147,7 @@ test "what was synced stays on both sides while it's ignored, and is new afterwa
       return
     }
 
-    expect synced("one") == ["upload {list} (added)"]
+    expect synced("one") == ["ignored 1 here, 1 in the store", "upload {list} (added)"]
     write_file("one/{list}", "")
     expect changes_by("one") == ["upload {list} (edited)"] and not is_asked_about("cache")
 
@@ -2219,7 +2219,7 @@ test "what's ignored isn't read or listed, and gets no line even if it couldn't 
     })
 
     for path in ["x-stored", "x-folder/c"] { Peers.put(path, "5") }
-    expect changes_by("one").is_empty() and Peers.requests == ["PROPFIND "]
+    expect synced("one") == ["ignored 4 here, 2 in the store"] and Peers.requests == ["PROPFIND "]
   })
 }
 
@@ -2269,5 +2269,53 @@ test "a change that was under way is forgotten too, when its file is ignored" {
     write_file("one/{list}", "")
     _ = synced("one")
     expect changes_by("one") == ["download d/a (added)"]
+  })
+}
+
+// ## The report on what's ignored
+
+test "patterns work in a first sync, on the computer that has the list and on one that doesn't" {
+  with_synced("", () => {
+    for folder in ["one", "two"] { remove_file("{folder}/.foldersync/record.json") }
+    write_file("one/{list}", "*.log\n!keep.log\nbuild/\n/secret\ndocs/**/*.tmp\n")
+    write_files("one", "a.LOG=1 keep.log=2 build/keep.log=3 secret=4")
+    write_files("one", "docs/x.tmp=5 docs/build=6 docs/secret=7")
+    outcome = sync_folder("one", "--show-ignored")
+    expect outcome.exit_code == 0
+      and outcome.stdout.lines().last_items(6) == [
+        "ignored   a.LOG (here)",
+        "ignored   build/ (here)",
+        "ignored   docs/x.tmp (here)",
+        "ignored   secret (here)",
+        "ignored   4 here, 0 in the store",
+        "4 uploaded, 0 downloaded, 0 moved, 0 deleted, 0 conflict copies.",
+      ]
+
+    sent: List<Text> = [list, "docs/build", "docs/secret", "keep.log"]
+    expect Peers.files.keys().sorted() == sent
+
+    write_file("two/b.log", "8")
+    expect count_starting(synced("two"), "download") == 4
+    expect sync_folder("two")
+      == CommandResult { stdout: "ignored   1 here, 0 in the store\nNothing was changed.\n" }
+    expect Peers.downloads.sorted() == sent and Peers.count("PUT") == 4
+  })
+}
+
+test "what's ignored here is shown first, each side by path, and our own folder never is" {
+  with_synced("{list}=*", () => {
+    expect synced("one", "--show-ignored").is_empty()
+
+    write_files("one", "z=1 b.txt=2 b/c=3")
+    for path in ["a\nb", ".foldersync/record.json", "b/d"] { Peers.put(path, "4") }
+    expect sync_folder("one", "--show-ignored").stdout.lines() == [
+      "ignored   b/ (here)",
+      "ignored   b.txt (here)",
+      "ignored   z (here)",
+      "ignored   a\u{fffd}b (in the store)",
+      "ignored   b/ (in the store)",
+      "ignored   3 here, 2 in the store",
+      "Nothing was changed.",
+    ]
   })
 }

@@ -1,6 +1,7 @@
 // What the user is told. Names come from other computers, so each line is made safe to show.
 import printf
 import system { Stdout }
+import ./pattern { Kind }
 import ./plan { Clash, Step }
 import ./survey { Skip }
 import ./tree { Side }
@@ -44,6 +45,14 @@ pub fn withheld(step: Step) -> Text {
 
 pub fn skipped(skip: Skip, side: Side) -> Text {
   line("skipped", "{skip.path} ({place_of(side)}): {skip.why}")
+}
+
+pub fn ignored(path: Str, kind: Kind, side: Side) -> Text {
+  line("ignored", "{path}{if kind is :folder { "/" } else { "" }} ({place_of(side)})")
+}
+
+pub fn ignored_counts(here: Size, there: Size) -> Text {
+  line("ignored", "{here} here, {there} in the store")
 }
 
 pub fn rescued(path: Str) -> Text {

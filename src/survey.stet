@@ -102,6 +102,13 @@ pub fn Survey.ignore(edit self, path: Str, kind: Kind) {
   @items[path] = Item { entry: :skipped, ignored: kind }
 }
 
+// Sorted by path. Nothing in an ignored folder is listed.
+pub fn Survey.ignored(self) -> List<(Text, Kind)> {
+  @items
+    .filter_map((path, item) => item.ignored.map(kind => (copy path, kind)))
+    .sorted_by(found => found.0[..])
+}
+
 // Leaves out a path that's ignored or whose name can't be synced, and returns whether it did. Our
 // own folder is left out at any depth, since a subfolder may be synced with another store.
 pub fn Survey.skip_by_name(edit self, path: Str, kind: Kind, rules: Rules) -> Bool {

@@ -17,10 +17,16 @@ pub type Ending = in_sync | unfinished | stopped(deletions: Size, files: Size)
 
 // `last` is the record of the last sync, and `max_delete` the share of its remaining files that may
 // be deleted.
-pub fn run(folder: LocalFolder, remote_store: Store, last: Record, max_delete: Percent) -> Ending {
+pub fn run(
+  folder: LocalFolder,
+  remote_store: Store,
+  last: Record,
+  max_delete: Percent,
+  show_ignored: Bool,
+) -> Ending {
   // Nothing is changed unless the plan's deletions are within the chosen share of the recorded
   // files that are still there.
-  claim before carry_out(_, start, planned, _) {
+  claim before carry_out(_, start, planned, _, _) {
     100 * planned.count(step => step.action is :delete(_))
       <= max_delete * start.record.files_still_there(start.local, start.remote).size
   }
@@ -68,11 +74,17 @@ pub fn run(folder: LocalFolder, remote_store: Store, last: Record, max_delete: P
   }
 
   sides = Sides { folder, store: remote_store, today }
-  carry_out(sides, Progress { local, remote, record }, steps, last)
+  carry_out(sides, Progress { local, remote, record }, steps, last, show_ignored)
 }
 
 // Every change to the user's files, the store and the record is made from here.
-fn carry_out(sides: Sides, take progress: Progress, steps: [Step], last: Record) -> Ending {
+fn carry_out(
+  sides: Sides,
+  take progress: Progress,
+  steps: [Step],
+  last: Record,
+  show_ignored: Bool,
+) -> Ending {
   apply.recover(sides, edit progress)
 
   var breakdown: apply.Breakdown? = none
@@ -97,6 +109,7 @@ fn carry_out(sides: Sides, take progress: Progress, steps: [Step], last: Record)
   }
 
   discard_downloads(sides.folder)
+  report_ignored(progress.local, progress.remote, show_ignored)
   Console.print(progress.tally.summary())
 
   has_failed_skip = (progress.local.skips + progress.remote.skips).any(skip => skip.is_failure)
@@ -118,6 +131,18 @@ fn base_tree(last: Record, remote: Survey) -> Tree {
 
 fn report_skips(found: Survey, side: Side) {
   for skip in found.skips { io.print_error(report.skipped(skip, side)) }
+}
+
+fn report_ignored(local: Survey, remote: Survey, show_each: Bool) {
+  (here, there) = (local.ignored(), remote.ignored())
+  if here.is_empty() and there.is_empty() { return }
+
+  if show_each {
+    for (path, kind) in here { Console.print(report.ignored(path, kind, :local)) }
+    for (path, kind) in there { Console.print(report.ignored(path, kind, :remote)) }
+  }
+
+  Console.print(report.ignored_counts(here.size, there.size))
 }
 
 // Reports the downloads that no step can use, without waiting for an end that may not come.
