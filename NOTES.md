@@ -90,7 +90,8 @@
 - Patterns see a name without any "foldersync is renaming" or "foldersync is removing" in it, so what
   was ignored in such a folder stays ignored.
 - Paths that differ only in case are shared too, so a file `Build` beside an ignored `build/` is
-  skipped. Like anything skipped, it stays on record.
+  skipped. What's skipped for sharing a path leaves the record, as what's ignored does. So it
+  doesn't count toward the limit, and it's new once the path is its own.
 - A computer only forgets what's ignored in a run that goes ahead. A pattern that it never saw, or saw
   only in runs that stopped at the limit or couldn't look at the store, leaves no trace there.
 - An edit doesn't follow a rename to a file that was there, ignored, at the last run.

@@ -2319,3 +2319,64 @@ test "what's ignored here is shown first, each side by path, and our own folder 
     ]
   })
 }
+
+// ## Paths that are shared with something ignored
+
+test "what shares its path with something ignored is skipped and reported, on either side" {
+  (lines, ignored, other) = each(("b/", "b/x", "b"), ("b/", "b/x", "B"), ("b\n!b/", "b", "b/x"))
+  with_synced("a=1", () => {
+    side = each(tree.Side.all)
+    write_file("one/{list}", lines)
+    set_file(side.other(), ignored, "ignored")
+    set_file(side, other, "other")
+
+    outcome = sync_folder("one")
+    expect outcome.exit_code == 1
+      and outcome.stderr.lines() == [
+        "skipped   {other[..1]} ({report.place_of(side)}): it shares its path with something that's ignored",
+        "foldersync: not everything is in sync yet, so run it again",
+      ]
+
+    for (found, text) in [(side, "other"), (side.other(), "ignored")] {
+      files = if found is :local { files_in("one") } else { stored_files() }
+      expect files.values().sorted() == [copy "1", copy lines, copy text].sorted()
+    }
+  })
+}
+
+test "a link that shares its path with an ignored folder gets one line, and the run fails" {
+  with_synced("{list}=b/", () => {
+    make_link("one/b")
+    Peers.put("b/x", "1")
+    outcome = sync_folder("one")
+    expect outcome.exit_code == 1
+      and count_starting(outcome.stderr.lines().map(line => copy line), "skipped") == 1
+  })
+}
+
+test "removing the pattern doesn't delete the file that shared a path" {
+  with_synced("b=file {list}=b/", () => {
+    remove_file("one/b")
+    write_file("one/b/x", "inside")
+    write_file("one/{list}", "")
+    expect sync_folder("one").exit_code == 1
+    _ = synced("two")
+
+    settle()
+    expect stored() == "{list}= b (conflict 2027-03-01)=file b/ b/x=inside"
+  })
+}
+
+test "a file that was ignored isn't taken for a rename, and overwritten by the edit that goes along" {
+  path = each("x", "x/a")
+  with_synced("a=1 {list}=x", () => {
+    write_file("one/{path}", "1")
+    write_file("one/{list}", "")
+    for folder in ["one", "two"] { _ = synced(folder) }
+
+    remove_file("one/a")
+    Peers.put("a", "edited")
+    settle()
+    expect stored_files() == Map.of_pairs([(list, ""), ("a", "edited"), (path, "1")])
+  })
+}

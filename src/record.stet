@@ -14,7 +14,8 @@ pub data Synced { digest: Digest? = none, stamp: Text? = none, etag: Text? = non
 
 // `store` is the store's URL. `under_way` has the changes that may or may not have been made, by
 // their paths. `journal` is the id of the journal that has what happened after this was saved.
-// `forgotten` has the keys of paths that left the record in doubt, and haven't been synced since.
+// `forgotten` has the keys of paths that left the record in doubt, or were ignored, and haven't
+// been synced since.
 pub data Record {
   store: Text,
   paths: Map<Text, Synced> = Map(),
@@ -124,17 +125,26 @@ pub fn Record.forget_twins(edit self) {
 }
 
 // What's ignored leaves the record, so it doesn't count toward the limit, and it's new once it's no
-// longer ignored.
-pub fn Record.forget_ignored(edit self, rules: Rules) {
+// longer ignored. `found` has the keys of what's ignored on either side now. Whatever shares their
+// paths leaves too, or removing a pattern could delete it.
+pub fn Record.forget_ignored(edit self, rules: Rules, found: Set<Text>) {
   for change in @under_way.values() {
     subject = if change.effect is :put(entry) { some(copy entry) } else { copy change.before }
-    if change.paths().any(path => rules.ignores(path, kind_of(subject))) {
+    if change.paths().any(path => is_left_out(path, subject, rules, found)) {
       @under_way.swap_remove(change.path)
       @forget(change)
     }
   }
 
-  @paths.retain((path, synced) => not rules.ignores(path, kind_of(synced.entry())))
+  @paths.retain((path, synced) => not is_left_out(path, synced.entry(), rules, found))
+
+  // So no edit follows a rename onto a file that only looks new because a pattern was removed.
+  @forgotten.add_all(found)
+}
+
+fn is_left_out(path: Str, entry: Entry?, rules: Rules, found: Set<Text>) -> Bool {
+  rules.ignores(path, kind_of(entry))
+    or (not found.is_empty() and tree.is_within(naming.key(path), found))
 }
 
 fn kind_of(entry: Entry?) -> Kind {

@@ -109,6 +109,23 @@ pub fn Survey.ignored(self) -> List<(Text, Kind)> {
     .sorted_by(found => found.0[..])
 }
 
+pub fn Survey.ignored_keys(self) -> Set<Text> {
+  Set.of(@ignored().map(found => naming.key(found.0)))
+}
+
+// Skips what isn't ignored, but has one of the keys of what is. That's a failure even for a link,
+// so it takes the place of any earlier reason.
+pub fn Survey.skip_clashes(edit self, ignored_keys: Set<Text>) {
+  if ignored_keys.is_empty() { return }
+
+  clashes =
+    @items.filter((path, item) => item.ignored is none and ignored_keys.has(naming.key(path)))
+  @skips.retain(skip => not clashes.has(skip.path))
+  for path, _ in clashes {
+    @skip(path, "it shares its path with something that's ignored")
+  }
+}
+
 // Leaves out a path that's ignored or whose name can't be synced, and returns whether it did. Our
 // own folder is left out at any depth, since a subfolder may be synced with another store.
 pub fn Survey.skip_by_name(edit self, path: Str, kind: Kind, rules: Rules) -> Bool {

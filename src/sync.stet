@@ -52,6 +52,9 @@ pub fn run(
   var local = folder.survey(rules, (path, stamp) => last.digest_by_stamp(path, stamp))
   var remote =
     store_survey.take_survey(remote_store, folder, last, top, rules, local.skipped_paths())
+  ignored = local.ignored_keys().union(remote.ignored_keys())
+  local.skip_clashes(ignored)
+  remote.skip_clashes(ignored)
   skipped = local.skipped_paths().union(remote.skipped_paths())
   local.skip_twins(skipped)
   remote.skip_twins(skipped)
@@ -61,7 +64,7 @@ pub fn run(
   var record = Record { ..last, journal: none }
   record.settle(local, remote)
   record.forget_twins()
-  record.forget_ignored(rules)
+  record.forget_ignored(rules, ignored)
   today = "{time.date(Clock.now())}"
   steps =
     plan.steps(base_tree(record, remote), local.tree(), remote.tree(), today, record.forgotten)
