@@ -3,9 +3,10 @@
 ## Open questions
 - **Should a conflict copy be synced if a list ignores its name,** as `*conflict*` does? We say no: it's
   made and reported, and stays on its own side. So both versions survive, but only one is shared.
-- **What if a folder has to become a conflict copy, but holds something ignored?** That happens when
-  one side has both `docs` and `Docs`. Only a change of case may move what's ignored, so we skip and
-  report every spelling of that name, with exit 1, until you rename one.
+- **What if one side has both `docs` and `Docs`, and the one that has to become a conflict copy holds
+  something ignored?** Only a change of case may move what's ignored, so we skip and report every
+  spelling of that name, with exit 1, until you rename one. We do the same if that copy, or anything
+  in it, would be ignored under its new name.
 
 ## Rules that must always hold
 1. If I changed a file differently on the two sides, I get both versions, byte for byte.

@@ -3,6 +3,7 @@ import io
 import tasks
 import ./change { Change, Effect, Event }
 import ./disk { Download, Journal, LocalFolder }
+import ./ignore { Rules }
 import ./plan { Step, Transfer }
 import ./record { Record }
 import ./report { Tally }
@@ -12,7 +13,7 @@ import ./survey { Item, Survey }
 import ./tree { Digest, Side }
 
 // What the steps act on. `today` goes in the names of conflict copies.
-pub data Sides { folder: read LocalFolder, store: read Store, today: Text }
+pub data Sides { folder: read LocalFolder, store: read Store, rules: read Rules, today: Text }
 
 // The surveys and the record are kept up to date as steps succeed. `unsettled` has the paths of
 // those that didn't.
@@ -57,7 +58,7 @@ pub fn take_steps(sides: Sides, journal: Journal, edit progress: Progress, steps
       breakdown = failure
     }
 
-    for job in jobs { progress.note(job) }
+    for job in jobs { progress.note(job, sides.rules) }
     if breakdown is some(failure) { fail failure }
   }
 }
@@ -244,13 +245,19 @@ fn Progress.etag_after(self, step: Step, outcome: Outcome) -> Text? {
   @remote.items.get(if step.action is :move(to) { to } else { step.path })?.version
 }
 
-fn Progress.note(edit self, job: Job) {
+fn Progress.note(edit self, job: Job, rules: Rules) {
   for event in job.events { @record.note(event) }
 
   step = job.step
   match job.outcome {
     :not_tried | :failed => for path in paths_of(step) { @unsettled.add(path) }
-    :done(version) => @note_done(step, version)
+    :done(version) => {
+      @note_done(step, version)
+      if step.action is :set_aside(to, :both_changed | :file_and_folder)
+          and rules.ignores(to, :file) {
+        @survey(step.side).ignore(to, :file)
+      }
+    }
     :rescued(copy_path) => {
       @note_done(step, none)
       @tally.add_rescue()

@@ -2,7 +2,7 @@
 import unicode
 import ./naming
 import ./pattern { Kind, Pattern }
-import ./tree
+import ./tree { Entry }
 
 const list_name = ".foldersyncignore"
 
@@ -12,6 +12,10 @@ pub fn is_list(path: Str) -> Bool {
   key = naming.key(path)
   pieces = key.split_text(" (conflict ").list()
   pieces[0] == list_name and pieces[1..].all(label => label.cut(')').1 == "")
+}
+
+pub fn kind_of(entry: Entry?) -> Kind {
+  if entry is some(:folder) { :folder } else { :file }
 }
 
 // The patterns of each list that a run obeys.

@@ -2380,3 +2380,63 @@ test "a file that was ignored isn't taken for a rename, and overwritten by the e
     expect stored_files() == Map.of_pairs([(list, ""), ("a", "edited"), (path, "1")])
   })
 }
+
+// ## Conflict copies and what's ignored
+
+test "a conflict copy whose name is ignored is made, and stays on its own side" {
+  with_synced("a=1 {list}=*conflict*", () => {
+    write_files("one", "a=mine b/c=inside")
+    for path in ["a", "b"] { Peers.put(path, "theirs") }
+
+    lines = synced("one")
+    expect count_starting(lines, "conflict") == 2 and lines.has("ignored 1 here, 1 in the store")
+    expect synced("one") == ["ignored 1 here, 1 in the store"]
+    expect contents("one")
+      == "{list}=*conflict* a (conflict 2027-03-01)=mine a=theirs b/ b/c=inside"
+    expect stored() == "{list}=*conflict* a=theirs b (conflict 2027-03-01)=theirs b/ b/c=inside"
+  })
+}
+
+test "a conflict copy doesn't take the name of something ignored" {
+  with_synced("a=1 {list}=*01)", () => {
+    write_file("one/a", "mine")
+    Peers.put("a", "theirs")
+    set_file(each(tree.Side.all), "a (conflict 2027-03-01)", "ignored")
+    _ = synced("one")
+    expect stored().contains("a (conflict 2027-03-01 2)=mine")
+  })
+}
+
+test "a second spelling isn't set aside if it holds something ignored, or would come to" {
+  (lines, path) = each(("/top/d/x", "D/x"), ("*conflict*", "D"), ("x\n!/top/d/x", "D/x"))
+  with_synced("top/d/a=1", () => {
+    write_file("one/{list}", lines)
+    side = each(tree.Side.all)
+    set_file(side, "top/{path}", "2")
+
+    // This gives the other side's folder its new spelling first.
+    is_respelled = each(false, true)
+    if is_respelled and side is :local { Peers.move("top", "TOP") }
+    if is_respelled and side is :remote { by_hand(machine => machine.rename("one/top", "one/TOP")) }
+
+    outcome = sync_folder("one")
+    expect outcome.exit_code == 1
+      and outcome.stderr.contains("top/D ({report.place_of(side)}): two names")
+    (own, other) = if side is :local {
+      (files_in("one"), stored_files())
+    } else {
+      (stored_files(), files_in("one"))
+    }
+
+    expect own["{if is_respelled { "TOP" } else { "top" }}/{path}"] == "2"
+    expect own.size == 3 and other.size == 2
+  })
+}
+
+test "it is set aside if only the spelling that stays holds something ignored" {
+  with_synced("d/a=1 {list}=x", () => {
+    write_files("one", "d/x=2 D/b=3")
+    _ = synced("one")
+    expect read_file("one/d/x") == "2" and stored().contains("D (conflict 2027-03-01)/b=3")
+  })
+}

@@ -5,7 +5,6 @@ import json { Json }
 import ./change { Change, Event, Fate }
 import ./ignore { Rules }
 import ./naming
-import ./pattern { Kind }
 import ./survey { Survey }
 import ./tree { Digest, Entry, Side, Tree }
 
@@ -143,12 +142,8 @@ pub fn Record.forget_ignored(edit self, rules: Rules, found: Set<Text>) {
 }
 
 fn is_left_out(path: Str, entry: Entry?, rules: Rules, found: Set<Text>) -> Bool {
-  rules.ignores(path, kind_of(entry))
+  rules.ignores(path, ignore.kind_of(entry))
     or (not found.is_empty() and tree.is_within(naming.key(path), found))
-}
-
-fn kind_of(entry: Entry?) -> Kind {
-  if entry is some(:folder) { :folder } else { :file }
 }
 
 fn twins_in<V>(entries: Map<Text, V>) -> Set<Text> {

@@ -113,17 +113,14 @@ pub fn Survey.ignored_keys(self) -> Set<Text> {
   Set.of(@ignored().map(found => naming.key(found.0)))
 }
 
-// Skips what isn't ignored, but has one of the keys of what is. That's a failure even for a link,
+// Skips each path that has one of the keys, unless it's ignored. That's a failure even for a link,
 // so it takes the place of any earlier reason.
-pub fn Survey.skip_clashes(edit self, ignored_keys: Set<Text>) {
-  if ignored_keys.is_empty() { return }
+pub fn Survey.skip_keys(edit self, keys: Set<Text>, why: Str) {
+  if keys.is_empty() { return }
 
-  clashes =
-    @items.filter((path, item) => item.ignored is none and ignored_keys.has(naming.key(path)))
-  @skips.retain(skip => not clashes.has(skip.path))
-  for path, _ in clashes {
-    @skip(path, "it shares its path with something that's ignored")
-  }
+  matching = @items.filter((path, item) => item.ignored is none and keys.has(naming.key(path)))
+  @skips.retain(skip => not matching.has(skip.path))
+  for path, _ in matching { @skip(path, why) }
 }
 
 // Leaves out a path that's ignored or whose name can't be synced, and returns whether it did. Our

@@ -3,6 +3,8 @@ import io
 import time
 import ./apply { Progress, Sides }
 import ./disk { LocalFolder }
+import ./ignore { Rules }
+import ./ignored_copies
 import ./lists
 import ./plan { Step }
 import ./record { Record }
@@ -53,21 +55,20 @@ pub fn run(
   var remote =
     store_survey.take_survey(remote_store, folder, last, top, rules, local.skipped_paths())
   ignored = local.ignored_keys().union(remote.ignored_keys())
-  local.skip_clashes(ignored)
-  remote.skip_clashes(ignored)
+  skip_on_both(edit local, edit remote, ignored, "it shares its path with something that's ignored")
   skipped = local.skipped_paths().union(remote.skipped_paths())
   local.skip_twins(skipped)
   remote.skip_twins(skipped)
-  report_skips(local, :local)
-  report_skips(remote, :remote)
 
   var record = Record { ..last, journal: none }
   record.settle(local, remote)
   record.forget_twins()
   record.forget_ignored(rules, ignored)
   today = "{time.date(Clock.now())}"
-  steps =
-    plan.steps(base_tree(record, remote), local.tree(), remote.tree(), today, record.forgotten)
+  steps = plan_run(record, edit local, edit remote, rules, today)
+  report_skips(local, :local)
+  report_skips(remote, :remote)
+
   deletions = steps.filter(step => step.action is :delete(_))
   files = record.files_still_there(local, remote).size
   if verdict.deletes_too_much(deletions.size, files, max_delete) {
@@ -76,8 +77,33 @@ pub fn run(
     return :stopped(deletions.size, files)
   }
 
-  sides = Sides { folder, store: remote_store, today }
+  sides = Sides { folder, store: remote_store, rules, today }
   carry_out(sides, Progress { local, remote, record }, steps, last, show_ignored)
+}
+
+// If the plan would part spellings that can't be parted, they're skipped, and it's made again.
+fn plan_run(
+  record: Record,
+  edit local: Survey,
+  edit remote: Survey,
+  rules: Rules,
+  today: Str,
+) -> List<Step> {
+  loop {
+    steps =
+      plan.steps(base_tree(record, remote), local.tree(), remote.tree(), today, record.forgotten)
+    stuck = ignored_copies.inseparable(steps, :local, local, rules)
+      .union(ignored_copies.inseparable(steps, :remote, remote, rules))
+    if stuck.is_empty() { return ignored_copies.without_transfers(steps, rules) }
+
+    why = "two names differ only in case, and a conflict copy would be or hold something ignored"
+    skip_on_both(edit local, edit remote, stuck, why)
+  }
+}
+
+fn skip_on_both(edit local: Survey, edit remote: Survey, keys: Set<Text>, why: Str) {
+  local.skip_keys(keys, why)
+  remote.skip_keys(keys, why)
 }
 
 // Every change to the user's files, the store and the record is made from here.
