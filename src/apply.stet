@@ -84,7 +84,10 @@ fn run(sides: Sides, journal: Journal, progress: Progress, edit job: Job) fails 
   if paths_of(step).any(path => tree.is_within(path, progress.unsettled)) { return }
 
   job.outcome = :failed
-  job.log(journal, :begun(progress.change_for(step)))
+  if not progress.makes_way_for_ignored(step) {
+    job.log(journal, :begun(progress.change_for(step)))
+  }
+
   var download: Text? = none
   job.outcome = match step.side {
     :local => change_here(sides, progress, step, edit download)
@@ -224,6 +227,17 @@ fn Progress.survey(self, side: Side) -> edit Survey {
     :local => @local
     :remote => @remote
   }
+}
+
+// Whether a step sets aside a file that took the place of a recorded folder, in which the other
+// side has something ignored. That's no change to the record: if the folder left it, it would look
+// new, and be made again on the side that deleted it.
+fn Progress.makes_way_for_ignored(self, step: Step) -> Bool {
+  step.action is :set_aside(_, :file_and_folder)
+    and @record.entry(step.path) is some(:folder)
+    and @survey(step.side.other()).items.any((path, item) => {
+      item.ignored is not none and path.starts_with("{step.path}/")
+    })
 }
 
 fn Progress.change_for(self, step: Step) -> Change {

@@ -2192,6 +2192,31 @@ test "a deleted folder stays to hold what's ignored, and isn't made again" {
   })
 }
 
+test "nor is it made again if a file took its place, and so became a conflict copy" {
+  with_synced("old/x=1 {list}=*.log", () => {
+    side = each(tree.Side.all)
+    if side is :local {
+      by_hand(machine => machine.remove_tree("one/old"))
+    } else {
+      Peers.remove("old")
+    }
+
+    set_file(side, "old", "file")
+    set_file(side.other(), "old/a.log", "2")
+
+    _ = synced("one")
+    expect changes_by("one").is_empty()
+    (own, other) = if side is :local {
+      (contents("one"), stored())
+    } else {
+      (stored(), contents("one"))
+    }
+
+    expect own == "{list}=*.log old (conflict 2027-03-01)=file"
+      and other == "{own} old/ old/a.log=2"
+  })
+}
+
 test "when both computers edit the list, both versions are obeyed" {
   with_synced("{list}=", () => {
     write_file("one/{list}", "*.log")
