@@ -2281,6 +2281,27 @@ test "a folder's change of case takes what's ignored along, and its rename doesn
   })
 }
 
+test "what's ignored stays so, wherever a change of its folder's case is cut off" {
+  set_time_limit(120s)
+  with_synced("d/a=1 {list}=/d/secret", () => {
+    side = each(tree.Side.all)
+    set_file(side, "d/secret", "private")
+    if side is :local {
+      Peers.move("d", "D")
+    } else {
+      by_hand(machine => machine.rename("one/d", "one/D"))
+    }
+
+    main_host().edit_disk(machine => machine.ignores_case = true)
+    Peers.ignores_case = true
+
+    _ = simulate(only: [:crash], () => sync_folder("one"))
+    _ = synced("one")
+    expect is_stored("private") == (side is :remote)
+    expect contents("one").contains("private") == (side is :local)
+  })
+}
+
 test "a change that was under way is forgotten too, when its file is ignored" {
   with_synced("d/a=1", () => {
     write_file("one/d/a", "sent")

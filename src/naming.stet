@@ -33,8 +33,25 @@ pub fn labeled(path: Str, label: Str) -> Text {
   tree.child(tree.parent(path), "{stem.first_bytes(room - extension.size)} ({label}){extension}")
 }
 
+const renaming_label = "foldersync is renaming"
+
+// A folder that a run was cut off from removing has this in its name.
+pub const removal_label = "foldersync is removing"
+
 // The name that something has for a moment, while just its case is being changed.
-pub fn stopover(path: Str, mark: Str) -> Text { labeled(path, "foldersync is renaming {mark}") }
+pub fn stopover(path: Str, mark: Str) -> Text { labeled(path, "{renaming_label} {mark}") }
+
+// The name that something had, before a run that was cut off left it with a temporary one.
+pub fn lasting_name(name: Str) -> Text {
+  var lasting = copy name
+  for label in [renaming_label, removal_label] {
+    opening = " ({label} "
+    pieces = lasting.split_text(opening).list()
+    lasting = pieces[0] + pieces[1..].map(piece => piece.cut(')').1 else "").join("")
+  }
+
+  lasting
+}
 
 // Returns a path for a conflict copy of `path` whose key isn't in `taken`, and adds that key.
 pub fn conflict_copy(path: Str, today: Str, edit taken: Set<Text>) -> Text {
@@ -67,6 +84,9 @@ expect labeled("a.d/notes", "x") == "a.d/notes (x)"
 expect labeled(".profile", "x") == ".profile (x)"
 expect labeled("é".repeat(125) + ".txt", "x") == "é".repeat(123) + " (x).txt"
 expect labeled("a." + "b".repeat(253), "x").size == 255
+
+expect lasting_name(stopover(labeled("a (1).d", "{removal_label} 1"), "2")) == "a (1).d"
+expect lasting_name("a (conflict today)") == "a (conflict today)"
 
 expect conflict_label("d/a (1) (conflict today 2).txt") == "conflict today 2"
 expect conflict_label("d (conflict today)/a.txt") is none

@@ -40,8 +40,11 @@ pub fn parse(line: Str) -> Pattern {
 
 fn wildcard(name: Str) -> Text { comparable(name).replace(`\`, `\\`).replace("?", `\?`) }
 
-// A path's names, in the form that `matches` takes.
-pub fn names_in(path: Str) -> List<Text> { path.split('/').map(name => comparable(name)) }
+// A path's names, in the form that `matches` takes. What was ignored in a folder stays so if a run
+// that's cut off leaves the folder with a temporary name.
+pub fn names_in(path: Str) -> List<Text> {
+  path.split('/').map(name => comparable(naming.lasting_name(name)))
+}
 
 // Accents are joined to their letters, so that a `*` can't come between the two.
 fn comparable(name: Str) -> Text {

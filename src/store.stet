@@ -39,9 +39,6 @@ pub fn Failure.is_refusal(self) -> Bool {
 // How many calls a run has under way at once.
 pub const max_calls = 8
 
-// A folder that a run was cut off from removing has this in its name.
-pub const removal_label = "foldersync is removing"
-
 pub fn at(url: Url, take auth: web.Auth?) -> Store {
   folder: Url = if url.ends_with("/") { url } else { "{url}/" }
   parts = Url.raw_parts(folder) else panic("a Url has parts")
@@ -202,7 +199,7 @@ pub fn Store.remove_empty_folder(self, path: Str) {
   members = @list(path) catch :missing { return }
   if not members.is_empty() { fail Failure.changed }
 
-  aside = naming.labeled(path, "{removal_label} {random_mark()}")
+  aside = naming.labeled(path, "{naming.removal_label} {random_mark()}")
   @send_move(path, aside, :folder)
   if not @list(aside).is_empty() {
     @send_move(aside, path, :folder)

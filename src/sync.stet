@@ -6,6 +6,7 @@ import ./disk { LocalFolder }
 import ./ignore { Rules }
 import ./ignored_copies
 import ./lists
+import ./naming
 import ./plan { Step }
 import ./record { Record }
 import ./report
@@ -150,7 +151,7 @@ fn carry_out(
 fn base_tree(last: Record, remote: Survey) -> Tree {
   var base = last.tree()
   for path, item in remote.items {
-    if item.entry is :folder and tree.name(path).contains(store.removal_label) {
+    if item.entry is :folder and tree.name(path).contains(naming.removal_label) {
       base[path] = :folder
     }
   }
