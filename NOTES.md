@@ -1,12 +1,13 @@
 # Notes
 
 ## Open questions
-- **Should a conflict copy be synced if a list ignores its name,** as `*conflict*` does? We say no: it's
-  made and reported, and stays on its own side. So both versions survive, but only one is shared.
-- **What if one side has both `docs` and `Docs`, and the one that has to become a conflict copy holds
-  something ignored?** Only a change of case may move what's ignored, so we skip and report every
-  spelling of that name, with exit 1, until you rename one. We do the same if that copy, or anything
-  in it, would be ignored under its new name.
+- **Should a conflict copy be synced if a list ignores its name,** as `*conflict*` does? We say no. One
+  on this computer is made and reported, and stays here. So both versions survive, but only one is
+  shared.
+- **What if a conflict copy would break the rules for what's ignored?** One side may have both `docs`
+  and `Docs`, with something ignored in the one that has to be renamed. Or the copy of a second
+  spelling, or of a file in the store, may be ignored itself, and so look deleted to the other
+  computer. We make no copy then, and skip and report that name, with exit 1, until you rename one.
 
 ## Rules that must always hold
 1. If I changed a file differently on the two sides, I get both versions, byte for byte.
@@ -91,8 +92,9 @@
 - Patterns see a name without any "foldersync is renaming" or "foldersync is removing" in it, so what
   was ignored in such a folder stays ignored.
 - Paths that differ only in case are shared too, so a file `Build` beside an ignored `build/` is
-  skipped. What's skipped for sharing a path leaves the record, as what's ignored does. So it
-  doesn't count toward the limit, and it's new once the path is its own.
+  skipped.
+- What's skipped because of something ignored leaves the record too. So it doesn't count toward the
+  limit, and it's new once it's no longer skipped.
 - A computer only forgets what's ignored in a run that goes ahead. A pattern that it never saw, or saw
   only in runs that stopped at the limit or couldn't look at the store, leaves no trace there.
 - An edit doesn't follow a rename to a file that was there, ignored, at the last run.

@@ -6,11 +6,11 @@ import ./plan { Step }
 import ./survey { Survey }
 import ./tree { Side }
 
-// Returns the keys of the paths whose spellings on one side have to be left as they are. Parting
-// them would move something that's ignored, or move something to where it would be.
-pub fn inseparable(steps: [Step], side: Side, found: Survey, rules: Rules) -> Set<Text> {
+// Returns the keys of the paths on one side that mustn't be set aside, since that would move
+// something that's ignored, or move something to where it would be.
+pub fn stuck_keys(steps: [Step], side: Side, found: Survey, rules: Rules) -> Set<Text> {
   var keys = Set<Text>()
-  if not steps.any(step => step.action is :set_aside(_, :same_name)) { return keys }
+  if not steps.any(step => may_get_stuck(step)) { return keys }
 
   // Where the survey found each path that the steps so far have left.
   var origins = Map.of(found.items.keys(), path => (copy path, copy path))
@@ -27,7 +27,7 @@ pub fn inseparable(steps: [Step], side: Side, found: Survey, rules: Rules) -> Se
       item = found.items[origins[path]]
       moved = "{to}{path[step.path.size..]}"
       is_ignored = item.ignored is not none or rules.ignores(moved, ignore.kind_of(item.entry))
-      if is_ignored and step.action is :set_aside(_, :same_name) { keys.add(naming.key(origin)) }
+      if is_ignored and may_get_stuck(step) { keys.add(naming.key(origin)) }
       tree.move(edit origins, path, moved)
     }
   }
@@ -35,7 +35,13 @@ pub fn inseparable(steps: [Step], side: Side, found: Survey, rules: Rules) -> Se
   keys
 }
 
-// Any other conflict copy is made, but stays on its own side if its name is ignored.
+// A second spelling may be a folder, or be taken for a rename. And other computers would delete a
+// file that got an ignored name in the store.
+fn may_get_stuck(step: Step) -> Bool {
+  step.action is :set_aside(_, clash) and (clash is :same_name or step.side is :remote)
+}
+
+// Any other conflict copy is made, but stays here if its name is ignored.
 pub fn without_transfers(take steps: List<Step>, rules: Rules) -> List<Step> {
   steps.retain(step => not (step.action is :write(_) and rules.ignores(step.path, :file)))
   steps

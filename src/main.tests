@@ -2429,17 +2429,30 @@ test "a file that was ignored isn't taken for a rename, and overwritten by the e
 
 // ## Conflict copies and what's ignored
 
-test "a conflict copy whose name is ignored is made, and stays on its own side" {
+test "a conflict copy here whose name is ignored is made, and stays here" {
   with_synced("a=1 {list}=*conflict*", () => {
-    write_files("one", "a=mine b/c=inside")
-    for path in ["a", "b"] { Peers.put(path, "theirs") }
+    write_files("one", "a=mine b=mine")
+    for path in ["a", "b/c"] { Peers.put(path, "theirs") }
 
     lines = synced("one")
-    expect count_starting(lines, "conflict") == 2 and lines.has("ignored 1 here, 1 in the store")
-    expect synced("one") == ["ignored 1 here, 1 in the store"]
-    expect contents("one")
-      == "{list}=*conflict* a (conflict 2027-03-01)=mine a=theirs b/ b/c=inside"
-    expect stored() == "{list}=*conflict* a=theirs b (conflict 2027-03-01)=theirs b/ b/c=inside"
+    expect count_starting(lines, "conflict") == 2 and lines.has("ignored 2 here, 0 in the store")
+    expect synced("one") == ["ignored 2 here, 0 in the store"]
+    expect stored() == "{list}=*conflict* a=theirs b/ b/c=theirs"
+    expect files_in("one").filter((_, text) => text == "mine").keys()
+      == ["a (conflict 2027-03-01)", "b (conflict 2027-03-01)"]
+  })
+}
+
+test "a file in the store isn't given an ignored name, which would delete it from the other computer" {
+  with_synced("{list}=*conflict*", () => {
+    write_file("two/b", "file")
+    write_file("one/b/c", "inside")
+    _ = synced("two")
+
+    outcome = sync_folder("one")
+    expect outcome.exit_code == 1
+      and outcome.stderr.contains("b (in the store): it needs a conflict copy")
+    expect synced("two").is_empty() and stored() == "{list}=*conflict* b=file"
   })
 }
 
@@ -2467,7 +2480,7 @@ test "a second spelling isn't set aside if it holds something ignored, or would 
 
     outcome = sync_folder("one")
     expect outcome.exit_code == 1
-      and outcome.stderr.contains("top/D ({report.place_of(side)}): two names")
+      and outcome.stderr.contains("top/D ({report.place_of(side)}): it needs a conflict copy")
     (own, other) = if side is :local {
       (files_in("one"), stored_files())
     } else {
@@ -2479,10 +2492,216 @@ test "a second spelling isn't set aside if it holds something ignored, or would 
   })
 }
 
-test "it is set aside if only the spelling that stays holds something ignored" {
+test "removing the pattern that held up two spellings doesn't overwrite either" {
+  with_synced("a=1 {list}=*conflict*", () => {
+    write_files("one", "a=edited {list}=")
+    Peers.put("A", "2")
+    expect sync_folder("one").exit_code == 1
+
+    _ = synced("one")
+    expect ["1", "2", "edited"].all(is_stored) and stored() == contents("one")
+  })
+}
+
+test "a second spelling is set aside if only the one that stays holds something ignored" {
   with_synced("d/a=1 {list}=x", () => {
     write_files("one", "d/x=2 D/b=3")
     _ = synced("one")
     expect read_file("one/d/x") == "2" and stored().contains("D (conflict 2027-03-01)/b=3")
+  })
+}
+
+// ## Histories with lists
+
+// Each computer may also write a list that has one name, or none.
+data ListedTurn { edits: [Edit; 2], ignores: Name?, keeps_list: Bool }
+
+test "whatever two people write and ignore, each sync ends as a plain one would" (
+  turns: [ListedTurn; 8],
+  has_hash_etags: Bool,
+) {
+  set_time_limit(120s)
+  Peers.has_hash_etags = has_hash_etags
+  with_synced("a=red b=tan d/a=sky", () => {
+    var last_synced = [stored_files(), stored_files()], once_ignored = [List<Text>(), List<Text>()]
+    for number, turn in turns {
+      computer = Computer.all[number % 2]
+      for change in turn.edits { change.enact(computer.name) }
+      line = turn.ignores.map(name => copy name.path[..1]) else "# nothing"
+      if not turn.keeps_list { write_file("{computer.name}/{list}", line) }
+
+      (local, remote) = (files_in(computer.name), stored_files())
+      _ = synced(computer.name, "--max-delete 100")
+
+      names = plain_sync.ignored_names(local, remote)
+      shared = plain_sync.outcome(
+        last_synced[number % 2],
+        local,
+        remote,
+        "2027-03-01",
+        once_ignored[number % 2],
+      )
+      for (before, after) in [(local, files_in(computer.name)), (remote, stored_files())] {
+        left_alone = before.filter((path, _) => plain_sync.is_ignored(path, names))
+        expect after.size == shared.size + left_alone.size
+        expect after.all((path, text) => (shared.get(path) else left_alone.get(path)) == text)
+      }
+
+      last_synced[number % 2] = shared
+      once_ignored[number % 2] = (
+        entries_in(computer.name).keys() + stored_entries().keys()
+      ).filter(path => plain_sync.is_ignored(path, names))
+    }
+  })
+}
+
+table Line     | text: Str {
+  any_a        | "a"
+  top_b        | "/b"
+  folders_b    | "b/"
+  in_a         | "a/*"
+  not_folder_a | "!a/"
+  copies       | "*conflict*"
+}
+
+// What each line means, worked out by hand. The path is in lower case.
+fn Line.matches(self, path: Str, is_folder: Bool) -> Bool {
+  match self {
+    :any_a => tree.name(path) == "a"
+    :top_b => path == "b"
+    :folders_b => tree.name(path) == "b" and is_folder
+    :in_a => tree.parent(path) == "a"
+    :not_folder_a => tree.name(path) == "a" and is_folder
+    :copies => tree.name(path).contains("conflict")
+  }
+}
+
+// `lists` has the text of each.
+fn is_ignored_by(lists: [Text], path: Str, is_folder: Bool) -> Bool {
+  if path.is_empty() or path.starts_with(list) { return false }
+  is_ignored_by(lists, tree.parent(path), true) or lists.any(text => {
+    lines = text.lines().filter_map(
+      line => Line.all.first_where(known => known.text == line).map(known => copy known)
+    )
+    lines.last_where(line => line.matches(path.lower_ascii(), is_folder)) is some(last)
+      and last is not :not_folder_a
+  })
+}
+
+fn lists_in(entries: Entries) -> List<Text> {
+  files_of(entries).filter((path, _) => path.starts_with(list)).values()
+}
+
+fn ignored_in(entries: Entries, lists: [Text]) -> Entries {
+  entries.filter((path, file) => is_ignored_by(lists, path, file is none))
+}
+
+// Leaves out what's ignored, and each folder that the other side lacks and that holds some of that.
+fn shared_in(entries: Entries, other: Entries, lists: [Text]) -> Entries {
+  ignored = ignored_in(entries, lists)
+  entries.filter((path, _) => {
+    not ignored.has(path)
+      and (other.has(path) or not ignored.any((inner, _) => inner.starts_with("{path}/")))
+  })
+}
+
+// Each thing that was ignored has to be as it was, though its folders may have changed their case.
+// All that can be new among them is a conflict copy of one of that side's own files.
+fn expect_left_alone(before: Entries, after: Entries, lists: [Text]) {
+  var others = ignored_in(after, lists)
+  for path, file in ignored_in(before, lists) {
+    kept = others.keys().first_where(now => {
+      now.equals_no_case_ascii(path) and tree.name(now) == tree.name(path) and others[now] == file
+    })
+
+    others.swap_remove(kept else panic("{path} was ignored, and has been changed"))
+  }
+
+  expect others.all((path, file) => path.contains("conflict") and before.values().has(file))
+}
+
+// Syncs a computer, and checks what has to hold of any run.
+fn check_ignoring(computer: Computer, is_killed: Bool = false) {
+  (local, remote) = (entries_in(computer.name), stored_entries())
+  lists = lists_in(local) + lists_in(remote)
+  Peers.requests.clear()
+
+  var outcome: CommandResult? = none
+  if is_killed {
+    _ = killed_sync(computer, operations: 250)
+  } else {
+    outcome = sync_folder(computer.name, "--max-delete 100")
+  }
+
+  (here, there) = (entries_in(computer.name), stored_entries())
+  expect_left_alone(local, here, lists)
+  expect_left_alone(remote, there, lists)
+  for path, file in ignored_in(remote, lists) {
+    expect not Peers.requests.has("{if file is none { "PROPFIND" } else { "GET" }} {path}")
+  }
+
+  ended = outcome else return
+  if ended.exit_code != 0 {
+    expect ended.exit_code == 1 and ended.stderr.starts_with("skipped")
+    expect ended.stderr.lines().all(line => {
+      (line.starts_with("skipped") and line.ends_with("ignored")) or line.ends_with("run it again")
+    })
+
+    return
+  }
+
+  expect shared_in(here, there, lists) == shared_in(there, here, lists)
+  if Set.of(lists_in(here)) == Set.of(lists) { expect changes_by(computer.name).is_empty() }
+}
+
+// Gives a computer just one list, and syncs each twice, so that it's the only one that counts.
+fn share_list(lines: [Line]) {
+  for path in files_in("one").keys().filter(path => path.starts_with(list)) {
+    remove_file("one/{path}")
+  }
+
+  write_file("one/{list}", lines.map(line => line.text).join("\n"))
+  sync_both_twice()
+}
+
+fn sync_both_twice() {
+  for _ in 0..2 {
+    for computer in Computer.all { check_ignoring(computer) }
+  }
+}
+
+// The texts of the files that aren't lists, on each computer and in the store.
+fn texts_everywhere() -> List<Set<Text>> {
+  [files_in("one"), files_in("two"), stored_files()].map(files => {
+    Set.of(files.filter((path, _) => not path.starts_with(list)).values())
+  })
+}
+
+data Spell { acts: [Act; 2], lines: [Line; 2]?, is_killed: Bool }
+
+test "whatever two people do and ignore, that's left alone, and no change of pattern costs a file" (
+  spells: [Spell; 6],
+  last_lines: [Line; 2],
+) {
+  set_time_limit(120s)
+  with_synced("a/b=first b/a=second", () => {
+    for number, spell in spells {
+      computer = Computer.all[number % 2]
+      for index, act in spell.acts { act.enact(computer, "text {number} {index}") }
+      if spell.lines is some(lines) {
+        write_file("{computer.name}/{list}", lines.map(line => line.text).join("\n"))
+      }
+
+      check_ignoring(computer, spell.is_killed)
+    }
+
+    sync_both_twice()
+    for count in [2, 0] {
+      before = texts_everywhere()
+      share_list(last_lines[..count])
+      for index, texts in texts_everywhere() { expect texts.has_all(before[index]) }
+    }
+
+    settle()
   })
 }

@@ -124,8 +124,8 @@ pub fn Record.forget_twins(edit self) {
 }
 
 // What's ignored leaves the record, so it doesn't count toward the limit, and it's new once it's no
-// longer ignored. `found` has the keys of what's ignored on either side now. Whatever shares their
-// paths leaves too, or removing a pattern could delete it.
+// longer ignored. `found` has the keys of what's ignored on either side now, and of what that holds
+// up. All that's there leaves too, or removing a pattern could delete or overwrite it.
 pub fn Record.forget_ignored(edit self, rules: Rules, found: Set<Text>) {
   for change in @under_way.values() {
     subject = if change.effect is :put(entry) { some(copy entry) } else { copy change.before }

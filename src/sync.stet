@@ -64,9 +64,8 @@ pub fn run(
   var record = Record { ..last, journal: none }
   record.settle(local, remote)
   record.forget_twins()
-  record.forget_ignored(rules, ignored)
   today = "{time.date(Clock.now())}"
-  steps = plan_run(record, edit local, edit remote, rules, today)
+  steps = plan_run(edit record, edit local, edit remote, rules, ignored, today)
   report_skips(local, :local)
   report_skips(remote, :remote)
 
@@ -82,23 +81,27 @@ pub fn run(
   carry_out(sides, Progress { local, remote, record }, steps, last, show_ignored)
 }
 
-// If the plan would part spellings that can't be parted, they're skipped, and it's made again.
+// `left_out` has the keys of what's ignored. If the plan would set aside something that has to
+// stay, that's left out too, and it's made again.
 fn plan_run(
-  record: Record,
+  edit record: Record,
   edit local: Survey,
   edit remote: Survey,
   rules: Rules,
+  take left_out: Set<Text>,
   today: Str,
 ) -> List<Step> {
   loop {
+    record.forget_ignored(rules, left_out)
     steps =
       plan.steps(base_tree(record, remote), local.tree(), remote.tree(), today, record.forgotten)
-    stuck = ignored_copies.inseparable(steps, :local, local, rules)
-      .union(ignored_copies.inseparable(steps, :remote, remote, rules))
+    stuck = ignored_copies.stuck_keys(steps, :local, local, rules)
+      .union(ignored_copies.stuck_keys(steps, :remote, remote, rules))
     if stuck.is_empty() { return ignored_copies.without_transfers(steps, rules) }
 
-    why = "two names differ only in case, and a conflict copy would be or hold something ignored"
+    why = "it needs a conflict copy, which would be or hold something ignored"
     skip_on_both(edit local, edit remote, stuck, why)
+    left_out.add_all(stuck)
   }
 }
 
