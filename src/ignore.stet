@@ -24,6 +24,11 @@ pub data Rules { lists: List<List<Pattern>> = [] }
 pub data BadList { why: Text }
 
 pub fn Rules.add_list(edit self, bytes: [u8]) {
+  // No list can make an exception to another.
+  claim every path: Text, kind: Kind {
+    if (old self).ignores(path, kind) { @ignores(path, kind) }
+  }
+
   var patterns = List<Pattern>()
   for index, raw in (bytes.strip_prefix("\u{feff}") else bytes).split('\n').list() {
     place = "line {index + 1}"
@@ -37,6 +42,13 @@ pub fn Rules.add_list(edit self, bytes: [u8]) {
 }
 
 pub fn Rules.ignores(self, path: Str, kind: Kind) -> Bool {
+  claim if is_list(path) or @lists.is_empty() { not result }
+
+  // Everything in an ignored folder is ignored, despite exceptions.
+  claim every folder: Text {
+    if tree.is_below(path, folder) and @ignores_itself(folder, :folder) { result }
+  }
+
   @ignores_itself(path, kind)
     or tree.ancestors(path).any(folder => @ignores_itself(folder, :folder))
 }

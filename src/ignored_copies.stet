@@ -43,6 +43,14 @@ fn may_get_stuck(step: Step) -> Bool {
 
 // Any other conflict copy is made, but stays here if its name is ignored.
 pub fn without_transfers(take steps: List<Step>, rules: Rules) -> List<Step> {
+  claim every step: Step {
+    result.has(step) == ((old steps).has(step) and not transfers_ignored(step, rules))
+  }
+
   steps.retain(step => not (step.action is :write(_) and rules.ignores(step.path, :file)))
   steps
+}
+
+pub spec fn transfers_ignored(step: Step, rules: Rules) -> Bool {
+  step.action is :write(_) and rules.ignores(step.path, :file)
 }

@@ -127,7 +127,20 @@ pub fn Record.forget_twins(edit self) {
 // longer ignored. `found` has the keys of what's ignored on either side now, and of what that holds
 // up. All that's there leaves too, or removing a pattern could delete or overwrite it.
 pub fn Record.forget_ignored(edit self, rules: Rules, found: Set<Text>) {
+  claim @has_nothing_ignored_by(rules)
+
+  // The other records stay as they were, unless a change that was under way covers them.
+  claim every path, synced in old @paths {
+    is_left_out(path, synced.entry(), rules, found)
+      or (old self).is_in_doubt(path)
+      or @paths.get(path) == some(synced)
+  }
+
   for change in @under_way.values() {
+    invariant every path: Text {
+      (old self).is_in_doubt(path) or @paths.get(path) == (old @paths).get(path)
+    }
+
     subject = if change.effect is :put(entry) { some(copy entry) } else { copy change.before }
     if change.paths().any(path => is_left_out(path, subject, rules, found)) {
       @under_way.swap_remove(change.path)
@@ -139,6 +152,12 @@ pub fn Record.forget_ignored(edit self, rules: Rules, found: Set<Text>) {
 
   // So no edit follows a rename onto a file that only looks new because a pattern was removed.
   @forgotten.add_all(found)
+}
+
+pub spec fn Record.has_nothing_ignored_by(self, rules: Rules) -> Bool {
+  every path, synced in @paths {
+    not rules.ignores(path, if synced.digest is none { :folder } else { :file })
+  }
 }
 
 fn is_left_out(path: Str, entry: Entry?, rules: Rules, found: Set<Text>) -> Bool {

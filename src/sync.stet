@@ -34,6 +34,12 @@ pub fn run(
       <= max_delete * start.record.files_still_there(start.local, start.remote).size
   }
 
+  // Nothing that's ignored is among those files, or is uploaded, downloaded or overwritten.
+  claim before carry_out(sides, start, planned, _, _) {
+    start.record.has_nothing_ignored_by(sides.rules)
+      and every step in planned { not ignored_copies.transfers_ignored(step, sides.rules) }
+  }
+
   claim if succeeds and result is :stopped(_, _) { carry_out never called }
 
   // It only stops for a count of deletions that's over the share.
@@ -91,6 +97,9 @@ fn plan_run(
   take left_out: Set<Text>,
   today: Str,
 ) -> List<Step> {
+  claim record.has_nothing_ignored_by(rules)
+  claim every step in result { not ignored_copies.transfers_ignored(step, rules) }
+
   loop {
     record.forget_ignored(rules, left_out)
     steps =
