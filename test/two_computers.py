@@ -115,6 +115,33 @@ for folder in ["one", "two"]:
     expect_same(folder, "store")
 assert len(list(Path("two/renamed").rglob("*.txt"))) == files
 
+# A long list costs an idle run no download, and clearing a folder that it ignores deletes nothing.
+patterns = "".join(f"*.tmp{number}\n/renamed/**/é*{number}.bak\n" for number in range(100))
+write("one/.foldersyncignore", patterns)
+for folder in ["one", "two"]:
+    sync(folder)
+assert sync("one") == "Nothing was changed." and set(server.methods) == {"PROPFIND"}
+write("one/.foldersyncignore", patterns + "renamed/")
+shutil.rmtree("one/renamed")
+assert sync("one") == "1 uploaded, 0 downloaded, 0 moved, 0 deleted, 0 conflict copies."
+assert sync("two") == "0 uploaded, 1 downloaded, 0 moved, 0 deleted, 0 conflict copies."
+assert server.methods.count("PROPFIND") == 2
+expect_same("two", "store")
+
+# Once the list is gone, the folder comes back.
+os.remove("one/.foldersyncignore")
+for folder in ["one", "two"]:
+    assert sync(folder) == "0 uploaded, 0 downloaded, 0 moved, 1 deleted, 0 conflict copies."
+assert sync("one") == f"0 uploaded, {files + 1} downloaded, 0 moved, 0 deleted, 0 conflict copies."
+assert sync("two") == "Nothing was changed."
+expect_same("one", "two")
+
+# A list that's a named pipe is refused, and not waited for.
+os.mkfifo("one/.foldersyncignore")
+refused = subprocess.run([os.environ["PROGRAM"], "one", url], capture_output=True, text=True)
+assert refused.returncode == 2 and ".foldersyncignore" in refused.stderr
+os.remove("one/.foldersyncignore")
+
 # Deleting nearly everything needs the user's word.
 shutil.rmtree("one/renamed")
 sync("one", exit_code=3)
