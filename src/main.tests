@@ -2318,6 +2318,34 @@ test "a change that was under way is forgotten too, when its file is ignored" {
   })
 }
 
+test "whatever fails, a run obeys the new lists of both sides or changes nothing" {
+  set_time_limit(120s)
+  with_synced("d/a=1 d/old.key=2 old.log=3", () => {
+    write_files("one", "{list}=*.log new.log=4 new.key=5")
+    by_hand(machine => machine.remove_tree("one/d"))
+    Peers.put(list, "*.key")
+    Peers.remove("old.log")
+
+    sync_with_faults()
+    _ = synced("one", "--max-delete 100")
+    lists = "{copy_of_list}=*.log {list}=*.key"
+    expect stored() == "{lists} d/ d/old.key=2"
+    expect contents("one") == "{lists} new.key=5 new.log=4 old.log=3"
+  })
+}
+
+test "two computers that add patterns and sync at the same time each keep their files private" {
+  set_time_limit(120s)
+  with_synced("{list}=", () => {
+    write_files("one", "{list}=*.log a.log=1")
+    write_files("two", "{list}=*.key my.key=2")
+
+    _ = simulate(only: [], () => tasks.map(["one", "two"], folder => sync_folder(folder)))
+    for folder in ["one", "two", "one"] { _ = synced(folder) }
+    expect stored_files().values().sorted() == ["*.key", "*.log"]
+  })
+}
+
 // ## The report on what's ignored
 
 test "patterns work in a first sync, on the computer that has the list and on one that doesn't" {
