@@ -6,7 +6,7 @@ ways. It prints a line for each transfer and every conflict copy.
 
     stet release -o out/foldersync    # builds it; ship the whole out/ folder
 
-    foldersync FOLDER URL [--max-delete PERCENT]
+    foldersync FOLDER URL [--max-delete PERCENT] [--show-ignored]
 
 Both folders have to exist. To sign in, set `FOLDERSYNC_TOKEN`, or `FOLDERSYNC_USER` and
 `FOLDERSYNC_PASSWORD`, which are only sent over https or to this machine. The record is kept in
@@ -49,13 +49,55 @@ reported and skipped. Permissions and times aren't synced.
 
 A synced file counts as still there unless both sides are seen to have no file under its name, in any
 spelling. So it counts if just one side has deleted or renamed it, or if either side skips it. New
-files and folders don't count. Exactly the chosen share is allowed, and a run never stops if it
-deletes nothing or has `--max-delete 100`.
+files and folders don't count, and nor does what's ignored, or skipped because of something ignored.
+Exactly the chosen share is allowed, and a run never stops if it deletes nothing or has
+`--max-delete 100`.
 
 **A rename can cost a download.** A file that's renamed in the store, or whose folder is, is
 downloaded once to compare, by that run or the next. That's so even if this computer renamed it,
 since an edit at the new path could get the ETag that it had at the old one. Only a file that keeps
 an ETag of 32 or more hex digits, such as a hash, is spared.
+
+## Leaving files out
+List what to ignore in `.foldersyncignore`, at the top of the folder. It's synced like any other
+file, and is never ignored itself.
+
+    # Lines like this one are dropped, and so is white space at a line's ends.
+    .DS_Store
+    *.log
+    !keep.log
+    node_modules/
+    /private
+    docs/**/*.tmp
+
+| In a pattern | Means |
+|-|-|
+| `*` | Any characters within a name, or none |
+| `**`, as a whole name | Any number of names, or none |
+| A final `/` | Folders only |
+| Any other `/` | It matches from the top. Without one, it matches a name at any depth |
+| A leading `!` | An exception. The last matching line wins, but everything in an ignored folder is ignored |
+
+Other characters are literal. Case and the encoding of accents don't matter.
+
+Each conflict copy of the list is a list too. A run obeys the lists that both sides have at its
+start, and ignores a path if any one does. So a new pattern works at once, and a removed one lasts
+through the run that passes its removal on. On the other computer, it lasts through one run too.
+
+A list has to be a regular UTF-8 file that can be read, and each pattern has to have a name, with no
+`//`, `.` or `..`. Otherwise the run names the list and any bad line, and changes nothing. It exits
+with 2 for a list here, and with 1 for the store's, which has to be mended in the store.
+
+| When | |
+|-|-|
+| Something that was synced is ignored | It stays on both sides. Once it's no longer ignored it counts as new, as in a first sync |
+| A file is renamed to an ignored path, or from one | That's a deletion, or an addition |
+| One side deletes a folder in which the other has something ignored | The folder stays there to hold just that, and isn't made again |
+| A folder's case is changed | What's ignored in it goes along. Nothing else moves it |
+| Something that isn't ignored shares its path with something that is | It's skipped and reported, and the run exits with 1 |
+
+What's ignored isn't read or listed. The line before the summary counts it, with a folder as one, as
+in `ignored   3 here, 1 in the store`. `--show-ignored` adds a line for each.
 
 ## If a run is cut off
 Run it again, and it finishes the job. Each deletion, upload, download or move that a run reported
@@ -91,8 +133,8 @@ kill in the instant that a line is printed, may lose or repeat that line.
   edit beat a deletion, and only deletes a file that's unchanged and that the other side deleted.
 - A plan follows that rule for every path that isn't skipped. It has each transfer, deletion and
   conflict copy that the rule calls for, and deletes or overwrites nothing else. A conflict copy is
-  sent to the other side too. A file that only one side changed becomes one only if a side has a
-  folder of that name.
+  sent to the other side too, though a run leaves that step out if the copy is ignored. A file that
+  only one side changed becomes one only if a side has a folder of that name.
 - A plan only moves a file if the other side has its recorded bytes at a new path, and no file at
   the old one. The rule then applies at the new path. So a file is only deleted or overwritten if it
   has the bytes that are recorded for its own path, or for the one that it was renamed from.
@@ -107,6 +149,10 @@ kill in the instant that a line is printed, may lose or repeat that line.
   look at both sides and keep downloads in `.foldersync`. These are only tested: that looking and
   downloading change nothing else, which spellings are one name, that a plan within the share isn't
   stopped, the numbers in the message, and that `--max-delete` is read rightly.
+- No step that's carried out uploads, downloads or overwrites a file that the run's lists ignore, and
+  no such file counts among those still there. Lists are never ignored, and adding one never makes
+  an exception to another. Finding and reading the lists and matching their patterns are only
+  tested. So is that nothing ignored is deleted, moved, or downloaded just to compare.
 - Each change that was under way, including a move, is settled by what's on its own side. If it was
   made, it's recorded. A move takes its path's record along, and those of a folder's contents, and
   only updates it if the run had seen the same on both sides. If it wasn't made, its record stays as
@@ -116,6 +162,7 @@ kill in the instant that a line is printed, may lose or repeat that line.
   it, which no plan makes.
 - Updating the record from the two sides never takes in what only one of them has, and never forgets
   a path that one still has or that couldn't be read. That it takes in the rest is only tested.
+  What's ignored, and what's skipped because of that, leaves the record before this.
 
 **Checked at run time**
 - A file is only replaced or deleted if it's still the version that was planned for: here by its
@@ -129,6 +176,9 @@ kill in the instant that a line is printed, may lose or repeat that line.
 - That a sync ends as a plain model of the rules does, even when files get each other's bytes or the
   run is killed first. The model leaves out names that clash by case or with a folder, and where a
   killed run met a doubtful rename, the test only asks that each edit survives.
+- That what's ignored is left alone and never asked for, that a change of pattern costs no file, and
+  that the sides otherwise end up the same, by random histories with kills, by the plain model, and
+  by simulation. The `ignored` lines are only tested by examples.
 - That the report and its summary tell just what changed, by random histories that set each line
   against the store's own log and the folder. A killed run is only checked for telling nothing
   false.
@@ -142,4 +192,4 @@ kill in the instant that a line is printed, may lose or repeat that line.
   change to a renamed file is made in the same run, for each kind of rename and several of store.
 - WebDAV, against this project's own two stores and no other server. The largest run was 50,000
   files and one of 3 GB, where no sync took over 150 MB. Renaming them all in the store took 100 s,
-  and no other sync took over 50 s.
+  and no other sync took over 50 s. A list of 200 patterns added 3 s to a sync of those files.
