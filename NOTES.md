@@ -1,13 +1,9 @@
 # Notes
 
 ## Open questions
-- **Should a conflict copy be synced if a list ignores its name,** as `*conflict*` does? We say no. One
-  on this computer is made and reported, and stays here. So both versions survive, but only one is
-  shared.
-- **What if a conflict copy would break the rules for what's ignored?** One side may have both `docs`
-  and `Docs`, with something ignored in the one that has to be renamed. Or the copy of a second
-  spelling, or of a file in the store, may be ignored itself, and so look deleted to the other
-  computer. We make no copy then, and skip and report that name, with exit 1, until you rename one.
+- **What if one computer's name is another's with a number,** as with `laptop` and `laptop 2`? The
+  second copy from `laptop` is then named like the first from `laptop 2`. We allow both names, and
+  since no copy takes a name that's in use, such a pair can use up each other's numbers.
 
 ## Rules that must always hold
 1. If I changed a file differently on the two sides, I get both versions, byte for byte.
@@ -30,6 +26,8 @@
     its folder. Only a folder's change of case moves it.
 13. Adding or removing a pattern never, by itself, deletes or overwrites any file but a list.
 14. A run obeys every list that either side has at its start. If it can't use one, it changes nothing.
+15. A conflict copy never takes a name that's in use, in any case, on either side.
+16. A run only puts its computer's name on a version from that computer.
 
 ## Other rules that a user would notice
 - The store speaks WebDAV, and may not reuse a path's ETag for other bytes, even after the file has
@@ -78,12 +76,28 @@
 - Anything named `.foldersync` is left out, at any depth. A folder that holds one stays, without
   a line in the report, if the other side deletes it.
 - A save in the very instant that its file is replaced becomes a conflict copy. If the run is killed
-  just then, the next one puts it at the top of the folder, as `recovered (conflict DATE)`.
+  just then, the next one puts it at the top of the folder, as `recovered (conflict DATE)`, or with
+  its own `--computer` as `recovered (conflict DATE from NAME)`. A second one gets a number if it
+  has a computer's name, and otherwise a second ` (conflict DATE)`.
+- With `--computer NAME`, a conflict copy of anything in this folder has ` (conflict DATE from NAME)`
+  in its name, with any number last. One that's made by renaming something in the store has no NAME.
+- NAME is 1 to 40 bytes of UTF-8, with no `/`, `\` or control character. It's used as given, even if
+  it starts with a dash, and is never shortened or remembered.
+- A dot in a computer's name doesn't start an extension. So a copy of `a (conflict DATE from pc.lan)`
+  has its own label at the end.
+- A folder that becomes a conflict copy is then synced like any other. So another computer's edit
+  follows a file that was moved into it, even in the same run.
 - A run that's cut off, or can't finish or undo a step, may leave "foldersync is renaming" or
   "foldersync is removing" in a name. It's synced like any other, except that an empty folder of the
   second kind is removed.
 - A list's name may be in any case. A conflict copy of one is its name followed by nothing but
-  ` (conflict …)`, once or more.
+  ` (conflict …)`, once or more. A computer's name may have brackets, so after a ` from ` in one of
+  those, anything counts that ends in `)`.
+- A conflict copy on this computer whose name a list ignores, as `*conflict*` does, is made and
+  reported, and stays here. So both versions survive, but only one is shared.
+- No conflict copy is made that would move something ignored, or give an ignored name to a second
+  spelling or to a file in the store. That name is skipped and reported, with exit 1, until you
+  rename one.
 - The store's list is downloaded unless the record shows it to be the same as a list here. So a run
   that passes on an edit or a deletion of a list downloads the old one, "only to compare".
 - `a/**` matches `a` itself, so no exception reaches into it. `a/*` leaves room for one. A letter and
