@@ -4,6 +4,7 @@ import tasks
 import ./change { Change, Effect, Event }
 import ./disk { Download, Journal, LocalFolder }
 import ./ignore { Rules }
+import ./naming { Byline }
 import ./plan { Step, Transfer }
 import ./record { Record }
 import ./report { Tally }
@@ -12,8 +13,8 @@ import ./store_survey
 import ./survey { Item, Survey }
 import ./tree { Digest, Side }
 
-// What the steps act on. `today` goes in the names of conflict copies.
-pub data Sides { folder: read LocalFolder, store: read Store, rules: read Rules, today: Text }
+// What the steps act on. `byline` goes in the names of conflict copies.
+pub data Sides { folder: read LocalFolder, store: read Store, rules: read Rules, byline: Byline }
 
 // The surveys and the record are kept up to date as steps succeed. `unsettled` has the paths of
 // those that didn't.
@@ -35,7 +36,7 @@ data Job { step: Step, outcome: Outcome = :not_tried, events: List<Event> = [] }
 
 // Finishes the replacements and deletions here that an earlier run was cut off in.
 pub fn recover(sides: Sides, edit progress: Progress) {
-  for path in sides.folder.recover(sides.today) {
+  for path in sides.folder.recover(sides.byline) {
     Console.print(report.rescued(path))
     progress.tally.add_rescue()
     progress.unsettled.add(path)
@@ -143,14 +144,14 @@ fn change_here(sides: Sides, progress: Progress, step: Step, edit used: Text?) -
   var rescue: Text? = none
   match step.action {
     :move(to) | :set_aside(to, _) => folder.rename(path, to)
-    :delete(digest) => rescue = folder.delete(path, digest, sides.today)
+    :delete(digest) => rescue = folder.delete(path, digest, sides.byline)
     :remove_folder => folder.remove_empty_folder(path)
     :make_folder => folder.make_folder(path)
     :write(transfer) => {
       download = fetch(sides, progress.remote, path, transfer.digest)
       used = download
       if transfer.replaces is some(previous) {
-        rescue = folder.replace(download, path, previous, transfer.digest, sides.today)
+        rescue = folder.replace(download, path, previous, transfer.digest, sides.byline)
       } else {
         folder.add(download, path)
       }

@@ -11,7 +11,7 @@ import sha256 { Sha256 }
 import ./change { Event }
 import ./ignore { Rules }
 import ./log_lines
-import ./naming
+import ./naming { Byline }
 import ./pattern { Kind }
 import ./record { Record }
 import ./survey { Item, Survey }

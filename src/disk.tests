@@ -4,6 +4,8 @@ import tasks
 
 with Fs, Disk, FileInfo, FileControl = FakeDisk.new()
 
+const unnamed = Byline { today: "T" }
+
 fn digest_of(text: Str) -> Digest { codec.hex(sha256.sha256(text)) }
 
 fn folder_with(files: [(Str, Str)]) -> LocalFolder {
@@ -82,7 +84,7 @@ fn folder_with_download() -> LocalFolder {
 }
 
 fn replace_a(folder: LocalFolder) -> Text? {
-  folder.replace("d", "a", digest_of("old"), digest_of("new"), "T")
+  folder.replace("d", "a", digest_of("old"), digest_of("new"), unnamed)
 }
 
 test "a replaced file keeps its permissions, and the old version is gone" {
@@ -101,7 +103,7 @@ test "a file that has changed since the survey isn't replaced, deleted or rename
   io.save("top/b", "other")
 
   expect replace_a(folder) fails io.Error { reason: :changed, .. }
-  expect folder.delete("a", digest_of("old"), "T") fails io.Error { reason: :changed, .. }
+  expect folder.delete("a", digest_of("old"), unnamed) fails io.Error { reason: :changed, .. }
   expect folder.add("d", "a") fails io.Error { reason: :exists, .. }
   expect folder.rename("b", "a") fails io.Error { reason: :exists, .. }
   expect io.read_text("top/a") == "edited"
@@ -111,7 +113,7 @@ test "a file that's open for writing is left for the next run" {
   folder = folder_with_download()
   _editor = io.open_to_write("top/a")
   expect replace_a(folder) fails io.Error { reason: :busy, .. }
-  expect folder.delete("a", digest_of("old"), "T") fails io.Error { reason: :busy, .. }
+  expect folder.delete("a", digest_of("old"), unnamed) fails io.Error { reason: :busy, .. }
 }
 
 test "of what a run that was cut off left held, only the planned versions are removed" {
@@ -120,7 +122,7 @@ test "of what a run that was cut off left held, only the planned versions are re
     Fs.files["top/{holding_path([digest_of("old")])}"] = copy text.bytes
   }
 
-  kept = folder.recover("T").map(path => folder.root.read_text(path))
+  kept = folder.recover(unnamed).map(path => folder.root.read_text(path))
   expect kept.sorted() == ["edited", "edited again"] and folder.root.list_names(held).is_empty()
 }
 

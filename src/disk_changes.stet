@@ -25,7 +25,7 @@ pub fn LocalFolder.replace(
   path: Str,
   previous: Digest,
   new: Digest,
-  today: Str,
+  byline: Byline,
 ) -> Text? {
   @require_version(path, previous)
   staged = "{incoming}/{download}"
@@ -41,28 +41,28 @@ pub fn LocalFolder.replace(
     displaced = holding_path([previous])
     @root.rename_new(path, displaced)
     @root.rename_new(holding, path)
-    return @release(displaced, path, today)
+    return @release(displaced, path, byline)
   }
 
-  @release(holding, path, today)
+  @release(holding, path, byline)
 }
 
 // Deletes the version `previous`. If the user saved the file in the last instant, it's put back and
 // this fails, or if they saved it twice, this returns the conflict copy that has the first.
-pub fn LocalFolder.delete(self, path: Str, previous: Digest, today: Str) -> Text? {
+pub fn LocalFolder.delete(self, path: Str, previous: Digest, byline: Byline) -> Text? {
   @require_version(path, previous)
   holding = holding_path([previous])
   @root.rename_new(path, holding)
-  kept_at = try @release(holding, path, today)
+  kept_at = try @release(holding, path, byline)
   if kept_at == path { fail @root.error(path, :changed) }
   kept_at
 }
 
 // Finishes what earlier runs left in `held`, and returns the paths of any versions that had to be
 // kept. Their own paths aren't known any more.
-pub fn LocalFolder.recover(self, today: Str) -> List<Text> {
+pub fn LocalFolder.recover(self, byline: Byline) -> List<Text> {
   @root.list_names(held).filter_map(name => {
-    @release("{held}/{name}", naming.labeled("recovered", "conflict {today}"), today)
+    @release("{held}/{name}", naming.labeled("recovered", byline.label()), byline)
   })
 }
 
@@ -72,7 +72,7 @@ fn holding_path(removable: [Digest]) -> Text {
 
 // Removes a held file if its name allows that. Otherwise moves it to `home`, or to a conflict copy
 // of that, and returns where.
-fn LocalFolder.release(self, holding: Str, home: Str, today: Str) -> Text? {
+fn LocalFolder.release(self, holding: Str, home: Str, byline: Byline) -> Text? {
   is_file = @root.stat(holding)?.kind == some(:file)
   if is_file and tree.name(holding).split('-').has(@digest(holding)) {
     @root.remove(holding, durable: false)
@@ -82,7 +82,7 @@ fn LocalFolder.release(self, holding: Str, home: Str, today: Str) -> Text? {
   var path = copy home, taken = Set<Text>()
   loop {
     @root.rename_new(holding, path) catch io.Error { reason: :exists, .. } {
-      path = naming.conflict_copy(home, today, edit taken)
+      path = naming.conflict_copy(home, byline, edit taken)
       continue
     }
 

@@ -10,6 +10,7 @@ import system
 import web
 import ./disk
 import ./lists
+import ./naming
 import ./record { Record }
 import ./report
 import ./store { Store }
@@ -42,13 +43,17 @@ data Options {
   url: cli.Setting,
   max_delete: verdict.Percent = 50,  // change nothing if more than this share of files would go
   show_ignored: Bool,                // list what .foldersyncignore leaves out
+  computer: cli.AnyText?,            // put NAME in the names of conflict copies from this folder
 }
+  where computer is not some(name) or naming.is_computer_name(name.text()),
+    "--computer has to be 1 to 40 bytes of UTF-8, with no /, \\ or control character"
 
 Options is cli.Cli {
   folder as "FOLDER",
   url as "URL",
   max_delete as "--max-delete PERCENT",
-  show_ignored as "--show-ignored"
+  show_ignored as "--show-ignored",
+  computer as "--computer NAME"
 }
 
 table Exit     | code: u8 {
@@ -109,7 +114,10 @@ fn run(options: Options) {
   }
 
   last = last_record(folder, remote)
-  ending = sync.run(folder, remote, last, options.max_delete, options.show_ignored) catch e {
+  computer = options.computer?.text()
+  ending = sync.run(
+    folder, remote, last, options.max_delete, options.show_ignored, computer,
+  ) catch e {
     message = match e {
       io.Error(cause) => "{cause}"
       store.Failure(:missing) => "the store has no folder at {remote.url}"

@@ -1,6 +1,7 @@
 // Which names count as the same, and what a second version is called.
+import system
 import unicode
-import ./tree
+import ./tree { Side }
 
 // The longest name that common file systems allow.
 const max_name_bytes = 255
@@ -53,17 +54,36 @@ pub fn lasting_name(name: Str) -> Text {
   lasting
 }
 
+pub fn is_computer_name(name: Str) -> Bool {
+  1 <= name.size <= 40
+    and system.raw_name_bytes(name) == name.bytes
+    and not (name.has('/') or name.has('\\') or name.has_controls())
+}
+
+// What a conflict copy's name says of where it came from.
+pub data Byline { today: Text, computer: Text? = none }
+
+// Nothing says whose version the store has.
+pub fn Byline.on(self, side: Side) -> Byline {
+  Byline { today: @today, computer: if side is :local { @computer } else { none } }
+}
+
+pub fn Byline.label(self) -> Text {
+  if @computer is some(name) { "conflict {@today} from {name}" } else { "conflict {@today}" }
+}
+
 // Returns a path for a conflict copy of `path` whose key isn't in `taken`, and adds that key.
-pub fn conflict_copy(path: Str, today: Str, edit taken: Set<Text>) -> Text {
+pub fn conflict_copy(path: Str, byline: Byline, edit taken: Set<Text>) -> Text {
   claim not (old taken).has(key(result))
   claim every other: Text {
     taken.has(other) == ((old taken).has(other) or other == key(result))
   }
 
-  var candidate = labeled(path, "conflict {today}"), number = 1
+  label = byline.label()
+  var candidate = labeled(path, label), number = 1
   while taken.has(key(candidate)) {
     number += 1
-    candidate = labeled(path, "conflict {today} {number}")
+    candidate = labeled(path, "{label} {number}")
   }
 
   taken.add(key(candidate))
@@ -93,6 +113,25 @@ expect conflict_label("d (conflict today)/a.txt") is none
 
 test "a conflict copy never takes a name that's in use, in any case" {
   var taken = Set.of([key("A (Conflict today).txt")])
-  expect conflict_copy("a.txt", "today", edit taken) == "a (conflict today 2).txt"
-  expect conflict_copy("a.txt", "today", edit taken) == "a (conflict today 3).txt"
+  byline = Byline { today: "today" }
+  expect conflict_copy("a.txt", byline, edit taken) == "a (conflict today 2).txt"
+  expect conflict_copy("a.txt", byline, edit taken) == "a (conflict today 3).txt"
+}
+
+test "the number comes after the computer's name, and other computers' copies don't use one up" {
+  var taken = Set.of(["", " from desktop", " from pc 3"].map(rest => key("a (conflict T{rest})")))
+  byline = Byline { today: "T", computer: "PC" }
+  for number in ["", " 2", " 4"] {
+    expect conflict_copy("a", byline, edit taken) == "a (conflict T from PC{number})"
+  }
+}
+
+test "a long name makes room for the computer's name and the number" {
+  byline = Byline { today: "2027-01-07", computer: "é".repeat(20) }
+  var taken = Set<Text>()
+  for number in ["", " 2"] {
+    ending = " (conflict 2027-01-07 from {"é".repeat(20)}{number}).txt"
+    expect conflict_copy("n".repeat(251) + ".txt", byline, edit taken)
+      == "n".repeat(255 - ending.size) + ending
+  }
 }

@@ -2,7 +2,7 @@
 // same. Nothing here touches a file or the network.
 part plan_conflicts, plan_moves, plan_names, plan_proofs, plan_rules
 
-import ./naming
+import ./naming { Byline }
 import ./tree { Digest, Entry, Side, Tree }
 import ./verdict { Verdict }
 
@@ -28,7 +28,7 @@ type Draft {
   base: Tree,
   local: Tree,
   remote: Tree,
-  today: Text,
+  byline: Byline,
   forgotten: Set<Text>,
   skipped: Set<Text> = Set(),
   steps: List<Step> = [],
@@ -51,13 +51,13 @@ spec fn destroyed_by(step: Step) -> Digest? {
   }
 }
 
-// The steps have to be taken in order, since each may make room for a later one. `today` goes in
+// The steps have to be taken in order, since each may make room for a later one. `byline` goes in
 // the names of conflict copies. `forgotten` has the keys of paths that `base` has lost track of.
 pub fn steps(
   take base: Tree,
   take local: Tree,
   take remote: Tree,
-  today: Str,
+  byline: Byline,
   forgotten: Set<Text> = Set(),
 ) -> List<Step> {
   // Whatever the renames and conflicts, no step destroys bytes that were written since the last
@@ -82,7 +82,7 @@ pub fn steps(
     }
   }
 
-  var draft = Draft { recorded: proof_only(base), base, local, remote, today, forgotten }
+  var draft = Draft { recorded: proof_only(base), base, local, remote, byline, forgotten }
   draft.settle_names()
   respellings = replace(edit draft.steps, [])
   spec named = draft

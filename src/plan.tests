@@ -1,6 +1,8 @@
 import ./plain_sync { Files }
 import ./tree { Entry, Side, Tree }
 
+const unnamed = Byline { today: "T" }
+
 // Reads a tree such as "a=1 d/b=2 empty/ link!". The folders above an entry are implied.
 fn tree_of(text: Str) -> Tree {
   var entries = Tree()
@@ -19,8 +21,8 @@ fn tree_of(text: Str) -> Tree {
   entries
 }
 
-fn planned(base: Str, local: Str, remote: Str) -> Text {
-  steps(tree_of(base), tree_of(local), tree_of(remote), "T")
+fn planned(base: Str, local: Str, remote: Str, byline: Byline = unnamed) -> Text {
+  steps(tree_of(base), tree_of(local), tree_of(remote), byline)
     .map(step => {
       what = match step.action {
         :move(to) => "move {step.path}>{to}"
@@ -95,11 +97,11 @@ test "an edit goes along with a rename, unless that's in doubt" {
 test "an edit doesn't go along to either version of a conflict" {
   var copied = Tree()
   copied["a (conflict S)"] = :file("1")
-  plan = steps(tree_of("b=1"), copied, tree_of("b=2"), "T")
+  plan = steps(tree_of("b=1"), copied, tree_of("b=2"), unnamed)
   expect plan.map(step => copy step.path) == ["a (conflict S)", "b"]
 
   copied["b"] = :file("2")
-  later = steps(tree_of("b=0"), copied, tree_of("a=0"), "T")
+  later = steps(tree_of("b=0"), copied, tree_of("a=0"), unnamed)
   expect later.map(step => copy step.path) == ["a", "a (conflict S)", "b"]
   expect (plan + later).all(step => step.action is :write(Transfer { replaces: none, .. }))
 }
@@ -111,7 +113,7 @@ test "a conflict copy only holds an edit back if it's on the side with the edit"
   holder["a (conflict S)"] = :file("3")
 
   (local, remote) = each((renamed, edited), (edited, renamed))
-  plan = steps(tree_of("b=1"), local, remote, "T")
+  plan = steps(tree_of("b=1"), local, remote, unnamed)
   expect plan.any(step => step.action == :move("a")) == not is_with_edit
 }
 
@@ -140,6 +142,17 @@ test "names that differ only in case never meet in one folder" {
     == "local move A>a, local aside a>a (conflict T), local write a, remote write a (conflict T)"
   expect planned("", "D/a=1", "d/b=2") == "local move D>d, remote write d/a, local write d/b"
   expect planned("", "a!", "A=1") == ""
+}
+
+test "each kind of conflict copy has the computer's name, unless it's made in the store" {
+  pc = Byline { today: "T", computer: "pc" }
+  for (local, remote) in [("a=1", "a=2"), ("a=1", "a/"), ("A=2 a=1", "A=2"), ("A/ a/b=1", "A/")] {
+    expect planned("", local, remote, pc).starts_with("local aside a>a (conflict T from pc),")
+  }
+
+  for (local, remote) in [("a/", "a=1"), ("A=2", "A=2 a=1"), ("A/", "A/ a/b=1")] {
+    expect planned("", local, remote, pc).starts_with("remote aside a>a (conflict T),")
+  }
 }
 
 // ## Any three trees
@@ -280,7 +293,7 @@ fn check_plan(base: Tree, first_local: Tree, first_remote: Tree) -> ignorable Tr
   var local = copy first_local, remote = copy first_remote
   var kept =
     files_to_keep(:local, base, local, remote) + files_to_keep(:remote, base, remote, local)
-  plan = steps(base, local, remote, "T")
+  plan = steps(base, local, remote, unnamed)
 
   // So `--max-delete 100` never stops a run.
   expect plan.count(step => step.action is :delete(_)) <= count_still_there(base, local, remote)
@@ -370,7 +383,7 @@ fn check_against_plain_sync(base: Tree, local: Tree, remote: Tree) {
   expect files_of(check_plan(base, local, remote)) == expected
 
   // That can't tell a rename from a deletion and an addition, so look for such a pair.
-  plan = steps(base, local, remote, "T")
+  plan = steps(base, local, remote, unnamed)
   deleted = plan.filter_map(step => {
     if step.action is :delete(digest) { (step.side, copy digest) } else { none }
   })

@@ -120,7 +120,7 @@ fn Draft.set_aside(
     and identical(@tree(side.other()), (old self).tree(side.other()))
   claim has_file_moved((old self).tree(side), @tree(side), path, result)
 
-  to = naming.conflict_copy(path, @today, edit taken)
+  to = naming.conflict_copy(path, @byline.on(side), edit taken)
   move_with_contents(edit @tree(side), path, to)
   @steps.push(Step { side, path, action: :set_aside(to, clash) })
   to

@@ -6,7 +6,7 @@ import ./disk { LocalFolder }
 import ./ignore { Rules }
 import ./ignored_copies
 import ./lists
-import ./naming
+import ./naming { Byline }
 import ./plan { Step }
 import ./record { Record }
 import ./report
@@ -19,13 +19,14 @@ import ./verdict { Percent }
 pub type Ending = in_sync | unfinished | stopped(deletions: Size, files: Size)
 
 // `last` is the record of the last sync, and `max_delete` the share of its remaining files that may
-// be deleted.
+// be deleted. `computer` goes in the names of conflict copies of what's here.
 pub fn run(
   folder: LocalFolder,
   remote_store: Store,
   last: Record,
   max_delete: Percent,
   show_ignored: Bool,
+  computer: Text?,
 ) -> Ending {
   // Nothing is changed unless the plan's deletions are within the chosen share of the recorded
   // files that are still there.
@@ -70,8 +71,8 @@ pub fn run(
   var record = Record { ..last, journal: none }
   record.settle(local, remote)
   record.forget_twins()
-  today = "{time.date(Clock.now())}"
-  steps = plan_run(edit record, edit local, edit remote, rules, ignored, today)
+  byline = Byline { today: "{time.date(Clock.now())}", computer }
+  steps = plan_run(edit record, edit local, edit remote, rules, ignored, byline)
   report_skips(local, :local)
   report_skips(remote, :remote)
 
@@ -83,7 +84,7 @@ pub fn run(
     return :stopped(deletions.size, files)
   }
 
-  sides = Sides { folder, store: remote_store, rules, today }
+  sides = Sides { folder, store: remote_store, rules, byline }
   carry_out(sides, Progress { local, remote, record }, steps, last, show_ignored)
 }
 
@@ -95,7 +96,7 @@ fn plan_run(
   edit remote: Survey,
   rules: Rules,
   take left_out: Set<Text>,
-  today: Str,
+  byline: Byline,
 ) -> List<Step> {
   claim record.has_nothing_ignored_by(rules)
   claim every step in result { not ignored_copies.transfers_ignored(step, rules) }
@@ -103,7 +104,7 @@ fn plan_run(
   loop {
     record.forget_ignored(rules, left_out)
     steps =
-      plan.steps(base_tree(record, remote), local.tree(), remote.tree(), today, record.forgotten)
+      plan.steps(base_tree(record, remote), local.tree(), remote.tree(), byline, record.forgotten)
     stuck = ignored_copies.stuck_keys(steps, :local, local, rules)
       .union(ignored_copies.stuck_keys(steps, :remote, remote, rules))
     if stuck.is_empty() { return ignored_copies.without_transfers(steps, rules) }
