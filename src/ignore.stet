@@ -9,7 +9,13 @@ const list_name = ".foldersyncignore"
 // Whether a path is the list, a conflict copy of it, or a copy of such a copy.
 pub fn is_list(path: Str) -> Bool {
   if path.has('/') { return false }
-  key = naming.key(path)
+  var key = naming.key(path)
+
+  // A computer's name may have brackets, so all from there to the last one counts as that name.
+  if key.ends_with(")") and key.cut_text(" from ") is (before, some(_)) {
+    key = "{before} from computer)"
+  }
+
   pieces = key.split_text(" (conflict ").list()
   pieces[0] == list_name and pieces[1..].all(label => label.cut(')').1 == "")
 }

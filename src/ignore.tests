@@ -70,9 +70,39 @@ test "only the lists at the top are lists, and they're never ignored" {
     expect not is_list("d/.foldersyncignore{ending}")
   }
 
-  for ending in ["2", ".bak", " (copy)", " (conflict 2027-01-06).bak", " (conflict 1)/a (b)"] {
+  for ending in [
+    "2",
+    ".bak",
+    " (copy)",
+    " (conflict 2027-01-06).bak",
+    " (conflict 1)/a (b)",
+    " from a)",
+    " (conflict 1) (copy)",
+    " (conflict 1) (copy from a)",
+  ] {
     expect not is_list(".foldersyncignore{ending}")
   }
+}
+
+test "a copy of a list is a list, whatever the computers that made it are called" (
+  names: [List<Scrap>; 4],
+) {
+  var path: Text = ".foldersyncignore", taken = Set<Text>()
+  for scraps in names {
+    name = scraps.map(scrap => scrap.text).join("").first_bytes(40)
+    byline = naming.Byline { today: "2027-01-07", computer: if name == "" { none } else { name } }
+    path = naming.conflict_copy(path, byline, edit taken)
+    expect is_list(path) and not is_list("{path}.bak")
+  }
+}
+
+table Scrap | text: Str {
+  word      | "Büro PC"
+  dot       | "."
+  opening   | "("
+  closing   | ")"
+  label     | " (conflict "
+  origin    | " from "
 }
 
 test "many stars don't take long" {

@@ -2861,3 +2861,39 @@ test "the name is used just as it's given" {
     expect_everywhere("a (conflict 2027-03-01 from {name})=two1 a=one1")
   })
 }
+
+test "a copy of the list is obeyed on both computers, whatever name it has in it" {
+  name = each(odd_names)
+  with_synced("{list}=", () => {
+    write_file("one/{list}", "*.log")
+    write_file("two/{list}", "*.key")
+    for folder in ["one", "two", "one"] { _ = synced(folder, as_computer(name)) }
+    expect_everywhere("{list} (conflict 2027-03-01 from {name})=*.key {list}=*.log")
+
+    for folder in ["one", "two"] {
+      write_file("{folder}/my.key", "private")
+      expect synced(folder) == ["ignored 1 here, 0 in the store"]
+    }
+  })
+}
+
+test "a copy of a copy leaves the first computer's name whole" {
+  first = "a (conflict 2027-02-01 from pc.lan)"
+  with_synced("", () => {
+    edit_on_both(first, 1)
+    for folder in ["one", "two", "one"] { _ = synced(folder, as_computer(folder)) }
+    expect_everywhere("{first} (conflict 2027-03-01 from two)=two1 {first}=one1")
+  })
+}
+
+test "after a kill, a copy with brackets in its name still keeps an edit from following" {
+  with_synced("a=1 b=2", () => {
+    by_hand(machine => machine.rename("two/b", "two/a"))
+    for name in ["a", "b"] { write_file("one/{name}", "new {name}") }
+    _ = synced("two")
+
+    _ = simulate(only: [:crash], () => sync_folder("one", as_computer("Mac (2)")))
+    _ = synced("one", "--max-delete 100 {as_computer("Mac (2)")}")
+    expect stored() == "a (conflict 2027-03-01 from Mac (2))=new a a=2 b=new b"
+  })
+}

@@ -24,7 +24,7 @@ pub fn slot(path: Str) -> (Text, Text) { (tree.parent(path), key(tree.name(path)
 pub fn labeled(path: Str, label: Str) -> Text {
   name = tree.name(path)
   room = max_name_bytes - " ({label})".size
-  dot = name.find_last('.') else 0
+  dot = extension_dot(name) else 0
   (stem, extension) = if dot > 0 and name.size - dot < room {
     (name[..dot], name[dot..])
   } else {
@@ -32,6 +32,13 @@ pub fn labeled(path: Str, label: Str) -> Text {
   }
 
   tree.child(tree.parent(path), "{stem.first_bytes(room - extension.size)} ({label}){extension}")
+}
+
+// The dot in "a (conflict DATE from pc.lan)" is part of a computer's name, and starts no extension.
+fn extension_dot(name: Str) -> Int? {
+  dot = try name.find_last('.')
+  labels = name[..dot].split_text(" (conflict ").list()[1..]
+  if name.ends_with(")") and labels.any(names_computer) { none } else { dot }
 }
 
 const renaming_label = "foldersync is renaming"
@@ -90,11 +97,17 @@ pub fn conflict_copy(path: Str, byline: Byline, edit taken: Set<Text>) -> Text {
   candidate
 }
 
-// Returns the label of a conflict copy, and none for any other path.
-pub fn conflict_label(path: Str) -> Text? {
-  rest = try tree.name(path).cut_text(" (conflict ").1
-  "conflict {rest.cut(')').0}"
+// Returns what may be the label of a conflict copy, and nothing for any other path. A computer's
+// name may have brackets, so its label could end at any of them.
+pub fn conflict_labels(path: Str) -> List<Text> {
+  rest = tree.name(path).cut_text(" (conflict ").1 else return []
+  pieces = rest.split(')').list()
+  count = if names_computer(rest) { max(pieces.size - 1, 1) } else { 1 }
+  List.filled_by(count, last => "conflict {pieces[..last + 1].join(")")}")
 }
+
+// Whether a label has a computer's name, given all that follows its " (conflict ".
+fn names_computer(rest: Str) -> Bool { rest.cut(')').0.contains(" from ") }
 
 expect key("Docs/README") == key("docs/ReadMe") and key("a") != key("a ")
 expect key("CAF\u{c9}") == key("cafe\u{301}") and key("caf\u{e9}") != key("cafe")
@@ -104,12 +117,19 @@ expect labeled("a.d/notes", "x") == "a.d/notes (x)"
 expect labeled(".profile", "x") == ".profile (x)"
 expect labeled("é".repeat(125) + ".txt", "x") == "é".repeat(123) + " (x).txt"
 expect labeled("a." + "b".repeat(253), "x").size == 255
+expect labeled("a (conflict T from pc.lan)", "x") == "a (conflict T from pc.lan) (x)"
+expect labeled("a (conflict T from pc.lan).txt", "x") == "a (conflict T from pc.lan) (x).txt"
+expect labeled("a (conflict T).1 (b)", "x") == "a (conflict T) (x).1 (b)"
 
 expect lasting_name(stopover(labeled("a (1).d", "{removal_label} 1"), "2")) == "a (1).d"
 expect lasting_name("a (conflict today)") == "a (conflict today)"
 
-expect conflict_label("d/a (1) (conflict today 2).txt") == "conflict today 2"
-expect conflict_label("d (conflict today)/a.txt") is none
+expect conflict_labels("d/a (1) (conflict today 2) (b).txt") == ["conflict today 2"]
+
+expect conflict_labels("a (conflict T from b (c)).txt")
+  == ["conflict T from b (c", "conflict T from b (c)"]
+
+expect conflict_labels("d (conflict today)/a.txt").is_empty()
 
 test "a conflict copy never takes a name that's in use, in any case" {
   var taken = Set.of([key("A (Conflict today).txt")])

@@ -110,7 +110,8 @@ test "a conflict copy only holds an edit back if it's on the side with the edit"
   var renamed = tree_of("a=1"), edited = tree_of("b=2")
   is_with_edit = each(true, false)
   edit holder = if is_with_edit { edited } else { renamed }
-  holder["a (conflict S)"] = :file("3")
+  origin = each("", " from pc.lan", " from Mac (2) 2", " from :-)", " from b) (conflict c")
+  holder["a (conflict S{origin})"] = :file("3")
 
   (local, remote) = each((renamed, edited), (edited, renamed))
   plan = steps(tree_of("b=1"), local, remote, unnamed)

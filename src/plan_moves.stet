@@ -78,7 +78,9 @@ fn Draft.find_renames(self, mover: Side) -> List<(Text, Text)> {
   for candidate in gone + arrived { sharers.increment(candidate.digest) }
 
   targets = Map.of(arrived, target => (copy target.digest, copy target.path))
-  labels = Set.of(@tree(follower).filter_map((path, _) => naming.conflict_label(path)))
+  labels = Set.of(
+    @tree(follower).map((path, _) => naming.conflict_labels(path)).flat_map(found => copy found)
+  )
 
   var sources = List<Candidate>()
   for at, source in gone {
@@ -113,7 +115,7 @@ fn Draft.find_renames(self, mover: Side) -> List<(Text, Text)> {
 // A run that's cut off can leave either version of a conflict looking like a renamed file, and an
 // edit that went along would overwrite it.
 fn is_in_conflict(path: Str, entries: Tree, labels: Set<Text>) -> Bool {
-  naming.conflict_label(path) is not none
+  not naming.conflict_labels(path).is_empty()
     or labels.any(label => entries.has(naming.labeled(path, label)))
 }
 
