@@ -35,8 +35,12 @@ type Outcome =
 data Job { step: Step, outcome: Outcome = :not_tried, events: List<Event> = [] }
 
 // Finishes the replacements and deletions here that an earlier run was cut off in.
-pub fn recover(sides: Sides, edit progress: Progress) {
-  for path in sides.folder.recover(sides.byline) {
+pub fn recover(sides: Sides, edit progress: Progress, steps: [Step]) {
+  recovered = sides.folder.recover(sides.byline, () => {
+    progress.stored_paths() + steps.flat_map(step => paths_of(step).map(path => copy path))
+  })
+
+  for path in recovered {
     Console.print(report.rescued(path))
     progress.tally.add_rescue()
     progress.unsettled.add(path)
@@ -144,14 +148,22 @@ fn change_here(sides: Sides, progress: Progress, step: Step, edit used: Text?) -
   var rescue: Text? = none
   match step.action {
     :move(to) | :set_aside(to, _) => folder.rename(path, to)
-    :delete(digest) => rescue = folder.delete(path, digest, sides.byline)
+    :delete(digest) =>
+      rescue = folder.delete(path, digest, sides.byline, () => progress.stored_paths())
     :remove_folder => folder.remove_empty_folder(path)
     :make_folder => folder.make_folder(path)
     :write(transfer) => {
       download = fetch(sides, progress.remote, path, transfer.digest)
       used = download
       if transfer.replaces is some(previous) {
-        rescue = folder.replace(download, path, previous, transfer.digest, sides.byline)
+        rescue = folder.replace(
+          download,
+          path,
+          previous,
+          transfer.digest,
+          sides.byline,
+          () => progress.stored_paths(),
+        )
       } else {
         folder.add(download, path)
       }
@@ -229,6 +241,8 @@ fn Progress.survey(self, side: Side) -> edit Survey {
     :remote => @remote
   }
 }
+
+fn Progress.stored_paths(self) -> List<Text> { @remote.items.keys() }
 
 // Whether a step sets aside a file that took the place of a recorded folder, in which the other
 // side has something ignored. That's no change to the record: if the folder left it, it would look

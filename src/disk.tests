@@ -84,7 +84,7 @@ fn folder_with_download() -> LocalFolder {
 }
 
 fn replace_a(folder: LocalFolder) -> Text? {
-  folder.replace("d", "a", digest_of("old"), digest_of("new"), unnamed)
+  folder.replace("d", "a", digest_of("old"), digest_of("new"), unnamed, () => [])
 }
 
 test "a replaced file keeps its permissions, and the old version is gone" {
@@ -103,7 +103,11 @@ test "a file that has changed since the survey isn't replaced, deleted or rename
   io.save("top/b", "other")
 
   expect replace_a(folder) fails io.Error { reason: :changed, .. }
-  expect folder.delete("a", digest_of("old"), unnamed) fails io.Error { reason: :changed, .. }
+  expect folder.delete("a", digest_of("old"), unnamed, () => []) fails io.Error {
+    reason: :changed,
+    ..,
+  }
+
   expect folder.add("d", "a") fails io.Error { reason: :exists, .. }
   expect folder.rename("b", "a") fails io.Error { reason: :exists, .. }
   expect io.read_text("top/a") == "edited"
@@ -113,7 +117,10 @@ test "a file that's open for writing is left for the next run" {
   folder = folder_with_download()
   _editor = io.open_to_write("top/a")
   expect replace_a(folder) fails io.Error { reason: :busy, .. }
-  expect folder.delete("a", digest_of("old"), unnamed) fails io.Error { reason: :busy, .. }
+  expect folder.delete("a", digest_of("old"), unnamed, () => []) fails io.Error {
+    reason: :busy,
+    ..,
+  }
 }
 
 test "of what a run that was cut off left held, only the planned versions are removed" {
@@ -122,8 +129,19 @@ test "of what a run that was cut off left held, only the planned versions are re
     Fs.files["top/{holding_path([digest_of("old")])}"] = copy text.bytes
   }
 
-  kept = folder.recover(unnamed).map(path => folder.root.read_text(path))
+  kept = folder.recover(unnamed, () => []).map(path => folder.root.read_text(path))
   expect kept.sorted() == ["edited", "edited again"] and folder.root.list_names(held).is_empty()
+}
+
+test "a second recovered version gets its number after the computer's name" {
+  folder = folder_with_download()
+  for text in ["one", "two"] { Fs.files["top/{holding_path([])}"] = copy text.bytes }
+
+  (byline, first, second) = each(
+    (Byline { today: "T", computer: "pc" }, "(conflict T from pc)", "(conflict T from pc 2)"),
+    (unnamed, "(conflict T)", "(conflict T) (conflict T)"),
+  )
+  expect folder.recover(byline, () => []) == ["recovered {first}", "recovered {second}"]
 }
 
 test "a download that an earlier run finished isn't fetched again" {

@@ -18,7 +18,8 @@ pub fn LocalFolder.add(self, download: Str, path: Str) {
 }
 
 // Puts a download whose digest is `new` in place of the version `previous`. If the user saved the
-// file in the last instant, this returns the conflict copy that has their version.
+// file in the last instant, this returns the conflict copy that has their version. That avoids the
+// names here, and the paths that `reserved` gives.
 pub fn LocalFolder.replace(
   self,
   download: Str,
@@ -26,6 +27,7 @@ pub fn LocalFolder.replace(
   previous: Digest,
   new: Digest,
   byline: Byline,
+  reserved: fn() -> List<Text>,
 ) -> Text? {
   @require_version(path, previous)
   staged = "{incoming}/{download}"
@@ -41,28 +43,41 @@ pub fn LocalFolder.replace(
     displaced = holding_path([previous])
     @root.rename_new(path, displaced)
     @root.rename_new(holding, path)
-    return @release(displaced, path, byline)
+    return @release(displaced, path, byline, reserved)
   }
 
-  @release(holding, path, byline)
+  @release(holding, path, byline, reserved)
 }
 
 // Deletes the version `previous`. If the user saved the file in the last instant, it's put back and
 // this fails, or if they saved it twice, this returns the conflict copy that has the first.
-pub fn LocalFolder.delete(self, path: Str, previous: Digest, byline: Byline) -> Text? {
+pub fn LocalFolder.delete(
+  self,
+  path: Str,
+  previous: Digest,
+  byline: Byline,
+  reserved: fn() -> List<Text>,
+) -> Text? {
   @require_version(path, previous)
   holding = holding_path([previous])
   @root.rename_new(path, holding)
-  kept_at = try @release(holding, path, byline)
+  kept_at = try @release(holding, path, byline, reserved)
   if kept_at == path { fail @root.error(path, :changed) }
   kept_at
 }
 
 // Finishes what earlier runs left in `held`, and returns the paths of any versions that had to be
 // kept. Their own paths aren't known any more.
-pub fn LocalFolder.recover(self, byline: Byline) -> List<Text> {
+pub fn LocalFolder.recover(self, byline: Byline, reserved: fn() -> List<Text>) -> List<Text> {
+  first = naming.labeled("recovered", byline.label())
   @root.list_names(held).filter_map(name => {
-    @release("{held}/{name}", naming.labeled("recovered", byline.label()), byline)
+    holding = "{held}/{name}"
+    if @remove_if_planned(holding) { return none }
+
+    // Without a computer's name, a second one is named as a copy of the first.
+    taken = @keys_in_use("", reserved())
+    is_second = byline.computer is none and taken.has(naming.key(first))
+    @keep_copy(holding, if is_second { first } else { "recovered" }, byline, taken)
   })
 }
 
@@ -72,20 +87,45 @@ fn holding_path(removable: [Digest]) -> Text {
 
 // Removes a held file if its name allows that. Otherwise moves it to `home`, or to a conflict copy
 // of that, and returns where.
-fn LocalFolder.release(self, holding: Str, home: Str, byline: Byline) -> Text? {
-  is_file = @root.stat(holding)?.kind == some(:file)
-  if is_file and tree.name(holding).split('-').has(@digest(holding)) {
-    @root.remove(holding, durable: false)
-    return none
+fn LocalFolder.release(
+  self,
+  holding: Str,
+  home: Str,
+  byline: Byline,
+  reserved: fn() -> List<Text>,
+) -> Text? {
+  if @remove_if_planned(holding) { return none }
+  @root.rename_new(holding, home) catch io.Error { reason: :exists, .. } {
+    return @keep_copy(holding, home, byline, @keys_in_use(tree.parent(home), reserved()))
   }
 
-  var path = copy home, taken = Set<Text>()
-  loop {
-    @root.rename_new(holding, path) catch io.Error { reason: :exists, .. } {
-      path = naming.conflict_copy(home, byline, edit taken)
-      continue
-    }
+  home
+}
 
+fn LocalFolder.remove_if_planned(self, holding: Str) -> Bool {
+  is_file = @root.stat(holding)?.kind == some(:file)
+  is_planned = is_file and tree.name(holding).split('-').has(@digest(holding))
+  if is_planned { @root.remove(holding, durable: false) }
+  is_planned
+}
+
+// The disk may only refuse a name that's spelled exactly like another, and can't know the store's.
+fn LocalFolder.keys_in_use(self, folder: Str, reserved: [Text]) -> Set<Text> {
+  here = @root.list_names(folder).map(name => tree.child(folder, name))
+  Set.of((here + reserved).map(path => naming.key(path)))
+}
+
+// Moves a held file to a conflict copy of `original`, and returns its path.
+fn LocalFolder.keep_copy(
+  self,
+  holding: Str,
+  original: Str,
+  byline: Byline,
+  take taken: Set<Text>,
+) -> Text {
+  loop {
+    path = naming.conflict_copy(original, byline, edit taken)
+    @root.rename_new(holding, path) catch io.Error { reason: :exists, .. } { continue }
     return path
   }
 }

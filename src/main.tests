@@ -2897,3 +2897,55 @@ test "after a kill, a copy with brackets in its name still keeps an edit from fo
     expect stored() == "a (conflict 2027-03-01 from Mac (2))=new a a=2 b=new b"
   })
 }
+
+// ## Copies of saves during a run
+
+test "a recovered version has the computer's name, and avoids any name that either side uses" {
+  with_synced("", () => {
+    write_file("one/.foldersync/held/0-0", "saved")
+    first = "Recovered (conflict 2027-03-01 from LAPTOP)"
+    in_use = each("nowhere", "here", "in the store", "in the plan")
+    match in_use {
+      "here" => write_file("one/{first}", "other")
+      "in the store" => Peers.put(first, "other")
+      "in the plan" => for side in tree.Side.all { set_file(side, "Recovered", side.name) }
+      else => {}
+    }
+
+    copy_name =
+      "recovered (conflict 2027-03-01 from laptop{if in_use == "nowhere" { "" } else { " 2" }})"
+    outcome = sync_folder("one", "--computer laptop")
+    expect outcome.stdout.lines()[0]
+      == "conflict  {copy_name} (a version that was saved during a run)"
+    expect outcome.stderr == "foldersync: not everything is in sync yet, so run it again\n"
+    expect synced("one") == ["upload {copy_name} (added)"]
+      and read_file("one/{copy_name}") == "saved"
+  })
+}
+
+test "so does the copy of a save at any moment of a run, and it's never the store's version" {
+  set_time_limit(120s)
+  with_synced("d/a=1", () => {
+    Peers.put("d/a", "theirs")
+    set_file(each(tree.Side.all), "d/a (conflict 2027-03-01 from LAPTOP)", "other")
+    operation = each(1..=260)
+    (_, save) = sim.pause_at_file_operation(
+      operation,
+      1m,
+      () => sync_folder("one", "--computer laptop"),
+      _ => write_file("one/d/a", "mine"),
+    )
+
+    if operation == 260 { expect save is none }  // So no operation was left out.
+    _ = synced("one", "--computer laptop")
+
+    copy_of_mine = "d/a (conflict 2027-03-01 from laptop 2)=mine"
+    rest = match (save is not none, is_stored("theirs")) {
+      (false, _) => "d/a=theirs"
+      (true, false) => "d/a=mine"
+      (true, true) => "{copy_of_mine} d/a=theirs"
+    }
+
+    expect stored() == "d/ d/a (conflict 2027-03-01 from LAPTOP)=other {rest}"
+  })
+}
