@@ -1530,11 +1530,11 @@ test "whatever fails while changes come down, they can be undone" {
 }
 
 // Kills a sync at any one of its first file operations, unless it has ended by then.
-fn killed_sync(computer: Computer, operations: Int) -> Text {
+fn killed_sync(computer: Computer, operations: Int, options: Str = "") -> Text {
   (outcome, _) = sim.pause_at_file_operation(
     1 + Sim.below(operations),
     1m,
-    () => sync_folder(computer.name, "--max-delete 100"),
+    () => sync_folder(computer.name, "--max-delete 100 {options}"),
     caller => sim.kill(caller),
   )
   wait(1s)  // The requests that it had sent arrive.
@@ -1936,8 +1936,21 @@ table Wording | text: Str {
 
 type Edit = write(Name, Wording) | remove(Name) | copy_over(Name, Name) | move_over(Name, Name)
 
+// What a run calls its computer, if anything.
+table Alias  | text: Str {
+  nameless   | ""
+  plain      | "pc"
+  upper      | "PC"
+  numbered   | "pc 2"
+  punctuated | "pc.lan (2)"
+}
+
+fn Alias.option(self) -> Text {
+  if self is :nameless { "" } else { as_computer(@text) }
+}
+
 // The computers take turns to edit and sync. A pause lets a run trust the files' stamps.
-data Turn { edits: [Edit; 2], pauses: Bool, is_killed_first: Bool }
+data Turn { edits: [Edit; 2], pauses: Bool, is_killed_first: Bool, alias: Alias }
 
 fn Edit.enact(self, folder: Str) {
   match self {
@@ -1994,8 +2007,8 @@ test "whatever bytes two people write, each sync ends as a plain one would" (
       if turn.pauses { wait(3s) }
 
       (base, local, remote) = (last_synced[number % 2], files_in(computer.name), stored_files())
-      if turn.is_killed_first { _ = killed_sync(computer, operations: 250) }
-      _ = synced(computer.name, "--max-delete 100")
+      if turn.is_killed_first { _ = killed_sync(computer, 250, turn.alias.option()) }
+      _ = synced(computer.name, "--max-delete 100 {turn.alias.option()}")
 
       after = files_in(computer.name)
       expect stored_files() == after
@@ -2005,7 +2018,8 @@ test "whatever bytes two people write, each sync ends as a plain one would" (
       // What a killed run did may end the doubt, and then an edit goes along after all.
       is_doubtful = has_doubtful_rename(base, local) or has_doubtful_rename(base, remote)
       if not (turn.is_killed_first and is_doubtful) {
-        expect after == plain_sync.outcome(base, local, remote, "2027-03-01")
+        expect after
+          == plain_sync.outcome(base, local, remote, "2027-03-01", computer: turn.alias.text)
       }
 
       last_synced[number % 2] = after
@@ -2543,7 +2557,7 @@ test "a second spelling is set aside if only the one that stays holds something 
 // ## Histories with lists
 
 // Each computer may also write a list that has one name, or none.
-data ListedTurn { edits: [Edit; 2], ignores: Name?, keeps_list: Bool }
+data ListedTurn { edits: [Edit; 2], ignores: Name?, keeps_list: Bool, alias: Alias }
 
 test "whatever two people write and ignore, each sync ends as a plain one would" (
   turns: [ListedTurn; 8],
@@ -2560,7 +2574,7 @@ test "whatever two people write and ignore, each sync ends as a plain one would"
       if not turn.keeps_list { write_file("{computer.name}/{list}", line) }
 
       (local, remote) = (files_in(computer.name), stored_files())
-      _ = synced(computer.name, "--max-delete 100")
+      _ = synced(computer.name, "--max-delete 100 {turn.alias.option()}")
 
       names = plain_sync.ignored_names(local, remote)
       shared = plain_sync.outcome(
@@ -2569,6 +2583,7 @@ test "whatever two people write and ignore, each sync ends as a plain one would"
         remote,
         "2027-03-01",
         once_ignored[number % 2],
+        turn.alias.text,
       )
       for (before, after) in [(local, files_in(computer.name)), (remote, stored_files())] {
         left_alone = before.filter((path, _) => plain_sync.is_ignored(path, names))
@@ -2895,6 +2910,45 @@ test "after a kill, a copy with brackets in its name still keeps an edit from fo
     _ = simulate(only: [:crash], () => sync_folder("one", as_computer("Mac (2)")))
     _ = synced("one", "--max-delete 100 {as_computer("Mac (2)")}")
     expect stored() == "a (conflict 2027-03-01 from Mac (2))=new a a=2 b=new b"
+  })
+}
+
+test "two computers that sync at the same time each put their name on their own version" {
+  set_time_limit(120s)
+  with_synced("a=0", () => {
+    edit_on_both("a", 1)
+    Peers.put("a", "theirs")
+    names = each(["laptop", "desktop"], ["pc", "pc"])
+    _ = simulate(only: [], () => tasks.map_index(2, index => {
+      sync_folder(Computer.all[index].name, as_computer(names[index]))
+    }))
+
+    for index in [0, 1, 0] {
+      _ = synced(Computer.all[index].name, as_computer(names[index]))
+    }
+
+    expect_everywhere(stored())
+    expect stored_files().values().sorted() == ["one1", "theirs", "two1"]
+    for path, text in stored_files() {
+      expect if text == "theirs" {
+        path == "a"
+      } else {
+        path.starts_with("a (conflict 2027-03-01 from {names[if text == "one1" { 0 } else { 1 }]}")
+      }
+    }
+  })
+}
+
+test "whatever fails during a conflict, only the version from here gets the name" {
+  set_time_limit(120s)
+  with_synced("a=1", () => {
+    write_file("one/a", "mine")
+    Peers.put("a", "theirs")
+
+    _ = simulate(() => sync_folder("one", "--computer laptop"))
+    _ = synced("one", "--computer laptop")
+    expect stored() == "a (conflict 2027-03-01 from laptop)=mine a=theirs"
+    expect contents("one") == stored()
   })
 }
 

@@ -19,12 +19,14 @@ pub fn is_ignored(path: Str, names: Set<Text>) -> Bool {
 
 // Returns what both sides should have after a sync, apart from what's ignored, which stays as it
 // is. `once_ignored` has the files and folders that were there, ignored, at the last sync.
+// `computer` is empty for a run that has no name.
 pub fn outcome(
   take base: Files,
   take local: Files,
   take remote: Files,
   today: Str,
   once_ignored: [Text] = [],
+  computer: Str = "",
 ) -> Files {
   names = ignored_names(local, remote)
   base.retain((path, _) => not is_ignored(path, names))
@@ -45,7 +47,7 @@ pub fn outcome(
     }
 
     if mine is some(text) and theirs is not none and theirs != text {
-      copy_path = copy_name(path, today, [base, local, remote])
+      copy_path = copy_name(path, today, computer, [base, local, remote])
       merged[copy_path] = text
     }
   }
@@ -72,11 +74,12 @@ fn take_edits_along(edit base: Files, mover: Files, edit follower: Files, once_i
   }
 }
 
-fn copy_name(path: Str, today: Str, in_use: [Files]) -> Text {
-  var name = "{path} (conflict {today})", number = 1
-  while in_use.any(files => files.has(name)) {
+fn copy_name(path: Str, today: Str, computer: Str, in_use: [Files]) -> Text {
+  from = if computer.is_empty() { "" } else { " from {computer}" }
+  var name = "{path} (conflict {today}{from})", number = 1
+  while in_use.any(files => files.any((other, _) => other.equals_no_case_ascii(name))) {
     number += 1
-    name = "{path} (conflict {today} {number})"
+    name = "{path} (conflict {today}{from} {number})"
   }
 
   name

@@ -3,6 +3,8 @@ import ./tree { Entry, Side, Tree }
 
 const unnamed = Byline { today: "T" }
 
+const from_pc = Byline { today: "T", computer: "pc" }
+
 // Reads a tree such as "a=1 d/b=2 empty/ link!". The folders above an entry are implied.
 fn tree_of(text: Str) -> Tree {
   var entries = Tree()
@@ -146,29 +148,29 @@ test "names that differ only in case never meet in one folder" {
 }
 
 test "each kind of conflict copy has the computer's name, unless it's made in the store" {
-  pc = Byline { today: "T", computer: "pc" }
   for (local, remote) in [("a=1", "a=2"), ("a=1", "a/"), ("A=2 a=1", "A=2"), ("A/ a/b=1", "A/")] {
-    expect planned("", local, remote, pc).starts_with("local aside a>a (conflict T from pc),")
+    expect planned("", local, remote, from_pc).starts_with("local aside a>a (conflict T from pc),")
   }
 
   for (local, remote) in [("a/", "a=1"), ("A=2", "A=2 a=1"), ("A/", "A/ a/b=1")] {
-    expect planned("", local, remote, pc).starts_with("remote aside a>a (conflict T),")
+    expect planned("", local, remote, from_pc).starts_with("remote aside a>a (conflict T),")
   }
 }
 
 // ## Any three trees
 
-table Place | path: Str {
-  a         | "a"
-  b         | "b"
-  a_a       | "a/a"
-  a_b       | "a/b"
-  b_a       | "b/a"
-  a_a_a     | "a/a/a"
-  upper_a   | "A"
-  upper_a_a | "A/a"
-  a_upper_a | "a/A"
-  copy_of_a | "a (conflict T)"
+table Place    | path: Str {
+  a            | "a"
+  b            | "b"
+  a_a          | "a/a"
+  a_b          | "a/b"
+  b_a          | "b/a"
+  a_a_a        | "a/a/a"
+  upper_a      | "A"
+  upper_a_a    | "A/a"
+  a_upper_a    | "a/A"
+  copy_of_a    | "a (conflict T)"
+  copy_from_pc | "A (conflict T from PC)"
 }
 
 type Version = one | two | three | four
@@ -290,11 +292,16 @@ fn has_file_like(entries: Tree, path: Str) -> Bool {
 }
 
 // Returns what's here once the plan has been carried out.
-fn check_plan(base: Tree, first_local: Tree, first_remote: Tree) -> ignorable Tree {
+fn check_plan(
+  base: Tree,
+  first_local: Tree,
+  first_remote: Tree,
+  byline: Byline = unnamed,
+) -> ignorable Tree {
   var local = copy first_local, remote = copy first_remote
   var kept =
     files_to_keep(:local, base, local, remote) + files_to_keep(:remote, base, remote, local)
-  plan = steps(base, local, remote, unnamed)
+  plan = steps(base, local, remote, byline)
 
   // So `--max-delete 100` never stops a run.
   expect plan.count(step => step.action is :delete(_)) <= count_still_there(base, local, remote)
@@ -344,6 +351,7 @@ test "any plan can be carried out, loses no new file, and leaves both sides the 
   base = synced_tree(history)
   check_plan(base, changed(base, here.first_items(4)), changed(base, there.first_items(4)))
   check_plan(base, changed(base, here), changed(base, there))
+  check_plan(base, changed(base, here), changed(base, there), from_pc)
   check_plan(base, changed(base, here), base)
 }
 
