@@ -79,22 +79,35 @@ pub fn Byline.label(self) -> Text {
   if @computer is some(name) { "conflict {@today} from {name}" } else { "conflict {@today}" }
 }
 
+// The path of the copy with this number. The first has none in its name.
+pub fn numbered_copy(path: Str, byline: Byline, number: Int) -> Text {
+  label = byline.label()
+  labeled(path, if number == 1 { label } else { "{label} {number}" })
+}
+
 // Returns a path for a conflict copy of `path` whose key isn't in `taken`, and adds that key.
 pub fn conflict_copy(path: Str, byline: Byline, edit taken: Set<Text>) -> Text {
   claim not (old taken).has(key(result))
+  claim is_copy(result, path, byline)
   claim every other: Text {
     taken.has(other) == ((old taken).has(other) or other == key(result))
   }
 
-  label = byline.label()
-  var candidate = labeled(path, label), number = 1
+  var candidate = numbered_copy(path, byline, 1), number = 1
   while taken.has(key(candidate)) {
+    invariant number >= 1 and candidate == numbered_copy(path, byline, number)
+
     number += 1
-    candidate = labeled(path, "{label} {number}")
+    candidate = numbered_copy(path, byline, number)
   }
 
   taken.add(key(candidate))
   candidate
+}
+
+pub spec fn is_copy(copy_path: Str, path: Str, byline: Byline) -> Bool {
+  opaque
+  any number in 1..=Int.max_value() { copy_path == numbered_copy(path, byline, number) }
 }
 
 // Returns what may be the label of a conflict copy, and nothing for any other path. A computer's

@@ -36,7 +36,10 @@ type Draft {
 }
   claim every _, entry in @base { holds(@recorded, entry) }
   claim every step in @steps { destroyed_by(step) is none }
-  claim every method except [tree] { identical(@recorded, old @recorded) }
+  claim every step in @steps { is_named_for_its_side(step, @byline) }
+  claim every method except [tree] {
+    identical(@recorded, old @recorded) and @byline == old @byline
+  }
 
 spec fn holds(entries: Tree, wanted: Entry) -> Bool {
   any _, entry in entries { entry == wanted }
@@ -65,6 +68,9 @@ pub fn steps(
   claim every step in result {
     if destroyed_by(step) is some(digest) { holds(old base, :file(digest)) }
   }
+
+  // A version that's set aside in the store never gets this computer's name.
+  claim every step in result { is_named_for_its_side(step, byline) }
 
   // The rest is claimed here of trees in which no two names differ only in case. `plan_files`
   // claims it of any trees, from when their names are settled.
@@ -102,6 +108,7 @@ pub fn steps(
 fn Draft.plan_files(take self) -> List<Step> {
   proved require @steps.is_empty()
   claim follows_rule(result, (old self).trees(), (old @skipped).keys())
+  claim every step in result { is_named_for_its_side(step, old @byline) }
   claim every step in result {
     if destroyed_by(step) is some(digest) { holds(old @recorded, :file(digest)) }
   }
@@ -146,6 +153,7 @@ fn Draft.resolve(take self) -> List<Step> {
   }
 
   claim every step in result { step.action is not :move(_) }
+  claim every step in result { is_named_for_its_side(step, old @byline) }
   claim every step in result {
     if step.action is :set_aside(_, :file_and_folder) { (old self).needs_folder(step.path) }
   }

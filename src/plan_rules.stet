@@ -176,3 +176,12 @@ spec fn moved(follower: Side, from: Versions, to: Versions) -> Versions {
 }
 
 spec fn no_files() -> Versions { Versions { base: none, local: none, remote: none } }
+
+// Whether any conflict copy that a step makes has the computer's name just if it's made here.
+pub spec fn is_named_for_its_side(step: Step, byline: Byline) -> Bool {
+  :set_aside(to, _) = step.action else return true
+  match step.side {
+    :local => naming.is_copy(to, step.path, byline)
+    :remote => naming.is_copy(to, step.path, Byline { today: byline.today })
+  }
+}

@@ -41,6 +41,12 @@ pub fn run(
       and every step in planned { not ignored_copies.transfers_ignored(step, sides.rules) }
   }
 
+  // The computer's name goes on the plan's conflict copies here, and on none in the store.
+  claim before carry_out(sides, _, planned, _, _) {
+    sides.byline.computer == computer
+      and every step in planned { plan.is_named_for_its_side(step, sides.byline) }
+  }
+
   claim if succeeds and result is :stopped(_, _) { carry_out never called }
 
   // It only stops for a count of deletions that's over the share.
@@ -100,6 +106,7 @@ fn plan_run(
 ) -> List<Step> {
   claim record.has_nothing_ignored_by(rules)
   claim every step in result { not ignored_copies.transfers_ignored(step, rules) }
+  claim every step in result { plan.is_named_for_its_side(step, byline) }
 
   loop {
     record.forget_ignored(rules, left_out)
