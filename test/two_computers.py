@@ -149,3 +149,22 @@ expect_same("two", "store")
 for folder in ["one", "two"]:
     assert sync(folder, "--max-delete", "100") == f"0 uploaded, 0 downloaded, 0 moved, {files + 1} deleted, 0 conflict copies."
 expect_same("one", "two")
+
+# The longest name for a computer fits in the longest name for a file, on a real disk.
+computer = "Büro PC #2 (100%) & pc.lan".ljust(39, "x")
+names = [str(number).ljust(251, "n") + ".txt" for number in range(files // 10)]
+for folder in ["one", "two"]:
+    for name in names:
+        write(f"{folder}/clash/{name}", folder)
+for folder in ["one", "two", "one"]:
+    sync(folder, "--computer", computer if folder == "two" else "laptop")
+expect_same("one", "two")
+copies = list(Path("one/clash").glob("* (conflict *"))
+assert len(copies) == len(names)
+for path in copies:
+    assert path.name.endswith(f" from {computer}).txt") and len(path.name.encode()) == 255
+    assert path.read_text() == "two"
+
+for bad in [computer + "x", b"caf\xe9"]:
+    refused = subprocess.run([os.environ["PROGRAM"], "one", url, "--computer", bad], capture_output=True)
+    assert refused.returncode == 2 and b"--computer" in refused.stderr
