@@ -6,7 +6,7 @@ ways. It prints a line for each transfer and every conflict copy.
 
     stet release -o out/foldersync    # builds it; ship the whole out/ folder
 
-    foldersync FOLDER URL [--max-delete PERCENT] [--show-ignored]
+    foldersync FOLDER URL [--max-delete PERCENT] [--show-ignored] [--computer NAME]
 
 Both folders have to exist. To sign in, set `FOLDERSYNC_TOKEN`, or `FOLDERSYNC_USER` and
 `FOLDERSYNC_PASSWORD`, which are only sent over https or to this machine. The record is kept in
@@ -57,6 +57,19 @@ Exactly the chosen share is allowed, and a run never stops if it deletes nothing
 downloaded once to compare, by that run or the next. That's so even if this computer renamed it,
 since an edit at the new path could get the ETag that it had at the old one. Only a file that keeps
 an ETag of 32 or more hex digits, such as a hash, is spared.
+
+## Whose version a conflict copy is
+With `--computer laptop`, a conflict copy of anything in this folder is named like
+`notes (conflict 2027-01-07 from laptop).txt`, and so is a save during the run. A copy that's made by
+renaming something in the store has no computer's name, since nothing says whose version that is.
+
+If a copy's name is in use, in any case, it gets a number last, as in
+`notes (conflict 2027-01-07 from laptop 2).txt`. A long file name is shortened to make room, and the
+computer's name never is.
+
+NAME is used just as you give it. It has to be 1 to 40 bytes of UTF-8, with no `/`, `\` or control
+character, or the run exits with 2 before it does anything. It isn't remembered, so pass it each
+time. Your computers may use different names, the same one, or none.
 
 ## Leaving files out
 List what to ignore in `.foldersyncignore`, at the top of the folder. It's synced like any other
@@ -138,12 +151,16 @@ kill in the instant that a line is printed, may lose or repeat that line.
 - A plan only moves a file if the other side has its recorded bytes at a new path, and no file at
   the old one. The rule then applies at the new path. So a file is only deleted or overwritten if it
   has the bytes that are recorded for its own path, or for the one that it was renamed from.
-- **Where those two stop.** If any names differ only in case, they hold from when each has been
-  given one spelling. Of that first stage it's only proved that the plan still destroys nothing but
-  contents that the record has somewhere. These are only tested: finding every rename, when an edit
-  goes along with one, the names of conflict copies, folders, leaving what's skipped alone, the
-  order of the steps, surveying the two sides, giving the plan those surveys and the settled record,
-  and carrying it out.
+- **Where those two stop.** If any names differ only in case, they hold from when each has been given
+  one spelling. Of that first stage it's only proved that the plan still destroys nothing but contents
+  that the record has somewhere. These are only tested: finding every rename, when an edit goes along
+  with one, that a copy's name is free in any case, folders, leaving what's skipped alone, the order
+  of the steps, surveying the two sides, giving the plan those surveys and the settled record, and
+  carrying it out.
+- Each conflict copy in a plan that's carried out is named with the run's computer if it's made in
+  this folder, and without one if it's made in the store, even where names differ only in case. These
+  are only tested: reading `--computer`, the wording, numbering and shortening of a copy's name, and
+  the copies of saves during a run.
 - A plan is only carried out if its deletions are within the chosen share of the recorded files that
   are still there, going by the surveys of the two sides. Until then, the program does nothing but
   look at both sides and keep downloads in `.foldersync`. These are only tested: that looking and
@@ -176,6 +193,8 @@ kill in the instant that a line is printed, may lose or repeat that line.
 - That a sync ends as a plain model of the rules does, even when files get each other's bytes or the
   run is killed first. The model leaves out names that clash by case or with a folder, and where a
   killed run met a doubtful rename, the test only asks that each edit survives.
+- That a copy with a computer's name holds that computer's version, by the plain model and by
+  simulation. That such a copy of a list is still a list, by random names.
 - That what's ignored is left alone and never asked for, that a change of pattern costs no file, and
   that the sides otherwise end up the same, by random histories with kills, by the plain model, and
   by simulation. The `ignored` lines are only tested by examples.
