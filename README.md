@@ -212,3 +212,5 @@ kill in the instant that a line is printed, may lose or repeat that line.
 - WebDAV, against this project's own two stores and no other server. The largest run was 50,000
   files and one of 3 GB, where no sync took over 150 MB. Renaming them all in the store took 100 s,
   and no other sync took over 50 s. A list of 200 patterns added 3 s to a sync of those files.
+  Apart from those, a first sync of 50,000 files on each side with 10,000 conflicts took 100 s, and
+  idle runs on the result took 160 MB.
