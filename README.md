@@ -141,49 +141,54 @@ One that a run was cut off from using is kept, and gets its line from a later ru
 kill in the instant that a line is printed, may lose or repeat that line.
 
 ## How sure it is
+A run looks at both sides, makes a plan, carries it out, and updates its record. The proofs are about
+the plan and the record, and they take what the run saw to be right. **Looking and carrying out are
+only tested,** as is handing the plan what was seen. That includes telling that a file is unchanged
+by its size and times here, or that it's unchanged or renamed by its ETag in the store. REVIEWS.md
+has cases where that goes wrong.
+
 **Proved**
-- The rule for one path keeps both versions exactly when both sides changed it differently, lets an
-  edit beat a deletion, and only deletes a file that's unchanged and that the other side deleted.
-- A plan follows that rule for every path that isn't skipped. It has each transfer, deletion and
-  conflict copy that the rule calls for, and deletes or overwrites nothing else. A conflict copy is
-  sent to the other side too, though a run leaves that step out if the copy is ignored. A file that
-  only one side changed becomes one only if a side has a folder of that name.
-- A plan only moves a file if the other side has its recorded bytes at a new path, and no file at
-  the old one. The rule then applies at the new path. So a file is only deleted or overwritten if it
-  has the bytes that are recorded for its own path, or for the one that it was renamed from.
-- **Where those two stop.** If any names differ only in case, they hold from when each has been given
-  one spelling. Of that first stage it's only proved that the plan still destroys nothing but contents
-  that the record has somewhere. These are only tested: finding every rename, when an edit goes along
-  with one, that a copy's name is free in any case, folders, leaving what's skipped alone, the order
-  of the steps, surveying the two sides, giving the plan those surveys and the settled record, and
-  carrying it out.
-- Each conflict copy in a plan that's carried out is named with the run's computer if it's made in
-  this folder, and without one if it's made in the store, even where names differ only in case. These
-  are only tested: reading `--computer`, the wording, numbering and shortening of a copy's name, and
-  the copies of saves during a run.
-- A plan is only carried out if its deletions are within the chosen share of the recorded files that
-  are still there, going by the surveys of the two sides. Until then, the program does nothing but
-  look at both sides and keep downloads in `.foldersync`. These are only tested: that looking and
-  downloading change nothing else, which spellings are one name, that a plan within the share isn't
-  stopped, the numbers in the message, and that `--max-delete` is read rightly.
-- No step that's carried out uploads, downloads or overwrites a file that the run's lists ignore, and
-  no such file counts among those still there. Lists are never ignored, and adding one never makes
-  an exception to another. Finding and reading the lists and matching their patterns are only
-  tested. So is that nothing ignored is deleted, moved, or downloaded just to compare.
-- Each change that was under way, including a move, is settled by what's on its own side. If it was
-  made, it's recorded. A move takes its path's record along, and those of a folder's contents, and
-  only updates it if the run had seen the same on both sides. If it wasn't made, its record stays as
-  it was, and in any other case its paths leave the record. One whose paths can't be read stays under
-  way. No other path's record changes. Knowing which changes were under way, and the outcome where
-  two of them share a path, are only tested. The proof leaves out a move between a path and one below
-  it, which no plan makes.
-- Updating the record from the two sides never takes in what only one of them has, and never forgets
-  a path that one still has or that couldn't be read. That it takes in the rest is only tested.
-  What's ignored, and what's skipped because of that, leaves the record before this.
+- **Edits.** If both sides changed a file differently, the plan keeps both versions, and sends each to
+  the other side, unless the conflict copy's name is ignored. An edit beats a deletion. If only one
+  side changed a file, the plan passes that on, and only makes a conflict copy if a folder has the
+  file's name.
+- **Deleting and overwriting.** The plan only deletes or overwrites a file that has the bytes it had
+  at the last sync, and only because the other side deleted or changed it.
+- **Renames.** The plan only moves a file if, on the other side, it's gone and its last synced bytes
+  are at a new path. The rules above then treat the two as one file. So a new file that has a deleted
+  one's bytes can be overwritten by an edit of that one. Finding every rename, and when an edit goes
+  along with one, are only tested.
+- **The deletion limit.** A plan is only carried out if its deletions are within your share of the
+  synced files that are still there. Until then, the program only looks and downloads. These are only
+  tested: that doing so changes nothing outside `.foldersync`, that a plan within the share goes
+  ahead, reading `--max-delete`, and the numbers in the message.
+- **Ignored files.** The plan that's carried out never uploads, downloads or overwrites an ignored
+  file, even a conflict copy, and such a file doesn't count toward the limit. A list is never ignored,
+  and can't make an exception to another. These are only tested: finding and reading the lists,
+  matching their patterns, and that nothing ignored is deleted, moved, or downloaded just to compare.
+- **Whose copy it is.** The plan uses your computer's name when it names a conflict copy in this
+  folder, and never when it names one in the store. These are only tested: reading `--computer`, the
+  name that comes out (its wording, number and shortening), that it's free in any case, and the copies
+  of saves during a run.
+- **After a cut-off run.** Each change that was under way is judged by the side that it was to change,
+  as in the table above. If it was made, it's recorded. If it wasn't, its record stays as it was. If
+  that's unclear, its files count as new, and if none of its paths can be read, it waits. No other
+  file's record changes. Knowing which changes were under way, and what happens if two share a path,
+  are only tested.
+- **The record.** Updating it from the two sides never counts a version as synced that only one side
+  has, and never forgets a path that a side still has or that couldn't be read. That it records all
+  the rest is only tested. Before the update, a run does forget what's ignored, what's skipped because
+  of that, and any name that's recorded in two spellings.
+
+The first three rules are about files that aren't skipped. Folders, leaving skipped things alone, and
+the order of a plan's steps are only tested. So is telling which names differ only in case, and giving
+each such name one spelling. Where there are such names, the three rules hold from when that's done,
+and of the whole plan it's only proved that it destroys no bytes but those that some file had at the
+last sync.
 
 **Checked at run time**
-- A file is only replaced or deleted if it's still the version that was planned for: here by its
-  SHA-256, and in the store by its ETag.
+- A file is only replaced or deleted if it's still the version that was planned for. Here the program
+  checks its SHA-256. In the store, it sends the ETag and trusts the store to check it.
 - The program can't change a file outside FOLDER, or call any host but URL's.
 
 **Only tested**
