@@ -65,3 +65,74 @@ Each was seen, and each is either documented or could be what you want.
   of 600. After a conflict, the file under that name has 644.
 - **Should a copy have the local date?** It has UTC's, which no page says. At 19:48 on January 6 in
   Honolulu, a copy was named `(conflict 2027-01-07)`.
+
+## 2027-01-07, of 6c4de1e
+This looked where the review above didn't. The code hasn't changed since, so that one's bugs stand.
+It used the built program and `test/dav_server.py`, changed where it says so. An ordinary user was
+imitated by root with no capabilities (`setpriv --bounding-set=-all --inh-caps=-all`), and a full
+disk by a tracer that fails a write with ENOSPC if FOLDER would then hold more than a set size.
+
+**Tried, and found right**
+- https, with a certificate that's trusted, untrusted or for another host, and odd or missing
+  credentials.
+- Files and folders that can't be read, entered or written, hard links, FOLDER as a link, times from
+  1601 to the far future, control characters in names, and a limit of 64 open files.
+- A report that's appended to a file in the folder, and files that are opened over and over during
+  60 runs.
+- Stores that normalize accents, list a file and a folder at one path, answer 429, or drop their
+  connections. 1,200 runs against damaged listings gave no panic, and lost no edit.
+- One folder of 60,000 files on both sides: 45 s for the first sync, and 2 s for the next.
+
+Not tried: another WebDAV server, a disk that ignores case, and a mount point inside FOLDER.
+
+### Bugs, worst first
+1. **A file that's open for writing is replaced or deleted if another user owns it, and what's written
+   next is lost.**
+   - Input: `log` holds `v1` and is in sync, with a few other files. On A it belongs to another user
+     and has mode 666, as it might in a shared folder. A program on A opens it to append. B edits it
+     to `v2`, or deletes it, and syncs. A syncs as an ordinary user. The program then writes
+     `my new work` and closes the file, and A syncs again.
+   - Right: the step fails with `it's busy`, and the new work survives, as it does if A's user owns
+     the file. NOTES.md says that such a file "isn't replaced or deleted until it's closed", and see
+     rules 1, 2 and 4.
+   - Seen: `download log (edited)` or `delete log (here)`, and then `Nothing was changed.`, each with
+     exit 0. `my new work` is nowhere.
+2. **So is a file of the user's own that's opened while the run is getting ready to delete it.**
+   - Input: `db` has 300 MB and is in sync, with a few other files. B deletes it and syncs. A syncs,
+     and 50 ms after that run starts to read `db`, a program opens it for writing. Once the run is
+     over, the program writes `my work`, syncs the file and closes it. A syncs again.
+   - Right: the deletion fails, and the edit beats it (the same line of NOTES.md, and rules 2 and 4).
+     If B edits `db` instead, the same timing does give `it's busy`, and both versions survive.
+   - Seen, 3 times of 3: `delete db (here)` about half a second after the file was opened, and then
+     `Nothing was changed.`, each with exit 0. The file and the edit are gone everywhere.
+3. **A run that fills the disk leaves it full, and no later run gets any further.**
+   - Input: A and B are in sync with 1,000 files, and A has 10 MB free. B adds `video/`, with 1,000
+     files of 20 KB, and syncs. A adds a small file, `mine`, and syncs twice. B deletes `video/` and
+     syncs, so that A has nothing left to download. A syncs twice more.
+   - Right: at the latest once `video/` is gone, A gives the space back, uploads `mine` and exits with
+     0. README.md says that when a transfer fails "the rest goes on", and to run it again.
+   - Seen: all four runs exit with 1 and `"A/.foldersync/incoming/log": the disk is full`. The 10 MB
+     stay in that hidden folder, no file is put in place, and `mine` is never uploaded. The last two
+     runs each print `download video/102 (only to compare)`, though it's no longer in the store to be
+     fetched (rule 6).
+   - A first sync of two sides that already have the same 1,000 files, with 10 MB free, sticks in the
+     same way, though it has nothing to add here. That's what a user gets by copying the folder to a
+     new computer, or by removing the record as the program advises.
+4. **Renaming or deleting a folder takes minutes on a store that isn't on this machine.**
+   - Input: the store waits 50 ms before each answer, and serves calls side by side. Sync `photos/`,
+     with 2,000 tiny files. Rename it to `pictures/`, and sync.
+   - Right: seconds. Uploading all of those files took 14 s, and README.md gives 100 s for renaming
+     50,000, without saying that it depends on the store being near.
+   - Seen: 208 s. Likewise, deleting 1,000 folders of one file each took 220 s.
+
+### For the owner to decide
+- **Should a store that's restored from a backup undo work everywhere?** Both computers have synced
+  `thesis` from `draft` to `final`, and the store is then put back as it was. Each next run prints
+  `download thesis (edited)` and exits with 0, and `final` is gone, with no copy. The limit doesn't
+  count overwrites, and README.md doesn't say to remove the records first.
+- **Should a run notice a store that takes a file but doesn't list it?** With one that hides names
+  that start with a dot, the first run uploads `.env` and `.foldersyncignore`, and the second deletes
+  both here. The third uploads `id.key`, which that list had ignored. All exit with 0. README.md's
+  demands on a store don't mention this.
+- **Are `ß` and `ss` one name?** `Maße.txt` and `Masse.txt` are different words, but the first becomes
+  a conflict copy, because it "differs only in case".
