@@ -1,9 +1,7 @@
 # Notes
 
 ## Open questions
-- **What if one computer's name is another's with a number,** as with `laptop` and `laptop 2`? The
-  second copy from `laptop` is then named like the first from `laptop 2`. We allow both names, and
-  since no copy takes a name that's in use, such a pair can use up each other's numbers.
+None.
 
 ## Rules that must always hold
 1. If I changed a file differently on the two sides, I get both versions, byte for byte.
@@ -83,6 +81,8 @@
   in its name, with any number last. One that's made by renaming something in the store has no NAME.
 - NAME is 1 to 40 bytes of UTF-8, with no `/`, `\` or control character. It's used as given, even if
   it starts with a dash, and is never shortened or remembered.
+- One computer's name may be another's with a number, as with `laptop` and `laptop 2`. The second copy
+  from `laptop` is then named like the first from `laptop 2`, so they can use up each other's numbers.
 - A dot in a computer's name doesn't start an extension. So a copy of `a (conflict DATE from pc.lan)`
   has its own label at the end.
 - A folder that becomes a conflict copy is then synced like any other. So another computer's edit

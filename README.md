@@ -10,8 +10,20 @@ ways. It prints a line for each transfer and every conflict copy.
 
 Both folders have to exist. To sign in, set `FOLDERSYNC_TOKEN`, or `FOLDERSYNC_USER` and
 `FOLDERSYNC_PASSWORD`, which are only sent over https or to this machine. The record is kept in
-`FOLDER/.foldersync`. The store has to give strong ETags, which it never reuses for other bytes at
-the same path, honor `If-Match` and `If-None-Match`, and keep an upload only if it arrives whole.
+`FOLDER/.foldersync`.
+
+The store has to:
+- list every file that it holds
+- give strong ETags, and never reuse one for other bytes at the same path
+- never give an ETag of 32 or more hex digits to different bytes, even at another path
+- honor `If-Match` and `If-None-Match`
+- keep an upload only if it arrives whole
+
+**Nothing checks that a store does all that, and one that doesn't can lose files.**
+
+**Before you sync with a store that's restored from a backup,** remove each computer's record, which
+is `FOLDER/.foldersync/record.json`. Otherwise the store's old versions look like edits, and replace
+your newer ones.
 
 ## Try it
 This uses the small store from the tests, and two folders in place of two computers.
@@ -46,6 +58,12 @@ The last run prints this, with today's date, and the two transfers in either ord
 
 It exits with 0 when the sides are in sync, and with 2 if it can't start. Links and special files are
 reported and skipped. Permissions and times aren't synced.
+
+A conflict copy has UTC's date, and the file that keeps the name after a conflict gets default
+permissions. When names are compared, `ß` counts as `ss`.
+
+A name with `%00` in it, or one that decodes to have a `..` part, such as `%2F..%2F`, can't be synced.
+That includes a conflict copy with such a computer's name.
 
 A synced file counts as still there unless both sides are seen to have no file under its name, in any
 spelling. So it counts if just one side has deleted or renamed it, or if either side skips it. New
