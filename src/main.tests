@@ -166,6 +166,15 @@ test "a run that would delete too much changes nothing, not even by its harmless
   })
 }
 
+test "the limit's message has no commas in its numbers" {
+  with_synced("", () => {
+    for number in 0..1204 { write_file("one/{number}", "{number}") }
+    _ = synced("one")
+    for number in 0..1200 { remove_file("one/{number}") }
+    expect sync_folder("one").stderr.contains("would delete 1200 of 1204 files, which")
+  })
+}
+
 test "a store that has been emptied doesn't empty the folder" {
   with_synced("a=1 d/b=2", () => {
     for path in ["a", "d"] { Peers.remove(path) }

@@ -129,3 +129,8 @@ test "the summary counts each kind of change" {
   tally.add_rescue()
   expect tally.summary() == "0 uploaded, 0 downloaded, 1 moved, 0 deleted, 1 conflict copy."
 }
+
+test "the summary has no commas in its numbers" {
+  expect Tally { uploads: 1200, conflict_copies: 1200 }.summary()
+    == "1200 uploaded, 0 downloaded, 0 moved, 0 deleted, 1200 conflict copies."
+}
