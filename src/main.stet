@@ -133,7 +133,7 @@ fn run(options: Options) {
     :stopped(deletions, files) => fail Stop {
       exit: :stopped,
       message: "nothing was changed, because this run would delete {deletions} of "
-        + "{files.with_noun("file", "files")}, which is over {options.max_delete}%. "
+        + "{report.counted(files, "file", "files")}, which is over {options.max_delete}%. "
         + "If that's right, run it with a higher --max-delete",
     }
     :unfinished => fail Stop {

@@ -61,6 +61,11 @@ pub fn rescued(path: Str) -> Text {
 
 pub fn compared(path: Str) -> Text { line("download", "{path} (only to compare)") }
 
+// Unlike `with_noun`, this puts no commas in the number.
+pub fn counted(count: Int, one: Str, several: Str) -> Text {
+  "{count} {if count == 1 { one } else { several }}"
+}
+
 fn line(label: Str, text: Str) -> Text { "{label.pad_end(9)} {printf.replace_control_chars(text)}" }
 
 pub table place_of(side: Side) -> Str {
@@ -113,7 +118,7 @@ pub fn Tally.add_rescue(edit self) { @conflict_copies += 1 }
 pub fn Tally.summary(self) -> Text {
   if @steps == 0 and @conflict_copies == 0 { return "Nothing was changed." }
   "{@uploads} uploaded, {@downloads} downloaded, {@moves} moved, {@deletions} deleted, "
-    + "{@conflict_copies.with_noun("conflict copy", "conflict copies")}."
+    + "{counted(@conflict_copies, "conflict copy", "conflict copies")}."
 }
 
 test "a name can't add a line or move the cursor" {
