@@ -554,6 +554,17 @@ test "a file that the store refuses holds up no other, and is sent the next time
   })
 }
 
+test "a folder gets no line if the store refuses to delete a file in it" {
+  with_synced("d/1=1 d/2=2 a=3 b=4", () => {
+    by_hand(machine => machine.remove_tree("one/d"))
+    Peers.refusals["DELETE d/1"] = 403
+    expect sync_folder("one").stderr.lines() == [
+      "failed    delete d/1: the store answered with status 403",
+      "foldersync: not everything is in sync yet, so run it again",
+    ]
+  })
+}
+
 test "nothing in the store is written through a link, or into the record's folder" {
   with_synced("", () => {
     write_file("outside/a", "private")
