@@ -565,6 +565,30 @@ test "a folder gets no line if the store refuses to delete a file in it" {
   })
 }
 
+test "whichever step holds a folder up, on either side, only that step gets a line" {
+  with_synced("d/e/1=1 d/2=2 other/3=3", () => {
+    (side, is_moved) = (each(tree.Side.all), each(false, true))
+    if is_moved { set_file(side.other(), "moved", "1") }
+    if side is :local {
+      for path in ["d", "other"] { Peers.remove(path) }
+      by_hand(_ => file_details.chmod("one/d/e", 0o500))
+    } else {
+      by_hand(machine => for path in ["d", "other"] { machine.remove_tree("one/{path}") })
+      for method in ["DELETE", "MOVE"] { Peers.refusals["{method} d/e/1"] = 403 }
+    }
+
+    outcome = sync_folder("one", "--max-delete 100")
+    [failure, _] = outcome.stderr.lines() else panic("{outcome.stderr}")
+    expect outcome.exit_code == 1 and failure.contains(" d/e/1: ")
+    expect outcome.stdout.contains("delete    other/ (")
+
+    Peers.refusals.clear()
+    if side is :local { by_hand(_ => file_details.chmod("one/d/e", 0o700)) }
+    settle()
+    expect stored() == if is_moved { "moved=1" } else { "" }
+  })
+}
+
 test "nothing in the store is written through a link, or into the record's folder" {
   with_synced("", () => {
     write_file("outside/a", "private")
@@ -1827,10 +1851,9 @@ fn troubled_sync(computer: Computer, trouble: Trouble?) -> Text {
   expect outcome.exit_code == if is_stopped { 3 } else if was_refused { 1 } else { 0 }
   if outcome.exit_code == 0 { expect contents(computer.name) == stored() }
 
-  // Nobody else is writing, so this is only said of a folder that a refusal has left a file in.
-  for line in outcome.stderr.lines() {
-    failure = line.strip_suffix(": it changed in the store during the run") else continue
-    expect was_refused and Peers.folders.any(folder => failure == "failed    delete {folder}")
+  // Nobody else is writing, so only a refusal gets a `failed` line.
+  for line in outcome.stderr.lines().filter(line => line.starts_with("failed")) {
+    expect was_refused and line.contains(": the store answered with status ")
   }
 
   lines = report_lines.read(outcome.stdout)
