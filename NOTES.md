@@ -40,6 +40,7 @@ None.
   is the limit that README.md gives for a cut-off run, and it's acceptable.
 - A change that the store refuses with a 4xx, or that meets a new save here, wasn't made. One that
   fails in any other way counts as under way, and stays so while its path can't be read.
+- A step that's only held up by one that failed, such as the deletion of its folder, gets no line.
 - A run that can't write down its progress stops, and exits with 1. A change that it had made by
   then gets a `failed` line that says so, and may still count as under way.
 - An upload or a deletion whose run was cut off before reporting it gets no line later.

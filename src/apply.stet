@@ -17,12 +17,13 @@ import ./tree { Digest, Side }
 pub data Sides { folder: read LocalFolder, store: read Store, rules: read Rules, byline: Byline }
 
 // The surveys and the record are kept up to date as steps succeed. `unsettled` has the paths of
-// those that didn't.
+// those that didn't, and `unemptied` has the folders above those.
 pub data Progress {
   local: Survey,
   remote: Survey,
   record: Record,
   unsettled: Set<Text> = Set(),
+  unemptied: Set<Text> = Set(),
   tally: Tally = Tally.new(),
 }
 
@@ -43,7 +44,7 @@ pub fn recover(sides: Sides, edit progress: Progress, steps: [Step]) {
   for path in recovered {
     Console.print(report.rescued(path))
     progress.tally.add_rescue()
-    progress.unsettled.add(path)
+    progress.leave_unsettled(path)
   }
 }
 
@@ -86,7 +87,7 @@ fn batches(steps: [Step]) -> List<List<Step>> {
 // made.
 fn run(sides: Sides, journal: Journal, progress: Progress, edit job: Job) fails Breakdown {
   step = job.step
-  if paths_of(step).any(path => tree.is_within(path, progress.unsettled)) { return }
+  if progress.holds_up(step) { return }
 
   job.outcome = :failed
   if not progress.makes_way_for_ignored(step) {
@@ -244,6 +245,17 @@ fn Progress.survey(self, side: Side) -> edit Survey {
 
 fn Progress.stored_paths(self) -> List<Text> { @remote.items.keys() }
 
+fn Progress.leave_unsettled(edit self, path: Str) {
+  @unsettled.add(path)
+  for folder in tree.ancestors(path) { @unemptied.add(folder) }
+}
+
+// Whether a step depends on one that didn't succeed.
+fn Progress.holds_up(self, step: Step) -> Bool {
+  paths_of(step).any(path => tree.is_within(path, @unsettled))
+    or (step.action is :remove_folder and @unemptied.has(step.path))
+}
+
 // Whether a step sets aside a file that took the place of a recorded folder, in which the other
 // side has something ignored. That's no change to the record: if the folder left it, it would look
 // new, and be made again on the side that deleted it.
@@ -279,7 +291,7 @@ fn Progress.note(edit self, job: Job, rules: Rules) {
 
   step = job.step
   match job.outcome {
-    :not_tried | :failed => for path in paths_of(step) { @unsettled.add(path) }
+    :not_tried | :failed => for path in paths_of(step) { @leave_unsettled(path) }
     :done(version) => {
       @note_done(step, version)
       if step.action is :set_aside(to, :both_changed | :file_and_folder)
@@ -290,7 +302,7 @@ fn Progress.note(edit self, job: Job, rules: Rules) {
     :rescued(copy_path) => {
       @note_done(step, none)
       @tally.add_rescue()
-      @unsettled.add(copy_path)
+      @leave_unsettled(copy_path)
     }
   }
 }
