@@ -750,6 +750,51 @@ test "a file that the user saves at any moment of a run survives, and any copy o
   })
 }
 
+// Opens a file as a program would, unless it isn't there.
+fn open_by_hand(path: Str) -> io.File? {
+  var file: io.File? = none
+  by_hand(machine => if machine.exists(path) { file = machine.open_to_write(path, create: false) })
+  file
+}
+
+fn add_and_close(edit opened: io.File?, text: Str) {
+  by_hand(_ => {
+    file = opened.take() else panic("it isn't open")
+    file.add(text)
+    file.close()
+  })
+}
+
+test "what's written to a file that's opened at any moment of a run survives" {
+  set_time_limit(120s)
+  with_synced("a=1", () => {
+    supports_swaps = each(true, false)
+    main_host().edit_disk(machine => machine.supports_swaps = supports_swaps)
+    if each(true, false) { Peers.put("a", "theirs") } else { Peers.remove("a") }
+    operation = each(1..=260)
+    (outcome, opening) = sim.pause_at_file_operation(
+      operation,
+      1m,
+      () => sync_folder("one", "--max-delete 100"),
+      _ => open_by_hand("one/a"),
+    )
+
+    if operation == 260 { expect opening is none }  // So no operation was left out.
+    var file = take opening else return
+    if file is none { return }
+    if Peers.files.is_empty() {
+      expect outcome.stderr.starts_with("failed    delete a: it's busy\n")
+    }
+
+    // It may stay open through any number of runs.
+    _ = sync_folder("one", "--max-delete 100")
+    add_and_close(edit file, "+mine")
+    _ = sync_folder("one", "--max-delete 100")
+    settle()
+    expect is_stored("1+mine") or is_stored("theirs+mine")
+  })
+}
+
 test "two computers that sync at the same time lose nothing" {
   set_time_limit(120s)
   with_synced("a=1 d/b=2", () => {
