@@ -26,6 +26,8 @@ None.
 14. A run obeys every list that either side has at its start. If it can't use one, it changes nothing.
 15. A conflict copy never takes a name that's in use, in any case, on either side.
 16. A run only puts its computer's name on a version from that computer.
+17. What I write to a file that's open during a run is never lost or taken for synced, apart from the
+    limit in README.md.
 
 ## Other rules that a user would notice
 - The store speaks WebDAV, and may not reuse a path's ETag for other bytes, even after the file has
@@ -67,7 +69,10 @@ None.
 - Before a run changes a file again that it has renamed in the store, or whose folder it has, it
   downloads it to compare, unless it kept a long ETag. If the bytes have changed, that step fails.
 - What can't be read, or has a name that isn't UTF-8, is left alone on both sides, and the run exits
-  with 1. A file that a program has open for writing isn't replaced or deleted until it's closed.
+  with 1.
+- A file that a program has open for writing isn't replaced or deleted until it's closed. If it's
+  opened in the very instant that it's replaced, the old version waits in `.foldersync` until a run
+  finds it closed, or written to. In that case it becomes a conflict copy.
 - A name that differs only in case from something skipped, such as a link, is skipped and reported
   too, and the run exits with 1.
 - A name that some servers would read as `..`, such as `..;a`, can't be uploaded, and a rename to

@@ -1,6 +1,6 @@
 // Changes to the local folder. The user may save a file at any moment, and a disk has no "replace
-// if unchanged". So an old version is first moved to `held`, where no save can reach it, and is
-// only removed if it's still the one that was planned for.
+// if unchanged". So an old version is first moved to `held`, where nothing can open it, and is only
+// removed if it's still the one that was planned for, and no program can write to it any more.
 part of disk
 
 // A file's name here lists the digests that are safe to remove, so that a later run can finish.
@@ -49,8 +49,9 @@ pub fn LocalFolder.replace(
   @release(holding, path, byline, reserved)
 }
 
-// Deletes the version `previous`. If the user saved the file in the last instant, it's put back and
-// this fails, or if they saved it twice, this returns the conflict copy that has the first.
+// Deletes the version `previous`. If the user has opened or saved the file since it was checked,
+// it's put back and this fails. If another save has taken its place, this returns its conflict
+// copy.
 pub fn LocalFolder.delete(
   self,
   path: Str,
@@ -61,32 +62,49 @@ pub fn LocalFolder.delete(
   @require_version(path, previous)
   holding = holding_path([previous])
   @root.rename_new(path, holding)
-  kept_at = try @release(holding, path, byline, reserved)
-  if kept_at == path { fail @root.error(path, :changed) }
+  is_open = @root.is_open_for_writing(holding) == some(true)
+  kept_at = if is_open {
+    @put_back(holding, path, byline, reserved)
+  } else {
+    try @release(holding, path, byline, reserved)
+  }
+
+  if kept_at == path {
+    fail @root.error(path, if is_open { :busy } else { :changed })
+  }
+
   kept_at
 }
 
 // Finishes what earlier runs left in `held`, and returns the paths of any versions that had to be
 // kept. Their own paths aren't known any more.
 pub fn LocalFolder.recover(self, byline: Byline, reserved: fn() -> List<Text>) -> List<Text> {
-  first = naming.labeled("recovered", byline.label())
   @root.list_names(held).filter_map(name => {
     holding = "{held}/{name}"
-    if @remove_if_planned(holding) { return none }
+    match @condition(holding) {
+      :closed => @root.remove(holding, durable: false)
+      :open => {}
+      :changed => return @keep_recovered(holding, byline, reserved())
+    }
 
-    // Without a computer's name, a second one is named as a copy of the first.
-    taken = @keys_in_use("", reserved())
-    is_second = byline.computer is none and taken.has(naming.key(first))
-    @keep_copy(holding, if is_second { first } else { "recovered" }, byline, taken)
+    none
   })
+}
+
+fn LocalFolder.keep_recovered(self, holding: Str, byline: Byline, reserved: [Text]) -> Text {
+  // Without a computer's name, a second one is named as a copy of the first.
+  first = naming.labeled("recovered", byline.label())
+  taken = @keys_in_use("", reserved)
+  is_second = byline.computer is none and taken.has(naming.key(first))
+  @keep_copy(holding, if is_second { first } else { "recovered" }, byline, taken)
 }
 
 fn holding_path(removable: [Digest]) -> Text {
   "{held}/{removable.join("-")}-{codec.hex(Random.bytes(8))}"
 }
 
-// Removes a held file if its name allows that. Otherwise moves it to `home`, or to a conflict copy
-// of that, and returns where.
+// Removes a held file, or leaves it for a later run if it's open. But if it has changed, this puts
+// it back, and returns where.
 fn LocalFolder.release(
   self,
   holding: Str,
@@ -94,7 +112,23 @@ fn LocalFolder.release(
   byline: Byline,
   reserved: fn() -> List<Text>,
 ) -> Text? {
-  if @remove_if_planned(holding) { return none }
+  match @condition(holding) {
+    :closed => @root.remove(holding, durable: false)
+    :open => {}
+    :changed => return @put_back(holding, home, byline, reserved)
+  }
+
+  none
+}
+
+// Moves a held file to `home`, or to a conflict copy of that, and returns where.
+fn LocalFolder.put_back(
+  self,
+  holding: Str,
+  home: Str,
+  byline: Byline,
+  reserved: fn() -> List<Text>,
+) -> Text {
   @root.rename_new(holding, home) catch io.Error { reason: :exists, .. } {
     return @keep_copy(holding, home, byline, @keys_in_use(tree.parent(home), reserved()))
   }
@@ -102,11 +136,16 @@ fn LocalFolder.release(
   home
 }
 
-fn LocalFolder.remove_if_planned(self, holding: Str) -> Bool {
-  is_file = @root.stat(holding)?.kind == some(:file)
-  is_planned = is_file and tree.name(holding).split('-').has(@digest(holding))
-  if is_planned { @root.remove(holding, durable: false) }
-  is_planned
+// A held file has `changed` unless it has one of the digests in its name.
+type Condition = changed | open | closed
+
+fn LocalFolder.condition(self, holding: Str) -> Condition {
+  if @root.stat(holding)?.kind != some(:file) { return :changed }
+
+  // This comes first, or a program could write and close the file just after it was read.
+  is_open = @root.is_open_for_writing(holding)
+  if not tree.name(holding).split('-').has(@digest(holding)) { return :changed }
+  if is_open == some(true) { :open } else { :closed }
 }
 
 // The disk may only refuse a name that's spelled exactly like another, and can't know the store's.
