@@ -795,6 +795,26 @@ test "what's written to a file that's opened at any moment of a run survives" {
   })
 }
 
+// From now on, a run can't tell whether the files that are there are open.
+fn become_another_user() { main_host().edit_disk(machine => machine.user = 1000) }
+
+test "what's written to another user's file after a run replaced it becomes a conflict copy" {
+  with_synced("d/log.txt=v1", () => {
+    var file = open_by_hand("one/d/log.txt")
+    become_another_user()
+    Peers.put("d/log.txt", "v2")
+    expect synced("one") == ["download d/log.txt (edited)"]
+
+    add_and_close(edit file, "+mine")
+    copy_name = "d/log (conflict 2027-03-01 from pc).txt"
+    outcome = sync_folder("one", "--computer pc")
+    expect outcome.stdout.lines()[0]
+      == "conflict  {copy_name} (a version that was saved during a run)"
+    expect outcome.exit_code == 1 and synced("one") == ["upload {copy_name} (added)"]
+    expect stored() == "d/ {copy_name}=v1+mine d/log.txt=v2" and contents("one") == stored()
+  })
+}
+
 test "two computers that sync at the same time lose nothing" {
   set_time_limit(120s)
   with_synced("a=1 d/b=2", () => {

@@ -1,7 +1,9 @@
 #!/usr/bin/env python3
 # Runs the built program while another has a file open, which only Linux can tell it.
 import contextlib
+import itertools
 import os
+import shutil
 import signal
 import subprocess
 import sys
@@ -37,3 +39,37 @@ with synced({"db": bytes(300 << 20)}) as pair:
     assert pair.sync()[0].startswith("upload    db (")
     with (pair.store / "db").open("rb") as file:
         assert file.read(7) == b"my work"
+
+
+def give_away(pair, name):
+    """Makes a file another user's. Root with no capabilities is like an ordinary user."""
+    os.chown(pair.here / name, 4321, -1)
+    os.chmod(pair.here / name, 0o666)
+    pair.command = ["setpriv", "--bounding-set=-all", "--inh-caps=-all", *pair.command]
+
+
+def contents(folder):
+    return {path.name: path.read_bytes() for path in folder.rglob("*") if path.is_file()}
+
+
+if os.geteuid() != 0 or not shutil.which("setpriv"):
+    Path(os.environ["SKIP_FILE"]).write_text("Another user's files need root and setpriv.")
+    sys.exit()
+
+# What's written to another user's file before the next run survives. If nothing is, there's no copy.
+for is_deleted, is_written in itertools.product([False, True], repeat=2):
+    with synced({"log": b"v1"}) as pair:
+        give_away(pair, "log")
+        with (pair.here / "log").open("ab") as file:
+            (pair.store / "log").unlink() if is_deleted else (pair.store / "log").write_bytes(b"v2")
+            assert pair.sync()[0] == ("delete    log (here)" if is_deleted else "download  log (edited)")
+            file.write(b" my new work" if is_written else b"")
+        if is_written:
+            assert pair.sync(exit_code=1)[0].startswith("conflict  log (conflict ")
+            pair.sync()
+            assert b"v1 my new work" in contents(pair.store).values()
+        else:
+            assert pair.sync() == ["Nothing was changed."]
+            assert b"v1" not in contents(pair.here).values()
+        assert contents(pair.store).items() <= contents(pair.here).items()
+        assert contents(pair.here).get("log") == (None if is_deleted else b"v2")
