@@ -112,6 +112,11 @@ fn LocalFolder.release(
   byline: Byline,
   reserved: fn() -> List<Text>,
 ) -> Text? {
+  // The run that takes a file away only removes it if it's known that no program has it open.
+  claim before io.Folder.remove(_, removed, _) {
+    last io.Folder.is_open_for_writing(_, removed) returned some(false)
+  }
+
   match @condition(holding) {
     :closed => @root.remove(holding, durable: false)
     :open => {}

@@ -815,6 +815,39 @@ test "what's written to another user's file after a run replaced it becomes a co
   })
 }
 
+type Fate = edited | deleted | deleted_with_folder
+
+test "if a run can't tell that a file is open, it's kept just if it's written to before the next" (
+  fate: Fate,
+  is_written: Bool,
+  is_killed: Bool,
+  supports_swaps: Bool,
+) {
+  set_time_limit(120s)
+  with_synced("d/a=old", () => {
+    var file = open_by_hand("one/d/a")
+    become_another_user()
+    main_host().edit_disk(machine => machine.supports_swaps = supports_swaps)
+    match fate {
+      :edited => Peers.put("d/a", "new")
+      :deleted => Peers.remove("d/a")
+      :deleted_with_folder => Peers.remove("d")
+    }
+
+    if is_killed { _ = killed_sync(:one, 260) } else { _ = synced("one", "--max-delete 100") }
+    add_and_close(edit file, if is_written { "+mine" } else { "" })
+    outcome = sync_folder("one", "--max-delete 100")
+    if not is_written and not is_killed {
+      expect outcome == CommandResult { stdout: "Nothing was changed.\n" }
+    }
+
+    settle()
+    expect is_stored("old+mine") == is_written and is_stored("new") == (fate is :edited)
+    expect not is_stored("old")
+    by_hand(machine => expect machine.list_names("one/.foldersync/held").is_empty())
+  })
+}
+
 test "two computers that sync at the same time lose nothing" {
   set_time_limit(120s)
   with_synced("a=1 d/b=2", () => {
