@@ -73,6 +73,9 @@ None.
 - A file that a program has open for writing isn't replaced or deleted until it's closed. If it's
   opened in the very instant that it's replaced, the old version waits in `.foldersync` until a run
   finds it closed, or written to. In that case it becomes a conflict copy.
+- The run that finds such a waiting file written to reports its copy, exits with 1, and leaves the
+  upload to the next. If the file's folder is gone, the copy is at the top, named `recovered`. A run
+  that stops at the limit, or can't look at the store, leaves the file waiting.
 - A name that differs only in case from something skipped, such as a link, is skipped and reported
   too, and the run exits with 1.
 - A name that some servers would read as `..`, such as `..;a`, can't be uploaded, and a rename to

@@ -76,6 +76,19 @@ downloaded once to compare, by that run or the next. That's so even if this comp
 since an edit at the new path could get the ETag that it had at the old one. Only a file that keeps
 an ETag of 32 or more hex digits, such as a hash, is spared.
 
+## Files that are open
+A file that a program has open for writing isn't replaced or deleted. That step fails with
+`it's busy`, and a later run does it.
+
+A run can only tell that on Linux, on a local disk, for your own files, or for anyone's if you're
+root. **So it can't tell for another user's file, on a network disk, or on another system.** There it
+goes ahead, and keeps the old file in `.foldersync` until the next run. If that has been written to
+by then, it becomes a conflict copy, which the run after uploads. If not, it's removed, and there's no
+copy.
+
+**The limit for open files:** where a run can't tell, what a program writes to the old file after
+your next run has started can be lost. So close the program before you sync again.
+
 ## Whose version a conflict copy is
 With `--computer laptop`, a conflict copy of anything in this folder is named like
 `notes (conflict 2027-01-07 from laptop).txt`, and so is a save during the run. A copy that's made by

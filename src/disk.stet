@@ -36,6 +36,11 @@ fn LocalFolder.read_log<E>(self, path: Str, id: Str, handle: fn([u8]) fails E) f
   file.each_line(line => if log_lines.unseal(id, line) is some(text) { handle(text) })
 }
 
+// Adds to a log whose id is its path.
+fn LocalFolder.add_to_log(self, path: Str, text: Str) {
+  @root.open_to_write(path, durable: false).add(log_lines.seal(path, text))
+}
+
 pub fn LocalFolder.top_names(self) -> List<Text> { @root.list_names("") }
 
 // Fails for anything but a regular file.

@@ -6,6 +6,9 @@ part of disk
 // A file's name here lists the digests that are safe to remove, so that a later run can finish.
 const held = "{survey.own_folder}/held"
 
+// Says where the files that wait there for a later run came from.
+const home_log = "{survey.own_folder}/homes"
+
 // Call it before any other change.
 pub fn LocalFolder.make_own_folders(self) {
   @root.make_folders(incoming, mode: 0o700)
@@ -77,21 +80,53 @@ pub fn LocalFolder.delete(
 }
 
 // Finishes what earlier runs left in `held`, and returns the paths of any versions that had to be
-// kept. Their own paths aren't known any more.
+// kept. If it can't be told whether one is open, it has waited as long as README.md says.
 pub fn LocalFolder.recover(self, byline: Byline, reserved: fn() -> List<Text>) -> List<Text> {
-  @root.list_names(held).filter_map(name => {
+  homes = @homes()
+  var copies = List<Text>(), is_any_open = false
+  for name in @root.list_names(held) {
     holding = "{held}/{name}"
     match @condition(holding) {
-      :closed => @root.remove(holding, durable: false)
-      :open => {}
-      :changed => return @keep_recovered(holding, byline, reserved())
+      :closed | :maybe_open => @root.remove(holding, durable: false)
+      :open => is_any_open = true
+      :changed => copies.push(@keep_recovered(holding, homes.get(holding), byline, reserved()))
     }
+  }
 
-    none
-  })
+  if not homes.is_empty() and not is_any_open { @root.remove(home_log, durable: false) }
+  copies
 }
 
-fn LocalFolder.keep_recovered(self, holding: Str, byline: Byline, reserved: [Text]) -> Text {
+fn LocalFolder.note_home(self, holding: Str, home: Str) {
+  @add_to_log(home_log, "{holding} {home.percent_encode()}")
+}
+
+// By the paths in `held`. A run that was cut off may have left a file without one.
+fn LocalFolder.homes(self) -> Map<Text, Text> {
+  var homes = Map<Text, Text>()
+  @read_log(home_log, id: home_log, handle: line => {
+    (holding, some(escaped)) = line.utf8_lossy().cut(' ') else return
+    if escaped.percent_decode() is some(home) { homes[holding] = home }
+  })
+
+  homes
+}
+
+// Makes a conflict copy of `home`. If that isn't known, or its folder is gone or won't take the
+// copy, it goes to the top.
+fn LocalFolder.keep_recovered(
+  self,
+  holding: Str,
+  home: Str?,
+  byline: Byline,
+  reserved: [Text],
+) -> Text {
+  if home is some(path) {
+    {
+      return @keep_copy(holding, path, byline, @keys_in_use(tree.parent(path), reserved))
+    } catch io.Error { reason: :missing | :not_folder | :link | :denied, .. } {}
+  }
+
   // Without a computer's name, a second one is named as a copy of the first.
   first = naming.labeled("recovered", byline.label())
   taken = @keys_in_use("", reserved)
@@ -103,8 +138,8 @@ fn holding_path(removable: [Digest]) -> Text {
   "{held}/{removable.join("-")}-{codec.hex(Random.bytes(8))}"
 }
 
-// Removes a held file, or leaves it for a later run if it's open. But if it has changed, this puts
-// it back, and returns where.
+// Removes a held file, or leaves it for a later run if it may be open. But if it has changed, this
+// puts it back, and returns where.
 fn LocalFolder.release(
   self,
   holding: Str,
@@ -119,7 +154,7 @@ fn LocalFolder.release(
 
   match @condition(holding) {
     :closed => @root.remove(holding, durable: false)
-    :open => {}
+    :open | :maybe_open => @note_home(holding, home)
     :changed => return @put_back(holding, home, byline, reserved)
   }
 
@@ -142,7 +177,7 @@ fn LocalFolder.put_back(
 }
 
 // A held file has `changed` unless it has one of the digests in its name.
-type Condition = changed | open | closed
+type Condition = changed | open | maybe_open | closed
 
 fn LocalFolder.condition(self, holding: Str) -> Condition {
   if @root.stat(holding)?.kind != some(:file) { return :changed }
@@ -150,7 +185,11 @@ fn LocalFolder.condition(self, holding: Str) -> Condition {
   // This comes first, or a program could write and close the file just after it was read.
   is_open = @root.is_open_for_writing(holding)
   if not tree.name(holding).split('-').has(@digest(holding)) { return :changed }
-  if is_open == some(true) { :open } else { :closed }
+  match is_open {
+    some(true) => :open
+    some(false) => :closed
+    none => :maybe_open
+  }
 }
 
 // The disk may only refuse a name that's spelled exactly like another, and can't know the store's.

@@ -58,6 +58,5 @@ pub fn LocalFolder.discard_downloads(self) {
 }
 
 fn LocalFolder.log_download(self, event: DownloadEvent) {
-  line = log_lines.seal(download_log, json.encode(event))
-  @root.open_to_write(download_log, durable: false).add(line)
+  @add_to_log(download_log, json.encode(event))
 }
