@@ -2,6 +2,7 @@
 # Runs the built program while another has a file open, which only Linux can tell it.
 import contextlib
 import itertools
+import mmap
 import os
 import shutil
 import signal
@@ -12,6 +13,10 @@ from pathlib import Path
 
 sys.dont_write_bytecode = True
 from pair import synced
+
+
+def contents(folder):
+    return {path.name: path.read_bytes() for path in folder.rglob("*") if path.is_file()}
 
 
 def is_reading(run, path):
@@ -41,15 +46,32 @@ with synced({"db": bytes(300 << 20)}) as pair:
         assert file.read(7) == b"my work"
 
 
+def check_map(pair, is_edited_there):
+    """Only the first store to a mapped page moves a file's times, until the page is written back."""
+    with (pair.here / "n").open("r+b") as file, mmap.mmap(file.fileno(), 0) as mapped:
+        mapped[0] = ord("a")
+        time.sleep(3)
+        pair.sync()
+        mapped[:] = b"edit"
+        mapped.flush()
+    if is_edited_there:
+        (pair.store / "n").write_bytes(b"bbbb")
+    first_line = pair.sync()[0]
+    assert first_line.startswith("conflict  n -> " if is_edited_there else "upload    n (edited)"), first_line
+    assert b"edit" in contents(pair.store).values()
+    assert (b"bbbb" in contents(pair.here).values()) == is_edited_there
+
+
+for is_edited_there in [False, True]:
+    with synced({"n": b"aaaa"}) as pair:
+        check_map(pair, is_edited_there)
+
+
 def give_away(pair, name):
     """Makes a file another user's. Root with no capabilities is like an ordinary user."""
     os.chown(pair.here / name, 4321, -1)
     os.chmod(pair.here / name, 0o666)
     pair.command = ["setpriv", "--bounding-set=-all", "--inh-caps=-all", *pair.command]
-
-
-def contents(folder):
-    return {path.name: path.read_bytes() for path in folder.rglob("*") if path.is_file()}
 
 
 if os.geteuid() != 0 or not shutil.which("setpriv"):
