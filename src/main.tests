@@ -1055,6 +1055,52 @@ test "an edit that keeps the size is noticed, however soon or late it comes" {
   })
 }
 
+// Changes a file's bytes and not its times, as a store to a map may.
+fn edit_unseen(path: Str, text: Str) {
+  main_host().edit_disk(machine => machine.files[path] = copy text.bytes)
+}
+
+test "so is one that doesn't move the file's times, whenever in a run the file was mapped" {
+  set_time_limit(120s)
+  with_synced("a=old", () => {
+    wait(3s)
+    if each(true, false) { _ = synced("one") }
+    operation = each(1..=100)
+    (_, opening) = sim.pause_at_file_operation(
+      operation,
+      1m,
+      () => sync_folder("one"),
+      _ => {
+        // The first store does move them.
+        file = open_by_hand("one/a")
+        by_hand(_ => if file is some(mapped) { mapped.write_at(0, "o") })
+        wait(3s)
+        file
+      },
+    )
+
+    if operation == 100 { expect opening is none }  // So no operation was left out.
+    var file = take opening else return
+    edit_unseen("one/a", "new")
+    add_and_close(edit file, "")
+    expect synced("one") == ["upload a (edited)"]
+  })
+}
+
+test "an edit that an earlier version missed in that way is noticed" {
+  with_synced("a=old", () => {
+    edit_unseen("one/a", "new")
+    var stamp = ""
+    by_hand(machine => {
+      file = file_details.metadata_in(machine, "one/a") else panic("it's there")
+      stamp = "{file.size} {file.modified} {file.changed} {file.inode}"
+    })
+
+    record_by_hand("a", "old", stamp)
+    expect changes_by("one") == ["upload a (edited)"]
+  })
+}
+
 // ## Files that a run renames in the store
 
 // The user renames the file at `from`, or its folders, so that it's at `to`.
@@ -1535,12 +1581,12 @@ test "a run that's cut off before it parts two names that differ in case doesn't
   })
 }
 
-// Adds a file to the record of "one", as an earlier version did for a second spelling of a name.
-fn record_by_hand(path: Str, text: Str) {
+// Adds a file to the record of "one", as an earlier version might have.
+fn record_by_hand(path: Str, text: Str, stamp: Text? = none) {
   file = "one/{disk.record_file}"
   var last = json.decode_saved<Record>(read_file(file) else "") catch e { panic("{e}") }
   for folder in tree.ancestors(path) { last.paths[folder] = record.Synced {} }
-  last.paths[path] = record.Synced { digest: codec.hex(sha256.sha256(text)) }
+  last.paths[path] = record.Synced { digest: codec.hex(sha256.sha256(text)), stamp }
   write_file(file, json.encode(last))
 }
 

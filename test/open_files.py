@@ -95,3 +95,9 @@ for is_deleted, is_written in itertools.product([False, True], repeat=2):
             assert b"v1" not in contents(pair.here).values()
         assert contents(pair.store).items() <= contents(pair.here).items()
         assert contents(pair.here).get("log") == (None if is_deleted else b"v2")
+
+# A map is noticed in another user's file too, unless the disk is in memory, as README.md says.
+if subprocess.check_output(["stat", "-f", "-c", "%T", "."]) != b"tmpfs\n":
+    with synced({"n": b"aaaa"}) as pair:
+        give_away(pair, "n")
+        check_map(pair, is_edited_there=False)
