@@ -76,6 +76,7 @@ None.
 - The run that finds such a waiting file written to reports its copy, exits with 1, and leaves the
   upload to the next. If the file's folder is gone, the copy is at the top, named `recovered`. A run
   that stops at the limit, or can't look at the store, leaves the file waiting.
+- The first run on a record from before memory maps were noticed reads every file here once.
 - A name that differs only in case from something skipped, such as a link, is skipped and reported
   too, and the run exits with 1.
 - A name that some servers would read as `..`, such as `..;a`, can't be uploaded, and a rename to

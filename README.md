@@ -89,6 +89,10 @@ copy.
 **The limit for open files:** where a run can't tell, what a program writes to the old file after
 your next run has started can be lost. So close the program before you sync again.
 
+An edit through a memory map may not move a file's times, so a file that a run read while it was open
+is read again by the next. On a disk in memory, such as tmpfs, a map may never move them at all, so
+there you have to `touch` the file after such an edit.
+
 ## Whose version a conflict copy is
 With `--computer laptop`, a conflict copy of anything in this folder is named like
 `notes (conflict 2027-01-07 from laptop).txt`, and so is a save during the run. A copy that's made by

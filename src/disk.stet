@@ -48,7 +48,7 @@ pub fn LocalFolder.read(self, path: Str) -> List<u8> { @root.read(path) }
 
 // A file is only read if `known` has no digest for its path and stamp.
 pub fn LocalFolder.survey(self, rules: Rules, known: fn(Str, Str) -> Digest?) -> Survey {
-  var found = Survey {}
+  var found = Survey {}, unread = List<Unread>()
   entries = @root.walk(
     "",
     path => survey.can_sync_name(path) and not rules.ignores_itself(path, :folder),
@@ -65,34 +65,77 @@ pub fn LocalFolder.survey(self, rules: Rules, known: fn(Str, Str) -> Digest?) ->
     match entry.stat.kind {
       :folder => found.items[path] = Item { entry: :folder }
       :file => {
-        item = @examine(path, known) catch e {
+        sighting = @glance(path, known) catch e {
           found.skip(path, reason(e))
           continue
         }
 
-        found.items[path] = item
+        match take sighting {
+          :known(item) => found.items[path] = item
+          :unread(file) => unread.push(file)
+        }
       }
       else => found.skip(path, "it isn't a regular file or a folder", is_failure: false)
     }
   }
 
+  @write_back(unread.filter(file => file.may_be_mapped).map(file => copy file.path))
+  for file in unread {
+    item = @examine(file) catch e {
+      found.skip(file.path, reason(e))
+      continue
+    }
+
+    found.items[file.path] = item
+  }
+
   found
 }
 
-fn LocalFolder.examine(self, path: Str, known: fn(Str, Str) -> Digest?) -> Item {
-  (stamp, is_settled) = @stamp(path)
-  if known(path, stamp) is some(digest) { return Item { entry: :file(digest), version: stamp } }
+// A file that has to be read. `stamp` is none if the file could be edited without changing that.
+data Unread { path: Text, stamp: Text?, may_be_mapped: Bool }
 
-  digest = @digest(path)
-  if @stamp(path).0 != stamp { fail @root.error(path, :changed) }
-  Item { entry: :file(digest), version: if is_settled { stamp } else { none } }
+type Sighting = known(Item) | unread(Unread)
+
+// Only the first store to a page of a memory map changes a file's stamp. So one only counts if no
+// program has the file open, or if the pages are then written back, which makes the next store a
+// first one again.
+fn LocalFolder.glance(self, path: Str, known: fn(Str, Str) -> Digest?) -> Sighting {
+  (stamp, is_settled) = @stamp(path)
+  if known(path, stamp) is some(digest) {
+    return :known(Item { entry: :file(digest), version: stamp })
+  }
+
+  if not is_settled {
+    return :unread(Unread { path, stamp: none, may_be_mapped: false })
+  }
+
+  is_open = @root.is_open_for_writing(path)
+  :unread(Unread {
+    path,
+    stamp: if is_open == some(true) { none } else { stamp },
+    may_be_mapped: is_open is none,
+  })
+}
+
+// It changes no file's bytes.
+pub fn LocalFolder.write_back(self, paths: [Text]) {
+  if not paths.is_empty() { file_changes.sync_reachable(@root, paths) }
+}
+
+fn LocalFolder.examine(self, file: Unread) -> Item {
+  stamp = @stamp(file.path).0
+  digest = @digest(file.path)
+  if @stamp(file.path).0 != stamp { fail @root.error(file.path, :changed) }
+  Item { entry: :file(digest), version: if file.stamp == stamp { stamp } else { none } }
 }
 
 // Also returns whether the file is old enough that any further write is sure to change its stamp.
 // The stamp has the time of the last change, which a program can't put back as it can `modified`.
+// Its "v2" retires the stamps of earlier versions, which may have missed an edit through a map.
 fn LocalFolder.stamp(self, path: Str) -> (Text, Bool) {
   file = file_details.metadata_in(@root, path) else fail @root.error(path, :missing)
-  stamp = "{file.size} {file.modified} {file.changed} {file.inode}"
+  stamp = "v2 {file.size} {file.modified} {file.changed} {file.inode}"
   (stamp, file.changed.moment() + longest_tick < Clock.now())
 }
 

@@ -21,6 +21,7 @@ import ./verdict
 claim never uses files except [
   files.read,
   disk.open,
+  disk.LocalFolder.write_back,
   disk.LocalFolder.make_own_folders,
   disk.LocalFolder.receive,
   disk.LocalFolder.discard_downloads,
