@@ -26,6 +26,7 @@ pub shared data FakeStore {
   gives_etag_for_put: Bool = true,
   keeps_etag_on_move: Bool = true,
   ignores_case: Bool = false,
+  delay_ms: Int = 0,
   // Another computer writes this path and text just before the first request that starts so.
   intrusion: (Text, Text, Text)? = none,
   // Another computer writes "theirs" to this path, this many requests after a file arrives there.
@@ -67,7 +68,7 @@ pub FakeStore is Peers {
       @late_edit = if delay == 0 { none } else { (target, delay - 1) }
     }
 
-    if @outage_after != summary { return response }
+    if @outage_after != summary { return FakeResponse { ..response, delay_ms: @delay_ms } }
     @outage_from = summary
     status(0)
   }

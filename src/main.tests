@@ -1250,6 +1250,36 @@ test "whatever follows each kind of rename is done in the same run, on any store
   })
 }
 
+// ## A store that's slow to answer
+
+// How long a sync of "one" takes, if each answer takes 50 ms.
+fn time_to_sync() -> Duration {
+  (Peers.delay_ms, Peers.requests) = (50, [])
+  start = Clock.now()
+  _ = synced("one", "--max-delete 100")
+  elapsed = Clock.now() - start
+  expect stored() == contents("one")
+  elapsed
+}
+
+test "renaming a folder of 400 files takes seconds" {
+  with_synced("", () => {
+    for number in 0..400 { write_file("one/photos/{number}", "{number}") }
+    _ = synced("one")
+    by_hand(machine => machine.rename("one/photos", "one/pictures"))
+    expect time_to_sync() < 10s
+  })
+}
+
+test "so does deleting 200 folders" {
+  with_synced("", () => {
+    for number in 0..200 { write_file("one/old/{number}/a", "{number}") }
+    _ = synced("one")
+    by_hand(machine => machine.remove_tree("one/old"))
+    expect time_to_sync() < 11s
+  })
+}
+
 // ## Putting files back after a run that was cut off
 
 const thesis: List<Text> = List.filled_by(20, number => "thesis/{number.zero_pad(2)}")
