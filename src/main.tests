@@ -1280,6 +1280,56 @@ test "so does deleting 200 folders" {
   })
 }
 
+// What's done to each of many folders, which has the file "e/a" in it.
+table Chore      | method: Str {
+  add_file       | "PUT"
+  add_folders    | "MKCOL"
+  delete_folder  | "MOVE"
+  rename_file    | "MOVE"
+  rename_folder  | "MOVE"
+  respell_file   | "MOVE"
+  respell_folder | "MOVE"
+  part_spellings | "MOVE"
+  make_way       | "MOVE"
+}
+
+fn Chore.enact(self, folder: Str) {
+  top = "one/{folder}"
+  match self {
+    :add_file => write_file("{top}/b", top)
+    :add_folders => write_file("{top}/f/g/b", top)
+    :delete_folder => by_hand(machine => machine.remove_tree(top))
+    :rename_file => by_hand(machine => machine.rename("{top}/e/a", "{top}/b"))
+    :rename_folder => by_hand(machine => machine.rename(top, "{top} renamed"))
+    :respell_file => by_hand(machine => machine.rename("{top}/e/a", "{top}/e/A"))
+    :respell_folder => by_hand(machine => machine.rename("{top}/e", "{top}/E"))
+    :part_spellings => Peers.put("{folder}/e/A", top)
+    :make_way => {
+      write_file("{top}/b/c", "inside")
+      Peers.put("{folder}/b", top)
+    }
+  }
+}
+
+test "whatever a run has many of, it calls the store side by side, but 8 times at once at most" {
+  set_time_limit(120s)
+  with_synced(List.filled_by(24, number => "{number}/e/a={number}").join(" "), () => {
+    chore = each(Chore.all)
+    for number in 0..24 { chore.enact("{number}") }
+    if each(true, false) {
+      elapsed = time_to_sync()
+      one_at_a_time = 50ms * Peers.requests.size
+      expect one_at_a_time / 8 <= elapsed <= one_at_a_time / 4
+    } else {
+      Peers.stall_after = (0, chore.method)
+      process = start_command("one {url()} --max-delete 100")
+      wait(5s)
+      expect Peers.count(chore.method) == 8
+      process.signal(:kill)
+    }
+  })
+}
+
 // ## Putting files back after a run that was cut off
 
 const thesis: List<Text> = List.filled_by(20, number => "thesis/{number.zero_pad(2)}")
