@@ -42,6 +42,8 @@ None.
   is the limit that README.md gives for a cut-off run, and it's acceptable.
 - A change that the store refuses with a 4xx, or that meets a new save here, wasn't made. One that
   fails in any other way counts as under way, and stays so while its path can't be read.
+- A run has up to 8 steps or calls going at once, so its lines come in no fixed order. But a step
+  waits for any earlier one at, above or below its paths, in any spelling.
 - A step that's only held up by one that failed, such as the deletion of its folder, gets no line.
 - A run that can't write down its progress stops, and exits with 1. A change that it had made by
   then gets a `failed` line that says so, and may still count as under way.

@@ -8,6 +8,7 @@ import ./naming { Byline }
 import ./plan { Step, Transfer }
 import ./record { Record }
 import ./report { Tally }
+import ./schedule { paths_of }
 import ./store { Store }
 import ./store_survey
 import ./survey { Item, Survey }
@@ -54,7 +55,7 @@ pub type Breakdown = outage(store.Failure) | unwritable(io.Error)
 // A step that fails holds up only those that depend on it. But at a breakdown this fails, and
 // `progress` has what was done until then.
 pub fn take_steps(sides: Sides, journal: Journal, edit progress: Progress, steps: [Step]) {
-  for batch in batches(steps) {
+  for batch in schedule.batches(steps) {
     var jobs = batch.map(step => Job { step }), breakdown: Breakdown? = none
     tasks.each(
       edit jobs,
@@ -67,20 +68,6 @@ pub fn take_steps(sides: Sides, journal: Journal, edit progress: Progress, steps
     for job in jobs { progress.note(job, sides.rules) }
     if breakdown is some(failure) { fail failure }
   }
-}
-
-// Groups the steps that can run at once: deletions of files that follow each other, and transfers.
-fn batches(steps: [Step]) -> List<List<Step>> {
-  var groups = List<List<Step>>()
-  for index, step in steps {
-    joins = index > 0
-      and (steps[index - 1].action, step.action) is (:delete(_), :delete(_))
-        | (:write(_), :write(_))
-    if not joins { groups.push([]) }
-    groups[groups.size - 1].push(step)
-  }
-
-  groups
 }
 
 // A change is in the journal before it's made, and is only reported once the journal has it as
@@ -136,10 +123,6 @@ fn Job.report_rescue(self) {
 fn Job.log(edit self, journal: Journal, event: Event) {
   @events.push(event)
   journal.add(event) catch error { fail Breakdown.unwritable(error) }
-}
-
-fn paths_of(step: Step) -> List<Str> {
-  if step.action is :move(to) | :set_aside(to, _) { [step.path, to] } else { [step.path] }
 }
 
 // Sets `used` to the name of the download that it puts in place, if there is one.

@@ -99,8 +99,8 @@ test "a first sync merges the two sides, and a second does nothing" {
 
     expect sync_folder("one") == CommandResult {
       stdout: """
-        create    d/ (here)
         create    empty/ (in the store)
+        create    d/ (here)
         upload    a (added)
         download  d/b (added)
         1 uploaded, 1 downloaded, 0 moved, 0 deleted, 0 conflict copies.
@@ -1506,8 +1506,10 @@ test "so does one that has a forgotten path, and a file with no ETag" {
 }
 
 test "a change that hadn't begun, or that the store refused, follows the usual rules" {
-  with_synced("a=1 b=2", () => {
-    by_hand(machine => for name in ["a", "b"] { machine.rename("one/{name}", "one/{name}2") })
+  // These take all the calls that a run has at once, so "b" has to wait.
+  others = List.filled_by(store.max_calls, number => "a{number}")
+  with_synced(others.map(name => "{name}={name}").join(" ") + " b=2", () => {
+    by_hand(machine => for name in others + ["b"] { machine.rename("one/{name}", "one/{name}2") })
     if each(true, false) {
       _ = interrupted(0, "MOVE")
     } else {
@@ -1518,7 +1520,7 @@ test "a change that hadn't begun, or that the store refused, follows the usual r
 
     Peers.put("b", "edited")
     settle()
-    expect stored() == "a2=1 b2=edited"
+    expect stored() == others.map(name => "{name}2={name}").join(" ") + " b2=edited"
   })
 }
 
