@@ -12,6 +12,7 @@ import server/scenarios {
   remove_file, run_command, set_peer, start_command, wait, write_file,
 }
 import ./fake_store { FakeStore }
+import ./log_lines
 import ./plain_sync { Files }
 import ./report_lines { Entries }
 import ./tree
@@ -1947,6 +1948,75 @@ test "each download gets one line, whatever happens to its file and however the 
     told = since.output().lines().filter_map(line => line.strip_prefix("download  "))
     expect told.map(rest => copy rest[..5]).sorted()
       == Peers.downloads.map(path => copy path[..5]).sorted()
+  })
+}
+
+// ## A full disk
+
+fn set_free_space(bytes: Int) { main_host().edit_disk(machine => machine.free_bytes = bytes) }
+
+fn free_space() -> Int { main_host().edit_disk(machine => machine.free_bytes) }
+
+fn padded(text: Str, size: Int) -> Text { text.pad_end(size, '.') }
+
+// The store gains 2 MB in 100 files.
+fn add_videos() {
+  for number in 0..100 { Peers.put("video/{number}", padded("{number}", 20_000)) }
+}
+
+test "downloads that don't fit are reported, hold up no upload, and keep no space" {
+  with_ten_files(() => {
+    add_videos()
+    write_file("one/mine", "mine")
+    set_free_space(1_000_000)
+
+    outcome = sync_folder("one")
+    expect outcome.exit_code == 1 and is_stored("mine")
+    expect outcome.stderr.lines().count(line => line.ends_with(": the disk is full"))
+      == Peers.files.size - files_in("one").size
+
+    Peers.remove("video")
+    expect count_starting(synced("one", "--max-delete 100"), "download") == 0
+    expect free_space() > 990_000 and contents("one") == stored()
+  })
+}
+
+test "nor does one that's larger than all the room" {
+  with_ten_files(() => {
+    for (name, size) in [("large", 2_000_000), ("small", 10)] { Peers.put(name, padded("", size)) }
+    write_file("one/mine", "mine")
+    set_free_space(1_000_000)
+
+    outcome = sync_folder("one")
+    [failure, _] = outcome.stderr.lines() else panic("{outcome.stderr}")
+    expect failure.contains(" large") and failure.ends_with(": the disk is full")
+    expect outcome.exit_code == 1 and is_stored("mine") and read_file("one/small") is not none
+    expect free_space() > 990_000
+  })
+}
+
+test "a folder that an earlier version left full recovers" {
+  with_ten_files(() => {
+    write_file("one/mine", "mine")
+    write_file("one/.foldersync/incoming/0123", padded("", 1_000_000))
+    event = `{"finished":{"name":"0123","path":"video/0"}}`
+    log = ".foldersync/incoming/log"
+    write_file("one/{log}", log_lines.seal(log, event) + "\n0123456789abcdef \{\"fini")
+    set_free_space(0)
+
+    expect synced("one") == ["download video/0 (only to compare)", "upload mine (added)"]
+    expect synced("one").is_empty() and free_space() > 990_000
+  })
+}
+
+test "files that are only compared needn't fit" {
+  with_synced("", () => {
+    add_videos()
+    for path, file in Peers.files { write_file("one/{path}", file.bytes) }
+    set_free_space(1_000_000)
+    expect synced("one")
+      == Peers.files.keys().map(path => "download {path} (only to compare)").sorted()
+    expect synced("one").is_empty()
   })
 }
 
