@@ -5,6 +5,7 @@ import file_details
 import sha256
 import shlex
 import sim
+import system { Disk }
 import tasks
 import unix
 import server/scenarios {
@@ -2017,6 +2018,121 @@ test "files that are only compared needn't fit" {
     expect synced("one")
       == Peers.files.keys().map(path => "download {path} (only to compare)").sorted()
     expect synced("one").is_empty()
+  })
+}
+
+// What has happened to a file since the last sync.
+type News =
+  | added_there
+  | edited_there
+  | deleted_there
+  | listed_there  // It's a new list, of one long comment.
+  | added_on_both
+  | edited_on_both
+  | added_here
+  | edited_here
+  | respelled_here
+  | deleted_here
+
+type Kilobytes = Int where 0 <= it <= 150
+
+type Bulletin = List<(News, Kilobytes)> where it.size <= 12
+
+// Returns the text that has to reach the store, if any.
+fn News.enact(self, path: Str, size: Int) -> Text? {
+  (mine, theirs) = (padded("mine {path}", size), padded("#theirs {path}", size))
+  match self {
+    :added_there => Peers.put("new/{path}", theirs)
+    :edited_there | :edited_on_both => Peers.put(path, theirs)
+    :deleted_there => Peers.remove(path)
+    :listed_there => Peers.put(list, theirs)
+    :added_on_both => for side in tree.Side.all { set_file(side, "{path}2", theirs) }
+    :respelled_here | :deleted_here => remove_file("one/{path}")
+    :added_here | :edited_here => {}
+  }
+
+  match self {
+    :added_here => write_file("one/{path}2", mine)
+    :edited_here | :edited_on_both => write_file("one/{path}", mine)
+    :respelled_here => write_file("one/{path.upper_ascii()}", mine)
+    else => return none
+  }
+
+  mine
+}
+
+// A quota doesn't show in a disk's free space.
+fn hide_free_space() {
+  for _ in 0..100 { Disk.free_space.answer_next(:ok(1_000_000_000)) }
+}
+
+test "with room for its record, a run sends my changes, saves it, and keeps no download" (
+  bulletin: Bulletin,
+  spare: Kilobytes,
+  left_over: Kilobytes,
+  has_quota: Bool,
+  gives_etags: Bool,
+) {
+  set_time_limit(120s)
+  (Peers.gives_etag_for_put, Peers.keeps_etag_on_move) = (gives_etags, gives_etags)
+  paths = List.filled_by(bulletin.size, number => "file{number.zero_pad(2)}")
+  files = List.filled_by(paths.size, at => "{paths[at]}={padded(paths[at], 1000 * bulletin[at].1)}")
+  with_synced(files.join(" "), () => {
+    var mine = List<Text>()
+    for at, (news, size) in bulletin {
+      if news.enact(paths[at], 1000 * size) is some(text) { mine.push(text) }
+    }
+
+    write_file("one/.foldersync/incoming/left over", padded("", 1000 * left_over))
+    room = 8_000 + 3_000 * spare
+    set_free_space(room)
+    if has_quota { hide_free_space() }
+    since = checkpoint()
+    Peers.downloads.clear()
+
+    outcome = sync_folder("one", "--max-delete 100")
+    expect mine.all(is_stored)
+    for at, (news, _) in bulletin {
+      if news is :deleted_here { expect not Peers.files.has(paths[at]) }
+    }
+
+    by_hand(machine => expect machine.list_names("one/.foldersync") == ["held", "record.json"])
+    expect outcome.exit_code == if contents("one") == stored() { 0 } else { 1 }
+
+    // What's missing is reported, and really doesn't fit.
+    here = files_in("one")
+    for path, text in stored_files() {
+      if here.get(path) == text { continue }
+      expect outcome.stderr.lines().any(line => {
+        line.ends_with(": the disk is full") and line.contains(" {path[..3]}")
+      })
+
+      expect text.size + 100_000 > free_space()
+    }
+
+    set_free_space(1_000_000_000)
+    settle()
+    told = since.output().lines().count(line => line.starts_with("download"))
+    expect mine.all(is_stored) and told == Peers.downloads.size
+  })
+}
+
+test "so does a run whose journal wouldn't fit beside the record" {
+  with_synced(List.filled_by(100, number => "d/{number}={number}").join(" "), () => {
+    by_hand(machine => machine.rename("one/d", "one/e"))
+    set_free_space((read_file("one/{disk.record_file}") else "").size * 3 / 2)
+    expect count_starting(synced("one"), "move") == 100 and synced("one").is_empty()
+  })
+}
+
+test "a run that's short of room keeps no download through an outage" {
+  with_ten_files(() => {
+    add_videos()
+    write_file("one/mine", "mine")
+    set_free_space(1_000_000)
+    if each(true, false) { hide_free_space() }
+    Peers.outage_from = each("GET video/3", "PUT mine")
+    expect sync_folder("one").exit_code == 1 and free_space() > 990_000
   })
 }
 
