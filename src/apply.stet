@@ -3,6 +3,7 @@ import io
 import tasks
 import ./change { Change, Effect, Event }
 import ./disk { Download, Journal, LocalFolder }
+import ./downloads
 import ./ignore { Rules }
 import ./naming { Byline }
 import ./plan { Step, Transfer }
@@ -160,19 +161,30 @@ fn change_here(sides: Sides, progress: Progress, step: Step, edit used: Text?) -
 // Returns the name of a download of the store's file. The survey has made most of them already.
 fn fetch(sides: Sides, remote: Survey, path: Str, digest: Digest) -> Text {
   if remote.items.get(path)?.download is some(name) { return name }
-  download_version(sides, remote, path, current_etag(sides, remote, path, digest), digest)
+  etag = current_etag(sides, remote, path, digest)
+  download_version(sides, remote, path, etag, digest, keep: true) else fail sides.folder.full(path)
 }
 
-// Returns the download's name. It fails unless the store has those bytes under that ETag.
-fn download_version(sides: Sides, remote: Survey, path: Str, etag: Str, digest: Digest) -> Text {
+// Returns the download's name, if it's kept. It fails unless the store has those bytes under that
+// ETag.
+fn download_version(
+  sides: Sides,
+  remote: Survey,
+  path: Str,
+  etag: Str,
+  digest: Digest,
+  keep: Bool,
+) -> Text? {
   var name = store_survey.download_name(sides.store, path, etag)
 
   // A download from before a rename is of whichever file had the path then, so it can't be reused.
   while remote.items[path].version != etag and sides.folder.has_download(name) { name += "+" }
-  received =
-    sides.folder.receive(Download { name, path }, add => sides.store.download(path, etag, add))
-  if received != digest { fail store.Failure.changed }
-  name
+  received = downloads.receive(sides.folder, Download { name, path }, keep, add => {
+    sides.store.download(path, etag, add)
+  })
+
+  if received.digest != digest { fail store.Failure.changed }
+  if received.is_kept { name } else { none }
 }
 
 fn change_store(sides: Sides, progress: Progress, step: Step) -> Outcome {
@@ -207,7 +219,10 @@ fn upload(sides: Sides, remote: Survey, path: Str, transfer: Transfer) -> Text? 
 // The ETag that a change can rely on. It fails if a renamed file no longer has those bytes.
 fn confirmed_etag(sides: Sides, remote: Survey, path: Str, digest: Digest) -> Text {
   etag = current_etag(sides, remote, path, digest)
-  if remote.items[path].version != etag { _ = download_version(sides, remote, path, etag, digest) }
+  if remote.items[path].version != etag {
+    _ = download_version(sides, remote, path, etag, digest, keep: false)
+  }
+
   etag
 }
 

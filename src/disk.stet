@@ -36,9 +36,15 @@ fn LocalFolder.read_log<E>(self, path: Str, id: Str, handle: fn([u8]) fails E) f
   file.each_line(line => if log_lines.unseal(id, line) is some(text) { handle(text) })
 }
 
-// Adds to a log whose id is its path.
+// Adds to a log whose id is its path. A line that doesn't fit is taken back, since it would count
+// even without its last byte.
 fn LocalFolder.add_to_log(self, path: Str, text: Str) {
-  @root.open_to_write(path, durable: false).add(log_lines.seal(path, text))
+  log = @root.open_to_write(path, durable: false)
+  size = log.size()
+  log.add(log_lines.seal(path, text)) catch e {
+    if e.reason is :full { log.resize(size) }
+    fail e
+  }
 }
 
 pub fn LocalFolder.top_names(self) -> List<Text> { @root.list_names("") }
@@ -148,6 +154,8 @@ fn LocalFolder.digest(self, path: Str) -> Digest {
 pub fn reason(e: io.Error) -> Text {
   if e.reason is :changed { "it changed here during the run" } else { "{e.reason}" }
 }
+
+pub fn LocalFolder.full(self, path: Str) -> io.Error { @root.error(path, :full) }
 
 // A file that's being read for an upload.
 pub type Source { file: io.File, pub readonly size: Int, digest: Digest, hash: Sha256 }

@@ -13,21 +13,65 @@ type DownloadEvent = finished(Download) | reported(name: Text)
 
 DownloadEvent is Json { is_saved = true }
 
-// Saves a download from the bytes that `fill` adds, unless an earlier run left it whole.
+// `is_kept` says that it's waiting in `incoming`, and `is_logged` that the log has it.
+pub data Received { digest: Digest, is_kept: Bool, is_logged: Bool }
+
+// Takes in the bytes that `fill` adds, unless an earlier run left them whole. They're saved if
+// `keep` says so and they fit. Their digest is known either way.
 pub fn LocalFolder.receive<E>(
   self,
   download: Download,
+  keep: Bool,
   fill: fn(fn([u8]) fails io.Error) fails E | io.Error,
-) -> Digest fails E | io.Error {
+) -> Received fails E | io.Error {
   file = "{incoming}/{download.name}"
-  if not @root.exists(file) {
-    @root.save_with(file, fill: add => {
-      fill(add)
-      @log_download(:finished(download))  // It was a transfer, even if it's never saved.
-    })
+  if @root.exists(file) {
+    return Received { digest: @digest(file), is_kept: true, is_logged: true }
   }
 
-  @digest(file)
+  part = "{file}.part"
+  var draft: io.File? = none, hash = Sha256.new(), is_logged = false
+  {
+    if keep { _ = fits(() => draft = @create_afresh(part)) }
+    fill(piece => {
+      hash.add(piece)
+      if draft is some(open) and not fits(() => open.add(piece)) { @drop_draft(edit draft, part) }
+    })
+
+    // It was a transfer, even if it's never saved.
+    is_logged = fits(() => @log_download(:finished(download)))
+    is_kept = is_logged and draft is some(whole) and fits(() => {
+      whole.sync()
+      @root.rename(part, file, durable: false)
+    })
+
+    if not is_kept { @drop_draft(edit draft, part) }
+    Received { digest: codec.hex(hash.digest()), is_kept, is_logged }
+  } catch e {
+    @drop_draft(edit draft, part)
+    fail e
+  }
+}
+
+// Returns false if the disk was too full for the write.
+fn fits(write: fn() fails io.Error) -> Bool {
+  write() catch io.Error { reason: :full, .. } { return false }
+  true
+}
+
+// A run that was cut off may have left a file there.
+fn LocalFolder.create_afresh(self, path: Str) -> io.File {
+  @root.create_new(path, replacing: none) catch io.Error { reason: :exists, .. } {
+    @root.remove(path, durable: false)
+    @root.create_new(path, replacing: none)
+  }
+}
+
+// Its room is only given back once it's closed too.
+fn LocalFolder.drop_draft(self, edit draft: io.File?, path: Str) {
+  if draft is none { return }
+  draft = none
+  @root.remove(path, durable: false)
 }
 
 pub fn LocalFolder.has_download(self, name: Str) -> Bool { @root.exists("{incoming}/{name}") }

@@ -52,15 +52,18 @@ fn Lists.add(edit self, side: Side, path: Str, bytes: [u8]) {
   @digests.add(codec.hex(sha256.sha256(bytes)))
 }
 
-// The download stays, for the survey to find.
+// The download stays, for the survey to find. A list is obeyed even if there's no room for that.
 fn download(remote: Store, folder: LocalFolder, file: store_survey.File) -> List<u8> {
   path = file.path
-  fetch = store_survey.fetch(remote, folder, file) catch failure {
+  var bytes = List<u8>()
+  fetch = store_survey.fetch(remote, folder, file, piece => bytes.extend(piece)) catch failure {
     fail Unusable { side: :remote, path, why: failure.message(), is_outage: true }
   }
 
-  if fetch is :unfetched(why) { fail Unusable { side: :remote, path, why } }
-  folder.read_download(store_survey.download_name(remote, path, file.etag)) catch e {
-    fail Unusable { side: :remote, path, why: disk.reason(e) }
+  name = match fetch {
+    :fetched(item) => item.download else return bytes
+    :unfetched(why) => fail Unusable { side: :remote, path, why }
   }
+
+  folder.read_download(name) catch e { fail Unusable { side: :remote, path, why: disk.reason(e) } }
 }

@@ -6,6 +6,7 @@ import io
 import sha256
 import tasks
 import ./disk { Download, LocalFolder }
+import ./downloads
 import ./ignore { Rules }
 import ./multistatus { Member }
 import ./pattern { Kind }
@@ -44,7 +45,8 @@ pub fn take_survey(
     }
   }
 
-  fetches = tasks.map(unknown, max_tasks: store.max_calls, file => fetch(remote, folder, file))
+  fetches =
+    tasks.map(unknown, max_tasks: store.max_calls, file => fetch(remote, folder, file, _ => {}))
   for index, file in unknown {
     match fetches[index] {
       :fetched(item) => found.items[file.path] = item
@@ -110,22 +112,29 @@ fn list(remote: Store, folder: Str) -> Listing {
   :listed(members)
 }
 
-// It fails if the store has stopped answering.
-pub fn fetch(remote: Store, folder: LocalFolder, file: File) -> Fetch {
+// The item only has a `download` if that fits. This fails if the store has stopped answering.
+// `look` sees the bytes that arrive, which are none if an earlier run left the download.
+pub fn fetch(remote: Store, folder: LocalFolder, file: File, look: fn([u8])) -> Fetch {
   name = download_name(remote, file.path, file.etag)
-  digest = folder.receive(Download { name, path: file.path }, add => {
-    var received = 0
-    remote.download(file.path, file.etag, piece => {
-      received += piece.size
-      if received > file.size {
-        fail store.Failure.bad_reply("the file is longer than was listed")
-      }
+  received = downloads.receive(
+    folder,
+    Download { name, path: file.path },
+    keep: true,
+    fill: add => {
+      var size = 0
+      remote.download(file.path, file.etag, piece => {
+        size += piece.size
+        if size > file.size {
+          fail store.Failure.bad_reply("the file is longer than was listed")
+        }
 
-      add(piece)
-    })
+        look(piece)
+        add(piece)
+      })
 
-    if received < file.size { fail store.Failure.bad_reply("the file was cut short") }
-  }) catch e {
+      if size < file.size { fail store.Failure.bad_reply("the file was cut short") }
+    },
+  ) catch e {
     return match e {
       io.Error(error) => :unfetched(disk.reason(error))
       store.Failure(failure) => if remote.is_down(failure) {
@@ -136,7 +145,8 @@ pub fn fetch(remote: Store, folder: LocalFolder, file: File) -> Fetch {
     }
   }
 
-  :fetched(Item { entry: :file(digest), version: file.etag, download: name })
+  download = if received.is_kept { some(name) } else { none }
+  :fetched(Item { entry: :file(received.digest), version: file.etag, download })
 }
 
 pub fn download_name(remote: Store, path: Str, etag: Str) -> Text {

@@ -3,6 +3,7 @@ import io
 import time
 import ./apply { Progress, Sides }
 import ./disk { LocalFolder }
+import ./downloads
 import ./ignore { Rules }
 import ./ignored_copies
 import ./lists
@@ -60,7 +61,7 @@ pub fn run(
   folder.make_own_folders()
   top = remote_store.list("")
   obeyed.add_stored(remote_store, folder, last, top) catch unusable {
-    if not unusable.is_outage { discard_downloads(folder) }
+    if not unusable.is_outage { downloads.discard(folder) }
     fail unusable
   }
 
@@ -85,7 +86,7 @@ pub fn run(
   deletions = steps.filter(step => step.action is :delete(_))
   files = record.files_still_there(local, remote).size
   if verdict.deletes_too_much(deletions.size, files, max_delete) {
-    discard_downloads(folder)
+    downloads.discard(folder)
     for step in deletions { Console.print(report.withheld(step)) }
     return :stopped(deletions.size, files)
   }
@@ -139,26 +140,27 @@ fn carry_out(
 
   var breakdown: apply.Breakdown? = none
   if not steps.is_empty() {
-    report_comparisons(sides.folder, progress.remote, steps)
+    downloads.report_comparisons(sides.folder, progress.remote, steps)
     progress.record.update(progress.local, progress.remote)
     journal =
       sides.folder.begin_journal(progress.record, previous: last, local: progress.local.tree())
     apply.take_steps(sides, journal, edit progress, steps) catch failure { breakdown = failure }
   }
 
+  // After a breakdown the downloads stay, so that the next run needn't fetch them again.
+  if breakdown is none { downloads.discard(sides.folder) }
+
   progress.record.update(progress.local, progress.remote)
   if not steps.is_empty() or progress.record != last {
     sides.folder.save_record(progress.record, previous: last)
   }
 
-  // After a breakdown the downloads stay, so that the next run needn't fetch them again.
   match breakdown {
     some(:outage(failure)) => fail failure
     some(:unwritable(error)) => fail error
     none => {}
   }
 
-  discard_downloads(sides.folder)
   report_ignored(progress.local, progress.remote, show_ignored)
   Console.print(progress.tally.summary())
 
@@ -193,28 +195,4 @@ fn report_ignored(local: Survey, remote: Survey, show_each: Bool) {
   }
 
   Console.print(report.ignored_counts(here.size, there.size))
-}
-
-// Reports the downloads that no step can use, without waiting for an end that may not come.
-fn report_comparisons(folder: LocalFolder, remote: Survey, steps: [Step]) {
-  wanted = Set.of(steps.filter_map(step => match (step.side, step.action) {
-    (:local, :write(transfer)) => some(copy transfer.digest)
-    else => none
-  }))
-
-  usable = Set.of(remote.items.filter_map((_, item) => {
-    if item.entry is :file(digest) and wanted.has(digest) { copy item.download } else { none }
-  }))
-
-  for download in folder.unreported_downloads() {
-    if usable.has(download.name) { continue }
-    report.print(report.compared(download.path))
-    folder.mark_reported(download.name)
-  }
-}
-
-// A download that no step used was a transfer too.
-fn discard_downloads(folder: LocalFolder) {
-  for download in folder.unreported_downloads() { report.print(report.compared(download.path)) }
-  folder.discard_downloads()
 }
