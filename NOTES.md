@@ -28,6 +28,7 @@ None.
 16. A run only puts its computer's name on a version from that computer.
 17. What I write to a file that's open during a run is never lost or taken for synced, apart from the
     limit in README.md.
+18. A download that doesn't fit never keeps my own changes from reaching the store.
 
 ## Other rules that a user would notice
 - The store speaks WebDAV, and may not reuse a path's ETag for other bytes, even after the file has
@@ -47,6 +48,10 @@ None.
 - A step that's only held up by one that failed, such as the deletion of its folder, gets no line.
 - A run that can't write down its progress stops, and exits with 1. A change that it had made by
   then gets a `failed` line that says so, and may still count as under way.
+- A download or a new folder here only fits if it leaves room for twice the record and a few blocks.
+  Where not all fit, the smallest go first.
+- A download that there was no room to keep is only compared. If room comes free later in the run,
+  it's fetched again, and gets a second line.
 - An upload or a deletion whose run was cut off before reporting it gets no line later.
 - A download that's only to compare is listed under the name that it was fetched by, and before the
   run's changes, unless one of those might have used it, or had it fetched.

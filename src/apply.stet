@@ -9,6 +9,7 @@ import ./naming { Byline }
 import ./plan { Step, Transfer }
 import ./record { Record }
 import ./report { Tally }
+import ./room { Need }
 import ./schedule { paths_of }
 import ./store { Store }
 import ./store_survey
@@ -26,6 +27,7 @@ pub data Progress {
   record: Record,
   unsettled: Set<Text> = Set(),
   unemptied: Set<Text> = Set(),
+  is_short_of_room: Bool = false,
   tally: Tally = Tally.new(),
 }
 
@@ -55,19 +57,59 @@ pub type Breakdown = outage(store.Failure) | unwritable(io.Error)
 
 // A step that fails holds up only those that depend on it. But at a breakdown this fails, and
 // `progress` has what was done until then.
-pub fn take_steps(sides: Sides, journal: Journal, edit progress: Progress, steps: [Step]) {
+pub fn take_steps(sides: Sides, take journal: Journal, edit progress: Progress, steps: [Step]) {
   for batch in schedule.batches(steps) {
-    var jobs = batch.map(step => Job { step }), breakdown: Breakdown? = none
-    tasks.each(
-      edit jobs,
-      max_tasks: store.max_calls,
-      (_, job) => run(sides, journal, progress, edit job),
-    ) catch failure {
-      breakdown = failure
+    if progress.is_short_of_room or batch.any(step => progress.download_size(step) > 0) {
+      take_what_fits(sides, edit journal, edit progress, batch) catch io.Error(error) {
+        fail Breakdown.unwritable(error)
+      }
+    } else {
+      take_together(sides, journal, edit progress, batch)
+    }
+  }
+}
+
+fn take_together(sides: Sides, journal: Journal, edit progress: Progress, steps: [Step]) {
+  var jobs = steps.map(step => Job { step }), breakdown: Breakdown? = none
+  tasks.each(
+    edit jobs,
+    max_tasks: store.max_calls,
+    (_, job) => run(sides, journal, progress, edit job),
+  ) catch failure {
+    breakdown = failure
+  }
+
+  for job in jobs { progress.note(job, sides.rules) }
+  if breakdown is some(failure) { fail failure }
+}
+
+// Takes a batch in rounds, starting with the steps that need the least room, since each round may
+// free some for the next. The steps that never fit fail.
+fn take_what_fits(sides: Sides, edit journal: Journal, edit progress: Progress, batch: [Step]) {
+  folder = sides.folder
+  steps = batch.sorted_by(step => progress.need_of(step).contents)
+  needs = steps.map(step => progress.need_of(step))
+  weightless = needs.count(need => need.contents == 0)
+  var next = 0
+  while next < steps.size {
+    var end = next + room.count_fitting(folder, progress.record, needs[next..])
+    if end < steps.size {
+      progress.is_short_of_room = true
+      if next >= weightless { room.give_up_downloads(folder, edit progress.remote) }
+      journal = folder.restart_journal(progress.record)
+      end = next + room.count_fitting(folder, progress.record, needs[next..])
     }
 
-    for job in jobs { progress.note(job, sides.rules) }
-    if breakdown is some(failure) { fail failure }
+    // What only has to be written down is always tried, since the needs are estimates.
+    end = max(end, min(next + store.max_calls, weightless))
+    if end == next { break }
+    take_together(sides, journal, edit progress, steps[next..end])
+    next = end
+  }
+
+  for step in steps[next..] {
+    io.print_error(report.failed(step, disk.reason(folder.full(step.path))))
+    progress.leave_unsettled(step.path)
   }
 }
 
@@ -252,6 +294,17 @@ fn Progress.leave_unsettled(edit self, path: Str) {
 fn Progress.holds_up(self, step: Step) -> Bool {
   paths_of(step).any(path => tree.is_within(path, @unsettled))
     or (step.action is :remove_folder and @unemptied.has(step.path))
+}
+
+// How much a step has yet to download.
+fn Progress.download_size(self, step: Step) -> Int {
+  if step.side is :remote or step.action is not :write(_) { return 0 }
+  if @remote.items.get(step.path) is some(item) and item.download is none { item.size } else { 0 }
+}
+
+fn Progress.need_of(self, step: Step) -> Need {
+  if @holds_up(step) { return Need { paperwork: 0, contents: 0 } }
+  room.need_of(step, @download_size(step))
 }
 
 // Whether a step sets aside a file that took the place of a recorded folder, in which the other

@@ -1,6 +1,6 @@
 // The local folder. Every access goes through an `io.Folder`, which follows no link and can't leave
 // the folder, whatever names the store sends.
-part disk_changes, disk_downloads, disk_record
+part disk_changes, disk_downloads, disk_record, disk_room
 
 import codec
 import file_changes
@@ -8,6 +8,7 @@ import file_details
 import io
 import json { Json }
 import sha256 { Sha256 }
+import system { Disk }
 import ./change { Event }
 import ./ignore { Rules }
 import ./log_lines
@@ -154,8 +155,6 @@ fn LocalFolder.digest(self, path: Str) -> Digest {
 pub fn reason(e: io.Error) -> Text {
   if e.reason is :changed { "it changed here during the run" } else { "{e.reason}" }
 }
-
-pub fn LocalFolder.full(self, path: Str) -> io.Error { @root.error(path, :full) }
 
 // A file that's being read for an upload.
 pub type Source { file: io.File, pub readonly size: Int, digest: Digest, hash: Sha256 }

@@ -53,12 +53,6 @@ pub fn LocalFolder.receive<E>(
   }
 }
 
-// Returns false if the disk was too full for the write.
-fn fits(write: fn() fails io.Error) -> Bool {
-  write() catch io.Error { reason: :full, .. } { return false }
-  true
-}
-
 // A run that was cut off may have left a file there.
 fn LocalFolder.create_afresh(self, path: Str) -> io.File {
   @root.create_new(path, replacing: none) catch io.Error { reason: :exists, .. } {
@@ -77,6 +71,17 @@ fn LocalFolder.drop_draft(self, edit draft: io.File?, path: Str) {
 pub fn LocalFolder.has_download(self, name: Str) -> Bool { @root.exists("{incoming}/{name}") }
 
 pub fn LocalFolder.read_download(self, name: Str) -> List<u8> { @root.read("{incoming}/{name}") }
+
+// The name and size of each download, and of any part of one that a run left behind.
+pub fn LocalFolder.waiting_files(self) -> List<(Text, Int)> {
+  files = @root.list(incoming).filter(entry => entry.name != tree.name(download_log))
+  files.map(entry => (copy entry.name, entry.stat.size))
+}
+
+// It still gets its line.
+pub fn LocalFolder.drop_download(self, name: Str) {
+  @root.remove("{incoming}/{name}", durable: false)
+}
 
 pub fn LocalFolder.mark_reported(self, name: Str) { @log_download(:reported(name)) }
 

@@ -46,6 +46,11 @@ pub fn LocalFolder.begin_journal(self, current: Record, previous: Record, local:
   Journal { file: @root.open_to_write(journal_file), id }
 }
 
+// Frees the journal's room. `current` has to be the saved record with all of its journal.
+pub fn LocalFolder.restart_journal(self, current: Record) -> Journal {
+  @begin_journal(current, previous: current, local: Tree())
+}
+
 // Any event outlasts a kill. Only a beginning has to outlast a power cut, since a change whose end
 // is lost is just under way again.
 pub fn Journal.add(self, event: Event) {

@@ -2131,8 +2131,9 @@ test "a run that's short of room keeps no download through an outage" {
     write_file("one/mine", "mine")
     set_free_space(1_000_000)
     if each(true, false) { hide_free_space() }
-    Peers.outage_from = each("GET video/3", "PUT mine")
-    expect sync_folder("one").exit_code == 1 and free_space() > 990_000
+    Peers.outage_from = each("GET video/9", "PUT mine")
+    expect sync_folder("one").exit_code == 1
+    expect free_space() + 20_000 * (files_in("one").size - 11) > 980_000
   })
 }
 

@@ -39,22 +39,40 @@ pub fn take_survey(
       ignore.is_list(file.path) and folder.has_download(download_name(remote, file.path, file.etag))
     known = last.digest_by_etag(file.path, file.etag) else renamed.get(file.etag)
     if known is some(digest) and not is_here {
-      found.items[file.path] = Item { entry: :file(digest), version: file.etag }
+      found.items[file.path] = Item { entry: :file(digest), version: file.etag, size: file.size }
     } else {
       unknown.push(file)
     }
   }
 
-  fetches =
-    tasks.map(unknown, max_tasks: store.max_calls, file => fetch(remote, folder, file, _ => {}))
-  for index, file in unknown {
-    match fetches[index] {
-      :fetched(item) => found.items[file.path] = item
-      :unfetched(why) => found.skip(file.path, why)
+  fetch_all(remote, folder, unknown, edit found)
+  found
+}
+
+data Errand { file: File, outcome: Fetch? = none }
+
+fn fetch_all(remote: Store, folder: LocalFolder, files: [File], edit found: Survey) {
+  var errands = files.map(file => Errand { file }), outage: store.Failure? = none
+  tasks.each(edit errands, max_tasks: store.max_calls, (_, errand) => {
+    errand.outcome = fetch(remote, folder, errand.file, _ => {})
+  }) catch failure {
+    outage = failure
+  }
+
+  for errand in errands {
+    outcome = errand.outcome else continue
+    match outcome {
+      :fetched(item) => {
+        found.items[errand.file.path] = item
+        if item.download is none { found.is_short_of_room = true }
+      }
+      :unfetched(why) => found.skip(errand.file.path, why)
     }
   }
 
-  found
+  failure = outage else return
+  if found.is_short_of_room { downloads.discard(folder) }
+  fail failure
 }
 
 // Goes down a level at a time, since many stores refuse to list a whole tree. It adds everything
@@ -92,7 +110,7 @@ fn list_files(
           found.items[path] = Item { entry: :folder }
           folders.push(path)
         } else if (member.kind, member.etag, member.size) is (:file, some(etag), some(size)) {
-          files.push(File { path, etag, size })
+          files.push(File { path, etag, size: max(size, 0) })  // A store may give less than 0.
         } else {
           found.skip(path, "the store gives no size or no strong ETag for it")
         }
@@ -146,7 +164,7 @@ pub fn fetch(remote: Store, folder: LocalFolder, file: File, look: fn([u8])) -> 
   }
 
   download = if received.is_kept { some(name) } else { none }
-  :fetched(Item { entry: :file(received.digest), version: file.etag, download })
+  :fetched(Item { entry: :file(received.digest), version: file.etag, download, size: file.size })
 }
 
 pub fn download_name(remote: Store, path: Str, etag: Str) -> Text {

@@ -10,12 +10,14 @@ pub const own_folder = ".foldersync"
 
 // `version` is a mark that changes whenever a file does: its ETag in the store, or its stamp on the
 // disk. `download` names a copy of a store's file that's waiting in `own_folder`.
+// `size` is what a store's file would take to download.
 // `may_be_stale` says that this run has renamed its folder in the store, which may change its ETag.
 // `ignored` says what's there, if it's skipped because a list ignores it.
 pub data Item {
   entry: Entry,
   version: Text? = none,
   download: Text? = none,
+  size: Int = 0,
   may_be_stale: Bool = false,
   ignored: Kind? = none,
 }
@@ -23,7 +25,12 @@ pub data Item {
 // `is_failure` is false for what's never synced, such as a link.
 pub data Skip { path: Text, why: Text, is_failure: Bool }
 
-pub data Survey { items: Map<Text, Item> = Map(), skips: List<Skip> = [] }
+// `is_short_of_room` says that the disk couldn't take all the downloads that it called for.
+pub data Survey {
+  items: Map<Text, Item> = Map(),
+  skips: List<Skip> = [],
+  is_short_of_room: Bool = false,
+}
 
 pub fn Survey.tree(self) -> Tree {
   claim every path: Text { result.get(path) == @entry(path) }
@@ -91,6 +98,12 @@ pub fn Survey.skipped_keys(self) -> Set<Text> {
   }
 
   Set.of(@skipped_paths().map(path => naming.key(path)))
+}
+
+pub fn Survey.forget_downloads(edit self, is_gone: fn(Str) -> Bool) {
+  for _, edit item in @items {
+    if item.download is some(name) and is_gone(name) { item.download = none }
+  }
 }
 
 pub fn Survey.skip(edit self, path: Str, why: Str, is_failure: Bool = true) {

@@ -11,6 +11,7 @@ import ./naming { Byline }
 import ./plan { Step }
 import ./record { Record }
 import ./report
+import ./room
 import ./store { Store }
 import ./store_survey
 import ./survey { Survey }
@@ -140,15 +141,18 @@ fn carry_out(
 
   var breakdown: apply.Breakdown? = none
   if not steps.is_empty() {
-    downloads.report_comparisons(sides.folder, progress.remote, steps)
     progress.record.update(progress.local, progress.remote)
+    has_room = room.make_way(sides.folder, edit progress.remote, progress.record, steps)
+    progress.is_short_of_room = progress.remote.is_short_of_room or not has_room
+    downloads.report_comparisons(sides.folder, progress.remote, steps)
     journal =
       sides.folder.begin_journal(progress.record, previous: last, local: progress.local.tree())
     apply.take_steps(sides, journal, edit progress, steps) catch failure { breakdown = failure }
   }
 
-  // After a breakdown the downloads stay, so that the next run needn't fetch them again.
-  if breakdown is none { downloads.discard(sides.folder) }
+  // After a breakdown the downloads stay if there's room, so that the next run needn't fetch them.
+  is_full = breakdown is some(:unwritable(error)) and error.reason is :full
+  if breakdown is none or is_full or progress.is_short_of_room { downloads.discard(sides.folder) }
 
   progress.record.update(progress.local, progress.remote)
   if not steps.is_empty() or progress.record != last {
