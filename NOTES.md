@@ -50,8 +50,10 @@ None.
   then gets a `failed` line that says so, and may still count as under way.
 - A download or a new folder here only fits if it leaves room for twice the record and a few blocks.
   Where not all fit, the smallest go first.
-- A download that there was no room to keep is only compared. If room comes free later in the run,
-  it's fetched again, and gets a second line.
+- A new file in the store that the free space shows won't fit gets a `skipped` line, and isn't fetched.
+  But if its name is in use here or in the record, or it could be a rename, it's fetched to compare,
+  as is one that turns out not to fit. Its step then gets a `failed` line, unless room has come free,
+  when it's fetched again and gets a second `download` line.
 - An upload or a deletion whose run was cut off before reporting it gets no line later.
 - A download that's only to compare is listed under the name that it was fetched by, and before the
   run's changes, unless one of those might have used it, or had it fetched.

@@ -56,7 +56,13 @@ fn Lists.add(edit self, side: Side, path: Str, bytes: [u8]) {
 fn download(remote: Store, folder: LocalFolder, file: store_survey.File) -> List<u8> {
   path = file.path
   var bytes = List<u8>()
-  fetch = store_survey.fetch(remote, folder, file, piece => bytes.extend(piece)) catch failure {
+  fetch = store_survey.fetch(
+    remote,
+    folder,
+    file,
+    true,
+    piece => bytes.extend(piece),
+  ) catch failure {
     fail Unusable { side: :remote, path, why: failure.message(), is_outage: true }
   }
 

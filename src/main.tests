@@ -1992,7 +1992,18 @@ test "nor does one that's larger than all the room" {
     [failure, _] = outcome.stderr.lines() else panic("{outcome.stderr}")
     expect failure.contains(" large") and failure.ends_with(": the disk is full")
     expect outcome.exit_code == 1 and is_stored("mine") and read_file("one/small") is not none
-    expect free_space() > 990_000
+    expect free_space() > 990_000 and not Peers.requests.has("GET large")
+  })
+}
+
+test "a rename in the store is still recognized if there's no room for the file" {
+  Peers.has_hash_etags = false
+  with_synced("a={padded("", 200_000)}", () => {
+    Peers.move("a", "b")
+    write_file("one/a", "edited")
+    set_free_space(100_000)
+    _ = synced("one")
+    expect stored() == "b=edited"
   })
 }
 
@@ -2130,8 +2141,9 @@ test "a run that's short of room keeps no download through an outage" {
     add_videos()
     write_file("one/mine", "mine")
     set_free_space(1_000_000)
-    if each(true, false) { hide_free_space() }
-    Peers.outage_from = each("GET video/9", "PUT mine")
+    has_quota = each(true, false)
+    if has_quota { hide_free_space() }
+    Peers.outage_from = each(if has_quota { "GET video/9" } else { "GET video/3" }, "PUT mine")
     expect sync_folder("one").exit_code == 1
     expect free_space() + 20_000 * (files_in("one").size - 11) > 980_000
   })

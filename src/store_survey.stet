@@ -9,8 +9,10 @@ import ./disk { Download, LocalFolder }
 import ./downloads
 import ./ignore { Rules }
 import ./multistatus { Member }
+import ./naming
 import ./pattern { Kind }
 import ./record { Record }
+import ./room { Need }
 import ./store { Store }
 import ./survey { Item, Survey }
 import ./tree { Digest }
@@ -21,17 +23,17 @@ type Listing = listed(List<Member>) | unlisted(why: Text)
 pub type Fetch = fetched(Item) | unfetched(why: Text)
 
 // `top` is the listing of the top folder. It fails if the store stops answering. Anything else that
-// can't be read is skipped, and so is what's at the paths in `left_out`.
+// can't be read is skipped, and so is what's at the paths that `local` skips.
 pub fn take_survey(
   remote: Store,
   folder: LocalFolder,
   last: Record,
   top: [Member],
   rules: Rules,
-  left_out: Set<Text>,
+  local: Survey,
 ) -> Survey {
   var found = Survey {}, unknown = List<File>()
-  files = list_files(remote, top, rules, left_out, edit found)
+  files = list_files(remote, top, rules, local.skipped_paths(), edit found)
   renamed = renamed_digests(files, last, rules)
   for file in files {
     // A list may have been downloaded to be obeyed. Fetching it just finds that copy.
@@ -45,16 +47,69 @@ pub fn take_survey(
     }
   }
 
-  fetch_all(remote, folder, unknown, edit found)
+  errands = if unknown.is_empty() {
+    []
+  } else {
+    plan_errands(unknown, folder, last, local, files, edit found)
+  }
+
+  run_errands(remote, folder, errands, edit found)
   found
 }
 
-data Errand { file: File, outcome: Fetch? = none }
+data Errand { file: File, keep: Bool, outcome: Fetch? = none }
 
-fn fetch_all(remote: Store, folder: LocalFolder, files: [File], edit found: Survey) {
-  var errands = files.map(file => Errand { file }), outage: store.Failure? = none
+// Keeps the disk from filling, as far as its free space tells. A file that won't fit is still
+// fetched to compare if a change here could depend on its bytes, and is otherwise skipped.
+fn plan_errands(
+  unknown: [File],
+  folder: LocalFolder,
+  last: Record,
+  local: Survey,
+  listed: [File],
+  edit found: Survey,
+) -> List<Errand> {
+  scale = room.scale(folder, last)
+  var space = folder.free_space() + folder.waiting_files().sum(waiting => waiting.1)
+  if scale.share(needs_of(unknown), space).0 == unknown.size {
+    return unknown.map(file => Errand { file, keep: true })
+  }
+
+  found.is_short_of_room = true
+  is_unsettled = has_left_store(last, listed) or not last.under_way.is_empty()
+  keys = Set.of((last.paths.keys() + local.items.keys()).map(path => naming.key(path)))
+  by_size = unknown.sorted_by(file => file.size)
+
+  // Plain additions go first, since the others may never be put in place.
+  var errands = List<Errand>()
+  for is_compared in [false, true] {
+    files = by_size.filter(file => is_compared == (is_unsettled or keys.has(naming.key(file.path))))
+    (count, called_for) = scale.share(needs_of(files), space)
+    space -= called_for
+    for index, file in files {
+      if index < count or is_compared {
+        errands.push(Errand { file, keep: index < count })
+      } else {
+        found.skip(file.path, disk.reason(folder.full(file.path)))
+      }
+    }
+  }
+
+  errands
+}
+
+fn needs_of(files: [File]) -> List<Need> { files.map(file => room.need([file.path], file.size)) }
+
+// Whether a recorded file is gone from the store. Any new one could then be its rename.
+fn has_left_store(last: Record, listed: [File]) -> Bool {
+  paths = Set.of(listed.map(file => copy file.path))
+  last.paths.any((path, synced) => synced.digest is not none and not paths.has(path))
+}
+
+fn run_errands(remote: Store, folder: LocalFolder, take errands: List<Errand>, edit found: Survey) {
+  var outage: store.Failure? = none
   tasks.each(edit errands, max_tasks: store.max_calls, (_, errand) => {
-    errand.outcome = fetch(remote, folder, errand.file, _ => {})
+    errand.outcome = fetch(remote, folder, errand.file, errand.keep, _ => {})
   }) catch failure {
     outage = failure
   }
@@ -130,29 +185,25 @@ fn list(remote: Store, folder: Str) -> Listing {
   :listed(members)
 }
 
-// The item only has a `download` if that fits. This fails if the store has stopped answering.
-// `look` sees the bytes that arrive, which are none if an earlier run left the download.
-pub fn fetch(remote: Store, folder: LocalFolder, file: File, look: fn([u8])) -> Fetch {
+// The item only has a `download` if `keep` asks for one, and it fits. This fails if the store has
+// stopped answering. `look` sees the bytes that arrive, which are none if an earlier run left the
+// download.
+pub fn fetch(remote: Store, folder: LocalFolder, file: File, keep: Bool, look: fn([u8])) -> Fetch {
   name = download_name(remote, file.path, file.etag)
-  received = downloads.receive(
-    folder,
-    Download { name, path: file.path },
-    keep: true,
-    fill: add => {
-      var size = 0
-      remote.download(file.path, file.etag, piece => {
-        size += piece.size
-        if size > file.size {
-          fail store.Failure.bad_reply("the file is longer than was listed")
-        }
+  received = downloads.receive(folder, Download { name, path: file.path }, keep, fill: add => {
+    var size = 0
+    remote.download(file.path, file.etag, piece => {
+      size += piece.size
+      if size > file.size {
+        fail store.Failure.bad_reply("the file is longer than was listed")
+      }
 
-        look(piece)
-        add(piece)
-      })
+      look(piece)
+      add(piece)
+    })
 
-      if size < file.size { fail store.Failure.bad_reply("the file was cut short") }
-    },
-  ) catch e {
+    if size < file.size { fail store.Failure.bad_reply("the file was cut short") }
+  }) catch e {
     return match e {
       io.Error(error) => :unfetched(disk.reason(error))
       store.Failure(failure) => if remote.is_down(failure) {

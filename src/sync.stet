@@ -68,8 +68,7 @@ pub fn run(
 
   rules = obeyed.rules
   var local = folder.survey(rules, (path, stamp) => last.digest_by_stamp(path, stamp))
-  var remote =
-    store_survey.take_survey(remote_store, folder, last, top, rules, local.skipped_paths())
+  var remote = store_survey.take_survey(remote_store, folder, last, top, rules, local)
   ignored = local.ignored_keys().union(remote.ignored_keys())
   skip_on_both(edit local, edit remote, ignored, "it shares its path with something that's ignored")
   skipped = local.skipped_paths().union(remote.skipped_paths())
