@@ -2094,6 +2094,7 @@ test "with room for its record, a run sends my changes, saves it, and keeps no d
       if news.enact(paths[at], 1000 * size) is some(text) { mine.push(text) }
     }
 
+    theirs = stored_files().values().filter(text => text.starts_with("#theirs"))
     write_file("one/.foldersync/incoming/left over", padded("", 1000 * left_over))
     room = 8_000 + 3_000 * spare
     set_free_space(room)
@@ -2124,7 +2125,7 @@ test "with room for its record, a run sends my changes, saves it, and keeps no d
     set_free_space(1_000_000_000)
     settle()
     told = since.output().lines().count(line => line.starts_with("download"))
-    expect mine.all(is_stored) and told == Peers.downloads.size
+    expect (mine + theirs).all(is_stored) and told == Peers.downloads.size
   })
 }
 
@@ -2133,6 +2134,20 @@ test "so does a run whose journal wouldn't fit beside the record" {
     by_hand(machine => machine.rename("one/d", "one/e"))
     set_free_space((read_file("one/{disk.record_file}") else "").size * 3 / 2)
     expect count_starting(synced("one"), "move") == 100 and synced("one").is_empty()
+  })
+}
+
+test "downloads that fit leave room for later runs, though the record grows as files settle" {
+  Peers.has_hash_etags = false
+  with_synced("", () => {
+    for number in 0..1000 { Peers.put("{number}", padded("", 4096)) }
+    set_free_space(4_000_000)
+    for round in 0..8 {
+      write_file("one/mine", "{round}")
+      expect sync_folder("one").exit_code == 1 and is_stored("{round}")
+      expect free_space() > (read_file("one/{disk.record_file}") else "").size * 3 / 2
+      wait(1m)
+    }
   })
 }
 

@@ -9,10 +9,12 @@ import ./schedule
 import ./survey { Survey }
 
 // Generous sizes for what a step adds to the record, the journal and the logs, apart from its
-// paths, and for the line that marks a download as reported.
+// paths, for a line in the log of downloads, and for a file's stamp in the record.
 const step_bytes = 800
 
-const mark_bytes = 128
+const line_bytes = 200
+
+const stamp_bytes = 80
 
 // Files and folders grow by a whole block at a time.
 const spare_blocks = 8
@@ -20,21 +22,27 @@ const spare_blocks = 8
 // The bytes that something takes: `paperwork` for writing it down, and `contents` in the folder.
 pub data Need { paperwork: Int, contents: Int }
 
-pub fn need(paths: [Str], contents: Int) -> Need {
-  Need { paperwork: step_bytes + 4 * paths.sum(path => path.size), contents }
+fn paperwork(paths: [Str]) -> Int { step_bytes + 4 * paths.sum(path => path.size) }
+
+// A download that comes before the plan is logged when it's finished, and when it's reported.
+pub fn need_of_download(path: Str, size: Int) -> Need {
+  Need { paperwork: paperwork([path]) + 2 * line_bytes, contents: size }
 }
 
 // A new folder takes a block, as a file of one byte does.
 pub fn need_of(step: Step, download_size: Int = 0) -> Need {
   is_folder = step.side is :local and step.action is :make_folder
-  need(schedule.paths_of(step), if is_folder { 1 } else { download_size })
+  contents = if is_folder { 1 } else { download_size }
+  Need { paperwork: paperwork(schedule.paths_of(step)), contents }
 }
 
 // `record` is the size of the record, and `block` the unit in which the disk gives out room.
 pub type Scale { record: Size, block: Int } where block > 0
 
 pub fn scale(folder: LocalFolder, current: Record) -> Scale {
-  Scale { record: json.encode(current).size, block: folder.block_size() }
+  // A later run adds the stamps that are missing.
+  unstamped = current.paths.count((_, synced) => synced.stamp is none)
+  Scale { record: json.encode(current).size + stamp_bytes * unstamped, block: folder.block_size() }
 }
 
 fn Scale.cost(self, wanted: Need) -> Int { wanted.paperwork + wanted.contents.round_up(@block) }
@@ -72,7 +80,7 @@ pub fn make_way(folder: LocalFolder, edit remote: Survey, current: Record, steps
   sizes = scale(folder, current)
   called_for = sizes.reserve(has_contents: true)
     + steps.sum(step => sizes.cost(need_of(step)))
-    + mark_bytes * folder.unreported_downloads().size
+    + line_bytes * folder.unreported_downloads().size
   var shortfall = called_for - folder.try_room(min(called_for, folder.free_space()))
   if shortfall == 0 { return true }
 

@@ -98,7 +98,9 @@ fn plan_errands(
   errands
 }
 
-fn needs_of(files: [File]) -> List<Need> { files.map(file => room.need([file.path], file.size)) }
+fn needs_of(files: [File]) -> List<Need> {
+  files.map(file => room.need_of_download(file.path, file.size))
+}
 
 // Whether a recorded file is gone from the store. Any new one could then be its rename.
 fn has_left_store(last: Record, listed: [File]) -> Bool {
