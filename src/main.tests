@@ -1507,6 +1507,30 @@ test "so does one that has a forgotten path, and a file with no ETag" {
   })
 }
 
+test "what an earlier version left in its own folder isn't touched while the store is down" {
+  with_synced("a.txt=a", () => {
+    record_by_hand("a.txt", "a", stamp: "1 1799310751067592676 1799310751067592676 12")
+    (download, version) = (codec.hex(sha256.sha256("x")), codec.hex(sha256.sha256("v1")))
+    left: List<(Text, Text)> = each(
+      [],
+      [
+        ("incoming/{download}", "left by a run that filled the disk"),
+        ("incoming/log", "\n0123456789abcdef \{\"fini"),
+      ],
+      [("held/{version}-0123456789abcdef", "v1 my new work")],
+    )
+    for (path, text) in left { write_file("one/.foldersync/{path}", text) }
+
+    set_peer("store", :down)
+    outcome = sync_folder("one")
+    expect outcome.exit_code == 1 and outcome.stdout == "" and outcome.stderr.contains("answer")
+    expect left.all(((path, text)) => read_file("one/.foldersync/{path}") == text)
+
+    restored = run_command("one {url()}/restored/")
+    expect restored.exit_code == 2 and restored.stdout == "" and restored.stderr.contains("afresh")
+  })
+}
+
 test "a change that hadn't begun, or that the store refused, follows the usual rules" {
   // These take all the calls that a run has at once, so "b" has to wait.
   others = List.filled_by(store.max_calls, number => "a{number}")
