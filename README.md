@@ -93,6 +93,12 @@ An edit through a memory map may not move a file's times, so a file that a run r
 is read again by the next. On a disk in memory, such as tmpfs, a map may never move them at all, so
 there you have to `touch` the file after such an edit.
 
+## When the disk is full
+A download that doesn't fit is reported with `the disk is full`, the rest goes on, and the run exits
+with 1. Your own changes still reach the store, as long as there's room to save the record, which
+takes about 250 bytes for each file. Downloads leave room for that, and a run that's short of room
+keeps none that it couldn't put in place. A file that's only compared needs no room at all.
+
 ## Whose version a conflict copy is
 With `--computer laptop`, a conflict copy of anything in this folder is named like
 `notes (conflict 2027-01-07 from laptop).txt`, and so is a save during the run. A copy that's made by
@@ -172,15 +178,14 @@ let one run finish before you put files back on that side. One that can't reach 
 at the deletion limit, settles nothing.
 
 Each finished download gets one line, which says `(only to compare)` if the file isn't put in place.
-One that a run was cut off from using is kept, and gets its line from a later run. A power cut, or a
-kill in the instant that a line is printed, may lose or repeat that line.
+One that a run was cut off from using is kept if there's room, and gets its line from a later run. A
+power cut, or a kill in the instant that a line is printed, may lose or repeat that line.
 
 ## How sure it is
 A run looks at both sides, makes a plan, carries it out, and updates its record. The proofs are about
-the plan and the record, and they take what the run saw to be right. **Looking and carrying out are
+the plan and the record, apart from one on open files, and they take what the run saw to be right. **Looking and carrying out are
 only tested,** as is handing the plan what was seen. That includes telling that a file is unchanged
-by its size and times here, or that it's unchanged or renamed by its ETag in the store. REVIEWS.md
-has cases where that goes wrong.
+by its size and times here, or that it's unchanged or renamed by its ETag in the store.
 
 **Proved**
 - **Edits.** If both sides changed a file differently, the plan keeps both versions, and sends each to
@@ -214,6 +219,9 @@ has cases where that goes wrong.
   has, and never forgets a path that a side still has or that couldn't be read. That it records all
   the rest is only tested. Before the update, a run does forget what's ignored, what's skipped because
   of that, and any name that's recorded in two spellings.
+- **Open files.** Once a run has moved an old version out of the way, the step that did so only
+  removes it if the system has just said that no program has it open for writing. Putting it back,
+  what a later run does with it, and noticing an edit through a map are only tested.
 
 The first three rules are about files that aren't skipped. Folders, leaving skipped things alone, and
 the order of a plan's steps are only tested. So is telling which names differ only in case, and giving
@@ -249,8 +257,15 @@ last sync.
   that a short ETag is only recorded for the path and the bytes that the store gave it to.
 - That an edit which reaches the store just after a run's rename survives, and that any further
   change to a renamed file is made in the same run, for each kind of rename and several of store.
+- That a write survives whenever in a run its file was opened or mapped, by trying each moment, and
+  on a real disk. An ordinary user was imitated there, by root with no capabilities.
+- That a run with room for its record sends your changes and keeps no download, by random changes,
+  sizes and room, with and without a quota. The full disk is a simulated one.
+- That steps which depend on each other keep their order, by random plans, and that the rest call the
+  store 8 at a time. With 50 ms for each answer, renaming a folder of 400 files took 6 s, and deleting
+  200 folders took 8 s.
 - WebDAV, against this project's own two stores and no other server. The largest run was 50,000
-  files and one of 3 GB, where no sync took over 150 MB. Renaming them all in the store took 100 s,
+  files and one of 3 GB, where no sync took over 150 MB. Renaming them all in the store took 83 s,
   and no other sync took over 50 s. A list of 200 patterns added 3 s to a sync of those files.
   Apart from those, a first sync of 50,000 files on each side with 10,000 conflicts took 100 s, and
   idle runs on the result took 160 MB.
