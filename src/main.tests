@@ -2112,7 +2112,7 @@ test "with room for its record, a run sends my changes, saves it, and keeps no d
   (Peers.gives_etag_for_put, Peers.keeps_etag_on_move) = (gives_etags, gives_etags)
   paths = List.filled_by(bulletin.size, number => "file{number.zero_pad(2)}")
   files = List.filled_by(paths.size, at => "{paths[at]}={padded(paths[at], 1000 * bulletin[at].1)}")
-  with_synced(files.join(" "), () => {
+  with_synced(files.join(" ") + " spare=0", () => {
     var mine = List<Text>()
     for at, (news, size) in bulletin {
       if news.enact(paths[at], 1000 * size) is some(text) { mine.push(text) }
