@@ -1,7 +1,9 @@
 # Notes
 
 ## Open questions
-None.
+- **Is it acceptable that an edit through a memory map can go unnoticed on tmpfs?** Such a disk may not
+  move the file's times at all, and Stet can't tell us what kind of disk it is. The only cure is to
+  read every file on every run, so we don't, and README.md says to `touch` the file.
 
 ## Rules that must always hold
 1. If I changed a file differently on the two sides, I get both versions, byte for byte.
@@ -49,7 +51,7 @@ None.
 - A run that can't write down its progress stops, and exits with 1. A change that it had made by
   then gets a `failed` line that says so, and may still count as under way.
 - A download or a new folder here only fits if it leaves room for twice the record and a few blocks.
-  Where not all fit, the smallest go first.
+  Where not all fit, the smallest go first. A folder that a rename needs is always tried.
 - A new file in the store that the free space shows won't fit gets a `skipped` line, and isn't fetched.
   But if its name is in use here or in the record, or it could be a rename, it's fetched to compare,
   as is one that turns out not to fit. Its step then gets a `failed` line, unless room has come free,

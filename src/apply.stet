@@ -58,15 +58,33 @@ pub type Breakdown = outage(store.Failure) | unwritable(io.Error)
 // A step that fails holds up only those that depend on it. But at a breakdown this fails, and
 // `progress` has what was done until then.
 pub fn take_steps(sides: Sides, take journal: Journal, edit progress: Progress, steps: [Step]) {
+  destinations = destinations_here(steps)
   for batch in schedule.batches(steps) {
     if progress.is_short_of_room or batch.any(step => progress.download_size(step) > 0) {
-      take_what_fits(sides, edit journal, edit progress, batch) catch io.Error(error) {
+      take_what_fits(
+        sides,
+        edit journal,
+        edit progress,
+        batch,
+        destinations,
+      ) catch io.Error(error) {
         fail Breakdown.unwritable(error)
       }
     } else {
       take_together(sides, journal, edit progress, batch)
     }
   }
+}
+
+// The folders here that something is moved into.
+fn destinations_here(steps: [Step]) -> Set<Text> {
+  var folders = Set<Text>()
+  for step in steps {
+    (:local, :move(to)) = (step.side, step.action) else continue
+    for folder in tree.ancestors(to) { folders.add(folder) }
+  }
+
+  folders
 }
 
 fn take_together(sides: Sides, journal: Journal, edit progress: Progress, steps: [Step]) {
@@ -85,10 +103,16 @@ fn take_together(sides: Sides, journal: Journal, edit progress: Progress, steps:
 
 // Takes a batch in rounds, starting with the steps that need the least room, since each round may
 // free some for the next. The steps that never fit fail.
-fn take_what_fits(sides: Sides, edit journal: Journal, edit progress: Progress, batch: [Step]) {
+fn take_what_fits(
+  sides: Sides,
+  edit journal: Journal,
+  edit progress: Progress,
+  batch: [Step],
+  destinations: Set<Text>,
+) {
   folder = sides.folder
-  steps = batch.sorted_by(step => progress.need_of(step).contents)
-  needs = steps.map(step => progress.need_of(step))
+  steps = batch.sorted_by(step => progress.need_of(step, destinations).contents)
+  needs = steps.map(step => progress.need_of(step, destinations))
   weightless = needs.count(need => need.contents == 0)
   var next = 0
   while next < steps.size {
@@ -302,9 +326,12 @@ fn Progress.download_size(self, step: Step) -> Int {
   if @remote.items.get(step.path) is some(item) and item.download is none { item.size } else { 0 }
 }
 
-fn Progress.need_of(self, step: Step) -> Need {
+// The folders among `destinations` aren't held back, since the user's edits may go along with the
+// renames that need them.
+fn Progress.need_of(self, step: Step, destinations: Set<Text>) -> Need {
   if @holds_up(step) { return Need { paperwork: 0, contents: 0 } }
-  room.need_of(step, @download_size(step))
+  need = room.need_of(step, @download_size(step))
+  if destinations.has(step.path) { Need { ..need, contents: 0 } } else { need }
 }
 
 // Whether a step sets aside a file that took the place of a recorded folder, in which the other

@@ -2023,11 +2023,12 @@ test "nor does one that's larger than all the room" {
 test "a rename in the store is still recognized if there's no room for the file" {
   Peers.has_hash_etags = false
   with_synced("a={padded("", 200_000)}", () => {
-    Peers.move("a", "b")
+    Peers.folders.add("d")
+    Peers.move("a", "d/b")
     write_file("one/a", "edited")
-    set_free_space(100_000)
+    set_free_space(each(100_000, 10_000))
     _ = synced("one")
-    expect stored() == "b=edited"
+    expect stored() == "d/ d/b=edited"
   })
 }
 
@@ -2064,6 +2065,7 @@ type News =
   | listed_there  // It's a new list, of one long comment.
   | added_on_both
   | edited_on_both
+  | moved_there_and_edited_here
   | added_here
   | edited_here
   | respelled_here
@@ -2079,6 +2081,10 @@ fn News.enact(self, path: Str, size: Int) -> Text? {
   match self {
     :added_there => Peers.put("new/{path}", theirs)
     :edited_there | :edited_on_both => Peers.put(path, theirs)
+    :moved_there_and_edited_here => {
+      Peers.folders.add("moved")
+      Peers.move(path, "moved/{path}")
+    }
     :deleted_there => Peers.remove(path)
     :listed_there => Peers.put(list, theirs)
     :added_on_both => for side in tree.Side.all { set_file(side, "{path}2", theirs) }
@@ -2088,7 +2094,7 @@ fn News.enact(self, path: Str, size: Int) -> Text? {
 
   match self {
     :added_here => write_file("one/{path}2", mine)
-    :edited_here | :edited_on_both => write_file("one/{path}", mine)
+    :edited_here | :edited_on_both | :moved_there_and_edited_here => write_file("one/{path}", mine)
     :respelled_here => write_file("one/{path.upper_ascii()}", mine)
     else => return none
   }
