@@ -183,9 +183,10 @@ power cut, or a kill in the instant that a line is printed, may lose or repeat t
 
 ## How sure it is
 A run looks at both sides, makes a plan, carries it out, and updates its record. The proofs are about
-the plan and the record, apart from one on open files, and they take what the run saw to be right. **Looking and carrying out are
-only tested,** as is handing the plan what was seen. That includes telling that a file is unchanged
-by its size and times here, or that it's unchanged or renamed by its ETag in the store.
+the plan and the record, apart from one on open files, and they take what the run saw to be right.
+**Looking and carrying out are only tested,** as is handing the plan what was seen. That includes
+telling that a file is unchanged by its size and times here, or that it's unchanged or renamed by its
+ETag in the store.
 
 **Proved**
 - **Edits.** If both sides changed a file differently, the plan keeps both versions, and sends each to
