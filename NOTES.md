@@ -1,10 +1,5 @@
 # Notes
 
-## Open questions
-- **Is it acceptable that an edit through a memory map can go unnoticed on tmpfs?** Such a disk may not
-  move the file's times at all, and Stet can't tell us what kind of disk it is. The only cure is to
-  read every file on every run, so we don't, and README.md says to `touch` the file.
-
 ## Rules that must always hold
 1. If I changed a file differently on the two sides, I get both versions, byte for byte.
 2. An edit of mine always beats a deletion, even a deletion of the folder that the file is in.
@@ -132,7 +127,8 @@
   limit, and it's new once it's no longer skipped.
 - A computer only forgets what's ignored in a run that goes ahead. A pattern that it never saw, or saw
   only in runs that stopped at the limit or couldn't look at the store, leaves no trace there.
-- An edit doesn't follow a rename to a file that was there, ignored, at the last run.
+- An edit doesn't follow a rename to a file that was there, ignored, at the last run, or to any path
+  in a folder that was ignored then.
 - A folder that stayed to hold something ignored goes once that's gone. If the other side put a file
   in its place, the file becomes a conflict copy. A new folder in it is an addition, as ever.
 - The `ignored` lines tell how the run left things, so they have a folder's new spelling, and a new
