@@ -519,6 +519,18 @@ test "a run that can't start says why, and changes nothing" {
   })
 }
 
+test "a bad URL or computer's name is refused, with a word on what's wrong" {
+  with_synced("a.txt=a", () => {
+    (arguments, word): (Text, Str) = each(
+      ("{url()}?user=ann", "query"),
+      ("ftp://127.0.0.1:1/", "https"),
+      ("{url()} --computer ''", "--computer"),
+    )
+    outcome = run_command("one {arguments}")
+    expect outcome.exit_code == 2 and outcome.stdout == "" and outcome.stderr.contains(word)
+  })
+}
+
 test "a store that's missing, down or won't let us in isn't taken for empty" {
   with_synced("a=1", () => {
     set_peer("store", each(:status(404), :status(401), :status(200), :status(503), :down, :stall))
@@ -814,6 +826,24 @@ test "what's written to another user's file after a run replaced it becomes a co
       == "conflict  {copy_name} (a version that was saved during a run)"
     expect outcome.exit_code == 1 and synced("one") == ["upload {copy_name} (added)"]
     expect stored() == "d/ {copy_name}=v1+mine d/log.txt=v2" and contents("one") == stored()
+  })
+}
+
+test "a waiting file that's written to goes to the top as `recovered`, if its folder is gone" {
+  with_synced("d/log=v1 a=1 b=2", () => {
+    var file = open_by_hand("one/d/log")
+    become_another_user()
+    Peers.remove("d")
+    expect synced("one", "--computer laptop") == ["delete d/ (here)", "delete d/log (here)"]
+
+    add_and_close(edit file, " my new work")
+    copy_name = "recovered (conflict 2027-03-01 from laptop)"
+    outcome = sync_folder("one", "--computer laptop")
+    expect outcome.exit_code == 1
+      and outcome.stdout.lines()[0]
+        == "conflict  {copy_name} (a version that was saved during a run)"
+    expect synced("one", "--computer laptop") == ["upload {copy_name} (added)"]
+    expect stored() == "a=1 b=2 {copy_name}=v1 my new work" and contents("one") == stored()
   })
 }
 
@@ -2020,6 +2050,21 @@ test "nor does one that's larger than all the room" {
   })
 }
 
+test "a list that doesn't fit is fetched once, and still obeyed" {
+  with_ten_files(() => {
+    Peers.put(list, padded("#", 1_000_000) + "\n*.key\n")
+    write_files("one", "mine=mine my.key=private")
+    set_free_space(200_000)
+
+    outcome = sync_folder("one")
+    expect outcome.exit_code == 1 and Peers.count("GET") == 1
+    expect outcome.stdout.lines()[..2]
+      == ["download  {list} (only to compare)", "upload    mine (added)"]
+    expect outcome.stderr.lines()[0] == "skipped   {list} (in the store): the disk is full"
+    expect is_stored("mine") and not is_stored("private")
+  })
+}
+
 test "a rename in the store is still recognized if there's no room for the file" {
   Peers.has_hash_etags = false
   with_synced("a={padded("", 200_000)}", () => {
@@ -2586,6 +2631,34 @@ test "a bad line here is named before the store is called" {
   })
 }
 
+test "a bad line is named in a copy of the list, whatever its case and its computer's name" {
+  with_synced("a.txt=a", () => {
+    (path, text, flaw): (Text, Str, Str) = each(
+      ("{list} (conflict 2027-01-07 from Mac (2) 2)", "*.key\nbuild//out\n", "line 2"),
+      (
+        ".FolderSyncIgnore (conflict 2027-01-06 from pc.lan) (conflict 2027-01-07)",
+        "# mine\n\n../up\n",
+        "line 3",
+      ),
+    )
+    if each(true, false) { write_file("one/{list}", "*.log\n") }
+    write_file("one/{path}", text)
+    expect expect_list_refused(2, path, flaw).stdout == ""
+  })
+}
+
+test "a file whose name only starts as a copy of the list does isn't read as one" {
+  with_synced("a.txt=a", () => {
+    for ending in ["(conflict 2027-01-07) (copy)", "(conflict 2027-01-07 from pc).bak"] {
+      write_file("one/{list} {ending}", "../up\n")
+    }
+
+    set_peer("store", :down)
+    outcome = sync_folder("one")
+    expect outcome.exit_code == 1 and outcome.stdout == "" and outcome.stderr.contains("answer")
+  })
+}
+
 test "so is a list here that isn't a regular UTF-8 file that can be read" {
   with_synced("a.txt=a", () => {
     flaw = each("folder", "link", "UTF-8", "denied")
@@ -2631,6 +2704,20 @@ test "a list is synced like any file, and only downloaded again when it changes"
     write_file("one/{list}", "b")
     expect synced("one") == ["download {list} (only to compare)", "upload {list} (edited)"]
     expect synced("two") == ["download {list} (edited)"] and Peers.count("GET") == 3
+  })
+}
+
+test "a list that was downloaded before an outage is obeyed by the next run, and not fetched again" {
+  with_synced("", () => {
+    Peers.put(list, "*.key")
+    Peers.put("a", "1")
+    write_file("one/my.key", "private")
+    Peers.outage_from = "GET a"
+    expect sync_folder("one").exit_code == 1
+
+    Peers.recover()
+    expect changes_by("one") == ["download {list} (added)", "download a (added)"]
+    expect Peers.requests == ["PROPFIND ", "GET a"]
   })
 }
 
@@ -2980,6 +3067,18 @@ test "a file that was ignored isn't taken for a rename, and overwritten by the e
     Peers.put("a", "edited")
     settle()
     expect stored_files() == Map.of_pairs([(list, ""), ("a", "edited"), (path, "1")])
+  })
+}
+
+test "an edit doesn't follow a rename to a new path in a folder that was ignored at the last run" {
+  with_synced("a=1 {list}=x", () => {
+    write_files("one", "x/old=2 {list}=")
+    for folder in ["one", "two"] { _ = synced(folder) }
+
+    by_hand(machine => machine.rename("one/a", "one/x/new"))
+    Peers.put("a", "edited")
+    settle()
+    expect stored() == "{list}= a=edited x/ x/new=1 x/old=2"
   })
 }
 
