@@ -93,6 +93,30 @@ fn with_synced(files: Str, story: fn()) {
   })
 }
 
+// Syncs a folder, and stops the run for `meddle` just before its file operation of that number.
+// `meddle` is given the run, as `sim.kill` takes it. Its result is none if the run ended first.
+fn paused_sync<T>(
+  folder: Str,
+  options: Str,
+  operation: Int,
+  meddle: concurrent fn(Int) -> T,
+) -> (CommandResult, T?) {
+  sim.pause_at_file_operation(operation, 1m, () => sync_folder(folder, options), meddle)
+}
+
+// Has the test run once for each moment of a sync of "one", with `meddle` called at that moment.
+// The sync has to take fewer file operations than `limit`, so that none is left out.
+fn at_each_moment<T>(
+  limit: Int,
+  options: Str,
+  meddle: concurrent fn() -> T,
+) -> (CommandResult, T?) {
+  operation = each(1..=limit)
+  (outcome, meddling) = paused_sync("one", options, operation, _ => meddle())
+  if operation == limit { expect meddling is none }
+  (outcome, meddling)
+}
+
 test "a first sync merges the two sides, and a second does nothing" {
   with_synced("", () => {
     write_file("one/a", "mine")
@@ -728,15 +752,7 @@ test "whenever the user saves a file under the new spelling, no temporary name i
   set_time_limit(120s)
   with_synced("a=1", () => {
     Peers.move("a", "A")
-    operation = each(1..=220)
-    (_, save) = sim.pause_at_file_operation(
-      operation,
-      1m,
-      () => sync_folder("one"),
-      _ => write_file("one/A", "mine"),
-    )
-
-    if operation == 220 { expect save is none }  // So no operation was left out.
+    _ = at_each_moment(220, "", () => write_file("one/A", "mine"))
     expect entries_in("one").all((path, _) => path is "a" | "A" | "A (conflict 2027-03-01)")
   })
 }
@@ -745,16 +761,8 @@ test "a file that the user saves at any moment of a run survives, and any copy o
   set_time_limit(120s)
   with_synced("a=1", () => {
     if each(true, false) { Peers.put("a", "theirs") } else { Peers.remove("a") }
-    operation = each(1..=220)
     since = checkpoint()
-    (_, save) = sim.pause_at_file_operation(
-      operation,
-      1m,
-      () => sync_folder("one", "--max-delete 100"),
-      _ => write_file("one/a", "mine"),
-    )
-
-    if operation == 220 { expect save is none }  // So no operation was left out.
+    (_, save) = at_each_moment(220, "--max-delete 100", () => write_file("one/a", "mine"))
     settle()
     expect save is none or is_stored("mine")
 
@@ -785,15 +793,7 @@ test "what's written to a file that's opened at any moment of a run survives" {
     supports_swaps = each(true, false)
     main_host().edit_disk(machine => machine.supports_swaps = supports_swaps)
     if each(true, false) { Peers.put("a", "theirs") } else { Peers.remove("a") }
-    operation = each(1..=260)
-    (outcome, opening) = sim.pause_at_file_operation(
-      operation,
-      1m,
-      () => sync_folder("one", "--max-delete 100"),
-      _ => open_by_hand("one/a"),
-    )
-
-    if operation == 260 { expect opening is none }  // So no operation was left out.
+    (outcome, opening) = at_each_moment(260, "--max-delete 100", () => open_by_hand("one/a"))
     var file = take opening else return
     if file is none { return }
     if Peers.files.is_empty() {
@@ -1097,21 +1097,14 @@ test "so is one that doesn't move the file's times, whenever in a run the file w
   with_synced("a=old", () => {
     wait(3s)
     if each(true, false) { _ = synced("one") }
-    operation = each(1..=100)
-    (_, opening) = sim.pause_at_file_operation(
-      operation,
-      1m,
-      () => sync_folder("one"),
-      _ => {
-        // The first store does move them.
-        file = open_by_hand("one/a")
-        by_hand(_ => if file is some(mapped) { mapped.write_at(0, "o") })
-        wait(3s)
-        file
-      },
-    )
+    (_, opening) = at_each_moment(100, "", () => {
+      // The first store does move them.
+      file = open_by_hand("one/a")
+      by_hand(_ => if file is some(mapped) { mapped.write_at(0, "o") })
+      wait(3s)
+      file
+    })
 
-    if operation == 100 { expect opening is none }  // So no operation was left out.
     var file = take opening else return
     edit_unseen("one/a", "new")
     add_and_close(edit file, "")
@@ -1857,12 +1850,9 @@ test "whatever fails while changes come down, they can be undone" {
 
 // Kills a sync at any one of its first file operations, unless it has ended by then.
 fn killed_sync(computer: Computer, operations: Int, options: Str = "") -> Text {
-  (outcome, _) = sim.pause_at_file_operation(
-    1 + Sim.below(operations),
-    1m,
-    () => sync_folder(computer.name, "--max-delete 100 {options}"),
-    caller => sim.kill(caller),
-  )
+  operation = 1 + Sim.below(operations)
+  (outcome, _) =
+    paused_sync(computer.name, "--max-delete 100 {options}", operation, run => sim.kill(run))
   wait(1s)  // The requests that it had sent arrive.
   outcome.stdout
 }
@@ -1966,12 +1956,9 @@ fn end_sync(ending: Ending) {
       _ = sync_folder("one", "--max-delete 100")
     }
     :interrupted(uploads) => _ = interrupted(1, if uploads { "PUT" } else { "GET" })
-    :saved_over(operation) => _ = sim.pause_at_file_operation(
-      1 + Int(operation),
-      1m,
-      () => sync_folder("one", "--max-delete 100"),
-      _ => write_file("one/file0", "saved during a run"),
-    )
+    :saved_over(operation) => _ = paused_sync("one", "--max-delete 100", 1 + Int(operation), _ => {
+      write_file("one/file0", "saved during a run")
+    })
   }
 
   Peers.recover()
@@ -3594,15 +3581,7 @@ test "so does the copy of a save at any moment of a run, and it's never the stor
   with_synced("d/a=1", () => {
     Peers.put("d/a", "theirs")
     set_file(each(tree.Side.all), "d/a (conflict 2027-03-01 from LAPTOP)", "other")
-    operation = each(1..=260)
-    (_, save) = sim.pause_at_file_operation(
-      operation,
-      1m,
-      () => sync_folder("one", "--computer laptop"),
-      _ => write_file("one/d/a", "mine"),
-    )
-
-    if operation == 260 { expect save is none }  // So no operation was left out.
+    (_, save) = at_each_moment(260, "--computer laptop", () => write_file("one/d/a", "mine"))
     _ = synced("one", "--computer laptop")
 
     copy_of_mine = "d/a (conflict 2027-03-01 from laptop 2)=mine"
