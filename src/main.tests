@@ -2238,83 +2238,8 @@ table Spot | path: Str {
   b_a      | "b/a"
 }
 
-type Deed =
-  | write(Computer, Spot)
-  | remove(Computer, Spot)
-  | rename(Computer, Spot, Spot)
-  | run_sync(Computer)
-  | kill_sync(Computer)
-
-type Deeds = List<Deed> where it.size <= 16
-
-// The texts of the files at or below a path.
-fn texts_at(machine: io.Folder, path: Str) -> List<Text> {
-  stat = machine.stat(path) else return []
-  if stat.kind is :file { return [machine.read_text(path)] }
-  machine.list_names(path).flat_map(name => texts_at(machine, "{path}/{name}"))
-}
-
-fn can_make(machine: io.Folder, path: Str) -> Bool {
-  machine.stat(tree.parent(path))?.kind != some(:file)
-}
-
-fn rename_if_possible(computer: Computer, source: Spot, target: Spot) {
-  by_hand(machine => {
-    (from, to) = ("{computer.name}/{source.path}", "{computer.name}/{target.path}")
-    is_possible = machine.exists(from) and not machine.exists(to) and can_make(machine, to)
-    if is_possible and not to.starts_with("{from}/") {
-      machine.make_folders(tree.parent(to))
-      machine.rename(from, to)
-    }
-  })
-}
-
-// The model knows nothing of syncing: a text is wanted until a user deletes or overwrites a file
-// that holds it.
-test "whatever two people do, all that they didn't remove ends up on both computers" (
-  deeds: Deeds,
-  has_hash_etags: Bool,
-  gives_etag_for_put: Bool,
-) {
-  set_time_limit(120s)
-  (Peers.has_hash_etags, Peers.gives_etag_for_put) = (has_hash_etags, gives_etag_for_put)
-  with_synced("a=first b/a=second", () => {
-    var wanted: List<Text> = ["first", "second"]
-    for number, deed in deeds {
-      match deed {
-        :run_sync(computer) => _ = synced(computer.name, "--max-delete 100")
-        :kill_sync(computer) => _ = killed_sync(computer, operations: 250)
-        :write(computer, spot) | :remove(computer, spot) => by_hand(machine => {
-          path = "{computer.name}/{spot.path}"
-          if not can_make(machine, path) { return }
-          removed = texts_at(machine, path)
-          wanted.retain(text => not removed.has(text))
-          machine.remove_tree(path)
-          if deed is :write(_, _) {
-            machine.make_folders(tree.parent(path))
-            machine.save(path, "text {number}")
-            wanted.push("text {number}")
-          }
-        })
-        :rename(computer, source, target) => rename_if_possible(computer, source, target)
-      }
-    }
-
-    settle()
-    expect wanted.all(is_stored)
-    expect synced("two").all(line => line.ends_with("(only to compare)"))
-  })
-}
-
-// ## A line for each change
-
 // `slip_in` writes straight to the store, as another program might.
 type Act = write(Spot) | make_folder(Spot) | remove(Spot) | rename(Spot, Spot) | slip_in(Spot)
-
-type Trouble = refused(method: u8, Spot, is_certain: Bool) | no_deleting | killed
-
-// The computers take turns to act and sync.
-data Stint { acts: [Act; 2], trouble: Trouble? }
 
 fn Act.enact(self, computer: Computer, text: Str) {
   match self {
@@ -2335,6 +2260,73 @@ fn Act.enact(self, computer: Computer, text: Str) {
     }
   }
 }
+
+fn can_make(machine: io.Folder, path: Str) -> Bool {
+  machine.stat(tree.parent(path))?.kind != some(:file)
+}
+
+fn rename_if_possible(computer: Computer, source: Spot, target: Spot) {
+  by_hand(machine => {
+    (from, to) = ("{computer.name}/{source.path}", "{computer.name}/{target.path}")
+    is_possible = machine.exists(from) and not machine.exists(to) and can_make(machine, to)
+    if is_possible and not to.starts_with("{from}/") {
+      machine.make_folders(tree.parent(to))
+      machine.rename(from, to)
+    }
+  })
+}
+
+type Run = finished | killed
+
+// Someone may act on a computer, and may then sync it.
+data Go { computer: Computer, act: Act?, run: Run? }
+
+type History = List<Go> where it.size <= 16
+
+// The text of each file that an act on this computer could change.
+fn texts_near(computer: Computer) -> List<Text> {
+  files_in(computer.name).values() + stored_files().values()
+}
+
+// The model knows nothing of syncing: a text is wanted until a user deletes or overwrites a file
+// that holds it.
+test "whatever two people do, all that they didn't remove ends up on both computers" (
+  history: History,
+  has_hash_etags: Bool,
+  gives_etag_for_put: Bool,
+) {
+  set_time_limit(120s)
+  (Peers.has_hash_etags, Peers.gives_etag_for_put) = (has_hash_etags, gives_etag_for_put)
+  with_synced("a=first b/a=second", () => {
+    var wanted: List<Text> = ["first", "second"]
+    for number, go in history {
+      if go.act is some(act) {
+        (before, written) = (texts_near(go.computer), "text {number}")
+        act.enact(go.computer, written)
+        after = texts_near(go.computer)
+        wanted.retain(text => after.count(kept => kept == text) >= before.count(had => had == text))
+        if after.has(written) { wanted.push(written) }
+      }
+
+      match go.run {
+        some(:finished) => _ = synced(go.computer.name, "--max-delete 100")
+        some(:killed) => _ = killed_sync(go.computer, operations: 250)
+        none => {}
+      }
+    }
+
+    settle()
+    expect wanted.all(is_stored)
+    expect synced("two").all(line => line.ends_with("(only to compare)"))
+  })
+}
+
+// ## A line for each change
+
+type Trouble = refused(method: u8, Spot, is_certain: Bool) | no_deleting | killed
+
+// The computers take turns to act and sync.
+data Stint { acts: [Act; 2], trouble: Trouble? }
 
 // Returns what the run printed.
 fn troubled_sync(computer: Computer, trouble: Trouble?) -> Text {
