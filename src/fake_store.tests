@@ -2,6 +2,8 @@
 import codec
 import sha256
 import server/scenarios { FakeResponse, PeerRequest, Peers }
+import ./listings
+import ./plain_paths { is_at_or_below }
 
 pub data StoredFile { bytes: List<u8>, etag: Text }
 
@@ -130,8 +132,6 @@ fn status(code: Int) -> FakeResponse { FakeResponse { status: code, body: "" } }
 
 fn parent(path: Str) -> Str { path[..path.find_last('/') else 0] }
 
-fn is_at_or_below(path: Str, top: Str) -> Bool { path == top or path.starts_with("{top}/") }
-
 fn FakeStore.spelling(self, path: Str) -> Text {
   if not @ignores_case { return path }
   (@files.keys() + @folders.keys()).first_where(known => known.equals_no_case_ascii(path)) else path
@@ -192,20 +192,18 @@ fn FakeStore.answer_move(edit self, from: Str, request: PeerRequest) -> FakeResp
 }
 
 fn FakeStore.list(self, folder: Str, has_members: Bool) -> FakeResponse {
-  var body = "<d:multistatus xmlns:d=\"DAV:\">"
+  var entries = List<Text>()
   for path in (@folders.keys() + @files.keys()).sorted() {
     if path != folder and not (has_members and parent(path) == folder) { continue }
     properties = if @files.get(path) is some(file) {
-      "<d:resourcetype/><d:getetag>{file.etag}</d:getetag>"
-        + "<d:getcontentlength>{file.bytes.size}</d:getcontentlength>"
+      listings.file_properties(file.etag, file.bytes.size)
     } else {
-      "<d:resourcetype><d:collection/></d:resourcetype>"
+      listings.folder_properties
     }
 
     href = path.split('/').map(name => name.percent_encode()).join("/")
-    body += "<d:response><d:href>/dav/{href}</d:href><d:propstat><d:prop>{properties}</d:prop>"
-    body += "<d:status>HTTP/1.1 200 OK</d:status></d:propstat></d:response>"
+    entries.push(listings.entry("/dav/{href}", properties))
   }
 
-  FakeResponse { status: 207, body: body + "</d:multistatus>" }
+  FakeResponse { status: 207, body: listings.listing(entries) }
 }

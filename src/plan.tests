@@ -1,3 +1,4 @@
+import ./plain_paths { is_at_or_below }
 import ./plain_sync { Files }
 import ./tree { Entry, Side, Tree }
 
@@ -182,8 +183,6 @@ type Change =
   | link(Place)
   | copy_over(from: u8, to: Place)  // `from` chooses one of the files that there are.
   | move_over(from: u8, to: Place)
-
-fn is_at_or_below(path: Str, top: Str) -> Bool { path == top or path.starts_with("{top}/") }
 
 fn changed(original: Tree, changes: [Change]) -> Tree {
   var entries = copy original

@@ -1,5 +1,6 @@
 // Reads a run's report back, so that tests can set it against what happened.
 import ./fake_store { Change }
+import ./plain_paths { is_at_or_below }
 
 // `label` is the line's first word. `change` is in the terms of the store's own log.
 pub data Line { label: Text, is_here: Bool, change: Change }
@@ -78,7 +79,7 @@ pub fn replay(edit entries: Entries, change: Change, stored: Entries) {
     :moved(from, to) => {
       expect entries.has(from) and not entries.has(to)
       entries = Map.of_pairs(entries.map((path, text) => {
-        is_moved = path == from or path.starts_with("{from}/")
+        is_moved = is_at_or_below(path, from)
         (if is_moved { "{to}{path[from.size..]}" } else { copy path }, copy text)
       }))
     }

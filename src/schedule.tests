@@ -1,3 +1,4 @@
+import ./plain_paths { is_at_or_below }
 import ./tree { Side }
 
 table Spot | path: Str {
@@ -14,13 +15,10 @@ type Deed = move(Spot) | make_folder | remove_folder
 
 type Deeds = List<(Side, Spot, Deed)> where it.size <= 12
 
-fn is_at_or_below(path: Str, top: Str) -> Bool {
-  "{path.lower_ascii()}/".starts_with("{top.lower_ascii()}/")
-}
-
 fn meet(first: Step, second: Step) -> Bool {
-  paths_of(first).any(one => {
-    paths_of(second).any(other => is_at_or_below(one, other) or is_at_or_below(other, one))
+  others = paths_of(second).map(path => path.lower_ascii())
+  paths_of(first).map(path => path.lower_ascii()).any(one => {
+    others.any(other => is_at_or_below(one, other) or is_at_or_below(other, one))
   })
 }
 

@@ -1,19 +1,11 @@
 import streams
 import web
+import ./listings
 
 fn example() -> Store { at("https://store.example/dav/", none) }
 
 fn requests(http: web.FakeHttp) -> List<Text> {
   http.sent.map(request => "{request.method} {request.url}")
-}
-
-fn listing(folder: Str, names: [Str]) -> web.SendResult {
-  entries = ([""] + names).map(name => {
-    "<response><href>/dav/{folder}/{name}</href><propstat><status>HTTP/1.1 200 OK</status>"
-      + "<prop><resourcetype><collection/></resourcetype></prop></propstat></response>"
-  })
-
-  web.reply(207, "<multistatus xmlns=\"DAV:\">{entries.join("")}</multistatus>")
 }
 
 fn upload_text(path: Str, replacing: Str?, text: Str) -> Text? {
@@ -75,7 +67,7 @@ test "a rename that can go neither on nor back isn't taken for one that changed 
 }
 
 test "a folder that has something in it isn't removed" {
-  var http = web.FakeHttp { replies: [listing("d", ["new"])] }
+  var http = web.FakeHttp { replies: [listings.reply("/dav/d/", [("new/", "")])] }
   with Http = edit http {
     expect example().remove_empty_folder("d") fails Failure.changed
   }
@@ -90,7 +82,7 @@ test "the address may or may not end in a slash" {
     "https://store.example/dav/"
   }
 
-  var http = web.FakeHttp { replies: [listing("", ["d"])] }
+  var http = web.FakeHttp { replies: [listings.reply("/dav/", [("d/", "")])] }
   with Http = edit http { expect at(url, none).list("").size == 1 }
   expect requests(http) == ["PROPFIND https://store.example/dav/"]
 }

@@ -1,22 +1,11 @@
 import system { FakeDisk }
 import web
+import ./listings
 import ./record { Synced }
 
 with Fs, Disk, FileInfo, FileControl = FakeDisk.new()
 
 const hash_like = "\"0123456789abcdef0123456789abcdef\""
-
-// Each member is a name and an ETag. A folder's name ends in a slash, and every file has 3 bytes.
-fn listing(folder: Str, members: [(Str, Str)]) -> web.SendResult {
-  entries = ([("", "")] + members).map(((name, etag)) => {
-    kind = if name.is_empty() or name.ends_with("/") { "<collection/>" } else { "" }
-    "<response><href>{folder}{name}</href><propstat><status>HTTP/1.1 200 OK</status><prop>"
-      + "<resourcetype>{kind}</resourcetype><getetag>{etag}</getetag>"
-      + "<getcontentlength>3</getcontentlength></prop></propstat></response>"
-  })
-
-  web.reply(207, "<multistatus xmlns=\"DAV:\">{entries.join("")}</multistatus>")
-}
 
 // `recorded` has the path and the ETag of files whose digest is recorded as "known".
 fn surveyed(replies: [(Str, web.SendResult)], recorded: [(Str, Str)] = []) -> Survey {
@@ -34,8 +23,8 @@ fn surveyed(replies: [(Str, web.SendResult)], recorded: [(Str, Str)] = []) -> Su
 test "a file is downloaded only if the record doesn't have its ETag" {
   found = surveyed(
     [
-      ("/", listing("/", [("a", "1"), ("d/", "")])),
-      ("/d/", listing("/d/", [("b", "2")])),
+      ("/", listings.reply("/", [("a", "1"), ("d/", "")])),
+      ("/d/", listings.reply("/d/", [("b", "2")])),
       ("/d/b", web.reply(200, "new")),
     ],
     recorded: [("a", `"1"`), ("d/b", `"1"`)],
@@ -55,7 +44,7 @@ test "what can't be listed or fetched whole is skipped, and isn't taken for dele
     ("%ff", "5"),
   ]
   found = surveyed([
-    ("/", listing("/", members)),
+    ("/", listings.reply("/", members)),
     ("/d/", web.reply(403)),
     ("/short", web.reply(200, "ab")),
     ("/long", web.reply(200, "abcd")),
@@ -76,7 +65,7 @@ test "only an ETag that can't be a coincidence shows a rename" {
     (`"3-5f2a"`, ["old"], false),
   )
   found = surveyed(
-    [("/", listing("/", [("new", etag)])), ("/new", web.reply(200, "abc"))],
+    [("/", listings.reply("/", [("new", etag)])), ("/new", web.reply(200, "abc"))],
     recorded.map(path => (path, etag)),
   )
 
