@@ -13,33 +13,27 @@ import time
 from pathlib import Path
 
 sys.dont_write_bytecode = True
-import dav_server
+from harness import Computer, start_store, write
 
 files = int(os.environ.get("FILES", 1000))
 megabytes = int(os.environ.get("MEGABYTES", 64))
 
-for folder in ["one", "two", "store"]:
-    os.mkdir(folder)
-server = dav_server.Server("store", int(os.environ["PORT"]))
-threading.Thread(target=server.serve_forever, daemon=True).start()
-url = f"http://127.0.0.1:{server.server_port}"
+server = start_store()
+computers = {name: Computer(name, server) for name in ["one", "two"]}
 
 
 def sync(folder, *options, exit_code=0):
     """Returns the last line that the run printed."""
     server.methods.clear()
     start = time.monotonic()
-    command = [os.environ["PROGRAM"], folder, url, *options]
-    run = subprocess.run(command, capture_output=True, text=True)
-    assert run.returncode == exit_code, run.stderr
-    summary = run.stdout.splitlines()[-1]
+    summary = computers[folder].sync(*options, exit_code=exit_code)[-1]
     print(f"{time.monotonic() - start:6.2f} s  {folder}: {summary}", flush=True)
     return summary
 
 
 def interrupt_sync(folder, lines):
     """Presses Ctrl-C after that many lines, and waits for the store to finish what it was sent."""
-    command = [os.environ["PROGRAM"], folder, url, "--max-delete", "100"]
+    command = [*computers[folder].command, "--max-delete", "100"]
     with subprocess.Popen(command, stdout=subprocess.PIPE) as run:
         for _ in range(lines):
             run.stdout.readline()
@@ -62,11 +56,6 @@ def expect_same(first, second):
     assert paths(first) == paths(second)
     for path in paths(first):
         assert (first / path).is_dir() or filecmp.cmp(first / path, second / path, shallow=False), path
-
-
-def write(path, text):
-    Path(path).parent.mkdir(parents=True, exist_ok=True)
-    Path(path).write_text(text)
 
 
 for number in range(files):
@@ -138,7 +127,7 @@ expect_same("one", "two")
 
 # A list that's a named pipe is refused, and not waited for.
 os.mkfifo("one/.foldersyncignore")
-refused = subprocess.run([os.environ["PROGRAM"], "one", url], capture_output=True, text=True)
+refused = computers["one"].run()
 assert refused.returncode == 2 and ".foldersyncignore" in refused.stderr
 os.remove("one/.foldersyncignore")
 
@@ -166,5 +155,5 @@ for path in copies:
     assert path.read_text() == "two"
 
 for bad in [computer + "x", b"caf\xe9"]:
-    refused = subprocess.run([os.environ["PROGRAM"], "one", url, "--computer", bad], capture_output=True)
-    assert refused.returncode == 2 and b"--computer" in refused.stderr
+    refused = computers["one"].run("--computer", bad)
+    assert refused.returncode == 2 and "--computer" in refused.stderr
