@@ -507,7 +507,7 @@ test "a name that some servers would take for .. is refused, and holds up nothin
   })
 }
 
-test "so is a rename to such a name, and the store never hears of it" {
+test "a rename to a name that some servers would take for .. is refused, and never sent" {
   with_synced("a=1", () => {
     name = each("..;a", "..\\a")
     by_hand(machine => machine.rename("one/a", "one/{name}"))
@@ -1021,7 +1021,7 @@ test "an edit is noticed even if it gets the ETag that its file had before its f
   })
 }
 
-test "so is one that comes during the run that renames the folder, whatever was to happen to it" {
+test "an edit with a file's old ETag survives the rest of the run that renames its folder" {
   (Peers.has_hash_etags, Peers.keeps_etag_on_move) = (false, false)
   with_synced("d/a=1", () => {
     by_hand(machine => machine.rename("one/d", "one/D"))
@@ -1045,7 +1045,7 @@ test "so is one that comes during the run that renames the folder, whatever was 
   })
 }
 
-test "so is one that comes just after the run has renamed its file" {
+test "an edit just after the run renamed its file is noticed, though it gets the old ETag" {
   (Peers.counts_each_path, Peers.keeps_etag_on_move) = (true, false)
   with_synced("a=one", () => {
     write_file("one/a", "two")
@@ -1092,7 +1092,7 @@ fn edit_unseen(path: Str, text: Str) {
   main_host().edit_disk(machine => machine.files[path] = copy text.bytes)
 }
 
-test "so is one that doesn't move the file's times, whenever in a run the file was mapped" {
+test "an edit that doesn't move a file's times is noticed, whenever in a run it was mapped" {
   set_time_limit(120s)
   with_synced("a=old", () => {
     wait(3s)
@@ -1112,7 +1112,7 @@ test "so is one that doesn't move the file's times, whenever in a run the file w
   })
 }
 
-test "an edit that an earlier version missed in that way is noticed" {
+test "an edit through a map that an earlier version missed is noticed" {
   with_synced("a=old", () => {
     edit_unseen("one/a", "new")
     var stamp = ""
@@ -1195,7 +1195,7 @@ test "a file that's renamed and edited is synced in one run, though it gets a ne
   })
 }
 
-test "so are the files of a renamed folder" {
+test "changes in a renamed folder are synced in one run, though its files get new ETags" {
   (Peers.has_hash_etags, Peers.keeps_etag_on_move) = (each(true, false), false)
   with_synced("docs/a=1 docs/b=2 docs/c=3", () => {
     by_hand(machine => machine.rename("one/docs", "one/Docs"))
@@ -1206,7 +1206,7 @@ test "so are the files of a renamed folder" {
   })
 }
 
-test "but if its bytes really change just after the move, they're left alone" {
+test "a file whose bytes change in the store just after the run renamed it is left alone" {
   (Peers.has_hash_etags, Peers.keeps_etag_on_move) = (each(true, false), each(true, false))
   with_synced("report.txt=1", () => {
     remove_file("one/report.txt")
@@ -1296,7 +1296,7 @@ test "renaming a folder of 400 files takes seconds" {
   })
 }
 
-test "so does deleting 200 folders" {
+test "deleting 200 folders takes seconds" {
   with_synced("", () => {
     for number in 0..200 { write_file("one/old/{number}/a", "{number}") }
     _ = synced("one")
@@ -1400,7 +1400,7 @@ test "files that are put back after some were deleted from the store are uploade
   })
 }
 
-test "if nothing is put back, the next run deletes the rest" {
+test "after a run was cut off in its deletions, the next deletes the rest" {
   with_thesis(() => {
     by_hand(machine => machine.rename("one/thesis", "trash"))
     _ = interrupted(12, "DELETE")
@@ -1519,7 +1519,7 @@ test "a record from before there was a journal still opens, and is still checked
   })
 }
 
-test "so does one that has a forgotten path, and a file with no ETag" {
+test "an older record that has a forgotten path, and a file with no ETag, still opens" {
   with_synced("a.txt=a b.txt=b", () => {
     paths = `{"a.txt":{"digest":"` + codec.hex(sha256.sha256("a")) + `"}}`
     saved = `{"store":"` + url() + `/","paths":` + paths + `,"forgotten":["b.txt"]}`
@@ -2023,7 +2023,7 @@ test "downloads that don't fit are reported, hold up no upload, and keep no spac
   })
 }
 
-test "nor does one that's larger than all the room" {
+test "a file that's larger than all the room is reported, isn't fetched, and holds up no other" {
   with_ten_files(() => {
     for (name, size) in [("large", 2_000_000), ("small", 10)] { Peers.put(name, padded("", size)) }
     write_file("one/mine", "mine")
@@ -2191,7 +2191,7 @@ test "with room for its record, a run sends my changes, saves it, and keeps no d
   })
 }
 
-test "so does a run whose journal wouldn't fit beside the record" {
+test "a run whose journal wouldn't fit beside the record still sends my changes" {
   with_synced(List.filled_by(100, number => "d/{number}={number}").join(" "), () => {
     by_hand(machine => machine.rename("one/d", "one/e"))
     set_free_space((read_file("one/{disk.record_file}") else "").size * 3 / 2)
@@ -2638,7 +2638,7 @@ test "a file whose name only starts as a copy of the list does isn't read as one
   })
 }
 
-test "so is a list here that isn't a regular UTF-8 file that can be read" {
+test "a list here that isn't a readable, regular UTF-8 file is named before the store is called" {
   with_synced("a.txt=a", () => {
     flaw = each("folder", "link", "UTF-8", "denied")
     match flaw {
@@ -2655,7 +2655,7 @@ test "so is a list here that isn't a regular UTF-8 file that can be read" {
   })
 }
 
-test "a bad list in the store is named too, and its download is reported" {
+test "a bad list in the store is named, and its download is reported" {
   with_synced("a=1", () => {
     path = each(list, copy_of_list)
     Peers.put(path, each(copy "a\nb//c".bytes, ['a', '\n', 0xff]))
@@ -2786,7 +2786,7 @@ test "a deleted folder stays to hold what's ignored, and isn't made again" {
   })
 }
 
-test "nor is it made again if a file took its place, and so became a conflict copy" {
+test "a folder that stays to hold what's ignored isn't made again where a file took its place" {
   with_synced("old/x=1 {list}=*.log", () => {
     side = each(tree.Side.all)
     if side is :local {
@@ -2896,7 +2896,7 @@ test "what's ignored stays so, wherever a change of its folder's case is cut off
   })
 }
 
-test "a change that was under way is forgotten too, when its file is ignored" {
+test "a change that was under way is forgotten when its file is ignored" {
   with_synced("d/a=1", () => {
     write_file("one/d/a", "sent")
     Peers.outage_after = "PUT d/a"
@@ -3022,7 +3022,7 @@ test "a link that shares its path with an ignored folder gets one line, and the 
   })
 }
 
-test "removing the pattern doesn't delete the file that shared a path" {
+test "removing a pattern doesn't delete a file that shared its path with what was ignored" {
   with_synced("b=file {list}=b/", () => {
     remove_file("one/b")
     write_file("one/b/x", "inside")
@@ -3401,7 +3401,7 @@ test "a conflict copy says which computer it came from, and a second that day ge
   })
 }
 
-test "the name isn't remembered, and another computer's copy doesn't use a number up" {
+test "a computer's name isn't remembered, and another computer's copy doesn't use a number up" {
   with_synced("notes.txt=0", () => {
     edit_on_both("notes.txt", 1)
     for (folder, name) in [("one", "laptop"), ("two", "desktop"), ("one", "laptop")] {
@@ -3421,7 +3421,7 @@ test "the name isn't remembered, and another computer's copy doesn't use a numbe
   })
 }
 
-test "a file that makes way for a folder only gets the name if it's from here" {
+test "a file that makes way for a folder only gets the computer's name if it's from here" {
   with_synced("", () => {
     write_files("one", "x=1 y/f=2")
     Peers.put("x/f", "3")
@@ -3459,7 +3459,7 @@ const odd_names: List<Text> = [
   "e\u{301}日本",
 ]
 
-test "the name is used just as it's given" {
+test "a computer's name is used just as it's given" {
   name = each(odd_names)
   with_synced("a=0", () => {
     edit_on_both("a", 1)
@@ -3530,7 +3530,7 @@ test "two computers that sync at the same time each put their name on their own 
   })
 }
 
-test "whatever fails during a conflict, only the version from here gets the name" {
+test "whatever fails during a conflict, only the version from here gets the computer's name" {
   set_time_limit(120s)
   with_synced("a=1", () => {
     write_file("one/a", "mine")
@@ -3568,7 +3568,7 @@ test "a recovered version has the computer's name, and avoids any name that eith
   })
 }
 
-test "so does the copy of a save at any moment of a run, and it's never the store's version" {
+test "the copy of a save at any moment has the computer's name, a free number, and my version" {
   set_time_limit(120s)
   with_synced("d/a=1", () => {
     Peers.put("d/a", "theirs")

@@ -366,7 +366,7 @@ fn small_trees(places: [Place]) -> List<Tree> {
   trees
 }
 
-test "so can every plan for three names and two versions" {
+test "every plan for three names and two versions can be carried out, and loses no new file" {
   set_time_limit(120s)
   places: [Place; 3] = each([:a, :b, :copy_of_a], [:a, :upper_a, :b], [:a_a, :upper_a_a, :a])
   trees = small_trees(places)
@@ -432,6 +432,10 @@ fn tree_in(row: Row) -> Tree {
   tree_of(listing)
 }
 
-test "so does any plan for more of them" (base: Row, local: Row, remote: Row) {
+test "any plan for five names and four versions ends as a plain sync would" (
+  base: Row,
+  local: Row,
+  remote: Row,
+) {
   check_against_plain_sync(tree_in(base), tree_in(local), tree_in(remote))
 }
