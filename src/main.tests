@@ -1,121 +1,33 @@
-// These tests run the real main on a simulated machine, against a fake store. The folders "one" and
-// "two" stand for two computers, and each test begins on 2027-03-01.
+// The tests of the whole program are in scenes/, with a file for each subject.
 import codec
 import file_details
 import sha256
-import shlex
 import sim
 import system { Disk }
 import tasks
-import unix
 import server/scenarios {
-  CommandResult, Peers, checkpoint, main_host, peer_address, read_file, read_file_bytes,
-  remove_file, run_command, set_peer, start_command, wait, write_file,
+  CommandResult, Peers, checkpoint, main_host, read_file, read_file_bytes, remove_file, run_command,
+  set_peer, start_command, wait, write_file,
 }
 import ./fake_store { FakeStore }
 import ./log_lines
 import ./plain_sync { Files }
 import ./report_lines { Entries }
 import ./tree
+import ./scenes/acts { Act, Spot, rename_if_possible }
+import ./scenes/helpers {
+  Computer, as_computer, at_each_moment, by_hand, changes_by, contents, copy_of_list,
+  count_starting, entries_in, expect_everywhere, files_in, files_of, interrupted, is_stored,
+  killed_sync, list, make_link, paused_sync, record_by_hand, set_file, settle, stored,
+  stored_entries, stored_files, sync_folder, sync_with_faults, synced, url, vary_case_rules,
+  with_synced, with_ten_files, write_files,
+}
+import ./scenes/mistakes { Kind, Mistake, Slips }
 
 with scenarios, Peers = FakeStore {}
 
-fn url() -> Text { "{peer_address("store")}/dav" }
-
-fn sync_folder(folder: Str, options: Str = "") -> CommandResult {
-  run_command("{folder} {url()} {options}")
-}
-
-// Runs a sync that has to succeed, and returns the lines that it printed before its summary,
-// sorted.
-fn synced(folder: Str, options: Str = "") -> List<Text> {
-  outcome = sync_folder(folder, options)
-  expect outcome.stderr == "" and outcome.exit_code == 0
-  lines = outcome.stdout.lines()
-  lines[..lines.size - 1].map(line => line.words().list().join(" ")).sorted()
-}
-
-// Does what a user would do in a folder.
-fn by_hand(work: fn(io.Folder) fails io.Error) {
-  main_host().run_function(() => work(io.Folder.open_to_edit(".")) catch e { panic("{e}") })
-}
-
-fn make_link(path: Str) {
-  by_hand(machine => {
-    machine.make_folders(tree.parent(path))
-    file_details.make_symlink_below(machine, path, "elsewhere")
-  })
-}
-
-fn entries_in(folder: Str) -> Entries {
-  var entries = Entries()
-  by_hand(machine => {
-    top = machine.subfolder(folder)
-    for entry in top.walk("", path => path != ".foldersync") {
-      if entry.stat.kind is :file { entries[entry.name] = top.read(entry.name).utf8_lossy() }
-      if entry.stat.kind is :folder and entry.name != ".foldersync" { entries[entry.name] = none }
-    }
-  })
-
-  entries
-}
-
-fn stored_entries() -> Entries {
-  var entries = Entries()
-  for path, file in Peers.files { entries[path] = file.bytes.utf8_lossy() }
-  for path in Peers.folders.keys().filter(path => path != "") { entries[path] = none }
-  entries
-}
-
-// Lists them as in "a=text d/ d/b=text".
-fn listed(entries: Entries) -> Text {
-  words = entries.map((path, file) => if file is some(text) { "{path}={text}" } else { "{path}/" })
-  words.sorted().join(" ")
-}
-
-fn contents(folder: Str) -> Text { listed(entries_in(folder)) }
-
-fn stored() -> Text { listed(stored_entries()) }
-
-fn expect_everywhere(expected: Str) {
-  expect contents("one") == expected and stored() == expected and contents("two") == expected
-}
-
-// Starts with the files, written as in "a=text d/b=text", synced between both folders and the
-// store.
-fn with_synced(files: Str, story: fn()) {
-  scenarios.run(main, autostart: false, () => {
-    by_hand(machine => for folder in ["one", "two"] { machine.make_folders(folder) })
-    write_files("one", files)
-    for folder in ["one", "two"] { _ = synced(folder) }
-    Peers.requests.clear()
-    story()
-  })
-}
-
-// Syncs a folder, and stops the run for `meddle` just before its file operation of that number.
-// `meddle` is given the run, as `sim.kill` takes it. Its result is none if the run ended first.
-fn paused_sync<T>(
-  folder: Str,
-  options: Str,
-  operation: Int,
-  meddle: concurrent fn(Int) -> T,
-) -> (CommandResult, T?) {
-  sim.pause_at_file_operation(operation, 1m, () => sync_folder(folder, options), meddle)
-}
-
-// Has the test run once for each moment of a sync of "one", with `meddle` called at that moment.
-// The sync has to take fewer file operations than `limit`, so that none is left out.
-fn at_each_moment<T>(
-  limit: Int,
-  options: Str,
-  meddle: concurrent fn() -> T,
-) -> (CommandResult, T?) {
-  operation = each(1..=limit)
-  (outcome, meddling) = paused_sync("one", options, operation, _ => meddle())
-  if operation == limit { expect meddling is none }
-  (outcome, meddling)
-}
+// Only this file can see `main`, so each scene starts from here.
+pub fn on_new_machine(story: fn()) { scenarios.run(main, autostart: false, story) }
 
 test "a first sync merges the two sides, and a second does nothing" {
   with_synced("", () => {
@@ -237,10 +149,6 @@ test "files that are skipped still count toward the share" {
     make_link("one/old")
     expect sync_folder("one").exit_code == 0 and contents("one") == ""
   })
-}
-
-fn with_ten_files(story: fn()) {
-  with_synced(List.filled_by(10, number => "{number}={number}").join(" "), story)
 }
 
 test "exactly the chosen share of the files that are still there may go" {
@@ -432,12 +340,6 @@ test "a file and a folder with one name are both kept" {
     for folder in each(["one", "two", "one"], ["two", "one", "two"]) { _ = synced(folder) }
     expect_everywhere("a (conflict 2027-03-01)=file a/ a/b=inside")
   })
-}
-
-fn vary_case_rules() {
-  ignores_case = each(true, false)
-  main_host().edit_disk(machine => machine.ignores_case = ignores_case)
-  Peers.ignores_case = each(true, false)
 }
 
 test "different files whose names differ only in case are both kept, on any disk and store" {
@@ -693,14 +595,6 @@ test "a file that's renamed to a skipped path is deleted, and comes back once th
 
 // ## Changes during a run
 
-// Syncs both computers until they have everything.
-fn settle() {
-  for folder in ["one", "two", "one"] { _ = synced(folder, "--max-delete 100") }
-  expect_everywhere(stored())
-}
-
-fn is_stored(text: Str) -> Bool { Peers.files.any((_, file) => file.bytes == text.bytes) }
-
 test "what another computer writes during a run is never overwritten or deleted" {
   with_synced("edited=1 deleted=2 moved=3 d/old=4", () => {
     for name in ["edited", "added"] { write_file("one/{name}", "my {name}") }
@@ -907,9 +801,6 @@ test "a second run on the same folder is turned away" {
 }
 
 // ## Failures
-
-// Late requests arrive before `simulate` returns. It may also cut the power, or fill the disk.
-fn sync_with_faults() { _ = simulate(() => sync_folder("one", "--max-delete 100")) }
 
 test "whatever fails while changes go up, the next run finishes the job" {
   set_time_limit(120s)
@@ -1369,23 +1260,6 @@ fn write_thesis(folder: Str, prefix: Str = "") {
   for path in thesis { write_file("{folder}/{path}", "{prefix}{path}") }
 }
 
-// Ends a run of "one" by a signal, once the store has carried out that many requests of a method.
-// Returns what it had printed.
-fn interrupted(requests: Int, method: Str, signal: unix.SignalKind = :kill) -> List<Text> {
-  Peers.recover()
-  Peers.stall_after = (requests, method)
-  process = start_command("one {url()}")
-  wait(5s)
-  process.signal(signal)
-  expect process.wait_for_exit(1s) is not none
-  Peers.recover()
-  process.stdout().lines().map(line => copy line)
-}
-
-fn count_starting(lines: [Text], start: Str) -> Size {
-  lines.count(line => line.starts_with(start))
-}
-
 test "files that are put back after some were deleted from the store are uploaded again" {
   with_thesis(() => {
     before = stored()
@@ -1600,16 +1474,6 @@ test "a file that's put back at a path in doubt isn't taken for another file's r
   })
 }
 
-// An empty text stands for no file.
-fn set_file(side: tree.Side, path: Str, text: Str) {
-  match (side, text.is_empty()) {
-    (:local, true) => remove_file("one/{path}")
-    (:local, false) => write_file("one/{path}", text)
-    (:remote, true) => Peers.remove(path)
-    (:remote, false) => Peers.put(path, text)
-  }
-}
-
 test "whatever becomes of other files, those at a path in doubt survive" {
   set_time_limit(120s)
   with_synced("a=1 b=2 c=3 d=4 e=5 f=6", () => {
@@ -1712,15 +1576,6 @@ test "a run that's cut off before it parts two names that differ in case doesn't
   })
 }
 
-// Adds a file to the record of "one", as an earlier version might have.
-fn record_by_hand(path: Str, text: Str, stamp: Text? = none) {
-  file = "one/{disk.record_file}"
-  var last = json.decode_saved<Record>(read_file(file) else "") catch e { panic("{e}") }
-  for folder in tree.ancestors(path) { last.paths[folder] = record.Synced {} }
-  last.paths[path] = record.Synced { digest: codec.hex(sha256.sha256(text)), stamp }
-  write_file(file, json.encode(last))
-}
-
 test "a record that already has two spellings of a name doesn't cost an edit" {
   with_synced("b=2", () => {
     record_by_hand("B", "3")
@@ -1766,26 +1621,6 @@ test "a power cut can't undo a save here once its upload has begun" {
     settle()
     if was_uploaded { expect stored() == "a=2" }
   })
-}
-
-type Kind = added | edited | deleted | renamed
-
-// What a user does to a file of their own, on the computer `origin`.
-data Mistake { file: Text, kind: Kind, origin: Computer }
-
-// The file's name and text, before the mistake or after it.
-fn Mistake.state(self, is_made: Bool) -> (Text, Text)? {
-  match (@kind, is_made) {
-    (:added, false) | (:deleted, true) => none
-    (:edited, true) => (@file, "spoiled-{@file}")
-    (:renamed, true) => ("{@file}-renamed", @file)
-    else => (@file, @file)
-  }
-}
-
-fn Mistake.enact(self, computer: Computer, is_made: Bool) {
-  if @state(not is_made) is some((path, _)) { remove_file("{computer.name}/{path}") }
-  if @state(is_made) is some((path, text)) { write_file("{computer.name}/{path}", text) }
 }
 
 // A rename whose new name couldn't be read is only passed on as a deletion, which doesn't count.
@@ -1848,18 +1683,8 @@ test "whatever fails while changes come down, they can be undone" {
   check_undoing_after_faults(:two)
 }
 
-// Kills a sync at any one of its first file operations, unless it has ended by then.
-fn killed_sync(computer: Computer, operations: Int, options: Str = "") -> Text {
-  operation = 1 + Sim.below(operations)
-  (outcome, _) =
-    paused_sync(computer.name, "--max-delete 100 {options}", operation, run => sim.kill(run))
-  wait(1s)  // The requests that it had sent arrive.
-  outcome.stdout
-}
-
 type Setback = killed | offline | stopped
 type Setbacks = List<Setback> where it.size <= 3
-type Slips = List<(Kind, Computer)> where it.size <= 6
 
 test "any changes can be undone after a kill, however the next runs end" (
   slips: Slips,
@@ -2228,54 +2053,6 @@ test "a run that's short of room keeps no download through an outage" {
 
 // ## Any history
 
-type Computer = one | two
-
-table Spot | path: Str {
-  a        | "a"
-  upper_a  | "A"
-  b        | "b"
-  a_b      | "a/b"
-  b_a      | "b/a"
-}
-
-// `slip_in` writes straight to the store, as another program might.
-type Act = write(Spot) | make_folder(Spot) | remove(Spot) | rename(Spot, Spot) | slip_in(Spot)
-
-fn Act.enact(self, computer: Computer, text: Str) {
-  match self {
-    :write(spot) | :make_folder(spot) | :remove(spot) => by_hand(machine => {
-      path = "{computer.name}/{spot.path}"
-      if not can_make(machine, path) { return }
-      machine.remove_tree(path)
-      if self is :make_folder(_) { machine.make_folders(path) }
-      if self is :write(_) {
-        machine.make_folders(tree.parent(path))
-        machine.save(path, text)
-      }
-    })
-    :rename(source, target) => rename_if_possible(computer, source, target)
-    :slip_in(spot) => if not Peers.files.has(tree.parent(spot.path)) {
-      Peers.remove(spot.path)
-      Peers.put(spot.path, text)
-    }
-  }
-}
-
-fn can_make(machine: io.Folder, path: Str) -> Bool {
-  machine.stat(tree.parent(path))?.kind != some(:file)
-}
-
-fn rename_if_possible(computer: Computer, source: Spot, target: Spot) {
-  by_hand(machine => {
-    (from, to) = ("{computer.name}/{source.path}", "{computer.name}/{target.path}")
-    is_possible = machine.exists(from) and not machine.exists(to) and can_make(machine, to)
-    if is_possible and not to.starts_with("{from}/") {
-      machine.make_folders(tree.parent(to))
-      machine.rename(from, to)
-    }
-  })
-}
-
 type Run = finished | killed
 
 // Someone may act on a computer, and may then sync it.
@@ -2501,14 +2278,6 @@ fn Edit.enact(self, folder: Str) {
   }
 }
 
-fn files_of(entries: Entries) -> Files {
-  Map.of_pairs(entries.filter_map((path, file) => file.map(text => (copy path, copy text))))
-}
-
-fn files_in(folder: Str) -> Files { files_of(entries_in(folder)) }
-
-fn stored_files() -> Files { files_of(stored_entries()) }
-
 // Whether the bytes of a missing file are shared by several that are new or missing.
 fn has_doubtful_rename(base: Files, side: Files) -> Bool {
   missing = base.filter((path, _) => not side.has(path)).values()
@@ -2565,10 +2334,6 @@ test "whatever bytes two people write, each sync ends as a plain one would" (
 }
 
 // ## Lists that can't be used
-
-const list = ".foldersyncignore"
-
-const copy_of_list = ".foldersyncignore (conflict 2027-03-01)"
 
 // Expects a run of "one" that has work to do to change nothing, and to name a list and its flaw.
 fn expect_list_refused(exit_code: u8, path: Str, flaw: Str) -> ignorable CommandResult {
@@ -2709,21 +2474,6 @@ test "a list whose ETag is known gets one line, if it's downloaded to obey and t
 }
 
 // ## Ignoring
-
-// Writes files, given as in "a=text d/b=text".
-fn write_files(folder: Str, files: Str) {
-  for file in files.words() {
-    (path, text) = file.cut('=')
-    write_file("{folder}/{path}", text else "")
-  }
-}
-
-// The lines of a run that has to succeed, apart from those that tell of no change.
-fn changes_by(folder: Str, options: Str = "") -> List<Text> {
-  synced(folder, options).filter(line => {
-    not line.starts_with("ignored") and not line.ends_with("(only to compare)")
-  })
-}
 
 fn is_asked_about(top: Str) -> Bool { Peers.requests.any(request => request.contains(" {top}")) }
 
@@ -3342,8 +3092,6 @@ test "whatever two people do and ignore, that's left alone, and no change of pat
 }
 
 // ## The computer's name
-
-fn as_computer(name: Str) -> Text { shlex.join(["--computer", name]) }
 
 test "a computer's name is 1 to 40 bytes, with no slash, backslash or control character" {
   with_synced("", () => {
