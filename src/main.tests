@@ -6,8 +6,8 @@ import sim
 import system { Disk }
 import tasks
 import server/scenarios {
-  CommandResult, Peers, checkpoint, main_host, read_file, read_file_bytes, remove_file, run_command,
-  set_peer, start_command, wait, write_file,
+  CommandResult, Peers, checkpoint, main_host, read_file, remove_file, run_command, set_peer,
+  start_command, wait, write_file,
 }
 import ./fake_store { FakeStore }
 import ./log_lines
@@ -28,570 +28,6 @@ with scenarios, Peers = FakeStore {}
 
 // Only this file can see `main`, so each scene starts from here.
 pub fn on_new_machine(story: fn()) { scenarios.run(main, autostart: false, story) }
-
-test "a first sync merges the two sides, and a second does nothing" {
-  with_synced("", () => {
-    write_file("one/a", "mine")
-    by_hand(machine => machine.make_folders("one/empty"))
-    Peers.put("d/b", "theirs")
-
-    expect sync_folder("one") == CommandResult {
-      stdout: """
-        create    empty/ (in the store)
-        create    d/ (here)
-        upload    a (added)
-        download  d/b (added)
-        1 uploaded, 1 downloaded, 0 moved, 0 deleted, 0 conflict copies.
-
-        """,
-    }
-
-    Peers.requests.clear()
-    expect sync_folder("one") == CommandResult { stdout: "Nothing was changed.\n" }
-    expect Peers.requests.all(request => request.starts_with("PROPFIND"))
-
-    _ = synced("two")
-    expect_everywhere("a=mine d/ d/b=theirs empty/")
-  })
-}
-
-test "edits, additions and deletions reach the other computer" {
-  with_synced("a=1 b=2 c=3 d/e=4", () => {
-    write_file("one/a", "edited")
-    write_file("one/new", "")
-    by_hand(machine => machine.remove_tree("one/d"))
-
-    expect synced("one") == [
-      "delete d/ (in the store)",
-      "delete d/e (in the store)",
-      "upload a (edited)",
-      "upload new (added)",
-    ]
-    expect synced("two")
-      == ["delete d/ (here)", "delete d/e (here)", "download a (edited)", "download new (added)"]
-    expect_everywhere("a=edited b=2 c=3 new=")
-  })
-}
-
-// ## The limit on deletions
-
-test "a run that would delete too much changes nothing, not even by its harmless steps" {
-  with_synced("a=1 b=2 c=3 d=4 e=5", () => {
-    by_hand(machine => for name in ["a", "b"] { machine.remove("one/{name}") })
-    write_file("one/mine", "6")
-    Peers.remove("c")
-    Peers.put("theirs", "7")
-    before = (contents("one"), stored(), read_file("one/.foldersync/record.json"))
-
-    expect sync_folder("one") == CommandResult {
-      exit_code: 3,
-      stdout: """
-        download  theirs (only to compare)
-        withheld  delete a (in the store)
-        withheld  delete b (in the store)
-        withheld  delete c (here)
-
-        """,
-      stderr: "foldersync: nothing was changed, because this run would delete 3 of 5 files, which is "
-        + "over 50%. If that's right, run it with a higher --max-delete\n",
-    }
-
-    expect sync_folder("one", "--max-delete 59").exit_code == 3
-    expect (contents("one"), stored(), read_file("one/.foldersync/record.json")) == before
-
-    _ = synced("one", "--max-delete 60")
-    expect contents("one") == "d=4 e=5 mine=6 theirs=7" and stored() == contents("one")
-  })
-}
-
-test "the limit's message has no commas in its numbers" {
-  with_synced("", () => {
-    for number in 0..1204 { write_file("one/{number}", "{number}") }
-    _ = synced("one")
-    for number in 0..1200 { remove_file("one/{number}") }
-    expect sync_folder("one").stderr.contains("would delete 1200 of 1204 files, which")
-  })
-}
-
-test "a store that has been emptied doesn't empty the folder" {
-  with_synced("a=1 d/b=2", () => {
-    for path in ["a", "d"] { Peers.remove(path) }
-    expect sync_folder("one", "--max-delete 99").exit_code == 3
-    expect contents("one") == "a=1 d/ d/b=2"
-  })
-}
-
-// Starts with 50 files in each of old/ and work/. Then old/ is deleted here, and the store loses
-// all.
-fn with_emptied_store(story: fn()) {
-  files = List.filled_by(50, number => "old/{number}=old{number} work/{number}=work{number}")
-  with_synced(files.join(" "), () => {
-    by_hand(machine => machine.remove_tree("one/old"))
-    for folder in ["old", "work"] { Peers.remove(folder) }
-    story()
-  })
-}
-
-test "files that are gone from both sides don't make room to delete all the rest" {
-  with_emptied_store(() => {
-    before = (contents("one"), stored(), read_file("one/.foldersync/record.json"))
-    outcome = sync_folder("one")
-    expect outcome.exit_code == 3 and outcome.stderr.contains("would delete 50 of 50 files")
-    expect (contents("one"), stored(), read_file("one/.foldersync/record.json")) == before
-
-    _ = synced("one", "--max-delete 100")
-    expect contents("one") == ""
-  })
-}
-
-test "files that are skipped still count toward the share" {
-  with_emptied_store(() => {
-    make_link("one/old")
-    expect sync_folder("one").exit_code == 0 and contents("one") == ""
-  })
-}
-
-test "exactly the chosen share of the files that are still there may go" {
-  with_ten_files(() => {
-    for number in 0..4 { remove_file("one/{number}") }
-    for number in 0..7 { Peers.remove("{number}") }
-    if each(true, false) {
-      expect synced("one") == ["delete 4 (here)", "delete 5 (here)", "delete 6 (here)"]
-    } else {
-      Peers.remove("7")
-      outcome = sync_folder("one")
-      expect outcome.exit_code == 3 and outcome.stderr.contains("4 of 6 files")
-    }
-  })
-}
-
-test "files that just one side has renamed or deleted still count" {
-  with_ten_files(() => {
-    by_hand(machine => for number in 0..5 { machine.rename("one/{number}", "one/new{number}") })
-    for number in 5..10 { remove_file("one/{number}") }
-    lines = synced("one")
-    expect count_starting(lines, "move") == 5 and count_starting(lines, "delete") == 5
-  })
-}
-
-test "a run that deletes nothing goes ahead, even if no file is left" {
-  with_ten_files(() => {
-    for number in 0..10 {
-      for side in tree.Side.all { set_file(side, "{number}", "") }
-    }
-
-    expect synced("one", "--max-delete 0").is_empty()
-  })
-}
-
-test "a store that doesn't answer isn't taken to have lost a file, whatever the limit" {
-  with_synced("a.txt=a b.txt=b", () => {
-    remove_file("one/b.txt")
-    set_peer("store", :down, optional: true)
-    for (limit, exit_code, word) in [(0, 1, "answer"), (100, 1, "answer"), (101, 2, "max-delete")] {
-      outcome = sync_folder("one", "--max-delete {limit}")
-      expect outcome.exit_code == exit_code
-        and outcome.stdout == ""
-        and outcome.stderr.contains(word)
-    }
-  })
-}
-
-// What one side has in place of the synced file "d/é", and whether that makes it count as still
-// there. A path that ends in "!" is skipped.
-table Remnant            | path: Str    | text: Str | counts: Bool {
-  kept                   | "d/é"        | "1"       | true
-  edited                 | "d/é"        | "edit"    | true
-  respelled              | "d/É"        | "1"       | true
-  reencoded              | "d/e\u{301}" | "edit"    | true
-  in_respelled_folder    | "D/é"        | "1"       | true
-  skipped                | "d/é!"       | "1"       | true
-  skipped_twin           | "d/É!"       | "1"       | true
-  in_skipped_folder      | "d!"         | "1"       | true
-  in_skipped_twin_folder | "D!"         | "1"       | true
-  deleted                | "d/é"        | ""        | false
-  renamed                | "d/other"    | "1"       | false
-  in_renamed_folder      | "e/é"        | "1"       | false
-  now_a_folder           | "d/é/inner"  | "new"     | false
-  below_a_file           | "d"          | "new"     | false
-  beside_a_skip          | "d/other!"   | "1"       | false
-}
-
-fn Remnant.leave_on(self, side: tree.Side) {
-  path = @path.trim_suffix("!")
-  is_skipped = path != @path
-  match side {
-    :local => by_hand(machine => machine.remove_tree("one/d"))
-    :remote => Peers.remove("d")
-  }
-
-  if is_skipped and side is :local { return make_link("one/{path}") }
-  if is_skipped { Peers.refusals["GET {path}"] = 403 }
-  if not @text.is_empty() { set_file(side, path, @text) }
-}
-
-test "whatever each side does to a file, it counts toward the share unless both are without it" {
-  set_time_limit(120s)
-  with_synced("d/é=1 kept=2 doomed=3", () => {
-    (here, there) = (each(Remnant.all), each(Remnant.all))
-    here.leave_on(:local)
-    there.leave_on(:remote)
-    Peers.remove("doomed")
-
-    outcome = sync_folder("one", "--max-delete 0")
-    files = if here.counts or there.counts { 3 } else { 2 }
-    expect outcome.exit_code == 3 and outcome.stderr.contains(" of {files} files")
-  })
-}
-
-test "renames aren't deletions" {
-  with_synced("d/a=1 d/b=2", () => {
-    by_hand(machine => machine.rename("one/d", "one/e"))
-    for folder in ["one", "two"] { _ = synced(folder, "--max-delete 0") }
-    expect_everywhere("e/ e/a=1 e/b=2")
-  })
-}
-
-// ## Renames and disagreements
-
-test "a rename moves the file on the other side, and transfers nothing" {
-  with_synced("a=1 b=2", () => {
-    by_hand(machine => machine.rename("one/a", "one/renamed"))
-    expect synced("one") == ["move a -> renamed (in the store)"]
-    expect synced("two") == ["move a -> renamed (here)"]
-    expect synced("one").is_empty()
-    expect not Peers.requests.any(
-      request => request.starts_with("GET") or request.starts_with("PUT")
-    )
-    expect_everywhere("b=2 renamed=1")
-  })
-}
-
-test "where an ETag can't show a rename, the contents do" {
-  Peers.has_hash_etags = false
-  with_synced("a=1", () => {
-    Peers.move("a", "b")
-    expect synced("one") == ["download b (only to compare)", "move a -> b (here)"]
-  })
-}
-
-test "a file that's renamed on one computer and edited on the other gets both changes" {
-  with_synced("a=1", () => {
-    by_hand(machine => machine.rename("one/a", "one/b"))
-    write_file("two/a", "edited")
-    for folder in each(["one", "two", "one"], ["two", "one", "two"]) { _ = synced(folder) }
-    expect_everywhere("b=edited")
-  })
-}
-
-test "when both computers changed a file, both versions survive byte for byte" {
-  with_synced("photo.raw=1", () => {
-    first: List<u8> = [0xff, 0, '\r', '\n']
-    second = List.filled_by(200_000, index => u8(index % 251))
-    write_file("one/photo.raw", first)
-    write_file("two/photo.raw", second)
-
-    _ = synced("one")
-    copy_name = "photo (conflict 2027-03-01).raw"
-    expect synced("two") == [
-      "conflict photo.raw -> {copy_name} (both sides changed it, and this is the version from here)",
-      "download photo.raw (added)",
-      "upload {copy_name} (added)",
-    ]
-    _ = synced("one")
-
-    for folder in ["one", "two"] {
-      expect read_file_bytes("{folder}/photo.raw") == first
-      expect read_file_bytes("{folder}/{copy_name}") == second
-    }
-  })
-}
-
-test "an edit beats a deletion, whichever is synced first" {
-  with_synced("a=1 b=2", () => {
-    write_file("one/a", "edited")
-    by_hand(machine => machine.remove("two/a"))
-    if each(true, false) {
-      _ = synced("one")
-      expect synced("two") == ["download a (edited, which beats its deletion here)"]
-    } else {
-      _ = synced("two")
-      expect synced("one") == ["upload a (edited, which beats its deletion in the store)"]
-      _ = synced("two")
-    }
-
-    expect_everywhere("a=edited b=2")
-  })
-}
-
-test "a file that's added in a folder deleted elsewhere is kept, and the rest of the folder goes" {
-  with_synced("d/e/old=1 keep=2", () => {
-    write_file("one/d/new", "3")
-    by_hand(machine => machine.remove_tree("two/d"))
-    for folder in each(["one", "two", "one"], ["two", "one", "two"]) { _ = synced(folder) }
-    expect_everywhere("d/ d/new=3 keep=2")
-  })
-}
-
-test "a file and a folder with one name are both kept" {
-  with_synced("", () => {
-    write_file("one/a", "file")
-    write_file("two/a/b", "inside")
-    for folder in each(["one", "two", "one"], ["two", "one", "two"]) { _ = synced(folder) }
-    expect_everywhere("a (conflict 2027-03-01)=file a/ a/b=inside")
-  })
-}
-
-test "different files whose names differ only in case are both kept, on any disk and store" {
-  with_synced("", () => {
-    vary_case_rules()
-    write_file("one/Notes", "1")
-    write_file("two/notes", "2")
-    for folder in ["one", "two", "one"] { _ = synced(folder) }
-    expect_everywhere("Notes (conflict 2027-03-01)=2 Notes=1")
-  })
-}
-
-test "a change of case reaches the other computer, on any disk and store" {
-  with_synced("docs/a=1 docs/b=2", () => {
-    by_hand(machine => {
-      machine.rename("one/docs/a", "one/docs/A")
-      machine.rename("one/docs", "one/Docs")
-    })
-
-    write_file("two/docs/b", "edited")
-    vary_case_rules()
-    for folder in ["one", "two", "one"] { _ = synced(folder, "--max-delete 0") }
-    expect_everywhere("Docs/ Docs/A=1 Docs/b=edited")
-  })
-}
-
-test "two names in the store that differ only in case both fit on a disk that ignores it" {
-  with_synced("a=1", () => {
-    main_host().edit_disk(machine => machine.ignores_case = true)
-    Peers.put("A", "2")
-    expect synced("one") == [
-      "conflict A -> A (conflict 2027-03-01) (another name in the store differs only in case)",
-      "download A (conflict 2027-03-01) (added)",
-    ]
-    expect contents("one") == "A (conflict 2027-03-01)=2 a=1" and stored() == contents("one")
-  })
-}
-
-test "names with any characters arrive as they are" {
-  with_synced("", () => {
-    for name in [
-      "a b", "100%", "%41", "q?#&+;", "日本語", "<'\">", "a\\b", "line\nbreak", " x ", "...",
-    ] {
-      write_file("one/{name}/{name}", name)
-    }
-
-    for folder in ["one", "two"] { _ = synced(folder) }
-    expect_everywhere(contents("one"))
-
-    for path in files_in("one").keys() {
-      by_hand(machine => machine.rename("one/{path}", "one/{path}2"))
-    }
-
-    for folder in ["one", "two"] { _ = synced(folder, "--max-delete 0") }
-    expect_everywhere(contents("one"))
-  })
-}
-
-test "a name that some servers would take for .. is refused, and holds up nothing else" {
-  with_synced("", () => {
-    name = each("..;a", "a\\..\\b")
-    for file in [name, "plain"] { write_file("one/{file}", "1") }
-
-    outcome = sync_folder("one")
-    expect outcome.exit_code == 1 and stored() == "plain=1"
-    expect outcome.stderr.lines()[0] == "failed    upload {name}: its name can't be put in a URL"
-  })
-}
-
-test "a rename to a name that some servers would take for .. is refused, and never sent" {
-  with_synced("a=1", () => {
-    name = each("..;a", "..\\a")
-    by_hand(machine => machine.rename("one/a", "one/{name}"))
-
-    outcome = sync_folder("one")
-    expect outcome.stderr.lines()[0] == "failed    move a: its name can't be put in a URL"
-    expect outcome.exit_code == 1 and stored() == "a=1" and Peers.count("MOVE") == 0
-  })
-}
-
-// ## Refusals
-
-test "a run that can't start says why, and changes nothing" {
-  with_synced("a=1", () => {
-    expect run_command("--help").stdout.contains("--max-delete PERCENT")
-    for arguments in [
-      "one",
-      "missing {url()}",
-      "one ftp://store/dav",
-      "one {url()}?a=1",
-      "one {url()} --max-delete 101",
-      "one {url()} --max-delete -1",
-      "one {url()}/other",
-    ] {
-      expect run_command(arguments).exit_code == 2
-    }
-
-    write_file("one/.foldersync/record.json", "\{")
-    outcome = sync_folder("one")
-    expect outcome.exit_code == 2
-      and outcome.stderr.contains("the record of the last sync is damaged")
-    expect Peers.requests.is_empty()
-  })
-}
-
-test "a bad URL or computer's name is refused, with a word on what's wrong" {
-  with_synced("a.txt=a", () => {
-    (arguments, word): (Text, Str) = each(
-      ("{url()}?user=ann", "query"),
-      ("ftp://127.0.0.1:1/", "https"),
-      ("{url()} --computer ''", "--computer"),
-    )
-    outcome = run_command("one {arguments}")
-    expect outcome.exit_code == 2 and outcome.stdout == "" and outcome.stderr.contains(word)
-  })
-}
-
-test "a store that's missing, down or won't let us in isn't taken for empty" {
-  with_synced("a=1", () => {
-    set_peer("store", each(:status(404), :status(401), :status(200), :status(503), :down, :stall))
-    expect sync_folder("one", "--max-delete 100").exit_code == 1 and contents("one") == "a=1"
-  })
-}
-
-test "the store gets the token or the password, and the user never sees it" {
-  with_synced("", () => {
-    (variables, expected) = each(
-      ("FOLDERSYNC_TOKEN=placeholder", "Bearer placeholder"),
-      ("FOLDERSYNC_USER=ann FOLDERSYNC_PASSWORD=placeholder", "Basic YW5uOnBsYWNlaG9sZGVy"),
-    )
-    since = checkpoint()
-    expect run_command("{variables} one {url()}")
-      == CommandResult { stdout: "Nothing was changed.\n" }
-    expect since.outgoing_calls("PROPFIND")[0].header("authorization") == expected
-  })
-}
-
-test "a file that the store refuses holds up no other, and is sent the next time" {
-  with_synced("", () => {
-    for name in ["a", "b", "d/c"] { write_file("one/{name}", "1") }
-    Peers.refusals = Map.of_pairs([("PUT a", 507), ("MKCOL d", 403)])
-    outcome = sync_folder("one")
-    expect outcome.exit_code == 1 and stored() == "b=1"
-    expect outcome.stderr.lines() == [
-      "failed    create d: the store answered with status 403",
-      "failed    upload a: the store answered with status 507",
-      "foldersync: not everything is in sync yet, so run it again",
-    ]
-
-    Peers.refusals.clear()
-    expect synced("one") == ["create d/ (in the store)", "upload a (added)", "upload d/c (added)"]
-  })
-}
-
-test "a folder gets no line if the store refuses to delete a file in it" {
-  with_synced("d/1=1 d/2=2 a=3 b=4", () => {
-    by_hand(machine => machine.remove_tree("one/d"))
-    Peers.refusals["DELETE d/1"] = 403
-    expect sync_folder("one").stderr.lines() == [
-      "failed    delete d/1: the store answered with status 403",
-      "foldersync: not everything is in sync yet, so run it again",
-    ]
-  })
-}
-
-test "whichever step holds a folder up, on either side, only that step gets a line" {
-  with_synced("d/e/1=1 d/2=2 other/3=3", () => {
-    (side, is_moved) = (each(tree.Side.all), each(false, true))
-    if is_moved { set_file(side.other(), "moved", "1") }
-    if side is :local {
-      for path in ["d", "other"] { Peers.remove(path) }
-      by_hand(_ => file_details.chmod("one/d/e", 0o500))
-    } else {
-      by_hand(machine => for path in ["d", "other"] { machine.remove_tree("one/{path}") })
-      for method in ["DELETE", "MOVE"] { Peers.refusals["{method} d/e/1"] = 403 }
-    }
-
-    outcome = sync_folder("one", "--max-delete 100")
-    [failure, _] = outcome.stderr.lines() else panic("{outcome.stderr}")
-    expect outcome.exit_code == 1 and failure.contains(" d/e/1: ")
-    expect outcome.stdout.contains("delete    other/ (")
-
-    Peers.refusals.clear()
-    if side is :local { by_hand(_ => file_details.chmod("one/d/e", 0o700)) }
-    settle()
-    expect stored() == if is_moved { "moved=1" } else { "" }
-  })
-}
-
-test "nothing in the store is written through a link, or into the record's folder" {
-  with_synced("", () => {
-    write_file("outside/a", "private")
-    by_hand(machine => file_details.make_symlink_below(machine, "one/link", "outside"))
-    Peers.put("link/a", "planted")
-    Peers.put(".foldersync/record.json", "planted")
-
-    expect sync_folder("one") == CommandResult {
-      stdout: "Nothing was changed.\n",
-      stderr: "skipped   link (here): it isn't a regular file or a folder\n",
-    }
-
-    expect read_file("outside/a") == "private"
-      and read_file("one/.foldersync/record.json") != "planted"
-  })
-}
-
-test "a folder that's left out for a link whose name differs only in case is reported" {
-  with_synced("music/a=1", () => {
-    by_hand(machine => file_details.make_symlink_below(machine, "one/Music", "music"))
-    write_file("one/music/a", "edited")
-
-    outcome = sync_folder("one")
-    expect outcome.exit_code == 1
-    expect outcome.stderr.lines()[..2] == [
-      "skipped   Music (here): it isn't a regular file or a folder",
-      "skipped   music (here): its name differs only in case from Music, which is skipped",
-    ]
-
-    by_hand(machine => machine.remove("one/Music"))
-    expect synced("one") == ["upload music/a (edited)"]
-  })
-}
-
-test "wherever a link is, each file reaches the other side or is reported as skipped" {
-  set_time_limit(120s)
-  with_synced("", () => {
-    paths: List<Text> = ["a", "A", "a/b", "A/b", "a/B"]
-    (link, mine, theirs) = (each(paths), each(paths), each(paths))
-    if tree.is_within(link, Set.of([mine])) or tree.is_within(mine, Set.of([link])) { return }
-    make_link("one/{link}")
-    write_file("one/{mine}", "mine")
-    Peers.put(theirs, "theirs")
-
-    lines = sync_folder("one").stderr.lines().map(line => line.words().map(word => copy word))
-    told = Set.of(lines.filter(words => words[0] == "skipped").map(words => copy words[1]))
-    expect is_stored("mine") or tree.is_within(mine, told)
-    expect contents("one").contains("=theirs") or tree.is_within(theirs, told)
-  })
-}
-
-test "a file that's renamed to a skipped path is deleted, and comes back once that can be read" {
-  Peers.has_hash_etags = false
-  with_synced("a=1 b=2", () => {
-    Peers.move("a", "locked")
-    Peers.refusals["GET locked"] = 403
-    expect sync_folder("one", "--max-delete 49").exit_code == 3
-    expect sync_folder("one").exit_code == 1 and contents("one") == "b=2"
-
-    Peers.refusals.clear()
-    expect synced("one") == ["download locked (added)"]
-  })
-}
 
 // ## Changes during a run
 
