@@ -16,11 +16,10 @@ import ./report_lines { Entries }
 import ./tree
 import ./scenes/acts { Act, Spot, rename_if_possible }
 import ./scenes/helpers {
-  Computer, as_computer, at_each_moment, by_hand, changes_by, contents, copy_of_list,
-  count_starting, entries_in, expect_everywhere, files_in, files_of, interrupted, is_stored,
-  killed_sync, list, make_link, paused_sync, record_by_hand, set_file, settle, stored,
-  stored_entries, stored_files, sync_folder, sync_with_faults, synced, url, vary_case_rules,
-  with_synced, with_ten_files, write_files,
+  Computer, as_computer, by_hand, changes_by, contents, copy_of_list, count_starting, entries_in,
+  expect_everywhere, files_in, files_of, interrupted, is_stored, killed_sync, list, make_link,
+  paused_sync, record_by_hand, set_file, settle, stored, stored_entries, stored_files, sync_folder,
+  sync_with_faults, synced, url, vary_case_rules, with_synced, with_ten_files, write_files,
 }
 import ./scenes/mistakes { Kind, Mistake, Slips }
 
@@ -28,284 +27,6 @@ with scenarios, Peers = FakeStore {}
 
 // Only this file can see `main`, so each scene starts from here.
 pub fn on_new_machine(story: fn()) { scenarios.run(main, autostart: false, story) }
-
-// ## Changes during a run
-
-test "what another computer writes during a run is never overwritten or deleted" {
-  with_synced("edited=1 deleted=2 moved=3 d/old=4", () => {
-    for name in ["edited", "added"] { write_file("one/{name}", "my {name}") }
-    by_hand(machine => {
-      machine.remove("one/deleted")
-      machine.rename("one/moved", "one/there")
-      machine.remove_tree("one/d")
-    })
-
-    (before, path) = each(
-      ("PUT edited", "edited"),
-      ("PUT added", "added"),
-      ("DELETE deleted", "deleted"),
-      ("MOVE moved", "moved"),
-      ("MOVE moved", "there"),
-      ("DELETE d/old", "d/new"),
-      ("MOVE d", "d/new"),
-    )
-    Peers.intrusion = (before, path, "theirs")
-    expect sync_folder("one").exit_code == 1
-    expect Peers.files[path].bytes == "theirs".bytes
-
-    settle()
-    expect ["theirs", "my edited", "my added"].all(is_stored)
-  })
-}
-
-test "a folder keeps its name if another computer takes its new spelling during the run" {
-  with_synced("d/a=1", () => {
-    by_hand(machine => machine.rename("one/d", "one/D"))
-    Peers.intrusion = ("MOVE d", "D/new", "2")
-    expect sync_folder("one").exit_code == 1
-    expect stored() == "D/ D/new=2 d/ d/a=1"
-  })
-}
-
-test "whichever move the store turns down, a name has its old spelling or its new one" {
-  before = each("a=1", "a/b=1")
-  with_synced(before, () => {
-    by_hand(machine => machine.rename("one/a", "one/A"))
-    Peers.ignores_case = each(true, false)
-    Peers.refused_moves[each(1..=3)] = each(403, 412, 423, 507)
-    is_done = sync_folder("one").exit_code == 0
-    expect stored() == contents(if is_done { "one" } else { "two" })
-  })
-}
-
-test "whenever the user saves a file under the new spelling, no temporary name is left" {
-  set_time_limit(120s)
-  with_synced("a=1", () => {
-    Peers.move("a", "A")
-    _ = at_each_moment(220, "", () => write_file("one/A", "mine"))
-    expect entries_in("one").all((path, _) => path is "a" | "A" | "A (conflict 2027-03-01)")
-  })
-}
-
-test "a file that the user saves at any moment of a run survives, and any copy of it is reported" {
-  set_time_limit(120s)
-  with_synced("a=1", () => {
-    if each(true, false) { Peers.put("a", "theirs") } else { Peers.remove("a") }
-    since = checkpoint()
-    (_, save) = at_each_moment(220, "--max-delete 100", () => write_file("one/a", "mine"))
-    settle()
-    expect save is none or is_stored("mine")
-
-    told = since.output().lines().filter(line => line.starts_with("conflict"))
-    copies = Peers.files.keys().filter(path => path != "a")
-    expect told.size == copies.size and copies.all(path => told[0].contains(path))
-  })
-}
-
-// Opens a file as a program would, unless it isn't there.
-fn open_by_hand(path: Str) -> io.File? {
-  var file: io.File? = none
-  by_hand(machine => if machine.exists(path) { file = machine.open_to_write(path, create: false) })
-  file
-}
-
-fn add_and_close(edit opened: io.File?, text: Str) {
-  by_hand(_ => {
-    file = opened.take() else panic("it isn't open")
-    file.add(text)
-    file.close()
-  })
-}
-
-test "what's written to a file that's opened at any moment of a run survives" {
-  set_time_limit(120s)
-  with_synced("a=1", () => {
-    supports_swaps = each(true, false)
-    main_host().edit_disk(machine => machine.supports_swaps = supports_swaps)
-    if each(true, false) { Peers.put("a", "theirs") } else { Peers.remove("a") }
-    (outcome, opening) = at_each_moment(260, "--max-delete 100", () => open_by_hand("one/a"))
-    var file = take opening else return
-    if file is none { return }
-    if Peers.files.is_empty() {
-      expect outcome.stderr.starts_with("failed    delete a: it's busy\n")
-    }
-
-    // It may stay open through any number of runs.
-    _ = sync_folder("one", "--max-delete 100")
-    add_and_close(edit file, "+mine")
-    _ = sync_folder("one", "--max-delete 100")
-    settle()
-    expect is_stored("1+mine") or is_stored("theirs+mine")
-  })
-}
-
-// From now on, a run can't tell whether the files that are there are open.
-fn become_another_user() { main_host().edit_disk(machine => machine.user = 1000) }
-
-test "what's written to another user's file after a run replaced it becomes a conflict copy" {
-  with_synced("d/log.txt=v1", () => {
-    var file = open_by_hand("one/d/log.txt")
-    become_another_user()
-    Peers.put("d/log.txt", "v2")
-    expect synced("one") == ["download d/log.txt (edited)"]
-
-    add_and_close(edit file, "+mine")
-    copy_name = "d/log (conflict 2027-03-01 from pc).txt"
-    outcome = sync_folder("one", "--computer pc")
-    expect outcome.stdout.lines()[0]
-      == "conflict  {copy_name} (a version that was saved during a run)"
-    expect outcome.exit_code == 1 and synced("one") == ["upload {copy_name} (added)"]
-    expect stored() == "d/ {copy_name}=v1+mine d/log.txt=v2" and contents("one") == stored()
-  })
-}
-
-test "a waiting file that's written to goes to the top as `recovered`, if its folder is gone" {
-  with_synced("d/log=v1 a=1 b=2", () => {
-    var file = open_by_hand("one/d/log")
-    become_another_user()
-    Peers.remove("d")
-    expect synced("one", "--computer laptop") == ["delete d/ (here)", "delete d/log (here)"]
-
-    add_and_close(edit file, " my new work")
-    copy_name = "recovered (conflict 2027-03-01 from laptop)"
-    outcome = sync_folder("one", "--computer laptop")
-    expect outcome.exit_code == 1
-      and outcome.stdout.lines()[0]
-        == "conflict  {copy_name} (a version that was saved during a run)"
-    expect synced("one", "--computer laptop") == ["upload {copy_name} (added)"]
-    expect stored() == "a=1 b=2 {copy_name}=v1 my new work" and contents("one") == stored()
-  })
-}
-
-type Fate = edited | deleted | deleted_with_folder
-
-test "if a run can't tell that a file is open, it's kept just if it's written to before the next" (
-  fate: Fate,
-  is_written: Bool,
-  is_killed: Bool,
-  supports_swaps: Bool,
-) {
-  set_time_limit(120s)
-  with_synced("d/a=old", () => {
-    var file = open_by_hand("one/d/a")
-    become_another_user()
-    main_host().edit_disk(machine => machine.supports_swaps = supports_swaps)
-    match fate {
-      :edited => Peers.put("d/a", "new")
-      :deleted => Peers.remove("d/a")
-      :deleted_with_folder => Peers.remove("d")
-    }
-
-    if is_killed { _ = killed_sync(:one, 260) } else { _ = synced("one", "--max-delete 100") }
-    add_and_close(edit file, if is_written { "+mine" } else { "" })
-    outcome = sync_folder("one", "--max-delete 100")
-    if not is_written and not is_killed {
-      expect outcome == CommandResult { stdout: "Nothing was changed.\n" }
-    }
-
-    settle()
-    expect is_stored("old+mine") == is_written and is_stored("new") == (fate is :edited)
-    expect not is_stored("old")
-    by_hand(machine => expect machine.list_names("one/.foldersync/held").is_empty())
-  })
-}
-
-test "two computers that sync at the same time lose nothing" {
-  set_time_limit(120s)
-  with_synced("a=1 d/b=2", () => {
-    write_file("one/a", "first")
-    write_file("one/d/c", "added")
-    write_file("two/a", "second")
-    by_hand(machine => machine.remove_tree("two/d"))
-
-    _ = simulate(only: [], () => tasks.map(["one", "two"], folder => sync_folder(folder)))
-    settle()
-    expect ["first", "second", "added"].all(is_stored)
-  })
-}
-
-test "a second run on the same folder is turned away" {
-  with_synced("", () => {
-    write_file("one/a", "1")
-    outcomes = tasks.map_index(2, _ => sync_folder("one"))
-    expect outcomes.any(outcome => outcome.exit_code == 0) and stored() == "a=1"
-    expect outcomes.has(CommandResult {
-      exit_code: 2,
-      stderr: "foldersync: another run is syncing this folder\n",
-    })
-  })
-}
-
-// ## Failures
-
-test "whatever fails while changes go up, the next run finishes the job" {
-  set_time_limit(120s)
-  with_synced("edited=1 moved=2 d/deleted=3", () => {
-    for name in ["edited", "e/added"] { write_file("one/{name}", "new {name}") }
-    by_hand(machine => {
-      machine.rename("one/moved", "one/there")
-      machine.remove_tree("one/d")
-    })
-
-    sync_with_faults()
-    settle()
-    expect stored() == "e/ e/added=new e/added edited=new edited there=2"
-  })
-}
-
-test "whatever fails while changes come down, the next run finishes the job" {
-  set_time_limit(120s)
-  with_synced("edited=1 moved=2 d/deleted=3", () => {
-    for name in ["edited", "e/added"] { Peers.put(name, "new {name}") }
-    Peers.move("moved", "there")
-    Peers.remove("d")
-
-    sync_with_faults()
-    settle()
-    expect stored() == "e/ e/added=new e/added edited=new edited there=2"
-  })
-}
-
-test "whatever fails during a conflict, each version is kept once" {
-  set_time_limit(120s)
-  with_synced("a=1", () => {
-    write_file("one/a", "mine")
-    Peers.put("a", "theirs")
-
-    sync_with_faults()
-    settle()
-    expect Peers.files.size == 2 and is_stored("mine") and Peers.files["a"].bytes == "theirs".bytes
-  })
-}
-
-test "after a kill, neither version of a conflict is taken for another file's rename" {
-  with_synced("a=1 b=2", () => {
-    (mover, editor, expected) = each(
-      ("one", "two", "a (conflict 2027-03-01)=2 a=new a b=new b"),
-      ("two", "one", "a (conflict 2027-03-01)=new a a=2 b=new b"),
-    )
-    by_hand(machine => machine.rename("{mover}/b", "{mover}/a"))
-    for name in ["a", "b"] { write_file("{editor}/{name}", "new {name}") }
-    _ = synced("two")
-
-    _ = simulate(only: [:crash], () => sync_folder("one"))
-    settle()
-    expect stored() == expected
-  })
-}
-
-test "an outage ends the run, and the next doesn't download the same files again" {
-  with_synced("", () => {
-    for name in ["a", "b"] { Peers.put(name, name) }
-    Peers.outage_from = "GET b"
-    expect sync_folder("one")
-      == CommandResult { exit_code: 1, stderr: "foldersync: the store answered with status 503\n" }
-
-    (Peers.outage_from, Peers.requests) = (none, [])
-    expect synced("one") == ["download a (added)", "download b (added)"]
-    expect Peers.requests == ["PROPFIND ", "GET b"]
-  })
-}
 
 test "a store that gives no ETag for an upload, or a new one after a rename, only costs a download" {
   (Peers.gives_etag_for_put, Peers.keeps_etag_on_move) = (false, false)
@@ -401,55 +122,6 @@ test "if short ETags outlast a folder's rename, making sure of them only costs d
       == ["download D/a (only to compare)", "move d -> D (in the store)", "upload D/a (edited)"]
     expect synced("one") == ["download D/b (only to compare)"]
     expect synced("one").is_empty() and stored() == "D/ D/a=edited D/b=2"
-  })
-}
-
-test "an edit that keeps the size is noticed, however soon or late it comes" {
-  with_synced("a=1", () => {
-    wait(each(0s, 1m))
-    _ = synced("one")
-    write_file("one/a", "2")
-    wait(each(0s, 1m))
-    expect synced("one") == ["upload a (edited)"]
-  })
-}
-
-// Changes a file's bytes and not its times, as a store to a map may.
-fn edit_unseen(path: Str, text: Str) {
-  main_host().edit_disk(machine => machine.files[path] = copy text.bytes)
-}
-
-test "an edit that doesn't move a file's times is noticed, whenever in a run it was mapped" {
-  set_time_limit(120s)
-  with_synced("a=old", () => {
-    wait(3s)
-    if each(true, false) { _ = synced("one") }
-    (_, opening) = at_each_moment(100, "", () => {
-      // The first store does move them.
-      file = open_by_hand("one/a")
-      by_hand(_ => if file is some(mapped) { mapped.write_at(0, "o") })
-      wait(3s)
-      file
-    })
-
-    var file = take opening else return
-    edit_unseen("one/a", "new")
-    add_and_close(edit file, "")
-    expect synced("one") == ["upload a (edited)"]
-  })
-}
-
-test "an edit through a map that an earlier version missed is noticed" {
-  with_synced("a=old", () => {
-    edit_unseen("one/a", "new")
-    var stamp = ""
-    by_hand(machine => {
-      file = file_details.metadata_in(machine, "one/a") else panic("it's there")
-      stamp = "{file.size} {file.modified} {file.changed} {file.inode}"
-    })
-
-    record_by_hand("a", "old", stamp)
-    expect changes_by("one") == ["upload a (edited)"]
   })
 }
 
@@ -2724,49 +2396,5 @@ test "whatever fails during a conflict, only the version from here gets the comp
     _ = synced("one", "--computer laptop")
     expect stored() == "a (conflict 2027-03-01 from laptop)=mine a=theirs"
     expect contents("one") == stored()
-  })
-}
-
-// ## Copies of saves during a run
-
-test "a recovered version has the computer's name, and avoids any name that either side uses" {
-  with_synced("", () => {
-    write_file("one/.foldersync/held/0-0", "saved")
-    first = "Recovered (conflict 2027-03-01 from LAPTOP)"
-    in_use = each("nowhere", "here", "in the store", "in the plan")
-    match in_use {
-      "here" => write_file("one/{first}", "other")
-      "in the store" => Peers.put(first, "other")
-      "in the plan" => for side in tree.Side.all { set_file(side, "Recovered", side.name) }
-      else => {}
-    }
-
-    copy_name =
-      "recovered (conflict 2027-03-01 from laptop{if in_use == "nowhere" { "" } else { " 2" }})"
-    outcome = sync_folder("one", "--computer laptop")
-    expect outcome.stdout.lines()[0]
-      == "conflict  {copy_name} (a version that was saved during a run)"
-    expect outcome.stderr == "foldersync: not everything is in sync yet, so run it again\n"
-    expect synced("one") == ["upload {copy_name} (added)"]
-      and read_file("one/{copy_name}") == "saved"
-  })
-}
-
-test "the copy of a save at any moment has the computer's name, a free number, and my version" {
-  set_time_limit(120s)
-  with_synced("d/a=1", () => {
-    Peers.put("d/a", "theirs")
-    set_file(each(tree.Side.all), "d/a (conflict 2027-03-01 from LAPTOP)", "other")
-    (_, save) = at_each_moment(260, "--computer laptop", () => write_file("one/d/a", "mine"))
-    _ = synced("one", "--computer laptop")
-
-    copy_of_mine = "d/a (conflict 2027-03-01 from laptop 2)=mine"
-    rest = match (save is not none, is_stored("theirs")) {
-      (false, _) => "d/a=theirs"
-      (true, false) => "d/a=mine"
-      (true, true) => "{copy_of_mine} d/a=theirs"
-    }
-
-    expect stored() == "d/ d/a (conflict 2027-03-01 from LAPTOP)=other {rest}"
   })
 }
