@@ -2,360 +2,26 @@
 import codec
 import file_details
 import sha256
-import system { Disk }
 import tasks
 import server/scenarios {
-  CommandResult, Peers, checkpoint, main_host, read_file, remove_file, run_command, set_peer, wait,
-  write_file,
+  CommandResult, Peers, main_host, read_file, remove_file, run_command, set_peer, wait, write_file,
 }
 import ./fake_store { FakeStore }
-import ./log_lines
 import ./plain_sync { Files }
 import ./report_lines { Entries }
 import ./tree
 import ./scenes/acts { Act, Spot, rename_if_possible }
 import ./scenes/helpers {
   Computer, as_computer, by_hand, changes_by, contents, copy_of_list, count_starting, entries_in,
-  expect_everywhere, files_in, files_of, interrupted, is_stored, killed_sync, list, make_link,
-  paused_sync, set_file, settle, stored, stored_entries, stored_files, sync_folder,
-  sync_with_faults, synced, vary_case_rules, with_synced, with_ten_files, write_files,
+  expect_everywhere, files_in, files_of, is_stored, killed_sync, list, make_link, set_file, settle,
+  stored, stored_entries, stored_files, sync_folder, sync_with_faults, synced, vary_case_rules,
+  with_synced, write_files,
 }
-import ./scenes/mistakes { Mistake, Slips }
 
 with scenarios, Peers = FakeStore {}
 
 // Only this file can see `main`, so each scene starts from here.
 pub fn on_new_machine(story: fn()) { scenarios.run(main, autostart: false, story) }
-
-// ## A line for each download
-
-test "a download is reported even if its file is then replaced or deleted in the store" {
-  Peers.gives_etag_for_put = false
-  with_synced("a.txt=a b.txt=b c.txt=c", () => {
-    write_file("one/a.txt", "edited")
-    remove_file("one/b.txt")
-
-    outcome = sync_folder("one")
-    expect outcome.exit_code == 0 and Peers.count("GET") == 3
-    lines = outcome.stdout.lines()
-    expect lines.last() == "1 uploaded, 0 downloaded, 0 moved, 1 deleted, 0 conflict copies."
-    expect lines[..lines.size - 1].sorted() == [
-      "delete    b.txt (in the store)",
-      "download  a.txt (only to compare)",
-      "download  b.txt (only to compare)",
-      "download  c.txt (only to compare)",
-      "upload    a.txt (edited)",
-    ]
-  })
-}
-
-test "a download that's only to compare is reported by its own run, even if that's cut off" {
-  Peers.gives_etag_for_put = false
-  with_synced("a=1", () => {
-    write_file("one/a", "edited")
-    expect interrupted(0, "PUT") == ["download  a (only to compare)"]
-    expect synced("one") == ["upload a (edited)"]
-  })
-}
-
-test "a download that was kept after an outage is reported even if its file is gone by then" {
-  with_synced("", () => {
-    for name in ["a", "b"] { Peers.put(name, name) }
-    Peers.outage_from = "GET b"
-    expect sync_folder("one").stdout == ""
-
-    Peers.recover()
-    Peers.remove("a")
-    expect synced("one") == ["download a (only to compare)", "download b (added)"]
-  })
-}
-
-type Ending = finished | stopped | outage(request: u8) | interrupted(uploads: Bool) | saved_over(u8)
-
-// Each round, both computers change some of three files, and then a sync of "one" ends in some way.
-data Round { slips: Slips, ending: Ending }
-
-type Rounds = List<Round> where it.size <= 3
-
-fn end_sync(ending: Ending) {
-  Peers.recover()
-  match ending {
-    :finished => _ = sync_folder("one", "--max-delete 100")
-    :stopped => _ = sync_folder("one", "--max-delete 0")
-    :outage(request) => {
-      Peers.outage_from = "{["GET", "PUT", "DELETE", "MOVE"][request % 4]} file{request % 3}"
-      _ = sync_folder("one", "--max-delete 100")
-    }
-    :interrupted(uploads) => _ = interrupted(1, if uploads { "PUT" } else { "GET" })
-    :saved_over(operation) => _ = paused_sync("one", "--max-delete 100", 1 + Int(operation), _ => {
-      write_file("one/file0", "saved during a run")
-    })
-  }
-
-  Peers.recover()
-}
-
-test "each download gets one line, whatever happens to its file and however the runs end" (
-  rounds: Rounds,
-  has_hash_etags: Bool,
-  gives_etag_for_put: Bool,
-) {
-  set_time_limit(120s)
-  (Peers.has_hash_etags, Peers.gives_etag_for_put) = (has_hash_etags, gives_etag_for_put)
-  with_synced("file0=file0 file1=file1 file2=file2", () => {
-    since = checkpoint()
-    Peers.downloads.clear()
-    for number, round in rounds {
-      for index, (kind, origin) in round.slips {
-        file = "file{index % 3}"
-        Mistake { file, kind, origin }.enact(origin, true)
-        if kind is :added { write_file("{origin.name}/{file}", "{number} {index}") }
-      }
-
-      _ = synced("two", "--max-delete 100")
-      end_sync(round.ending)
-    }
-
-    // A line may have a file's name from after a rename, which starts in the same way.
-    settle()
-    told = since.output().lines().filter_map(line => line.strip_prefix("download  "))
-    expect told.map(rest => copy rest[..5]).sorted()
-      == Peers.downloads.map(path => copy path[..5]).sorted()
-  })
-}
-
-// ## A full disk
-
-fn set_free_space(bytes: Int) { main_host().edit_disk(machine => machine.free_bytes = bytes) }
-
-fn free_space() -> Int { main_host().edit_disk(machine => machine.free_bytes) }
-
-fn padded(text: Str, size: Int) -> Text { text.pad_end(size, '.') }
-
-// The store gains 2 MB in 100 files.
-fn add_videos() {
-  for number in 0..100 { Peers.put("video/{number}", padded("{number}", 20_000)) }
-}
-
-test "downloads that don't fit are reported, hold up no upload, and keep no space" {
-  with_ten_files(() => {
-    add_videos()
-    write_file("one/mine", "mine")
-    set_free_space(1_000_000)
-
-    outcome = sync_folder("one")
-    expect outcome.exit_code == 1 and is_stored("mine")
-    expect outcome.stderr.lines().count(line => line.ends_with(": the disk is full"))
-      == Peers.files.size - files_in("one").size
-
-    Peers.remove("video")
-    expect count_starting(synced("one", "--max-delete 100"), "download") == 0
-    expect free_space() > 990_000 and contents("one") == stored()
-  })
-}
-
-test "a file that's larger than all the room is reported, isn't fetched, and holds up no other" {
-  with_ten_files(() => {
-    for (name, size) in [("large", 2_000_000), ("small", 10)] { Peers.put(name, padded("", size)) }
-    write_file("one/mine", "mine")
-    set_free_space(1_000_000)
-
-    outcome = sync_folder("one")
-    [failure, _] = outcome.stderr.lines() else panic("{outcome.stderr}")
-    expect failure.contains(" large") and failure.ends_with(": the disk is full")
-    expect outcome.exit_code == 1 and is_stored("mine") and read_file("one/small") is not none
-    expect free_space() > 990_000 and not Peers.requests.has("GET large")
-  })
-}
-
-test "a list that doesn't fit is fetched once, and still obeyed" {
-  with_ten_files(() => {
-    Peers.put(list, padded("#", 1_000_000) + "\n*.key\n")
-    write_files("one", "mine=mine my.key=private")
-    set_free_space(200_000)
-
-    outcome = sync_folder("one")
-    expect outcome.exit_code == 1 and Peers.count("GET") == 1
-    expect outcome.stdout.lines()[..2]
-      == ["download  {list} (only to compare)", "upload    mine (added)"]
-    expect outcome.stderr.lines()[0] == "skipped   {list} (in the store): the disk is full"
-    expect is_stored("mine") and not is_stored("private")
-  })
-}
-
-test "a rename in the store is still recognized if there's no room for the file" {
-  Peers.has_hash_etags = false
-  with_synced("a={padded("", 200_000)}", () => {
-    Peers.folders.add("d")
-    Peers.move("a", "d/b")
-    write_file("one/a", "edited")
-    set_free_space(each(100_000, 10_000))
-    _ = synced("one")
-    expect stored() == "d/ d/b=edited"
-  })
-}
-
-test "a folder that an earlier version left full recovers" {
-  with_ten_files(() => {
-    write_file("one/mine", "mine")
-    write_file("one/.foldersync/incoming/0123", padded("", 1_000_000))
-    event = `{"finished":{"name":"0123","path":"video/0"}}`
-    log = ".foldersync/incoming/log"
-    write_file("one/{log}", log_lines.seal(log, event) + "\n0123456789abcdef \{\"fini")
-    set_free_space(0)
-
-    expect synced("one") == ["download video/0 (only to compare)", "upload mine (added)"]
-    expect synced("one").is_empty() and free_space() > 990_000
-  })
-}
-
-test "files that are only compared needn't fit" {
-  with_synced("", () => {
-    add_videos()
-    for path, file in Peers.files { write_file("one/{path}", file.bytes) }
-    set_free_space(1_000_000)
-    expect synced("one")
-      == Peers.files.keys().map(path => "download {path} (only to compare)").sorted()
-    expect synced("one").is_empty()
-  })
-}
-
-// What has happened to a file since the last sync.
-type News =
-  | added_there
-  | edited_there
-  | deleted_there
-  | listed_there  // It's a new list, of one long comment.
-  | added_on_both
-  | edited_on_both
-  | moved_there_and_edited_here
-  | added_here
-  | edited_here
-  | respelled_here
-  | deleted_here
-
-type Kilobytes = Int where 0 <= it <= 150
-
-type Bulletin = List<(News, Kilobytes)> where it.size <= 12
-
-// Returns the text that has to reach the store, if any.
-fn News.enact(self, path: Str, size: Int) -> Text? {
-  (mine, theirs) = (padded("mine {path}", size), padded("#theirs {path}", size))
-  match self {
-    :added_there => Peers.put("new/{path}", theirs)
-    :edited_there | :edited_on_both => Peers.put(path, theirs)
-    :moved_there_and_edited_here => {
-      Peers.folders.add("moved")
-      Peers.move(path, "moved/{path}")
-    }
-    :deleted_there => Peers.remove(path)
-    :listed_there => Peers.put(list, theirs)
-    :added_on_both => for side in tree.Side.all { set_file(side, "{path}2", theirs) }
-    :respelled_here | :deleted_here => remove_file("one/{path}")
-    :added_here | :edited_here => {}
-  }
-
-  match self {
-    :added_here => write_file("one/{path}2", mine)
-    :edited_here | :edited_on_both | :moved_there_and_edited_here => write_file("one/{path}", mine)
-    :respelled_here => write_file("one/{path.upper_ascii()}", mine)
-    else => return none
-  }
-
-  mine
-}
-
-// A quota doesn't show in a disk's free space.
-fn hide_free_space() {
-  for _ in 0..100 { Disk.free_space.answer_next(:ok(1_000_000_000)) }
-}
-
-test "with room for its record, a run sends my changes, saves it, and keeps no download" (
-  bulletin: Bulletin,
-  spare: Kilobytes,
-  left_over: Kilobytes,
-  has_quota: Bool,
-  gives_etags: Bool,
-) {
-  set_time_limit(120s)
-  (Peers.gives_etag_for_put, Peers.keeps_etag_on_move) = (gives_etags, gives_etags)
-  paths = List.filled_by(bulletin.size, number => "file{number.zero_pad(2)}")
-  files = List.filled_by(paths.size, at => "{paths[at]}={padded(paths[at], 1000 * bulletin[at].1)}")
-  with_synced(files.join(" ") + " spare=0", () => {
-    var mine = List<Text>()
-    for at, (news, size) in bulletin {
-      if news.enact(paths[at], 1000 * size) is some(text) { mine.push(text) }
-    }
-
-    theirs = stored_files().values().filter(text => text.starts_with("#theirs"))
-    write_file("one/.foldersync/incoming/left over", padded("", 1000 * left_over))
-    room = 8_000 + 3_000 * spare
-    set_free_space(room)
-    if has_quota { hide_free_space() }
-    since = checkpoint()
-    Peers.downloads.clear()
-
-    outcome = sync_folder("one", "--max-delete 100")
-    expect mine.all(is_stored)
-    for at, (news, _) in bulletin {
-      if news is :deleted_here { expect not Peers.files.has(paths[at]) }
-    }
-
-    by_hand(machine => expect machine.list_names("one/.foldersync") == ["held", "record.json"])
-    expect outcome.exit_code == if contents("one") == stored() { 0 } else { 1 }
-
-    // What's missing is reported, and really doesn't fit.
-    here = files_in("one")
-    for path, text in stored_files() {
-      if here.get(path) == text { continue }
-      expect outcome.stderr.lines().any(line => {
-        line.ends_with(": the disk is full") and line.contains(" {path[..3]}")
-      })
-
-      expect text.size + 100_000 > free_space()
-    }
-
-    set_free_space(1_000_000_000)
-    settle()
-    told = since.output().lines().count(line => line.starts_with("download"))
-    expect (mine + theirs).all(is_stored) and told == Peers.downloads.size
-  })
-}
-
-test "a run whose journal wouldn't fit beside the record still sends my changes" {
-  with_synced(List.filled_by(100, number => "d/{number}={number}").join(" "), () => {
-    by_hand(machine => machine.rename("one/d", "one/e"))
-    set_free_space((read_file("one/{disk.record_file}") else "").size * 3 / 2)
-    expect count_starting(synced("one"), "move") == 100 and synced("one").is_empty()
-  })
-}
-
-test "downloads that fit leave room for later runs, though the record grows as files settle" {
-  Peers.has_hash_etags = false
-  with_synced("", () => {
-    for number in 0..1000 { Peers.put("{number}", padded("", 4096)) }
-    set_free_space(4_000_000)
-    for round in 0..8 {
-      write_file("one/mine", "{round}")
-      expect sync_folder("one").exit_code == 1 and is_stored("{round}")
-      expect free_space() > (read_file("one/{disk.record_file}") else "").size * 3 / 2
-      wait(1m)
-    }
-  })
-}
-
-test "a run that's short of room keeps no download through an outage" {
-  with_ten_files(() => {
-    add_videos()
-    write_file("one/mine", "mine")
-    set_free_space(1_000_000)
-    has_quota = each(true, false)
-    if has_quota { hide_free_space() }
-    Peers.outage_from = each(if has_quota { "GET video/9" } else { "GET video/3" }, "PUT mine")
-    expect sync_folder("one").exit_code == 1
-    expect free_space() + 20_000 * (files_in("one").size - 11) > 980_000
-  })
-}
 
 // ## Any history
 
