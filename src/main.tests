@@ -1,309 +1,21 @@
 // The tests of the whole program are in scenes/, with a file for each subject.
-import codec
 import file_details
-import sha256
 import tasks
 import server/scenarios {
-  CommandResult, Peers, main_host, read_file, remove_file, run_command, set_peer, wait, write_file,
+  CommandResult, Peers, main_host, read_file, remove_file, run_command, set_peer, write_file,
 }
 import ./fake_store { FakeStore }
-import ./plain_sync { Files }
-import ./report_lines { Entries }
 import ./tree
-import ./scenes/acts { Act, Spot, rename_if_possible }
 import ./scenes/helpers {
-  Computer, as_computer, by_hand, changes_by, contents, copy_of_list, count_starting, entries_in,
-  expect_everywhere, files_in, files_of, is_stored, killed_sync, list, make_link, set_file, settle,
-  stored, stored_entries, stored_files, sync_folder, sync_with_faults, synced, vary_case_rules,
-  with_synced, write_files,
+  Computer, as_computer, by_hand, changes_by, contents, copy_of_list, count_starting,
+  expect_everywhere, files_in, is_stored, list, make_link, set_file, settle, stored, stored_files,
+  sync_folder, sync_with_faults, synced, vary_case_rules, with_synced, write_files,
 }
 
 with scenarios, Peers = FakeStore {}
 
 // Only this file can see `main`, so each scene starts from here.
 pub fn on_new_machine(story: fn()) { scenarios.run(main, autostart: false, story) }
-
-// ## Any history
-
-type Run = finished | killed
-
-// Someone may act on a computer, and may then sync it.
-data Go { computer: Computer, act: Act?, run: Run? }
-
-type History = List<Go> where it.size <= 16
-
-// The text of each file that an act on this computer could change.
-fn texts_near(computer: Computer) -> List<Text> {
-  files_in(computer.name).values() + stored_files().values()
-}
-
-// The model knows nothing of syncing: a text is wanted until a user deletes or overwrites a file
-// that holds it.
-test "whatever two people do, all that they didn't remove ends up on both computers" (
-  history: History,
-  has_hash_etags: Bool,
-  gives_etag_for_put: Bool,
-) {
-  set_time_limit(120s)
-  (Peers.has_hash_etags, Peers.gives_etag_for_put) = (has_hash_etags, gives_etag_for_put)
-  with_synced("a=first b/a=second", () => {
-    var wanted: List<Text> = ["first", "second"]
-    for number, go in history {
-      if go.act is some(act) {
-        (before, written) = (texts_near(go.computer), "text {number}")
-        act.enact(go.computer, written)
-        after = texts_near(go.computer)
-        wanted.retain(text => after.count(kept => kept == text) >= before.count(had => had == text))
-        if after.has(written) { wanted.push(written) }
-      }
-
-      match go.run {
-        some(:finished) => _ = synced(go.computer.name, "--max-delete 100")
-        some(:killed) => _ = killed_sync(go.computer, operations: 250)
-        none => {}
-      }
-    }
-
-    settle()
-    expect wanted.all(is_stored)
-    expect synced("two").all(line => line.ends_with("(only to compare)"))
-  })
-}
-
-// ## A line for each change
-
-type Trouble = refused(method: u8, Spot, is_certain: Bool) | no_deleting | killed
-
-// The computers take turns to act and sync.
-data Stint { acts: [Act; 2], trouble: Trouble? }
-
-// Returns what the run printed.
-fn troubled_sync(computer: Computer, trouble: Trouble?) -> Text {
-  if trouble is some(:killed) { return killed_sync(computer, operations: 250) }
-  if trouble is some(:refused(method, spot, is_certain)) {
-    request = "{["PUT", "DELETE", "MOVE", "MKCOL"][method % 4]} {spot.path}"
-    Peers.refusals[request] = if is_certain { 423 } else { 507 }
-  }
-
-  limit = if trouble is some(:no_deleting) { 0 } else { 100 }
-  outcome = sync_folder(computer.name, "--max-delete {limit}")
-  was_refused = Peers.requests.any(request => Peers.refusals.has(request))
-  Peers.refusals.clear()
-
-  is_stopped = outcome.stdout.contains("withheld")
-  expect outcome.exit_code == if is_stopped { 3 } else if was_refused { 1 } else { 0 }
-  if outcome.exit_code == 0 { expect contents(computer.name) == stored() }
-
-  // Nobody else is writing, so only a refusal gets a `failed` line.
-  for line in outcome.stderr.lines().filter(line => line.starts_with("failed")) {
-    expect was_refused and line.contains(": the store answered with status ")
-  }
-
-  lines = report_lines.read(outcome.stdout)
-  if is_stopped {
-    expect limit == 0 and lines.is_empty()
-  } else {
-    expect outcome.stdout.lines().last() == report_lines.summary(lines)
-    if limit == 0 {
-      expect outcome.stdout.contains(" 0 deleted") or lines.is_empty()
-    }
-  }
-
-  outcome.stdout
-}
-
-fn names_in(entries: Entries) -> Set<Text> {
-  Set.of(entries.map((path, _) => copy tree.name(path)))
-}
-
-fn check_report(computer: Computer, trouble: Trouble?) {
-  var here = entries_in(computer.name)
-  known_names = names_in(here).union(names_in(stored_entries()))
-  (Peers.requests, Peers.changes) = ([], [])
-  lines = report_lines.read(troubled_sync(computer, trouble))
-
-  var untold = report_lines.without_stopovers(Peers.changes)
-  for line in lines {
-    if line.is_here {
-      report_lines.replay(edit here, line.change, stored_entries())
-    } else {
-      untold.remove(untold.find(line.change) else panic("the store didn't do this: {line}"))
-    }
-  }
-
-  // A kill may come between a change and its line.
-  if trouble is some(:killed) { return }
-  expect untold.is_empty() and here == entries_in(computer.name)
-
-  // A name that nobody had is a conflict copy, and isn't told as a mere move.
-  copies = lines.filter_map(line => {
-    if line.label == "conflict" and line.change is :moved(_, to) {
-      copy tree.name(to)
-    } else {
-      none
-    }
-  })
-
-  expect copies.all(name => name.contains("(conflict"))
-  expect known_names.union(Set.of(copies)).has_all(names_in(here).union(names_in(stored_entries())))
-}
-
-test "a run's lines are just the changes that the store logged, and those to the folder" (
-  stints: [Stint; 8],
-  has_hash_etags: Bool,
-  gives_etag_for_put: Bool,
-  keeps_etag_on_move: Bool,
-) {
-  set_time_limit(120s)
-  Peers.has_hash_etags = has_hash_etags
-  (Peers.gives_etag_for_put, Peers.keeps_etag_on_move) = (gives_etag_for_put, keeps_etag_on_move)
-  with_synced("a=first b/a=second", () => {
-    for number, stint in stints {
-      computer = Computer.all[number % 2]
-      for index, act in stint.acts { act.enact(computer, "text {number} {index}") }
-      check_report(computer, stint.trouble)
-    }
-
-    for computer in Computer.all { check_report(computer, none) }
-  })
-}
-
-// ## What the record says of the store
-
-// A run doesn't look at a file whose ETag is the recorded one, so a wrong one could hide an edit.
-fn expect_true_etags(computer: Computer) {
-  var last: Record? = none
-  main_host().run_function(() => {
-    last = disk.open("./{computer.name}").load_record() catch e { panic("{e}") }
-  })
-
-  for path, recorded in (last else panic("there's no record")).paths {
-    expect recorded.etag is none or Peers.history.any(((address, file)) => {
-      address == path
-        and recorded.etag == file.etag
-        and recorded.digest == codec.hex(sha256.sha256(file.bytes))
-    })
-  }
-}
-
-test "a short ETag is only recorded for the path and the bytes that the store gave it to" (
-  stints: [Stint; 4],
-) {
-  set_time_limit(120s)
-  (Peers.has_hash_etags, Peers.keeps_etag_on_move) = (false, false)
-  with_synced("a/b=first b/a=second", () => {
-    (source, target): (Spot, Spot) = each((:a, :upper_a), (:a_b, :upper_a))
-    rename_if_possible(:one, source, target)
-    for number, stint in stints {
-      computer = Computer.all[number % 2]
-      for index, act in stint.acts { act.enact(computer, "text {number} {index}") }
-      (Peers.requests, Peers.changes) = ([], [])
-      _ = troubled_sync(computer, stint.trouble)
-      expect_true_etags(computer)
-    }
-  })
-}
-
-// ## Histories in which the same bytes come up again
-
-table Name | path: Str {
-  a        | "a"
-  b        | "b"
-  c        | "c"
-  d_a      | "d/a"
-}
-
-table Wording | text: Str {
-  red         | "red"
-  tan         | "tan"
-  sky         | "sky"
-  blank       | ""
-}
-
-type Edit = write(Name, Wording) | remove(Name) | copy_over(Name, Name) | move_over(Name, Name)
-
-// What a run calls its computer, if anything.
-table Alias  | text: Str {
-  nameless   | ""
-  plain      | "pc"
-  upper      | "PC"
-  numbered   | "pc 2"
-  punctuated | "pc.lan (2)"
-}
-
-fn Alias.option(self) -> Text {
-  if self is :nameless { "" } else { as_computer(@text) }
-}
-
-// The computers take turns to edit and sync. A pause lets a run trust the files' stamps.
-data Turn { edits: [Edit; 2], pauses: Bool, is_killed_first: Bool, alias: Alias }
-
-fn Edit.enact(self, folder: Str) {
-  match self {
-    :write(name, wording) => write_file("{folder}/{name.path}", wording.text)
-    :remove(name) => remove_file("{folder}/{name.path}")
-    :copy_over(from, to) | :move_over(from, to) => {
-      text = read_file("{folder}/{from.path}") else return
-      if self is :move_over(_, _) { remove_file("{folder}/{from.path}") }
-      write_file("{folder}/{to.path}", text)
-    }
-  }
-}
-
-// Whether the bytes of a missing file are shared by several that are new or missing.
-fn has_doubtful_rename(base: Files, side: Files) -> Bool {
-  missing = base.filter((path, _) => not side.has(path)).values()
-  added = side.filter((path, _) => not base.has(path)).values()
-  missing.any(text => (missing + added).count(other => other == text) > 2)
-}
-
-// Each edit has to be at its path, in a conflict copy of it, or where the other side renamed it to.
-fn expect_edits_kept(base: Files, side: Files, other: Files, after: Files) {
-  for path, recorded in base {
-    text = side.get(path) else continue
-    expect text == recorded or after.any((kept_at, kept) => {
-      is_renamed = not other.has(path) and other.get(kept_at) == recorded
-      kept == text and (kept_at == path or kept_at.starts_with("{path} (conflict") or is_renamed)
-    })
-  }
-}
-
-test "whatever bytes two people write, each sync ends as a plain one would" (
-  turns: [Turn; 8],
-  has_hash_etags: Bool,
-  gives_etag_for_put: Bool,
-  keeps_etag_on_move: Bool,
-) {
-  set_time_limit(120s)
-  Peers.has_hash_etags = has_hash_etags
-  (Peers.gives_etag_for_put, Peers.keeps_etag_on_move) = (gives_etag_for_put, keeps_etag_on_move)
-  with_synced("a=red b=tan", () => {
-    var last_synced = [stored_files(), stored_files()]
-    for number, turn in turns {
-      computer = Computer.all[number % 2]
-      for change in turn.edits { change.enact(computer.name) }
-      if turn.pauses { wait(3s) }
-
-      (base, local, remote) = (last_synced[number % 2], files_in(computer.name), stored_files())
-      if turn.is_killed_first { _ = killed_sync(computer, 250, turn.alias.option()) }
-      _ = synced(computer.name, "--max-delete 100 {turn.alias.option()}")
-
-      after = files_in(computer.name)
-      expect stored_files() == after
-      expect_edits_kept(base, local, remote, after)
-      expect_edits_kept(base, remote, local, after)
-
-      // What a killed run did may end the doubt, and then an edit goes along after all.
-      is_doubtful = has_doubtful_rename(base, local) or has_doubtful_rename(base, remote)
-      if not (turn.is_killed_first and is_doubtful) {
-        expect after
-          == plain_sync.outcome(base, local, remote, "2027-03-01", computer: turn.alias.text)
-      }
-
-      last_synced[number % 2] = after
-    }
-  })
-}
 
 // ## Lists that can't be used
 
@@ -864,202 +576,6 @@ test "a second spelling is set aside if only the one that stays holds something 
     write_files("one", "d/x=2 D/b=3")
     _ = synced("one")
     expect read_file("one/d/x") == "2" and stored().contains("D (conflict 2027-03-01)/b=3")
-  })
-}
-
-// ## Histories with lists
-
-// Each computer may also write a list that has one name, or none.
-data ListedTurn { edits: [Edit; 2], ignores: Name?, keeps_list: Bool, alias: Alias }
-
-test "whatever two people write and ignore, each sync ends as a plain one would" (
-  turns: [ListedTurn; 8],
-  has_hash_etags: Bool,
-) {
-  set_time_limit(120s)
-  Peers.has_hash_etags = has_hash_etags
-  with_synced("a=red b=tan d/a=sky", () => {
-    var last_synced = [stored_files(), stored_files()], once_ignored = [List<Text>(), List<Text>()]
-    for number, turn in turns {
-      computer = Computer.all[number % 2]
-      for change in turn.edits { change.enact(computer.name) }
-      line = turn.ignores.map(name => copy name.path[..1]) else "# nothing"
-      if not turn.keeps_list { write_file("{computer.name}/{list}", line) }
-
-      (local, remote) = (files_in(computer.name), stored_files())
-      _ = synced(computer.name, "--max-delete 100 {turn.alias.option()}")
-
-      names = plain_sync.ignored_names(local, remote)
-      shared = plain_sync.outcome(
-        last_synced[number % 2],
-        local,
-        remote,
-        "2027-03-01",
-        once_ignored[number % 2],
-        turn.alias.text,
-      )
-      for (before, after) in [(local, files_in(computer.name)), (remote, stored_files())] {
-        left_alone = before.filter((path, _) => plain_sync.is_ignored(path, names))
-        expect after.size == shared.size + left_alone.size
-        expect after.all((path, text) => (shared.get(path) else left_alone.get(path)) == text)
-      }
-
-      last_synced[number % 2] = shared
-      once_ignored[number % 2] = (
-        entries_in(computer.name).keys() + stored_entries().keys()
-      ).filter(path => plain_sync.is_ignored(path, names))
-    }
-  })
-}
-
-table Line     | text: Str {
-  any_a        | "a"
-  top_b        | "/b"
-  folders_b    | "b/"
-  in_a         | "a/*"
-  not_folder_a | "!a/"
-  copies       | "*conflict*"
-}
-
-// What each line means, worked out by hand. The path is in lower case.
-fn Line.matches(self, path: Str, is_folder: Bool) -> Bool {
-  match self {
-    :any_a => tree.name(path) == "a"
-    :top_b => path == "b"
-    :folders_b => tree.name(path) == "b" and is_folder
-    :in_a => tree.parent(path) == "a"
-    :not_folder_a => tree.name(path) == "a" and is_folder
-    :copies => tree.name(path).contains("conflict")
-  }
-}
-
-// `lists` has the text of each.
-fn is_ignored_by(lists: [Text], path: Str, is_folder: Bool) -> Bool {
-  if path.is_empty() or path.starts_with(list) { return false }
-  is_ignored_by(lists, tree.parent(path), true) or lists.any(text => {
-    lines = text.lines().filter_map(
-      line => Line.all.first_where(known => known.text == line).map(known => copy known)
-    )
-    lines.last_where(line => line.matches(path.lower_ascii(), is_folder)) is some(last)
-      and last is not :not_folder_a
-  })
-}
-
-fn lists_in(entries: Entries) -> List<Text> {
-  files_of(entries).filter((path, _) => path.starts_with(list)).values()
-}
-
-fn ignored_in(entries: Entries, lists: [Text]) -> Entries {
-  entries.filter((path, file) => is_ignored_by(lists, path, file is none))
-}
-
-// Leaves out what's ignored, and each folder that the other side lacks and that holds some of that.
-fn shared_in(entries: Entries, other: Entries, lists: [Text]) -> Entries {
-  ignored = ignored_in(entries, lists)
-  entries.filter((path, _) => {
-    not ignored.has(path)
-      and (other.has(path) or not ignored.any((inner, _) => inner.starts_with("{path}/")))
-  })
-}
-
-// Each thing that was ignored has to be as it was, though its folders may have changed their case.
-// All that can be new among them is a conflict copy of one of that side's own files.
-fn expect_left_alone(before: Entries, after: Entries, lists: [Text]) {
-  var others = ignored_in(after, lists)
-  for path, file in ignored_in(before, lists) {
-    kept = others.keys().first_where(now => {
-      now.equals_no_case_ascii(path) and tree.name(now) == tree.name(path) and others[now] == file
-    })
-
-    others.swap_remove(kept else panic("{path} was ignored, and has been changed"))
-  }
-
-  expect others.all((path, file) => path.contains("conflict") and before.values().has(file))
-}
-
-// Syncs a computer, and checks what has to hold of any run.
-fn check_ignoring(computer: Computer, is_killed: Bool = false) {
-  (local, remote) = (entries_in(computer.name), stored_entries())
-  lists = lists_in(local) + lists_in(remote)
-  Peers.requests.clear()
-
-  var outcome: CommandResult? = none
-  if is_killed {
-    _ = killed_sync(computer, operations: 250)
-  } else {
-    outcome = sync_folder(computer.name, "--max-delete 100")
-  }
-
-  (here, there) = (entries_in(computer.name), stored_entries())
-  expect_left_alone(local, here, lists)
-  expect_left_alone(remote, there, lists)
-  for path, file in ignored_in(remote, lists) {
-    expect not Peers.requests.has("{if file is none { "PROPFIND" } else { "GET" }} {path}")
-  }
-
-  ended = outcome else return
-  if ended.exit_code != 0 {
-    expect ended.exit_code == 1 and ended.stderr.starts_with("skipped")
-    expect ended.stderr.lines().all(line => {
-      (line.starts_with("skipped") and line.ends_with("ignored")) or line.ends_with("run it again")
-    })
-
-    return
-  }
-
-  expect shared_in(here, there, lists) == shared_in(there, here, lists)
-  if Set.of(lists_in(here)) == Set.of(lists) { expect changes_by(computer.name).is_empty() }
-}
-
-// Gives a computer just one list, and syncs each twice, so that it's the only one that counts.
-fn share_list(lines: [Line]) {
-  for path in files_in("one").keys().filter(path => path.starts_with(list)) {
-    remove_file("one/{path}")
-  }
-
-  write_file("one/{list}", lines.map(line => line.text).join("\n"))
-  sync_both_twice()
-}
-
-fn sync_both_twice() {
-  for _ in 0..2 {
-    for computer in Computer.all { check_ignoring(computer) }
-  }
-}
-
-// The texts of the files that aren't lists, on each computer and in the store.
-fn texts_everywhere() -> List<Set<Text>> {
-  [files_in("one"), files_in("two"), stored_files()].map(files => {
-    Set.of(files.filter((path, _) => not path.starts_with(list)).values())
-  })
-}
-
-data Spell { acts: [Act; 2], lines: [Line; 2]?, is_killed: Bool }
-
-test "whatever two people do and ignore, that's left alone, and no change of pattern costs a file" (
-  spells: [Spell; 6],
-  last_lines: [Line; 2],
-) {
-  set_time_limit(120s)
-  with_synced("a/b=first b/a=second", () => {
-    for number, spell in spells {
-      computer = Computer.all[number % 2]
-      for index, act in spell.acts { act.enact(computer, "text {number} {index}") }
-      if spell.lines is some(lines) {
-        write_file("{computer.name}/{list}", lines.map(line => line.text).join("\n"))
-      }
-
-      check_ignoring(computer, spell.is_killed)
-    }
-
-    sync_both_twice()
-    for count in [2, 0] {
-      before = texts_everywhere()
-      share_list(last_lines[..count])
-      for index, texts in texts_everywhere() { expect texts.has_all(before[index]) }
-    }
-
-    settle()
   })
 }
 
