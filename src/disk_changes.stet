@@ -128,7 +128,7 @@ fn LocalFolder.keep_recovered(
   }
 
   // Without a computer's name, a second one is named as a copy of the first.
-  first = naming.labeled("recovered", byline.label())
+  first = naming.numbered_copy("recovered", byline, 1)
   taken = @keys_in_use("", reserved)
   is_second = byline.computer is none and taken.has(naming.key(first))
   @keep_copy(holding, if is_second { first } else { "recovered" }, byline, taken)

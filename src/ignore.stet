@@ -1,5 +1,6 @@
 // Which paths the lists leave out. Nothing here touches a file or the network.
 import unicode
+import ./conflict_label
 import ./naming
 import ./pattern { Kind, Pattern }
 import ./tree { Entry }
@@ -8,16 +9,7 @@ const list_name = ".foldersyncignore"
 
 // Whether a path is the list, a conflict copy of it, or a copy of such a copy.
 pub fn is_list(path: Str) -> Bool {
-  if path.has('/') { return false }
-  var key = naming.key(path)
-
-  // A computer's name may have brackets, so all from there to the last one counts as that name.
-  if key.ends_with(")") and key.cut_text(" from ") is (before, some(_)) {
-    key = "{before} from computer)"
-  }
-
-  pieces = key.split_text(" (conflict ").list()
-  pieces[0] == list_name and pieces[1..].all(label => label.cut(')').1 == "")
+  not path.has('/') and conflict_label.without_labels(naming.key(path)) == list_name
 }
 
 pub fn kind_of(entry: Entry?) -> Kind {

@@ -1,6 +1,7 @@
 // Which names count as the same, and what a second version is called.
 import system
 import unicode
+import ./conflict_label
 import ./tree { Side }
 
 // The longest name that common file systems allow.
@@ -37,8 +38,7 @@ pub fn labeled(path: Str, label: Str) -> Text {
 // The dot in "a (conflict DATE from pc.lan)" is part of a computer's name, and starts no extension.
 fn extension_dot(name: Str) -> Int? {
   dot = try name.find_last('.')
-  labels = name[..dot].split_text(" (conflict ").list()[1..]
-  if name.ends_with(")") and labels.any(names_computer) { none } else { dot }
+  if conflict_label.is_in_computer_name(name, dot) { none } else { dot }
 }
 
 const renaming_label = "foldersync is renaming"
@@ -75,14 +75,9 @@ pub fn Byline.on(self, side: Side) -> Byline {
   Byline { today: @today, computer: if side is :local { @computer } else { none } }
 }
 
-pub fn Byline.label(self) -> Text {
-  if @computer is some(name) { "conflict {@today} from {name}" } else { "conflict {@today}" }
-}
-
 // The path of the copy with this number. The first has none in its name.
 pub fn numbered_copy(path: Str, byline: Byline, number: Int) -> Text {
-  label = byline.label()
-  labeled(path, if number == 1 { label } else { "{label} {number}" })
+  labeled(path, conflict_label.write(byline.today, byline.computer, number))
 }
 
 // Returns a path for a conflict copy of `path` whose key isn't in `taken`, and adds that key.
@@ -110,18 +105,6 @@ pub spec fn is_copy(copy_path: Str, path: Str, byline: Byline) -> Bool {
   any number in 1..=Int.max_value() { copy_path == numbered_copy(path, byline, number) }
 }
 
-// Returns what may be the label of a conflict copy, and nothing for any other path. A computer's
-// name may have brackets, so its label could end at any of them.
-pub fn conflict_labels(path: Str) -> List<Text> {
-  rest = tree.name(path).cut_text(" (conflict ").1 else return []
-  pieces = rest.split(')').list()
-  count = if names_computer(rest) { max(pieces.size - 1, 1) } else { 1 }
-  List.filled_by(count, last => "conflict {pieces[..last + 1].join(")")}")
-}
-
-// Whether a label has a computer's name, given all that follows its " (conflict ".
-fn names_computer(rest: Str) -> Bool { rest.cut(')').0.contains(" from ") }
-
 expect key("Docs/README") == key("docs/ReadMe") and key("a") != key("a ")
 expect key("CAF\u{c9}") == key("cafe\u{301}") and key("caf\u{e9}") != key("cafe")
 
@@ -136,13 +119,6 @@ expect labeled("a (conflict T).1 (b)", "x") == "a (conflict T) (x).1 (b)"
 
 expect lasting_name(stopover(labeled("a (1).d", "{removal_label} 1"), "2")) == "a (1).d"
 expect lasting_name("a (conflict today)") == "a (conflict today)"
-
-expect conflict_labels("d/a (1) (conflict today 2) (b).txt") == ["conflict today 2"]
-
-expect conflict_labels("a (conflict T from b (c)).txt")
-  == ["conflict T from b (c", "conflict T from b (c)"]
-
-expect conflict_labels("d (conflict today)/a.txt").is_empty()
 
 test "a conflict copy never takes a name that's in use, in any case" {
   var taken = Set.of([key("A (Conflict today).txt")])

@@ -2,6 +2,7 @@
 // same. Nothing here touches a file or the network.
 part plan_conflicts, plan_moves, plan_names, plan_proofs, plan_rules
 
+import ./conflict_label
 import ./naming { Byline }
 import ./tree { Digest, Entry, Side, Tree }
 import ./verdict { Verdict }

@@ -121,6 +121,10 @@ test "a conflict copy only holds an edit back if it's on the side with the edit"
   expect plan.any(step => step.action == :move("a")) == not is_with_edit
 }
 
+expect labels_of("d (conflict today)/a.txt").is_empty()
+
+expect labels_of("d/a (conflict today).txt") == ["conflict today"]
+
 test "a rename beats a deletion, and two renames keep both names" {
   expect planned("a=1", "b=1", "") == "remote write b"
   expect planned("a=1", "b=1", "c=1") == "remote write b, local write c"

@@ -78,9 +78,7 @@ fn Draft.find_renames(self, mover: Side) -> List<(Text, Text)> {
   for candidate in gone + arrived { sharers.increment(candidate.digest) }
 
   targets = Map.of(arrived, target => (copy target.digest, copy target.path))
-  labels = Set.of(
-    @tree(follower).map((path, _) => naming.conflict_labels(path)).flat_map(found => copy found)
-  )
+  labels = Set.of(@tree(follower).map((path, _) => labels_of(path)).flat_map(found => copy found))
 
   var sources = List<Candidate>()
   for at, source in gone {
@@ -115,9 +113,11 @@ fn Draft.find_renames(self, mover: Side) -> List<(Text, Text)> {
 // A run that's cut off can leave either version of a conflict looking like a renamed file, and an
 // edit that went along would overwrite it.
 fn is_in_conflict(path: Str, entries: Tree, labels: Set<Text>) -> Bool {
-  not naming.conflict_labels(path).is_empty()
-    or labels.any(label => entries.has(naming.labeled(path, label)))
+  not labels_of(path).is_empty() or labels.any(label => entries.has(naming.labeled(path, label)))
 }
+
+// What may be the label of a conflict copy, and nothing for any other path.
+fn labels_of(path: Str) -> List<Text> { conflict_label.possible_labels(tree.name(path)) }
 
 // The files of `entries` at whose paths `other` has no file, sorted by path.
 fn Draft.files_only_in(self, entries: Tree, other: Tree) -> List<Candidate> {
