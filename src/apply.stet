@@ -2,7 +2,7 @@
 import io
 import tasks
 import ./change { Change, Effect, Event }
-import ./disk { Download, Journal, LocalFolder }
+import ./disk { Aftermath, CopyNames, Download, Journal, LocalFolder }
 import ./downloads
 import ./ignore { Rules }
 import ./naming { Byline }
@@ -40,12 +40,13 @@ type Outcome =
 data Job { step: Step, outcome: Outcome = :not_tried, events: List<Event> = [] }
 
 // Finishes the replacements and deletions here that an earlier run was cut off in.
-pub fn recover(sides: Sides, edit progress: Progress, steps: [Step]) {
-  recovered = sides.folder.recover(sides.byline, () => {
-    progress.stored_paths() + steps.flat_map(step => paths_of(step).map(path => copy path))
+pub fn clear_held(sides: Sides, edit progress: Progress, steps: [Step]) {
+  rescued = sides.folder.clear_held(() => {
+    planned = steps.flat_map(step => paths_of(step).map(path => copy path))
+    CopyNames { byline: sides.byline, reserved: progress.stored_paths() + planned }
   })
 
-  for path in recovered {
+  for path in rescued {
     Console.print(report.rescued(path))
     progress.tally.add_rescue()
     progress.leave_unsettled(path)
@@ -196,32 +197,31 @@ fn Job.log(edit self, journal: Journal, event: Event) {
 fn change_here(sides: Sides, progress: Progress, step: Step, edit used: Text?) -> Outcome {
   folder = sides.folder
   path = step.path
-  var rescue: Text? = none
+  var aftermath = Aftermath.released
   match step.action {
     :move(to) | :set_aside(to, _) => folder.rename(path, to)
-    :delete(digest) =>
-      rescue = folder.delete(path, digest, sides.byline, () => progress.stored_paths())
+    :delete(digest) => aftermath = folder.delete(path, digest)
     :remove_folder => folder.remove_empty_folder(path)
     :make_folder => folder.make_folder(path)
     :write(transfer) => {
       download = fetch(sides, progress.remote, path, transfer.digest)
       used = download
       if transfer.replaces is some(previous) {
-        rescue = folder.replace(
-          download,
-          path,
-          previous,
-          transfer.digest,
-          sides.byline,
-          () => progress.stored_paths(),
-        )
+        aftermath = folder.replace(download, path, previous, transfer.digest)
       } else {
         folder.add(download, path)
       }
     }
   }
 
-  if rescue is some(copy_path) { :rescued(copy_path) } else { :done(none) }
+  match aftermath {
+    :released => :done(none)
+    :put_back => :rescued(path)
+    :stranded(file) => {
+      names = CopyNames { byline: sides.byline, reserved: progress.stored_paths() }
+      :rescued(folder.rescue(file, names))
+    }
+  }
 }
 
 // Returns the name of a download of the store's file. The survey has made most of them already.

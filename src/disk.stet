@@ -1,6 +1,6 @@
 // The local folder. Every access goes through an `io.Folder`, which follows no link and can't leave
 // the folder, whatever names the store sends.
-part disk_changes, disk_downloads, disk_record, disk_room
+part disk_changes, disk_downloads, disk_held, disk_record, disk_room
 
 import codec
 import file_changes

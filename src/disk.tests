@@ -83,8 +83,8 @@ fn folder_with_download() -> LocalFolder {
   folder
 }
 
-fn replace_a(folder: LocalFolder) -> Text? {
-  folder.replace("d", "a", digest_of("old"), digest_of("new"), unnamed, () => [])
+fn replace_a(folder: LocalFolder) -> Aftermath {
+  folder.replace("d", "a", digest_of("old"), digest_of("new"))
 }
 
 test "a replaced file keeps its permissions, and the old version is gone" {
@@ -92,7 +92,7 @@ test "a replaced file keeps its permissions, and the old version is gone" {
   folder = folder_with_download()
   file_details.chmod("top/a", 0o700)
 
-  expect replace_a(folder) is none
+  expect replace_a(folder) is :released
   expect io.read_text("top/a") == "new" and Fs.files.keys() == ["top/a", "top/{download_log}"]
   expect file_details.metadata("top/a", follow: false)?.mode == 0o700
 }
@@ -103,11 +103,7 @@ test "a file that has changed since the survey isn't replaced, deleted or rename
   io.save("top/b", "other")
 
   expect replace_a(folder) fails io.Error { reason: :changed, .. }
-  expect folder.delete("a", digest_of("old"), unnamed, () => []) fails io.Error {
-    reason: :changed,
-    ..,
-  }
-
+  expect folder.delete("a", digest_of("old")) fails io.Error { reason: :changed, .. }
   expect folder.add("d", "a") fails io.Error { reason: :exists, .. }
   expect folder.rename("b", "a") fails io.Error { reason: :exists, .. }
   expect io.read_text("top/a") == "edited"
@@ -117,10 +113,7 @@ test "a file that's open for writing is left for the next run" {
   folder = folder_with_download()
   _editor = io.open_to_write("top/a")
   expect replace_a(folder) fails io.Error { reason: :busy, .. }
-  expect folder.delete("a", digest_of("old"), unnamed, () => []) fails io.Error {
-    reason: :busy,
-    ..,
-  }
+  expect folder.delete("a", digest_of("old")) fails io.Error { reason: :busy, .. }
 }
 
 test "of what a run that was cut off left held, only the planned versions are removed" {
@@ -129,7 +122,8 @@ test "of what a run that was cut off left held, only the planned versions are re
     Fs.files["top/{holding_path([digest_of("old")])}"] = copy text.bytes
   }
 
-  kept = folder.recover(unnamed, () => []).map(path => folder.root.read_text(path))
+  copies = folder.clear_held(() => CopyNames { byline: unnamed, reserved: [] })
+  kept = copies.map(path => folder.root.read_text(path))
   expect kept.sorted() == ["edited", "edited again"] and folder.root.list_names(held).is_empty()
 }
 
@@ -141,7 +135,8 @@ test "a second recovered version gets its number after the computer's name" {
     (Byline { today: "T", computer: "pc" }, "(conflict T from pc)", "(conflict T from pc 2)"),
     (unnamed, "(conflict T)", "(conflict T) (conflict T)"),
   )
-  expect folder.recover(byline, () => []) == ["recovered {first}", "recovered {second}"]
+  expect folder.clear_held(() => CopyNames { byline, reserved: [] })
+    == ["recovered {first}", "recovered {second}"]
 }
 
 test "a download that an earlier run finished isn't fetched again" {

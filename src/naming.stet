@@ -100,6 +100,15 @@ pub fn conflict_copy(path: Str, byline: Byline, edit taken: Set<Text>) -> Text {
   candidate
 }
 
+// What a version is made a conflict copy of, if nothing says where it came from. With no computer's
+// name, all but the first are copies of the first.
+pub fn unknown_original(byline: Byline, taken: Set<Text>) -> Text {
+  first = numbered_copy(stand_in_name, byline, 1)
+  if byline.computer is none and taken.has(key(first)) { first } else { stand_in_name }
+}
+
+const stand_in_name = "recovered"
+
 pub spec fn is_copy(copy_path: Str, path: Str, byline: Byline) -> Bool {
   opaque
   any number in 1..=Int.max_value() { copy_path == numbered_copy(path, byline, number) }

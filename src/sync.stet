@@ -136,7 +136,7 @@ fn carry_out(
   last: Record,
   show_ignored: Bool,
 ) -> Ending {
-  apply.recover(sides, edit progress, steps)
+  apply.clear_held(sides, edit progress, steps)
 
   var breakdown: apply.Breakdown? = none
   if not steps.is_empty() {
