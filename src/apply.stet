@@ -13,7 +13,7 @@ import ./room { Need }
 import ./schedule { paths_of }
 import ./store { Store }
 import ./store_survey
-import ./survey { Item, Survey }
+import ./survey { Etag, Item, Stored, Survey }
 import ./tree { Digest, Side }
 
 // What the steps act on. `byline` goes in the names of conflict copies.
@@ -33,7 +33,7 @@ pub data Progress {
 
 type Outcome =
   | not_tried
-  | done(version: Text?)  // With the mark of the file that was written or renamed, if that's known.
+  | done(etag: Text?)         // With the store's ETag, if a file there was written or renamed.
   | rescued(copy_path: Text)  // It was done, but met a save that's now in a conflict copy.
   | failed
 
@@ -226,7 +226,7 @@ fn change_here(sides: Sides, progress: Progress, step: Step, edit used: Text?) -
 
 // Returns the name of a download of the store's file. The survey has made most of them already.
 fn fetch(sides: Sides, remote: Survey, path: Str, digest: Digest) -> Text {
-  if remote.items.get(path)?.download is some(name) { return name }
+  if remote.items.get(path)?.waiting_download() is some(name) { return name }
   etag = current_etag(sides, remote, path, digest)
   download_version(sides, remote, path, etag, digest, keep: true) else fail sides.folder.full(path)
 }
@@ -244,7 +244,7 @@ fn download_version(
   var name = store_survey.download_name(sides.store, path, etag)
 
   // A download from before a rename is of whichever file had the path then, so it can't be reused.
-  while remote.items[path].version != etag and sides.folder.has_download(name) { name += "+" }
+  while remote.items[path].etag() != etag and sides.folder.has_download(name) { name += "+" }
   received = downloads.receive(sides.folder, Download { name, path }, keep, add => {
     sides.store.download(path, etag, add)
   })
@@ -285,7 +285,7 @@ fn upload(sides: Sides, remote: Survey, path: Str, transfer: Transfer) -> Text? 
 // The ETag that a change can rely on. It fails if a renamed file no longer has those bytes.
 fn confirmed_etag(sides: Sides, remote: Survey, path: Str, digest: Digest) -> Text {
   etag = current_etag(sides, remote, path, digest)
-  if remote.items[path].version != etag {
+  if remote.items[path].etag() != etag {
     _ = download_version(sides, remote, path, etag, digest, keep: false)
   }
 
@@ -296,8 +296,8 @@ fn confirmed_etag(sides: Sides, remote: Survey, path: Str, digest: Digest) -> Te
 fn current_etag(sides: Sides, remote: Survey, path: Str, digest: Digest) -> Text {
   item = remote.items.get(path) else fail store.Failure.changed
   if item.entry != :file(digest) { fail store.Failure.changed }
-  if item.version is some(etag) and not item.may_be_stale { return etag }
-  (sides.store.current_etag(path) else item.version) else fail store.Failure.changed
+  if item.detail is :stored(Stored { etag: :current(etag), .. }) { return etag }
+  (sides.store.current_etag(path) else item.etag()) else fail store.Failure.changed
 }
 
 fn Progress.survey(self, side: Side) -> edit Survey {
@@ -323,7 +323,8 @@ fn Progress.holds_up(self, step: Step) -> Bool {
 // How much a step has yet to download.
 fn Progress.download_size(self, step: Step) -> Int {
   if step.side is :remote or step.action is not :write(_) { return 0 }
-  if @remote.items.get(step.path) is some(item) and item.download is none { item.size } else { 0 }
+  item = @remote.items.get(step.path) else return 0
+  if item.detail is :stored(file) and file.download is not :waiting(_) { file.size } else { 0 }
 }
 
 // The folders among `destinations` aren't held back, since the user's edits may go along with the
@@ -361,7 +362,7 @@ fn Progress.change_for(self, step: Step) -> Change {
 // The store's ETag for the path at which a step that's done has left its file.
 fn Progress.etag_after(self, step: Step, outcome: Outcome) -> Text? {
   if step.side is :remote and outcome is :done(etag) { return etag }
-  @remote.items.get(if step.action is :move(to) { to } else { step.path })?.version
+  @remote.items.get(if step.action is :move(to) { to } else { step.path })?.etag()
 }
 
 fn Progress.note(edit self, job: Job, rules: Rules) {
@@ -370,44 +371,51 @@ fn Progress.note(edit self, job: Job, rules: Rules) {
   step = job.step
   match job.outcome {
     :not_tried | :failed => for path in paths_of(step) { @leave_unsettled(path) }
-    :done(version) => {
-      @note_done(step, version)
+    :done(etag) => {
+      @note_done(step, Etag.of(etag))
       if step.action is :set_aside(to, :both_changed | :file_and_folder)
           and rules.ignores(to, :file) {
         @survey(step.side).ignore(to, :file)
       }
     }
     :rescued(copy_path) => {
-      @note_done(step, none)
+      @note_done(step, :unknown)
       @tally.add_rescue()
       @leave_unsettled(copy_path)
     }
   }
 }
 
-fn Progress.note_done(edit self, step: Step, version: Text?) {
+fn Progress.note_done(edit self, step: Step, etag: Etag) {
   @tally.add(step)
   path = step.path
   edit items = @survey(step.side).items
   match step.action {
     :move(to) | :set_aside(to, _) => {
       is_folder = items[path].entry is :folder
-      items[path] = Item { ..items[path], version, may_be_stale: false }
+      items[path].detail = match items[path].detail {
+        :stored(file) => :stored(Stored { ..file, etag })
+        :stamp(_) | :nothing => :nothing  // A rename changes a stamp.
+      }
+
       tree.move(edit items, path, to)
       if is_folder { tree.move_contents(edit items, path, to) }
       if is_folder and step.side is :remote { retire_etags(edit items, to) }
     }
     :delete(_) | :remove_folder => items.swap_remove(path)
     :make_folder => items[path] = Item { entry: :folder }
-    :write(transfer) => items[path] = Item { entry: :file(transfer.digest), version }
+    :write(transfer) => items[path] = match step.side {
+      :local => Item { entry: :file(transfer.digest) }
+      :remote => survey.stored_file(transfer.digest, Stored { etag })
+    }
   }
 }
 
 // A renamed folder's files may have new ETags, and a short one may come to stand for other bytes.
 fn retire_etags(edit items: Map<Text, Item>, folder: Str) {
   for path in tree.contents(items, folder) {
-    edit item = items[path]
-    item.may_be_stale = true
-    if item.version is some(etag) and not store.looks_like_hash(etag) { item.version = none }
+    :stored(file) = edit items[path].detail else continue
+    etag = file.etag.value() else continue
+    file.etag = if store.looks_like_hash(etag) { :inherited(etag) } else { :unknown }
   }
 }

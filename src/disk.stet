@@ -110,7 +110,7 @@ type Sighting = known(Item) | unread(Unread)
 fn LocalFolder.glance(self, path: Str, known: fn(Str, Str) -> Digest?) -> Sighting {
   (stamp, is_settled) = @stamp(path)
   if known(path, stamp) is some(digest) {
-    return :known(Item { entry: :file(digest), version: stamp })
+    return :known(Item { entry: :file(digest), detail: :stamp(stamp) })
   }
 
   if not is_settled {
@@ -134,7 +134,7 @@ fn LocalFolder.examine(self, file: Unread) -> Item {
   stamp = @stamp(file.path).0
   digest = @digest(file.path)
   if @stamp(file.path).0 != stamp { fail @root.error(file.path, :changed) }
-  Item { entry: :file(digest), version: if file.stamp == stamp { stamp } else { none } }
+  Item { entry: :file(digest), detail: if file.stamp == stamp { :stamp(stamp) } else { :nothing } }
 }
 
 // Also returns whether the file is old enough that any further write is sure to change its stamp.

@@ -37,10 +37,10 @@ test "a survey has files and folders, and skips links and what it can't read" {
 
 test "a stamp stands for a file's bytes only once the file has been left alone for a while" {
   folder = folder_with([("a", "one")])
-  expect folder.survey(Rules {}, (_, _) => none).items["a"].version is none
+  expect folder.survey(Rules {}, (_, _) => none).items["a"].stamp() is none
 
   _ = tasks.sleep(3s)
-  stamp = folder.survey(Rules {}, (_, _) => none).items["a"].version else panic("it has no stamp")
+  stamp = folder.survey(Rules {}, (_, _) => none).items["a"].stamp() else panic("it has no stamp")
   found =
     folder.survey(Rules {}, (_, current) => if current == stamp { some("known") } else { none })
   expect found.items["a"].entry == :file("known")

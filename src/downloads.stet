@@ -25,7 +25,7 @@ pub fn usable(remote: Survey, steps: [Step]) -> Set<Text> {
   }))
 
   Set.of(remote.items.filter_map((_, item) => {
-    if item.entry is :file(digest) and wanted.has(digest) { copy item.download } else { none }
+    if item.entry is :file(digest) and wanted.has(digest) { item.waiting_download() } else { none }
   }))
 }
 

@@ -67,7 +67,7 @@ fn download(remote: Store, folder: LocalFolder, file: store_survey.File) -> List
   }
 
   name = match fetch {
-    :fetched(item) => item.download else return bytes
+    :fetched(item) => item.waiting_download() else return bytes
     :unfetched(why) => fail Unusable { side: :remote, path, why }
   }
 

@@ -86,7 +86,7 @@ pub fn Record.update(edit self, local: Survey, remote: Survey) {
 
     there = remote.items.get(path) else continue
     if here.entry != there.entry or tree.is_within(path, twins) { continue }
-    @put(path, here.entry, stamp: here.version, etag: there.version)
+    @put(path, here.entry, stamp: here.stamp(), etag: there.etag())
   }
 
   @forgotten = @still_forgotten(local).union(@still_forgotten(remote))

@@ -1,9 +1,9 @@
 import ./change { Effect }
-import ./survey { Item }
+import ./survey { Detail, Item, Stored }
 import ./tree { Entry }
 
-fn survey_of(entries: [(Str, Entry)], version: Str) -> Survey {
-  Survey { items: Map.of(entries, ((path, entry)) => (copy path, Item { entry, version })) }
+fn survey_of(entries: [(Str, Entry)], detail: Detail = :nothing) -> Survey {
+  Survey { items: Map.of(entries, ((path, entry)) => (copy path, Item { entry, detail })) }
 }
 
 fn record_of(paths: [Str]) -> Record {
@@ -15,11 +15,11 @@ test "only what both sides agree on is recorded" {
   record.update(
     survey_of(
       [("sent", :file("new")), ("failed", :file("new")), ("unsent", :file("new"))],
-      "stamp",
+      :stamp("stamp"),
     ),
     survey_of(
       [("sent", :file("new")), ("failed", :file("old")), ("half gone", :file("old"))],
-      "etag",
+      :stored(Stored { etag: :current("etag") }),
     ),
   )
 
@@ -33,15 +33,15 @@ test "only what both sides agree on is recorded" {
 
 test "what's in a folder that couldn't be read stays recorded" {
   var record = record_of(["d/a"])
-  record.update(survey_of([("d", :skipped)], ""), Survey {})
+  record.update(survey_of([("d", :skipped)]), Survey {})
   expect record == record_of(["d/a"])
 }
 
 test "a second spelling of a name isn't recorded, and nor is what's in it" {
   var record = record_of(["a"])
   agreed: List<(Str, Entry)> = [("A", :folder), ("A/x", :file("new")), ("b", :file("new"))]
-  with_twin = survey_of(agreed + [("a", :file("old"))], "")
-  (local, remote) = each((with_twin, survey_of(agreed, "")), (survey_of(agreed, ""), with_twin))
+  with_twin = survey_of(agreed + [("a", :file("old"))])
+  (local, remote) = each((with_twin, survey_of(agreed)), (survey_of(agreed), with_twin))
   record.update(local, remote)
   expect record.paths.keys().sorted() == ["a", "b"]
 }
@@ -56,7 +56,7 @@ fn begun(record: Record, path: Str, before: Entry?, effect: Effect) -> Record {
 
 // Lists what's recorded, as in "a=old d/", once the store has been seen to hold `now`.
 fn settled(take record: Record, now: [(Str, Entry)]) -> Text {
-  record.settle(Survey {}, survey_of(now, ""))
+  record.settle(Survey {}, survey_of(now))
   expect record.under_way.is_empty()
   words = record.paths.map((path, synced) => {
     if synced.digest is some(digest) { "{path}={digest}" } else { "{path}/" }
@@ -99,7 +99,7 @@ test "a folder's move takes its files along, or leaves them unrecorded if it's i
 
 test "a change stays under way while its path can't be read" {
   var record = begun(record_of(["d/a"]), "d/a", some(:file("old")), :put(:file("new")))
-  record.settle(Survey {}, survey_of([(each("d", "d/a"), :skipped)], ""))
+  record.settle(Survey {}, survey_of([(each("d", "d/a"), :skipped)]))
   expect settled(record, [("d/a", :file("new"))]) == "d/a=new"
 
   // If its folder is renamed meanwhile, the old version doesn't stay on record.
@@ -110,10 +110,10 @@ test "a change stays under way while its path can't be read" {
 
 test "a path stays forgotten until it's synced, or gone from both sides" {
   var record = begun(record_of(["d/A"]), "d/A", some(:file("old")), :remove)
-  other = survey_of([("d/A", :file("other"))], "")
+  other = survey_of([("d/A", :file("other"))])
   record.settle(Survey {}, other)
   record.update(Survey {}, other)
-  record.update(Survey {}, survey_of([("D", :skipped)], ""))
+  record.update(Survey {}, survey_of([("D", :skipped)]))
   expect record.forgotten.keys() == ["d/a"]
 
   agreed = each(other, Survey {})

@@ -94,7 +94,7 @@ pub fn make_way(folder: LocalFolder, edit remote: Survey, current: Record, steps
     shortfall -= size
   }
 
-  remote.forget_downloads(name => dropped.has(name))
+  remote.give_up_downloads(name => dropped.has(name))
   if shortfall > 0 { give_up_downloads(folder, edit remote) }
   false
 }
@@ -103,5 +103,5 @@ pub fn make_way(folder: LocalFolder, edit remote: Survey, current: Record, steps
 pub fn give_up_downloads(folder: LocalFolder, edit remote: Survey) {
   downloads.discard(folder)
   folder.make_own_folders()
-  remote.forget_downloads(_ => true)
+  remote.give_up_downloads(_ => true)
 }

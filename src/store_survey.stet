@@ -14,10 +14,14 @@ import ./pattern { Kind }
 import ./record { Record }
 import ./room { Need }
 import ./store { Store }
-import ./survey { Item, Survey }
+import ./survey { DownloadState, Item, Stored, Survey }
 import ./tree { Digest }
 
 pub data File { path: Text, etag: Text, size: Int }
+
+fn File.item(self, digest: Digest, download: DownloadState) -> Item {
+  survey.stored_file(digest, Stored { etag: :current(@etag), size: @size, download })
+}
 
 type Listing = listed(List<Member>) | unlisted(why: Text)
 pub type Fetch = fetched(Item) | unfetched(why: Text)
@@ -41,7 +45,7 @@ pub fn take_survey(
       ignore.is_list(file.path) and folder.has_download(download_name(remote, file.path, file.etag))
     known = last.digest_by_etag(file.path, file.etag) else renamed.get(file.etag)
     if known is some(digest) and not is_here {
-      found.items[file.path] = Item { entry: :file(digest), version: file.etag, size: file.size }
+      found.items[file.path] = file.item(digest, :not_fetched)
     } else {
       unknown.push(file)
     }
@@ -121,7 +125,7 @@ fn run_errands(remote: Store, folder: LocalFolder, take errands: List<Errand>, e
     match outcome {
       :fetched(item) => {
         found.items[errand.file.path] = item
-        if item.download is none { found.is_short_of_room = true }
+        if item.waiting_download() is none { found.is_short_of_room = true }
       }
       :unfetched(why) => found.skip(errand.file.path, why)
     }
@@ -216,8 +220,7 @@ pub fn fetch(remote: Store, folder: LocalFolder, file: File, keep: Bool, look: f
     }
   }
 
-  download = if received.is_kept { some(name) } else { none }
-  :fetched(Item { entry: :file(received.digest), version: file.etag, download, size: file.size })
+  :fetched(file.item(received.digest, if received.is_kept { :waiting(name) } else { :not_kept }))
 }
 
 pub fn download_name(remote: Store, path: Str, etag: Str) -> Text {

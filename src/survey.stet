@@ -8,18 +8,51 @@ import ./tree { Digest, Entry, Tree }
 // The folder, at the top of the synced one, that holds the record and downloads in progress.
 pub const own_folder = ".foldersync"
 
-// `version` is a mark that changes whenever a file does: its ETag in the store, or its stamp on the
-// disk. `download` names a copy of a store's file that's waiting in `own_folder`.
-// `size` is what a store's file would take to download.
-// `may_be_stale` says that this run has renamed its folder in the store, which may change its ETag.
 // `ignored` says what's there, if it's skipped because a list ignores it.
-pub data Item {
-  entry: Entry,
-  version: Text? = none,
-  download: Text? = none,
-  size: Int = 0,
-  may_be_stale: Bool = false,
-  ignored: Kind? = none,
+pub data Item { entry: Entry, detail: Detail = :nothing, ignored: Kind? = none }
+
+// What else is known of a file, which depends on its side.
+pub type Detail =
+  | nothing
+  | stamp(Text)     // It's here, and can't be edited without changing this.
+  | stored(Stored)  // It's in the store.
+
+// `size` is what the store listed it with, and so what it would take to download.
+pub data Stored { etag: Etag, size: Int = 0, download: DownloadState = :not_fetched }
+
+pub type Etag =
+  | current(Text)    // It stands for the file's bytes, at the path that the file has now.
+  | inherited(Text)  // It stands for those bytes, but the file may have got another in a rename.
+  | unknown
+
+pub type DownloadState =
+  | not_fetched
+  | waiting(name: Text)  // It's in `own_folder`, ready to be put in place.
+  | not_kept             // It was only read for its digest.
+  | given_up             // It was waiting, but its room was needed.
+
+pub fn Etag.of(given: Text?) -> Etag {
+  if given is some(etag) { :current(etag) } else { :unknown }
+}
+
+pub fn Etag.value(self) -> Text? {
+  if self is :current(etag) | :inherited(etag) { etag } else { none }
+}
+
+pub fn stored_file(digest: Digest, take file: Stored) -> Item {
+  Item { entry: :file(digest), detail: :stored(file) }
+}
+
+pub fn Item.stamp(self) -> Text? {
+  if @detail is :stamp(stamp) { stamp } else { none }
+}
+
+pub fn Item.etag(self) -> Text? {
+  if @detail is :stored(file) { file.etag.value() } else { none }
+}
+
+pub fn Item.waiting_download(self) -> Text? {
+  if @detail is :stored(Stored { download: :waiting(name), .. }) { name } else { none }
 }
 
 // `is_failure` is false for what's never synced, such as a link.
@@ -100,9 +133,10 @@ pub fn Survey.skipped_keys(self) -> Set<Text> {
   Set.of(@skipped_paths().map(path => naming.key(path)))
 }
 
-pub fn Survey.forget_downloads(edit self, is_gone: fn(Str) -> Bool) {
+pub fn Survey.give_up_downloads(edit self, is_gone: fn(Str) -> Bool) {
   for _, edit item in @items {
-    if item.download is some(name) and is_gone(name) { item.download = none }
+    :stored(file) = edit item.detail else continue
+    if file.download is :waiting(name) and is_gone(name) { file.download = :given_up }
   }
 }
 
