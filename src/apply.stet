@@ -2,8 +2,8 @@
 import io
 import tasks
 import ./change { Change, Effect, Event }
-import ./disk { Aftermath, CopyNames, Download, Journal, LocalFolder }
-import ./downloads
+import ./disk { Aftermath, CopyNames, Journal, LocalFolder, Purpose }
+import ./downloads { Request }
 import ./ignore { Rules }
 import ./naming { Byline }
 import ./plan { Step, Transfer }
@@ -12,7 +12,6 @@ import ./report { Tally }
 import ./room { Need }
 import ./schedule { paths_of }
 import ./store { Store }
-import ./store_survey
 import ./survey { Etag, Item, Stored, Survey }
 import ./tree { Digest, Side }
 
@@ -180,7 +179,7 @@ fn run(sides: Sides, journal: Journal, progress: Progress, edit job: Job) fails 
   report.print(report.done(step))
   job.report_rescue()
   if download is some(name) {
-    sides.folder.mark_reported(name) catch error { fail Breakdown.unwritable(error) }
+    downloads.mark_placed(sides.folder, name) catch error { fail Breakdown.unwritable(error) }
   }
 }
 
@@ -204,7 +203,7 @@ fn change_here(sides: Sides, progress: Progress, step: Step, edit used: Text?) -
     :remove_folder => folder.remove_empty_folder(path)
     :make_folder => folder.make_folder(path)
     :write(transfer) => {
-      download = fetch(sides, progress.remote, path, transfer.digest)
+      download = download_for(sides, progress.remote, path, transfer.digest)
       used = download
       if transfer.replaces is some(previous) {
         aftermath = folder.replace(download, path, previous, transfer.digest)
@@ -225,32 +224,25 @@ fn change_here(sides: Sides, progress: Progress, step: Step, edit used: Text?) -
 }
 
 // Returns the name of a download of the store's file. The survey has made most of them already.
-fn fetch(sides: Sides, remote: Survey, path: Str, digest: Digest) -> Text {
+fn download_for(sides: Sides, remote: Survey, path: Str, digest: Digest) -> Text {
   if remote.items.get(path)?.waiting_download() is some(name) { return name }
-  etag = current_etag(sides, remote, path, digest)
-  download_version(sides, remote, path, etag, digest, keep: true) else fail sides.folder.full(path)
+  request = request_for(sides, remote, path, digest, :keep)
+  :waiting(name) =
+    downloads.fetch(sides.store, sides.folder, request).state else fail sides.folder.full(path)
+  name
 }
 
-// Returns the download's name, if it's kept. It fails unless the store has those bytes under that
-// ETag.
-fn download_version(
+// A download from before a rename is of whichever file had the path then, so it can't be reused.
+fn request_for(
   sides: Sides,
   remote: Survey,
   path: Str,
-  etag: Str,
   digest: Digest,
-  keep: Bool,
-) -> Text? {
-  var name = store_survey.download_name(sides.store, path, etag)
-
-  // A download from before a rename is of whichever file had the path then, so it can't be reused.
-  while remote.items[path].etag() != etag and sides.folder.has_download(name) { name += "+" }
-  received = downloads.receive(sides.folder, Download { name, path }, keep, add => {
-    sides.store.download(path, etag, add)
-  })
-
-  if received.digest != digest { fail store.Failure.changed }
-  if received.is_kept { name } else { none }
+  purpose: Purpose,
+) -> Request {
+  etag = current_etag(sides, remote, path, digest)
+  may_reuse = remote.items[path].etag() == etag
+  Request { path, etag, expected: :digest(digest), purpose, may_reuse }
 }
 
 fn change_store(sides: Sides, progress: Progress, step: Step) -> Outcome {
@@ -284,12 +276,12 @@ fn upload(sides: Sides, remote: Survey, path: Str, transfer: Transfer) -> Text? 
 
 // The ETag that a change can rely on. It fails if a renamed file no longer has those bytes.
 fn confirmed_etag(sides: Sides, remote: Survey, path: Str, digest: Digest) -> Text {
-  etag = current_etag(sides, remote, path, digest)
-  if remote.items[path].etag() != etag {
-    _ = download_version(sides, remote, path, etag, digest, keep: false)
+  request = request_for(sides, remote, path, digest, :compare)
+  if remote.items[path].etag() != request.etag {
+    _ = downloads.fetch(sides.store, sides.folder, request)
   }
 
-  etag
+  request.etag
 }
 
 // After a rename the store has to be asked, and its answer may stand for another computer's edit.

@@ -146,11 +146,18 @@ fn LocalFolder.stamp(self, path: Str) -> (Text, Bool) {
   (stamp, file.changed.moment() + longest_tick < Clock.now())
 }
 
-fn LocalFolder.digest(self, path: Str) -> Digest {
+fn LocalFolder.digest(self, path: Str, look: fn([u8]) = look_away) -> Digest {
   var hash = Sha256.new()
-  @root.open(path).read_with(piece => hash.add(piece))
+  @root.open(path).read_with(piece => {
+    hash.add(piece)
+    look(piece)
+  })
+
   codec.hex(hash.digest())
 }
+
+// For a caller that has no use for a file's bytes.
+pub fn look_away(_piece: [u8]) {}
 
 pub fn reason(e: io.Error) -> Text {
   if e.reason is :changed { "it changed here during the run" } else { "{e.reason}" }

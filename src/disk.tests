@@ -79,7 +79,7 @@ const download_d = Download { name: "d", path: "a" }
 fn folder_with_download() -> LocalFolder {
   folder = folder_with([("a", "old")])
   folder.make_own_folders()
-  expect folder.receive(download_d, true, add => add("new")).digest == digest_of("new")
+  expect folder.receive(download_d, :keep, add => add("new")).digest == digest_of("new")
   folder
 }
 
@@ -140,7 +140,7 @@ test "a second recovered version gets its number after the computer's name" {
 }
 
 test "a download that an earlier run finished isn't fetched again" {
-  expect folder_with_download().receive(download_d, true, add => add("never")).digest
+  expect folder_with_download().receive(download_d, :keep, add => add("never")).digest
     == digest_of("new")
 }
 
@@ -148,7 +148,7 @@ test "a download that doesn't fit still has a digest, and only keeps the room fo
   folder = folder_with([])
   folder.make_own_folders()
   Fs.free_bytes = each(0..250)
-  received = folder.receive(download_d, true, add => for _ in 0..10 { add("0123456789") })
+  received = folder.receive(download_d, :keep, add => for _ in 0..10 { add("0123456789") })
   expect received.digest == digest_of("0123456789".repeat(10))
   expect folder.root.list_names(incoming).filter(name => name != "log").size
     == if received.is_kept { 1 } else { 0 }
@@ -158,11 +158,11 @@ test "a download that doesn't fit still has a digest, and only keeps the room fo
 
 test "a download waits to be reported once for each time that it was fetched" {
   folder = folder_with_download()
-  _ = folder.receive(download_d, true, add => add("never"))
+  _ = folder.receive(download_d, :keep, add => add("never"))
   expect folder.unreported_downloads() == [download_d]
 
   folder.add("d", "b")
-  _ = folder.receive(download_d, true, add => add("new"))
+  _ = folder.receive(download_d, :keep, add => add("new"))
   folder.mark_reported("d")
   expect folder.unreported_downloads() == [download_d]
 

@@ -13,28 +13,33 @@ type DownloadEvent = finished(Download) | reported(name: Text)
 
 DownloadEvent is Json { is_saved = true }
 
+// A download that's only to compare is read for its digest, and takes no room.
+pub type Purpose = keep | compare
+
 // `is_kept` says that it's waiting in `incoming`, and `is_logged` that the log has it.
 pub data Received { digest: Digest, is_kept: Bool, is_logged: Bool }
 
-// Takes in the bytes that `fill` adds, unless an earlier run left them whole. They're saved if
-// `keep` says so and they fit. Their digest is known either way.
+// Takes in the bytes that `fill` adds, unless they're already here, whole. They're saved if that's
+// the purpose and they fit. Either way their digest is known, and `look` has seen them.
 pub fn LocalFolder.receive<E>(
   self,
   download: Download,
-  keep: Bool,
+  purpose: Purpose,
   fill: fn(fn([u8]) fails io.Error) fails E | io.Error,
+  look: fn([u8]) = look_away,
 ) -> Received fails E | io.Error {
   file = "{incoming}/{download.name}"
   if @root.exists(file) {
-    return Received { digest: @digest(file), is_kept: true, is_logged: true }
+    return Received { digest: @digest(file, look), is_kept: true, is_logged: true }
   }
 
   part = "{file}.part"
   var draft: io.File? = none, hash = Sha256.new(), is_logged = false
   {
-    if keep { _ = fits(() => draft = @create_afresh(part)) }
+    if purpose is :keep { _ = fits(() => draft = @create_afresh(part)) }
     fill(piece => {
       hash.add(piece)
+      look(piece)
       if draft is some(open) and not fits(() => open.add(piece)) { @drop_draft(edit draft, part) }
     })
 
@@ -69,8 +74,6 @@ fn LocalFolder.drop_draft(self, edit draft: io.File?, path: Str) {
 }
 
 pub fn LocalFolder.has_download(self, name: Str) -> Bool { @root.exists("{incoming}/{name}") }
-
-pub fn LocalFolder.read_download(self, name: Str) -> List<u8> { @root.read("{incoming}/{name}") }
 
 // The name and size of each download, and of any part of one that a run left behind.
 pub fn LocalFolder.waiting_files(self) -> List<(Text, Int)> {

@@ -2,11 +2,11 @@
 import codec
 import sha256
 import ./disk { LocalFolder }
+import ./downloads { Request }
 import ./ignore { Rules }
 import ./multistatus { Member }
 import ./record { Record }
 import ./store { Store }
-import ./store_survey
 import ./tree { Digest, Side }
 
 // `is_outage` says that the store has stopped answering altogether.
@@ -43,7 +43,11 @@ pub fn Lists.add_stored(
     }
 
     if last.digest_by_etag(path, etag) is some(digest) and @digests.has(digest) { continue }
-    @add(:remote, path, download(remote, folder, store_survey.File { path, etag, size }))
+
+    // The download stays, for the survey to find. A list is obeyed even if there's no room for
+    // that.
+    request = Request { path, etag, expected: :size(size), purpose: :keep }
+    @add(:remote, path, read_stored(remote, folder, request))
   }
 }
 
@@ -52,24 +56,13 @@ fn Lists.add(edit self, side: Side, path: Str, bytes: [u8]) {
   @digests.add(codec.hex(sha256.sha256(bytes)))
 }
 
-// The download stays, for the survey to find. A list is obeyed even if there's no room for that.
-fn download(remote: Store, folder: LocalFolder, file: store_survey.File) -> List<u8> {
-  path = file.path
+fn read_stored(remote: Store, folder: LocalFolder, request: Request) -> List<u8> {
+  path = request.path
   var bytes = List<u8>()
-  fetch = store_survey.fetch(
-    remote,
-    folder,
-    file,
-    true,
-    piece => bytes.extend(piece),
-  ) catch failure {
+  attempt = downloads.attempt(remote, folder, request, piece => bytes.extend(piece)) catch failure {
     fail Unusable { side: :remote, path, why: failure.message(), is_outage: true }
   }
 
-  name = match fetch {
-    :fetched(item) => item.waiting_download() else return bytes
-    :unfetched(why) => fail Unusable { side: :remote, path, why }
-  }
-
-  folder.read_download(name) catch e { fail Unusable { side: :remote, path, why: disk.reason(e) } }
+  if attempt is :unfetched(why) { fail Unusable { side: :remote, path, why } }
+  bytes
 }

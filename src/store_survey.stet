@@ -1,12 +1,9 @@
 // Finds out what's in the store. An ETag only says whether a file has changed, so one that the
 // record doesn't account for is downloaded, to learn its digest. The plan will usually want that
 // copy.
-import codec
-import io
-import sha256
 import tasks
-import ./disk { Download, LocalFolder }
-import ./downloads
+import ./disk { LocalFolder, Purpose }
+import ./downloads { Attempt, Request }
 import ./ignore { Rules }
 import ./multistatus { Member }
 import ./naming
@@ -17,14 +14,13 @@ import ./store { Store }
 import ./survey { DownloadState, Item, Stored, Survey }
 import ./tree { Digest }
 
-pub data File { path: Text, etag: Text, size: Int }
+data File { path: Text, etag: Text, size: Int }
 
 fn File.item(self, digest: Digest, download: DownloadState) -> Item {
   survey.stored_file(digest, Stored { etag: :current(@etag), size: @size, download })
 }
 
 type Listing = listed(List<Member>) | unlisted(why: Text)
-pub type Fetch = fetched(Item) | unfetched(why: Text)
 
 // `top` is the listing of the top folder. It fails if the store stops answering. Anything else that
 // can't be read is skipped, and so is what's at the paths that `local` skips.
@@ -42,7 +38,7 @@ pub fn take_survey(
   for file in files {
     // A list may have been downloaded to be obeyed. Fetching it just finds that copy.
     is_here =
-      ignore.is_list(file.path) and folder.has_download(download_name(remote, file.path, file.etag))
+      ignore.is_list(file.path) and downloads.is_waiting(remote, folder, file.path, file.etag)
     known = last.digest_by_etag(file.path, file.etag) else renamed.get(file.etag)
     if known is some(digest) and not is_here {
       found.items[file.path] = file.item(digest, :not_fetched)
@@ -61,7 +57,7 @@ pub fn take_survey(
   found
 }
 
-data Errand { file: File, keep: Bool, outcome: Fetch? = none }
+data Errand { file: File, purpose: Purpose, outcome: Attempt? = none }
 
 // Keeps the disk from filling, as far as its free space tells. A file that won't fit is still
 // fetched to compare if a change here could depend on its bytes, and is otherwise skipped.
@@ -76,7 +72,7 @@ fn plan_errands(
   scale = room.scale(folder, last)
   var space = folder.free_space() + folder.waiting_files().sum(waiting => waiting.1)
   if scale.share(needs_of(unknown), space).0 == unknown.size {
-    return unknown.map(file => Errand { file, keep: true })
+    return unknown.map(file => Errand { file, purpose: :keep })
   }
 
   found.is_short_of_room = true
@@ -92,7 +88,7 @@ fn plan_errands(
     space -= called_for
     for index, file in files {
       if index < count or is_compared {
-        errands.push(Errand { file, keep: index < count })
+        errands.push(Errand { file, purpose: if index < count { :keep } else { :compare } })
       } else {
         found.skip(file.path, disk.reason(folder.full(file.path)))
       }
@@ -115,7 +111,9 @@ fn has_left_store(last: Record, listed: [File]) -> Bool {
 fn run_errands(remote: Store, folder: LocalFolder, take errands: List<Errand>, edit found: Survey) {
   var outage: store.Failure? = none
   tasks.each(edit errands, max_tasks: store.max_calls, (_, errand) => {
-    errand.outcome = fetch(remote, folder, errand.file, errand.keep, _ => {})
+    File { path, etag, size } = errand.file
+    request = Request { path, etag, expected: :size(size), purpose: errand.purpose }
+    errand.outcome = downloads.attempt(remote, folder, request)
   }) catch failure {
     outage = failure
   }
@@ -123,9 +121,9 @@ fn run_errands(remote: Store, folder: LocalFolder, take errands: List<Errand>, e
   for errand in errands {
     outcome = errand.outcome else continue
     match outcome {
-      :fetched(item) => {
-        found.items[errand.file.path] = item
-        if item.waiting_download() is none { found.is_short_of_room = true }
+      :fetched(fetched) => {
+        found.items[errand.file.path] = errand.file.item(fetched.digest, fetched.state)
+        if fetched.state is :not_kept { found.is_short_of_room = true }
       }
       :unfetched(why) => found.skip(errand.file.path, why)
     }
@@ -189,42 +187,6 @@ fn list(remote: Store, folder: Str) -> Listing {
   }
 
   :listed(members)
-}
-
-// The item only has a `download` if `keep` asks for one, and it fits. This fails if the store has
-// stopped answering. `look` sees the bytes that arrive, which are none if an earlier run left the
-// download.
-pub fn fetch(remote: Store, folder: LocalFolder, file: File, keep: Bool, look: fn([u8])) -> Fetch {
-  name = download_name(remote, file.path, file.etag)
-  received = downloads.receive(folder, Download { name, path: file.path }, keep, fill: add => {
-    var size = 0
-    remote.download(file.path, file.etag, piece => {
-      size += piece.size
-      if size > file.size {
-        fail store.Failure.bad_reply("the file is longer than was listed")
-      }
-
-      look(piece)
-      add(piece)
-    })
-
-    if size < file.size { fail store.Failure.bad_reply("the file was cut short") }
-  }) catch e {
-    return match e {
-      io.Error(error) => :unfetched(disk.reason(error))
-      store.Failure(failure) => if remote.is_down(failure) {
-        fail failure
-      } else {
-        :unfetched(failure.message())
-      }
-    }
-  }
-
-  :fetched(file.item(received.digest, if received.is_kept { :waiting(name) } else { :not_kept }))
-}
-
-pub fn download_name(remote: Store, path: Str, etag: Str) -> Text {
-  codec.hex(sha256.sha256("{remote.url}\0{path}\0{etag}"))
 }
 
 // Finds the files that were renamed in the store, by their ETags, which saves downloading them.

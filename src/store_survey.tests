@@ -1,3 +1,6 @@
+import codec
+import io
+import sha256
 import system { FakeDisk }
 import web
 import ./listings
