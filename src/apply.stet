@@ -2,8 +2,9 @@
 import io
 import tasks
 import ./change { Change, Effect, Event }
-import ./disk { Aftermath, CopyNames, Journal, LocalFolder, Purpose }
-import ./downloads { Request }
+import ./disk { Aftermath, CopyNames, Journal, LocalFolder }
+import ./downloads
+import ./etags
 import ./ignore { Rules }
 import ./naming { Byline }
 import ./plan { Step, Transfer }
@@ -226,23 +227,10 @@ fn change_here(sides: Sides, progress: Progress, step: Step, edit used: Text?) -
 // Returns the name of a download of the store's file. The survey has made most of them already.
 fn download_for(sides: Sides, remote: Survey, path: Str, digest: Digest) -> Text {
   if remote.items.get(path)?.waiting_download() is some(name) { return name }
-  request = request_for(sides, remote, path, digest, :keep)
+  request = etags.request_for(sides.store, remote, path, digest, :keep)
   :waiting(name) =
     downloads.fetch(sides.store, sides.folder, request).state else fail sides.folder.full(path)
   name
-}
-
-// A download from before a rename is of whichever file had the path then, so it can't be reused.
-fn request_for(
-  sides: Sides,
-  remote: Survey,
-  path: Str,
-  digest: Digest,
-  purpose: Purpose,
-) -> Request {
-  etag = current_etag(sides, remote, path, digest)
-  may_reuse = remote.items[path].etag() == etag
-  Request { path, etag, expected: :digest(digest), purpose, may_reuse }
 }
 
 fn change_store(sides: Sides, progress: Progress, step: Step) -> Outcome {
@@ -251,14 +239,16 @@ fn change_store(sides: Sides, progress: Progress, step: Step) -> Outcome {
     :move(to) | :set_aside(to, _) => {
       item = progress.remote.items[path]
       if item.entry is :file(digest) {
-        etag = confirmed_etag(sides, progress.remote, path, digest)
-        return :done(sides.store.rename_file(path, to, etag))
+        etag = etags.confirm(sides.store, sides.folder, progress.remote, path, digest)
+        return :done(etags.rename_file(sides.store, path, to, etag))
       }
 
       sides.store.rename_folder(path, to)
     }
-    :delete(digest) =>
-      sides.store.delete(path, confirmed_etag(sides, progress.remote, path, digest))
+    :delete(digest) => sides.store.delete(
+      path,
+      etags.confirm(sides.store, sides.folder, progress.remote, path, digest),
+    )
     :remove_folder => sides.store.remove_empty_folder(path)
     :make_folder => sides.store.make_folder(path)
     :write(transfer) => return :done(upload(sides, progress.remote, path, transfer))
@@ -268,28 +258,12 @@ fn change_store(sides: Sides, progress: Progress, step: Step) -> Outcome {
 }
 
 fn upload(sides: Sides, remote: Survey, path: Str, transfer: Transfer) -> Text? {
-  replacing = transfer.replaces.map(previous => confirmed_etag(sides, remote, path, previous))
+  replacing = transfer.replaces.map(
+    previous => etags.confirm(sides.store, sides.folder, remote, path, previous)
+  )
   var source = sides.folder.source(path, transfer.digest)
   size = source.size
   sides.store.upload(path, replacing, size, (edit offset) => source.next(edit offset))
-}
-
-// The ETag that a change can rely on. It fails if a renamed file no longer has those bytes.
-fn confirmed_etag(sides: Sides, remote: Survey, path: Str, digest: Digest) -> Text {
-  request = request_for(sides, remote, path, digest, :compare)
-  if remote.items[path].etag() != request.etag {
-    _ = downloads.fetch(sides.store, sides.folder, request)
-  }
-
-  request.etag
-}
-
-// After a rename the store has to be asked, and its answer may stand for another computer's edit.
-fn current_etag(sides: Sides, remote: Survey, path: Str, digest: Digest) -> Text {
-  item = remote.items.get(path) else fail store.Failure.changed
-  if item.entry != :file(digest) { fail store.Failure.changed }
-  if item.detail is :stored(Stored { etag: :current(etag), .. }) { return etag }
-  (sides.store.current_etag(path) else item.etag()) else fail store.Failure.changed
 }
 
 fn Progress.survey(self, side: Side) -> edit Survey {
@@ -392,7 +366,7 @@ fn Progress.note_done(edit self, step: Step, etag: Etag) {
 
       tree.move(edit items, path, to)
       if is_folder { tree.move_contents(edit items, path, to) }
-      if is_folder and step.side is :remote { retire_etags(edit items, to) }
+      if is_folder and step.side is :remote { etags.note_folder_rename(edit items, to) }
     }
     :delete(_) | :remove_folder => items.swap_remove(path)
     :make_folder => items[path] = Item { entry: :folder }
@@ -400,14 +374,5 @@ fn Progress.note_done(edit self, step: Step, etag: Etag) {
       :local => Item { entry: :file(transfer.digest) }
       :remote => survey.stored_file(transfer.digest, Stored { etag })
     }
-  }
-}
-
-// A renamed folder's files may have new ETags, and a short one may come to stand for other bytes.
-fn retire_etags(edit items: Map<Text, Item>, folder: Str) {
-  for path in tree.contents(items, folder) {
-    :stored(file) = edit items[path].detail else continue
-    etag = file.etag.value() else continue
-    file.etag = if store.looks_like_hash(etag) { :inherited(etag) } else { :unknown }
   }
 }

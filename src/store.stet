@@ -123,14 +123,8 @@ fn Store.send_delete(self, url: Url, headers: [(Str, Str)]) {
   _ = require_status(@api.send(url, web.Request { method: "DELETE", headers }), [200, 204, 404])
 }
 
-// Renames the version `etag` of a file. Returns that ETag if it looks like a hash, and the file
-// still has it. At the new path, any other could stand for another computer's edit.
-pub fn Store.rename_file(self, from: Str, to: Str, etag: Str) -> Text? {
-  claim if succeeds and result is some(kept) { kept == etag and looks_like_hash(etag) }
-
-  @rename(from, to, :file(etag))
-  if looks_like_hash(etag) and @head_etag(to) == etag { etag } else { none }
-}
+// Renames the version `etag` of a file. It may have another ETag afterwards.
+pub fn Store.rename_file(self, from: Str, to: Str, etag: Str) { @rename(from, to, :file(etag)) }
 
 // Returns none if there's no such file. A store that won't tell by HEAD still has to in a listing.
 pub fn Store.current_etag(self, path: Str) -> Text? {
@@ -138,7 +132,8 @@ pub fn Store.current_etag(self, path: Str) -> Text? {
     else @list(tree.parent(path)).first_where(member => member.name == tree.name(path))?.etag
 }
 
-fn Store.head_etag(self, path: Str) -> Text? {
+// Returns none if the store doesn't tell.
+pub fn Store.head_etag(self, path: Str) -> Text? {
   :response(response) = @api.send(file_url(path), web.Request { method: "HEAD" }) else return none
   if response.status == 200 { multistatus.strong_etag(try response.header("etag")) } else { none }
 }
@@ -231,10 +226,4 @@ fn failure_of(outcome: web.SendResult) -> Failure {
     412 => :changed
     else => :refused(response.status)
   }
-}
-
-// Whether an ETag would stand for the same bytes at any path.
-pub fn looks_like_hash(etag: Str) -> Bool {
-  digits = etag.trim_chars("\"")
-  digits.size >= 32 and digits.bytes.all(byte => byte.to_digit(16) is not none)
 }

@@ -31,29 +31,13 @@ test "a download, a deletion and a rename each name their version" {
   with Http = edit http {
     example().download("a", `"1"`, piece => received.extend(piece))
     example().delete("a", `"1"`)
-    expect example().rename_file("a", "d/b c", `"1"`) is none
+    example().rename_file("a", "d/b c", `"1"`)
   }
 
   expect received == "one".bytes
     and http.sent[..3].all(request => request.header("if-match") == `"1"`)
   expect http.sent[2].header("destination") == "https://store.example/dav/d/b%20c"
   expect http.sent[2].header("overwrite") == "F"
-}
-
-test "an ETag only outlasts a rename if it has 32 or more hex digits, and the file keeps it" {
-  (digits, is_long): (Text, Bool) = each(
-    ("f".repeat(31), false),
-    ("f".repeat(32), true),
-    ("F".repeat(64), true),
-    ("f".repeat(32) + "-2", false),
-  )
-  etag = "\"{digits}\""
-  current = each(etag, "\"{"0".repeat(32)}\"")
-  with Http = web.FakeHttp {
-    replies: [web.reply(201), web.reply(200, headers: [("etag", current)])],
-  } {
-    expect (example().rename_file("a", "b", etag) is not none) == (is_long and current == etag)
-  }
 }
 
 test "a rename that can go neither on nor back isn't taken for one that changed nothing" {

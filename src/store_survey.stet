@@ -4,6 +4,7 @@
 import tasks
 import ./disk { LocalFolder, Purpose }
 import ./downloads { Attempt, Request }
+import ./etags
 import ./ignore { Rules }
 import ./multistatus { Member }
 import ./naming
@@ -201,7 +202,7 @@ fn renamed_digests(files: [File], last: Record, rules: Rules) -> Map<Text, Diges
     (some(etag), some(digest)) = (synced.etag, synced.digest) else continue
     holders.increment(etag)
     has_left = not listed.has(path) and not rules.ignores(path, :file)
-    if store.looks_like_hash(etag) and has_left { digests[etag] = digest }
+    if etags.looks_like_hash(etag) and has_left { digests[etag] = digest }
   }
 
   digests.filter((etag, _) => holders[etag] == 2)
