@@ -1,14 +1,17 @@
 // One run: look at both sides, plan, carry the plan out, and record what now agrees.
 import io
 import time
-import ./apply { Progress, Sides }
+import ./actions { Sides }
+import ./apply
 import ./disk { LocalFolder }
 import ./downloads
 import ./ignore { Rules }
 import ./ignored_copies
+import ./job { Breakdown }
 import ./lists
 import ./naming { Byline }
 import ./plan { Step }
+import ./progress { Progress }
 import ./record { Record }
 import ./report
 import ./room
@@ -138,7 +141,7 @@ fn carry_out(
 ) -> Ending {
   apply.clear_held(sides, edit progress, steps)
 
-  var breakdown: apply.Breakdown? = none
+  var breakdown: Breakdown? = none
   if not steps.is_empty() {
     progress.record.update(progress.local, progress.remote)
     has_room = room.make_way(sides.folder, edit progress.remote, progress.record, steps)
