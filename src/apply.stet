@@ -4,10 +4,11 @@ import tasks
 import ./actions { Sides }
 import ./disk { CopyNames, Journal }
 import ./job { Breakdown, Job }
+import ./needs { Need }
 import ./plan { Step }
 import ./progress { Progress }
 import ./report
-import ./room { Need }
+import ./room
 import ./schedule { paths_of }
 import ./store
 import ./tree
@@ -85,16 +86,16 @@ fn take_what_fits(
 ) {
   folder = sides.folder
   steps = batch.sorted_by(step => need_of(progress, step, destinations).contents)
-  needs = steps.map(step => need_of(progress, step, destinations))
-  weightless = needs.count(need => need.contents == 0)
+  wanted = steps.map(step => need_of(progress, step, destinations))
+  weightless = wanted.count(need => need.contents == 0)
   var next = 0
   while next < steps.size {
-    var end = next + room.count_fitting(folder, progress.record, needs[next..])
+    var end = next + room.count_fitting(folder, progress.record, wanted[next..])
     if end < steps.size {
       progress.is_short_of_room = true
       if next >= weightless { room.give_up_downloads(folder, edit progress.remote) }
       journal = folder.restart_journal(progress.record)
-      end = next + room.count_fitting(folder, progress.record, needs[next..])
+      end = next + room.count_fitting(folder, progress.record, wanted[next..])
     }
 
     // What only has to be written down is always tried, since the needs are estimates.
@@ -121,6 +122,6 @@ fn download_size(progress: Progress, step: Step) -> Int {
 // renames that need them.
 fn need_of(progress: Progress, step: Step, destinations: Set<Text>) -> Need {
   if progress.holds_up(step) { return Need { paperwork: 0, contents: 0 } }
-  need = room.need_of(step, download_size(progress, step))
+  need = needs.of_step(step, download_size(progress, step))
   if destinations.has(step.path) { Need { ..need, contents: 0 } } else { need }
 }

@@ -8,9 +8,9 @@ import ./etags
 import ./ignore { Rules }
 import ./multistatus { Member }
 import ./naming
+import ./needs { Costs, Fit, Need }
 import ./pattern { Kind }
 import ./record { Record }
-import ./room { Need }
 import ./store { Store }
 import ./survey { DownloadState, Item, Stored, Survey }
 import ./tree { Digest }
@@ -70,9 +70,9 @@ fn plan_errands(
   listed: [File],
   edit found: Survey,
 ) -> List<Errand> {
-  scale = room.scale(folder, last)
+  costs = Costs(folder, last)
   var space = folder.free_space() + folder.waiting_files().sum(waiting => waiting.1)
-  if scale.share(needs_of(unknown), space).0 == unknown.size {
+  if costs.fit(needs_of(unknown), space).count == unknown.size {
     return unknown.map(file => Errand { file, purpose: :keep })
   }
 
@@ -85,8 +85,8 @@ fn plan_errands(
   var errands = List<Errand>()
   for is_compared in [false, true] {
     files = by_size.filter(file => is_compared == (is_unsettled or keys.has(naming.key(file.path))))
-    (count, called_for) = scale.share(needs_of(files), space)
-    space -= called_for
+    Fit { count, bytes } = costs.fit(needs_of(files), space)
+    space -= bytes
     for index, file in files {
       if index < count or is_compared {
         errands.push(Errand { file, purpose: if index < count { :keep } else { :compare } })
@@ -100,7 +100,7 @@ fn plan_errands(
 }
 
 fn needs_of(files: [File]) -> List<Need> {
-  files.map(file => room.need_of_download(file.path, file.size))
+  files.map(file => needs.of_download(file.path, file.size))
 }
 
 // Whether a recorded file is gone from the store. Any new one could then be its rename.
