@@ -17,7 +17,6 @@ pub data Progress {
   record: Record,
   unsettled: Set<Text> = Set(),
   unemptied: Set<Text> = Set(),
-  is_short_of_room: Bool = false,
   tally: Tally = Tally.new(),
 }
 

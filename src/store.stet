@@ -10,6 +10,9 @@ import ./tree
 // `url` ends in a slash, and `href` is its path.
 pub type Store { api: web.Client, pub readonly url: Text, href: Text }
 
+// One version of a file, as it was listed.
+pub data File { path: Text, etag: Text, size: Int }
+
 pub type Failure =
   | missing
   | changed

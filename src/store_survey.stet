@@ -8,18 +8,12 @@ import ./etags
 import ./ignore { Rules }
 import ./multistatus { Member }
 import ./naming
-import ./needs { Costs, Fit, Need }
 import ./pattern { Kind }
 import ./record { Record }
-import ./store { Store }
+import ./room { Room }
+import ./store { File, Store }
 import ./survey { DownloadState, Item, Stored, Survey }
 import ./tree { Digest }
-
-data File { path: Text, etag: Text, size: Int }
-
-fn File.item(self, digest: Digest, download: DownloadState) -> Item {
-  survey.stored_file(digest, Stored { etag: :current(@etag), size: @size, download })
-}
 
 type Listing = listed(List<Member>) | unlisted(why: Text)
 
@@ -28,6 +22,7 @@ type Listing = listed(List<Member>) | unlisted(why: Text)
 pub fn take_survey(
   remote: Store,
   folder: LocalFolder,
+  edit room: Room,
   last: Record,
   top: [Member],
   rules: Rules,
@@ -42,65 +37,28 @@ pub fn take_survey(
       ignore.is_list(file.path) and downloads.is_waiting(remote, folder, file.path, file.etag)
     known = last.digest_by_etag(file.path, file.etag) else renamed.get(file.etag)
     if known is some(digest) and not is_here {
-      found.items[file.path] = file.item(digest, :not_fetched)
+      found.items[file.path] = item_for(file, digest, :not_fetched)
     } else {
       unknown.push(file)
     }
   }
 
-  errands = if unknown.is_empty() {
-    []
-  } else {
-    plan_errands(unknown, folder, last, local, files, edit found)
-  }
-
-  run_errands(remote, folder, errands, edit found)
+  allotment = room.allot(folder, last, unknown, () => must_compare(unknown, last, local, files))
+  for file in allotment.left_out { found.skip(file.path, disk.reason(folder.full(file.path))) }
+  fetch_all(remote, folder, allotment.to_fetch, edit room, edit found)
   found
 }
 
-data Errand { file: File, purpose: Purpose, outcome: Attempt? = none }
-
-// Keeps the disk from filling, as far as its free space tells. A file that won't fit is still
-// fetched to compare if a change here could depend on its bytes, and is otherwise skipped.
-fn plan_errands(
-  unknown: [File],
-  folder: LocalFolder,
-  last: Record,
-  local: Survey,
-  listed: [File],
-  edit found: Survey,
-) -> List<Errand> {
-  costs = Costs(folder, last)
-  var space = folder.free_space() + folder.waiting_files().sum(waiting => waiting.1)
-  if costs.fit(needs_of(unknown), space).count == unknown.size {
-    return unknown.map(file => Errand { file, purpose: :keep })
-  }
-
-  found.is_short_of_room = true
-  is_unsettled = has_left_store(last, listed) or not last.under_way.is_empty()
-  keys = Set.of((last.paths.keys() + local.items.keys()).map(path => naming.key(path)))
-  by_size = unknown.sorted_by(file => file.size)
-
-  // Plain additions go first, since the others may never be put in place.
-  var errands = List<Errand>()
-  for is_compared in [false, true] {
-    files = by_size.filter(file => is_compared == (is_unsettled or keys.has(naming.key(file.path))))
-    Fit { count, bytes } = costs.fit(needs_of(files), space)
-    space -= bytes
-    for index, file in files {
-      if index < count or is_compared {
-        errands.push(Errand { file, purpose: if index < count { :keep } else { :compare } })
-      } else {
-        found.skip(file.path, disk.reason(folder.full(file.path)))
-      }
-    }
-  }
-
-  errands
+fn item_for(file: File, digest: Digest, download: DownloadState) -> Item {
+  survey.stored_file(digest, Stored { etag: :current(file.etag), size: file.size, download })
 }
 
-fn needs_of(files: [File]) -> List<Need> {
-  files.map(file => needs.of_download(file.path, file.size))
+// The paths of the unknown files whose bytes a change here could depend on.
+fn must_compare(unknown: [File], last: Record, local: Survey, listed: [File]) -> Set<Text> {
+  is_unsettled = has_left_store(last, listed) or not last.under_way.is_empty()
+  keys = Set.of((last.paths.keys() + local.items.keys()).map(path => naming.key(path)))
+  Set.of(unknown.map(file => copy file.path))
+    .filter(path => is_unsettled or keys.has(naming.key(path)))
 }
 
 // Whether a recorded file is gone from the store. Any new one could then be its rename.
@@ -109,30 +67,35 @@ fn has_left_store(last: Record, listed: [File]) -> Bool {
   last.paths.any((path, synced) => synced.digest is not none and not paths.has(path))
 }
 
-fn run_errands(remote: Store, folder: LocalFolder, take errands: List<Errand>, edit found: Survey) {
-  var outage: store.Failure? = none
-  tasks.each(edit errands, max_tasks: store.max_calls, (_, errand) => {
-    File { path, etag, size } = errand.file
-    request = Request { path, etag, expected: :size(size), purpose: errand.purpose }
-    errand.outcome = downloads.attempt(remote, folder, request)
+// At an outage this fails, but first takes in the downloads that were made.
+fn fetch_all(
+  remote: Store,
+  folder: LocalFolder,
+  wanted: [(File, Purpose)],
+  edit room: Room,
+  edit found: Survey,
+) {
+  var attempts: List<Attempt?> = List.filled(wanted.size, none), outage: store.Failure? = none
+  tasks.each(edit attempts, max_tasks: store.max_calls, (index, attempt) => {
+    (File { path, etag, size }, purpose) = wanted[index]
+    attempt =
+      downloads.attempt(remote, folder, Request { path, etag, expected: :size(size), purpose })
   }) catch failure {
     outage = failure
   }
 
-  for errand in errands {
-    outcome = errand.outcome else continue
-    match outcome {
-      :fetched(fetched) => {
-        found.items[errand.file.path] = errand.file.item(fetched.digest, fetched.state)
-        if fetched.state is :not_kept { found.is_short_of_room = true }
+  for index, (file, _) in wanted {
+    match attempts[index] {
+      some(:fetched(fetched)) => {
+        found.items[file.path] = item_for(file, fetched.digest, fetched.state)
+        room.note_download(fetched)
       }
-      :unfetched(why) => found.skip(errand.file.path, why)
+      some(:unfetched(why)) => found.skip(file.path, why)
+      none => {}
     }
   }
 
-  failure = outage else return
-  if found.is_short_of_room { downloads.discard(folder) }
-  fail failure
+  if outage is some(failure) { fail failure }
 }
 
 // Goes down a level at a time, since many stores refuse to list a whole tree. It adds everything

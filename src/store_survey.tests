@@ -19,7 +19,16 @@ fn surveyed(replies: [(Str, web.SendResult)], recorded: [(Str, Str)] = []) -> Su
   by_url = Map.of(replies, ((path, reply)) => ("https://store.example{path}", copy reply))
   with Http = web.FakeHttp { by_url } {
     remote = store.at("https://store.example/", none)
-    take_survey(remote, folder, Record { store: "", paths }, remote.list(""), Rules {}, Survey {})
+    var room = Room()
+    take_survey(
+      remote,
+      folder,
+      edit room,
+      Record { store: "", paths },
+      remote.list(""),
+      Rules {},
+      Survey {},
+    )
   }
 }
 

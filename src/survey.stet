@@ -58,12 +58,7 @@ pub fn Item.waiting_download(self) -> Text? {
 // `is_failure` is false for what's never synced, such as a link.
 pub data Skip { path: Text, why: Text, is_failure: Bool }
 
-// `is_short_of_room` says that the disk couldn't take all the downloads that it called for.
-pub data Survey {
-  items: Map<Text, Item> = Map(),
-  skips: List<Skip> = [],
-  is_short_of_room: Bool = false,
-}
+pub data Survey { items: Map<Text, Item> = Map(), skips: List<Skip> = [] }
 
 pub fn Survey.tree(self) -> Tree {
   claim every path: Text { result.get(path) == @entry(path) }

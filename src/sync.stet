@@ -14,7 +14,7 @@ import ./plan { Step }
 import ./progress { Progress }
 import ./record { Record }
 import ./report
-import ./room
+import ./room { Finish, Room }
 import ./store { Store }
 import ./store_survey
 import ./survey { Survey }
@@ -61,17 +61,29 @@ pub fn run(
 
   claim if succeeds and result is not :stopped(_, _) { carry_out called }
 
-  var obeyed = lists.read_local(folder)
+  var obeyed = lists.read_local(folder), room = Room()
   folder.make_own_folders()
   top = remote_store.list("")
   obeyed.add_stored(remote_store, folder, last, top) catch unusable {
-    if not unusable.is_outage { downloads.discard(folder) }
+    room.clear_up(folder, if unusable.is_outage { :interrupted } else { :orderly })
     fail unusable
   }
 
   rules = obeyed.rules
   var local = folder.survey(rules, (path, stamp) => last.digest_by_stamp(path, stamp))
-  var remote = store_survey.take_survey(remote_store, folder, last, top, rules, local)
+  var remote = store_survey.take_survey(
+    remote_store,
+    folder,
+    edit room,
+    last,
+    top,
+    rules,
+    local,
+  ) catch store.Failure(failure) {
+    room.clear_up(folder, :interrupted)
+    fail failure
+  }
+
   ignored = local.ignored_keys().union(remote.ignored_keys())
   skip_on_both(edit local, edit remote, ignored, "it shares its path with something that's ignored")
   skipped = local.skipped_paths().union(remote.skipped_paths())
@@ -89,13 +101,13 @@ pub fn run(
   deletions = steps.filter(step => step.action is :delete(_))
   files = record.files_still_there(local, remote).size
   if verdict.deletes_too_much(deletions.size, files, max_delete) {
-    downloads.discard(folder)
+    room.clear_up(folder, :orderly)
     for step in deletions { Console.print(report.withheld(step)) }
     return :stopped(deletions.size, files)
   }
 
   sides = Sides { folder, store: remote_store, rules, byline }
-  carry_out(sides, Progress { local, remote, record }, steps, last, show_ignored)
+  carry_out(sides, Progress { local, remote, record }, steps, last, show_ignored, edit room)
 }
 
 // `left_out` has the keys of what's ignored. If the plan would set aside something that has to
@@ -138,24 +150,23 @@ fn carry_out(
   steps: [Step],
   last: Record,
   show_ignored: Bool,
+  edit room: Room,
 ) -> Ending {
   apply.clear_held(sides, edit progress, steps)
 
   var breakdown: Breakdown? = none
   if not steps.is_empty() {
     progress.record.update(progress.local, progress.remote)
-    has_room = room.make_way(sides.folder, edit progress.remote, progress.record, steps)
-    progress.is_short_of_room = progress.remote.is_short_of_room or not has_room
+    room.reserve_for(sides.folder, edit progress, steps)
     downloads.report_comparisons(sides.folder, progress.remote, steps)
     journal =
       sides.folder.begin_journal(progress.record, previous: last, local: progress.local.tree())
-    apply.take_steps(sides, journal, edit progress, steps) catch failure { breakdown = failure }
+    apply.take_steps(sides, journal, edit room, edit progress, steps) catch failure {
+      breakdown = failure
+    }
   }
 
-  // After a breakdown the downloads stay if there's room, so that the next run needn't fetch them.
-  is_full = breakdown is some(:unwritable(error)) and error.reason is :full
-  if breakdown is none or is_full or progress.is_short_of_room { downloads.discard(sides.folder) }
-
+  room.clear_up(sides.folder, finish_after(breakdown))
   progress.record.update(progress.local, progress.remote)
   if not steps.is_empty() or progress.record != last {
     sides.folder.save_record(progress.record, previous: last)
@@ -172,6 +183,14 @@ fn carry_out(
 
   has_failed_skip = (progress.local.skips + progress.remote.skips).any(skip => skip.is_failure)
   if has_failed_skip or not progress.unsettled.is_empty() { :unfinished } else { :in_sync }
+}
+
+fn finish_after(breakdown: Breakdown?) -> Finish {
+  match breakdown {
+    none => :orderly
+    some(:unwritable(io.Error { reason: :full, .. })) => :disk_full
+    some(:unwritable(_) | :outage(_)) => :interrupted
+  }
 }
 
 // A folder that some run was cut off from removing counts as deleted here. So it goes, unless a
