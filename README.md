@@ -129,8 +129,7 @@ with 2 for a list here, and with 1 for the store's, which has to be mended in th
 
 ## How you could lose a file
 ### The store breaks a rule
-**Nothing checks that your store keeps these rules, and one that doesn't can lose files.** It has
-to:
+**Nothing checks your store, and one that breaks these rules can lose files.** It has to:
 - list every file that it holds
 - give strong ETags, and never reuse one for other bytes at the same path, even after a deletion or
   a rename
