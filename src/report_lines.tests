@@ -86,22 +86,20 @@ pub fn replay(edit entries: Entries, change: Change, stored: Entries) {
   }
 }
 
-// A run renames a folder in the store just before it deletes it, and that counts as one change.
+// A run renames a folder in the store before it deletes it, and that counts as one change. Other
+// steps' changes may come between the two.
 pub fn without_stopovers(log: [Change]) -> List<Change> {
   var changes = List<Change>()
   for change in log {
-    joined: Change? = match (changes.last(), change) {
-      (some(:moved(from, stopover)), :deleted(path))
-        if path == "{stopover}/" => if stopover.contains("(foldersync is removing") {
-          :deleted("{from}/")
-        } else {
-          none
-        }
-      else => none
+    if change is :deleted(path)
+        and path.contains("(foldersync is removing")
+        and changes.find_last_where(earlier => earlier is :moved(_, to) and path == "{to}/")
+          is some(at)
+        and copy changes[at] is :moved(from, _) {
+      changes[at] = :deleted("{from}/")
+    } else {
+      changes.push(change)
     }
-
-    if joined is not none { changes.pop() }
-    changes.push(joined else change)
   }
 
   changes

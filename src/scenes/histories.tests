@@ -158,6 +158,15 @@ test "a run's lines are just the changes that the store logged, and those to the
   })
 }
 
+test "two folders that are removed side by side each get the line that the store's log calls for" {
+  with_synced("a/x=1 b/x=2", () => {
+    for spot in [Spot.a, :b] { Act.remove(spot).enact(:one, "") }
+    Peers.delay_ms = 50
+    check_report(:one, none)
+    expect Peers.changes[2..4].all(change => change is :moved(_, _))
+  })
+}
+
 // ## What the record says of the store
 
 // A run doesn't look at a file whose ETag is the recorded one, so a wrong one could hide an edit.
